@@ -1,0 +1,15 @@
+# Notes
+
+## Open questions
+SPEC.md is a short brief. These are the choices made where it's silent.
+- **How large is the grid?** It's flat, with 2^31 cells a side, which is the most for which a squared distance fits in an Int. The caller turns latitude and longitude into cells. The edges don't wrap around.
+- **Which of two equally near ads comes first?** The one with the lower id.
+- **When are two words the same?** When their bytes are. Splitting text, and folding case and accents, are left to the caller.
+- **Can ads be added, removed or saved?** Not in a built index. The caller builds a new one, and cursors carry over to it.
+
+## Rules that must always hold
+1. Every ad that I'm shown has all the words that I asked for.
+2. No ad that I'm shown has a word that I excluded.
+3. No matching ad that I haven't been shown yet is closer than one that I have, by exact squared distance.
+4. Turning the page never shows me an ad again.
+5. If I keep turning pages, I see every matching ad.
