@@ -1,0 +1,15 @@
+// The order in which a search returns ads.
+
+pub data Rank { squared_distance: Int, id: Int }
+
+// Nearer ads come first, and equally near ones go by id. No two ads share an id, so a rank says
+// exactly where a page ended.
+pub fn Rank.is_before(self, other: Rank) -> Bool {
+  claim result == ((@squared_distance, @id) < (other.squared_distance, other.id))
+
+  if @squared_distance == other.squared_distance {
+    @id < other.id
+  } else {
+    @squared_distance < other.squared_distance
+  }
+}
