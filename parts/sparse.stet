@@ -16,7 +16,13 @@ import ./span { Span }
 const buckets_per_skip = 64
 
 // Each slice runs on to the end of the storage, so that it includes the padding that `bits` needs.
-pub type SparseList { low_width: LowWidth, skips: [u8], buckets: [u8], lows: [u8] }
+pub type SparseList {
+  pub readonly count: Size,
+  low_width: LowWidth,
+  skips: [u8],
+  buckets: [u8],
+  lows: [u8],
+}
 
 type LowWidth = Int where 0 <= it < 32
 
@@ -65,6 +71,7 @@ pub fn SparseList.write(edit storage: [u8], numbers: [u32], ad_count: u32) {
 pub fn SparseList.new(storage: [u8], count: Size, ad_count: u32) -> SparseList {
   layout = Layout(count, ad_count)
   SparseList {
+    count,
     low_width: layout.low_width,
     skips: storage,
     buckets: storage[layout.buckets_at..],
