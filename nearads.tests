@@ -1,0 +1,134 @@
+import random
+import ./model { PlainAd, plain_search }
+
+const edge = 0x7fff_ffff
+
+fn point(x: Int, y: Int) -> Point { Point { x: i32(x), y: i32(y) } }
+
+fn index_of(ads: [PlainAd], leaf_size: LeafSize) -> Index {
+  var builder = Builder()
+  for ad in ads { builder.add(ad.id, point(ad.x, ad.y), ad.words) }
+  builder.build_with(leaf_size)
+}
+
+fn bicycles() -> Index {
+  var builder = Builder()
+  builder.add(1, point(10, 10), ["used", "blue", "bicycle"])
+  builder.add(2, point(3, 4), ["used", "blue", "bicycle", "broken"])
+  builder.add(3, point(1, 1), ["used", "red", "bicycle"])
+  builder.add(4, point(0, 6), ["bicycle", "blue", "used", "blue"])
+  builder.add(5, point(0, 0), [])
+  builder.build()
+}
+
+fn ids_found(index: Index, query: Query) -> List<Int> { index.search(query, 99).map(hit => hit.id) }
+
+test "the nearest ads with all the words come first" {
+  query = Query { near: point(0, 0), words: ["used", "blue", "bicycle"] }
+  expect bicycles().search(query, 2) == [
+    Hit { id: 2, at: point(3, 4), squared_distance: 25 },
+    Hit { id: 4, at: point(0, 6), squared_distance: 36 },
+  ]
+
+  expect ids_found(bicycles(), Query { ..query, without: ["broken"] }) == [4, 1]
+}
+
+test "odd queries" {
+  (index, near) = (bicycles(), point(0, 0))
+  expect ids_found(index, Query { near }) == [5, 3, 2, 4, 1]
+  expect ids_found(index, Query { near, without: ["blue", "unheard"] }) == [5, 3]
+  expect ids_found(index, Query { near, words: ["red", "red"] }) == [3]
+  expect ids_found(index, Query { near, words: ["red"], without: ["red"] }) == []
+  expect ids_found(index, Query { near, words: ["red", "unheard"] }) == []
+  expect ids_found(index, Query { near, words: ["Red"] }) == []
+  expect ids_found(Builder().build(), Query { near }) == []
+}
+
+test "an id can't be used twice" {
+  var builder = Builder()
+  builder.add(7, point(0, 0), ["sofa"])
+  expect builder.add(7, point(1, 1), ["lamp"]) fails :duplicate_id(7)
+  expect ids_found(builder.build(), Query { near: point(0, 0), words: ["lamp"] }) == []
+}
+
+test "distances that a float couldn't tell apart are in order" {
+  var builder = Builder()
+  builder.add(1, point(edge, 1), [])
+  builder.add(2, point(edge, 0), [])
+  builder.add(3, point(edge, edge), [])
+  expect ids_found(builder.build(), Query { near: point(0, 0) }) == [2, 1, 3]
+}
+
+fn expect_agrees(index: Index, ads: [PlainAd], query: Query, limit: PageSize) {
+  expected = plain_search(ads, query.near.x, query.near.y, query.words, query.without)
+  hits = index.search(query, limit)
+  expect hits.map(hit => (hit.squared_distance, hit.id)) == expected.first_items(limit)
+}
+
+// With few words and few cells, generated ads often match, tie and share a cell.
+type Word = red | blue | used
+type Cell = Int where 0 <= it < 8
+
+data SmallAd { id: Int, x: Cell, y: Cell, words: List<Word> }
+data SmallQuery { x: Cell, y: Cell, words: List<Word>, without: Word? }
+
+fn names(words: [Word]) -> List<Str> { words.map(word => word.name) }
+
+test "a small world agrees with the plain version" (drawn: List<SmallAd>, asked: SmallQuery) {
+  scale = each(1, edge / 7)
+  var ads = List<PlainAd>()
+  for ad in drawn {
+    if ads.any(earlier => earlier.id == ad.id) { continue }
+    ads.push(PlainAd { id: ad.id, x: ad.x * scale, y: ad.y * scale, words: names(ad.words) })
+  }
+
+  query = Query {
+    near: point(asked.x * scale, asked.y * scale),
+    words: names(asked.words.first_items(2)),
+    without: if asked.without is some(word) { [word.name] } else { [] },
+  }
+
+  expect_agrees(index_of(ads, each(1, 3)), ads, query, each(1, 3, Int.max_value()))
+}
+
+const town_words: List<Text> = ["half", "fifth", "twentieth", "fiftieth", "west", "market"]
+
+// A town is large enough to have both kinds of list. A tenth of its ads share the market's cell.
+fn town(edit rng: random.Rng, size: Size) -> List<PlainAd> {
+  var ads = List<PlainAd>()
+  for i in 0..size {
+    (x, y) = if rng.chance(0.1) { (70, 30) } else { (rng.below(100), rng.below(100)) }
+    chances = [
+      0.5,
+      0.2,
+      0.05,
+      0.02,
+      if x < 40 { 0.9 } else { 0.0 },
+      if x == 70 { 0.4 } else { 0.0 },
+    ]
+    var words = List<Str>()
+    for at, chance in chances {
+      if rng.chance(chance) { words.push(town_words[at]) }
+    }
+
+    ads.push(PlainAd { id: rng.between(-999, 999) * size + i, x, y, words })
+  }
+
+  ads
+}
+
+fn town_query(edit rng: random.Rng) -> Query {
+  var query = Query { near: point(rng.below(120), rng.below(120)) }
+  for _ in 0..rng.below(4) { query.words.push(town_words[rng.below(town_words.size)]) }
+  for _ in 0..rng.below(3) { query.without.push(town_words[rng.below(town_words.size)]) }
+  query
+}
+
+test "a town agrees with the plain version" (seed: u32) {
+  var rng = random.new(seed)
+  ads = town(edit rng, 200 + rng.below(600))
+  index = index_of(ads, [2, 8, 64][rng.below(3)])
+  for _ in 0..10 {
+    expect_agrees(index, ads, town_query(edit rng), 1 + rng.below(30))
+  }
+}

@@ -1,0 +1,69 @@
+// Opens squares from nearest to farthest, until none is left that could improve the results.
+
+import ./filter { Filter }
+import ./grid { Point }
+import ./rank { Rank }
+import ./squares { SquareTree }
+
+// An ad that a search found.
+pub data Hit { id: Int, at: Point, squared_distance: Int }
+
+fn Hit.rank(self) -> Rank { Rank { squared_distance: @squared_distance, id: @id } }
+
+// Returns the first count matching ads in order of rank, or all of them if there are fewer.
+pub fn nearest(tree: SquareTree, filter: Filter, origin: Point, count: Size) -> List<Hit> {
+  require count >= 1
+
+  var best = Shortlist { capacity: count }, frontier = Heap<Unopened>(), numbers = List<u32>()
+  root = tree.squares.first() else return []
+  frontier.push(Unopened { best_rank: root.best_rank(origin), square: 0 }, is_nearer)
+  while frontier.pop(is_nearer) is some(next) and best.would_take(next.best_rank) {
+    square = tree.squares[next.square]
+    plan = filter.plan(square.span) else continue
+
+    // A square with few candidates is quicker to scan than to split.
+    if plan.candidate_count <= tree.leaf_size {
+      filter.scan(plan, edit numbers)
+      for number in numbers {
+        ad = tree.ads[number]
+        best.offer(Hit { id: ad.id, at: ad.at, squared_distance: origin.squared_distance(ad.at) })
+      }
+    } else {
+      for child in square.first_child..square.first_child + square.child_count {
+        best_rank = tree.squares[child].best_rank(origin)
+        if best.would_take(best_rank) {
+          frontier.push(Unopened { best_rank, square: child }, is_nearer)
+        }
+      }
+    }
+  }
+
+  best.into_sorted()
+}
+
+data Unopened { best_rank: Rank, square: Size }
+
+fn is_nearer(a: Unopened, b: Unopened) -> Bool { a.best_rank.is_before(b.best_rank) }
+
+// The best hits so far, with the worst of them on top.
+type Shortlist { capacity: Size, hits: Heap<Hit> = Heap() }
+
+fn is_worse(a: Hit, b: Hit) -> Bool { b.rank().is_before(a.rank()) }
+
+fn Shortlist.would_take(self, rank: Rank) -> Bool {
+  @hits.size < @capacity or (@hits.peek() is some(worst) and rank.is_before(worst.rank()))
+}
+
+fn Shortlist.offer(edit self, hit: Hit) {
+  if @hits.size < @capacity {
+    @hits.push(hit, is_worse)
+  } else if @would_take(hit.rank()) {
+    @hits.replace_first(hit, is_worse)
+  }
+}
+
+fn Shortlist.into_sorted(take self) -> List<Hit> {
+  var hits = @hits.into_list()
+  hits.sort_with((a, b) => a.rank().is_before(b.rank()))
+  hits
+}
