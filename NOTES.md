@@ -13,3 +13,8 @@ SPEC.md is a short brief. These are the choices made where it's silent.
 3. No matching ad that I haven't been shown yet is closer than one that I have, by exact squared distance.
 4. Turning the page never shows me an ad again.
 5. If I keep turning pages, I see every matching ad.
+
+## Other rules
+- A cursor only works at the point where its search began, so someone who is walking has to keep the first page's point.
+- A cursor doesn't record its query's words. With other words, it returns their matches from the same distance on.
+- In a rebuilt index, a new ad that's nearer than the cursor isn't shown, and an ad that has moved farther away may be shown again.

@@ -7,6 +7,7 @@ import sorted/numbers { sort_u32s }
 import ./parts/filter { Filter }
 import ./parts/grid
 import ./parts/lists { WordLists }
+import ./parts/rank { Rank, before_all }
 import ./parts/search
 import ./parts/squares { Ad, LeafSize, SquareTree, curve_order }
 
@@ -80,8 +81,36 @@ pub data Query { near: Point, words: List<Str> = [], without: List<Str> = [] }
 
 pub type PageSize = Int where it >= 1
 
-// Returns the nearest matching ads, nearest first. Equally near ones are in order of id.
-pub fn Index.search(self, query: Query, limit: PageSize) -> List<Hit> {
-  filter = Filter(@lists, query.words, query.without) else return []
-  search.nearest(@tree, filter, query.near, min(limit, max_ads))
+// next is none exactly when there are no more matches.
+pub data Page { hits: List<Hit>, next: Cursor? }
+
+// Where a page ended. It holds a distance and an id, and no ad number, so it stays good when the
+// index is rebuilt.
+pub type Cursor { near: Point, last: Rank }
+
+Cursor is Equal
+
+// Distances from another point would put the ads in another order, and so repeat or skip some.
+pub data CursorFromElsewhere {}
+
+CursorFromElsewhere is Shown {
+  fn text(self) -> Text { "the cursor comes from a search near a different point" }
+}
+
+// Returns the nearest matching ads, nearest first. Equally near ones are in order of id. For the
+// next page, pass the same query again, with this page's cursor.
+pub fn Index.search(self, query: Query, limit: PageSize, after: Cursor? = none) -> Page
+    fails CursorFromElsewhere {
+  claim fails == (after is some(cursor) and cursor.near != query.near)
+
+  if after is some(cursor) and cursor.near != query.near { fail CursorFromElsewhere {} }
+  filter = Filter(@lists, query.words, query.without) else return Page { hits: [], next: none }
+
+  // One hit more than the page holds shows whether there's another page.
+  count = min(limit, max_ads) + 1
+  var hits = search.nearest(@tree, filter, query.near, after?.last else before_all, count)
+  if hits.size <= limit { return Page { hits, next: none } }
+  hits.truncate(limit)
+  last = Rank { squared_distance: hits[limit - 1].squared_distance, id: hits[limit - 1].id }
+  Page { hits, next: Cursor { near: query.near, last } }
 }

@@ -21,11 +21,13 @@ fn bicycles() -> Index {
   builder.build()
 }
 
-fn ids_found(index: Index, query: Query) -> List<Int> { index.search(query, 99).map(hit => hit.id) }
+fn ids_found(index: Index, query: Query) -> List<Int> {
+  index.search(query, 99).hits.map(hit => hit.id)
+}
 
 test "the nearest ads with all the words come first" {
   query = Query { near: point(0, 0), words: ["used", "blue", "bicycle"] }
-  expect bicycles().search(query, 2) == [
+  expect bicycles().search(query, 2).hits == [
     Hit { id: 2, at: point(3, 4), squared_distance: 25 },
     Hit { id: 4, at: point(0, 6), squared_distance: 36 },
   ]
@@ -59,10 +61,57 @@ test "distances that a float couldn't tell apart are in order" {
   expect ids_found(builder.build(), Query { near: point(0, 0) }) == [2, 1, 3]
 }
 
+test "a cursor leads to the next page, and the last page has none" {
+  (index, query) = (bicycles(), Query { near: point(0, 0), words: ["bicycle"] })
+  first = index.search(query, 2)
+  second = index.search(query, 2, after: first.next)
+  expect first.hits.map(hit => hit.id) == [3, 2]
+  expect second.hits.map(hit => hit.id) == [4, 1] and second.next is none
+}
+
+test "a cursor is refused once the searcher has moved" {
+  cursor = bicycles().search(Query { near: point(0, 0) }, 1).next
+  moved = Query { near: each(point(1, 0), point(0, 1)) }
+  expect bicycles().search(moved, 1, after: cursor) fails CursorFromElsewhere {}
+}
+
+test "paging carries on in a rebuilt index" {
+  query = Query { near: point(0, 0) }
+  first = bicycles().search(query, 3)
+  expect first.hits.map(hit => hit.id) == [5, 3, 2]
+
+  // Ad 2, on which the page ended, has been sold. Ad 6 is new and belongs on the page that's past.
+  var builder = Builder()
+  for (id, x, y) in [(3, 1, 1), (4, 0, 6), (6, 2, 2), (7, 5, 0)] {
+    builder.add(id, point(x, y), [])
+  }
+
+  expect builder.build().search(query, 3, after: first.next).hits.map(hit => hit.id) == [7, 4]
+}
+
+test "ads in one cell are paged through by id, from the lowest there is to the highest" {
+  ids = [Int.max_value(), 0, -1, Int.min_value(), 1, Int.min_value() + 1]
+  ads = ids.map(id => PlainAd { id, x: 9, y: 9, words: [] })
+  expect_agrees(
+    index_of(ads, each(1, 64)),
+    ads,
+    Query { near: point(9, each(9, 0)) },
+    each(1, 2, 6),
+  )
+}
+
+// Turns the pages to the end, and expects each to be the next part of the plain version's answer.
 fn expect_agrees(index: Index, ads: [PlainAd], query: Query, limit: PageSize) {
   expected = plain_search(ads, query.near.x, query.near.y, query.words, query.without)
-  hits = index.search(query, limit)
-  expect hits.map(hit => (hit.squared_distance, hit.id)) == expected.first_items(limit)
+  var shown = 0, cursor: Cursor? = none
+  loop {
+    page = index.search(query, limit, after: cursor)
+    ranks = page.hits.map(hit => (hit.squared_distance, hit.id))
+    expect ranks == expected[shown..].first_items(limit)
+    shown += ranks.size
+    expect (page.next is none) == (shown == expected.size)
+    cursor = page.next else break
+  }
 }
 
 // With few words and few cells, generated ads often match, tie and share a cell.

@@ -10,8 +10,15 @@ pub data Hit { id: Int, at: Point, squared_distance: Int }
 
 fn Hit.rank(self) -> Rank { Rank { squared_distance: @squared_distance, id: @id } }
 
-// Returns the first count matching ads in order of rank, or all of them if there are fewer.
-pub fn nearest(tree: SquareTree, filter: Filter, origin: Point, count: Size) -> List<Hit> {
+// Returns the first count matching ads that rank after `after`, in order, or all of them if there
+// are fewer.
+pub fn nearest(
+  tree: SquareTree,
+  filter: Filter,
+  origin: Point,
+  after: Rank,
+  count: Size,
+) -> List<Hit> {
   require count >= 1
 
   var best = Shortlist { capacity: count }, frontier = Heap<Unopened>(), numbers = List<u32>()
@@ -26,12 +33,14 @@ pub fn nearest(tree: SquareTree, filter: Filter, origin: Point, count: Size) -> 
       filter.scan(plan, edit numbers)
       for number in numbers {
         ad = tree.ads[number]
-        best.offer(Hit { id: ad.id, at: ad.at, squared_distance: origin.squared_distance(ad.at) })
+        hit = Hit { id: ad.id, at: ad.at, squared_distance: origin.squared_distance(ad.at) }
+        if after.is_before(hit.rank()) { best.offer(hit) }
       }
     } else {
       for child in square.first_child..square.first_child + square.child_count {
         best_rank = tree.squares[child].best_rank(origin)
-        if best.would_take(best_rank) {
+        is_spent = not after.is_before(tree.squares[child].worst_rank(origin))
+        if not is_spent and best.would_take(best_rank) {
           frontier.push(Unopened { best_rank, square: child }, is_nearer)
         }
       }
