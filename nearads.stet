@@ -90,6 +90,23 @@ pub type Cursor { near: Point, last: Rank }
 
 Cursor is Equal
 
+// The text is safe in a URL. It isn't secret or signed: it shows the point, and a forged cursor
+// only starts the same search at another distance.
+Cursor is Shown {
+  fn text(self) -> Text { "{@near.x}_{@near.y}_{@last.squared_distance}_{@last.id}" }
+}
+
+// Reads a cursor's text, or returns none if it isn't one.
+pub fn Cursor.parse(text: Str) -> Cursor? {
+  claim never panics
+
+  [x, y, distance, id] = text.split('_').list() else return none
+  near = Point { x: try Coordinate.of(try x.to_int()), y: try Coordinate.of(try y.to_int()) }
+  last = Rank { squared_distance: try distance.to_int(), id: try id.to_int() }
+  if last.squared_distance < 0 { return none }
+  Cursor { near, last }
+}
+
 // Distances from another point would put the ads in another order, and so repeat or skip some.
 pub data CursorFromElsewhere {}
 
