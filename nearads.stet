@@ -76,6 +76,9 @@ fn Builder.build_with(self, leaf_size: LeafSize) -> Index {
 // A fixed set of ads, ready to search.
 pub type Index { tree: SquareTree, lists: WordLists }
 
+// The size of the compressed lists, without the words themselves.
+pub fn Index.list_bytes(self) -> Size { @lists.byte_count() }
+
 // An ad matches if it has all of words and none of without. Either may be empty.
 pub data Query { near: Point, words: List<Str> = [], without: List<Str> = [] }
 

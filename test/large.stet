@@ -1,0 +1,48 @@
+// Compares an index of millions of ads with a plain scan of them all. The argument is the number of
+// ads, or else two million.
+import nearads { Cursor, Index, Query }
+import random
+import ../bench/market { Market, Search, ad_count_argument }
+
+// The squared distance and id of every matching ad, in order.
+fn plain_search(market: Market, query: Query) -> List<(Int, Int)> {
+  required = query.words.map(word => position_of(market, word))
+  excluded = query.without.map(word => position_of(market, word))
+  var found = List<(Int, Int)>()
+  for ad in market.ads {
+    if required.all(word => ad.words.has(word)) and not excluded.any(word => ad.words.has(word)) {
+      (across, up) = (Int(ad.at.x) - query.near.x, Int(ad.at.y) - query.near.y)
+      found.push((across * across + up * up, ad.id))
+    }
+  }
+
+  found.sorted()
+}
+
+fn position_of(market: Market, word: Str) -> u32 {
+  u32(market.vocabulary.find_where(known => known == word) else panic("{word} is in no ad"))
+}
+
+// Reads every page. They start with one hit, and grow until they have tens of thousands.
+fn all_pages(index: Index, query: Query) -> List<(Int, Int)> {
+  var found = List<(Int, Int)>(), cursor: Cursor? = none
+  loop {
+    page = index.search(query, 1 + found.size / 50, after: cursor)
+    for hit in page.hits { found.push((hit.squared_distance, hit.id)) }
+    cursor = page.next else return found
+  }
+}
+
+fn main() {
+  market = Market(ad_count_argument(2_000_000))
+  index = market.index()
+  var rng = random.new(3)
+  for search in Search.all {
+    for _ in 0..3 {
+      query = search.query(market.searcher(edit rng))
+      if all_pages(index, query) != plain_search(market, query) {
+        panic("{search.name} near {query.near} differs from the plain scan")
+      }
+    }
+  }
+}
