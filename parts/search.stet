@@ -22,15 +22,19 @@ pub fn nearest(
   require count >= 1
 
   var best = Shortlist { capacity: count }, frontier = Heap<Unopened>(), numbers = List<u32>()
+  var fruitless = 0  // This counts the candidates of the scans that found no match.
   root = tree.squares.first() else return []
   frontier.push(Unopened { best_rank: root.best_rank(origin), square: 0 }, is_nearer)
   while frontier.pop(is_nearer) is some(next) and best.would_take(next.best_rank) {
     square = tree.squares[next.square]
     plan = filter.plan(square.span) else continue
 
-    // A square with few candidates is quicker to scan than to split.
-    if plan.candidate_count <= tree.leaf_size {
+    // A square with few candidates is quicker to scan than to split. Words can be everywhere and
+    // yet seldom together, and then small squares only add overhead. So the limit grows with the
+    // work that has found nothing, which also bounds what a scan that's too large can waste.
+    if plan.candidate_count <= tree.leaf_size + fruitless / 8 {
       filter.scan(plan, edit numbers)
+      if numbers.is_empty() { fruitless += plan.candidate_count }
       for number in numbers {
         ad = tree.ads[number]
         hit = Hit { id: ad.id, at: ad.at, squared_distance: origin.squared_distance(ad.at) }
