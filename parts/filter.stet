@@ -53,22 +53,75 @@ pub fn Filter.plan(self, span: Span) -> Plan? {
   plan
 }
 
-// Replaces the contents of numbers with the span's matching ads.
-pub fn Filter.scan(self, plan: Plan, edit numbers: List<u32>) {
-  numbers.clear()
+// The memory that one search's scans share. After a scan, numbers has the matching ads.
+pub type Scanner { pub readonly numbers: List<u32>, entries: List<u32>, marks: List<u64> }
+
+pub fn Scanner.new() -> Scanner { Scanner { numbers: [], entries: [], marks: [] } }
+
+pub fn Scanner.scan(edit self, filter: Filter, plan: Plan) {
+  @numbers.clear()
   if plan.lead is some(lead) {
-    @required.sparse[lead].decode(plan.span, edit numbers)
-    for list in @required.dense { numbers.retain(number => list.has(number)) }
-    for list in @excluded.dense { numbers.retain(number => not list.has(number)) }
+    filter.required.sparse[lead].decode(plan.span, edit @numbers)
+    for list in filter.required.dense { keep(edit @numbers, number => list.has(number)) }
+    for list in filter.excluded.dense { keep(edit @numbers, number => not list.has(number)) }
   } else {
-    @combine_bitmaps(plan.span, edit numbers)
+    filter.combine_bitmaps(plan.span, edit @numbers)
   }
 
-  for i, list in @required.sparse {
-    if plan.lead != i { numbers.retain(number => list.has(number)) }
+  for i, list in filter.required.sparse {
+    if plan.lead != i { @sift(list, is_required: true) }
   }
 
-  for list in @excluded.sparse { numbers.retain(number => not list.has(number)) }
+  for list in filter.excluded.sparse { @sift(list, is_required: false) }
+}
+
+// Looking one number up in a sparse list takes about as long as decoding this many of its entries,
+// or clearing the marks of this many ads.
+const entries_per_lookup = 8
+const marks_per_lookup = 4096
+
+// Getting ready to decode takes about as long as this many lookups.
+const lookups_per_decode = 8
+
+// Keeps the numbers that are in a required word's list, or that aren't in an excluded one's.
+fn Scanner.sift(edit self, list: SparseList, is_required: Bool) {
+  count = @numbers.size
+  if count == 0 { return }
+  span = Span { start: @numbers[0], end: @numbers[count - 1] + 1 }
+  is_quicker_to_decode = count > lookups_per_decode
+    and span.size() <= count * marks_per_lookup
+    and list.count_in(span) <= count * entries_per_lookup
+
+  if not is_quicker_to_decode {
+    keep(edit @numbers, number => list.has(number) == is_required)
+    return
+  }
+
+  @entries.clear()
+  list.decode(span, edit @entries)
+  @marks.clear()
+  @marks.grow_by(span.size().ceil_div(64), 0)
+  for entry in @entries {
+    offset = entry - span.start
+    @marks[offset / 64] |= u64(1) << (offset % 64)
+  }
+
+  keep(edit @numbers, number => {
+    offset = number - span.start
+    ((@marks[offset / 64] >> (offset % 64)) & 1 == 1) == is_required
+  })
+}
+
+// This is `retain` without a branch, which the processor would often guess wrong.
+inline fn keep(edit numbers: List<u32>, is_wanted: fn(u32) -> Bool) {
+  var kept = 0
+  for i in 0..numbers.size {
+    number = numbers[i]
+    numbers[kept] = number
+    kept += Int(is_wanted(number))
+  }
+
+  numbers.truncate(kept)
 }
 
 // Appends the span's numbers that the dense words allow, testing a group of 64 at a time.

@@ -38,14 +38,15 @@ fn sample_lists() -> WordLists {
 }
 
 fn expect_scans(lists: WordLists, words: [Word], without: [Word], span: Span) {
-  var numbers = List<u32>()
+  var scanner = Scanner()
   if filter_of(lists, words, without) is some(filter) and filter.plan(span) is some(plan) {
-    numbers.push(7)  // This is left over from an earlier scan.
-    filter.scan(plan, edit numbers)
-    expect numbers.size <= plan.candidate_count
+    // An earlier scan has left these behind.
+    scanner = Scanner { numbers: [7], entries: [323], marks: [u64.max_value()] }
+    scanner.scan(filter, plan)
+    expect scanner.numbers.size <= plan.candidate_count
   }
 
-  expect numbers == numbers_where(number => {
+  expect scanner.numbers == numbers_where(number => {
     span.start <= number < span.end
       and words.all(word => has_word(number, word))
       and not without.any(word => has_word(number, word))

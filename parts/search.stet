@@ -1,6 +1,6 @@
 // Opens squares from nearest to farthest, until none is left that could improve the results.
 
-import ./filter { Filter }
+import ./filter { Filter, Scanner }
 import ./grid { Point }
 import ./rank { Rank }
 import ./squares { SquareTree }
@@ -21,7 +21,7 @@ pub fn nearest(
 ) -> List<Hit> {
   require count >= 1
 
-  var best = Shortlist { capacity: count }, frontier = Heap<Unopened>(), numbers = List<u32>()
+  var best = Shortlist { capacity: count }, frontier = Heap<Unopened>(), scanner = Scanner()
   var fruitless = 0  // This counts the candidates of the scans that found no match.
   root = tree.squares.first() else return []
   frontier.push(Unopened { best_rank: root.best_rank(origin), square: 0 }, is_nearer)
@@ -33,9 +33,9 @@ pub fn nearest(
     // yet seldom together, and then small squares only add overhead. So the limit grows with the
     // work that has found nothing, which also bounds what a scan that's too large can waste.
     if plan.candidate_count <= tree.leaf_size + fruitless / 8 {
-      filter.scan(plan, edit numbers)
-      if numbers.is_empty() { fruitless += plan.candidate_count }
-      for number in numbers {
+      scanner.scan(filter, plan)
+      if scanner.numbers.is_empty() { fruitless += plan.candidate_count }
+      for number in scanner.numbers {
         ad = tree.ads[number]
         hit = Hit { id: ad.id, at: ad.at, squared_distance: origin.squared_distance(ad.at) }
         if after.is_before(hit.rank()) { best.offer(hit) }

@@ -24,6 +24,10 @@ pub type SparseList {
   lows: [u8],
 }
 
+// An entry or a bit of the buckets. There are under 2^32 entries, and at most twice as many
+// buckets.
+type Position = Int where 0 <= it < 1 << 34
+
 type LowWidth = Int where 0 <= it < 32
 
 // Where the parts are, in bytes from the start of the list. That follows from the list's length and
@@ -87,21 +91,40 @@ pub fn SparseList.has(self, number: u32) -> Bool { @find(number).is_exact }
 
 // Appends the list's numbers that are in the span.
 pub fn SparseList.decode(self, span: Span, edit numbers: List<u32>) {
-  var entry = @find(span.start).entry
-  end = @find(span.end).entry
+  first = @find(span.start).entry
+  count = @find(span.end).entry - first
+  start = numbers.size
+  numbers.grow_by(count, 0)
 
   // An entry's 1 comes after a 1 for each earlier entry, and a 0 for each earlier bucket.
-  var at = entry + (Int(span.start) >> @low_width)
-  while entry < end {
+  @read_buckets(first + (Int(span.start) >> @low_width), first, edit numbers[start..])
+  @add_lows(first, edit numbers[start..])
+}
+
+// Fills buckets with those of the entries from first on, whose 1s begin at or after start.
+fn SparseList.read_buckets(self, start: Position, first: Position, edit buckets: [u32]) {
+  var at = start, done = 0
+  while done < buckets.size {
     var ones = bits.load(@buckets, at, window_size)
-    for _ in 0..min(ones.count_ones(), end - entry) {
-      bucket = at + ones.trailing_zeros() - entry
-      numbers.push(u32((bucket << @low_width) | @low(entry)))
-      ones &= ones - 1
-      entry += 1
+    zeros_before = at - first - done
+    edit batch = buckets[done..min(done + ones.count_ones(), buckets.size)]
+    for i, edit bucket in batch {
+      bucket = u32(zeros_before + ones.trailing_zeros() - i)
+      ones &= ones -% 1
     }
 
+    done += batch.size
     at += window_size
+  }
+}
+
+// Turns the buckets of the entries from first on into their numbers.
+fn SparseList.add_lows(self, first: Position, edit numbers: [u32]) {
+  require numbers.size < 1 << 32
+
+  width = @low_width
+  for i, edit number in numbers {
+    number = u32((u64(number) << width) | bits.load(@lows, (first + i) * width, width))
   }
 }
 
