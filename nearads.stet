@@ -93,6 +93,11 @@ pub type Cursor { near: Point, last: Rank }
 
 Cursor is Equal
 
+// Whether a hit belongs on the cursor's page or an earlier one.
+pub spec fn Cursor.has_passed(self, hit: Hit) -> Bool {
+  (hit.squared_distance, hit.id) <= (@last.squared_distance, @last.id)
+}
+
 // The text is safe in a URL. It isn't secret or signed: it shows the point, and a forged cursor
 // only starts the same search at another distance.
 Cursor is Shown {
@@ -122,6 +127,28 @@ CursorFromElsewhere is Shown {
 pub fn Index.search(self, query: Query, limit: PageSize, after: Cursor? = none) -> Page
     fails CursorFromElsewhere {
   claim fails == (after is some(cursor) and cursor.near != query.near)
+  claim if succeeds {
+    result.hits.size <= limit and search.is_in_order(result.hits)
+  }
+
+  claim if succeeds {
+    every hit in result.hits { hit.squared_distance == query.near.squared_distance(hit.at) }
+  }
+
+  // The page lies between the two cursors, so no later page can go back to it.
+  claim if succeeds and after is some(cursor) {
+    every hit in result.hits { not cursor.has_passed(hit) }
+  }
+
+  claim if succeeds and result.next is some(next) {
+    next.near == query.near and every hit in result.hits { next.has_passed(hit) }
+  }
+
+  claim if succeeds and after is some(cursor) and result.next is some(next) {
+    every hit: Hit {
+      if cursor.has_passed(hit) { next.has_passed(hit) }
+    }
+  }
 
   if after is some(cursor) and cursor.near != query.near { fail CursorFromElsewhere {} }
   filter = Filter(@lists, query.words, query.without) else return Page { hits: [], next: none }

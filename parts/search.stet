@@ -21,6 +21,13 @@ pub fn nearest(
 ) -> List<Hit> {
   require count >= 1
 
+  claim result.size <= count
+  claim every hit in result {
+    hit.squared_distance == origin.squared_distance(hit.at) and after.is_before(hit.rank())
+  }
+
+  claim is_in_order(result)
+
   var best = Shortlist { capacity: count }, frontier = Heap<Unopened>(), scanner = Scanner()
   var fruitless = 0  // This counts the candidates of the scans that found no match.
   root = tree.squares.first() else return []
@@ -52,6 +59,15 @@ pub fn nearest(
   }
 
   best.into_sorted()
+}
+
+pub spec fn is_in_order(hits: [Hit]) -> Bool {
+  every later in 0..hits.size {
+    every earlier in 0..later {
+      (hits[earlier].squared_distance, hits[earlier].id)
+        <= (hits[later].squared_distance, hits[later].id)
+    }
+  }
 }
 
 data Unopened { best_rank: Rank, square: Size }
