@@ -83,6 +83,7 @@ pub fn Bounds.nearest(self, origin: Point) -> Int {
   prove every point: Point {
     if @has(point) { across * across + up * up <= origin.squared_distance(point) }
   } by {
+    // Along each axis, the point is at least as far away as the gap to the rectangle.
     squares_grow(across, origin.x - point.x)
     squares_grow(up, origin.y - point.y)
   }
@@ -102,7 +103,7 @@ pub fn Bounds.farthest(self, origin: Point) -> Int {
     if @has(point) { across * across + up * up >= origin.squared_distance(point) }
   } by {
     squares_grow(origin.x - point.x, across)
-    squares_grow(origin.y - point.y, up)
+    squares_grow(origin.y - point.y, up)  // Neither axis goes past the farther edge.
   }
 
   squared_length(across, up)
