@@ -37,6 +37,8 @@ pub fn DenseList.write(edit storage: [u8], numbers: [u32], ad_count: u32) {
 
 // Reads, in place, the list that was written at the start of storage.
 pub fn DenseList.new(storage: [u8], ad_count: u32) -> DenseList {
+  require storage.size >= DenseList.size_for(ad_count)
+
   size = bitmap_size(ad_count)
   DenseList { bitmap: storage[..size], counts: storage[size..] }
 }

@@ -73,6 +73,8 @@ pub fn SparseList.write(edit storage: [u8], numbers: [u32], ad_count: u32) {
 
 // Reads, in place, the list that was written at the start of storage.
 pub fn SparseList.new(storage: [u8], count: Size, ad_count: u32) -> SparseList {
+  require storage.size >= SparseList.size_for(count, ad_count) + bits.padding
+
   layout = Layout(count, ad_count)
   SparseList {
     count,
