@@ -1,5 +1,5 @@
 // Compares an index of millions of ads with a plain scan of them all. The argument is the number of
-// ads, or else two million.
+// ads, of a million or more, or else two million.
 import nearads { Cursor, Index, Query }
 import random
 import ../bench/market { Market, Search, ad_count_argument }
@@ -33,10 +33,33 @@ fn all_pages(index: Index, query: Query) -> List<(Int, Int)> {
   }
 }
 
+// A search that skipped no squares would still give the right answers, so only its time shows it.
+// It's normally thousands of times quicker than the plain scan, even halfway through the results.
+fn check_skipping(market: Market, index: Index, query: Query) {
+  plain_start = Clock.monotonic()
+  match_count = plain_search(market, query).size
+  allowed = (Clock.monotonic() - plain_start) / 200
+  halfway = index.search(query, match_count.ceil_div(2)).next
+  for cursor in [none, halfway] {
+    // Of many tries, one is bound to run undisturbed.
+    var quickest = 1h
+    for _ in 0..100 {
+      start = Clock.monotonic()
+      if index.search(query, 20, after: cursor).hits.is_empty() { panic("a page is empty") }
+      quickest = min(quickest, Clock.monotonic() - start)
+    }
+
+    if quickest > allowed {
+      panic("a page took {quickest}, which is more than {allowed}")
+    }
+  }
+}
+
 fn main() {
   market = Market(ad_count_argument(2_000_000))
   index = market.index()
   var rng = random.new(3)
+  check_skipping(market, index, Search.no_words.query(market.searcher(edit rng)))
   for search in Search.all {
     for _ in 0..3 {
       query = search.query(market.searcher(edit rng))
