@@ -43,6 +43,10 @@ pub fn Builder.new() -> Builder { Builder { ads: [], ids: Set(), positions: Map(
 pub fn Builder.add(edit self, id: Int, at: Point, words: [Str]) fails AddError {
   claim fails == ((old @ids).has(id) or old @ads.size >= max_ads)
   claim if fails { identical(self, old self) }
+  claim if succeeds {
+    @ads == old @ads + [Ad { id, at }]
+      and every other: Int { @ids.has(other) == (other == id or (old @ids).has(other)) }
+  }
 
   if @ids.has(id) { fail :duplicate_id(id) }
   if @ads.size >= max_ads { fail :full }
