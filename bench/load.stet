@@ -1,0 +1,73 @@
+// Times the load in TICKET.md. The arguments are the numbers of ads and of searches, or else ten
+// million and a million. Making up the ads and the searches isn't timed.
+import nearads { Builder, Cursor, Index, Query }
+import parallel
+import ./country { Country, Visit }
+
+const page_size = 20
+const batch_size = 20_000
+
+fn timed_index(country: Country) -> Index {
+  var builder = Builder(), adding = 0s
+  for first in 0..country.ad_count by batch_size {
+    count = min(batch_size, country.ad_count - first)
+    listings = parallel.filled_by(count, i => country.listing(first + i))
+    words = parallel.map(listings, listing => listing.words.words().list())
+    start = Clock.monotonic()
+    for i, listing in listings { builder.add(listing.id, listing.at, words[i]) }
+    adding += Clock.monotonic() - start
+  }
+
+  start = Clock.monotonic()
+  index = builder.build()
+  Console.print("add {adding.ms()} ms, build {(Clock.monotonic() - start).ms()} ms")
+  index
+}
+
+// The digest covers every hit and cursor, so two builds can be compared by it.
+data Tally { pages: Int = 0, hits: Int = 0, digest: u64 = 0 }
+
+fn Tally.note(edit self, number: Int) {
+  @digest = (@digest.rotate_left(5) ^ u64.wrap(number)) *% 0x9e37_79b9_7f4a_7c15
+}
+
+fn Tally.browse(edit self, index: Index, visit: Visit) {
+  query = Query {
+    near: visit.near,
+    words: visit.words.words().list(),
+    without: visit.without.words().list(),
+  }
+
+  var cursor: Cursor? = none
+  for _ in 0..visit.page_count {
+    page = index.search(query, page_size, after: cursor)
+    @pages += 1
+    @hits += page.hits.size
+    for hit in page.hits { @note(hit.id ^ hit.squared_distance ^ hit.at.x) }
+    link = (page.next else break).text()
+    @note(link.size)
+    cursor = Cursor.parse(link) else panic("{link} isn't a cursor")
+  }
+}
+
+fn main() {
+  (ad_count, search_count) = match Env.args() {
+    [] => (10_000_000, 1_000_000)
+    [ads, searches] if ads.to_int() is some(a) and a >= 1 and searches.to_int() is some(s) => (a, s)
+    else => panic("the arguments are the numbers of ads and of searches")
+  }
+
+  country = Country(ad_count)
+  index = timed_index(country)
+  var tally = Tally {}, searching = 0s
+  for first in 0..search_count by batch_size {
+    visits =
+      parallel.filled_by(min(batch_size, search_count - first), i => country.visit(first + i))
+    start = Clock.monotonic()
+    for visit in visits { tally.browse(index, visit) }
+    searching += Clock.monotonic() - start
+  }
+
+  Console.print("search {searching.ms()} ms, lists {index.list_bytes() / 1_000_000} MB")
+  Console.print("{tally.pages} pages, {tally.hits} hits, digest {tally.digest.hex(16)}")
+}
