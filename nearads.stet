@@ -3,13 +3,13 @@
 
 pub module
 
-import sorted/numbers { sort_u32s }
 import ./parts/filter { Filter }
 import ./parts/grid
 import ./parts/lists { WordLists }
 import ./parts/rank { Rank, before_all }
 import ./parts/search
 import ./parts/squares { Ad, LeafSize, SquareTree, curve_order }
+import ./parts/word_log { WordLog }
 
 // A column or a row of the grid, from 0 to 2^31 - 1.
 pub type Coordinate = grid.Coordinate
@@ -34,10 +34,10 @@ AddError is Shown {
   }
 }
 
-// Collects ads, in any order. Each word has the positions in ads of those that use it.
-pub type Builder { ads: List<Ad>, ids: Set<Int>, positions: Map<Text, List<u32>> }
+// Collects ads, in any order.
+pub type Builder { ads: List<Ad>, ids: Set<Int>, words: WordLog }
 
-pub fn Builder.new() -> Builder { Builder { ads: [], ids: Set(), positions: Map() } }
+pub fn Builder.new() -> Builder { Builder { ads: [], ids: Set(), words: WordLog() } }
 
 // Adds an ad. Words are compared byte for byte, and repeating one makes no difference.
 pub fn Builder.add(edit self, id: Int, at: Point, words: [Str]) fails AddError {
@@ -50,31 +50,21 @@ pub fn Builder.add(edit self, id: Int, at: Point, words: [Str]) fails AddError {
 
   if @ids.has(id) { fail :duplicate_id(id) }
   if @ads.size >= max_ads { fail :full }
-  position = u32(@ads.size)
   @ids.add(id)
   @ads.push(Ad { id, at })
-  for word in words {
-    edit positions = @positions.get_or_insert(word, [])
-    if positions.last() != position { positions.push(position) }
-  }
+  @words.add(words)
 }
 
-pub fn Builder.build(self) -> Index { @build_with(leaf_size: 64) }
+// The builder's memory is freed as the index grows. A caller that goes on using the builder gives
+// this a copy of it.
+pub fn Builder.build(take self) -> Index { @build_with(leaf_size: 64) }
 
 // Tests pass a small leaf size, so that a few ads make a deep tree.
-fn Builder.build_with(self, leaf_size: LeafSize) -> Index {
-  order = curve_order(@ads)
-  var number_at = List.filled(order.size, u32(0))
-  for number, position in order { number_at[position] = u32(number) }
-
-  var lists = WordLists(u32(order.size))
-  for word, positions in @positions {
-    var numbers = positions.map(position => number_at[position])
-    sort_u32s(edit numbers)
-    lists.add(word, numbers)
-  }
-
-  Index { tree: SquareTree(order.map(position => @ads[position]), leaf_size), lists }
+fn Builder.build_with(take self, leaf_size: LeafSize) -> Index {
+  Builder { ads, words, .. } = take self
+  order = curve_order(ads)
+  lists = WordLists(words.finish(), order)
+  Index { tree: SquareTree(order.map(position => ads[position]), leaf_size), lists }
 }
 
 // A fixed set of ads, ready to search.

@@ -53,6 +53,19 @@ test "an id can't be used twice" {
   expect ids_found(builder.build(), Query { near: point(0, 0), words: ["lamp"] }) == []
 }
 
+fn size_of_index(builder: Builder) -> Size {
+  ids_found(builder.build(), Query { near: point(0, 0), words: ["sofa"] }).size
+}
+
+test "a builder can be built, added to and built again" {
+  var builder = Builder()
+  builder.add(1, point(0, 0), ["sofa"])
+  first = builder.build()
+  builder.add(2, point(0, 0), ["sofa"])
+  expect size_of_index(builder) == 2 and size_of_index(builder) == 2
+  expect ids_found(first, Query { near: point(0, 0), words: ["sofa"] }) == [1]
+}
+
 test "distances that a float couldn't tell apart are in order" {
   var builder = Builder()
   builder.add(1, point(edge, 1), [])

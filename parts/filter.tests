@@ -1,3 +1,5 @@
+import ./samples { lists_of }
+
 const ad_count = 400
 
 // The first three are dense, and the rest are sparse. In its own part of the map, local is the more
@@ -27,14 +29,9 @@ fn numbers_where(is_wanted: fn(Int) -> Bool) -> List<u32> {
 }
 
 fn sample_lists() -> WordLists {
-  var lists = WordLists(ad_count)
-  for word in Word.all {
-    if word != :unknown {
-      lists.add(word.name, numbers_where(number => has_word(number, word)))
-    }
-  }
-
-  lists
+  lists_of(ad_count, number => {
+    Word.all.filter(word => has_word(number, word)).map(word => "{word.name}")
+  })
 }
 
 fn expect_scans(lists: WordLists, words: [Word], without: [Word], span: Span) {

@@ -2,8 +2,10 @@
 
 import ./bits
 import ./dense { DenseList }
+import ./keys { KeyTable, Spellings }
 import ./span { Span }
 import ./sparse { SparseList }
+import ./word_log { Logged }
 
 // A word gets a bitmap if at least one ad in this many has it. That takes up to 18 bits an entry,
 // where Elias-Fano would take 7, but it lets a search test 64 ads at once.
@@ -27,14 +29,35 @@ pub fn AdList.has(self, number: u32) -> Bool {
 
 data Entry { offset: Size, count: u32 }
 
-pub type WordLists { ad_count: u32, entries: Map<Text, Entry>, storage: List<u8> }
-
-pub fn WordLists.new(ad_count: u32) -> WordLists {
-  WordLists { ad_count, entries: Map(), storage: List.filled(bits.padding, u8(0)) }
+pub type WordLists {
+  ad_count: u32,
+  spellings: Spellings,
+  entries: KeyTable<Entry>,
+  storage: List<u8>,
 }
 
-// Stores a new word's list. The numbers must rise.
-pub fn WordLists.add(edit self, word: Str, numbers: [u32]) {
+// order has the position in the log of each ad, by its number.
+pub fn WordLists.new(take logged: Logged, order: [u32]) -> WordLists {
+  Logged { words, keys, spellings } = take logged
+  var numbers_by_word = List.filled(keys.size, List<u32>())
+  for number, position in order {
+    words.each_of(position, word => numbers_by_word[word].push(u32(number)))
+  }
+
+  var lists = WordLists {
+    ad_count: u32(order.size),
+    spellings,
+    entries: KeyTable(keys.size * 3 / 2, Entry { offset: 0, count: 0 }),
+    storage: List.filled(bits.padding, u8(0)),
+  }
+
+  entries = numbers_by_word.map(numbers => lists.store(numbers))
+  lists.entries.add_all(keys, word => entries[word])
+  lists
+}
+
+// Stores a word's list. The numbers must rise.
+fn WordLists.store(edit self, numbers: [u32]) -> Entry {
   require numbers.last() is some(last) and last < @ad_count
 
   // The new list starts in the padding, and the padding moves to the new end.
@@ -47,14 +70,14 @@ pub fn WordLists.add(edit self, word: Str, numbers: [u32]) {
     SparseList.write(edit @storage[entry.offset..], numbers, @ad_count)
   }
 
-  @entries.put(word, entry)
+  entry
 }
 
 // Returns none if no ad has the word.
 pub fn WordLists.get(self, word: Str) -> AdList? {
   from self
 
-  entry = try @entries.get(word)
+  entry = try @entries.get(try @spellings.get(word))
   if @is_dense(entry) {
     :dense(DenseList(@storage[entry.offset..], @ad_count))
   } else {

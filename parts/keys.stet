@@ -1,0 +1,102 @@
+// Words as keys of a fixed size, and a hash table of them whose slots can be fetched ahead of time.
+
+// Two words have the same key only if they're the same word. The low byte of high is never 0.
+pub data Key { low: u64, high: u64 }
+
+const no_key = Key { low: 0, high: 0 }
+const longest_short_word = 15
+const zeros: [u8; 8] = [0; 8]
+
+pub inline fn is_short(word: Str) -> Bool { 1 <= word.size <= longest_short_word }
+
+// Packs a short word's bytes and its size. Sizes can't be predicted, so this has no branch on one.
+// It reads overlapping pieces, and zeros in place of a piece that the word is too short for.
+pub inline fn Key.of_short(word: Str) -> Key {
+  require is_short(word)
+
+  (bytes, size) = (word.bytes, word.size)
+  four = if size >= 4 { bytes } else { zeros[..4] }
+  eight = if size >= 8 { bytes } else { zeros[..8] }
+  ends = u64(four.load_le32(0)) | (u64(four.load_le32(four.size - 4)) << 32)
+  three = u64(bytes[0]) | (u64(bytes[size / 2]) << 8) | (u64(bytes[size - 1]) << 16)
+
+  // The middle's first byte is one of the word's first four, so the size can take its place.
+  middle = eight.load_le64(min(3, eight.size - 8))
+  Key { low: ends | (three * u64(Int(size < 4))), high: (middle & ~0xff) | u64(size) }
+}
+
+// Gives each word a key. One that's empty or too long to pack gets a serial number instead.
+pub type Spellings { others: Map<Text, Key> }
+
+pub fn Spellings.new() -> Spellings { Spellings { others: Map() } }
+
+pub inline fn Spellings.add(edit self, word: Str) -> Key {
+  if is_short(word) { Key.of_short(word) } else { @add_other(word) }
+}
+
+fn Spellings.add_other(edit self, word: Str) -> Key {
+  @others.get_or_insert(word, Key { low: u64(@others.size), high: longest_short_word + 1 })
+}
+
+// Returns none only for a word that was never added.
+pub inline fn Spellings.get(self, word: Str) -> Key? {
+  if is_short(word) { Key.of_short(word) } else { @others.get(word) }
+}
+
+// A key is in one of this many slots from its home, or else in crowded. Anyone can write an ad, so
+// words that were chosen to share a home mustn't make lookups slow.
+const max_probes = 32
+
+data Slot<V: Plain> { key: Key, value: V }
+
+pub type KeyTable<V: Plain> {
+  pub readonly home_count: Size,
+  slots: List<Slot<V>>,
+  crowded: Map<Key, V>,
+}
+
+// The table works with any number of keys, and is quick with up to two thirds of home_count.
+pub fn KeyTable.new(home_count: Size, blank: V) -> KeyTable<V> {
+  slots = List.filled(home_count + max_probes, Slot { key: no_key, value: blank })
+  KeyTable { home_count, slots, crowded: Map() }
+}
+
+pub inline fn KeyTable.home(self, key: Key) -> Size {
+  mixed = (key.low ^ (key.high *% 0xd6e8_feb8_6659_fd93)) *% 0x9e37_79b9_7f4a_7c15
+  Int(mixed.mul_high(u64(@home_count)))
+}
+
+pub inline fn KeyTable.prefetch(self, home: Size) { @slots.prefetch(home) }
+
+pub inline fn KeyTable.get(self, key: Key) -> V? { @get_from(@home(key), key) }
+
+// For a caller that has already worked out the key's home.
+pub inline fn KeyTable.get_from(self, home: Size, key: Key) -> V? {
+  for slot in @slots[home..home + max_probes] {
+    if (slot.key.low ^ key.low) | (slot.key.high ^ key.high) == 0 { return slot.value }
+    if slot.key.high == 0 { return none }
+  }
+
+  @crowded.get(key)
+}
+
+// Adds a key that isn't in the table yet. Earlier keys get the better slots.
+pub fn KeyTable.add(edit self, key: Key, value: V) {
+  home = @home(key)
+  for edit slot in @slots[home..home + max_probes] {
+    if slot.key.high == 0 {
+      slot = Slot { key, value }
+      return
+    }
+  }
+
+  @crowded.put(key, value)
+}
+
+// Adds many keys, each with the value for its position.
+pub fn KeyTable.add_all(edit self, keys: [Key], value_at: fn(Size) -> V) {
+  for i, key in keys {
+    if keys.get(i + 16) is some(later) { @prefetch(@home(later)) }
+    @add(key, value_at(i))
+  }
+}

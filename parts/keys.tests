@@ -1,0 +1,35 @@
+test "a word's key changes with each of its bytes, and with its size" {
+  var spellings = Spellings(), words = Set<Text>()
+  for size in 0..=20 {
+    for filler in ["\0", "a"] {
+      words.add(filler.repeat(size))
+      for at in 0..size {
+        for other in ["\0", "a", "b"] {
+          words.add(filler.repeat(at) + other + filler.repeat(size - at - 1))
+        }
+      }
+    }
+  }
+
+  keys = words.keys().map(word => spellings.add(word))
+  expect Set.of(keys).size == words.size
+  expect keys.all(key => key.high & 0xff != 0)
+  for i, word in words.keys() { expect spellings.get(word) == keys[i] }
+  expect spellings.get("a long word that was never added") is none
+}
+
+test "only equal words have equal keys" (a: Text, b: Text) {
+  var spellings = Spellings()
+  first = spellings.add(a)
+  expect (first == spellings.add(b)) == (a == b)
+}
+
+// With one home, every key collides, and most don't fit in the slots.
+test "a table finds its keys and no others, however many share a home" {
+  keys = List.filled_by(200, i => Key.of_short("word{i}"))
+  var numbers = KeyTable<Int>(each(0, 1, 90, 400), 0)
+  numbers.add_all(keys[..100], i => i)
+  for i, key in keys {
+    expect numbers.get(key) == if i < 100 { i } else { none }
+  }
+}

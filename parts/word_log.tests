@@ -1,0 +1,27 @@
+fn expect_reads_back(ads: [List<Text>]) {
+  var log = WordLog()
+  for words in ads { log.add(words.map(word => word[..])) }
+  logged = log.finish()
+  expect logged.keys.size == Set.of(ads.flatten()).size
+  for position, words in ads {
+    var keys = List<Key>()
+    logged.words.each_of(u32(position), number => keys.push(logged.keys[number]))
+    expect keys.size == Set.of(words).size
+    expect words.all(word => logged.spellings.get(word) is some(key) and keys.has(key))
+  }
+}
+
+test "each ad's words are read back, once each" (ads: List<List<Text>>) { expect_reads_back(ads) }
+
+test "repeats are dropped from ads on both sides of the window's size" {
+  sizes = [window_size - 1, window_size, window_size + 1, 300]
+  period = each(1, 31, 32, 290)
+  expect_reads_back(sizes.map(size => List.filled_by(size, i => "{i % period}")))
+}
+
+// The later batches have more words, and so longer numbers.
+test "ads are read back across batches and rounds" {
+  round = ads_per_batch * drafts_per_round
+  count = each(ads_per_batch, round, round + ads_per_batch + 1)
+  expect_reads_back(List.filled_by(count, i => ["{i % 3}", "{max(i - round, 0)}"]))
+}
