@@ -3,12 +3,13 @@
 
 pub module
 
+import ./parts/ad_log { Ad, AdLog }
 import ./parts/filter { Filter }
 import ./parts/grid
 import ./parts/lists { WordLists }
 import ./parts/rank { Rank, before_all }
 import ./parts/search
-import ./parts/squares { Ad, LeafSize, SquareTree, curve_order }
+import ./parts/squares { LeafSize, SquareTree, curve_order }
 import ./parts/word_log { WordLog }
 
 // A column or a row of the grid, from 0 to 2^31 - 1.
@@ -35,23 +36,19 @@ AddError is Shown {
 }
 
 // Collects ads, in any order.
-pub type Builder { ads: List<Ad>, ids: Set<Int>, words: WordLog }
+pub type Builder { log: AdLog, words: WordLog }
 
-pub fn Builder.new() -> Builder { Builder { ads: [], ids: Set(), words: WordLog() } }
+pub fn Builder.new() -> Builder { Builder { log: AdLog(), words: WordLog() } }
 
 // Adds an ad. Words are compared byte for byte, and repeating one makes no difference.
 pub fn Builder.add(edit self, id: Int, at: Point, words: [Str]) fails AddError {
-  claim fails == ((old @ids).has(id) or old @ads.size >= max_ads)
+  tested claim fails == ((old @log.ads).any(ad => ad.id == id) or old @log.ads.size >= max_ads)
   claim if fails { identical(self, old self) }
-  claim if succeeds {
-    @ads == old @ads + [Ad { id, at }]
-      and every other: Int { @ids.has(other) == (other == id or (old @ids).has(other)) }
-  }
+  claim if succeeds { @log.ads == old @log.ads + [Ad { id, at }] }
 
-  if @ids.has(id) { fail :duplicate_id(id) }
-  if @ads.size >= max_ads { fail :full }
-  @ids.add(id)
-  @ads.push(Ad { id, at })
+  if @log.has(id) { fail :duplicate_id(id) }
+  if @log.ads.size >= max_ads { fail :full }
+  @log.add(Ad { id, at })
   @words.add(words)
 }
 
@@ -61,7 +58,8 @@ pub fn Builder.build(take self) -> Index { @build_with(leaf_size: 64) }
 
 // Tests pass a small leaf size, so that a few ads make a deep tree.
 fn Builder.build_with(take self, leaf_size: LeafSize) -> Index {
-  Builder { ads, words, .. } = take self
+  Builder { log, words } = take self
+  ads = log.into_ads()
   order = curve_order(ads)
   lists = WordLists(words.finish(), order)
   Index { tree: SquareTree(order.map(position => ads[position]), leaf_size), lists }

@@ -1,5 +1,7 @@
 // Words as keys of a fixed size, and a hash table of them whose slots can be fetched ahead of time.
 
+import hint
+
 // Two words have the same key only if they're the same word. The low byte of high is never 0.
 pub data Key { low: u64, high: u64 }
 
@@ -35,6 +37,7 @@ pub inline fn Spellings.add(edit self, word: Str) -> Key {
 }
 
 fn Spellings.add_other(edit self, word: Str) -> Key {
+  hint.no_inline()
   @others.get_or_insert(word, Key { low: u64(@others.size), high: longest_short_word + 1 })
 }
 

@@ -1,10 +1,9 @@
 // Numbers the ads along the Z-order curve, and keeps a tree of the map's squares.
 
+import ./ad_log { Ad }
 import ./grid { Bounds, Point }
 import ./rank { Rank }
 import ./span { Span }
-
-pub data Ad { id: Int, at: Point }
 
 // The bounds are those of the square's ads, which can be much tighter than its own edges.
 pub data Square {
@@ -20,14 +19,14 @@ pub spec fn Square.covers(self, ad: Ad) -> Bool {
   @bounds.has(ad.at) and @lowest_id <= ad.id <= @highest_id
 }
 
-pub spec fn Ad.rank(self, origin: Point) -> Rank {
-  Rank { squared_distance: origin.squared_distance(@at), id: @id }
+pub spec fn rank_of(ad: Ad, origin: Point) -> Rank {
+  Rank { squared_distance: origin.squared_distance(ad.at), id: ad.id }
 }
 
 // No ad in the square ranks before this.
 pub fn Square.best_rank(self, origin: Point) -> Rank {
   claim every ad: Ad {
-    if @covers(ad) { not ad.rank(origin).is_before(result) }
+    if @covers(ad) { not rank_of(ad, origin).is_before(result) }
   }
 
   Rank { squared_distance: @bounds.nearest(origin), id: @lowest_id }
@@ -36,7 +35,7 @@ pub fn Square.best_rank(self, origin: Point) -> Rank {
 // No ad in the square ranks after this.
 pub fn Square.worst_rank(self, origin: Point) -> Rank {
   claim every ad: Ad {
-    if @covers(ad) { not result.is_before(ad.rank(origin)) }
+    if @covers(ad) { not result.is_before(rank_of(ad, origin)) }
   }
 
   Rank { squared_distance: @bounds.farthest(origin), id: @highest_id }
