@@ -1,8 +1,10 @@
 // Every word's list of ads, packed into one run of bytes.
 
+import parallel
 import ./bits
 import ./dense { DenseList }
 import ./keys { KeyTable, Spellings }
+import ./postings { Postings, Ranking }
 import ./span { Span }
 import ./sparse { SparseList }
 import ./word_log { Logged }
@@ -39,38 +41,61 @@ pub type WordLists {
 // order has the position in the log of each ad, by its number.
 pub fn WordLists.new(take logged: Logged, order: [u32]) -> WordLists {
   Logged { words, keys, spellings } = take logged
-  var numbers_by_word = List.filled(keys.size, List<u32>())
-  for number, position in order {
-    words.each_of(position, word => numbers_by_word[word].push(u32(number)))
+  ad_count = u32(order.size)
+  uses = words.count_uses(keys.size)
+  ranking = Ranking(uses, max(uses.sum(count => Int(count)) / group_count, smallest_group))
+  var postings = Postings(words, order, ranking)
+
+  // Each group's lists are followed by padding, so that it can be written apart from the others.
+  var offsets = List<Size>(), bounds: List<Size> = [0], size: Size = 0
+  for group in 0..ranking.group_count() {
+    for count in ranking.counts[ranking.group_bounds[group]..ranking.group_bounds[group + 1]] {
+      offsets.push(size)
+      size += size_for(count, ad_count)
+    }
+
+    size += bits.padding
+    bounds.push(size)
   }
 
-  var lists = WordLists {
-    ad_count: u32(order.size),
-    spellings,
-    entries: KeyTable(keys.size * 3 / 2, Entry { offset: 0, count: 0 }),
-    storage: List.filled(bits.padding, u8(0)),
+  var storage = List.filled(size, u8(0))
+  for tier in 0..ranking.tier_count() {
+    (first, end) = ranking.groups_of(tier)
+    parallel.parts(edit storage, bounds[first..end + 1], (i, edit part) => {
+      postings.each_list(ranking, first + i, (rank, numbers) => {
+        write(edit part[offsets[rank] - bounds[first + i]..], numbers, ad_count)
+      })
+    })
+
+    postings.free(tier)
   }
 
-  entries = numbers_by_word.map(numbers => lists.store(numbers))
-  lists.entries.add_all(keys, word => entries[word])
-  lists
+  var entries = KeyTable(keys.size * 3 / 2, Entry { offset: 0, count: 0 })
+  entries.add_all(ranking.words.map(word => keys[word]), rank => {
+    Entry { offset: offsets[rank], count: ranking.counts[rank] }
+  })
+
+  WordLists { ad_count, spellings, entries, storage }
 }
 
-// Stores a word's list. The numbers must rise.
-fn WordLists.store(edit self, numbers: [u32]) -> Entry {
-  require numbers.last() is some(last) and last < @ad_count
+// The words are cut into about this many groups, unless those would have fewer entries than this.
+const group_count = 512
+const smallest_group = 1 << 14
 
-  // The new list starts in the padding, and the padding moves to the new end.
-  entry = Entry { offset: @storage.size - bits.padding, count: u32(numbers.size) }
-  if @is_dense(entry) {
-    @storage.grow_by(DenseList.size_for(@ad_count), 0)
-    DenseList.write(edit @storage[entry.offset..], numbers, @ad_count)
+fn size_for(count: u32, ad_count: u32) -> Size {
+  if is_dense(count, ad_count) {
+    DenseList.size_for(ad_count)
   } else {
-    @storage.grow_by(SparseList.size_for(entry.count, @ad_count), 0)
-    SparseList.write(edit @storage[entry.offset..], numbers, @ad_count)
+    SparseList.size_for(count, ad_count)
   }
+}
 
-  entry
+fn write(edit storage: [u8], numbers: [u32], ad_count: u32) {
+  if is_dense(u32(numbers.size), ad_count) {
+    DenseList.write(edit storage, numbers, ad_count)
+  } else {
+    SparseList.write(edit storage, numbers, ad_count)
+  }
 }
 
 // Returns none if no ad has the word.
@@ -78,7 +103,7 @@ pub fn WordLists.get(self, word: Str) -> AdList? {
   from self
 
   entry = try @entries.get(try @spellings.get(word))
-  if @is_dense(entry) {
+  if is_dense(entry.count, @ad_count) {
     :dense(DenseList(@storage[entry.offset..], @ad_count))
   } else {
     :sparse(SparseList(@storage[entry.offset..], entry.count, @ad_count))
@@ -87,4 +112,4 @@ pub fn WordLists.get(self, word: Str) -> AdList? {
 
 pub fn WordLists.byte_count(self) -> Size { @storage.size }
 
-fn WordLists.is_dense(self, entry: Entry) -> Bool { Int(entry.count) * dense_ratio >= @ad_count }
+fn is_dense(count: u32, ad_count: u32) -> Bool { Int(count) * dense_ratio >= ad_count }

@@ -165,12 +165,61 @@ pub fn WordLog.finish(take self) -> Logged {
   }
 }
 
-// Visits the number of each of an ad's words, once.
-pub inline fn AdWords.each_of(self, position: u32, visit: fn(u32)) {
-  batch = @batches[position / ads_per_batch]
-  at = Int(position % ads_per_batch)
-  mask = u32.max_value() >> (32 - 8 * batch.number_size)
-  for i in batch.starts[at]..batch.starts[at + 1] {
-    visit(batch.bytes.load_le32(i * batch.number_size) & mask)
+// Returns how many ads use each word.
+pub fn AdWords.count_uses(self, word_count: Size) -> List<u32> {
+  parallel.fold(
+    @batches.size,
+    1 + min(@batches.size / drafts_per_round, 3),
+    List.filled(word_count, u32(0)),
+    (edit uses, at) => @batches[at].count_uses(edit uses),
+    (edit uses, take more) => {
+      for word, count in more { uses[word] += count }
+    },
+  )
+}
+
+fn Batch.count_uses(self, edit uses: [u32]) {
+  count = Int(@starts[@starts.size - 1])
+  for i in 0..count {
+    if i + lead < count { uses.prefetch(@number(i + lead)) }
+    uses[@number(i)] += 1
   }
+}
+
+inline fn Batch.number(self, at: Size) -> u32 {
+  @bytes.load_le32(at * @number_size) & (u32.max_value() >> (32 - 8 * @number_size))
+}
+
+// Returns the words of the ads at some positions, and beside each one, which of those ads it's in.
+pub fn AdWords.gather(self, positions: [u32]) -> (List<u32>, List<u16>) {
+  require positions.size <= 1 << 16
+
+  // The ads are scattered through memory, so each of the two reads is started well ahead.
+  spans = List.filled_by(positions.size, i => {
+    if positions.get(i + lead) is some(later) {
+      @batches[later / ads_per_batch].starts.prefetch(later % ads_per_batch)
+    }
+
+    starts = @batches[positions[i] / ads_per_batch].starts[positions[i] % ads_per_batch..]
+    (starts[0], starts[1])
+  })
+
+  total = spans.sum(((start, end)) => Int(end - start))
+  var words = List.filled(total, u32(0)), ads = List.filled(total, u16(0)), count = 0
+  for i, (start, end) in spans {
+    if spans.get(i + 16) is some((later_start, later_end)) {
+      later = @batches[positions[i + 16] / ads_per_batch]
+      later.bytes.prefetch(later_start * later.number_size)
+      later.bytes.prefetch(later_end * later.number_size)
+    }
+
+    batch = @batches[positions[i] / ads_per_batch]
+    for at in start..end {
+      words[count] = batch.number(at)
+      ads[count] = u16(i)
+      count += 1
+    }
+  }
+
+  (words, ads)
 }

@@ -3,9 +3,16 @@ fn expect_reads_back(ads: [List<Text>]) {
   for words in ads { log.add(words.map(word => word[..])) }
   logged = log.finish()
   expect logged.keys.size == Set.of(ads.flatten()).size
+  (numbers, owners) = logged.words.gather(List.filled_by(ads.size, i => u32(i)))
+  var found = List.filled(ads.size, List<Key>()), uses = List.filled(logged.keys.size, u32(0))
+  for i, number in numbers {
+    found[owners[i]].push(logged.keys[number])
+    uses[number] += 1
+  }
+
+  expect logged.words.count_uses(logged.keys.size) == uses
   for position, words in ads {
-    var keys = List<Key>()
-    logged.words.each_of(u32(position), number => keys.push(logged.keys[number]))
+    keys = found[position]
     expect keys.size == Set.of(words).size
     expect words.all(word => logged.spellings.get(word) is some(key) and keys.has(key))
   }
