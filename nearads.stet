@@ -4,12 +4,14 @@
 pub module
 
 import ./parts/ad_log { Ad, AdLog }
+import ./parts/ad_table { AdTable }
+import ./parts/curve { curve_order }
 import ./parts/filter { Filter }
 import ./parts/grid
 import ./parts/lists { WordLists }
 import ./parts/rank { Rank, before_all }
 import ./parts/search
-import ./parts/squares { LeafSize, SquareTree, curve_order }
+import ./parts/squares { LeafSize, SquareTree }
 import ./parts/word_log { WordLog }
 
 // A column or a row of the grid, from 0 to 2^31 - 1.
@@ -59,10 +61,14 @@ pub fn Builder.build(take self) -> Index { @build_with(leaf_size: 64) }
 // Tests pass a small leaf size, so that a few ads make a deep tree.
 fn Builder.build_with(take self, leaf_size: LeafSize) -> Index {
   Builder { log, words } = take self
-  ads = log.into_ads()
-  order = curve_order(ads)
-  lists = WordLists(words.finish(), order)
-  Index { tree: SquareTree(order.map(position => ads[position]), leaf_size), lists }
+  (ads, order) = numbered(log)
+  Index { tree: SquareTree(ads, leaf_size), lists: WordLists(words.finish(), order) }
+}
+
+// Returns the ads by number, and the position at which each was added.
+fn numbered(take log: AdLog) -> (AdTable, List<u32>) {
+  order = curve_order(log.ads)
+  (AdTable(log.ads, order), order)
 }
 
 // A fixed set of ads, ready to search.

@@ -34,5 +34,3 @@ pub fn AdLog.add(edit self, ad: Ad) {
 
   @ads.push(ad)
 }
-
-pub fn AdLog.into_ads(take self) -> List<Ad> { take @ads }

@@ -43,7 +43,7 @@ pub fn nearest(
       scanner.scan(filter, plan)
       if scanner.numbers.is_empty() { fruitless += plan.candidate_count }
       for number in scanner.numbers {
-        ad = tree.ads[number]
+        ad = tree.ads.get(number)
         hit = Hit { id: ad.id, at: ad.at, squared_distance: origin.squared_distance(ad.at) }
         if after.is_before(hit.rank()) { best.offer(hit) }
       }

@@ -1,6 +1,7 @@
-// Numbers the ads along the Z-order curve, and keeps a tree of the map's squares.
+// A tree of the map's squares.
 
 import ./ad_log { Ad }
+import ./ad_table { AdTable }
 import ./grid { Bounds, Point }
 import ./rank { Rank }
 import ./span { Span }
@@ -41,29 +42,20 @@ pub fn Square.worst_rank(self, origin: Point) -> Rank {
   Rank { squared_distance: @bounds.farthest(origin), id: @highest_id }
 }
 
-// Returns the ads' positions in the order of their numbers: along the curve, and then by id.
-pub fn curve_order(ads: [Ad]) -> List<u32> {
-  var keyed = List.filled_by(ads.size, i => (ads[i].id, u32(i)))
-  keyed.sort_by_int(pair => pair.0)
-  for edit pair in keyed { pair.0 = ads[pair.1].at.z_order() }
-  keyed.sort_by_int(pair => pair.0)
-  keyed.map(pair => pair.1)
-}
-
 pub type LeafSize = Int where it >= 1
 
-// An ad's number is its position in ads. The first square is the root, unless there are no ads.
+// The first square is the root, unless there are no ads.
 pub type SquareTree {
-  pub readonly ads: List<Ad>,
+  pub readonly ads: AdTable,
   pub readonly squares: List<Square>,
   pub readonly leaf_size: LeafSize,
 }
 
 // The ads must be in curve order. A square is split if it has more than leaf_size of them.
-pub fn SquareTree.new(take ads: List<Ad>, leaf_size: LeafSize) -> SquareTree {
+pub fn SquareTree.new(take ads: AdTable, leaf_size: LeafSize) -> SquareTree {
   var squares = List<Square>()
-  if not ads.is_empty() {
-    squares.push(unmeasured(ads, Span { start: 0, end: u32(ads.size) }))
+  if ads.size > 0 {
+    squares.push(unmeasured(ads, Span { start: 0, end: ads.size }))
   }
 
   var next = 0
@@ -84,14 +76,15 @@ pub fn SquareTree.new(take ads: List<Ad>, leaf_size: LeafSize) -> SquareTree {
 }
 
 // A square that so far covers only its first ad.
-fn unmeasured(ads: [Ad], span: Span) -> Square {
-  ad = ads[span.start]
+fn unmeasured(ads: AdTable, span: Span) -> Square {
+  ad = ads.get(span.start)
   Square { span, bounds: Bounds.of(ad.at), lowest_id: ad.id, highest_id: ad.id }
 }
 
-fn measured(take square: Square, squares: [Square], ads: [Ad]) -> Square {
+fn measured(take square: Square, squares: [Square], ads: AdTable) -> Square {
   if square.child_count == 0 {
-    for ad in ads[square.span.start..square.span.end] {
+    for number in square.span.start..square.span.end {
+      ad = ads.get(u32(number))
       square.widen(Bounds.of(ad.at), ad.id, ad.id)
     }
   }
@@ -111,20 +104,20 @@ fn Square.widen(edit self, bounds: Bounds, lowest_id: Int, highest_id: Int) {
 
 // Returns the quarters that have ads, of the smallest square around the span's. So there are at
 // least two.
-fn split(ads: [Ad], span: Span) -> List<Span> {
+fn split(ads: AdTable, span: Span) -> List<Span> {
   require span.size() >= 2
 
-  inside = ads[span.start..span.end]
-  differing = u64(inside[0].at.z_order() ^ inside[inside.size - 1].at.z_order())
+  differing = u64(ads.at(span.start).z_order() ^ ads.at(span.end - 1).z_order())
   var quarters = List<Span>(), start = span.start
   for quarter in 0..4 {
     count = if differing == 0 {
       // Thousands of ads can share a cell, such as a postcode's center. They're in order of id, so
       // any cut lets a search skip some of them.
-      inside.size * (quarter + 1) / 4
+      span.size() * (quarter + 1) / 4
     } else {
       shift = (differing.bit_width() - 1) / 2 * 2
-      inside.partition_point(ad => (ad.at.z_order() >> shift) & 3 <= quarter)
+      span.partition_point(number => (ads.at(number).z_order() >> shift) & 3 <= quarter)
+        - span.start
     }
 
     end = span.start + u32(count)

@@ -1,13 +1,16 @@
+import ./curve { curve_order }
+
 fn tree_of(points: [Point], leaf_size: LeafSize) -> SquareTree {
   ads = List.filled_by(points.size, i => Ad { id: -i, at: points[i] })
-  SquareTree(curve_order(ads).map(position => ads[position]), leaf_size)
+  SquareTree(AdTable(ads, curve_order(ads)), leaf_size)
 }
 
 fn expect_sound(tree: SquareTree) {
-  expect tree.ads.map(ad => (ad.at.z_order(), ad.id)).is_sorted()
+  all = List.filled_by(tree.ads.size, number => tree.ads.get(u32(number)))
+  expect all.map(ad => (ad.at.z_order(), ad.id)).is_sorted()
   expect (tree.squares.first()?.span.size() else 0) == tree.ads.size
   for square in tree.squares {
-    ads = tree.ads[square.span.start..square.span.end]
+    ads = all[square.span.start..square.span.end]
     (xs, ys, ids) = (ads.map(ad => ad.at.x), ads.map(ad => ad.at.y), ads.map(ad => ad.id))
     expect square.bounds.low.x == xs.min() and square.bounds.high.x == xs.max()
     expect square.bounds.low.y == ys.min() and square.bounds.high.y == ys.max()
