@@ -54,14 +54,17 @@ pub fn Filter.plan(self, span: Span) -> Plan? {
 }
 
 // The memory that one search's scans share. After a scan, numbers has the matching ads.
-pub type Scanner { pub readonly numbers: List<u32>, entries: List<u32>, marks: List<u64> }
+pub type Scanner { pub readonly numbers: List<u32> }
 
-pub fn Scanner.new() -> Scanner { Scanner { numbers: [], entries: [], marks: [] } }
+pub fn Scanner.new() -> Scanner { Scanner { numbers: [] } }
 
-pub fn Scanner.scan(edit self, filter: Filter, plan: Plan) {
+pub simd fn Scanner.scan(edit self, filter: Filter, plan: Plan) {
   @numbers.clear()
   if plan.lead is some(lead) {
+    entries = filter.required.sparse[lead].entries_around(plan.span)
+    for entry in entries.start..entries.end { @numbers.push(u32(entry)) }
     filter.required.sparse[lead].decode(plan.span, edit @numbers)
+    keep(edit @numbers, number => plan.span.start <= number < plan.span.end)
     for list in filter.required.dense { keep(edit @numbers, number => list.has(number)) }
     for list in filter.excluded.dense { keep(edit @numbers, number => not list.has(number)) }
   } else {
@@ -75,41 +78,9 @@ pub fn Scanner.scan(edit self, filter: Filter, plan: Plan) {
   for list in filter.excluded.sparse { @sift(list, is_required: false) }
 }
 
-// Looking one number up in a sparse list takes about as long as decoding this many of its entries,
-// or clearing the marks of this many ads.
-const entries_per_lookup = 8
-const marks_per_lookup = 4096
-
-// Getting ready to decode takes about as long as this many lookups.
-const lookups_per_decode = 8
-
 // Keeps the numbers that are in a required word's list, or that aren't in an excluded one's.
-fn Scanner.sift(edit self, list: SparseList, is_required: Bool) {
-  count = @numbers.size
-  if count == 0 { return }
-  span = Span { start: @numbers[0], end: @numbers[count - 1] + 1 }
-  is_quicker_to_decode = count > lookups_per_decode
-    and span.size() <= count * marks_per_lookup
-    and list.count_in(span) <= count * entries_per_lookup
-
-  if not is_quicker_to_decode {
-    keep(edit @numbers, number => list.has(number) == is_required)
-    return
-  }
-
-  @entries.clear()
-  list.decode(span, edit @entries)
-  @marks.clear()
-  @marks.grow_by(span.size().ceil_div(64), 0)
-  for entry in @entries {
-    offset = entry - span.start
-    @marks[offset / 64] |= u64(1) << (offset % 64)
-  }
-
-  keep(edit @numbers, number => {
-    offset = number - span.start
-    ((@marks[offset / 64] >> (offset % 64)) & 1 == 1) == is_required
-  })
+inline fn Scanner.sift(edit self, list: SparseList, is_required: Bool) {
+  keep(edit @numbers, number => list.has(list.bucket(number), number) == is_required)
 }
 
 // This is `retain` without a branch, which the processor would often guess wrong.

@@ -38,7 +38,7 @@ fn expect_scans(lists: WordLists, words: [Word], without: [Word], span: Span) {
   var scanner = Scanner()
   if filter_of(lists, words, without) is some(filter) and filter.plan(span) is some(plan) {
     // An earlier scan has left these behind.
-    scanner = Scanner { numbers: [7], entries: [323], marks: [u64.max_value()] }
+    scanner = Scanner { numbers: [7] }
     scanner.scan(filter, plan)
     expect scanner.numbers.size <= plan.candidate_count
   }

@@ -1,16 +1,15 @@
 // Every word's list of ads, packed into one run of bytes.
 
 import parallel
-import ./bits
 import ./dense { DenseList }
 import ./keys { KeyTable, Spellings }
 import ./postings { Postings, Ranking }
 import ./span { Span }
-import ./sparse { SparseList }
+import ./sparse { SparseList, padding }
 import ./word_log { Logged }
 
-// A word gets a bitmap if at least one ad in this many has it. That takes up to 18 bits an entry,
-// where Elias-Fano would take 7, but it lets a search test 64 ads at once.
+// A word gets a bitmap if at least one ad in this many has it. That takes no more room than a
+// sparse list would, and it lets a search test 64 ads at once.
 const dense_ratio = 16
 
 pub type AdList = sparse(SparseList) | dense(DenseList)
@@ -24,7 +23,7 @@ pub fn AdList.count_in(self, span: Span) -> Size {
 
 pub fn AdList.has(self, number: u32) -> Bool {
   match self {
-    :sparse(list) => list.has(number)
+    :sparse(list) => list.has(list.bucket(number), number)
     :dense(list) => list.has(number)
   }
 }
@@ -54,7 +53,7 @@ pub fn WordLists.new(take logged: Logged, order: [u32]) -> WordLists {
       size += size_for(count, ad_count)
     }
 
-    size += bits.padding
+    size += padding
     bounds.push(size)
   }
 

@@ -1,180 +1,165 @@
-// The ads that have a rare word, as a rising list in Elias-Fano coding.
+// The ads that have a word that isn't common, as a compressed rising list.
 //
-// Each number is split into its low bits and its bucket, which is the rest. The split is chosen so
-// that a bucket holds about one entry. A list has three parts, each padded to a whole byte:
+// An entry stores only the low bits of its number, of which there are 16 unless the word is very
+// rare. The numbers that share the rest are a page. The list has three parts:
 //
-//   skips    for buckets 64, 128, 192…, how many entries come before that bucket, in 32 bits
-//   buckets  for each bucket, a 1 for each of its entries, and then a 0
+//   buckets  for each stretch of numbers that holds 8 to 16 entries on average, how many entries
+//            come before it, in 32 bits, and then the total
+//   pages    the same for each page, unless the pages are the buckets
 //   lows     each entry's low bits
 //
-// An entry takes about 3 + log2(ads / entries) bits, and any part of the list can be counted or
-// read without decoding what comes before it.
+// So a number is looked up in two reads, and the second can be started long before it's needed.
 
-import ./bits { window_size }
+import masks
 import ./span { Span }
 
-const buckets_per_skip = 64
+// Reads can go this many bytes past a list's end.
+pub const padding = 64
 
-// Each slice runs on to the end of the storage, so that it includes the padding that `bits` needs.
-pub type SparseList {
-  pub readonly count: Size,
-  low_width: LowWidth,
-  skips: [u8],
-  buckets: [u8],
-  lows: [u8],
-}
+const short_width = 16
 
-// An entry or a bit of the buckets. There are under 2^32 entries, and at most twice as many
-// buckets.
-type Position = Int where 0 <= it < 1 << 34
+// This many short lows are compared at once.
+const window_size = 32
 
-type LowWidth = Int where 0 <= it < 32
+type Width = Int where 0 <= it <= 32
+type Offset = Int where 0 <= it < 1 << 40
 
 // Where the parts are, in bytes from the start of the list. That follows from the list's length and
 // the number of ads, so a list needs no header.
-data Layout { low_width: LowWidth, skip_count: Size, buckets_at: Size, lows_at: Size, size: Size }
+data Layout {
+  bucket_width: Width,
+  low_width: Width,
+  pages_at: Offset,
+  lows_at: Offset,
+  size: Offset,
+}
 
-fn Layout.new(count: Size, ad_count: u32) -> Layout {
+fn Layout.new(count: u32, ad_count: u32) -> Layout {
   require 1 <= count <= ad_count
 
-  low_width = (ad_count / u32(count)).bit_width() - 1
-
-  // There's a bucket for ad_count itself, since a span can end there.
-  last_bucket = Int(ad_count) >> low_width
-  skip_count = last_bucket / buckets_per_skip
-  buckets_at = 4 * skip_count
-  lows_at = buckets_at + (count + last_bucket + 1).ceil_div(8)
-  Layout {
-    low_width,
-    skip_count,
-    buckets_at,
-    lows_at,
-    size: lows_at + (count * low_width).ceil_div(8),
-  }
+  bucket_width = min((ad_count / count).bit_width() + 3, ad_count.bit_width())
+  low_width = max(bucket_width, short_width)
+  pages_at = if bucket_width < low_width { directory_size(bucket_width, ad_count) } else { 0 }
+  lows_at = pages_at + directory_size(low_width, ad_count)
+  size = lows_at + (Int(count) * low_width).ceil_div(8)
+  Layout { bucket_width, low_width, pages_at, lows_at, size }
 }
+
+// There's a stretch for ad_count itself, since a span can end there.
+fn directory_size(width: Width, ad_count: u32) -> Size { 4 * ((Int(ad_count) >> width) + 2) }
+
+pub type SparseList { pub readonly count: u32, layout: Layout, bytes: [u8] }
 
 // How many bytes a list takes, without padding.
-pub fn SparseList.size_for(count: Size, ad_count: u32) -> Size { Layout(count, ad_count).size }
+pub fn SparseList.size_for(count: u32, ad_count: u32) -> Size { Layout(count, ad_count).size }
 
-// Writes numbers, which must rise and be less than ad_count, at the start of storage that's zeroed.
+// Writes numbers, which must rise and be less than ad_count, at the start of storage. That must be
+// zeroed, and have room for the padding, which is left zeroed.
 pub fn SparseList.write(edit storage: [u8], numbers: [u32], ad_count: u32) {
-  layout = Layout(numbers.size, ad_count)
-  width = layout.low_width
-  for skip in 0..layout.skip_count {
-    first_number = ((skip + 1) * buckets_per_skip) << width
-    storage.store_le32(4 * skip, u32(numbers.partition_point(number => number < first_number)))
+  layout = Layout(u32(numbers.size), ad_count)
+  write_directory(edit storage[layout.pages_at..layout.lows_at], numbers, layout.low_width)
+  if layout.pages_at > 0 {
+    write_directory(edit storage[..layout.pages_at], numbers, layout.bucket_width)
   }
 
-  for entry, number in numbers {
-    bits.set(edit storage[layout.buckets_at..], (Int(number) >> width) + entry, 1)
-    bits.set(edit storage[layout.lows_at..], entry * width, u64(number) & bits.low_mask(width))
+  edit lows = storage[layout.lows_at..]
+  if layout.low_width == short_width {
+    for entry, number in numbers { lows.store_le16(2 * entry, u16.wrap(number)) }
+    return
+  }
+
+  var at: Size = 0, pending: u64 = 0, pending_bits = 0
+  for number in numbers {
+    pending |= (u64(number) & mask(layout.low_width)) << pending_bits
+    lows.store_le64(at, pending)
+    pending_bits += layout.low_width
+    at += pending_bits / 8
+    pending >>= pending_bits / 8 * 8
+    pending_bits %= 8
   }
 }
 
-// Reads, in place, the list that was written at the start of storage.
-pub fn SparseList.new(storage: [u8], count: Size, ad_count: u32) -> SparseList {
-  require storage.size >= SparseList.size_for(count, ad_count) + bits.padding
-
-  layout = Layout(count, ad_count)
-  SparseList {
-    count,
-    low_width: layout.low_width,
-    skips: storage,
-    buckets: storage[layout.buckets_at..],
-    lows: storage[layout.lows_at..],
+// Notes where each stretch with entries ends, and then carries that over the empty ones.
+fn write_directory(edit directory: [u8], numbers: [u32], width: Width) {
+  for entry, number in numbers {
+    directory.store_le32(4 * ((Int(number) >> width) + 1), u32(entry + 1))
   }
+
+  var total: u32 = 0
+  for stretch in 0..directory.size / 4 {
+    total = max(total, directory.load_le32(4 * stretch))
+    directory.store_le32(4 * stretch, total)
+  }
+}
+
+inline fn mask(width: Width) -> u64 { (u64(1) << width) - 1 }
+
+// Reads, in place, the list that was written at the start of storage.
+pub fn SparseList.new(storage: [u8], count: u32, ad_count: u32) -> SparseList {
+  require storage.size >= SparseList.size_for(count, ad_count) + padding
+
+  SparseList { count, layout: Layout(count, ad_count), bytes: storage }
+}
+
+// The entries of the bucket that a number is in.
+pub inline fn SparseList.bucket(self, number: u32) -> Span {
+  both = @bytes.load_le64(4 * (Int(number) >> @layout.bucket_width))
+  Span { start: u32.wrap(both), end: u32(both >> 32) }
+}
+
+inline fn SparseList.low(self, entry: u32) -> u64 {
+  bit = Int(entry) * @layout.low_width
+  (@bytes.load_le64(@layout.lows_at + bit / 8) >> (bit % 8)) & mask(@layout.low_width)
+}
+
+// The first entry that's at least a number, given the number's bucket.
+inline fn SparseList.find(self, bucket: Span, number: u32) -> u32 {
+  low = u64(number) & mask(@layout.low_width)
+  bucket.partition_point(entry => @low(entry) < low)
 }
 
 pub fn SparseList.count_in(self, span: Span) -> Size {
-  @find(span.end).entry - @find(span.start).entry
+  @find(@bucket(span.end), span.end) - @find(@bucket(span.start), span.start)
 }
 
-pub fn SparseList.has(self, number: u32) -> Bool { @find(number).is_exact }
+// Whether the list has a number, given the number's bucket.
+pub inline fn SparseList.has(self, bucket: Span, number: u32) -> Bool {
+  // Ads that are close together often share a word, so a bucket can be long.
+  if @layout.low_width == short_width and bucket.size() <= window_size {
+    window = @bytes[@layout.lows_at + 2 * Int(bucket.start)..][..2 * window_size]
+    low = u16.wrap(number)
+    return masks.bitmask_x32(k => window.load_le16(2 * k) == low).trailing_zeros() < bucket.size()
+  }
 
-// Appends the list's numbers that are in the span.
-pub fn SparseList.decode(self, span: Span, edit numbers: List<u32>) {
-  first = @find(span.start).entry
-  count = @find(span.end).entry - first
-  start = numbers.size
-  numbers.grow_by(count, 0)
-
-  // An entry's 1 comes after a 1 for each earlier entry, and a 0 for each earlier bucket.
-  @read_buckets(first + (Int(span.start) >> @low_width), first, edit numbers[start..])
-  @add_lows(first, edit numbers[start..])
+  entry = @find(bucket, number)
+  (entry < bucket.end) & (@low(entry) == u64(number) & mask(@layout.low_width))
 }
 
-// Fills buckets with those of the entries from first on, whose 1s begin at or after start.
-fn SparseList.read_buckets(self, start: Position, first: Position, edit buckets: [u32]) {
-  var at = start, done = 0
-  while done < buckets.size {
-    var ones = bits.load(@buckets, at, window_size)
-    zeros_before = at - first - done
-    edit batch = buckets[done..min(done + ones.count_ones(), buckets.size)]
-    for i, edit bucket in batch {
-      bucket = u32(zeros_before + ones.trailing_zeros() - i)
-      ones &= ones -% 1
+// The entries for a span that isn't empty, and at most a window of others on each side.
+pub inline fn SparseList.entries_around(self, span: Span) -> Span {
+  require span.size() >= 1
+
+  (first, last) = (@bucket(span.start), @bucket(span.end - 1))
+  start = if first.size() <= window_size { first.start } else { @find(first, span.start) }
+  end = if last.size() <= window_size {
+    last.end
+  } else {
+    min(@find(last, span.end - 1) + 1, last.end)
+  }
+
+  Span { start, end }
+}
+
+// Replaces rising entries from around a span with their numbers.
+pub inline fn SparseList.decode(self, span: Span, edit entries: [u32]) {
+  var page = Int(span.start) >> @layout.low_width
+  var page_end = @bytes.load_le32(@layout.pages_at + 4 * page + 4)
+  for edit entry in entries {
+    while entry >= page_end {
+      page += 1
+      page_end = @bytes.load_le32(@layout.pages_at + 4 * page + 4)
     }
 
-    done += batch.size
-    at += window_size
-  }
-}
-
-// Turns the buckets of the entries from first on into their numbers.
-fn SparseList.add_lows(self, first: Position, edit numbers: [u32]) {
-  require numbers.size < 1 << 32
-
-  width = @low_width
-  for i, edit number in numbers {
-    number = u32((u64(number) << width) | bits.load(@lows, (first + i) * width, width))
-  }
-}
-
-// How many entries are less than some number, and whether the next one is that number.
-data Place { entry: Size, is_exact: Bool }
-
-fn SparseList.find(self, number: u32) -> Place {
-  bucket = Int(number) >> @low_width
-  low = Int(u64(number) & bits.low_mask(@low_width))
-  at = @bucket_start(bucket)
-
-  // Ads that are close together often share a word, so a bucket can be long.
-  var entry = at - bucket, end = entry + @ones_from(at)
-  while entry < end {
-    middle = (entry + end) / 2
-    found = @low(middle)
-    if found == low { return Place { entry: middle, is_exact: true } }
-    if found < low { entry = middle + 1 } else { end = middle }
-  }
-
-  Place { entry, is_exact: false }
-}
-
-inline fn SparseList.low(self, entry: Size) -> Int {
-  Int(bits.load(@lows, entry * @low_width, @low_width))
-}
-
-// The position of a bucket's first bit.
-inline fn SparseList.bucket_start(self, bucket: Size) -> Size {
-  skip = bucket / buckets_per_skip
-  var at = if skip == 0 { 0 } else { skip * buckets_per_skip + @skips.load_le32(4 * (skip - 1)) }
-  var to_pass = bucket % buckets_per_skip
-  while to_pass > 0 {
-    zeros = bits.load(@buckets, at, window_size) ^ bits.low_mask(window_size)
-    if to_pass <= zeros.count_ones() { return at + bits.select(zeros, to_pass - 1) + 1 }
-    to_pass -= zeros.count_ones()
-    at += window_size
-  }
-
-  at
-}
-
-// The length of the run of 1s that starts at a position.
-inline fn SparseList.ones_from(self, start: Size) -> Size {
-  var at = start
-  loop {
-    run = (~bits.load(@buckets, at, window_size)).trailing_zeros()
-    at += run
-    if run < window_size { return at - start }
+    entry = u32((u64(page) << @layout.low_width) | @low(entry))
   }
 }

@@ -1,7 +1,7 @@
 // The padding is all 1s, since in an index it's the start of some other list.
 fn stored(numbers: [u32], ad_count: u32) -> List<u8> {
-  size = SparseList.size_for(numbers.size, ad_count)
-  var storage = List.filled(size + bits.padding, u8(0))
+  size = SparseList.size_for(u32(numbers.size), ad_count)
+  var storage = List.filled(size + padding, u8(0))
   SparseList.write(edit storage, numbers, ad_count)
   expect storage[size..].all(byte => byte == 0)
   storage[size..].fill(0xff)
@@ -10,24 +10,30 @@ fn stored(numbers: [u32], ad_count: u32) -> List<u8> {
 
 fn expect_reads_back(numbers: [u32], ad_count: u32, span: Span) {
   storage = stored(numbers, ad_count)
-  list = SparseList(storage, numbers.size, ad_count)
+  list = SparseList(storage, u32(numbers.size), ad_count)
   expected = numbers.filter(number => span.start <= number < span.end)
-  var decoded = List<u32>()
-  list.decode(span, edit decoded)
-  expect decoded == expected
+  if span.size() >= 1 {
+    entries = list.entries_around(span)
+    var decoded = List.filled_by(entries.size(), i => entries.start + u32(i))
+    list.decode(span, edit decoded)
+    expect decoded == numbers[entries.start..entries.end]
+    expect decoded.filter(number => span.start <= number < span.end) == expected
+    expect decoded.size <= expected.size + 2 * window_size
+  }
+
   expect list.count_in(span) == expected.size
-  expect expected.all(number => list.has(number))
+  expect expected.all(number => list.has(list.bucket(number), number))
   for number in span.start..min(span.end, Int(span.start) + 100) {
-    expect list.has(u32(number)) == numbers.has(u32(number))
+    expect list.has(list.bucket(u32(number)), u32(number)) == numbers.has(u32(number))
   }
 }
 
 test "the coding, worked by hand" {
-  // There are two low bits, so 2 and 3 are in bucket 0, and 9 is in bucket 2 of 0 to 3.
-  expect stored([2, 3, 9], 12)[..2] == [0b0_01_0_011, 0b01_11_10]
+  // There's one bucket, from entry 0 to entry 2, and its lows have 17 bits.
+  expect stored([2, 0x1_0003], 100_000)[..13] == [0, 0, 0, 0, 2, 0, 0, 0, 2, 0, 6, 0, 2]
 }
 
-// Long runs make buckets that are longer than a window, and long gaps make windows with no entry.
+// Long runs make buckets that are longer than a window, and long gaps make empty pages.
 test "runs and gaps read back" (runs: List<(u16, u8)>, spare: u16, cuts: (u32, u32)) {
   var numbers = List<u32>(), next: u32 = 0
   for (gap, length) in runs.first_items(8) {
@@ -65,6 +71,12 @@ test "the highest numbers read back" {
   expect_reads_back(numbers, most, Span { start: each(0, most - 2, most), end: most })
 }
 
-test "a word that one ad in a thousand has takes under 13 bits an entry" {
-  expect 8 * SparseList.size_for(10_000, 10_000_000) < 13 * 10_000
+test "a word that one ad in a thousand has takes under 21 bits an entry" {
+  expect 8 * SparseList.size_for(10_000, 10_000_000) < 21 * 10_000
+}
+
+test "a list with several buckets to a page reads back" {
+  numbers = List.filled_by(4000, i => u32(i * 37 + if i < 3000 { 0 } else { 200_000 }))
+  start: u32 = each(0, 65_535, 65_536, 150_000)
+  expect_reads_back(numbers, 400_000, Span { start, end: each(start + 1, 327_680, 400_000) })
 }
