@@ -1,6 +1,7 @@
 // Opens squares from nearest to farthest, until none is left that could improve the results.
 
 import ./filter { Filter, Scanner }
+import ./frontier { Frontier }
 import ./grid { Point }
 import ./rank { Rank }
 import ./squares { SquareTree }
@@ -12,7 +13,7 @@ fn Hit.rank(self) -> Rank { Rank { squared_distance: @squared_distance, id: @id 
 
 // Returns the first count matching ads that rank after `after`, in order, or all of them if there
 // are fewer.
-pub fn nearest(
+pub simd fn nearest(
   tree: SquareTree,
   filter: Filter,
   origin: Point,
@@ -21,41 +22,38 @@ pub fn nearest(
 ) -> List<Hit> {
   require count >= 1
 
-  claim result.size <= count
-  claim every hit in result {
+  tested claim result.size <= count
+  tested claim every hit in result {
     hit.squared_distance == origin.squared_distance(hit.at) and after.is_before(hit.rank())
   }
 
-  claim is_in_order(result)
+  tested claim is_in_order(result)
 
-  var best = Shortlist { capacity: count }, frontier = Heap<Unopened>(), scanner = Scanner()
+  if tree.branches.is_empty() { return [] }
+  var best = Shortlist { capacity: count }, scanner = Scanner()
+  var frontier = Frontier(tree, origin, after)
   var fruitless = 0  // This counts the candidates of the scans that found no match.
-  root = tree.squares.first() else return []
-  frontier.push(Unopened { best_rank: root.best_rank(origin), square: 0 }, is_nearer)
-  while frontier.pop(is_nearer) is some(next) and best.would_take(next.best_rank) {
-    square = tree.squares[next.square]
+  frontier.open(0)
+  while frontier.next() is some(square) {
     plan = filter.plan(square.span) else continue
 
     // A square with few candidates is quicker to scan than to split. Words can be everywhere and
     // yet seldom together, and then small squares only add overhead. So the limit grows with the
     // work that has found nothing, which also bounds what a scan that's too large can waste.
-    if plan.candidate_count <= tree.leaf_size + fruitless / 8 {
-      scanner.scan(filter, plan)
-      if scanner.numbers.is_empty() { fruitless += plan.candidate_count }
-      for number in scanner.numbers {
-        ad = tree.ads.get(number)
-        hit = Hit { id: ad.id, at: ad.at, squared_distance: origin.squared_distance(ad.at) }
-        if after.is_before(hit.rank()) { best.offer(hit) }
-      }
-    } else {
-      for child in square.first_child..square.first_child + square.child_count {
-        best_rank = tree.squares[child].best_rank(origin)
-        is_spent = not after.is_before(tree.squares[child].worst_rank(origin))
-        if not is_spent and best.would_take(best_rank) {
-          frontier.push(Unopened { best_rank, square: child }, is_nearer)
-        }
-      }
+    if plan.candidate_count > 64 + fruitless / 8 and square.below is some(branch) {
+      frontier.open(branch)
+      continue
     }
+
+    scanner.scan(filter, plan)
+    if scanner.numbers.is_empty() { fruitless += plan.candidate_count }
+    for number in scanner.numbers {
+      ad = tree.ads.get(number)
+      hit = Hit { id: ad.id, at: ad.at, squared_distance: origin.squared_distance(ad.at) }
+      if after.is_before(hit.rank()) { best.offer(hit) }
+    }
+
+    if best.hits.size == count and best.hits.peek() is some(worst) { frontier.narrow(worst.rank()) }
   }
 
   best.into_sorted()
@@ -69,10 +67,6 @@ pub spec fn is_in_order(hits: [Hit]) -> Bool {
     }
   }
 }
-
-data Unopened { best_rank: Rank, square: Size }
-
-fn is_nearer(a: Unopened, b: Unopened) -> Bool { a.best_rank.is_before(b.best_rank) }
 
 // The best hits so far, with the worst of them on top.
 type Shortlist { capacity: Size, hits: Heap<Hit> = Heap() }
