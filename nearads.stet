@@ -11,6 +11,7 @@ import ./parts/grid
 import ./parts/lists { WordLists }
 import ./parts/rank { Rank, before_all }
 import ./parts/search
+import ./parts/shortlist
 import ./parts/squares { LeafSize, SquareTree }
 import ./parts/word_log { WordLog }
 
@@ -21,7 +22,7 @@ pub type Coordinate = grid.Coordinate
 pub type Point = grid.Point
 
 // An ad that a search found. Its fields are id, at and squared_distance.
-pub type Hit = search.Hit
+pub type Hit = shortlist.Hit
 
 // Ads are numbered in 32 bits.
 const max_ads = (1 << 32) - 1
@@ -126,7 +127,7 @@ pub fn Index.search(self, query: Query, limit: PageSize, after: Cursor? = none) 
     fails CursorFromElsewhere {
   claim fails == (after is some(cursor) and cursor.near != query.near)
   claim if succeeds {
-    result.hits.size <= limit and search.is_in_order(result.hits)
+    result.hits.size <= limit and shortlist.is_in_order(result.hits)
   }
 
   claim if succeeds {

@@ -1,15 +1,8 @@
 fn expect_reads_back(numbers: [u32], ad_count: u32, start: u32) {
   var storage = List.filled(DenseList.size_for(ad_count), u8(0))
-  DenseList.write(edit storage, numbers, ad_count)
-  list = DenseList(storage, ad_count)
-  var count = 0
-  for number in start..ad_count {
-    is_listed = numbers.has(u32(number))
-    count += Int(is_listed)
-    expect list.has(u32(number)) == is_listed
-    expect (list.group(number / 64) >> (number % 64)) & 1 == u64(Int(is_listed))
-    expect list.count_in(Span { start, end: u32(number + 1) }) == count
-  }
+  DenseList.write(edit storage, numbers)
+  list = DenseList(storage)
+  for number in start..ad_count { expect list.has(u32(number)) == numbers.has(u32(number)) }
 }
 
 test "a bitmap reads back" (picks: List<u16>, start: u8, more: u8) {
@@ -19,7 +12,7 @@ test "a bitmap reads back" (picks: List<u16>, start: u8, more: u8) {
   expect_reads_back(numbers, ad_count, start)
 }
 
-test "a full bitmap reads back, at the edges of a block" {
+test "a full bitmap reads back, at the edges of a byte" {
   ad_count: u32 = each(1, 255, 256, 257, 512)
   expect_reads_back(List.filled_by(ad_count, i => u32(i)), ad_count, 0)
 }

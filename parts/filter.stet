@@ -1,86 +1,205 @@
-// Finds the ads in a span that have all of some words, and none of some others.
+// Finds the ads in some spans that have all of some words, and none of some others.
+//
+// Nearly every read misses the cache. So several spans are scanned together, in stages, and each
+// stage starts the reads of the next.
 
-import ./dense { DenseList, group_size }
-import ./lists { AdList, WordLists }
+import cpu/simd512
+import ./ad_table { AdTable }
+import ./columns { Column }
+import ./lists { AdList, Word, WordLists }
 import ./span { Span }
 import ./sparse { SparseList }
 
-pub type Filter { required: Words, excluded: Words }
+// A list that each candidate is looked up in.
+data Check { list: AdList, is_required: Bool }
 
-// The sparse lists are in order of length, so that the likeliest to rule an ad out is asked first.
-type Words { sparse: List<SparseList> = [], dense: List<DenseList> = [] }
-
-fn Words.add(edit self, take list: AdList) {
-  match list {
-    :sparse(sparse) => @sparse.push(sparse)
-    :dense(dense) => @dense.push(dense)
-  }
+// The candidates are the entries of lead that the columns pick. With no lead, every ad is an entry.
+// density is the share of all ads that would match if the words were unrelated.
+pub type Filter {
+  lead: SparseList?,
+  columns: List<Column>,
+  checks: List<Check>,
+  pub readonly density: F32,
 }
 
 // Returns none if a required word is in no ad at all.
 pub fn Filter.new(lists: WordLists, words: [Str], without: [Str]) -> Filter? {
   from lists
 
-  var required = Words {}, excluded = Words {}
-  for word in words { required.add(try lists.get(word)) }
-  for word in without {
-    if lists.get(word) is some(list) { excluded.add(list) }
+  for word in words { lists.prefetch(word) }
+  for word in without { lists.prefetch(word) }
+  var required = List<Word>()
+  for word in words { required.push(try lists.get(word)) }
+
+  // The rarest word leads, and the likeliest to rule a candidate out is asked first.
+  required.sort_with((a, b) => a.is_rarer_than(b))
+  var filter = Filter { lead: none, columns: [], checks: [], density: 1.0 }
+  for i, word in required {
+    if i > 0 and word == required[i - 1] { continue }
+    filter.density *= lists.share_of(word)
+    list = lists.list_of(word)
+    if i == 0 and list is :sparse(lead) { filter.lead = lead } else { filter.add(list, true) }
   }
 
-  required.sparse.sort_by(list => list.count)
-  Filter { required, excluded }
+  for text in without {
+    word = lists.get(text) else continue
+    filter.density *= 1.0 - lists.share_of(word)
+    filter.add(lists.list_of(word), false)
+  }
+
+  filter
 }
 
-// How to scan a span. The word with the fewest entries there supplies the candidates. If that's a
-// sparse word, lead says which.
-pub type Plan { span: Span, lead: Size?, pub candidate_count: Size }
-
-// Returns none if a required word has no entries in the span, which then has no matches.
-pub fn Filter.plan(self, span: Span) -> Plan? {
-  var plan = Plan { span, lead: none, candidate_count: span.size() }
-  for i, list in @required.sparse {
-    count = list.count_in(span)
-    if count == 0 { return none }
-    if count < plan.candidate_count { plan = Plan { span, lead: i, candidate_count: count } }
+fn Filter.add(edit self, take list: AdList, is_required: Bool) {
+  if @lead is none and list is :dense(dense) {
+    @columns.push(Column { bits: dense.bitmap, flip: if is_required { 0 } else { ~u64(0) } })
+  } else {
+    @checks.push(Check { list, is_required })
   }
-
-  for list in @required.dense {
-    count = list.count_in(span)
-    if count == 0 { return none }
-    if count < plan.candidate_count { plan = Plan { span, lead: none, candidate_count: count } }
-  }
-
-  plan
 }
+
+// Starts the first reads of a span's scan.
+pub inline fn Filter.prefetch(self, span: Span) {
+  match @lead {
+    some(lead) => lead.prefetch_buckets(span)
+    none => columns.prefetch(@columns, span)
+  }
+}
+
+// Whether a required word that isn't a column has no entries in a span.
+fn Filter.lacks_a_word(self, span: Span) -> Bool {
+  @checks.any(check => {
+    check.is_required and check.list is :sparse(list) and list.count_in(span) == 0
+  })
+}
+
+// A span to scan. One that can be split is given up if it's crowded.
+pub data Task { span: Span, can_split: Bool }
+
+// A span is crowded if it has more than crowd candidates, and a scan takes no further span once it
+// has more than total.
+pub data Limits { crowd: Size, total: Size }
+
+// The first done spans were scanned. If the next was crowded, crowding is about the share of its
+// ads that are candidates.
+pub data Progress { done: Size, candidate_count: Size, crowding: F32? }
 
 // The memory that one search's scans share. After a scan, numbers has the matching ads.
-pub type Scanner { pub readonly numbers: List<u32> }
+pub type Scanner { pub readonly numbers: List<u32>, pieces: List<Piece> }
 
-pub fn Scanner.new() -> Scanner { Scanner { numbers: [] } }
+// The entries around one span, and where its candidates end in numbers.
+data Piece { entries: Span, end: Size }
 
-pub simd fn Scanner.scan(edit self, filter: Filter, plan: Plan) {
+pub fn Scanner.new() -> Scanner {
+  var scanner = Scanner { numbers: [], pieces: [] }
+  scanner.numbers.reserve(256)
+  scanner.pieces.reserve(32)
+  scanner
+}
+
+// Each span has at least one ad. The ads that match are fetched from the table as well.
+pub simd fn Scanner.scan(
+  edit self,
+  filter: Filter,
+  tasks: [Task],
+  limits: Limits,
+  ads: AdTable,
+) -> Progress {
+  simd512.enable()
+  @locate(filter, tasks)
+  progress = @pick(filter, tasks, limits)
+  if filter.lead is some(lead) { @decode(lead, tasks[..progress.done]) }
+  for i, check in filter.checks { @sift(check) }
+  for number in @numbers { ads.prefetch(number) }
+  progress
+}
+
+inline fn Scanner.locate(edit self, filter: Filter, tasks: [Task]) {
+  @pieces.clear()
+  for task in tasks {
+    var entries = task.span
+    if filter.lead is some(lead) {
+      entries = lead.entries_around(task.span)
+      if filter.columns.is_empty() { lead.prefetch_lows(entries) }
+      columns.prefetch(filter.columns, entries)
+    }
+
+    @pieces.push(Piece { entries, end: 0 })
+  }
+}
+
+// Fills numbers with the entries that are candidates.
+inline fn Scanner.pick(edit self, filter: Filter, tasks: [Task], limits: Limits) -> Progress {
   @numbers.clear()
-  if plan.lead is some(lead) {
-    entries = filter.required.sparse[lead].entries_around(plan.span)
-    for entry in entries.start..entries.end { @numbers.push(u32(entry)) }
-    filter.required.sparse[lead].decode(plan.span, edit @numbers)
-    keep(edit @numbers, number => plan.span.start <= number < plan.span.end)
-    for list in filter.required.dense { keep(edit @numbers, number => list.has(number)) }
-    for list in filter.excluded.dense { keep(edit @numbers, number => not list.has(number)) }
-  } else {
-    filter.combine_bitmaps(plan.span, edit @numbers)
+  for i, edit piece in @pieces {
+    (start, entries, task) = (@numbers.size, piece.entries, tasks[i])
+    if start > limits.total {
+      return Progress { done: i, candidate_count: start, crowding: none }
+    }
+
+    most = if task.can_split { start + limits.crowd } else { start + entries.size() }
+    var share: F32? = none
+    if not filter.columns.is_empty() {
+      reached = columns.pick(filter.columns, entries, most, edit @numbers)
+      if reached < entries.end {
+        share = F32(@numbers.size - start) / F32(reached - entries.start)
+      }
+    } else if start + entries.size() > most {
+      share = 1.0
+    } else {
+      @numbers.grow_by(entries.size(), 0)
+      for k, edit entry in @numbers[start..] { entry = entries.start + u32(k) }
+    }
+
+    if share is some(picked) {
+      @numbers.truncate(start)
+      if not filter.lacks_a_word(task.span) {
+        crowding = picked * F32(entries.size()) / F32(task.span.size())
+        return Progress { done: i, candidate_count: start, crowding }
+      }
+    }
+
+    piece.end = @numbers.size
+    if not filter.columns.is_empty() and filter.lead is some(lead) {
+      for entry in @numbers[start..] { lead.prefetch_low(entry) }
+    }
   }
 
-  for i, list in filter.required.sparse {
-    if plan.lead != i { @sift(list, is_required: true) }
+  Progress { done: @pieces.size, candidate_count: @numbers.size, crowding: none }
+}
+
+// Turns the entries into ads' numbers, and drops those that were only near their span.
+inline fn Scanner.decode(edit self, lead: SparseList, tasks: [Task]) {
+  var start = 0, kept = 0
+  for i, task in tasks {
+    end = @pieces[i].end
+    lead.decode(task.span, edit @numbers[start..end])
+    for at in start..end {
+      number = @numbers[at]
+      @numbers[kept] = number
+      kept += Int(number -% task.span.start < task.span.size())
+    }
+
+    start = end
   }
 
-  for list in filter.excluded.sparse { @sift(list, is_required: false) }
+  @numbers.truncate(kept)
 }
 
 // Keeps the numbers that are in a required word's list, or that aren't in an excluded one's.
-inline fn Scanner.sift(edit self, list: SparseList, is_required: Bool) {
-  keep(edit @numbers, number => list.has(list.bucket(number), number) == is_required)
+inline fn Scanner.sift(edit self, check: Check) {
+  match check.list {
+    :dense(list) => {
+      for number in @numbers { list.prefetch(number) }
+      keep(edit @numbers, number => list.has(number) == check.is_required)
+    }
+
+    :sparse(list) => {
+      for number in @numbers { list.prefetch_bucket(number) }
+      for number in @numbers { list.prefetch_window(list.bucket(number)) }
+      keep(edit @numbers, number => list.has(list.bucket(number), number) == check.is_required)
+    }
+  }
 }
 
 // This is `retain` without a branch, which the processor would often guess wrong.
@@ -93,20 +212,4 @@ inline fn keep(edit numbers: List<u32>, is_wanted: fn(u32) -> Bool) {
   }
 
   numbers.truncate(kept)
-}
-
-// Appends the span's numbers that the dense words allow, testing a group of 64 at a time.
-fn Filter.combine_bitmaps(self, span: Span, edit numbers: List<u32>) {
-  for group in Int(span.start) / group_size..Int(span.end).ceil_div(group_size) {
-    first = group * group_size
-    var allowed = u64.max_value()
-    if first < span.start { allowed <<%= span.start - first }
-    if first + group_size > span.end { allowed &= (u64(1) << (span.end - first)) - 1 }
-    for list in @required.dense { allowed &= list.group(group) }
-    for list in @excluded.dense { allowed &= ~list.group(group) }
-    while allowed != 0 {
-      numbers.push(u32(first + allowed.trailing_zeros()))
-      allowed &= allowed - 1
-    }
-  }
 }

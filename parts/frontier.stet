@@ -17,10 +17,10 @@ const no_mark = u32.max_value()
 fn mark_of(squared_distance: Int) -> u32 { F32(max(squared_distance, 0)).bits() }
 
 // The parts of a branch that was opened. Those that have been taken have no mark.
-data Row { marks: [u32; fan_out], branch: u32 }
+data Row { marks: [u32; fan_out], branch: u32, density: F32 }
 
-// A part of some row's branch.
-pub data Square { span: Span, below: u32?, row: u32, mark: u32 }
+// A part of some row's branch. density is the search's guess at the share of its ads that match.
+pub data Square { span: Span, below: u32?, density: F32, row: u32, mark: u32 }
 
 // Squares are skipped unless they could have an ad that ranks between after and before. Each row
 // has an item in turns, which is lower the sooner that its nearest part should be taken.
@@ -39,6 +39,11 @@ pub fn Frontier.new(tree: SquareTree, origin: Point, after: Rank) -> Frontier {
   Frontier { tree, origin, after, after_mark: mark_of(after.squared_distance) }
 }
 
+// The square that the first branch divides. It isn't in a row, so it can't be put back.
+pub fn Frontier.whole_map(self, density: F32) -> Square {
+  Square { span: Span { start: 0, end: @tree.ads.size }, below: 0, density, row: 0, mark: 0 }
+}
+
 // From now on, only ads that rank before this are wanted.
 pub fn Frontier.narrow(edit self, before: Rank) {
   (@before, @before_mark) = (before, mark_of(before.squared_distance))
@@ -53,7 +58,7 @@ inline fn turn_of(marks: [u32; fan_out], row: u32) -> u64 {
 }
 
 // Adds a branch's parts, apart from those that earlier pages have used up.
-pub inline fn Frontier.open(edit self, branch_at: u32) {
+pub inline fn Frontier.open(edit self, branch_at: u32, density: F32) {
   branch = @tree.branches[branch_at]
   (x, y) = (i32(@origin.x), i32(@origin.y))
   var marks = [no_mark; fan_out]
@@ -67,7 +72,7 @@ pub inline fn Frontier.open(edit self, branch_at: u32) {
   }
 
   @turns.push(turn_of(marks, u32(@rows.size)))
-  @rows.push(Row { marks, branch: branch_at })
+  @rows.push(Row { marks, branch: branch_at, density })
 }
 
 inline fn squared(across: i32, up: i32) -> u32 {
@@ -88,10 +93,19 @@ pub inline fn Frontier.next(edit self) -> Square? {
     branch = @tree.branches[@rows[row].branch]
     is_near_limit = mark <= @after_mark + slack or mark + slack >= @before_mark
     if not is_near_limit or @could_matter(branch, lane) {
-      return Square { span: branch.span(lane), below: branch.below(lane), row, mark }
+      density = @rows[row].density
+      return Square { span: branch.span(lane), below: branch.below(lane), density, row, mark }
     }
   }
 }
+
+// Undoes the call of next that returned a square.
+pub fn Frontier.put_back(edit self, square: Square) {
+  @set_mark(square.row, Int(square.mark & lane_bits), square.mark)
+}
+
+// Whether earlier pages have had some of a square.
+pub inline fn Frontier.was_begun(self, square: Square) -> Bool { square.mark < @after_mark }
 
 inline fn Frontier.set_mark(edit self, row: u32, lane: Lane, mark: u32) {
   var marks = @rows[row].marks

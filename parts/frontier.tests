@@ -13,10 +13,10 @@ fn tree_of(points: [Point]) -> SquareTree {
 fn ids_reached(tree: SquareTree, origin: Point, after: Rank, before: Rank?) -> List<Int> {
   var frontier = Frontier(tree, origin, after), ids = List<Int>()
   if before is some(rank) { frontier.narrow(rank) }
-  frontier.open(0)
+  frontier.open(0, 1.0)
   while frontier.next() is some(square) {
     match square.below {
-      some(branch) => frontier.open(branch)
+      some(branch) => frontier.open(branch, 1.0)
       none => ids.push(tree.ads.id(square.span.start))
     }
   }

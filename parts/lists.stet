@@ -4,7 +4,6 @@ import parallel
 import ./dense { DenseList }
 import ./keys { KeyTable, Spellings }
 import ./postings { Postings, Ranking }
-import ./span { Span }
 import ./sparse { SparseList, padding }
 import ./word_log { Logged }
 
@@ -14,26 +13,17 @@ const dense_ratio = 16
 
 pub type AdList = sparse(SparseList) | dense(DenseList)
 
-pub fn AdList.count_in(self, span: Span) -> Size {
-  match self {
-    :sparse(list) => list.count_in(span)
-    :dense(list) => list.count_in(span)
-  }
-}
+// Where a word's list is. The lists are stored from the commonest word to the rarest.
+pub type Word { offset: Size, count: u32 }
 
-pub fn AdList.has(self, number: u32) -> Bool {
-  match self {
-    :sparse(list) => list.has(list.bucket(number), number)
-    :dense(list) => list.has(number)
-  }
-}
+Word is Equal
 
-data Entry { offset: Size, count: u32 }
+pub fn Word.is_rarer_than(self, other: Word) -> Bool { @offset > other.offset }
 
 pub type WordLists {
   ad_count: u32,
   spellings: Spellings,
-  entries: KeyTable<Entry>,
+  entries: KeyTable<Word>,
   storage: List<u8>,
 }
 
@@ -69,9 +59,9 @@ pub fn WordLists.new(take logged: Logged, order: [u32]) -> WordLists {
     postings.free(tier)
   }
 
-  var entries = KeyTable(keys.size * 3 / 2, Entry { offset: 0, count: 0 })
+  var entries = KeyTable(keys.size * 3 / 2, Word { offset: 0, count: 0 })
   entries.add_all(ranking.words.map(word => keys[word]), rank => {
-    Entry { offset: offsets[rank], count: ranking.counts[rank] }
+    Word { offset: offsets[rank], count: ranking.counts[rank] }
   })
 
   WordLists { ad_count, spellings, entries, storage }
@@ -91,21 +81,27 @@ fn size_for(count: u32, ad_count: u32) -> Size {
 
 fn write(edit storage: [u8], numbers: [u32], ad_count: u32) {
   if is_dense(u32(numbers.size), ad_count) {
-    DenseList.write(edit storage, numbers, ad_count)
+    DenseList.write(edit storage, numbers)
   } else {
     SparseList.write(edit storage, numbers, ad_count)
   }
 }
 
 // Returns none if no ad has the word.
-pub fn WordLists.get(self, word: Str) -> AdList? {
-  from self
+pub fn WordLists.get(self, word: Str) -> Word? { @entries.get(try @spellings.get(word)) }
 
-  entry = try @entries.get(try @spellings.get(word))
-  if is_dense(entry.count, @ad_count) {
-    :dense(DenseList(@storage[entry.offset..], @ad_count))
+pub fn WordLists.prefetch(self, word: Str) {
+  if @spellings.get(word) is some(key) { @entries.prefetch(@entries.home(key)) }
+}
+
+// The share of all ads that have a word.
+pub fn WordLists.share_of(self, word: Word) -> F32 { F32(word.count) / F32(@ad_count) }
+
+pub fn WordLists.list_of(self, word: Word) -> AdList {
+  if is_dense(word.count, @ad_count) {
+    :dense(DenseList(@storage[word.offset..]))
   } else {
-    :sparse(SparseList(@storage[entry.offset..], entry.count, @ad_count))
+    :sparse(SparseList(@storage[word.offset..], word.count, @ad_count))
   }
 }
 

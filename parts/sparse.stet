@@ -163,3 +163,32 @@ pub inline fn SparseList.decode(self, span: Span, edit entries: [u32]) {
     entry = u32((u64(page) << @layout.low_width) | @low(entry))
   }
 }
+
+// These start the reads of bucket, entries_around, has and decode.
+
+pub inline fn SparseList.prefetch_bucket(self, number: u32) {
+  @bytes.prefetch(4 * (Int(number) >> @layout.bucket_width))
+}
+
+pub inline fn SparseList.prefetch_buckets(self, span: Span) {
+  @prefetch_bucket(span.start)
+  @prefetch_bucket(span.end)
+  @bytes.prefetch(@layout.pages_at + 4 * (Int(span.start) >> @layout.low_width))
+}
+
+inline fn SparseList.low_at(self, entry: u32) -> Size {
+  @layout.lows_at + Int(entry) * @layout.low_width / 8
+}
+
+pub inline fn SparseList.prefetch_low(self, entry: u32) { @bytes.prefetch(@low_at(entry)) }
+
+pub inline fn SparseList.prefetch_window(self, bucket: Span) {
+  @prefetch_low(bucket.start)
+  @bytes.prefetch(@low_at(bucket.start) + 2 * window_size - 1)
+}
+
+pub inline fn SparseList.prefetch_lows(self, entries: Span) {
+  (first, last) = (@low_at(entries.start), @low_at(entries.end) + 7)
+  for at in first..min(last, first + 1024) by 64 { @bytes.prefetch(at) }
+  @bytes.prefetch(last)
+}
