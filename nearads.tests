@@ -207,3 +207,38 @@ test "a town agrees with the plain version" (seed: u32) {
     expect_agrees(index, ads, town_query(edit rng), 1 + rng.below(30))
   }
 }
+
+// A city has enough ads for lists with signatures, and more words than have exact bits. Some words
+// come in pairs, and the last ones are only in the west.
+const city_words: List<Text> = List.filled_by(60, rank => "word{rank}")
+
+fn city(edit rng: random.Rng, size: Size) -> List<PlainAd> {
+  List.filled_by(size, id => {
+    (x, y) = if rng.chance(0.1) { (70, 30) } else { (rng.below(1000), rng.below(1000)) }
+    var words = List<Str>()
+    for _ in 0..rng.below(8) {
+      rank = rng.below(1 + rng.below(if x < 300 { city_words.size } else { 50 }))
+      words.push(city_words[rank])
+      if rank % 7 == 0 { words.push(city_words[rank + 1]) }
+    }
+
+    PlainAd { id: id * 7919 % 100_003, x, y, words }
+  })
+}
+
+test "a city agrees with the plain version" {
+  set_time_limit(120s)
+  var rng = random.new(each(1, 2))
+  ads = city(edit rng, 5000)
+  index = index_of(ads, [4, 64][rng.below(2)])
+  for _ in 0..100 {
+    words = ads[rng.below(ads.size)].words
+    query = Query {
+      near: point(rng.below(1000), rng.below(1000)),
+      words: rng.sample(words, min(words.size, 1 + rng.below(4))),
+      without: List.filled_by(rng.below(3), _ => city_words[rng.below(30)][..]),
+    }
+
+    expect_agrees(index, ads, query, 1 + rng.below(100))
+  }
+}

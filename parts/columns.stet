@@ -7,6 +7,10 @@ import ./span { Span }
 // With all of flip's bits set, a column picks the entries whose bits are clear.
 pub data Column { bits: [u8], flip: u64 }
 
+pub fn Column.new(bits: [u8], picks_set: Bool) -> Column {
+  Column { bits, flip: if picks_set { 0 } else { u64.max_value() } }
+}
+
 // A row is the entries that share a cache line.
 const row_bytes = 64
 const row_size = 8 * row_bytes

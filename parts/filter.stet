@@ -7,6 +7,7 @@ import cpu/simd512
 import ./ad_table { AdTable }
 import ./columns { Column }
 import ./lists { AdList, Word, WordLists }
+import ./signatures { bits_per_word, is_exact, mask_of, shared_bit }
 import ./span { Span }
 import ./sparse { SparseList }
 
@@ -32,29 +33,71 @@ pub fn Filter.new(lists: WordLists, words: [Str], without: [Str]) -> Filter? {
   for word in words { required.push(try lists.get(word)) }
 
   // The rarest word leads, and the likeliest to rule a candidate out is asked first.
-  required.sort_with((a, b) => a.is_rarer_than(b))
-  var filter = Filter { lead: none, columns: [], checks: [], density: 1.0 }
+  required.sort_with((a, b) => a.rank > b.rank)
+  required.dedup_by(word => word.rank)
+  var filter = Filter { lead: none, columns: [], checks: [], density: 1.0 }, signed: Word? = none
   for i, word in required {
-    if i > 0 and word == required[i - 1] { continue }
     filter.density *= lists.share_of(word)
-    list = lists.list_of(word)
-    if i == 0 and list is :sparse(lead) { filter.lead = lead } else { filter.add(list, true) }
+    if i == 0 and lists.list_of(word) is :sparse(lead) {
+      filter.lead = lead
+      if lists.is_signed(word) { signed = word }
+    } else {
+      filter.add(lists, signed, word, is_required: true)
+    }
   }
 
+  if signed is some(lead) { filter.add_shared_columns(lists, lead, required[1..]) }
   for text in without {
     word = lists.get(text) else continue
     filter.density *= 1.0 - lists.share_of(word)
-    filter.add(lists.list_of(word), false)
+    filter.add(lists, signed, word, is_required: false)
   }
 
   filter
 }
 
-fn Filter.add(edit self, take list: AdList, is_required: Bool) {
+// Tests a word by a column if one says exactly which entries have it, and otherwise by its list.
+// signed is the lead's word, if its list has signatures.
+inline fn Filter.add(
+  edit self,
+  take lists: read WordLists,
+  signed: Word?,
+  word: Word,
+  is_required: Bool,
+) {
+  if signed is some(lead) and is_exact(word.rank) {
+    @columns.push(Column(lists.column(lead, word.rank), is_required))
+    return
+  }
+
+  list = lists.list_of(word)
   if @lead is none and list is :dense(dense) {
-    @columns.push(Column { bits: dense.bitmap, flip: if is_required { 0 } else { ~u64(0) } })
+    @columns.push(Column(dense.bitmap, is_required))
   } else {
     @checks.push(Check { list, is_required })
+  }
+}
+
+// Past this many columns, another costs more to read than the candidates that it rules out.
+const max_columns = 8
+
+// Adds columns that rule out most of the entries that lack a word. The lead's own bits are set in
+// all of its entries, so they're no use.
+inline fn Filter.add_shared_columns(
+  edit self,
+  take lists: read WordLists,
+  lead: Word,
+  others: [Word],
+) {
+  if others.is_empty() or is_exact(others[0].rank) { return }
+  var used = mask_of(lead.rank)
+  for which in 0..bits_per_word {
+    for word in others {
+      if is_exact(word.rank) or @columns.size >= max_columns { break }
+      bit = shared_bit(word.rank, which)
+      if (used >> bit) & 1 == 0 { @columns.push(Column(lists.column(lead, bit), true)) }
+      used |= u64(1) << bit
+    }
   }
 }
 

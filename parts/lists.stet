@@ -4,6 +4,7 @@ import parallel
 import ./dense { DenseList }
 import ./keys { KeyTable, Spellings }
 import ./postings { Postings, Ranking }
+import ./signatures { Bit, column_count, column_size, write_columns }
 import ./sparse { SparseList, padding }
 import ./word_log { Logged }
 
@@ -13,12 +14,8 @@ const dense_ratio = 16
 
 pub type AdList = sparse(SparseList) | dense(DenseList)
 
-// Where a word's list is. The lists are stored from the commonest word to the rarest.
-pub type Word { offset: Size, count: u32 }
-
-Word is Equal
-
-pub fn Word.is_rarer_than(self, other: Word) -> Bool { @offset > other.offset }
+// Where a word's list is. The commonest word has rank 0.
+pub type Word { pub readonly rank: u32, count: u32, offset: Size }
 
 pub type WordLists {
   ad_count: u32,
@@ -47,21 +44,26 @@ pub fn WordLists.new(take logged: Logged, order: [u32]) -> WordLists {
     bounds.push(size)
   }
 
-  var storage = List.filled(size, u8(0))
+  // The rarest of a search's words leads it, so a list's signatures can leave out later tiers.
+  var storage = List.filled(size, u8(0)), signed = List.filled(order.size, u64(0))
   for tier in 0..ranking.tier_count() {
     (first, end) = ranking.groups_of(tier)
+    if ranking.counts[ranking.group_bounds[first]] >= fewest_signed {
+      postings.sign(ranking, tier, edit signed)
+    }
+
     parallel.parts(edit storage, bounds[first..end + 1], (i, edit part) => {
       postings.each_list(ranking, first + i, (rank, numbers) => {
-        write(edit part[offsets[rank] - bounds[first + i]..], numbers, ad_count)
+        write(edit part[offsets[rank] - bounds[first + i]..], numbers, ad_count, signed)
       })
     })
 
     postings.free(tier)
   }
 
-  var entries = KeyTable(keys.size * 3 / 2, Word { offset: 0, count: 0 })
+  var entries = KeyTable(keys.size * 3 / 2, Word { rank: 0, count: 0, offset: 0 })
   entries.add_all(ranking.words.map(word => keys[word]), rank => {
-    Word { offset: offsets[rank], count: ranking.counts[rank] }
+    Word { rank: u32(rank), count: ranking.counts[rank], offset: offsets[rank] }
   })
 
   WordLists { ad_count, spellings, entries, storage }
@@ -75,15 +77,25 @@ fn size_for(count: u32, ad_count: u32) -> Size {
   if is_dense(count, ad_count) {
     DenseList.size_for(ad_count)
   } else {
-    SparseList.size_for(count, ad_count)
+    SparseList.size_for(count, ad_count) + columns_size(count)
   }
 }
 
-fn write(edit storage: [u8], numbers: [u32], ad_count: u32) {
+// A sparse list comes after its columns. A short one has none, as it's as quick to look each of its
+// entries up.
+const fewest_signed = 64
+
+fn columns_size(count: u32) -> Size {
+  if count >= fewest_signed { column_count * column_size(count) } else { 0 }
+}
+
+fn write(edit storage: [u8], numbers: [u32], ad_count: u32, signed: [u64]) {
   if is_dense(u32(numbers.size), ad_count) {
     DenseList.write(edit storage, numbers)
   } else {
-    SparseList.write(edit storage, numbers, ad_count)
+    list_at = columns_size(u32(numbers.size))
+    if list_at > 0 { write_columns(edit storage, numbers, signed) }
+    SparseList.write(edit storage[list_at..], numbers, ad_count)
   }
 }
 
@@ -101,8 +113,20 @@ pub fn WordLists.list_of(self, word: Word) -> AdList {
   if is_dense(word.count, @ad_count) {
     :dense(DenseList(@storage[word.offset..]))
   } else {
-    :sparse(SparseList(@storage[word.offset..], word.count, @ad_count))
+    :sparse(SparseList(@storage[word.offset + columns_size(word.count)..], word.count, @ad_count))
   }
+}
+
+// Whether a word's list has its ads' signatures. They cover at least every commoner word, and every
+// exact one.
+pub fn WordLists.is_signed(self, word: Word) -> Bool {
+  word.count >= fewest_signed and not is_dense(word.count, @ad_count)
+}
+
+pub fn WordLists.column(self, word: Word, bit: Bit) -> [u8] {
+  require @is_signed(word)
+
+  @storage[word.offset + bit * column_size(word.count)..]
 }
 
 pub fn WordLists.byte_count(self) -> Size { @storage.size }

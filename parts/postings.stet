@@ -7,6 +7,7 @@
 
 import parallel
 import sorted/numbers { sort_u64s }
+import ./signatures { mask_of }
 import ./word_log { AdWords }
 
 const ads_per_chunk = 1 << 14
@@ -133,6 +134,23 @@ fn Postings.sorted_by_word(self, group: Size, counts: [u32]) -> List<u32> {
   }
 
   numbers
+}
+
+// Sets the bits of a tier's words in the signature of each ad that has them.
+pub fn Postings.sign(self, ranking: Ranking, tier: Size, edit signed: [u64]) {
+  (first, end) = ranking.groups_of(tier)
+  bounds = ranking.group_bounds[first..end + 1]
+  masks = List.filled_by(bounds[end - first] - bounds[0], i => mask_of(u32(bounds[0] + i)))
+  signed.parallel_chunks(ads_per_chunk, (start, edit chunk) => {
+    shard = @chunks[start / ads_per_chunk][tier]
+    for at in 0..chunk.size by 8 { chunk.prefetch(at) }
+    for group in 0..end - first {
+      group_masks = masks[bounds[group] - bounds[0]..]
+      for posting in shard.postings[shard.bounds[group]..shard.bounds[group + 1]] {
+        chunk[posting.ad] |= group_masks[posting.word]
+      }
+    }
+  })
 }
 
 pub fn Postings.free(edit self, tier: Size) {

@@ -1,0 +1,64 @@
+// A signature says which words an ad may have, in a few bits. Each of the commonest words has a bit
+// to itself, and every other word sets a few of the remaining ones, as in a Bloom filter.
+//
+// A list stores its ads' signatures as columns, one for each bit. So a search reads only the
+// columns for its other words, and rules out most of the list's entries at hundreds to a cache
+// line.
+
+import masks
+import cpu/simd512
+
+pub const column_count = 64
+pub const bits_per_word = 4
+
+const exact_count = 16
+
+pub type Bit = Int where 0 <= it < column_count
+
+// Whether the word at a rank has a bit to itself, which is the rank.
+pub fn is_exact(rank: u32) -> Bool { rank < exact_count }
+
+// One of the bits of a word that isn't exact. Each comes from its own part of the signature.
+pub fn shared_bit(rank: u32, which: Size) -> Bit {
+  require which < bits_per_word
+
+  part_size = (column_count - exact_count) / bits_per_word
+  var hash = u64(rank) *% 0x9e37_79b9_7f4a_7c15
+  hash = (hash ^ (hash >> 32)) *% 0xd6e8_feb8_6659_fd93
+  exact_count + which * part_size + ((Int(u16.wrap(hash >> (16 * which))) * part_size) >> 16)
+}
+
+// The bits that the word at a rank sets.
+pub fn mask_of(rank: u32) -> u64 {
+  if is_exact(rank) { return u64(1) << rank }
+  var mask: u64 = 0
+  for which in 0..bits_per_word { mask |= u64(1) << shared_bit(rank, which) }
+  mask
+}
+
+// How many bytes each column of a list takes.
+pub fn column_size(count: u32) -> Size { Int(count).ceil_div(8) }
+
+// Writes the columns for some ads at the start of storage. That must be zeroed, and have eight
+// bytes to spare, which are left zeroed.
+pub simd fn write_columns(edit storage: [u8], numbers: [u32], signatures: [u64]) {
+  simd512.enable()
+  size = column_size(u32(numbers.size))
+  for first in 0..numbers.size by 64 {
+    var block = [u64(0); 64]
+    for k, number in numbers[first..].first_items(64) {
+      if numbers.get(first + k + 48) is some(later) { signatures.prefetch(later) }
+      block[k] = signatures[number]
+    }
+
+    for byte in 0..column_count / 8 {
+      var plane = [u8(0); 64]
+      for k in 0..64 { plane[k] = u8.wrap(block[k] >> (8 * byte)) }
+      for bit in 0..8 {
+        at = (8 * byte + bit) * size + first / 8
+        set = masks.bitmask_x64(k => plane[k] & (u8(1) << bit) != 0)
+        storage.store_le64(at, storage.load_le64(at) | set)
+      }
+    }
+  }
+}
