@@ -109,10 +109,20 @@ pub inline fn Filter.prefetch(self, span: Span) {
   }
 }
 
+// The same for a scan of all the ads, which needn't wait to learn where its entries are.
+pub fn Filter.prefetch_all(self) {
+  lead = @lead else return
+  columns.prefetch(@columns, Span { start: 0, end: lead.count })
+  lead.prefetch_if_short()
+  if @checks.first() is some(check) and check.list is :sparse(list) and @columns.is_empty() {
+    list.prefetch_if_short()
+  }
+}
+
 // Whether a required word that isn't a column has no entries in a span.
 fn Filter.lacks_a_word(self, span: Span) -> Bool {
   @checks.any(check => {
-    check.is_required and check.list is :sparse(list) and list.count_in(span) == 0
+    check.is_required and check.list is :sparse(list) and list.entries_in(span).size() == 0
   })
 }
 
@@ -151,9 +161,11 @@ pub simd fn Scanner.scan(
   simd512.enable()
   @locate(filter, tasks)
   progress = @pick(filter, tasks, limits)
-  if filter.lead is some(lead) { @decode(lead, tasks[..progress.done]) }
-  for i, check in filter.checks { @sift(check) }
-  for number in @numbers { ads.prefetch(number) }
+  if filter.lead is some(lead) {
+    @decode(lead, tasks[..progress.done], filter.columns.is_empty())
+  }
+
+  @sift(filter.checks, ads)
   progress
 }
 
@@ -163,8 +175,11 @@ inline fn Scanner.locate(edit self, filter: Filter, tasks: [Task]) {
     var entries = task.span
     if filter.lead is some(lead) {
       entries = lead.entries_around(task.span)
-      if filter.columns.is_empty() { lead.prefetch_lows(entries) }
-      columns.prefetch(filter.columns, entries)
+      if filter.columns.is_empty() {
+        lead.prefetch_entries(entries)
+      } else {
+        columns.prefetch(filter.columns, entries)
+      }
     }
 
     @pieces.push(Piece { entries, end: 0 })
@@ -175,7 +190,12 @@ inline fn Scanner.locate(edit self, filter: Filter, tasks: [Task]) {
 inline fn Scanner.pick(edit self, filter: Filter, tasks: [Task], limits: Limits) -> Progress {
   @numbers.clear()
   for i, edit piece in @pieces {
-    (start, entries, task) = (@numbers.size, piece.entries, tasks[i])
+    (start, task) = (@numbers.size, tasks[i])
+    var entries = piece.entries
+    if filter.lead is some(lead) and filter.columns.is_empty() {
+      entries = lead.entries_in(task.span)
+    }
+
     if start > limits.total {
       return Progress { done: i, candidate_count: start, crowding: none }
     }
@@ -204,23 +224,28 @@ inline fn Scanner.pick(edit self, filter: Filter, tasks: [Task], limits: Limits)
 
     piece.end = @numbers.size
     if not filter.columns.is_empty() and filter.lead is some(lead) {
-      for entry in @numbers[start..] { lead.prefetch_low(entry) }
+      for entry in @numbers[start..] { lead.prefetch_entry(entry) }
     }
   }
 
   Progress { done: @pieces.size, candidate_count: @numbers.size, crowding: none }
 }
 
-// Turns the entries into ads' numbers, and drops those that were only near their span.
-inline fn Scanner.decode(edit self, lead: SparseList, tasks: [Task]) {
+// Turns the entries into ads' numbers. Unless they were exact, it drops those that were only near
+// their span.
+inline fn Scanner.decode(edit self, lead: SparseList, tasks: [Task], is_exact: Bool) {
   var start = 0, kept = 0
   for i, task in tasks {
     end = @pieces[i].end
     lead.decode(task.span, edit @numbers[start..end])
-    for at in start..end {
-      number = @numbers[at]
-      @numbers[kept] = number
-      kept += Int(number -% task.span.start < task.span.size())
+    if is_exact {
+      kept = end
+    } else {
+      for at in start..end {
+        number = @numbers[at]
+        @numbers[kept] = number
+        kept += Int(number -% task.span.start < task.span.size())
+      }
     }
 
     start = end
@@ -229,28 +254,53 @@ inline fn Scanner.decode(edit self, lead: SparseList, tasks: [Task]) {
   @numbers.truncate(kept)
 }
 
-// Keeps the numbers that are in a required word's list, or that aren't in an excluded one's.
-inline fn Scanner.sift(edit self, check: Check) {
-  match check.list {
-    :dense(list) => {
-      for number in @numbers { list.prefetch(number) }
-      keep(edit @numbers, number => list.has(number) == check.is_required)
+// With this few candidates, waiting for memory takes longer than reading more than is needed.
+const few_candidates = 8
+
+// Keeps the numbers that are in each required word's list, and in no excluded one's.
+inline fn Scanner.sift(edit self, checks: [Check], ads: AdTable) {
+  var fetched = 0
+  for i, check in checks {
+    if i == fetched {
+      fetched = if @numbers.size <= few_candidates { checks.size } else { i + 1 }
+      for next in checks[i..fetched] {
+        match next.list {
+          :dense(list) => for number in @numbers { list.prefetch(number) }
+          :sparse(list) => for number in @numbers { list.prefetch_bucket(number) }
+        }
+      }
+
+      if @numbers.size <= few_candidates {
+        for number in @numbers { ads.prefetch(number) }
+      }
+
+      for next in checks[i..fetched] {
+        if next.list is :sparse(list) {
+          for number in @numbers { list.prefetch_window(number) }
+        }
+      }
     }
 
-    :sparse(list) => {
-      for number in @numbers { list.prefetch_bucket(number) }
-      for number in @numbers { list.prefetch_window(list.bucket(number)) }
-      keep(edit @numbers, number => list.has(list.bucket(number), number) == check.is_required)
+    is_required = check.is_required
+    match check.list {
+      :dense(list) => keep(edit @numbers, number => list.has(number) == is_required)
+      :sparse(stored) => {
+        list = copy stored
+        keep(edit @numbers, number => list.has(number) == is_required)
+      }
     }
   }
+
+  for number in @numbers { ads.prefetch(number) }
 }
 
 // This is `retain` without a branch, which the processor would often guess wrong.
 inline fn keep(edit numbers: List<u32>, is_wanted: fn(u32) -> Bool) {
   var kept = 0
-  for i in 0..numbers.size {
-    number = numbers[i]
-    numbers[kept] = number
+  edit all = numbers[..]
+  for i in 0..all.size {
+    number = all[i]
+    all[kept] = number
     kept += Int(is_wanted(number))
   }
 

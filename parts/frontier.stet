@@ -5,7 +5,7 @@
 // distances.
 
 import ./grid { Point }
-import ./rank { Rank }
+import ./rank { Rank, after_all }
 import ./span { Span }
 import ./squares { Branch, Lane, SquareTree, fan_out }
 
@@ -15,6 +15,8 @@ const lane_bits: u32 = fan_out - 1
 const no_mark = u32.max_value()
 
 fn mark_of(squared_distance: Int) -> u32 { F32(max(squared_distance, 0)).bits() }
+
+const usual_row_count = 24
 
 // The parts of a branch that was opened. Those that have been taken have no mark.
 data Row { marks: [u32; fan_out], branch: u32, density: F32 }
@@ -29,8 +31,8 @@ pub type Frontier {
   origin: Point,
   after: Rank,
   after_mark: u32,
-  before: Rank = Rank { squared_distance: Int.max_value(), id: 0 },
-  before_mark: u32 = no_mark - 2 * slack,
+  before: Rank = after_all,
+  before_mark: u32 = mark_of(after_all.squared_distance),
   rows: List<Row> = [],
   turns: List<u64> = [],
 }
@@ -69,6 +71,11 @@ pub inline fn Frontier.open(edit self, branch_at: u32, density: F32) {
     farthest = squared(max(left, right), max(under, over))
     is_wanted = (u32(lane) < u32(branch.part_count)) & (farthest +% slack >= @after_mark)
     marks[lane] = if is_wanted { (nearest & ~lane_bits) | u32(lane) } else { no_mark }
+  }
+
+  if @rows.is_empty() {
+    @rows.reserve(usual_row_count)
+    @turns.reserve(usual_row_count)
   }
 
   @turns.push(turn_of(marks, u32(@rows.size)))

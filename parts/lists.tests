@@ -4,7 +4,7 @@ fn is_listed(number: Int, step: Int) -> Bool { number % step == 0 and number / s
 
 fn has(list: AdList, number: u32) -> Bool {
   match list {
-    :sparse(sparse) => sparse.has(sparse.bucket(number), number)
+    :sparse(sparse) => sparse.has(number)
     :dense(dense) => dense.has(number)
   }
 }

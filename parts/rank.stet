@@ -5,6 +5,9 @@ pub data Rank { squared_distance: Int, id: Int }
 // This is before every ad's rank, since no distance is negative.
 pub const before_all = Rank { squared_distance: -1, id: 0 }
 
+// This is after every ad's rank, since the grid is too small for such a distance.
+pub const after_all = Rank { squared_distance: Int.max_value(), id: 0 }
+
 // Nearer ads come first, and equally near ones go by id. No two ads share an id, so a rank says
 // exactly where a page ended.
 pub fn Rank.is_before(self, other: Rank) -> Bool {

@@ -21,16 +21,16 @@ fn expect_reads_back(numbers: [u32], ad_count: u32, span: Span) {
     expect decoded.size <= expected.size + 2 * window_size
   }
 
-  expect list.count_in(span) == expected.size
-  expect expected.all(number => list.has(list.bucket(number), number))
+  expect numbers[list.entries_in(span).start..list.entries_in(span).end] == expected
+  expect expected.all(number => list.has(number))
   for number in span.start..min(span.end, Int(span.start) + 100) {
-    expect list.has(list.bucket(u32(number)), u32(number)) == numbers.has(u32(number))
+    expect list.has(u32(number)) == numbers.has(u32(number))
   }
 }
 
 test "the coding, worked by hand" {
-  // There's one bucket, from entry 0 to entry 2, and its lows have 17 bits.
-  expect stored([2, 0x1_0003], 100_000)[..13] == [0, 0, 0, 0, 2, 0, 0, 0, 2, 0, 6, 0, 2]
+  // There's one bucket, from entry 0 to entry 2, and each tail is one bit.
+  expect stored([2, 0x1_0003], 100_000)[..13] == [0, 0, 0, 0, 2, 0, 0, 0, 1, 0, 1, 0x80, 0b10]
 }
 
 // Long runs make buckets that are longer than a window, and long gaps make empty pages.
