@@ -7,7 +7,7 @@ import cpu/simd512
 import ./ad_table { AdTable }
 import ./columns { Column }
 import ./lists { AdList, Word, WordLists }
-import ./signatures { bits_per_word, is_exact, mask_of, shared_bit }
+import ./signatures { bits_per_word, is_exact, shared_bit }
 import ./span { Span }
 import ./sparse { SparseList }
 
@@ -65,7 +65,7 @@ inline fn Filter.add(
   word: Word,
   is_required: Bool,
 ) {
-  if signed is some(lead) and is_exact(word.rank) {
+  if signed is some(lead) and is_exact(word.rank) and word.rank < lead.rank {
     @columns.push(Column(lists.column(lead, word.rank), is_required))
     return
   }
@@ -81,8 +81,7 @@ inline fn Filter.add(
 // Past this many columns, another costs more to read than the candidates that it rules out.
 const max_columns = 8
 
-// Adds columns that rule out most of the entries that lack a word. The lead's own bits are set in
-// all of its entries, so they're no use.
+// Adds columns that rule out most of the entries that lack a word.
 inline fn Filter.add_shared_columns(
   edit self,
   take lists: read WordLists,
@@ -90,7 +89,7 @@ inline fn Filter.add_shared_columns(
   others: [Word],
 ) {
   if others.is_empty() or is_exact(others[0].rank) { return }
-  var used = mask_of(lead.rank)
+  var used: u64 = 0
   for which in 0..bits_per_word {
     for word in others {
       if is_exact(word.rank) or @columns.size >= max_columns { break }

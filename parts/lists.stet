@@ -44,17 +44,19 @@ pub fn WordLists.new(take logged: Logged, order: [u32]) -> WordLists {
     bounds.push(size)
   }
 
-  // The rarest of a search's words leads it, so a list's signatures can leave out later tiers.
-  var storage = List.filled(size, u8(0)), signed = List.filled(order.size, u64(0))
+  groups = ranking.group_bounds
+  first_signed = groups[1..].partition_point(end => is_dense(ranking.counts[end - 1], ad_count))
+  end_signed =
+    groups[..groups.size - 1].partition_point(rank => ranking.counts[rank] >= fewest_signed)
+  var storage = List<u8>(), so_far = List.filled(order.size, u64(0))
   for tier in 0..ranking.tier_count() {
     (first, end) = ranking.groups_of(tier)
-    if ranking.counts[ranking.group_bounds[first]] >= fewest_signed {
-      postings.sign(ranking, tier, edit signed)
-    }
-
+    signed = postings.sign(ranking, tier, min(first_signed, end_signed), end_signed, edit so_far)
+    if end >= end_signed { so_far = [] }
+    storage.grow_to(bounds[end], 0)
     parallel.parts(edit storage, bounds[first..end + 1], (i, edit part) => {
-      postings.each_list(ranking, first + i, (rank, numbers) => {
-        write(edit part[offsets[rank] - bounds[first + i]..], numbers, ad_count, signed)
+      postings.each_list(ranking, first + i, signed, (rank, numbers, signatures) => {
+        write(edit part[offsets[rank] - bounds[first + i]..], numbers, signatures, ad_count)
       })
     })
 
@@ -89,12 +91,12 @@ fn columns_size(count: u32) -> Size {
   if count >= fewest_signed { column_count * column_size(count) } else { 0 }
 }
 
-fn write(edit storage: [u8], numbers: [u32], ad_count: u32, signed: [u64]) {
+fn write(edit storage: [u8], numbers: [u32], signatures: [u64], ad_count: u32) {
   if is_dense(u32(numbers.size), ad_count) {
     DenseList.write(edit storage, numbers)
   } else {
     list_at = columns_size(u32(numbers.size))
-    if list_at > 0 { write_columns(edit storage, numbers, signed) }
+    if list_at > 0 { write_columns(edit storage, signatures) }
     SparseList.write(edit storage[list_at..], numbers, ad_count)
   }
 }
@@ -117,8 +119,8 @@ pub fn WordLists.list_of(self, word: Word) -> AdList {
   }
 }
 
-// Whether a word's list has its ads' signatures. They cover at least every commoner word, and every
-// exact one.
+// Whether a word's list has its ads' signatures. They have the bits of every commoner word, which
+// is enough since the rarest of a search's words leads it.
 pub fn WordLists.is_signed(self, word: Word) -> Bool {
   word.count >= fewest_signed and not is_dense(word.count, @ad_count)
 }

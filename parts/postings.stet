@@ -95,62 +95,130 @@ fn shards_of(words: AdWords, chunk: [u32], places: [Place], ranking: Ranking) ->
   })
 }
 
-// Visits the rank and the rising ad numbers of each of a group's words.
-pub inline fn Postings.each_list(self, ranking: Ranking, group: Size, visit: fn(Size, [u32])) {
-  first = ranking.group_bounds[group]
-  counts = ranking.counts[first..ranking.group_bounds[group + 1]]
-  numbers = @sorted_by_word(group, counts)
-  var start: Size = 0
-  for i, count in counts {
-    visit(first + i, numbers[start..start + count])
-    start += count
+// The signatures of the entries of some groups, for each chunk, in the order of its postings.
+pub type Signed { first_group: Size, end_group: Size, chunks: List<List<u64>> }
+
+// Sets the bits of a tier's words in so_far, which has a signature for each ad. Returns what each
+// entry's was before that, for the tier's groups from first_wanted up to end_wanted. So if the
+// tiers are signed in order, an entry's signature has the bits of all its ad's commoner words.
+pub fn Postings.sign(
+  self,
+  ranking: Ranking,
+  tier: Size,
+  first_wanted: Size,
+  end_wanted: Size,
+  edit so_far: [u64],
+) -> Signed {
+  (first, end) = ranking.groups_of(tier)
+  (first_group, end_group) = (first_wanted.clamp(first, end), end_wanted.clamp(first, end))
+  if end_group == first { return Signed { first_group, end_group, chunks: [] } }
+
+  masks = List.filled_by(end_group - first, i => {
+    (rank, end_rank) = (ranking.group_bounds[first + i], ranking.group_bounds[first + i + 1])
+    List.filled_by(end_rank - rank, word => mask_of(u32(rank + word)))
+  })
+
+  bounds = List.filled_by(@chunks.size + 1, chunk => min(chunk * ads_per_chunk, so_far.size))
+  chunks = parallel.map_parts(edit so_far, bounds, (chunk, edit ads) => {
+    for at in 0..ads.size by 8 { ads.prefetch(at) }
+    shard = @chunks[chunk][tier]
+    skipped = shard.bounds[first_group - first]
+    var found = List.filled(shard.bounds[end_group - first] - skipped, u64(0))
+    for i, group_masks in masks {
+      (start, run) = (shard.bounds[i], shard.run(i))
+      if start < skipped {
+        for posting in run { ads[posting.ad] |= group_masks[posting.word] }
+      } else {
+        sign_run(run, group_masks, edit ads, edit found[start - skipped..][..run.size])
+      }
+    }
+
+    found
+  })
+
+  Signed { first_group, end_group, chunks }
+}
+
+fn sign_run(run: [Posting], masks: [u64], edit ads: [u64], edit found: [u64]) {
+  require found.size == run.size
+
+  for i, posting in run {
+    found[i] = ads[posting.ad]
+    ads[posting.ad] |= masks[posting.word]
+  }
+
+  // An ad's words in one group aren't in order of rank, so each also gets those that follow it.
+  for i in reverse 1..run.size {
+    if run[i - 1].ad == run[i].ad { found[i - 1] = ads[run[i].ad] }
   }
 }
 
-fn Postings.sorted_by_word(self, group: Size, counts: [u32]) -> List<u32> {
+fn Shard.run(self, group: Size) -> [Posting] { @postings[@bounds[group]..@bounds[group + 1]] }
+
+// Visits each of a group's words, with its rank, its ads' rising numbers and their signatures.
+// There are no signatures unless the group is one of signed's.
+pub inline fn Postings.each_list(
+  self,
+  ranking: Ranking,
+  group: Size,
+  signed: Signed,
+  visit: fn(Size, [u32], [u64]),
+) {
+  first = ranking.group_bounds[group]
+  counts = ranking.counts[first..ranking.group_bounds[group + 1]]
+  (numbers, signatures) = @sorted_by_word(group, counts, signed)
+  var start: Size = 0
+  for i, count in counts {
+    end = start + count
+    visit(first + i, numbers[start..end], signatures.slice(start, end) else [])
+    start = end
+  }
+}
+
+fn Postings.sorted_by_word(
+  self,
+  group: Size,
+  counts: [u32],
+  signed: Signed,
+) -> (List<u32>, List<u64>) {
   var next = List<Size>(), total: Size = 0
   for count in counts {
     next.push(total)
     total += count
   }
 
-  var numbers = List.filled(total, u32(0))
-  runs = @chunks.map(shards => {
-    shard = shards[group / groups_per_tier]
-    at = group % groups_per_tier
-    shard.postings[shard.bounds[at]..shard.bounds[at + 1]]
+  (tier, at) = (group / groups_per_tier, group % groups_per_tier)
+  is_signed = signed.first_group <= group < signed.end_group
+  runs = List.filled_by(@chunks.size, chunk => {
+    shard = @chunks[chunk][tier]
+    if not is_signed { return Run { postings: shard.run(at), signatures: [] } }
+    skipped = shard.bounds[signed.first_group % groups_per_tier]
+    signatures = signed.chunks[chunk][shard.bounds[at] - skipped..shard.bounds[at + 1] - skipped]
+    Run { postings: shard.run(at), signatures }
   })
 
+  var numbers = List.filled(total, u32(0))
+  var signatures = List.filled(if is_signed { total } else { 0 }, u64(0))
   for chunk, run in runs {
-    if runs.get(chunk + 1) is some(later) {
-      for at in 0..min(later.size, 512) by 16 { later.prefetch(at) }
-    }
-
+    if runs.get(chunk + 1) is some(later) { later.prefetch() }
     base = u32(chunk * ads_per_chunk)
-    for posting in run {
-      numbers[next[posting.word]] = base + posting.ad
-      next[posting.word] += 1
+    for i, posting in run.postings {
+      place = next[posting.word]
+      next[posting.word] = place + 1
+      numbers[place] = base + posting.ad
+      if is_signed { signatures[place] = run.signatures[i] }
     }
   }
 
-  numbers
+  (numbers, signatures)
 }
 
-// Sets the bits of a tier's words in the signature of each ad that has them.
-pub fn Postings.sign(self, ranking: Ranking, tier: Size, edit signed: [u64]) {
-  (first, end) = ranking.groups_of(tier)
-  bounds = ranking.group_bounds[first..end + 1]
-  masks = List.filled_by(bounds[end - first] - bounds[0], i => mask_of(u32(bounds[0] + i)))
-  signed.parallel_chunks(ads_per_chunk, (start, edit chunk) => {
-    shard = @chunks[start / ads_per_chunk][tier]
-    for at in 0..chunk.size by 8 { chunk.prefetch(at) }
-    for group in 0..end - first {
-      group_masks = masks[bounds[group] - bounds[0]..]
-      for posting in shard.postings[shard.bounds[group]..shard.bounds[group + 1]] {
-        chunk[posting.ad] |= group_masks[posting.word]
-      }
-    }
-  })
+// One chunk's entries for one group.
+data Run { postings: [Posting], signatures: [u64] }
+
+fn Run.prefetch(self) {
+  for at in 0..min(@postings.size, 256) by 16 { @postings.prefetch(at) }
+  for at in 0..min(@signatures.size, 256) by 8 { @signatures.prefetch(at) }
 }
 
 pub fn Postings.free(edit self, tier: Size) {

@@ -14,12 +14,26 @@ fn expect_inverts(ad_count: Size, steps: [Int], group_size: Size) {
   expect ranking.counts.reversed().is_sorted()
 
   var postings = Postings(logged.words, List.filled_by(ad_count, i => u32(i)).reversed(), ranking)
-  var lists = Map<Key, List<u32>>()
+  var lists = Map<Key, List<u32>>(), so_far = List.filled(ad_count, u64(0))
+  var commoner = List.filled(ad_count, u64(0))
+  (first_signed, end_signed) = (ranking.group_count() / 5, 1 + ranking.group_count() * 3 / 4)
   for tier in 0..ranking.tier_count() {
     (first, end) = ranking.groups_of(tier)
+    signed = postings.sign(ranking, tier, first_signed, end_signed, edit so_far)
     for group in first..end {
-      postings.each_list(ranking, group, (rank, numbers) => {
+      postings.each_list(ranking, group, signed, (rank, numbers, signatures) => {
         lists[logged.keys[ranking.words[rank]]] = copy numbers
+        expect signatures.size == if first_signed <= group < end_signed { numbers.size } else { 0 }
+
+        // A signature has the commoner words' bits, and if the word is alone in its group, no
+        // others.
+        is_alone = ranking.group_bounds[group + 1] - ranking.group_bounds[group] == 1
+        for i, signature in signatures {
+          expect (if is_alone { signature } else { signature & commoner[numbers[i]] })
+            == commoner[numbers[i]]
+        }
+
+        for number in numbers { commoner[number] |= mask_of(u32(rank)) }
       })
     }
 

@@ -39,18 +39,15 @@ pub fn mask_of(rank: u32) -> u64 {
 // How many bytes each column of a list takes.
 pub fn column_size(count: u32) -> Size { Int(count).ceil_div(8) }
 
-// Writes the columns for some ads at the start of storage. That must be zeroed, and have eight
-// bytes to spare, which are left zeroed.
-pub simd fn write_columns(edit storage: [u8], numbers: [u32], signatures: [u64]) {
+// Writes a list's signatures as columns, at the start of storage. That must be zeroed, and have
+// eight bytes to spare, which are left zeroed.
+pub simd fn write_columns(edit storage: [u8], signatures: [u64]) {
   simd512.enable()
-  size = column_size(u32(numbers.size))
-  for first in 0..numbers.size by 64 {
+  size = column_size(u32(signatures.size))
+  for first in 0..signatures.size by 64 {
     var block = [u64(0); 64]
-    for k, number in numbers[first..].first_items(64) {
-      if numbers.get(first + k + 48) is some(later) { signatures.prefetch(later) }
-      block[k] = signatures[number]
-    }
-
+    some_more = signatures[first..].first_items(64)
+    block[..some_more.size].copy_from(some_more)
     for byte in 0..column_count / 8 {
       var plane = [u8(0); 64]
       for k in 0..64 { plane[k] = u8.wrap(block[k] >> (8 * byte)) }

@@ -8,16 +8,15 @@ test "no other word sets an exact word's bit" (rank: u32) {
 
 test "each column has its bit of every entry's signature" {
   var rng = random.new(1)
-  signatures = List.filled_by(400, _ => rng.next())
-  numbers = List.filled_by(each(1, 8, 63, 64, 65, 200), i => u32(2 * i))
-  size = column_size(u32(numbers.size))
+  signatures = List.filled_by(each(1, 8, 63, 64, 65, 200), _ => rng.next())
+  size = column_size(u32(signatures.size))
   var storage = List.filled(column_count * size + 8, u8(0))
-  write_columns(edit storage, numbers, signatures)
+  write_columns(edit storage, signatures)
   expect storage[column_count * size..].all(byte => byte == 0)
   for bit in 0..column_count {
-    for entry, number in numbers {
+    for entry, signature in signatures {
       stored = (storage[bit * size + entry / 8] >> (entry % 8)) & 1
-      expect u64(stored) == (signatures[number] >> bit) & 1
+      expect u64(stored) == (signature >> bit) & 1
     }
   }
 }
