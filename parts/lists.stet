@@ -3,7 +3,7 @@
 import parallel
 import ./dense { DenseList }
 import ./keys { KeyTable, Spellings }
-import ./postings { Postings, Ranking }
+import ./postings { Postings, Ranking, Signed }
 import ./signatures { Bit, column_count, column_size, write_columns }
 import ./sparse { SparseList, padding }
 import ./word_log { Logged }
@@ -14,29 +14,64 @@ const dense_ratio = 16
 
 pub type AdList = sparse(SparseList) | dense(DenseList)
 
-// Where a word's list is. The commonest word has rank 0.
-pub type Word { pub readonly rank: u32, count: u32, offset: Size }
+// The commonest word has rank 0. place has the tier that the word's list is stored in, and under
+// that, where in the tier it starts.
+pub type Word { pub readonly rank: u32, count: u32, place: Int }
 
+const offset_bits = 48
+
+// Each tier is allocated as the build reaches it, when the ones before have freed some memory.
 pub type WordLists {
   ad_count: u32,
   spellings: Spellings,
-  entries: KeyTable<Word>,
-  storage: List<u8>,
+  words: KeyTable<Word>,
+  tiers: List<List<u8>>,
 }
 
 // order has the position in the log of each ad, by its number.
-pub fn WordLists.new(take logged: Logged, order: [u32]) -> WordLists {
+pub fn WordLists.new(take logged: Logged, take order: List<u32>) -> WordLists {
   Logged { words, keys, spellings } = take logged
   ad_count = u32(order.size)
   uses = words.count_uses(keys.size)
   ranking = Ranking(uses, max(uses.sum(count => Int(count)) / group_count, smallest_group))
   var postings = Postings(words, order, ranking)
 
+  // Only the groups in this range have lists with signatures.
+  (counts, bounds) = (ranking.counts[..], ranking.group_bounds[..])
+  end_signed = bounds[..bounds.size - 1].partition_point(first => counts[first] >= fewest_signed)
+  first_signed = bounds[1..=end_signed].partition_point(end => is_dense(counts[end - 1], ad_count))
+
+  var tiers = List<List<u8>>(), places = List<Int>(), so_far = List.filled(ad_count, u64(0))
+  for tier in 0..ranking.tier_count() {
+    signed = postings.sign(ranking, tier, first_signed, end_signed, edit so_far)
+    if ranking.groups_of(tier).1 >= end_signed { so_far = [] }
+    tiers.push(stored_tier(postings, signed, ranking, tier, ad_count, edit places))
+    postings.free(tier)
+  }
+
+  var by_key = KeyTable(keys.size * 3 / 2, Word { rank: 0, count: 0, place: 0 })
+  by_key.add_all(parallel.map(ranking.words, word => keys[word]), rank => {
+    Word { rank: u32(rank), count: counts[rank], place: places[rank] }
+  })
+
+  WordLists { ad_count, spellings, words: by_key, tiers }
+}
+
+// Writes a tier's lists, and appends where each one is to places.
+fn stored_tier(
+  postings: Postings,
+  signed: Signed,
+  ranking: Ranking,
+  tier: Size,
+  ad_count: u32,
+  edit places: List<Int>,
+) -> List<u8> {
   // Each group's lists are followed by padding, so that it can be written apart from the others.
-  var offsets = List<Size>(), bounds: List<Size> = [0], size: Size = 0
-  for group in 0..ranking.group_count() {
+  (first, end) = ranking.groups_of(tier)
+  var bounds: List<Size> = [0], size: Size = 0
+  for group in first..end {
     for count in ranking.counts[ranking.group_bounds[group]..ranking.group_bounds[group + 1]] {
-      offsets.push(size)
+      places.push((tier << offset_bits) + size)
       size += size_for(count, ad_count)
     }
 
@@ -44,31 +79,21 @@ pub fn WordLists.new(take logged: Logged, order: [u32]) -> WordLists {
     bounds.push(size)
   }
 
-  groups = ranking.group_bounds
-  first_signed = groups[1..].partition_point(end => is_dense(ranking.counts[end - 1], ad_count))
-  end_signed =
-    groups[..groups.size - 1].partition_point(rank => ranking.counts[rank] >= fewest_signed)
-  var storage = List<u8>(), so_far = List.filled(order.size, u64(0))
-  for tier in 0..ranking.tier_count() {
-    (first, end) = ranking.groups_of(tier)
-    signed = postings.sign(ranking, tier, min(first_signed, end_signed), end_signed, edit so_far)
-    if end >= end_signed { so_far = [] }
-    storage.grow_to(bounds[end], 0)
-    parallel.parts(edit storage, bounds[first..end + 1], (i, edit part) => {
-      postings.each_list(ranking, first + i, signed, (rank, numbers, signatures) => {
-        write(edit part[offsets[rank] - bounds[first + i]..], numbers, signatures, ad_count)
-      })
+  var storage = List.filled(size, u8(0))
+  parallel.parts(edit storage, bounds, (i, edit part) => {
+    postings.each_list(ranking, first + i, signed, (rank, numbers, signatures) => {
+      write(edit part[offset_of(places[rank]) - bounds[i]..], numbers, signatures, ad_count)
     })
-
-    postings.free(tier)
-  }
-
-  var entries = KeyTable(keys.size * 3 / 2, Word { rank: 0, count: 0, offset: 0 })
-  entries.add_all(ranking.words.map(word => keys[word]), rank => {
-    Word { rank: u32(rank), count: ranking.counts[rank], offset: offsets[rank] }
   })
 
-  WordLists { ad_count, spellings, entries, storage }
+  storage
+}
+
+fn offset_of(place: Int) -> Size { place & ((1 << offset_bits) - 1) }
+
+// What's stored for a word, and all that follows it in its tier.
+inline fn WordLists.storage(self, word: Word) -> [u8] {
+  @tiers[word.place >> offset_bits][offset_of(word.place)..]
 }
 
 // The words are cut into about this many groups, unless those would have fewer entries than this.
@@ -102,10 +127,10 @@ fn write(edit storage: [u8], numbers: [u32], signatures: [u64], ad_count: u32) {
 }
 
 // Returns none if no ad has the word.
-pub fn WordLists.get(self, word: Str) -> Word? { @entries.get(try @spellings.get(word)) }
+pub fn WordLists.get(self, word: Str) -> Word? { @words.get(try @spellings.get(word)) }
 
 pub fn WordLists.prefetch(self, word: Str) {
-  if @spellings.get(word) is some(key) { @entries.prefetch(@entries.home(key)) }
+  if @spellings.get(word) is some(key) { @words.prefetch(@words.home(key)) }
 }
 
 // The share of all ads that have a word.
@@ -113,9 +138,9 @@ pub fn WordLists.share_of(self, word: Word) -> F32 { F32(word.count) / F32(@ad_c
 
 pub fn WordLists.list_of(self, word: Word) -> AdList {
   if is_dense(word.count, @ad_count) {
-    :dense(DenseList(@storage[word.offset..]))
+    :dense(DenseList(@storage(word)))
   } else {
-    :sparse(SparseList(@storage[word.offset + columns_size(word.count)..], word.count, @ad_count))
+    :sparse(SparseList(@storage(word)[columns_size(word.count)..], word.count, @ad_count))
   }
 }
 
@@ -128,9 +153,9 @@ pub fn WordLists.is_signed(self, word: Word) -> Bool {
 pub fn WordLists.column(self, word: Word, bit: Bit) -> [u8] {
   require @is_signed(word)
 
-  @storage[word.offset + bit * column_size(word.count)..]
+  @storage(word)[bit * column_size(word.count)..]
 }
 
-pub fn WordLists.byte_count(self) -> Size { @storage.size }
+pub fn WordLists.byte_count(self) -> Size { @tiers.sum(tier => tier.size) }
 
 fn is_dense(count: u32, ad_count: u32) -> Bool { Int(count) * dense_ratio >= ad_count }

@@ -57,7 +57,7 @@ type Shard { bounds: List<Size> = [], postings: List<Posting> = [] }
 pub type Postings { chunks: List<List<Shard>> }
 
 // order has the position in words of each ad, by its number.
-pub fn Postings.new(take words: AdWords, order: [u32], ranking: Ranking) -> Postings {
+pub fn Postings.new(take words: AdWords, take order: List<u32>, ranking: Ranking) -> Postings {
   var places = List.filled(ranking.words.size, Place { group: 0, word: 0 })
   for group in 0..ranking.group_count() {
     for i, word in ranking.words[ranking.group_bounds[group]..ranking.group_bounds[group + 1]] {
