@@ -12,10 +12,14 @@ fn timed_index(country: Country) -> Index {
   for first in 0..country.ad_count by batch_size {
     count = min(batch_size, country.ad_count - first)
     listings = parallel.filled_by(count, i => country.listing(first + i))
-    words = parallel.map(listings, listing => listing.words.words().list())
-    start = Clock.monotonic()
-    for i, listing in listings { builder.add(listing.id, listing.at, words[i]) }
-    adding += Clock.monotonic() - start
+
+    // A caller splits an ad's text just before adding it, so the words are in its core's cache.
+    for few in listings.chunks(250) {
+      words = few.map(listing => listing.words.words().list())
+      start = Clock.monotonic()
+      for i, listing in few { builder.add(listing.id, listing.at, words[i]) }
+      adding += Clock.monotonic() - start
+    }
   }
 
   start = Clock.monotonic()

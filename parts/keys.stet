@@ -5,7 +5,12 @@ import hint
 // Two words have the same key only if they're the same word. The low byte of high is never 0.
 pub data Key { low: u64, high: u64 }
 
-const no_key = Key { low: 0, high: 0 }
+// This is `==` without a branch.
+inline fn Key.is_same_as(self, other: Key) -> Bool {
+  (@low ^ other.low) | (@high ^ other.high) == 0
+}
+
+pub const no_key = Key { low: 0, high: 0 }
 const longest_short_word = 15
 const zeros: [u8; 8] = [0; 8]
 
@@ -71,12 +76,22 @@ pub inline fn KeyTable.home(self, key: Key) -> Size {
 
 pub inline fn KeyTable.prefetch(self, home: Size) { @slots.prefetch(home) }
 
-pub inline fn KeyTable.get(self, key: Key) -> V? { @get_from(@home(key), key) }
+// Fetches the first few slots that a key could be in.
+pub inline fn KeyTable.prefetch_run(self, key: Key) {
+  home = @home(key)
+  @slots.prefetch(home)
+  @slots.prefetch(home + 2)
+}
 
-// For a caller that has already worked out the key's home.
-pub inline fn KeyTable.get_from(self, home: Size, key: Key) -> V? {
+// The value in a key's home slot, and whether it's that key's.
+pub inline fn KeyTable.peek(self, home: Size, key: Key) -> (V, Bool) {
+  (@slots[home].value, @slots[home].key.is_same_as(key))
+}
+
+pub inline fn KeyTable.get(self, key: Key) -> V? {
+  home = @home(key)
   for slot in @slots[home..home + max_probes] {
-    if (slot.key.low ^ key.low) | (slot.key.high ^ key.high) == 0 { return slot.value }
+    if slot.key.is_same_as(key) { return slot.value }
     if slot.key.high == 0 { return none }
   }
 

@@ -130,7 +130,7 @@ fn write(edit storage: [u8], numbers: [u32], signatures: [u64], ad_count: u32) {
 pub fn WordLists.get(self, word: Str) -> Word? { @words.get(try @spellings.get(word)) }
 
 pub fn WordLists.prefetch(self, word: Str) {
-  if @spellings.get(word) is some(key) { @words.prefetch(@words.home(key)) }
+  if @spellings.get(word) is some(key) { @words.prefetch_run(key) }
 }
 
 // The share of all ads that have a word.

@@ -73,7 +73,7 @@ fn shards_of(words: AdWords, chunk: [u32], places: [Place], ranking: Ranking) ->
   (used, ads) = words.gather(chunk)
   var starts = List.filled(ranking.group_count() + 1, Size(0))
   found = List.filled_by(used.size, i => {
-    if i + 32 < used.size { places.prefetch(used[i + 32]) }
+    if used.get(i + 128) is some(later) { places.prefetch(later) }
     places[used[i]]
   })
 

@@ -6,12 +6,13 @@
 import masks
 import parallel
 import sorted/numbers { sort_u32s }
-import ./keys { Key, KeyTable, Spellings }
+import ./keys { Key, KeyTable, Spellings, no_key }
 
 const ads_per_batch = 1024
-const drafts_per_round = 16
+const drafts_per_round = 32
 
-// A batch of ads as they were added. ends says where each ad's keys end. Once they've been looked
+// A batch of ads as they were added. ends says where each ad's keys end, and any past the last
+// are left from an earlier round. Once they've been looked
 // up, numbers has their words' numbers, apart from those at the positions in unknown.
 type Draft {
   ends: List<u32> = [],
@@ -20,11 +21,22 @@ type Draft {
   unknown: List<u32> = [],
 }
 
+fn Draft.key_count(self) -> Size { @ends.last() else 0 }
+
 type NumberSize = Int where 1 <= it <= 4
 
-// A batch of ads whose words are numbers of number_size bytes, with no repeats within an ad. There
-// is a start for each ad, and one for the end.
-type Batch { starts: List<u32>, bytes: List<u8>, number_size: NumberSize }
+// A settled batch's words are numbers of number_size bytes, which begin at offset in a slab.
+data Batch { slab: u32, offset: Size, number_size: NumberSize }
+
+// Every ad's words, with no repeats within an ad. An ad's position is how many were added before
+// it. Each batch has a start for each of its ads, counted in words, and one for its end.
+pub type AdWords { batches: List<Batch>, starts: List<u32>, slabs: List<List<u8>>, slab_end: Size }
+
+const starts_per_batch = ads_per_batch + 1
+
+// Slabs double until they're about this large. They then get huge pages, and go back to the system
+// as soon as they're freed.
+const usual_slab_size = 64 << 20
 
 // Words are numbered in the order that they were first used.
 type Vocabulary { keys: List<Key>, numbers: KeyTable<u32> }
@@ -33,21 +45,28 @@ type Vocabulary { keys: List<Key>, numbers: KeyTable<u32> }
 pub type WordLog {
   spellings: Spellings,
   vocabulary: Vocabulary,
-  batches: List<Batch>,
+  settled: AdWords,
   drafts: List<Draft>,
   filling: Size,
 }
 
 pub fn WordLog.new() -> WordLog {
   vocabulary = Vocabulary { keys: [], numbers: KeyTable(0, 0) }
-  WordLog { spellings: Spellings(), vocabulary, batches: [], drafts: [Draft {}], filling: 0 }
+  settled = AdWords { batches: [], starts: [], slabs: [], slab_end: 0 }
+  WordLog { spellings: Spellings(), vocabulary, settled, drafts: [Draft {}], filling: 0 }
 }
 
 // Adds the next ad's words.
 pub fn WordLog.add(edit self, words: [Str]) {
   edit draft = @drafts[@filling]
-  for word in words { draft.keys.push(@spellings.add(word)) }
-  draft.ends.push(u32(draft.keys.size))
+  (start, end) = (draft.key_count(), draft.key_count() + words.size)
+  draft.keys.grow_to(end, no_key)
+  edit keys = draft.keys[start..end]
+
+  // Other cores read this memory last, so it takes a while to get it back.
+  for at in 256..272 by 4 { keys.prefetch(at) }
+  for i, word in words { keys[i] = @spellings.add(word) }
+  draft.ends.push(u32(end))
   if draft.ends.size < ads_per_batch { return }
   @filling += 1
   if @filling == drafts_per_round {
@@ -63,50 +82,98 @@ fn WordLog.settle(edit self) {
   drafts.parallel_each((_, edit draft) => draft.look_up(@vocabulary.numbers))
   for edit draft in drafts {
     for i, at in draft.unknown {
-      if draft.unknown.get(i + 8) is some(later) { @vocabulary.prefetch(draft.keys[later]) }
+      if draft.unknown.get(i + 8) is some(later) {
+        @vocabulary.numbers.prefetch_run(draft.keys[later])
+      }
+
       draft.numbers[at] = @vocabulary.add(draft.keys[at])
     }
   }
 
-  number_size = max(u32(@vocabulary.keys.size).bit_width().ceil_div(8), 1)
-  @batches.append(parallel.map(drafts, draft => draft.packed(number_size)))
-  for edit draft in drafts {
-    draft.ends.clear()
-    draft.keys.clear()
-  }
-
+  @settled.add(drafts, max(u32(@vocabulary.keys.size).bit_width().ceil_div(8), 1))
+  for edit draft in drafts { draft.ends.clear() }
   @filling = 0
 }
 
 // How many words ahead a slot is fetched.
-const lead = 32
+const lead = 128
 
-fn Draft.look_up(edit self, known: KeyTable<u32>) {
-  @unknown.clear()
-  @numbers.grow_to(@keys.size + window_size, 0)
-  var homes = [Size(0); lead]
-  for i, key in @keys.first_items(lead) { homes[i] = known.home(key) }
-  for i, key in @keys {
-    home = homes[i % lead]
-    if @keys.get(i + lead) is some(later) {
+simd fn Draft.look_up(edit self, known: KeyTable<u32>) {
+  count = @key_count()
+  @numbers.grow_to(count + window_size, 0)
+  @unknown.grow_to(count, 0)
+  keys = @keys[..count]
+  edit numbers = @numbers[..keys.size]
+  edit missed = @unknown[..]
+
+  // Most words are in their home slots. The rest are put off, so that this loop needs no branch.
+  var homes = [Size(0); lead], missed_count = 0
+  for i, key in keys.first_items(lead) { homes[i] = known.home(key) }
+  for i, key in keys {
+    (number, is_home) = known.peek(homes[i % lead], key)
+    numbers[i] = number
+    missed[missed_count] = u32(i)
+    missed_count += Int(not is_home)
+    if keys.get(i + lead) is some(later) {
       homes[i % lead] = known.home(later)
       known.prefetch(homes[i % lead])
     }
+  }
 
-    if known.get_from(home, key) is some(number) {
-      @numbers[i] = number
+  var unknown_count = 0
+  for i in 0..missed_count {
+    if i + 24 < missed_count { known.prefetch_run(keys[missed[i + 24]]) }
+    at = missed[i]
+    if known.get(keys[at]) is some(number) {
+      numbers[at] = number
     } else {
-      @unknown.push(u32(i))
+      missed[unknown_count] = at
+      unknown_count += 1
     }
   }
+
+  @unknown.truncate(unknown_count)
+}
+
+fn AdWords.add(edit self, drafts: [Draft], number_size: NumberSize) {
+  // Each number is stored and loaded as four bytes, so a batch has some to spare at its end.
+  sizes = drafts.map(draft => draft.key_count() * number_size + 4)
+  if @slab_end + sizes.sum() > (@slabs.last()?.size else 0) {
+    so_far = @slabs.sum(slab => slab.size)
+    @slabs.push(new_slab(sizes.sum() + min(so_far, usual_slab_size)))
+    @slab_end = 0
+  }
+
+  slab = @slabs.size - 1
+  var bounds: List<Size> = [@slab_end]
+  for size in sizes {
+    @batches.push(Batch { slab: u32(slab), offset: @slab_end, number_size })
+    @slab_end += size
+    bounds.push(@slab_end)
+  }
+
+  starts = parallel.map_parts(
+    edit @slabs[slab],
+    bounds,
+    (i, edit part) => drafts[i].pack(number_size, edit part),
+  )
+  for batch_starts in starts { @starts.extend(batch_starts) }
+}
+
+// The system clears a huge page when it's first written, and a round only fills part of one. So
+// they're all touched now, when every core can help.
+fn new_slab(size: Size) -> List<u8> {
+  var slab = List.filled(size, u8(0))
+  slab.parallel_chunks(2 << 20, (_, edit page) => { page[page.size - 1] = 1 })
+  slab
 }
 
 // An ad with up to this many words is checked for repeats by comparing each with all of them.
 const window_size = 32
 
-simd fn Draft.packed(self, number_size: NumberSize) -> Batch {
-  // Each number is stored and loaded as four bytes, so there are some to spare at the end.
-  var bytes = List.filled(@keys.size * number_size + 4, u8(0)), starts = List<u32>()
+// Writes the ads' numbers without their repeats, and returns the starts.
+simd fn Draft.pack(self, number_size: NumberSize, edit bytes: [u8]) -> List<u32> {
+  var starts = List<u32>()
   var start: u32 = 0, count = 0
   starts.reserve_exact(@ends.size + 1)
   starts.push(0)
@@ -131,10 +198,8 @@ simd fn Draft.packed(self, number_size: NumberSize) -> Batch {
     start = end
   }
 
-  Batch { starts, bytes, number_size }
+  starts
 }
-
-fn Vocabulary.prefetch(self, key: Key) { @numbers.prefetch(@numbers.home(key)) }
 
 fn Vocabulary.add(edit self, key: Key) -> u32 {
   if @numbers.get(key) is some(number) { return number }
@@ -150,19 +215,12 @@ fn Vocabulary.add(edit self, key: Key) -> u32 {
   number
 }
 
-// Every ad's words. An ad's position is how many were added before it.
-pub type AdWords { batches: List<Batch> }
-
 // keys has the key for each word's number.
 pub data Logged { words: AdWords, keys: List<Key>, spellings: Spellings }
 
 pub fn WordLog.finish(take self) -> Logged {
   @settle()
-  Logged {
-    words: AdWords { batches: take @batches },
-    keys: take @vocabulary.keys,
-    spellings: take @spellings,
-  }
+  Logged { words: take @settled, keys: take @vocabulary.keys, spellings: take @spellings }
 }
 
 // Returns how many ads use each word.
@@ -171,53 +229,55 @@ pub fn AdWords.count_uses(self, word_count: Size) -> List<u32> {
     @batches.size,
     1 + min(@batches.size / drafts_per_round, 3),
     List.filled(word_count, u32(0)),
-    (edit uses, at) => @batches[at].count_uses(edit uses),
+    (edit uses, at) => @count_batch(at, edit uses),
     (edit uses, take more) => {
       for word, count in more { uses[word] += count }
     },
   )
 }
 
-fn Batch.count_uses(self, edit uses: [u32]) {
-  count = Int(@starts[@starts.size - 1])
+simd fn AdWords.count_batch(self, at: Size, edit uses: [u32]) {
+  batch = @batches[at]
+  bytes = @slabs[batch.slab][..]
+  count = Int(@starts[min((at + 1) * starts_per_batch, @starts.size) - 1])
   for i in 0..count {
-    if i + lead < count { uses.prefetch(@number(i + lead)) }
-    uses[@number(i)] += 1
+    if i + lead < count { uses.prefetch(batch.number(bytes, i + lead)) }
+    uses[batch.number(bytes, i)] += 1
   }
 }
 
-inline fn Batch.number(self, at: Size) -> u32 {
-  @bytes.load_le32(at * @number_size) & (u32.max_value() >> (32 - 8 * @number_size))
+inline fn Batch.number(self, bytes: [u8], at: Size) -> u32 {
+  bytes.load_le32(@offset + at * @number_size) & (u32.max_value() >> (32 - 8 * @number_size))
 }
 
+fn start_at(position: u32) -> Size { Int(position) + Int(position) / ads_per_batch }
+
 // Returns the words of the ads at some positions, and beside each one, which of those ads it's in.
-pub fn AdWords.gather(self, positions: [u32]) -> (List<u32>, List<u16>) {
+pub simd fn AdWords.gather(self, positions: [u32]) -> (List<u32>, List<u16>) {
   require positions.size <= 1 << 16
 
   // The ads are scattered through memory, so each of the two reads is started well ahead.
-  spans = List.filled_by(positions.size, i => {
-    if positions.get(i + lead) is some(later) {
-      @batches[later / ads_per_batch].starts.prefetch(later % ads_per_batch)
-    }
-
-    starts = @batches[positions[i] / ads_per_batch].starts[positions[i] % ads_per_batch..]
-    (starts[0], starts[1])
+  var total: Size = 0
+  pieces = List.filled_by(positions.size, i => {
+    if positions.get(i + lead) is some(later) { @starts.prefetch(start_at(later)) }
+    (batch, at) = (@batches[positions[i] / ads_per_batch], start_at(positions[i]))
+    count = @starts[at + 1] - @starts[at]
+    total += count
+    (Batch { ..batch, offset: batch.offset + @starts[at] * batch.number_size }, count)
   })
 
-  total = spans.sum(((start, end)) => Int(end - start))
-  var words = List.filled(total, u32(0)), ads = List.filled(total, u16(0)), count = 0
-  for i, (start, end) in spans {
-    if spans.get(i + 16) is some((later_start, later_end)) {
-      later = @batches[positions[i + 16] / ads_per_batch]
-      later.bytes.prefetch(later_start * later.number_size)
-      later.bytes.prefetch(later_end * later.number_size)
+  var words = List.filled(total, u32(0)), ads = List.filled(total, u16(0)), done = 0
+  for i, (piece, count) in pieces {
+    if pieces.get(i + 32) is some((later, later_count)) {
+      @slabs[later.slab].prefetch(later.offset)
+      @slabs[later.slab].prefetch(later.offset + later_count * later.number_size)
     }
 
-    batch = @batches[positions[i] / ads_per_batch]
-    for at in start..end {
-      words[count] = batch.number(at)
-      ads[count] = u16(i)
-      count += 1
+    bytes = @slabs[piece.slab][..]
+    for at in 0..count {
+      words[done] = piece.number(bytes, at)
+      ads[done] = u16(i)
+      done += 1
     }
   }
 
