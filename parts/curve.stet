@@ -90,7 +90,8 @@ fn break_ties(edit positions: [u32], keys: [u64], coding: Coding, ads: [Ad]) {
     edit tie = positions[tied[first] - 1..at + 1]
     if not tie.is_sorted_by(position => place_of(ads[position])) {
       var placed = tie.map(position => (place_of(ads[position]), position))
-      placed.sort()
+      placed.sort_by_int(((place, _)) => place.1)
+      placed.sort_by_int(((place, _)) => place.0)
       for k, (_, position) in placed { tie[k] = position }
     }
 

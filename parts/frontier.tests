@@ -44,8 +44,8 @@ test "just the ads between two ranks are reached" (
   expect_reaches_just_those_between(points, origin, a % points.size, b % points.size)
 }
 
-// From the far corner, an F32 can't tell these cells apart.
-test "rounding neither loses an ad nor lets one in" (
+// From the far corner, a float couldn't tell these cells apart.
+test "ads at nearly equal distances are told apart" (
   cells: List<u8>,
   far: Coordinate,
   a: u8,

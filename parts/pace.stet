@@ -20,16 +20,22 @@ pub fn Pace.expected_in(self, square: Square) -> F32 {
 pub fn Pace.per_map(self) -> F32 { 4.0 * F32(@count) }
 
 // A square with more matches than this is quicker to divide than to scan.
-pub fn Pace.per_square(self) -> F32 { 40.0 + F32(@count + @matched) / 64.0 }
+pub fn Pace.per_square(self, opened_count: Size) -> F32 {
+  F32(40 + (@count + @matched) / 64 + restraint(opened_count))
+}
+
+// Each branch that's open makes the next square slower to find, and if the ads form a ring around
+// the searcher, every branch is nearer than any ad. So the more are open, the less is divided.
+fn restraint(opened_count: Size) -> Size { opened_count * opened_count / 256 }
 
 // Squares reach past the page's circle, so a round needs more matches than the page does.
 pub fn Pace.per_round(self) -> F32 { 2.0 * F32(@count) + F32(@matched) / 8.0 }
 
 // Words that go together, or belong to one town, match far more often than expected. These limits
 // bound what that can cost.
-pub fn Pace.limits(self) -> Limits {
+pub fn Pace.limits(self, opened_count: Size) -> Limits {
   Limits {
-    crowd: 256 + @count + @matched / 16 + @wasted / 2,
+    crowd: 256 + @count + @matched / 16 + @wasted / 2 + 2 * restraint(opened_count),
     total: 128 + 4 * @count + @matched / 4 + @wasted,
   }
 }

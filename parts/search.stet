@@ -43,7 +43,7 @@ pub simd fn nearest(
   }
 
   while not round.tasks.is_empty() {
-    progress = scanner.scan(filter, round.tasks, pace.limits(), tree.ads)
+    progress = scanner.scan(filter, round.tasks, pace.limits(frontier.opened_count()), tree.ads)
     expected = round.squares[..progress.done].sum(square => pace.expected_in(square))
     var left = round.squares[progress.done..]
     if progress.crowding is some(share) {
@@ -84,11 +84,10 @@ simd fn Round.choose(edit self, edit frontier: Frontier, pace: Pace, filter: Fil
   simd512.enable()
   @squares.clear()
   @tasks.clear()
-  per_square = pace.per_square()
   var needed = pace.per_round()
   while needed > 0.0 and @tasks.size < max_round_size and frontier.next() is some(square) {
     expected = pace.expected_in(square)
-    if expected > per_square and square.below is some(branch) {
+    if expected > pace.per_square(frontier.opened_count()) and square.below is some(branch) {
       frontier.open(branch, square.density)
     } else {
       @add(square, filter)
