@@ -45,7 +45,7 @@ pub fn Builder.new() -> Builder { Builder { log: AdLog(), words: WordLog() } }
 
 // Adds an ad. Words are compared byte for byte, and repeating one makes no difference.
 pub fn Builder.add(edit self, id: Int, at: Point, words: [Str]) fails AddError {
-  tested claim fails == ((old @log.ads).any(ad => ad.id == id) or old @log.ads.size >= max_ads)
+  claim fails == ((old @log.ads).any(ad => ad.id == id) or old @log.ads.size >= max_ads)
   claim if fails { identical(self, old self) }
   claim if succeeds { @log.ads == old @log.ads + [Ad { id, at }] }
 

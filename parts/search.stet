@@ -23,12 +23,12 @@ pub simd fn nearest(
 ) -> List<Hit> {
   require count >= 1
 
-  tested claim result.size <= count
-  tested claim every hit in result {
+  claim result.size <= count
+  claim every hit in result {
     hit.squared_distance == origin.squared_distance(hit.at) and after.is_before(hit.rank())
   }
 
-  tested claim is_in_order(result)
+  claim is_in_order(result)
 
   if tree.branches.is_empty() { return [] }
   var best = Shortlist(tree.ads, origin, after, count), frontier = Frontier(tree, origin, after)

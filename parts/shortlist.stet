@@ -1,6 +1,6 @@
 // Collects the matches that a search finds, and keeps the best of them in order.
 
-import sorted/numbers { sort_u64s }
+import sorted/numbers { sort_ints }
 import ./ad_table { AdTable }
 import ./grid { Point }
 import ./rank { Rank, after_all }
@@ -22,71 +22,120 @@ pub spec fn is_in_order(hits: [Hit]) -> Bool {
 // Most matches don't make the page, so they're kept without their ids.
 data Match { squared_distance: Int, number: u32 }
 
-// Keeps the first count matches that rank after `after`. Those before sorted_count are in order,
-// and no match that ranks after last is needed.
+spec fn Match.is_right(self, ads: AdTable, origin: Point, after: Rank) -> Bool {
+  @squared_distance == origin.squared_distance(ads.at(@number))
+    and (after.squared_distance, after.id) < (@squared_distance, ads.id(@number))
+}
+
+spec fn are_in_order(matches: [Match], ads: AdTable) -> Bool {
+  every later in 0..matches.size {
+    every earlier in 0..later { not is_before(matches[later], matches[earlier], ads) }
+  }
+}
+
+// Keeps the first count matches that rank after `after`. No match that ranks after last is needed.
 pub type Shortlist {
   ads: read AdTable,
-  origin: Point,
-  after: Rank,
-  count: Size,
+  pub readonly origin: Point,
+  pub readonly after: Rank,
+  pub readonly count: Size,
   pub readonly last: Rank = after_all,
   matches: List<Match> = [],
-  sorted_count: Size = 0,
+  is_sorted: Bool = true,
 }
+  claim every found in @matches { found.is_right(@ads, @origin, @after) }
+  claim if @is_sorted { @matches.size <= @count and are_in_order(@matches, @ads) }
 
 pub fn Shortlist.new(ads: AdTable, origin: Point, after: Rank, count: Size) -> Shortlist {
   Shortlist { ads, origin, after, count }
 }
 
 pub inline fn Shortlist.offer(edit self, numbers: [u32]) {
-  (ads, origin) = (@ads, @origin)
-  (nearest, farthest) = (@after.squared_distance, @last.squared_distance)
-  var kept = @matches.size
-  @matches.grow_by(numbers.size, Match { squared_distance: 0, number: 0 })
-  edit matches = @matches[..]
-  for number in numbers {
-    squared_distance = origin.squared_distance(ads.at(number))
-    if squared_distance == nearest and ads.id(number) <= @after.id { continue }
-    matches[kept] = Match { squared_distance, number }
-    kept += Int((nearest <= squared_distance) & (squared_distance <= farthest))
-  }
+  require @count >= 1
 
-  @matches.truncate(kept)
-  if kept >= @count and kept > @sorted_count {
-    @sort()
-    worst = @matches[@count - 1]
-    @last = Rank { squared_distance: worst.squared_distance, id: ads.id(worst.number) }
-  }
+  size = @matches.size
+  measure(numbers, @ads, @origin, @after, @last.squared_distance, edit @matches)
+  if @matches.size == size { return }
+  @is_sorted = false
+  if @matches.size < @count { return }
+  @matches = best_of(@matches, @count, @ads)
+  @is_sorted = true
+  worst = @matches[@count - 1]
+  @last = Rank { squared_distance: worst.squared_distance, id: @ads.id(worst.number) }
 }
 
-// Puts the matches in order, and drops all but the first count.
-simd fn Shortlist.sort(edit self) {
+// Appends the ads that rank after `after`, and are no farther than a limit.
+inline fn measure(
+  numbers: [u32],
+  ads: AdTable,
+  origin: Point,
+  after: Rank,
+  farthest: Int,
+  edit matches: List<Match>,
+) {
+  claim matches.size >= old matches.size
+  claim every i in 0..old matches.size { matches[i] == (old matches)[i] }
+  claim every i in old matches.size..matches.size { matches[i].is_right(ads, origin, after) }
+
+  start = matches.size
+  var kept = start
+  matches.grow_by(numbers.size, Match { squared_distance: 0, number: 0 })
+  edit room = matches[..]
+  for at, number in numbers {
+    invariant start <= kept <= start + at
+    invariant every i in 0..start { room[i] == (old matches)[i] }
+    invariant every i in start..kept { room[i].is_right(ads, origin, after) }
+
+    squared_distance = origin.squared_distance(ads.at(number))
+    if squared_distance == after.squared_distance and ads.id(number) <= after.id { continue }
+    room[kept] = Match { squared_distance, number }
+    kept += Int((after.squared_distance <= squared_distance) & (squared_distance <= farthest))
+  }
+
+  matches.truncate(kept)
+}
+
+// Returns the first count matches, in order.
+simd fn best_of(matches: [Match], count: Size, ads: AdTable) -> List<Match> {
+  claim result.size <= count and are_in_order(result, ads)
+  claim every found in result { matches.has(found) }
+
+  var best = likely_best(matches, count).map(at => matches[at])
+  if not is_rising(best, ads) { best.sort_with((a, b) => is_before(a, b, ads)) }
+  best.truncate(count)
+  best
+}
+
+// Returns the positions of the nearest count matches, and of any that may tie with those. They're
+// in order apart from ties.
+inline fn likely_best(matches: [Match], count: Size) -> List<Int> {
   // Plain numbers sort many times faster. A key is the top of a distance, and then a position.
-  matches = @matches[..]
   var all_distances: u64 = 0
   for found in matches { all_distances |= u64.wrap(found.squared_distance) }
   position_bits = matches.size.bit_width()
-  dropped_bits = max(all_distances.bit_width() + position_bits - 64, 0)
+  dropped_bits = max(all_distances.bit_width() + position_bits - 63, 0)
   var keys = List.filled_by(matches.size, i => {
-    ((u64.wrap(matches[i].squared_distance) >> dropped_bits) <<% position_bits) | u64(i)
+    ((matches[i].squared_distance >> dropped_bits) <<% position_bits) | i
   })
 
-  sort_u64s(edit keys)
-
-  // The keys leave ties in the order they were found, so any that reach past the end are needed.
-  var end = min(@count, keys.size)
+  sort_ints(edit keys)
+  var end = min(count, keys.size)
   while 0 < end < keys.size and (keys[end] ^ keys[end - 1]) >> position_bits == 0 { end += 1 }
-  var best = keys[..end].map(key => matches[Int(key & ((u64(1) << position_bits) - 1))])
-  for i in 1..best.size {
-    if is_before(best[i], best[i - 1], @ads) {
-      best.sort_with((a, b) => is_before(a, b, @ads))
-      break
-    }
+  keys.truncate(end)
+  for edit key in keys { key &= (1 << position_bits) - 1 }
+  keys
+}
+
+inline fn is_rising(matches: [Match], ads: AdTable) -> Bool {
+  claim if result { are_in_order(matches, ads) }
+
+  for i in 1..matches.size {
+    invariant are_in_order(matches.first_items(i), ads)
+
+    if is_before(matches[i], matches[i - 1], ads) { return false }
   }
 
-  @sorted_count = min(@count, best.size)
-  @matches.clear()
-  @matches.extend(best[..@sorted_count])
+  true
 }
 
 inline fn is_before(a: Match, b: Match, ads: AdTable) -> Bool {
@@ -98,8 +147,13 @@ inline fn is_before(a: Match, b: Match, ads: AdTable) -> Bool {
 }
 
 pub inline fn Shortlist.into_hits(take self) -> List<Hit> {
-  if @matches.size > max(@sorted_count, 1) { @sort() }
-  @matches.map(found => {
+  claim result.size <= @count and is_in_order(result)
+  claim every hit in result {
+    hit.squared_distance == @origin.squared_distance(hit.at) and @after.is_before(hit.rank())
+  }
+
+  best = if @is_sorted { take @matches } else { best_of(@matches, @count, @ads) }
+  best.map(found => {
     Hit {
       id: @ads.id(found.number),
       at: @ads.at(found.number),
