@@ -3,7 +3,6 @@
 // Nearly every read misses the cache. So several spans are scanned together, in stages, and each
 // stage starts the reads of the next.
 
-import cpu/simd512
 import ./ad_table { AdTable }
 import ./columns { Column }
 import ./lists { AdList, Word, WordLists }
@@ -157,7 +156,6 @@ pub simd fn Scanner.scan(
   limits: Limits,
   ads: AdTable,
 ) -> Progress {
-  simd512.enable()
   @locate(filter, tasks)
   progress = @pick(filter, tasks, limits)
   if filter.lead is some(lead) {

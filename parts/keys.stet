@@ -1,7 +1,5 @@
 // Words as keys of a fixed size, and a hash table of them whose slots can be fetched ahead of time.
 
-import hint
-
 // Two words have the same key only if they're the same word. The low byte of high is never 0.
 pub data Key { low: u64, high: u64 }
 
@@ -37,13 +35,22 @@ pub type Spellings { others: Map<Text, Key> }
 
 pub fn Spellings.new() -> Spellings { Spellings { others: Map() } }
 
-pub inline fn Spellings.add(edit self, word: Str) -> Key {
-  if is_short(word) { Key.of_short(word) } else { @add_other(word) }
-}
+// Fills keys with those of the words. The rare ones get a loop of their own, to keep the first
+// small.
+pub inline fn Spellings.add(edit self, words: [Str], edit keys: [Key]) {
+  require keys.size == words.size
 
-fn Spellings.add_other(edit self, word: Str) -> Key {
-  hint.no_inline()
-  @others.get_or_insert(word, Key { low: u64(@others.size), high: longest_short_word + 1 })
+  var are_all_short = true
+  for i, word in words {
+    if is_short(word) { keys[i] = Key.of_short(word) } else { are_all_short = false }
+  }
+
+  if are_all_short { return }
+  for i, word in words {
+    if is_short(word) { continue }
+    keys[i] =
+      @others.get_or_insert(word, Key { low: u64(@others.size), high: longest_short_word + 1 })
+  }
 }
 
 // Returns none only for a word that was never added.

@@ -1,3 +1,9 @@
+fn Spellings.add_one(edit self, word: Str) -> Key {
+  var keys = [no_key]
+  @add([word], edit keys)
+  keys[0]
+}
+
 test "a word's key changes with each of its bytes, and with its size" {
   var spellings = Spellings(), words = Set<Text>()
   for size in 0..=20 {
@@ -11,7 +17,7 @@ test "a word's key changes with each of its bytes, and with its size" {
     }
   }
 
-  keys = words.keys().map(word => spellings.add(word))
+  keys = words.keys().map(word => spellings.add_one(word))
   expect Set.of(keys).size == words.size
   expect keys.all(key => key.high & 0xff != 0)
   for i, word in words.keys() { expect spellings.get(word) == keys[i] }
@@ -20,8 +26,8 @@ test "a word's key changes with each of its bytes, and with its size" {
 
 test "only equal words have equal keys" (a: Text, b: Text) {
   var spellings = Spellings()
-  first = spellings.add(a)
-  expect (first == spellings.add(b)) == (a == b)
+  first = spellings.add_one(a)
+  expect (first == spellings.add_one(b)) == (a == b)
 }
 
 // With one home, every key collides, and most don't fit in the slots.

@@ -3,7 +3,6 @@
 // It works in rounds. Each takes as many squares as are likely to fill the page, and scans them
 // together.
 
-import cpu/simd512
 import ./filter { Filter, Scanner, Task }
 import ./frontier { Frontier, Square }
 import ./grid { Point }
@@ -81,7 +80,6 @@ inline fn Round.add(edit self, square: Square, filter: Filter) {
 
 // Starts the next round. It's empty only if no square is left.
 simd fn Round.choose(edit self, edit frontier: Frontier, pace: Pace, filter: Filter) {
-  simd512.enable()
   @squares.clear()
   @tasks.clear()
   var needed = pace.per_round()

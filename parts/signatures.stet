@@ -6,7 +6,6 @@
 // line.
 
 import masks
-import cpu/simd512
 
 pub const column_count = 64
 pub const bits_per_word = 4
@@ -42,7 +41,6 @@ pub fn column_size(count: u32) -> Size { Int(count).ceil_div(8) }
 // Writes a list's signatures as columns, at the start of storage. That must be zeroed, and have
 // eight bytes to spare, which are left zeroed.
 pub simd fn write_columns(edit storage: [u8], signatures: [u64]) {
-  simd512.enable()
   size = column_size(u32(signatures.size))
   for first in 0..signatures.size by 64 {
     var block = [u64(0); 64]

@@ -65,7 +65,7 @@ pub fn WordLog.add(edit self, words: [Str]) {
 
   // Other cores read this memory last, so it takes a while to get it back.
   for at in 256..272 by 4 { keys.prefetch(at) }
-  for i, word in words { keys[i] = @spellings.add(word) }
+  @spellings.add(words, edit keys)
   draft.ends.push(u32(end))
   if draft.ends.size < ads_per_batch { return }
   @filling += 1
