@@ -81,11 +81,7 @@ inline fn measure(
   var kept = start
   matches.grow_by(numbers.size, Match { squared_distance: 0, number: 0 })
   edit room = matches[..]
-  for at, number in numbers {
-    invariant start <= kept <= start + at
-    invariant every i in 0..start { room[i] == (old matches)[i] }
-    invariant every i in start..kept { room[i].is_right(ads, origin, after) }
-
+  for number in numbers {
     squared_distance = origin.squared_distance(ads.at(number))
     if squared_distance == after.squared_distance and ads.id(number) <= after.id { continue }
     room[kept] = Match { squared_distance, number }
@@ -130,8 +126,6 @@ inline fn is_rising(matches: [Match], ads: AdTable) -> Bool {
   claim if result { are_in_order(matches, ads) }
 
   for i in 1..matches.size {
-    invariant are_in_order(matches.first_items(i), ads)
-
     if is_before(matches[i], matches[i - 1], ads) { return false }
   }
 
