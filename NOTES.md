@@ -6,6 +6,7 @@ SPEC.md is a short brief. These are the choices made where it's silent.
 - **Which of two equally near ads comes first?** The one with the lower id.
 - **When are two words the same?** When their bytes are. Splitting text, and folding case and accents, are left to the caller.
 - **Can ads be added, removed or saved?** Not in a built index. The caller builds a new one, and cursors carry over to it.
+- **Must a search test every square for an empty list before it splits it?** It only tests the squares that it scans, and splits larger ones unread, since a test costs more than a split. The answers are the same.
 
 ## Rules that must always hold
 1. Every ad that I'm shown has all the words that I asked for.

@@ -28,41 +28,57 @@ That prints `ad 2, 25` and `ad 1, 800000`. demo/main.stet is a longer program, w
 | Call | What it does |
 |-|-|
 | `builder.add(id, at, words)` | Adds an ad under any Int of yours. It fails if that id is taken, or the builder already has 2^32 - 1 ads. |
-| `builder.build()` | Returns an Index, which never changes. When the ads do, build another. |
+| `builder.build()` | Returns an Index, which never changes. When the ads do, build another. It frees the builder as it goes, unless you use the builder afterward, in which case it works on a copy. |
 | `index.search(query, limit, after)` | Returns a Page. Its `hits` are nearest first, and equally near ones are in order of id. Its `next` is none if there are no more. It fails if the cursor is from a search near another point. |
 | `cursor.text()`, `Cursor.parse(text)` | Write a cursor for a URL, and read it back. The text includes the searcher's point. |
-| `index.list_bytes()` | Returns the size of the compressed lists. |
+| `index.list_bytes()` | Returns the size of the compressed lists and their signatures. |
 
 - **Points** are cells of a flat grid, with coordinates from 0 to 2^31 - 1. You choose the projection and the size of a cell. `Coordinate.of(n)` checks a number from outside.
 - **Words** are compared byte for byte, so fold case and accents the same way in ads and queries.
 - **Cursors** hold a distance and an id, so they still work after the index is rebuilt.
+- **Cores.** `add` and `build` use every idle core. A search uses only its caller's, and any number can run at once.
 
 ## How it works
-Ads are numbered in Z-order, so each square of the map has a consecutive range of numbers. Each word's numbers are an Elias-Fano list, or a bitmap if at least one ad in 16 has the word. Both can count their entries in a range without being decoded. A search opens squares from nearest to farthest. It drops one where a required word has no entries, or that earlier pages have used up, scans one that has few candidates, and splits the rest.
+Ads are numbered in Z-order, so each square of the map has a consecutive range of numbers. Each word's numbers are a rising list that stores only their low bits, or a bitmap if at least one ad in 16 has the word.
 
-bench/main.stet makes up ten million ads of ten words each. On one core of an AMD EPYC, their index takes about 17 s to build, and its lists take 153 MB, or 12 bits a word. These are the median times for a page of 20:
+A search opens squares from nearest to farthest, and takes as many at a time as are likely to fill the page. It skips those that earlier pages have used up, and splits those where its words' frequencies suggest many matches. In the rest, it scans the entries of its rarest word. It drops a square where a required word has no entries without reading any of its ads, and splits one that turns out to be crowded.
+
+A list of 64 entries or more also has a 64-bit signature of each ad's commoner words, stored as 64 columns of bits. A search reads the few columns for its other words, which rule out most entries, and only looks the rest up in those words' lists. Signatures are 70% of the lists' size, and make searching three or four times as fast.
+
+## Speed
+bench/load.stet adds ten million ads of 5 to 20 words each, and runs a million searches, which come to 1.3 million pages of 20. On four cores of an AMD EPYC:
+
+| Part | Time |
+|-|-:|
+| Adding the ads | 1.0 s, or 1.6 s on one core |
+| Building the index | 0.85 s, or 2.6 s on one core |
+| Searching, on one core | 3.9 s, or 3 µs a page |
+
+The lists take 975 MB, and the whole index about 1.1 GB. The benchmark peaks at 1.3 GB.
+
+bench/main.stet times single kinds of search, on ten million ads of ten words each. These are the median times for a page of 20:
 
 | Search | Time |
 |-|-:|
-| No words | 4 µs |
-| No words, over the first 5,000 pages | 18 µs |
-| Three common words | 8 µs |
-| A word from another city, and one more | 9 µs |
-| Two words that are each in under 0.3% of ads, without a third | 110 µs |
-| Two words that are each in half the ads, but never together | 430 µs |
-| Five words that are each in about 3% of ads, with one match in all | 1.6 ms |
+| No words | 3 µs |
+| No words, over the first 5,000 pages | 19 µs |
+| Three common words | 3 µs |
+| A word from another city, and one more | 11 µs |
+| Two words that are each in under 0.3% of ads, without a third | 2 µs |
+| Two words that are each in half the ads, but never together | 62 µs |
+| Five words that are each in about 3% of ads, with one match in all | 4 µs |
 
-At worst, a page reads every candidate. That happens if the ads form a ring around the searcher, and takes 50 ms for 1.5 million of them.
+At worst, a page reads every candidate. That happens if the ads form a ring around the searcher, and takes 7 ms for 1.5 million of them. Signatures fill up if ads have hundreds of words, and then they take room and save little.
 
 ## What's proved
 - A page is in order of distance and then id, and has at most `limit` hits. Each hit has the exact squared distance to its point.
 - Paging never goes back. A page's hits are all past the cursor that it was given, none is past the cursor that it returns, and that cursor is no earlier than the last. So the same id at the same point can't be on two pages, even across a rebuild.
-- Z-order gives every square a consecutive range. Nothing inside a square's bounds is nearer or farther than the search takes it to be.
+- Z-order gives every square a consecutive range. The nearest and farthest distances that are worked out for a square's bounds hold for every point inside them.
 - `add` and `search` fail only as the table says, and a refused ad changes nothing. No text makes `Cursor.parse` panic.
 
 ## What's only tested
 - That every hit has all the requested words and none of the excluded ones.
 - That no closer match is missed, that paging reaches every match, and that no ad is on one page twice.
-- That the lists read back what was stored, that the ads are numbered in Z-order and keep their ids and points, that each square's bounds cover its ads, and that a cursor survives being written as text.
+- That the lists read back what was stored, that a signature never rules out an ad that has the word, that the ads are numbered in Z-order and keep their ids and points, that each square's bounds cover its ads, that only squares with nothing to add are skipped, and that a cursor survives being written as text.
 
-The search is compared with a plain scan, page by page, on generated ads and queries, and on two million ads in test/large.stet. Indexes and sums that aren't proved safe are checked at run time.
+The search is compared with a plain scan, page by page, on generated ads and queries, on two million ads in test/large.stet, and on the benchmark's kind of load in test/country.stet. Indexes and sums that aren't proved safe are checked at run time.

@@ -1,4 +1,4 @@
-// Every word's list of ads, packed into one run of bytes.
+// Every word's list of ads, packed into a few runs of bytes.
 
 import parallel
 import ./dense { DenseList }

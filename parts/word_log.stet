@@ -12,8 +12,8 @@ const ads_per_batch = 1024
 const drafts_per_round = 32
 
 // A batch of ads as they were added. ends says where each ad's keys end, and any past the last
-// are left from an earlier round. Once they've been looked
-// up, numbers has their words' numbers, apart from those at the positions in unknown.
+// are left from an earlier round. Once they've been looked up, numbers has their words' numbers,
+// apart from those at the positions in unknown.
 type Draft {
   ends: List<u32> = [],
   keys: List<Key> = [],
