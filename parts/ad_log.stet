@@ -4,10 +4,13 @@ import ./grid { Point }
 
 pub data Ad { id: Int, at: Point }
 
+pub spec fn have_different_ids(ads: [Ad]) -> Bool { ads.all_distinct(ad => ad.id) }
+
 // Ads usually arrive in order of id. The first rising_count did, so they can be searched where they
 // are, and only the ids of the rest need a set.
 pub type AdLog { pub readonly ads: List<Ad>, rising_count: Size, later_ids: Set<Int> }
   claim @rising_count <= @ads.size
+  claim have_different_ids(@ads)
   claim every later in 0..@rising_count {
     every earlier in 0..later { @ads[earlier].id < @ads[later].id }
   }
@@ -26,6 +29,8 @@ pub fn AdLog.has(self, id: Int) -> Bool {
 }
 
 pub fn AdLog.add(edit self, ad: Ad) {
+  proved require not @ads.any(other => other.id == ad.id)
+
   if @rising_count == @ads.size and (@ads.is_empty() or @ads[@ads.size - 1].id < ad.id) {
     @rising_count += 1
   } else {

@@ -6,6 +6,8 @@ pub fn Span.size(self) -> Size { @end - @start }
 
 // Returns the first number that fails a test, or the end. Those that pass must all come first.
 pub inline fn Span.partition_point(self, passes: fn(u32) -> Bool) -> u32 {
+  claim @start <= result <= @end
+
   var first = Int(@start), size = @size()
   while size > 1 {
     half = size / 2
