@@ -33,8 +33,7 @@ test "only equal words have equal keys" (a: Text, b: Text) {
 // With one home, every key collides, and most don't fit in the slots.
 test "a table finds its keys and no others, however many share a home" {
   keys = List.filled_by(200, i => Key.of_short("word{i}"))
-  var numbers = KeyTable<Int>(each(0, 1, 90, 400), 0)
-  numbers.add_all(keys[..100], i => i)
+  numbers = KeyTable<Int>.of(keys[..100], each(0, 1, 90, 400), 0, i => i)
   for i, key in keys {
     expect numbers.get(key) == if i < 100 { i } else { none }
   }

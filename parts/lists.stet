@@ -49,10 +49,15 @@ pub fn WordLists.new(take logged: Logged, take order: List<u32>) -> WordLists {
     postings.free(tier)
   }
 
-  var by_key = KeyTable(keys.size * 3 / 2, Word { rank: 0, count: 0, place: 0 })
-  by_key.add_all(parallel.map(ranking.words, word => keys[word]), rank => {
-    Word { rank: u32(rank), count: counts[rank], place: places[rank] }
-  })
+  ranked_keys = parallel.map(ranking.words, word => keys[word])
+  by_key = KeyTable.of(
+    ranked_keys,
+    keys.size * 3 / 2,
+    Word { rank: 0, count: 0, place: 0 },
+    rank => {
+      Word { rank: u32(rank), count: counts[rank], place: places[rank] }
+    },
+  )
 
   WordLists { ad_count, spellings, words: by_key, tiers }
 }

@@ -6,7 +6,7 @@
 import masks
 import parallel
 import sorted/numbers { sort_u32s }
-import ./keys { Key, KeyTable, Spellings, no_key }
+import ./keys { Key, KeyTable, Spellings, are_keys, no_key }
 
 const ads_per_batch = 1024
 const drafts_per_round = 32
@@ -40,6 +40,10 @@ const usual_slab_size = 64 << 20
 
 // Words are numbered in the order that they were first used.
 type Vocabulary { keys: List<Key>, numbers: KeyTable<u32> }
+  claim every number, key in @keys {
+    @numbers.entries.get(key) is some(found) and found == number and key.high != 0
+  }
+  claim every key, number in @numbers.entries { @keys.get(number) == key }
 
 // The drafts before filling are full.
 pub type WordLog {
@@ -202,11 +206,14 @@ simd fn Draft.pack(self, number_size: NumberSize, edit bytes: [u8]) -> List<u32>
 }
 
 fn Vocabulary.add(edit self, key: Key) -> u32 {
+  proved require key.high != 0
+
+  claim @keys.get(result) == key and (old @keys).is_prefix_of(@keys)
+
   if @numbers.get(key) is some(number) { return number }
   if 3 * @keys.size >= 2 * @numbers.home_count {
     // Common words tend to come first, so in this order they stay in their home slots.
-    @numbers = KeyTable(max(2 * @numbers.home_count, 64), 0)
-    @numbers.add_all(@keys, number => u32(number))
+    @numbers = KeyTable.of(@keys, max(2 * @numbers.home_count, 64), 0, number => u32(number))
   }
 
   number = u32(@keys.size)
