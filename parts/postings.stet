@@ -5,25 +5,63 @@
 // steps write to no more memory than a core's cache holds. Groups are stored in tiers, which can be
 // freed one by one.
 
+part proofs/postings
+
 import parallel
 import sorted/numbers { sort_u64s }
-import ./signatures { mask_of }
-import ./word_log { AdWords }
+import ./contents { Contents, is_rising }
+import ./signatures { adding_a_word, has_bits_of, is_mask_of, mask_of }
+import ./word_log { AdWords, are_gathered }
 
 const ads_per_chunk = 1 << 14
-const groups_per_tier = 32
+pub const groups_per_tier = 32
 const max_words_per_group = 1 << 16
 
 // words and counts are by rank. A group's ranks go from its bound to the next.
-pub data Ranking { words: List<u32>, counts: List<u32>, group_bounds: List<Size> }
+pub type Ranking {
+  pub readonly words: List<u32>,
+  pub readonly counts: List<u32>,
+  pub readonly group_bounds: List<Size>,
+}
+  claim @counts.size == @words.size and @words.all_distinct(word => word)
+  claim every word in @words { word < @words.size }
+  claim every word in 0..@words.size {
+    any known in @words { known == word }
+  }
+  claim every j in 0..@counts.size {
+    every i in 0..j { @counts[i] >= @counts[j] }
+  }
+  claim @group_bounds.first() == 0
+    and @group_bounds.last() == @words.size
+    and is_rising(@group_bounds)
 
 // uses has the number of ads for each word. A group gets about group_size entries.
 pub fn Ranking.new(uses: [u32], group_size: Size) -> Ranking {
+  require uses.size <= u32.max_value()
+
+  claim result.words.size == uses.size
+
   var sorted = List.filled_by(uses.size, word => (u64(~uses[word]) << 32) | u64(word))
+  spec unsorted = sorted
+  prove every word, pair in unsorted { u32.wrap(pair) == word }
   sort_u64s(edit sorted)
+  proof permutation_distinct(sorted, unsorted, pair => u32.wrap(pair))
+  proof permutation_has_same_items(sorted, unsorted)
+  prove every j in 0..sorted.size {
+    every i in 0..j { sorted[i] <= sorted[j] }
+  }
+
   counts = sorted.map(pair => ~u32(pair >> 32))
+  words = sorted.map(pair => u32.wrap(pair))
+  prove every word in 0..uses.size {
+    any rank in 0..uses.size { sorted[rank] == unsorted[word] and words[rank] == word }
+  }
+
   var group_bounds: List<Size> = [0], entry_count = 0
   for rank, count in counts {
+    invariant group_bounds.first() == 0 and is_rising(group_bounds)
+    invariant group_bounds.last() is some(last) and (last == rank or last < rank < counts.size)
+
     entry_count += count
     word_count = rank + 1 - group_bounds[group_bounds.size - 1]
     if entry_count >= group_size or word_count == max_words_per_group or rank + 1 == counts.size {
@@ -32,7 +70,7 @@ pub fn Ranking.new(uses: [u32], group_size: Size) -> Ranking {
     }
   }
 
-  Ranking { words: sorted.map(pair => u32.wrap(pair)), counts, group_bounds }
+  Ranking { words, counts, group_bounds }
 }
 
 pub fn Ranking.group_count(self) -> Size { @group_bounds.size - 1 }
@@ -53,46 +91,163 @@ data Posting { ad: u16, word: u16 }
 // One chunk's entries for one tier, by group and then by ad.
 type Shard { bounds: List<Size> = [], postings: List<Posting> = [] }
 
-// Each chunk has a shard for each tier.
-pub type Postings { chunks: List<List<Shard>> }
+// Each chunk has a shard for each tier, apart from the first few tiers, which have been freed.
+pub type Postings {
+  chunks: List<List<Shard>>,
+  pub readonly contents: ProofOnly<Contents>,
+  pub readonly group_bounds: ProofOnly<List<Size>>,
+  pub readonly freed_count: ProofOnly<Int> = proof_only(0),
+}
+  claim @chunks.size == @contents.ads.size.ceil_div(ads_per_chunk)
+  claim every chunk, shards in @chunks {
+    every tier, shard in shards {
+      tier < @freed_count or shard.holds(@contents, @group_bounds, chunk, tier)
+    }
+  }
 
 // order has the position in words of each ad, by its number.
 pub fn Postings.new(take words: AdWords, take order: List<u32>, ranking: Ranking) -> Postings {
-  var places = List.filled(ranking.words.size, Place { group: 0, word: 0 })
-  for group in 0..ranking.group_count() {
-    for i, word in ranking.words[ranking.group_bounds[group]..ranking.group_bounds[group + 1]] {
+  proved require every position in order { position < words.all.size }
+
+  claim result.contents == Contents { ads: words.at(order), words: ranking.words }
+  claim result.group_bounds == ranking.group_bounds and result.freed_count == 0
+
+  places = ranking.places()
+  spec contents = Contents { ads: words.at(order), words: ranking.words }
+  chunks = parallel.filled_by(order.size.ceil_div(ads_per_chunk), chunk => {
+    shards_of(words, order, chunk, places, ranking)
+  })
+
+  Postings {
+    chunks,
+    contents: proof_only(contents),
+    group_bounds: proof_only(ranking.group_bounds),
+  }
+}
+
+// Returns each word's place.
+fn Ranking.places(self) -> List<Place> {
+  claim @has_places(result)
+
+  var places = List.filled(@words.size, Place { group: 0, word: 0 })
+  for group in 0..@group_count() {
+    invariant places.size == @words.size
+    invariant every rank in 0..@group_bounds[group] { @rank_at(places[@words[rank]]) == rank }
+
+    first = @group_bounds[group]
+    for i, word in @words[first..@group_bounds[group + 1]] {
+      invariant places.size == @words.size
+      invariant every rank in 0..first + i { @rank_at(places[@words[rank]]) == rank }
+
       places[word] = Place { group: u16(group), word: u16(i) }
     }
   }
 
-  chunks = order.chunks(ads_per_chunk).list()
-  Postings { chunks: parallel.map(chunks, chunk => shards_of(words, chunk, places, ranking)) }
+  places
 }
 
-fn shards_of(words: AdWords, chunk: [u32], places: [Place], ranking: Ranking) -> List<Shard> {
-  (used, ads) = words.gather(chunk)
-  var starts = List.filled(ranking.group_count() + 1, Size(0))
+fn shards_of(
+  words: AdWords,
+  order: [u32],
+  chunk: Size,
+  places: [Place],
+  ranking: Ranking,
+) -> List<Shard> {
+  proved require ranking.has_places(places)
+    and every position in order { position < words.all.size }
+
+  spec contents = Contents { ads: words.at(order), words: ranking.words }
+  claim every tier, shard in result { shard.holds(contents, ranking.group_bounds, chunk, tier) }
+
+  positions = order[chunk * ads_per_chunk..].first_items(ads_per_chunk)
+  (used, ads) = words.gather(positions)
   found = List.filled_by(used.size, i => {
     if used.get(i + 128) is some(later) { places.prefetch(later) }
     places[used[i]]
   })
 
-  for place in found { starts[Int(place.group) + 1] += 1 }
-  for group in 1..starts.size { starts[group] += starts[group - 1] }
-
-  var postings = List.filled(found.size, Posting { ad: 0, word: 0 }), next = copy starts
-  for i, place in found {
-    postings[next[place.group]] = Posting { ad: ads[i], word: place.word }
-    next[place.group] += 1
+  prove every i, word in used { word < places.size and found[i] == places[word] }
+  prove words.at(positions) == contents.ads[chunk * ads_per_chunk..][..positions.size]
+  all = sorted_by_group(found, ads, ranking.group_count())
+  prove every group in 0..ranking.group_count() {
+    tile_at(contents, ranking.group_bounds, chunk, group).has_run(all.entries(group))
+  } by {
+    picks_the_run(contents, ranking, places, chunk, words.at(positions), used, ads, found, group)
   }
 
   List.filled_by(ranking.tier_count(), tier => {
     (first, end) = ranking.groups_of(tier)
-    Shard {
-      bounds: starts[first..end + 1].map(start => Size(start - starts[first])),
-      postings: copy postings[starts[first]..starts[end]],
-    }
+    all.part(first, end)
   })
+}
+
+// Returns all of a chunk's entries as one shard.
+inline fn sorted_by_group(found: [Place], ads: [u16], group_count: Size) -> Shard {
+  require ads.size == found.size
+
+  claim result.bounds.size == group_count + 1 and result.is_in_order()
+  claim every group in 0..group_count {
+    result.entries(group) == picked(found, ads, group, found.size)
+  }
+
+  var starts = List.filled(group_count + 1, Size(0))
+  for i, place in found {
+    invariant starts.size == group_count + 1 and starts[0] == 0
+    invariant every group in 0..group_count {
+      starts[group + 1] == picked(found, ads, group, i).size
+    }
+
+    starts[Int(place.group) + 1] += 1
+  }
+
+  spec sizes = starts
+  for group in 1..starts.size {
+    invariant starts.size == sizes.size
+      and starts[0] == 0
+      and every k in group..starts.size { starts[k] == sizes[k] }
+    invariant every k in 0..group - 1 { starts[k + 1] == starts[k] + sizes[k + 1] }
+
+    starts[group] += starts[group - 1]
+  }
+
+  prove every j in 0..starts.size {
+    every k in 0..j { starts[k] <= starts[j] }
+  }
+
+  var postings = List.filled(starts[group_count], Posting { ad: 0, word: 0 })
+  var next = copy starts[..group_count]
+  for i, place in found {
+    invariant next.size == group_count and postings.size == starts[group_count]
+    invariant every group in 0..group_count {
+      next[group] == starts[group] + picked(found, ads, group, i).size
+        and lies_at(postings, starts[group], picked(found, ads, group, i))
+    }
+
+    prove every group in 0..group_count {
+      picked(found, ads, group, i + 1).size <= sizes[group + 1]
+    } by {
+      picked_grows(found, ads, group, i + 1, found.size)
+    }
+
+    postings[next[place.group]] = Posting { ad: ads[i], word: place.word }
+    next[place.group] += 1
+  }
+
+  Shard { bounds: starts, postings }
+}
+
+// Copies the runs of some groups.
+fn Shard.part(self, first: Size, end: Size) -> Shard {
+  claim if @is_in_order() and first <= end {
+    result.bounds.size == end - first + 1
+      and result.is_in_order()
+      and every group in first..end { result.entries(group - first) == @entries(group) }
+  }
+
+  Shard {
+    bounds: @bounds[first..end + 1].map(start => Size(start - @bounds[first])),
+    postings: copy @postings[@bounds[first]..@bounds[end]],
+  }
 }
 
 // The signatures of the entries of some groups, for each chunk, in the order of its postings.
@@ -222,5 +377,12 @@ fn Run.prefetch(self) {
 }
 
 pub fn Postings.free(edit self, tier: Size) {
+  proved require tier == @freed_count
+
+  claim @contents == old @contents
+    and @group_bounds == old @group_bounds
+    and @freed_count == tier + 1
+
+  @freed_count = proof_only(tier + 1)
   for edit shards in @chunks { shards[tier] = Shard {} }
 }

@@ -10,7 +10,7 @@ import masks
 pub const column_count = 64
 pub const bits_per_word = 4
 
-const exact_count = 16
+pub const exact_count = 16
 
 pub type Bit = Int where 0 <= it < column_count
 
@@ -21,18 +21,71 @@ pub fn is_exact(rank: u32) -> Bool { rank < exact_count }
 pub fn shared_bit(rank: u32, which: Size) -> Bit {
   require which < bits_per_word
 
+  claim result >= exact_count
+
   part_size = (column_count - exact_count) / bits_per_word
   var hash = u64(rank) *% 0x9e37_79b9_7f4a_7c15
   hash = (hash ^ (hash >> 32)) *% 0xd6e8_feb8_6659_fd93
   exact_count + which * part_size + ((Int(u16.wrap(hash >> (16 * which))) * part_size) >> 16)
 }
 
+// Whether the word at a rank sets a bit.
+pub spec fn sets_bit(rank: Int, bit: Int) -> Bool {
+  if rank < exact_count { return bit == rank }
+  rank <= u32.max_value() and any which in 0..bits_per_word { bit == shared_bit(u32(rank), which) }
+}
+
+pub spec fn has_bits_of(signature: u64, rank: Int) -> Bool {
+  opaque
+  every bit in 0..column_count {
+    if sets_bit(rank, bit) { has_bit(signature, bit) }
+  }
+}
+
+pub spec fn is_mask_of(mask: u64, rank: Int) -> Bool {
+  opaque
+  every bit in 0..column_count { has_bit(mask, bit) == sets_bit(rank, bit) }
+}
+
 // The bits that the word at a rank sets.
 pub fn mask_of(rank: u32) -> u64 {
-  if is_exact(rank) { return u64(1) << rank }
+  claim is_mask_of(result, rank)
+
+  proof zero_has_no_bits()
+  if is_exact(rank) {
+    proof set_bit_if(0, rank, true)
+    return u64(1) << rank
+  }
+
   var mask: u64 = 0
-  for which in 0..bits_per_word { mask |= u64(1) << shared_bit(rank, which) }
+  for which in 0..bits_per_word {
+    invariant every bit in 0..column_count {
+      has_bit(mask, bit) == any done in 0..which { bit == shared_bit(rank, done) }
+    }
+
+    proof set_bit_if(mask, shared_bit(rank, which), true)
+    mask |= u64(1) << shared_bit(rank, which)
+  }
+
   mask
+}
+
+// Adding a word to a signature loses no other word, and sets no other word's exact bit.
+pub proof fn adding_a_word(signature: u64, mask: u64, rank: Int) {
+  require is_mask_of(mask, rank)
+
+  claim has_bits_of(signature | mask, rank)
+  claim every other: Int {
+    if has_bits_of(signature, other) { has_bits_of(signature | mask, other) }
+  }
+
+  claim every bit in 0..exact_count {
+    has_bit(signature | mask, bit) == (has_bit(signature, bit) or bit == rank)
+  }
+
+  prove every bit in 0..64 {
+    has_bit(signature | mask, bit) == (has_bit(signature, bit) or has_bit(mask, bit))
+  } by bits
 }
 
 // How many bytes each column of a list takes.
