@@ -86,9 +86,11 @@ fn stored_tier(
 
   var storage = List.filled(size, u8(0))
   parallel.parts(edit storage, bounds, (i, edit part) => {
-    postings.each_list(ranking, first + i, signed, (rank, numbers, signatures) => {
-      write(edit part[offset_of(places[rank]) - bounds[i]..], numbers, signatures, ad_count)
-    })
+    lists = postings.lists_of(ranking, first + i, signed)
+    for word in 0..lists.starts.size - 1 {
+      at = offset_of(places[ranking.group_bounds[first + i] + word]) - bounds[i]
+      write(edit part[at..], lists.numbers_of(word), lists.signatures_of(word), ad_count)
+    }
   })
 
   storage

@@ -264,108 +264,308 @@ pub fn Postings.sign(
   end_wanted: Size,
   edit so_far: [u64],
 ) -> Signed {
+  proved require ranking.group_bounds == @group_bounds
+    and @freed_count <= tier < ranking.tier_count()
+  proved require first_wanted <= end_wanted
+  proved require if tier * groups_per_tier < end_wanted { @has_signed_before(so_far, tier) }
+
+  claim if (tier + 1) * groups_per_tier < min(end_wanted, ranking.group_count()) {
+    @has_signed_before(so_far, tier + 1)
+  }
+
+  claim every group in first_wanted..min(end_wanted, ranking.group_count()) {
+    if group / groups_per_tier == tier { @has_signatures(result, group) }
+  }
+
   (first, end) = ranking.groups_of(tier)
   (first_group, end_group) = (first_wanted.clamp(first, end), end_wanted.clamp(first, end))
   if end_group == first { return Signed { first_group, end_group, chunks: [] } }
 
-  masks = List.filled_by(end_group - first, i => {
-    (rank, end_rank) = (ranking.group_bounds[first + i], ranking.group_bounds[first + i + 1])
-    List.filled_by(end_rank - rank, word => mask_of(u32(rank + word)))
-  })
-
+  masks = List.filled_by(end_group - first, i => ranking.masks_of(first + i))
+  prove are_masks(masks, @group_bounds, first)
   bounds = List.filled_by(@chunks.size + 1, chunk => min(chunk * ads_per_chunk, so_far.size))
   chunks = parallel.map_parts(edit so_far, bounds, (chunk, edit ads) => {
-    for at in 0..ads.size by 8 { ads.prefetch(at) }
-    shard = @chunks[chunk][tier]
-    skipped = shard.bounds[first_group - first]
-    var found = List.filled(shard.bounds[end_group - first] - skipped, u64(0))
-    for i, group_masks in masks {
-      (start, run) = (shard.bounds[i], shard.run(i))
-      if start < skipped {
-        for posting in run { ads[posting.ad] |= group_masks[posting.word] }
-      } else {
-        sign_run(run, group_masks, edit ads, edit found[start - skipped..][..run.size])
-      }
+    invariant so_far.size == @contents.ads.size
+    invariant every number, signature in so_far {
+      @contents.is_signature(
+        signature,
+        number,
+        @group_bounds[if number < chunk * ads_per_chunk { end_group } else { first }],
+      )
     }
 
-    found
+    @sign_chunk(chunk, tier, masks, first_group - first, edit ads)
   })
 
   Signed { first_group, end_group, chunks }
 }
 
-fn sign_run(run: [Posting], masks: [u64], edit ads: [u64], edit found: [u64]) {
-  require found.size == run.size
+fn Ranking.masks_of(self, group: Size) -> List<u64> {
+  claim group + 1 < @group_bounds.size
+    and are_masks_from(result, @group_bounds[group], @group_bounds[group + 1])
+
+  (first, end) = (@group_bounds[group], @group_bounds[group + 1])
+  List.filled_by(end - first, word => mask_of(u32(first + word)))
+}
+
+// Signs a chunk's ads with the groups of a tier that have masks. Returns the entries' signatures,
+// apart from those of the first few groups.
+fn Postings.sign_chunk(
+  self,
+  chunk: Size,
+  tier: Size,
+  masks: [List<u64>],
+  unwanted_count: Size,
+  edit ads: [u64],
+) -> List<u64> {
+  spec first = tier * groups_per_tier
+  spec base = chunk * ads_per_chunk
+  proved require @freed_count <= tier
+    and are_masks(masks, @group_bounds, first)
+    and ads.size <= ads_per_chunk
+  proved require are_signed(@contents, ads, base, @group_bounds[first])
+
+  claim are_signed(@contents, ads, base, @group_bounds[first + masks.size])
+  claim every i in unwanted_count..masks.size {
+    @signs_run(result, chunk, first + unwanted_count, first + i)
+  }
+
+  for at in 0..ads.size by 8 { ads.prefetch(at) }
+  shard = @chunks[chunk][tier]
+  skipped = shard.bounds[unwanted_count]
+  var found = List.filled(shard.bounds[masks.size] - skipped, u64(0))
+  for i, group_masks in masks {
+    invariant are_signed(@contents, ads, base, @group_bounds[first + i])
+    invariant every k in unwanted_count..i {
+      tile_at(@contents, @group_bounds, chunk, first + k)
+        .signs(shard.entries(k), found, shard.bounds[k] - skipped)
+    }
+
+    spec tile = tile_at(@contents, @group_bounds, chunk, first + i)
+    (start, run) = (shard.bounds[i], shard.run(i))
+    prove run == shard.entries(i) and tile.has_run(run)
+    if i < unwanted_count {
+      add_run(run, group_masks, edit ads, proof_only(tile))
+    } else {
+      spec before = found
+      sign_run(
+        run,
+        group_masks,
+        edit ads,
+        edit found[start - skipped..][..run.size],
+        proof_only(tile),
+      )
+      prove every k in unwanted_count..i { shard.bounds[k] + shard.entries(k).size <= start }
+      prove every at in 0..start - skipped { found[at] == before[at] }
+      prove tile.signs(run, found, start - skipped)
+    }
+  }
+
+  found
+}
+
+inline fn add_run(run: [Posting], masks: [u64], edit ads: [u64], tile: ProofOnly<Tile>) {
+  proved require tile.can_sign(run, masks, ads)
+
+  claim are_signed(tile.contents, ads, tile.base, tile.end_rank)
 
   for i, posting in run {
+    invariant tile.has_added(run, i, ads)
+
+    spec before = ads
+    ads[posting.ad] |= masks[posting.word]
+    proof one_more_word(tile, run, i, masks, before, ads)
+  }
+
+  proof all_words_added(tile, run, ads)
+}
+
+fn sign_run(
+  run: [Posting],
+  masks: [u64],
+  edit ads: [u64],
+  edit found: [u64],
+  tile: ProofOnly<Tile>,
+) {
+  require found.size == run.size
+  proved require tile.can_sign(run, masks, ads)
+
+  claim are_signed(tile.contents, ads, tile.base, tile.end_rank) and tile.signs(run, found, 0)
+
+  for i, posting in run {
+    invariant tile.has_added(run, i, ads)
+    invariant every k in 0..i { tile.has_words_before(run, k, run[k].ad, found[k]) }
+
+    spec before = ads
     found[i] = ads[posting.ad]
     ads[posting.ad] |= masks[posting.word]
+    proof one_more_word(tile, run, i, masks, before, ads)
+  }
+
+  proof all_words_added(tile, run, ads)
+  prove every k in 0..run.size {
+    if k == run.size - 1 or run[k].ad != run[k + 1].ad { tile.signs_entry(run[k], found[k]) }
+  } by {
+    last_entry_is_signed(tile, run, k, found[k])
+  }
+
+  prove every posting in run {
+    posting.ad >= ads.size or tile.signs_entry(posting, ads[posting.ad])
+  } by {
+    unfold tile.has_run(run)
   }
 
   // An ad's words in one group aren't in order of rank, so each also gets those that follow it.
   for i in reverse 1..run.size {
+    invariant every k in 0..run.size {
+      if k >= i - 1 or run[k].ad != run[k + 1].ad { tile.signs_entry(run[k], found[k]) }
+    }
+
     if run[i - 1].ad == run[i].ad { found[i - 1] = ads[run[i].ad] }
   }
 }
 
 fn Shard.run(self, group: Size) -> [Posting] { @postings[@bounds[group]..@bounds[group + 1]] }
 
-// Visits each of a group's words, with its rank, its ads' rising numbers and their signatures.
-// There are no signatures unless the group is one of signed's.
-pub inline fn Postings.each_list(
-  self,
-  ranking: Ranking,
-  group: Size,
-  signed: Signed,
-  visit: fn(Size, [u32], [u64]),
-) {
-  first = ranking.group_bounds[group]
-  counts = ranking.counts[first..ranking.group_bounds[group + 1]]
-  (numbers, signatures) = @sorted_by_word(group, counts, signed)
-  var start: Size = 0
-  for i, count in counts {
-    end = start + count
-    visit(first + i, numbers[start..end], signatures.slice(start, end) else [])
-    start = end
+// The lists of a group's words, one after another. Each goes from its start to the next.
+pub data GroupLists { starts: List<Size>, numbers: List<u32>, signatures: List<u64> }
+
+// The rising numbers of the ads that have one of the group's words.
+pub fn GroupLists.numbers_of(self, word: Size) -> [u32] {
+  @numbers[@starts[word]..@starts[word + 1]]
+}
+
+// Those ads' signatures, if the group has any.
+pub fn GroupLists.signatures_of(self, word: Size) -> [u64] {
+  if @signatures.is_empty() { [] } else { @signatures[@starts[word]..@starts[word + 1]] }
+}
+
+// Whether each word from some rank on has just its ads, and as many as its count says.
+pub spec fn GroupLists.are_right(self, contents: Contents, first: Int, counts: [u32]) -> Bool {
+  @starts.size == counts.size + 1 and every word, count in counts {
+    @starts[word] + count == @starts[word + 1] <= @numbers.size
+      and @numbers[@starts[word]..@starts[word + 1]] == contents.list(first + word)
   }
 }
 
-fn Postings.sorted_by_word(
-  self,
-  group: Size,
-  counts: [u32],
-  signed: Signed,
-) -> (List<u32>, List<u64>) {
-  var next = List<Size>(), total: Size = 0
-  for count in counts {
-    next.push(total)
-    total += count
+pub spec fn GroupLists.are_signed(self, contents: Contents, first: Int) -> Bool {
+  @signatures.size == @numbers.size and every word in 0..@starts.size - 1 {
+    every at in @starts[word]..@starts[word + 1] {
+      at < @numbers.size and contents.is_signature(@signatures[at], @numbers[at], first + word)
+    }
   }
+}
 
-  (tier, at) = (group / groups_per_tier, group % groups_per_tier)
+// Sorts a group's entries by word. There are no signatures unless the group is one of signed's.
+pub fn Postings.lists_of(self, ranking: Ranking, group: Size, signed: Signed) -> GroupLists {
+  require group < ranking.group_count()
+  proved require ranking.group_bounds == @group_bounds and @freed_count <= group / groups_per_tier
+
+  spec first = ranking.group_bounds[group]
+  claim result.are_right(@contents, first, ranking.counts[first..ranking.group_bounds[group + 1]])
+  claim if @has_signatures(signed, group) { result.are_signed(@contents, first) }
+
+  counts = ranking.counts[ranking.group_bounds[group]..ranking.group_bounds[group + 1]]
+  starts = starts_of(counts)
+  total = starts[counts.size]
   is_signed = signed.first_group <= group < signed.end_group
-  runs = List.filled_by(@chunks.size, chunk => {
-    shard = @chunks[chunk][tier]
-    if not is_signed { return Run { postings: shard.run(at), signatures: [] } }
-    skipped = shard.bounds[signed.first_group % groups_per_tier]
-    signatures = signed.chunks[chunk][shard.bounds[at] - skipped..shard.bounds[at + 1] - skipped]
-    Run { postings: shard.run(at), signatures }
-  })
-
-  var numbers = List.filled(total, u32(0))
+  runs = List.filled_by(@chunks.size, chunk => @run_of(chunk, group, signed, is_signed))
+  spec is_checked = @has_signatures(signed, group)
+  var next = copy starts[..counts.size], numbers = List.filled(total, u32(0))
   var signatures = List.filled(if is_signed { total } else { 0 }, u64(0))
   for chunk, run in runs {
+    invariant next.size == counts.size
+      and numbers.size == total
+      and (not is_signed or signatures.size == total)
+    invariant are_placed(tile_at(@contents, @group_bounds, chunk, group), [], starts, next, numbers)
+    invariant if is_checked {
+      are_placed_signed(@contents, first, starts, next, numbers, signatures)
+    }
+
     if runs.get(chunk + 1) is some(later) { later.prefetch() }
     base = u32(chunk * ads_per_chunk)
+    spec tile = tile_at(@contents, @group_bounds, chunk, group)
+    prove tile.has_run(run.postings)
+      and (not is_checked or tile.signs(run.postings, run.signatures, 0))
     for i, posting in run.postings {
+      invariant next.size == counts.size
+        and numbers.size == total
+        and (not is_signed or signatures.size == total)
+      invariant are_placed(tile, run.postings[..i], starts, next, numbers)
+      invariant if is_checked {
+        are_placed_signed(@contents, first, starts, next, numbers, signatures)
+      }
+
+      spec (next_before, numbers_before, signatures_before) = (next, numbers, signatures)
       place = next[posting.word]
       next[posting.word] = place + 1
       numbers[place] = base + posting.ad
       if is_signed { signatures[place] = run.signatures[i] }
+      proof one_more_placed(
+        tile,
+        run.postings[..i],
+        posting,
+        starts,
+        next_before,
+        next,
+        numbers_before,
+        numbers,
+      )
+      prove run.postings[..i + 1] == run.postings[..i] + [posting]
+      proof if is_checked {
+        one_more_signed(
+          tile, posting, starts, next_before, next, numbers_before, numbers, signatures_before,
+          signatures,
+        )
+      }
     }
+
+    proof chunk_is_placed(tile, run.postings, starts, next, numbers)
   }
 
-  (numbers, signatures)
+  // Counting the words' uses isn't proved. With a wrong count, a list would run into the next.
+  if next != starts[1..] { panic("a word's count is wrong") }
+  prove every word in 0..counts.size { next[word] == starts[word + 1] }
+  prove every word in 0..counts.size {
+    @contents.list_below(first + word, @chunks.size * ads_per_chunk) == @contents.list(first + word)
+  } by {
+    list_ends(@contents, first + word, @chunks.size * ads_per_chunk)
+  }
+
+  GroupLists { starts, numbers, signatures }
+}
+
+fn starts_of(counts: [u32]) -> List<Size> {
+  claim result.size == counts.size + 1 and never_fall(result)
+  claim every word, count in counts { result[word + 1] == result[word] + count }
+
+  var starts: List<Size> = [0]
+  for word, count in counts {
+    invariant starts.size == word + 1 and never_fall(starts)
+    invariant every k in 0..word { starts[k + 1] == starts[k] + counts[k] }
+
+    starts.push(starts[word] + count)
+  }
+
+  starts
+}
+
+inline fn Postings.run_of(self, chunk: Size, group: Size, signed: Signed, is_signed: Bool) -> Run {
+  from self, signed
+  proved require @freed_count <= group / groups_per_tier
+
+  spec tile = tile_at(@contents, @group_bounds, chunk, group)
+  claim tile.has_run(result.postings)
+  claim if is_signed and @has_signatures(signed, group) {
+    tile.signs(result.postings, result.signatures, 0)
+  }
+
+  (shard, at) = (@chunks[chunk][group / groups_per_tier], group % groups_per_tier)
+  postings = shard.run(at)
+  prove postings == shard.entries(at)
+  if not is_signed { return Run { postings, signatures: [] } }
+  skipped = shard.bounds[signed.first_group % groups_per_tier]
+  Run { postings, signatures: signed.chunks[chunk][shard.bounds[at] - skipped..][..postings.size] }
 }
 
 // One chunk's entries for one group.

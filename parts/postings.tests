@@ -21,7 +21,10 @@ fn expect_inverts(ad_count: Size, steps: [Int], group_size: Size) {
     (first, end) = ranking.groups_of(tier)
     signed = postings.sign(ranking, tier, first_signed, end_signed, edit so_far)
     for group in first..end {
-      postings.each_list(ranking, group, signed, (rank, numbers, signatures) => {
+      sorted = postings.lists_of(ranking, group, signed)
+      for rank in ranking.group_bounds[group]..ranking.group_bounds[group + 1] {
+        word = rank - ranking.group_bounds[group]
+        (numbers, signatures) = (sorted.numbers_of(word), sorted.signatures_of(word))
         lists[logged.keys[ranking.words[rank]]] = copy numbers
         expect signatures.size == if first_signed <= group < end_signed { numbers.size } else { 0 }
 
@@ -34,7 +37,7 @@ fn expect_inverts(ad_count: Size, steps: [Int], group_size: Size) {
         }
 
         for number in numbers { commoner[number] |= mask_of(u32(rank)) }
-      })
+      }
     }
 
     postings.free(tier)

@@ -156,3 +156,290 @@ proof fn picks_the_run(
     prove wanted[number - base].has(ranking.words[rank])
   }
 }
+
+// Signing
+
+spec fn are_masks_from(masks: [u64], first_rank: Int, end_rank: Int) -> Bool {
+  masks.size == end_rank - first_rank
+    and every word, mask in masks { is_mask_of(mask, first_rank + word) }
+}
+
+spec fn are_masks(masks: [List<u64>], group_bounds: [Int], first: Int) -> Bool {
+  0 <= first
+    and masks.size <= groups_per_tier
+    and first + masks.size < group_bounds.size
+    and every i, group_masks in masks {
+      are_masks_from(group_masks, group_bounds[first + i], group_bounds[first + i + 1])
+    }
+}
+
+// Whether the signatures of the ads from base on have their words that rank before some end.
+spec fn are_signed(contents: Contents, ads: [u64], base: Int, end: Int) -> Bool {
+  every ad, signature in ads { contents.is_signature(signature, base + ad, end) }
+}
+
+// Whether each ad's signature has its words from the tiers before some tier.
+pub spec fn Postings.has_signed_before(self, so_far: [u64], tier: Int) -> Bool {
+  so_far.size == @contents.ads.size
+    and @group_bounds.get(tier * groups_per_tier) is some(end)
+    and every number, signature in so_far { @contents.is_signature(signature, number, end) }
+}
+
+spec fn Tile.signs_entry(self, posting: Posting, signature: u64) -> Bool {
+  @contents.is_signature(signature, @base + posting.ad, @first_rank + posting.word)
+}
+
+// Whether the signatures from some index on are those of a run's entries.
+spec fn Tile.signs(self, run: [Posting], signatures: [u64], at: Int) -> Bool {
+  every i, posting in run {
+    0 <= at + i < signatures.size and @signs_entry(posting, signatures[at + i])
+  }
+}
+
+// Whether a chunk's signatures, which begin with those of first_group, have those of a group.
+spec fn Postings.signs_run(
+  self,
+  signatures: [u64],
+  chunk: Int,
+  first_group: Int,
+  group: Int,
+) -> Bool {
+  at = group % groups_per_tier
+  @chunks.get(chunk) is some(shards)
+    and shards.get(group / groups_per_tier) is some(shard)
+    and shard.bounds.get(at) is some(start)
+    and shard.bounds.get(first_group % groups_per_tier) is some(skipped)
+    and tile_at(@contents, @group_bounds, chunk, group)
+      .signs(shard.entries(at), signatures, start - skipped)
+}
+
+pub spec fn Postings.has_signatures(self, signed: Signed, group: Int) -> Bool {
+  signed.first_group <= group < signed.end_group
+    and signed.chunks.size == @chunks.size
+    and every chunk, signatures in signed.chunks {
+      @signs_run(signatures, chunk, signed.first_group, group)
+    }
+}
+
+spec fn Tile.can_sign(self, run: [Posting], masks: [u64], ads: [u64]) -> Bool {
+  @has_run(run)
+    and ads.size <= ads_per_chunk
+    and are_masks_from(masks, @first_rank, @end_rank)
+    and are_signed(@contents, ads, @base, @first_rank)
+}
+
+// Whether an ad's signature has its words from earlier groups, and from the run's first entries.
+spec fn Tile.has_words_before(self, run: [Posting], count: Int, ad: Int, signature: u64) -> Bool {
+  @contents.is_signature(signature, @base + ad, @first_rank)
+    and every k in 0..min(count, run.size) {
+      run[k].ad != ad or has_bits_of(signature, @first_rank + run[k].word)
+    }
+}
+
+spec fn Tile.has_added(self, run: [Posting], count: Int, ads: [u64]) -> Bool {
+  every ad, signature in ads { @has_words_before(run, count, ad, signature) }
+}
+
+proof fn one_more_word(
+  tile: Tile,
+  run: [Posting],
+  i: Int,
+  masks: [u64],
+  before: [u64],
+  after: [u64],
+) {
+  require 0 <= i < run.size,
+    tile.has_run(run),
+    are_masks_from(masks, tile.first_rank, tile.end_rank)
+  require run[i].ad < before.size, run[i].word < masks.size, tile.has_added(run, i, before)
+  require after == before.with_item_at(run[i].ad, before[run[i].ad] | masks[run[i].word])
+
+  claim tile.has_added(run, i + 1, after)
+
+  prove tile.contents.has(tile.base + run[i].ad, tile.first_rank + run[i].word)
+
+  adding_a_word(before[run[i].ad], masks[run[i].word], tile.first_rank + run[i].word)
+}
+
+proof fn all_words_added(tile: Tile, run: [Posting], ads: [u64]) {
+  require tile.has_run(run), ads.size <= ads_per_chunk, tile.has_added(run, run.size, ads)
+
+  claim are_signed(tile.contents, ads, tile.base, tile.end_rank)
+}
+
+proof fn last_entry_is_signed(tile: Tile, run: [Posting], k: Int, signature: u64) {
+  require tile.has_run(run), 0 <= k < run.size, k == run.size - 1 or run[k].ad != run[k + 1].ad
+  require tile.has_words_before(run, k, run[k].ad, signature)
+
+  claim tile.signs_entry(run[k], signature)
+
+  prove is_by_ad(run)
+  prove every j in k + 1..run.size { run[j].ad != run[k].ad }
+}
+
+// Sorting by word
+
+spec fn never_fall(starts: [Int]) -> Bool {
+  every j in 0..starts.size {
+    every i in 0..j { starts[i] <= starts[j] }
+  }
+}
+
+// Whether no word's entries have run into the next word's.
+spec fn have_room(starts: [Int], next: [Int]) -> Bool {
+  starts.size == next.size + 1 and every word, end in next { end <= starts[word + 1] }
+}
+
+// A word's numbers in the earlier chunks, and in the part of a run that's done.
+spec fn Tile.list_so_far(self, done: [Posting], word: Int) -> List<Int> {
+  last = done.last() else return @contents.list_below(@first_rank + word, @base)
+  @list_so_far(done[..done.size - 1], word) + if last.word == word { [@base + last.ad] } else { [] }
+}
+
+spec fn are_placed(
+  tile: Tile,
+  done: [Posting],
+  starts: [Int],
+  next: [Int],
+  numbers: [Int],
+) -> Bool {
+  starts.size == next.size + 1
+    and (every word, end in next { end == starts[word] + tile.list_so_far(done, word).size })
+    and if have_room(starts, next) {
+      every word in 0..next.size { lies_at(numbers, starts[word], tile.list_so_far(done, word)) }
+    }
+}
+
+spec fn are_placed_signed(
+  contents: Contents,
+  first_rank: Int,
+  starts: [Int],
+  next: [Int],
+  numbers: [Int],
+  signatures: [u64],
+) -> Bool {
+  if have_room(starts, next) {
+    every word, end in next {
+      every at in starts[word]..end {
+        0 <= at < min(numbers.size, signatures.size)
+          and contents.is_signature(signatures[at], numbers[at], first_rank + word)
+      }
+    }
+  }
+}
+
+proof fn one_more_placed(
+  tile: Tile,
+  done: [Posting],
+  posting: Posting,
+  starts: [Int],
+  next: [Int],
+  new_next: [Int],
+  numbers: [Int],
+  new_numbers: [Int],
+) {
+  require never_fall(starts),
+    are_placed(tile, done, starts, next, numbers),
+    posting.word < next.size,
+    0 <= next[posting.word] < numbers.size
+  require new_next == next.with_item_at(posting.word, next[posting.word] + 1)
+  require new_numbers == numbers.with_item_at(next[posting.word], tile.base + posting.ad)
+
+  claim are_placed(tile, done + [posting], starts, new_next, new_numbers)
+
+  prove every word in 0..next.size {
+    tile.list_so_far(done + [posting], word)
+      == tile.list_so_far(done, word)
+        + if word == posting.word { [tile.base + posting.ad] } else { [] }
+  }
+
+  prove if have_room(starts, new_next) { have_room(starts, next) }
+}
+
+proof fn one_more_signed(
+  tile: Tile,
+  posting: Posting,
+  starts: [Int],
+  next: [Int],
+  new_next: [Int],
+  numbers: [Int],
+  new_numbers: [Int],
+  signatures: [u64],
+  new_signatures: [u64],
+) {
+  require never_fall(starts),
+    starts.size == next.size + 1,
+    posting.word < next.size,
+    0 <= starts[posting.word] <= next[posting.word] < numbers.size == signatures.size
+  require are_placed_signed(tile.contents, tile.first_rank, starts, next, numbers, signatures)
+  require new_next == next.with_item_at(posting.word, next[posting.word] + 1)
+  require new_numbers == numbers.with_item_at(next[posting.word], tile.base + posting.ad)
+  require new_signatures.size == signatures.size,
+    every at, signature in new_signatures {
+      if at == next[posting.word] {
+        tile.signs_entry(posting, signature)
+      } else {
+        signature == signatures[at]
+      }
+    }
+
+  claim are_placed_signed(
+    tile.contents, tile.first_rank, starts, new_next, new_numbers, new_signatures,
+  )
+
+  prove if have_room(starts, new_next) { have_room(starts, next) }
+}
+
+proof fn list_follows_run(tile: Tile, done: [Posting], word: Int) {
+  require is_by_ad(done)
+
+  spec list = tile.list_so_far(done, word)
+  spec earlier = tile.contents.list_below(tile.first_rank + word, tile.base)
+  claim every number in list {
+    earlier.has(number)
+      or any posting in done { posting.word == word and tile.base + posting.ad == number }
+  }
+
+  claim every number in earlier { list.has(number) }
+  claim every posting in done { posting.word != word or list.has(tile.base + posting.ad) }
+  claim is_rising(list)
+
+  if done.size > 0 { list_follows_run(tile, done[..done.size - 1], word) }
+}
+
+proof fn run_extends_list(tile: Tile, run: [Posting], word: Int) {
+  require tile.has_run(run), 0 <= word < tile.end_rank - tile.first_rank
+
+  spec whole = tile.contents.list_below(tile.first_rank + word, tile.base + ads_per_chunk)
+  claim tile.list_so_far(run, word) == whole
+
+  list_follows_run(tile, run, word)
+  prove every number in tile.list_so_far(run, word) {
+    number < tile.base + ads_per_chunk and tile.contents.has(number, tile.first_rank + word)
+  }
+
+  prove every number in tile.list_so_far(run, word) { whole.has(number) }
+  prove every number in whole { tile.list_so_far(run, word).has(number) }
+  same_members_sorted(tile.list_so_far(run, word), whole, (a, b) => a < b)
+}
+
+proof fn chunk_is_placed(tile: Tile, run: [Posting], starts: [Int], next: [Int], numbers: [Int]) {
+  require tile.has_run(run),
+    next.size == tile.end_rank - tile.first_rank,
+    are_placed(tile, run, starts, next, numbers)
+
+  spec later = Tile { ..tile, base: tile.base + ads_per_chunk }
+  claim are_placed(later, [], starts, next, numbers)
+
+  prove every word in 0..next.size {
+    tile.list_so_far(run, word) == later.list_so_far([], word)
+  } by {
+    run_extends_list(tile, run, word)
+  }
+}
+
+proof fn list_ends(contents: Contents, rank: Int, end: Int) {
+  require end >= contents.ads.size
+
+  claim contents.list_below(rank, end) == contents.list(rank)
+}
