@@ -147,7 +147,9 @@ pub fn WordLists.list_of(self, word: Word) -> AdList {
   if is_dense(word.count, @ad_count) {
     :dense(DenseList(@storage(word)))
   } else {
-    :sparse(SparseList(@storage(word)[columns_size(word.count)..], word.count, @ad_count))
+    :sparse(
+      SparseList(@storage(word)[columns_size(word.count)..], word.count, @ad_count, proof_only([]))
+    )
   }
 }
 

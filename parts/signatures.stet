@@ -5,7 +5,10 @@
 // columns for its other words, and rules out most of the list's entries at hundreds to a cache
 // line.
 
+part proofs/signatures
+
 import masks
+import ./bits { are_zero_from, bit_at, bits_of_load64, zeros_have_no_bits }
 
 pub const column_count = 64
 pub const bits_per_word = 4
@@ -91,22 +94,72 @@ pub proof fn adding_a_word(signature: u64, mask: u64, rank: Int) {
 // How many bytes each column of a list takes.
 pub fn column_size(count: u32) -> Size { Int(count).ceil_div(8) }
 
+// Where an entry's bit is, in columns of size bytes each.
+pub spec fn bit_in_column(size: Int, bit: Int, entry: Int) -> Int { 8 * (bit * size) + entry }
+
 // Writes a list's signatures as columns, at the start of storage. That must be zeroed, and have
 // eight bytes to spare, which are left zeroed.
 pub simd fn write_columns(edit storage: [u8], signatures: [u64]) {
+  proved require are_zero_from(storage, 0)
+
+  claim are_zero_from(storage, column_count * signatures.size.ceil_div(8))
+  claim every bit in 0..column_count {
+    every entry, signature in signatures {
+      bit_at(storage, bit_in_column(signatures.size.ceil_div(8), bit, entry))
+        == has_bit(signature, bit)
+    }
+  }
+
   size = column_size(u32(signatures.size))
-  for first in 0..signatures.size by 64 {
+  proof zeros_have_no_bits(storage, 0)
+  prove every at: Int { not bit_at(storage, at) }
+  for block_at in 0..signatures.size.ceil_div(64) {
+    invariant are_written(storage, signatures, size, 64 * block_at, 0)
+
+    first = 64 * block_at
     var block = [u64(0); 64]
     some_more = signatures[first..].first_items(64)
     block[..some_more.size].copy_from(some_more)
+    prove every k in 0..64 { block[k] == (signatures.get(first + k) else 0) }
     for byte in 0..column_count / 8 {
+      invariant are_written(storage, signatures, size, first, 8 * byte)
+
       var plane = [u8(0); 64]
-      for k in 0..64 { plane[k] = u8.wrap(block[k] >> (8 * byte)) }
+      for k in 0..64 {
+        invariant every j in 0..k { plane[j] == u8.wrap(block[j] >> (8 * byte)) }
+
+        plane[k] = u8.wrap(block[k] >> (8 * byte))
+      }
+
       for bit in 0..8 {
-        at = (8 * byte + bit) * size + first / 8
+        invariant are_written(storage, signatures, size, first, 8 * byte + bit)
+
         set = masks.bitmask_x64(k => plane[k] & (u8(1) << bit) != 0)
-        storage.store_le64(at, storage.load_le64(at) | set)
+        prove every k in 0..64 { has_bit(set, k) == has_bit(block[k], 8 * byte + bit) } by {
+          bit_of_plane(block[k], byte, bit)
+        }
+
+        spec before = storage
+        add_bits(edit storage, (8 * byte + bit) * size + 8 * block_at, set)
+        proof one_more_column(before, storage, signatures, size, first, 8 * byte + bit, set)
       }
     }
   }
+
+  proof zeros_have_no_bits(storage, column_count * size)
+}
+
+inline fn add_bits(edit bytes: [u8], start: Size, set: u64) {
+  claim every at: Int {
+    bit_at(bytes, at) == (bit_at(old bytes, at) or has_bit(set, at - 8 * start))
+  }
+
+  word = bytes.load_le64(start)
+  bytes.store_le64(start, word | set)
+  proof bits_of_load64(old bytes, start)
+  proof bits_of_load64(bytes, start)
+  prove bytes.load_le64(start) == word | set
+  prove every k in 0..64 {
+    has_bit(word | set, k) == (has_bit(word, k) or has_bit(set, k))
+  } by bits
 }

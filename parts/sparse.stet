@@ -12,7 +12,12 @@
 //
 // So a number is looked up in two reads, and one comparison with all of its bucket's heads.
 
+part proofs/sparse
+
 import masks
+import ./bits {
+  are_zero_from, bit_at, bits_of_load32, bits_of_part, lowest_bit, zeros_have_no_bits,
+}
 import ./span { Span }
 
 // Reads can go this many bytes past a list's end.
@@ -41,6 +46,8 @@ data Layout {
 inline fn Layout.new(count: u32, ad_count: u32) -> Layout {
   require 1 <= count <= ad_count
 
+  claim result.is_for(count, ad_count)
+
   bucket_width = min((ad_count / count).bit_width() + 3, ad_count.bit_width())
   tail_width = max(bucket_width - head_width, 0)
   pages_at = if bucket_width < head_width { directory_size(bucket_width, ad_count) } else { 0 }
@@ -59,53 +66,154 @@ inline fn Layout.head_of(self, number: u32) -> u16 { u16.wrap(number >> @tail_wi
 
 inline fn Layout.tail_of(self, number: u32) -> u32 { number & ((u32(1) << @tail_width) - 1) }
 
-pub type SparseList { pub readonly count: u32, layout: Layout, bytes: [u8] }
+// numbers is what the list stands for.
+pub type SparseList {
+  pub readonly count: u32,
+  layout: Layout,
+  bytes: [u8],
+  pub readonly numbers: ProofOnly<List<u32>>,
+  pub readonly ad_count: ProofOnly<u32>,
+}
+  claim @count == @numbers.size and are_numbers(@numbers, @ad_count)
+  claim @layout.holds(@bytes, @numbers, @ad_count)
+
+// Whether numbers rise, and are less than ad_count.
+pub spec fn are_numbers(numbers: [u32], ad_count: Int) -> Bool {
+  every j, number in numbers {
+    number < ad_count and every i in 0..j { numbers[i] < number }
+  }
+}
+
+// Whether some bytes are just the list of some numbers.
+pub spec fn is_sparse_list(bytes: [u8], numbers: [u32], ad_count: u32) -> Bool {
+  opaque
+  1 <= numbers.size <= ad_count
+    and are_numbers(numbers, ad_count)
+    and Layout(u32(numbers.size), ad_count).holds(bytes, numbers, ad_count)
+}
 
 // How many bytes a list takes, without padding.
 pub fn SparseList.size_for(count: u32, ad_count: u32) -> Size { Layout(count, ad_count).size }
 
-// Writes numbers, which must rise and be less than ad_count, at the start of storage. That must be
-// zeroed, and have room for the padding, which is left zeroed.
+// Writes numbers at the start of storage. That must have room for the padding, which is left
+// zeroed.
 pub simd fn SparseList.write(edit storage: [u8], numbers: [u32], ad_count: u32) {
+  require 1 <= numbers.size <= ad_count
+  proved require are_numbers(numbers, ad_count) and are_zero_from(storage, 0)
+
+  spec size = SparseList.size_for(u32(numbers.size), ad_count)
+  claim size <= storage.size and is_sparse_list(storage[..size], numbers, ad_count)
+  claim are_zero_from(storage, size)
+
   layout = Layout(u32(numbers.size), ad_count)
   write_directory(edit storage[layout.pages_at..layout.heads_at], numbers, layout.page_width())
   if layout.pages_at > 0 {
     write_directory(edit storage[..layout.pages_at], numbers, layout.bucket_width)
   }
 
-  edit heads = storage[layout.heads_at..][..2 * numbers.size]
-  for entry, number in numbers { heads.store_le16(2 * entry, layout.head_of(number)) }
-  if layout.tail_width == 0 { return }
+  write_heads(edit storage[layout.heads_at..layout.tails_at], numbers, layout)
+  spec before = storage
+  write_tails(edit storage[layout.tails_at..], numbers, layout)
+  prove storage[..layout.tails_at] == before[..layout.tails_at]
+  prove storage[layout.tails_at..layout.size]
+    == storage[layout.tails_at..][..layout.size - layout.tails_at]
+  prove layout.holds(storage, numbers, ad_count)
+  proof holds_in_front(layout, storage, numbers, ad_count)
+}
 
-  var at = Int(layout.tails_at), pending: u32 = 0, pending_bits = 0
-  for number in numbers {
+// Notes where each stretch with entries ends, and then carries that over the empty ones.
+fn write_directory(edit directory: [u8], numbers: [u32], width: Width) {
+  proved require are_numbers(numbers, 1 << 32) and are_zero_from(directory, 0)
+
+  claim is_directory(directory, numbers, width)
+
+  proof stretches_rise(numbers, width)
+  for entry, number in numbers {
+    invariant are_noted(directory, 0, numbers, entry, width)
+
+    put_count(edit directory, (Int(number) >> width) + 1, u32(entry + 1))
+  }
+
+  var total: u32 = 0
+  for stretch in 0..directory.size / 4 {
+    invariant splits(numbers, total, stretch - 1, width)
+      and are_noted(directory, stretch, numbers, numbers.size, width)
+    invariant every done in 0..stretch { splits(numbers, count_at(directory, done), done, width) }
+
+    proof carries_over(numbers, total, count_at(directory, stretch), stretch, width)
+    total = max(total, directory.load_le32(4 * stretch))
+    put_count(edit directory, stretch, total)
+  }
+}
+
+inline fn put_count(edit directory: [u8], stretch: Size, count: u32) {
+  claim stretch < directory.size / 4
+  claim every other in 0..directory.size / 4 {
+    count_at(directory, other)
+      == if other == stretch { count } else { count_at(old directory, other) }
+  }
+
+  directory.store_le32(4 * stretch, count)
+}
+
+inline fn write_heads(edit heads: [u8], numbers: [u32], layout: Layout) {
+  require heads.size == 2 * numbers.size
+
+  claim layout.are_heads(heads, numbers)
+
+  for entry, number in numbers {
+    invariant every done in 0..entry { heads.load_le16(2 * done) == layout.head_of(numbers[done]) }
+
+    heads.store_le16(2 * entry, layout.head_of(number))
+  }
+}
+
+inline fn write_tails(edit tails: [u8], numbers: [u32], layout: Layout) {
+  proved require are_zero_from(tails, 0)
+
+  spec size = (numbers.size * layout.tail_width).ceil_div(8)
+  claim size <= tails.size
+    and are_tails(tails[..size], numbers, layout.tail_width)
+    and are_zero_from(tails, size)
+
+  if layout.tail_width == 0 { return }
+  var at: Size = 0, pending: u32 = 0, pending_bits = 0
+  proof zeros_have_no_bits(tails, 0)
+  for entry, number in numbers {
+    invariant 8 * at + pending_bits == entry * layout.tail_width <= 8 * tails.size
+    invariant is_pending(tails, at, pending, pending_bits)
+      and are_tails(tails, numbers[..entry], layout.tail_width)
+
+    spec (before, earlier) = (tails, pending)
     pending |= layout.tail_of(number) << pending_bits
-    storage.store_le32(at, pending)
+    tails.store_le32(at, pending)
+    prove tails.load_le32(at) == pending
+    proof one_more_tail(before, tails, at, earlier, pending_bits, number, layout.tail_width)
+    proof tails_grow(before, tails, numbers[..entry + 1], layout.tail_width)
     pending_bits += layout.tail_width
     at += pending_bits / 8
     pending >>= pending_bits / 8 * 8
     pending_bits %= 8
   }
-}
 
-// Notes where each stretch with entries ends, and then carries that over the empty ones.
-fn write_directory(edit directory: [u8], numbers: [u32], width: Width) {
-  for entry, number in numbers {
-    directory.store_le32(4 * ((Int(number) >> width) + 1), u32(entry + 1))
-  }
-
-  var total: u32 = 0
-  for stretch in 0..directory.size / 4 {
-    total = max(total, directory.load_le32(4 * stretch))
-    directory.store_le32(4 * stretch, total)
-  }
+  proof zeros_have_no_bits(tails, size)
+  proof tails_in_front(tails, numbers, layout.tail_width, size)
 }
 
 // Reads, in place, the list that was written at the start of storage.
-pub inline fn SparseList.new(storage: [u8], count: u32, ad_count: u32) -> SparseList {
+pub inline fn SparseList.new(
+  storage: [u8],
+  count: u32,
+  ad_count: u32,
+  numbers: ProofOnly<List<u32>>,
+) -> SparseList {
   require storage.size >= SparseList.size_for(count, ad_count) + padding
+  proved require count == numbers.size
+    and is_sparse_list(storage[..SparseList.size_for(count, ad_count)], numbers, ad_count)
 
-  SparseList { count, layout: Layout(count, ad_count), bytes: storage }
+  layout = Layout(count, ad_count)
+  proof holds_in_front(layout, storage, numbers, ad_count)
+  SparseList { count, layout, bytes: storage, numbers, ad_count: proof_only(ad_count) }
 }
 
 // The entries of the bucket that a number is in.

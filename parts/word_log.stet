@@ -8,6 +8,7 @@ part proofs/word_log
 import masks
 import parallel
 import sorted/numbers { sort_u32s }
+import ./bits { lowest_bit }
 import ./keys { Key, KeyTable, Spellings, are_keys, no_key }
 
 const ads_per_batch = 1024

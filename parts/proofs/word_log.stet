@@ -191,11 +191,6 @@ spec fn Batch.spells(self, slabs: [List<u8>], count: Int, numbers: [u32]) -> Boo
 
 spec fn AdWords.is_at_round_end(self) -> Bool { @all.size == @batches.size * ads_per_batch }
 
-proof fn lowest_bit(mask: u32) {
-  claim mask == 0 or has_bit(mask, mask.trailing_zeros()) by bits
-  claim every k in 0..32 { k >= mask.trailing_zeros() or not has_bit(mask, k) } by bits
-}
-
 proof fn spelling_is_kept(
   before: [u8],
   after: [u8],

@@ -1,0 +1,52 @@
+// What the columns hold while they're being written.
+
+part of signatures
+
+// Whether the columns have the entries before first, the first few also have the next 64, and no
+// other bit is set.
+spec fn are_written(storage: [u8], signatures: [u64], size: Int, first: Int, done: Int) -> Bool {
+  (every at in 8 * column_count * size..8 * storage.size { not bit_at(storage, at) })
+    and every bit in 0..column_count {
+      every entry, signature in signatures {
+        bit_at(storage, bit_in_column(size, bit, entry))
+          == (has_bit(signature, bit) and entry < first + if bit < done { 64 } else { 0 })
+      }
+    }
+}
+
+proof fn bit_of_plane(signature: u64, byte: Int, bit: Int) {
+  require 0 <= byte < 8, 0 <= bit < 8
+
+  claim (u8.wrap(signature >> (8 * byte)) & (u8(1) <<% bit) != 0)
+    == has_bit(signature, 8 * byte + bit) by bits
+}
+
+proof fn one_more_column(
+  before: [u8],
+  after: [u8],
+  signatures: [u64],
+  size: Int,
+  first: Int,
+  done: Bit,
+  set: u64,
+) {
+  require before.size == after.size, 0 <= first, signatures.size <= 8 * size
+  require are_written(before, signatures, size, first, done)
+  require every k in 0..64 {
+    has_bit(set, k) == has_bit(signatures.get(first + k) else 0, done)
+  }
+
+  require every at: Int {
+    bit_at(after, at) == (bit_at(before, at) or has_bit(set, at - bit_in_column(size, done, first)))
+  }
+
+  require size < 1 << 32, after.size < 1 << 56
+
+  claim are_written(after, signatures, size, first, done + 1)
+
+  zero_has_no_bits()
+  prove every bit in 0..column_count + 1 {
+    (bit >= done or bit * size + size <= done * size)
+      and (bit <= done or done * size + size <= bit * size)
+  }
+}
