@@ -35,8 +35,8 @@ inline fn set_bit(edit bytes: [u8], at: u32) {
     bit_at(bytes, other) == (bit_at(old bytes, other) or other == at)
   }
 
-  proof set_bit_if(bytes[at / 8], at % 8, true)
   bytes[at / 8] |= u8(1) << (at % 8)
+  proof set_bit_if((old bytes)[at / 8], at % 8, true)
 }
 
 // Reads, in place, the list that was written at the start of storage.

@@ -4,6 +4,8 @@ pub data Span { start: u32, end: u32 } where start <= end
 
 pub fn Span.size(self) -> Size { @end - @start }
 
+pub spec fn Span.has(self, number: Int) -> Bool { @start <= number < @end }
+
 // Returns the first number that fails a test, or the end. Those that pass must all come first.
 pub inline fn Span.partition_point(self, passes: fn(u32) -> Bool) -> u32 {
   claim @start <= result <= @end

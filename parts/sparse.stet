@@ -66,6 +66,8 @@ inline fn Layout.head_of(self, number: u32) -> u16 { u16.wrap(number >> @tail_wi
 
 inline fn Layout.tail_of(self, number: u32) -> u32 { number & ((u32(1) << @tail_width) - 1) }
 
+inline fn Layout.low_of(self, head: u16, tail: u32) -> u32 { (u32(head) << @tail_width) | tail }
+
 // numbers is what the list stands for.
 pub type SparseList {
   pub readonly count: u32,
@@ -218,33 +220,59 @@ pub inline fn SparseList.new(
 
 // The entries of the bucket that a number is in.
 inline fn SparseList.bucket(self, number: u32) -> Span {
-  both = @bytes.load_le64(4 * (Int(number) >> @layout.bucket_width))
+  claim if number <= @ad_count { @is_bucket(result, number) }
+
+  at = Int(number) >> @layout.bucket_width
+  both = @bytes.load_le64(4 * at)
+  prove u32.wrap(both) == @bytes.load_le32(4 * at) and both >> 32 == @bytes.load_le32(4 * at + 4)
+  proof if number <= @ad_count { buckets_split(self, number) }
   Span { start: u32.wrap(both), end: u32(both >> 32) }
 }
 
-inline fn SparseList.head(self, entry: u32) -> u16 { @bytes.load_le16(@head_at(entry)) }
+inline fn SparseList.head(self, entry: u32) -> u16 {
+  claim if entry < @count { result == @layout.head_of(@numbers[entry]) }
+
+  proof heads_read_back(self, entry, entry + 1)
+  @bytes.load_le16(@head_at(entry))
+}
 
 inline fn SparseList.head_at(self, entry: u32) -> Size { @layout.heads_at + 2 * Int(entry) }
 
 inline fn SparseList.tail(self, entry: u32) -> u32 {
+  claim if entry < @count { result == @layout.tail_of(@numbers[entry]) }
+
   bit = Int(entry) * @layout.tail_width
-  @layout.tail_of(@bytes.load_le32(@layout.tails_at + bit / 8) >> (bit % 8))
+  word = @bytes.load_le32(@layout.tails_at + bit / 8)
+  proof if entry < @count { tail_reads_back(self, entry) }
+  @layout.tail_of(word >> (bit % 8))
 }
 
 // The number's bucket, or a part of it that fits in a window, and has or ends at the first entry
 // that's at least the number. Ads that are close together often share a word, so it can be long.
 inline fn SparseList.stretch(self, number: u32) -> Span {
+  claim if number <= @ad_count { @is_stretch(result, number) and result.size() < window_size }
+
+  proof stretches_order(@numbers, number, @layout.bucket_width)
   bucket = @bucket(number)
   if bucket.size() < window_size { bucket } else { @narrowed(bucket, number) }
 }
 
 fn SparseList.narrowed(self, bucket: Span, number: u32) -> Span {
-  low = (u32(@layout.head_of(number)) << @layout.tail_width) | @layout.tail_of(number)
+  claim if @is_bucket(bucket, number) {
+    @is_stretch(result, number) and result.size() < window_size
+  }
+
+  low = @layout.low_of(@layout.head_of(number), @layout.tail_of(number))
   var start = bucket.start, size = u32(bucket.size())
+  proof stretches_order(@numbers, number, @layout.bucket_width)
   while size >= window_size {
+    invariant bucket.start <= start and start + size <= bucket.end
+    invariant if @is_bucket(bucket, number) { @surrounds(start, start + size, number) }
+
     half = size / 2
     last = start + half - 1
-    start += half * u32(Int((u32(@head(last)) << @layout.tail_width) | @tail(last) < low))
+    proof if @is_bucket(bucket, number) { low_bits_decide(@layout, @numbers[last], number) }
+    start += half * u32(Int(@layout.low_of(@head(last), @tail(last)) < low))
     size -= half
   }
 
@@ -252,16 +280,51 @@ fn SparseList.narrowed(self, bucket: Span, number: u32) -> Span {
 }
 
 inline fn SparseList.window(self, stretch: Span) -> [u8] {
+  claim result.size == 2 * window_size
+  claim every k in 0..window_size {
+    if stretch.start + k < @count {
+      result.load_le16(2 * k) == @layout.head_of(@numbers[stretch.start + k])
+    }
+  }
+
+  proof heads_read_back(self, stretch.start, stretch.start + window_size)
   @bytes[@head_at(stretch.start)..@head_at(stretch.start) + 2 * window_size]
 }
 
 // The first entry that's at least a number.
 inline fn SparseList.find(self, number: u32) -> u32 {
+  claim if number <= @ad_count {
+    result <= @count and every entry, listed in @numbers { (entry < result) == (listed < number) }
+  }
+
   stretch = @stretch(number)
   (window, head) = (@window(stretch), @layout.head_of(number))
-  reached = masks.bitmask_x32(k => window.load_le16(2 * k) >= head) | (u32(1) << stretch.size())
+  as_high = masks.bitmask_x32(k => window.load_le16(2 * k) >= head)
+  reached = as_high | (u32(1) << stretch.size())
+  prove every k in 0..32 {
+    has_bit(reached, k) == (has_bit(as_high, k) or k == stretch.size())
+  } by bits
+
+  proof lowest_bit(reached)
   var entry = stretch.start + u32(reached.trailing_zeros())
+  proof if number <= @ad_count {
+    low_bits_order(self, stretch, number)
+    prove every k in stretch.start..entry {
+      not has_bit(reached, k - stretch.start) and @layout.head_of(@numbers[k]) < head
+    }
+  }
+
   while @head(entry) == head and entry < stretch.end and @tail(entry) < @layout.tail_of(number) {
+    invariant if number <= @ad_count {
+      stretch.start <= entry <= stretch.end
+        and (every k in stretch.start..entry { @numbers[k] < number })
+        and (entry == stretch.end or @layout.head_of(@numbers[entry]) >= head)
+    }
+
+    proof if number <= @ad_count and entry + 1 < stretch.end {
+      low_bits_decide(@layout, @numbers[entry], @numbers[entry + 1])
+    }
+
     entry += 1
   }
 
@@ -269,45 +332,113 @@ inline fn SparseList.find(self, number: u32) -> u32 {
 }
 
 pub inline fn SparseList.has(self, number: u32) -> Bool {
+  claim if number <= @ad_count { result == @numbers.has(number) }
+
   stretch = @stretch(number)
   (window, head) = (@window(stretch), @layout.head_of(number))
-  var alike = masks.bitmask_x32(k => window.load_le16(2 * k) == head)
-  alike &= (u32(1) << stretch.size()) - 1
+  same_head = masks.bitmask_x32(k => window.load_le16(2 * k) == head)
+  var alike = same_head & ((u32(1) << stretch.size()) - 1)
+  prove every k in 0..32 {
+    has_bit(alike, k) == (has_bit(same_head, k) and k < stretch.size())
+  } by bits
+
+  proof lowest_bit(alike)
+  proof if number <= @ad_count {
+    low_bits_order(self, stretch, number)
+    prove @are_alike(alike, stretch, number)
+  }
+
   if @layout.tail_width == 0 { return alike != 0 }
   while alike != 0 {
+    invariant if number <= @ad_count { @are_alike(alike, stretch, number) }
+
+    proof lowest_bit(alike)
     if @tail(stretch.start + u32(alike.trailing_zeros())) == @layout.tail_of(number) { return true }
+    prove every k in 0..32 {
+      has_bit(alike & (alike -% 1), k) == (has_bit(alike, k) and k != alike.trailing_zeros())
+    } by bits
+
     alike &= alike - 1
   }
 
   false
 }
 
+// Whether some entries have all of a span's numbers, and can be decoded from its first page on.
+pub spec fn SparseList.are_around(self, entries: Span, span: Span) -> Bool {
+  entries.end <= @count and every entry, number in @numbers {
+    if entries.start <= entry < entries.end {
+      @is_from_page_of(number, span.start)
+    } else {
+      not span.has(number)
+    }
+  }
+}
+
 // The entries for a span.
 pub inline fn SparseList.entries_in(self, span: Span) -> Span {
+  claim if span.end <= @ad_count {
+    @are_around(result, span)
+      and every entry in result.start..result.end { span.has(@numbers[entry]) }
+  }
+
+  proof stretches_order(@numbers, span.start, @layout.page_width())
   Span { start: @find(span.start), end: @find(span.end) }
 }
 
 // The entries for a span, and at most a window of others on each side. Unless a bucket is long,
 // this reads no heads.
 pub inline fn SparseList.entries_around(self, span: Span) -> Span {
+  claim if span.end <= @ad_count { @are_around(result, span) }
+
   (first, last) = (@stretch(span.start), @stretch(span.end))
+  proof if span.end <= @ad_count { stretches_are_around(self, first, last, span) }
   Span { start: min(first.start, last.start), end: last.end }
+}
+
+pub spec fn SparseList.can_decode(self, entries: [u32], span: Span) -> Bool {
+  span.start <= @ad_count
+    and are_numbers(entries, @count)
+    and every entry in entries { @is_from_page_of(@numbers[entry], span.start) }
 }
 
 // Replaces rising entries from within or around a span with their numbers.
 pub inline fn SparseList.decode(self, span: Span, edit entries: [u32]) {
+  proved require @can_decode(entries, span)
+
+  claim every i, entry in old entries { entries[i] == @numbers[entry] }
+
   list = copy self
+  spec width = @layout.page_width()
   var page = Int(span.start) >> list.layout.page_width()
   var page_end = list.bytes.load_le32(list.layout.pages_at + 4 * page + 4)
-  for edit entry in entries {
-    while entry >= page_end {
-      page += 1
-      page_end = list.bytes.load_le32(list.layout.pages_at + 4 * page + 4)
+  proof stretch_rises(span.start, @ad_count, width)
+  proof pages_split(self, page)
+  for i, edit entry in entries {
+    invariant every k in 0..entries.size {
+      entries[k] == if k < i { @numbers[(old entries)[k]] } else { (old entries)[k] }
     }
 
+    invariant 0 <= page and splits(@numbers, page_end, page + 1, width)
+    invariant every k in i..entries.size { page <= stretch_of(@numbers[(old entries)[k]], width) }
+
+    spec wanted = @numbers[entry]
+    proof stretch_rises(wanted, @ad_count, width)
+    while entry >= page_end {
+      invariant 0 <= page <= stretch_of(wanted, width)
+        and splits(@numbers, page_end, page + 1, width)
+
+      page += 1
+      page_end = list.bytes.load_le32(list.layout.pages_at + 4 * page + 4)
+      proof pages_split(self, page)
+    }
+
+    prove page == stretch_of(wanted, width)
+    proof parts_join(@layout, wanted, page)
+    proof stretches_rise(@numbers, width)
     number = (u32(page) << head_width) | u32(list.head(entry))
-    width = list.layout.tail_width
-    entry = if width == 0 { number } else { (number <<% width) | list.tail(entry) }
+    tail_width = list.layout.tail_width
+    entry = if tail_width == 0 { number } else { (number <<% tail_width) | list.tail(entry) }
   }
 }
 

@@ -192,3 +192,216 @@ proof fn tails_in_front(tails: [u8], numbers: [u32], width: TailWidth, size: Int
     0 <= entry * width and entry * width + width <= numbers.size * width
   }
 }
+
+// Reading
+
+spec fn SparseList.is_bucket(self, entries: Span, number: u32) -> Bool {
+  width = @layout.bucket_width
+  splits(@numbers, entries.start, stretch_of(number, width), width)
+    and splits(@numbers, entries.end, stretch_of(number, width) + 1, width)
+}
+
+// Whether the entries before start are less than a number, and those from end on are greater.
+spec fn SparseList.surrounds(self, start: Int, end: Int, number: u32) -> Bool {
+  end <= @count and every entry, listed in @numbers {
+    (entry >= start or listed < number) and (entry < end or listed > number)
+  }
+}
+
+spec fn SparseList.is_stretch(self, entries: Span, number: u32) -> Bool {
+  width = @layout.bucket_width
+  @surrounds(entries.start, entries.end, number)
+    and (every entry in entries.start..entries.end {
+      stretch_of(@numbers[entry], width) == stretch_of(number, width)
+    })
+}
+
+spec fn SparseList.is_from_page_of(self, number: u32, first: u32) -> Bool {
+  stretch_of(number, @layout.page_width()) >= stretch_of(first, @layout.page_width())
+}
+
+// Whether a mask has only entries of a stretch that have a number's head, and has the number's own.
+spec fn SparseList.are_alike(self, mask: u32, stretch: Span, number: u32) -> Bool {
+  stretch.end <= @count
+    and (every k in 0..32 {
+      if has_bit(mask, k) {
+        stretch.start + k < stretch.end
+          and @layout.head_of(@numbers[stretch.start + k]) == @layout.head_of(number)
+      }
+    })
+    and every entry in stretch.start..stretch.end {
+      @numbers[entry] != number or has_bit(mask, entry - stretch.start)
+    }
+}
+
+proof fn stretches_order(numbers: [u32], number: u32, width: Width) {
+  claim every listed in numbers {
+    (listed < number or stretch_of(listed, width) >= stretch_of(number, width))
+      and (listed > number or stretch_of(listed, width) <= stretch_of(number, width))
+  } by {
+    stretch_rises(listed, number, width)
+    stretch_rises(number, listed, width)
+  }
+}
+
+proof fn directory_splits(
+  bytes: [u8],
+  start: Int,
+  numbers: [u32],
+  width: Width,
+  ad_count: u32,
+  stretch: Int,
+) {
+  spec end = start + directory_size(width, ad_count)
+
+  require 0 <= start, end <= bytes.size, is_directory(bytes[start..end], numbers, width)
+  require 0 <= stretch <= stretch_of(ad_count, width) + 1
+
+  claim start + 4 * stretch + 4 <= bytes.size
+    and splits(numbers, bytes.load_le32(start + 4 * stretch), stretch, width)
+
+  prove stretch < bytes[start..end].size / 4
+  prove count_at(bytes[start..end], stretch) == bytes.load_le32(start + 4 * stretch)
+}
+
+proof fn buckets_split(list: SparseList, number: u32) {
+  require number <= list.ad_count
+
+  spec width = list.layout.bucket_width
+  spec at = stretch_of(number, width)
+  claim at == Int(number) >> width and 4 * at + 8 <= list.bytes.size
+  claim splits(list.numbers, list.bytes.load_le32(4 * at), at, width)
+  claim splits(list.numbers, list.bytes.load_le32(4 * at + 4), at + 1, width)
+
+  stretch_rises(number, list.ad_count, width)
+  directory_splits(list.bytes, 0, list.numbers, width, list.ad_count, at)
+  directory_splits(list.bytes, 0, list.numbers, width, list.ad_count, at + 1)
+}
+
+proof fn pages_split(list: SparseList, page: Int) {
+  spec width = list.layout.page_width()
+  spec at = list.layout.pages_at + 4 * page + 4
+
+  require 0 <= page <= stretch_of(list.ad_count, width)
+
+  claim at + 4 <= list.bytes.size
+    and splits(list.numbers, list.bytes.load_le32(at), page + 1, width)
+
+  directory_splits(list.bytes, list.layout.pages_at, list.numbers, width, list.ad_count, page + 1)
+}
+
+proof fn heads_read_back(list: SparseList, start: Int, end: Int) {
+  require start >= 0
+
+  claim every entry in start..min(end, list.count) {
+    list.bytes.load_le16(list.layout.heads_at + 2 * entry)
+      == list.layout.head_of(list.numbers[entry])
+  } by {
+    prove list.bytes[list.layout.heads_at..list.layout.tails_at].load_le16(2 * entry)
+      == list.layout.head_of(list.numbers[entry])
+  }
+}
+
+proof fn tail_reads_back(list: SparseList, entry: u32) {
+  spec layout = list.layout
+  spec bit = entry * layout.tail_width
+  spec at = layout.tails_at + bit / 8
+
+  require entry < list.count, at + 4 <= list.bytes.size
+
+  spec word = list.bytes.load_le32(at)
+  claim layout.tail_of(word >> (bit % 8)) == layout.tail_of(list.numbers[entry])
+
+  prove 0 <= bit and bit + layout.tail_width <= list.count * layout.tail_width
+  bits_of_part(list.bytes, layout.tails_at, layout.size)
+  bits_of_load32(list.bytes, at)
+  prove is_tail(
+    list.bytes[layout.tails_at..layout.size],
+    bit,
+    list.numbers[entry],
+    layout.tail_width,
+  )
+  prove every k in 0..layout.tail_width {
+    has_bit(word, bit % 8 + k) == has_bit(list.numbers[entry], k)
+  } by {
+    prove bit_at(list.bytes[layout.tails_at..layout.size], bit + k)
+      == bit_at(list.bytes, 8 * at + bit % 8 + k)
+  }
+
+  same_tail(layout, word, bit % 8, list.numbers[entry])
+}
+
+proof fn same_tail(layout: Layout, word: u32, shift: TailWidth, number: u32) {
+  claim if (every k in 0..16 {
+    k >= layout.tail_width or has_bit(word, shift + k) == has_bit(number, k)
+  }) {
+    layout.tail_of(word >> shift) == layout.tail_of(number)
+  } by bits
+}
+
+// Numbers in one bucket are in one page.
+proof fn buckets_nest(a: u32, b: u32, narrow: Width, wide: Width) {
+  claim if narrow <= wide and stretch_of(a, narrow) <= stretch_of(b, narrow) {
+    stretch_of(a, wide) <= stretch_of(b, wide)
+  }
+
+  prove if narrow <= wide and Int(a) >> narrow <= Int(b) >> narrow {
+    Int(a) >> wide <= Int(b) >> wide
+  } by bits
+}
+
+// Within a bucket, numbers are in the order of their heads and then their tails.
+proof fn low_bits_decide(layout: Layout, a: u32, b: u32) {
+  require layout.bucket_width <= layout.page_width()
+  require stretch_of(a, layout.bucket_width) == stretch_of(b, layout.bucket_width)
+
+  spec low_a = (layout.head_of(a), layout.tail_of(a))
+  spec low_b = (layout.head_of(b), layout.tail_of(b))
+  claim (a < b) == (low_a < low_b) and (a == b) == (low_a == low_b)
+  claim (a < b) == (layout.low_of(low_a.0, low_a.1) < layout.low_of(low_b.0, low_b.1))
+
+  buckets_nest(a, b, layout.bucket_width, layout.page_width())
+  buckets_nest(b, a, layout.bucket_width, layout.page_width())
+  prove Int(a) >> layout.page_width() == Int(b) >> layout.page_width()
+  cases layout.tail_width
+}
+
+proof fn low_bits_order(list: SparseList, stretch: Span, number: u32) {
+  require list.is_stretch(stretch, number)
+
+  spec layout = list.layout
+  claim every entry in stretch.start..stretch.end {
+    listed = list.numbers[entry]
+    (low, wanted) = (
+      (layout.head_of(listed), layout.tail_of(listed)),
+      (layout.head_of(number), layout.tail_of(number)),
+    )
+    (listed < number) == (low < wanted) and (listed == number) == (low == wanted)
+  } by {
+    low_bits_decide(layout, list.numbers[entry], number)
+  }
+}
+
+proof fn stretches_are_around(list: SparseList, first: Span, last: Span, span: Span) {
+  require list.is_stretch(first, span.start), list.is_stretch(last, span.end)
+
+  spec width = list.layout.page_width()
+  claim every entry in min(first.start, last.start)..last.end {
+    list.is_from_page_of(list.numbers[entry], span.start)
+  } by {
+    stretch_rises(span.start, span.end, list.layout.bucket_width)
+    stretch_rises(span.start, list.numbers[entry], list.layout.bucket_width)
+    buckets_nest(span.start, list.numbers[entry], list.layout.bucket_width, width)
+  }
+}
+
+proof fn parts_join(layout: Layout, number: u32, page: Int) {
+  require page == stretch_of(number, layout.page_width())
+
+  spec high = (u32(page) <<% head_width) | u32(layout.head_of(number))
+  claim (high <<% layout.tail_width) | layout.tail_of(number) == number
+  claim layout.tail_width > 0 or high == number
+
+  prove page == Int(number) >> layout.page_width()
+  cases layout.tail_width
+}
