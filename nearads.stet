@@ -40,6 +40,7 @@ AddError is Shown {
 
 // Collects ads, in any order.
 pub type Builder { log: AdLog, words: WordLog }
+  claim @words.ads.size == @log.ads.size
 
 pub fn Builder.new() -> Builder { Builder { log: AdLog(), words: WordLog() } }
 
@@ -63,7 +64,11 @@ pub fn Builder.build(take self) -> Index { @build_with(leaf_size: 64) }
 fn Builder.build_with(take self, leaf_size: LeafSize) -> Index {
   Builder { log, words } = take self
   (ads, order) = numbered(log)
-  Index { tree: SquareTree(ads, leaf_size), lists: WordLists(words.finish(), order) }
+  spec added = words.ads
+  Index {
+    tree: SquareTree(ads, leaf_size),
+    lists: WordLists(words.finish(), order, proof_only(added)),
+  }
 }
 
 // Returns the ads by number, and the position at which each was added.

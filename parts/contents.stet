@@ -28,6 +28,24 @@ pub spec fn Contents.list_below(self, rank: Int, end: Int) -> List<Int> {
 
 pub spec fn Contents.list(self, rank: Int) -> List<Int> { @list_below(rank, @ads.size) }
 
+// The same, for an index whose numbers fit in 32 bits.
+pub spec fn Contents.numbers(self, rank: Int) -> List<u32> {
+  @list(rank).map(number => u32.wrap(number))
+}
+
+pub proof fn numbers_are_listed(contents: Contents, rank: Int) {
+  require contents.ads.size <= u32.max_value()
+
+  spec numbers = contents.numbers(rank)
+  claim numbers == contents.list(rank) and is_rising(numbers) and numbers.size <= contents.ads.size
+  claim every number in numbers { contents.has(number, rank) }
+  claim every number in 0..contents.ads.size {
+    if contents.has(number, rank) {
+      any listed in numbers { listed == number }
+    }
+  }
+}
+
 pub spec fn is_rising(numbers: [Int]) -> Bool {
   every j in 0..numbers.size {
     every i in 0..j { numbers[i] < numbers[j] }

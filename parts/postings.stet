@@ -75,6 +75,10 @@ pub fn Ranking.new(uses: [u32], group_size: Size) -> Ranking {
 
 pub fn Ranking.group_count(self) -> Size { @group_bounds.size - 1 }
 
+pub fn Ranking.counts_of(self, group: Size) -> [u32] {
+  @counts[@group_bounds[group]..@group_bounds[group + 1]]
+}
+
 pub fn Ranking.tier_count(self) -> Size { @group_count().ceil_div(groups_per_tier) }
 
 // The first of a tier's groups, and the one after its last.
@@ -465,7 +469,7 @@ pub fn Postings.lists_of(self, ranking: Ranking, group: Size, signed: Signed) ->
   claim result.are_right(@contents, first, ranking.counts[first..ranking.group_bounds[group + 1]])
   claim if @has_signatures(signed, group) { result.are_signed(@contents, first) }
 
-  counts = ranking.counts[ranking.group_bounds[group]..ranking.group_bounds[group + 1]]
+  counts = ranking.counts_of(group)
   starts = starts_of(counts)
   total = starts[counts.size]
   is_signed = signed.first_group <= group < signed.end_group

@@ -10,5 +10,6 @@ pub fn lists_of(ad_count: Size, words_of: fn(Int) -> List<Text>) -> WordLists {
     log.add(words.map(word => word[..]))
   }
 
-  WordLists(log.finish(), List.filled_by(ad_count, i => u32(i)))
+  spec added = log.ads
+  WordLists(log.finish(), List.filled_by(ad_count, i => u32(i)), proof_only(added))
 }

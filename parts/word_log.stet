@@ -511,6 +511,8 @@ pub fn WordLog.finish(take self) -> Logged {
 
 // Returns how many ads use each word.
 pub fn AdWords.count_uses(self, word_count: Size) -> List<u32> {
+  claim result.size == word_count
+
   parallel.fold(
     @batches.size,
     1 + min(@batches.size / drafts_per_round, 3),
