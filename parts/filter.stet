@@ -3,12 +3,16 @@
 // Nearly every read misses the cache. So several spans are scanned together, in stages, and each
 // stage starts the reads of the next.
 
+part proofs/filter
+
 import ./ad_table { AdTable }
-import ./columns { Column }
-import ./lists { AdList, Word, WordLists }
-import ./signatures { bits_per_word, is_exact, shared_bit }
+import ./bits { bit_at }
+import ./columns { Column, is_picked, picks }
+import ./contents { Contents, numbers_are_listed }
+import ./lists { AdList, Word, WordLists, is_rank_of }
+import ./signatures { bits_per_word, is_exact, sets_bit, shared_bit }
 import ./span { Span }
-import ./sparse { SparseList }
+import ./sparse { SparseList, are_numbers }
 
 // A list that each candidate is looked up in.
 data Check { list: AdList, is_required: Bool }
@@ -20,39 +24,145 @@ pub type Filter {
   columns: List<Column>,
   checks: List<Check>,
   pub readonly density: F32,
+  pub readonly ad_count: ProofOnly<Size>,
+}
+  claim if @lead is some(lead) { lead.ad_count == @ad_count }
+  claim every check in @checks { check.list.is_of(@ad_count) }
+
+// Whether a scan finds the ad with some number.
+pub spec fn Filter.accepts(self, number: u32) -> Bool {
+  opaque
+  @is_candidate(number) and passes(@checks, number)
+}
+
+spec fn Filter.is_candidate(self, number: u32) -> Bool {
+  lead = @lead else return is_picked(@columns, number)
+  any entry, listed in lead.numbers { listed == number and is_picked(@columns, entry) }
+}
+
+spec fn passes(checks: [Check], number: u32) -> Bool {
+  every check in checks { check.list.has(number) == check.is_required }
 }
 
 // Returns none if a required word is in no ad at all.
 pub fn Filter.new(lists: WordLists, words: [Str], without: [Str]) -> Filter? {
   from lists
 
+  claim match result {
+    some(filter) => {
+      filter.ad_count == lists.ads.size and every number, ad in lists.ads {
+        filter.accepts(u32(number)) == ad.matches(words, without)
+      }
+    }
+
+    none => every ad in lists.ads { not ad.matches(words, without) }
+  }
+
   for word in words { lists.prefetch(word) }
   for word in without { lists.prefetch(word) }
-  var required = List<Word>()
-  for word in words { required.push(try lists.get(word)) }
+  required = try rarest_first(lists, words)
 
   // The rarest word leads, and the likeliest to rule a candidate out is asked first.
-  required.sort_with((a, b) => a.rank > b.rank)
-  required.dedup_by(word => word.rank)
-  var filter = Filter { lead: none, columns: [], checks: [], density: 1.0 }, signed: Word? = none
+  var filter = Filter {
+    lead: none,
+    columns: [],
+    checks: [],
+    density: 1.0,
+    ad_count: proof_only(lists.ads.size),
+  }
+
+  var signed: Word? = none
   for i, word in required {
+    invariant filter.is_led_by(signed, lists) and (signed is none or required.first() == signed)
+    invariant i > 0
+      or signed is none
+        and filter.lead is none
+        and filter.columns.size == 0
+        and filter.checks.size == 0
+    invariant every number in 0..lists.ads.size {
+      filter.accepts(u32(number)) == has_all(lists.contents, number, required[..i])
+    }
+
+    prove every number in 0..lists.ads.size {
+      has_all(lists.contents, number, required[..i + 1])
+        == (has_all(lists.contents, number, required[..i])
+          and lists.contents.has(number, word.rank))
+    }
+
     filter.density *= lists.share_of(word)
     if i == 0 and lists.list_of(word) is :sparse(lead) {
       filter.lead = lead
       if lists.is_signed(word) { signed = word }
+      prove every number in 0..lists.ads.size {
+        filter.accepts(u32(number)) == lead.numbers.has(u32(number))
+      }
     } else {
       filter.add(lists, signed, word, is_required: true)
     }
   }
 
   if signed is some(lead) { filter.add_shared_columns(lists, lead, required[1..]) }
-  for text in without {
+  for i, text in without {
+    invariant filter.is_led_by(signed, lists)
+    invariant every number, ad in lists.ads {
+      filter.accepts(u32(number)) == ad.matches(words, without[..i])
+    }
+
+    prove every ad in lists.ads {
+      ad.matches(words, without[..i + 1])
+        == (ad.matches(words, without[..i]) and not ad.words.has(text))
+    }
+
     word = lists.get(text) else continue
     filter.density *= 1.0 - lists.share_of(word)
     filter.add(lists, signed, word, is_required: false)
   }
 
   filter
+}
+
+// Looks some words up, and drops their repeats. Returns none if one is in no ad.
+inline fn rarest_first(lists: WordLists, texts: [Str]) -> List<Word>? {
+  claim match result {
+    some(words) => {
+      (every j, word in words {
+        lists.has(word) and every i in 0..j { words[i].rank > word.rank }
+      })
+        and every number, ad in lists.ads {
+          has_all(lists.contents, number, words) == ad.matches(texts, [])
+        }
+    }
+
+    none => every ad in lists.ads { not ad.matches(texts, []) }
+  }
+
+  var words = List<Word>()
+  for i, text in texts {
+    invariant words.size == i and every k in 0..i {
+      lists.has(words[k]) and is_rank_of(words[k].rank, texts[k], lists.ads, lists.contents)
+    }
+
+    words.push(try lists.get(text))
+  }
+
+  spec given = words
+  prove every number, ad in lists.ads {
+    has_all(lists.contents, number, given) == ad.matches(texts, [])
+  }
+
+  words.sort_with((a, b) => a.rank > b.rank)
+  proof permutation_has_same_items(words, given)
+  proof repeats_are_dropped(words)
+  words.dedup_by(word => word.rank)
+  prove every word in given {
+    any kept in words { kept.rank == word.rank }
+  }
+
+  prove every kept in words {
+    any word in given { kept == word }
+  }
+
+  words
 }
 
 // Tests a word by a column if one says exactly which entries have it, and otherwise by its list.
@@ -64,13 +174,30 @@ inline fn Filter.add(
   word: Word,
   is_required: Bool,
 ) {
+  proved require @is_led_by(signed, lists) and lists.has(word)
+
+  claim @is_led_by(signed, lists)
+  claim every number in 0..lists.ads.size {
+    @accepts(u32(number))
+      == ((old self).accepts(u32(number)) and lists.contents.has(number, word.rank) == is_required)
+  }
+
   if signed is some(lead) and is_exact(word.rank) and word.rank < lead.rank {
-    @columns.push(Column(lists.column(lead, word.rank), is_required))
+    column = Column(lists.column(lead, word.rank), is_required)
+    proof picks_one_more(@columns, column)
+    prove every entry, number in lists.contents.numbers(lead.rank) {
+      bit_at(column.bits, entry) == lists.contents.has(number, word.rank)
+    } by {
+      prove sets_bit(word.rank, word.rank)
+    }
+
+    @columns.push(column)
     return
   }
 
   list = lists.list_of(word)
   if @lead is none and list is :dense(dense) {
+    proof picks_one_more(@columns, Column(dense.bitmap, is_required))
     @columns.push(Column(dense.bitmap, is_required))
   } else {
     @checks.push(Check { list, is_required })
@@ -87,13 +214,43 @@ inline fn Filter.add_shared_columns(
   lead: Word,
   others: [Word],
 ) {
+  proved require @is_led_by(lead, lists) and every word in others { word.rank < lead.rank }
+  proved require every number in 0..lists.ads.size {
+    if @accepts(u32(number)) { has_all(lists.contents, number, others) }
+  }
+
+  claim @is_led_by(lead, lists)
+  claim every number in 0..lists.ads.size {
+    @accepts(u32(number)) == (old self).accepts(u32(number))
+  }
+
   if others.is_empty() or is_exact(others[0].rank) { return }
   var used: u64 = 0
   for which in 0..bits_per_word {
+    invariant @is_led_by(lead, lists)
+    invariant every number in 0..lists.ads.size {
+      @accepts(u32(number)) == (old self).accepts(u32(number))
+    }
+
     for word in others {
+      invariant @is_led_by(lead, lists)
+      invariant every number in 0..lists.ads.size {
+        @accepts(u32(number)) == (old self).accepts(u32(number))
+      }
+
       if is_exact(word.rank) or @columns.size >= max_columns { break }
       bit = shared_bit(word.rank, which)
-      if (used >> bit) & 1 == 0 { @columns.push(Column(lists.column(lead, bit), true)) }
+      if (used >> bit) & 1 == 0 {
+        column = Column(lists.column(lead, bit), true)
+        proof picks_one_more(@columns, column)
+        prove sets_bit(word.rank, bit)
+        prove every entry, number in lists.contents.numbers(lead.rank) {
+          if @accepts(number) { bit_at(column.bits, entry) }
+        }
+
+        @columns.push(column)
+      }
+
       used |= u64(1) << bit
     }
   }

@@ -73,6 +73,11 @@ type Vocabulary { keys: List<Key>, numbers: KeyTable<u32> }
 // One ad's words, as they were given.
 pub data Wording { words: List<Text> }
 
+// Whether an ad has all of some words, and none of some others.
+pub spec fn Wording.matches(self, words: [Str], without: [Str]) -> Bool {
+  (every word in words { @words.has(word) }) and every word in without { not @words.has(word) }
+}
+
 // The drafts before filling are full.
 pub type WordLog {
   spellings: Spellings,
