@@ -8,11 +8,11 @@ part proofs/filter
 import ./ad_table { AdTable }
 import ./bits { bit_at }
 import ./columns { Column, is_picked, picks }
-import ./contents { Contents, numbers_are_listed }
+import ./contents { Contents }
 import ./lists { AdList, Word, WordLists, is_rank_of }
 import ./signatures { bits_per_word, is_exact, sets_bit, shared_bit }
 import ./span { Span }
-import ./sparse { SparseList, are_numbers }
+import ./sparse { SparseList }
 
 // A list that each candidate is looked up in.
 data Check { list: AdList, is_required: Bool }
@@ -276,6 +276,10 @@ pub fn Filter.prefetch_all(self) {
 
 // Whether a required word that isn't a column has no entries in a span.
 fn Filter.lacks_a_word(self, span: Span) -> Bool {
+  claim if result and span.end <= @ad_count {
+    every number in span.start..span.end { not passes(@checks, u32(number)) }
+  }
+
   @checks.any(check => {
     check.is_required and check.list is :sparse(list) and list.entries_in(span).size() == 0
   })
@@ -305,6 +309,19 @@ pub fn Scanner.new() -> Scanner {
   scanner
 }
 
+// Whether a number is in the span of one of the first few tasks.
+pub spec fn is_in_tasks(tasks: [Task], count: Int, number: Int) -> Bool {
+  any i in 0..min(count, tasks.size) { tasks[i].span.has(number) }
+}
+
+// Whether tasks have spans of an index's ads, and no ad is in two of them.
+pub spec fn are_apart(tasks: [Task], ad_count: Int) -> Bool {
+  every j, task in tasks {
+    task.span.end <= ad_count
+      and every number in task.span.start..task.span.end { not is_in_tasks(tasks, j, number) }
+  }
+}
+
 // Each span has at least one ad. The ads that match are fetched from the table as well.
 pub simd fn Scanner.scan(
   edit self,
@@ -313,19 +330,37 @@ pub simd fn Scanner.scan(
   limits: Limits,
   ads: AdTable,
 ) -> Progress {
+  proved require are_apart(tasks, filter.ad_count)
+
+  claim result.done <= tasks.size and @numbers.all_distinct(number => number)
+  claim tasks.size == 0 or result.done > 0 or result.crowding is not none
+  claim every number: u32 {
+    @numbers.has(number) == (is_in_tasks(tasks, result.done, number) and filter.accepts(number))
+  }
+
   @locate(filter, tasks)
   progress = @pick(filter, tasks, limits)
   if filter.lead is some(lead) {
-    @decode(lead, tasks[..progress.done], filter.columns.is_empty())
+    @decode(lead, filter, tasks, progress.done)
+  } else {
+    proof entries_are_numbers(filter, @numbers, @pieces, tasks, progress.done)
   }
 
-  @sift(filter.checks, ads)
+  prove filter.are_candidates(@numbers, tasks, progress.done)
+  @sift(filter.checks, ads, proof_only(filter.ad_count))
   progress
 }
 
 inline fn Scanner.locate(edit self, filter: Filter, tasks: [Task]) {
+  proved require are_apart(tasks, filter.ad_count)
+
+  claim filter.are_located(@pieces, tasks)
+
   @pieces.clear()
-  for task in tasks {
+  for i, task in tasks {
+    invariant @pieces.size == i
+      and every k in 0..i { filter.is_around(@pieces[k].entries, tasks[k].span) }
+
     var entries = task.span
     if filter.lead is some(lead) {
       entries = lead.entries_around(task.span)
@@ -342,10 +377,20 @@ inline fn Scanner.locate(edit self, filter: Filter, tasks: [Task]) {
 
 // Fills numbers with the entries that are candidates.
 inline fn Scanner.pick(edit self, filter: Filter, tasks: [Task], limits: Limits) -> Progress {
+  proved require are_apart(tasks, filter.ad_count) and filter.are_located(@pieces, tasks)
+
+  claim tasks.size == 0 or result.done > 0 or result.crowding is not none
+  claim filter.are_picked(@numbers, @pieces, tasks, result.done)
+    and @numbers.size == start_of(@pieces, result.done)
+
   @numbers.clear()
-  for i, edit piece in @pieces {
-    (start, task) = (@numbers.size, tasks[i])
-    var entries = piece.entries
+  for i, task in tasks {
+    invariant filter.are_located(@pieces, tasks)
+    invariant filter.are_picked(@numbers, @pieces, tasks, i)
+      and @numbers.size == start_of(@pieces, i)
+
+    start = @numbers.size
+    var entries = @pieces[i].entries
     if filter.lead is some(lead) and filter.columns.is_empty() {
       entries = lead.entries_in(task.span)
     }
@@ -354,67 +399,149 @@ inline fn Scanner.pick(edit self, filter: Filter, tasks: [Task], limits: Limits)
       return Progress { done: i, candidate_count: start, crowding: none }
     }
 
+    spec before = self
     most = if task.can_split { start + limits.crowd } else { start + entries.size() }
-    var share: F32? = none
-    if not filter.columns.is_empty() {
-      reached = columns.pick(filter.columns, entries, most, edit @numbers)
-      if reached < entries.end {
-        share = F32(@numbers.size - start) / F32(reached - entries.start)
-      }
-    } else if start + entries.size() > most {
-      share = 1.0
-    } else {
-      @numbers.grow_by(entries.size(), 0)
-      for k, edit entry in @numbers[start..] { entry = entries.start + u32(k) }
-    }
-
-    if share is some(picked) {
-      @numbers.truncate(start)
+    if filter.pick(entries, most, edit @numbers) is some(share) {
       if not filter.lacks_a_word(task.span) {
-        crowding = picked * F32(entries.size()) / F32(task.span.size())
+        crowding = share * F32(entries.size()) / F32(task.span.size())
         return Progress { done: i, candidate_count: start, crowding }
       }
+
+      prove filter.are_entries(@numbers[start..], task.span)
+    } else {
+      proof picks_are_entries(filter, @numbers[start..], entries, task.span)
     }
 
-    piece.end = @numbers.size
+    @pieces[i].end = @numbers.size
+    prove every k in 0..i {
+      @numbers[start_of(@pieces, k)..@pieces[k].end]
+        == before.numbers[start_of(before.pieces, k)..before.pieces[k].end]
+    }
+
     if not filter.columns.is_empty() and filter.lead is some(lead) {
       for entry in @numbers[start..] { lead.prefetch_entry(entry) }
     }
   }
 
-  Progress { done: @pieces.size, candidate_count: @numbers.size, crowding: none }
+  Progress { done: tasks.size, candidate_count: @numbers.size, crowding: none }
 }
 
-// Turns the entries into ads' numbers. Unless they were exact, it drops those that were only near
-// their span.
-inline fn Scanner.decode(edit self, lead: SparseList, tasks: [Task], is_exact: Bool) {
-  var start = 0, kept = 0
-  for i, task in tasks {
-    end = @pieces[i].end
-    lead.decode(task.span, edit @numbers[start..end])
-    if is_exact {
-      kept = end
-    } else {
-      for at in start..end {
-        number = @numbers[at]
-        @numbers[kept] = number
-        kept += Int(number -% task.span.start < task.span.size())
-      }
-    }
+// Appends the entries that the columns pick. If that would make more than most, it may add none,
+// and return about the share of the entries that are picked.
+inline fn Filter.pick(self, entries: Span, most: Size, edit picked: List<u32>) -> F32? {
+  claim picked
+    == old picked + if result is none { picks(@columns, entries.start, entries.end) } else { [] }
 
+  start = picked.size
+  if not @columns.is_empty() {
+    reached = columns.pick(@columns, entries, most, edit picked)
+    if reached == entries.end { return none }
+    share = F32(picked.size - start) / F32(reached - entries.start)
+    picked.truncate(start)
+    return share
+  }
+
+  if start + entries.size() > most { return 1.0 }
+  picked.grow_by(entries.size(), 0)
+  for k, edit entry in picked[start..] {
+    invariant picked[..start] == old picked
+      and every j in 0..k { picked[start + j] == entries.start + j }
+
+    entry = entries.start + u32(k)
+  }
+
+  proof all_are_picked(@columns, entries.start, entries.end)
+  none
+}
+
+// Turns the first few tasks' entries into ads' numbers. Unless they were exact, it drops those that
+// were only near their span.
+inline fn Scanner.decode(edit self, lead: SparseList, filter: Filter, tasks: [Task], done: Size) {
+  proved require identical(filter.lead, some(lead)) and are_apart(tasks, filter.ad_count)
+  proved require filter.are_picked(@numbers, @pieces, tasks, done)
+
+  claim filter.are_candidates(@numbers, tasks, done)
+
+  is_exact = filter.columns.is_empty()
+  var start: Size = 0, kept: Size = 0
+  for i, task in tasks[..done] {
+    invariant start == start_of(@pieces, i)
+      and kept <= start <= @numbers.size
+      and (kept == start or not is_exact)
+    invariant @numbers.size == old @numbers.size
+      and every at in start..@numbers.size { @numbers[at] == (old @numbers)[at] }
+    invariant filter.are_candidates(@numbers[..kept], tasks, i)
+
+    end = @pieces[i].end
+    spec (found, entries) = (@numbers[..kept], @numbers[start..end])
+    prove entries == (old @numbers)[start..end] and filter.are_entries(entries, task.span)
+    lead.decode(task.span, edit @numbers[start..end])
+    spec decoded = @numbers[start..end]
+    proof decoded_are_numbers(filter, lead, entries, decoded, task.span)
+    kept = if is_exact { end } else { keep_inside(edit @numbers, start, end, kept, task.span) }
+    prove @numbers[..kept] == found + inside(decoded, task.span)
+    proof one_more_span(filter, found, inside(decoded, task.span), tasks, i)
     start = end
   }
 
   @numbers.truncate(kept)
 }
 
+// Moves the numbers from start to end that are in a span down to first, and returns where they end.
+inline fn keep_inside(
+  edit numbers: [u32],
+  start: Size,
+  end: Size,
+  first: Size,
+  span: Span,
+) -> Size {
+  proved require first <= start <= end <= numbers.size
+
+  claim result <= end
+    and numbers[..result] == (old numbers)[..first] + inside((old numbers)[start..end], span)
+  claim every at in end..numbers.size { numbers[at] == (old numbers)[at] }
+
+  var kept = first
+  for at in start..end {
+    invariant kept <= at
+      and numbers[..kept] == (old numbers)[..first] + inside((old numbers)[start..at], span)
+    invariant every later in at..numbers.size { numbers[later] == (old numbers)[later] }
+
+    number = numbers[at]
+    numbers[kept] = number
+    kept += Int(number -% span.start < span.size())
+  }
+
+  kept
+}
+
 // With this few candidates, waiting for memory takes longer than reading more than is needed.
 const few_candidates = 8
 
 // Keeps the numbers that are in each required word's list, and in no excluded one's.
-inline fn Scanner.sift(edit self, checks: [Check], ads: AdTable) {
+inline fn Scanner.sift(edit self, checks: [Check], ads: AdTable, ad_count: ProofOnly<Size>) {
+  proved require (every check in checks { check.list.is_of(ad_count) })
+    and every number in @numbers { number < ad_count }
+  proved require @numbers.all_distinct(number => number)
+
+  claim @numbers.all_distinct(number => number)
+  claim every number: u32 {
+    @numbers.has(number) == ((old @numbers).has(number) and passes(checks, number))
+  }
+
   var fetched = 0
   for i, check in checks {
+    invariant @numbers.all_distinct(number => number)
+      and every number in @numbers { number < ad_count }
+    invariant every number: u32 {
+      @numbers.has(number) == ((old @numbers).has(number) and passes(checks[..i], number))
+    }
+
+    prove every number: u32 {
+      passes(checks[..i + 1], number)
+        == (passes(checks[..i], number) and check.list.has(number) == check.is_required)
+    }
+
     if i == fetched {
       fetched = if @numbers.size <= few_candidates { checks.size } else { i + 1 }
       for next in checks[i..fetched] {
@@ -435,24 +562,37 @@ inline fn Scanner.sift(edit self, checks: [Check], ads: AdTable) {
       }
     }
 
-    is_required = check.is_required
-    match check.list {
-      :dense(list) => keep(edit @numbers, number => list.has(number) == is_required)
-      :sparse(stored) => {
-        list = copy stored
-        keep(edit @numbers, number => list.has(number) == is_required)
-      }
-    }
+    check.apply(edit @numbers, ad_count)
   }
 
   for number in @numbers { ads.prefetch(number) }
 }
 
+inline fn Check.apply(self, edit numbers: List<u32>, ad_count: ProofOnly<Size>) {
+  proved require @list.is_of(ad_count) and every number in numbers { number < ad_count }
+
+  claim numbers == (old numbers).filter(number => @list.has(number) == @is_required)
+
+  is_required = @is_required
+  match @list {
+    :dense(list) => keep(edit numbers, number => list.has(number) == is_required)
+    :sparse(stored) => {
+      list = copy stored
+      keep(edit numbers, number => list.has(number) == is_required)
+    }
+  }
+}
+
 // This is `retain` without a branch, which the processor would often guess wrong.
 inline fn keep(edit numbers: List<u32>, is_wanted: fn(u32) -> Bool) {
+  claim numbers == (old numbers).filter(is_wanted)
+
   var kept = 0
   edit all = numbers[..]
   for i in 0..all.size {
+    invariant 0 <= kept <= i and all[..kept] == (old numbers)[..i].filter(is_wanted)
+    invariant every later in i..all.size { all[later] == (old numbers)[later] }
+
     number = all[i]
     all[kept] = number
     kept += Int(is_wanted(number))
