@@ -1,5 +1,8 @@
 // The order in which a search returns ads.
 
+import ./ad_log { Ad }
+import ./grid { Point }
+
 pub data Rank { squared_distance: Int, id: Int }
 
 // This is before every ad's rank, since no distance is negative.
@@ -18,4 +21,10 @@ pub fn Rank.is_before(self, other: Rank) -> Bool {
   } else {
     @squared_distance < other.squared_distance
   }
+}
+
+// The rank of the ad with some number.
+pub spec fn rank_at(ads: [Ad], origin: Point, number: Int) -> Rank {
+  ad = ads.get(number) else return after_all
+  Rank { squared_distance: origin.squared_distance(ad.at), id: ad.id }
 }
