@@ -3,17 +3,17 @@
 
 pub module
 
-import ./parts/ad_log { Ad, AdLog }
+import ./parts/ad_log { Ad, AdLog, have_different_ids }
 import ./parts/ad_table { AdTable }
-import ./parts/curve { curve_order }
+import ./parts/curve { curve_order, is_numbering }
 import ./parts/filter { Filter }
 import ./parts/grid
 import ./parts/lists { WordLists }
 import ./parts/rank { Rank, before_all }
 import ./parts/search
 import ./parts/shortlist
-import ./parts/squares { LeafSize, SquareTree }
-import ./parts/word_log { WordLog }
+import ./parts/squares { LeafSize, SquareTree, has_cells_by_id }
+import ./parts/word_log { WordLog, Wording }
 
 // A column or a row of the grid, from 0 to 2^31 - 1.
 pub type Coordinate = grid.Coordinate
@@ -23,6 +23,19 @@ pub type Point = grid.Point
 
 // An ad that a search found. Its fields are id, at and squared_distance.
 pub type Hit = shortlist.Hit
+
+// An ad as it was given to `add`. Only claims use this.
+pub spec data Listing { id: Int, at: Point, words: List<Text> }
+
+spec fn listings(ads: [Ad], wordings: [Wording]) -> List<Listing> {
+  claim result.size == min(ads.size, wordings.size)
+  claim every i, ad in result {
+    ad == Listing { id: ads[i].id, at: ads[i].at, words: wordings[i].words }
+  }
+
+  range_list(0, min(ads.size, wordings.size))
+    .map(i => Listing { id: ads[i].id, at: ads[i].at, words: wordings[i].words })
+}
 
 // Ads are numbered in 32 bits.
 const max_ads = (1 << 32) - 1
@@ -42,13 +55,20 @@ AddError is Shown {
 pub type Builder { log: AdLog, words: WordLog }
   claim @words.ads.size == @log.ads.size
 
-pub fn Builder.new() -> Builder { Builder { log: AdLog(), words: WordLog() } }
+// The ads so far, in the order that they were added.
+pub spec fn Builder.ads(self) -> List<Listing> { listings(@log.ads, @words.ads) }
+
+pub fn Builder.new() -> Builder {
+  claim result.ads() == []
+
+  Builder { log: AdLog(), words: WordLog() }
+}
 
 // Adds an ad. Words are compared byte for byte, and repeating one makes no difference.
 pub fn Builder.add(edit self, id: Int, at: Point, words: [Str]) fails AddError {
-  claim fails == ((old @log.ads).any(ad => ad.id == id) or old @log.ads.size >= max_ads)
+  claim fails == ((old @ads()).any(ad => ad.id == id) or old @ads().size >= max_ads)
   claim if fails { identical(self, old self) }
-  claim if succeeds { @log.ads == old @log.ads + [Ad { id, at }] }
+  claim if succeeds { @ads() == old @ads() + [Listing { id, at, words }] }
 
   if @log.has(id) { fail :duplicate_id(id) }
   if @log.ads.size >= max_ads { fail :full }
@@ -58,33 +78,67 @@ pub fn Builder.add(edit self, id: Int, at: Point, words: [Str]) fails AddError {
 
 // The builder's memory is freed as the index grows. A caller that goes on using the builder gives
 // this a copy of it.
-pub fn Builder.build(take self) -> Index { @build_with(leaf_size: 64) }
+pub fn Builder.build(take self) -> Index {
+  claim are_the_same(result.ads(), @ads())
+
+  @build_with(leaf_size: 64)
+}
+
+pub spec fn are_the_same(ads: [Listing], others: [Listing]) -> Bool {
+  ads.size == others.size
+    and (every ad in ads { others.has(ad) })
+    and every ad in others { ads.has(ad) }
+}
 
 // Tests pass a small leaf size, so that a few ads make a deep tree.
 fn Builder.build_with(take self, leaf_size: LeafSize) -> Index {
+  claim are_the_same(result.ads(), @ads())
+
+  spec (given, wordings) = (@ads(), @words.ads)
   Builder { log, words } = take self
   (ads, order) = numbered(log)
-  spec added = words.ads
-  Index {
+  spec positions = order
+  index = Index {
     tree: SquareTree(ads, leaf_size),
-    lists: WordLists(words.finish(), order, proof_only(added)),
+    lists: WordLists(words.finish(), order, proof_only(wordings)),
   }
+
+  prove every number, position in positions { index.ads()[number] == given[position] }
+  proof pigeonhole_in_range(positions, position => position, 0, given.size)
+  index
 }
 
 // Returns the ads by number, and the position at which each was added.
 fn numbered(take log: AdLog) -> (AdTable, List<u32>) {
+  claim is_numbering(result.1, log.ads.size)
+    and result.0.all == result.1.map(position => log.ads[position])
+  claim have_different_ids(result.0.all) and has_cells_by_id(result.0.all)
+
   order = curve_order(log.ads)
   (AdTable(log.ads, order), order)
 }
 
 // A fixed set of ads, ready to search.
 pub type Index { tree: SquareTree, lists: WordLists }
+  claim @lists.ads.size == @tree.ads.size
+
+pub spec fn Index.ads(self) -> List<Listing> { listings(@tree.ads.all, @lists.ads) }
 
 // The size of the compressed lists, without the words themselves.
 pub fn Index.list_bytes(self) -> Size { @lists.byte_count() }
 
 // An ad matches if it has all of words and none of without. Either may be empty.
 pub data Query { near: Point, words: List<Str> = [], without: List<Str> = [] }
+
+pub spec fn Query.matches(self, ad: Listing) -> Bool {
+  (every word in @words { ad.words.has(word) })
+    and every word in @without { not ad.words.has(word) }
+}
+
+// What a search shows of an ad.
+pub spec fn Query.hit_for(self, ad: Listing) -> Hit {
+  Hit { id: ad.id, at: ad.at, squared_distance: @near.squared_distance(ad.at) }
+}
 
 pub type PageSize = Int where it >= 1
 
@@ -135,8 +189,30 @@ pub fn Index.search(self, query: Query, limit: PageSize, after: Cursor? = none) 
     result.hits.size <= limit and shortlist.is_in_order(result.hits)
   }
 
+  // Each hit is an ad that was added and that matches, with its id, its point and its exact
+  // distance.
   claim if succeeds {
-    every hit in result.hits { hit.squared_distance == query.near.squared_distance(hit.at) }
+    every hit in result.hits {
+      any ad in @ads() { query.matches(ad) and hit == query.hit_for(ad) }
+    }
+  }
+
+  // No match is missed: each is on an earlier page, on this one, or past this page's cursor.
+  claim if succeeds {
+    every ad in @ads() {
+      hit = query.hit_for(ad)
+      if query.matches(ad) {
+        after is some(cursor) and cursor.has_passed(hit)
+          or result.hits.has(hit)
+          or result.next is some(next) and not next.has_passed(hit)
+      }
+    }
+  }
+
+  // A page only has a cursor if it's full, and another match is still to come.
+  claim if succeeds and result.next is some(next) {
+    result.hits.size == limit
+      and any ad in @ads() { query.matches(ad) and not next.has_passed(query.hit_for(ad)) }
   }
 
   // The page lies between the two cursors, so no later page can go back to it.
@@ -155,12 +231,24 @@ pub fn Index.search(self, query: Query, limit: PageSize, after: Cursor? = none) 
   }
 
   if after is some(cursor) and cursor.near != query.near { fail CursorFromElsewhere {} }
+  prove every number, ad in @ads() {
+    query.matches(ad) == @lists.ads[number].matches(query.words, query.without)
+      and query.hit_for(ad) == shortlist.hit_of(@tree.ads.all[number], query.near)
+  }
+
   filter = Filter(@lists, query.words, query.without) else return Page { hits: [], next: none }
 
   // One hit more than the page holds shows whether there's another page.
   count = min(limit, max_ads) + 1
   var hits = search.nearest(@tree, filter, query.near, after?.last else before_all, count)
+  prove every hit in hits {
+    any ad in @ads() { query.matches(ad) and hit == query.hit_for(ad) }
+  }
+
+  proof pigeonhole(hits, hit => hit, @ads().map(ad => query.hit_for(ad)))
   if hits.size <= limit { return Page { hits, next: none } }
+  spec beyond = hits[limit]
+  prove any ad in @ads() { query.matches(ad) and beyond == query.hit_for(ad) }
   hits.truncate(limit)
   last = Rank { squared_distance: hits[limit - 1].squared_distance, id: hits[limit - 1].id }
   Page { hits, next: Cursor { near: query.near, last } }

@@ -7,7 +7,7 @@ import ./frontier { Square }
 // count is how many hits are wanted. trust scales every square's density, and falls when a round
 // finds less than was expected. matched and wasted count the candidates so far that did and didn't
 // match. The steps grow with those, so that a long search isn't made of many short ones.
-pub type Pace { count: Size, trust: F32 = 1.0, matched: Size = 0, wasted: Size = 0 }
+pub type Pace { count: Size where it >= 1, trust: F32 = 1.0, matched: Size = 0, wasted: Size = 0 }
 
 pub fn Pace.new(count: Size) -> Pace { Pace { count } }
 
@@ -29,7 +29,11 @@ pub fn Pace.per_square(self, opened_count: Size) -> F32 {
 fn restraint(opened_count: Size) -> Size { opened_count * opened_count / 256 }
 
 // Squares reach past the page's circle, so a round needs more matches than the page does.
-pub fn Pace.per_round(self) -> F32 { 2.0 * F32(@count) + F32(@matched) / 8.0 }
+pub fn Pace.per_round(self) -> F32 {
+  claim result > 0.0
+
+  2.0 * F32(@count) + F32(@matched) / 8.0
+}
 
 // Words that go together, or belong to one town, match far more often than expected. These limits
 // bound what that can cost.

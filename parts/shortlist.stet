@@ -156,7 +156,7 @@ simd fn best_of(matches: [Match], count: Size, ads: AdTable) -> List<Match> {
   var best = positions.map(at => matches[at])
   spec likely = best
   prove are_different(likely, ads.all)
-  prove every at, found in matches {
+  prove every found in matches {
     likely.has(found)
       or likely.size >= count
         and every near in likely { near.squared_distance < found.squared_distance }
