@@ -25,7 +25,7 @@ pub type Point = grid.Point
 pub type Hit = shortlist.Hit
 
 // An ad as it was given to `add`. Only claims use this.
-pub spec data Listing { id: Int, at: Point, words: List<Text> }
+pub data Listing { id: Int, at: Point, words: List<Text> }
 
 spec fn listings(ads: [Ad], wordings: [Wording]) -> List<Listing> {
   claim result.size == min(ads.size, wordings.size)
@@ -122,7 +122,11 @@ fn numbered(take log: AdLog) -> (AdTable, List<u32>) {
 pub type Index { tree: SquareTree, lists: WordLists }
   claim @lists.ads.size == @tree.ads.size
 
-pub spec fn Index.ads(self) -> List<Listing> { listings(@tree.ads.all, @lists.ads) }
+pub spec fn Index.ads(self) -> List<Listing> {
+  claim result.all_distinct(ad => ad.id)
+
+  listings(@tree.ads.all, @lists.ads)
+}
 
 // The size of the compressed lists, without the words themselves.
 pub fn Index.list_bytes(self) -> Size { @lists.byte_count() }
@@ -148,8 +152,11 @@ pub data Page { hits: List<Hit>, next: Cursor? }
 // Where a page ended. It holds a distance and an id, and no ad number, so it stays good when the
 // index is rebuilt.
 pub type Cursor { near: Point, last: Rank }
+  claim @last.squared_distance >= 0
 
 Cursor is Equal
+
+pub spec fn Cursor.is_for(self, query: Query) -> Bool { @near == query.near }
 
 // Whether a hit belongs on the cursor's page or an earlier one.
 pub spec fn Cursor.has_passed(self, hit: Hit) -> Bool {
