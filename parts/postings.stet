@@ -76,6 +76,10 @@ pub fn Ranking.new(uses: [u32], group_size: Size) -> Ranking {
 pub fn Ranking.group_count(self) -> Size { @group_bounds.size - 1 }
 
 pub fn Ranking.counts_of(self, group: Size) -> [u32] {
+  require group < @group_count()
+
+  claim never panics
+
   @counts[@group_bounds[group]..@group_bounds[group + 1]]
 }
 

@@ -95,7 +95,13 @@ pub spec fn is_sparse_list(bytes: [u8], numbers: [u32], ad_count: u32) -> Bool {
 }
 
 // How many bytes a list takes, without padding.
-pub fn SparseList.size_for(count: u32, ad_count: u32) -> Size { Layout(count, ad_count).size }
+pub fn SparseList.size_for(count: u32, ad_count: u32) -> Size {
+  require 1 <= count <= ad_count
+
+  claim never panics
+
+  Layout(count, ad_count).size
+}
 
 // Writes numbers at the start of storage. That must have room for the padding, which is left
 // zeroed.
@@ -209,7 +215,7 @@ pub inline fn SparseList.new(
   ad_count: u32,
   numbers: ProofOnly<List<u32>>,
 ) -> SparseList {
-  require storage.size >= SparseList.size_for(count, ad_count) + padding
+  require 1 <= count <= ad_count and storage.size >= SparseList.size_for(count, ad_count) + padding
   proved require count == numbers.size
     and is_sparse_list(storage[..SparseList.size_for(count, ad_count)], numbers, ad_count)
 
