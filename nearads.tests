@@ -1,4 +1,5 @@
 import random
+import sim
 import ./model { PlainAd, plain_search }
 
 const edge = 0x7fff_ffff
@@ -241,4 +242,33 @@ test "a city agrees with the plain version" {
 
     expect_agrees(index, ads, query, 1 + rng.below(100))
   }
+}
+
+// A copy allocates all that an index holds, so this also counts any part that's added later.
+fn bytes_in(index: Index) -> Int {
+  var copies = List<Index>()
+  copies.reserve(1)
+  sim.bytes_allocated(() => copies.push(copy index))
+}
+
+// Each ad has twelve words, which follow Zipf's law.
+fn index_of_size(ad_count: Size, word_count: Size) -> Index {
+  var rng = random.new(1), builder = Builder()
+  for id in 0..ad_count {
+    ranks = List.filled_by(12, _ => F64(word_count).pow(rng.float()).to_int_clamped(0, word_count))
+    words = ranks.map(rank => "word{rank}")
+    builder.add(id, point(rng.below(1 << 22), rng.below(1 << 22)), words.map(word => word[..]))
+  }
+
+  builder.build()
+}
+
+// The limits are within 3% of today's sizes. Raise one only for a change that's worth its room.
+test "a whole index takes no more room than it did" {
+  set_time_limit(120s)
+  (word_count, list_limit, whole_limit) =
+    each((1, 2600, 180_000), (2000, 1_200_000, 1_480_000), (50_000, 1_520_000, 3_280_000))
+  index = index_of_size(20_000, word_count)
+  expect index.list_bytes() <= list_limit
+  expect index.list_bytes() < bytes_in(index) <= whole_limit
 }

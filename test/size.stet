@@ -1,0 +1,23 @@
+// Fails if the lists for the benchmark's ten million ads grow past what README.md says they take.
+import nearads { Builder }
+import parallel
+import ../bench/country { Country }
+
+const ad_count = 10_000_000
+const batch_size = 20_000
+const most_megabytes = 980
+
+fn main() {
+  country = Country(ad_count)
+  var builder = Builder()
+  for first in 0..ad_count by batch_size {
+    for listing in parallel.filled_by(batch_size, i => country.listing(first + i)) {
+      builder.add(listing.id, listing.at, listing.words.words().list())
+    }
+  }
+
+  megabytes = builder.build().list_bytes() / 1_000_000
+  if megabytes > most_megabytes {
+    panic("the lists take {megabytes} MB, which is more than {most_megabytes}")
+  }
+}
