@@ -1,4 +1,6 @@
+import ./dense { DenseList }
 import ./samples { lists_of }
+import ./sparse { padding }
 
 const ad_count = 400
 
@@ -102,4 +104,70 @@ test "a span is dropped, and not split, if any one word has no entries there" {
   (progress, numbers) = scan_of(words, [0, 200], limits)
   expect progress.done == 1 and numbers.is_empty()
   expect scan_of(words, [0, 400], limits).0.crowding is not none
+}
+
+const most_ads = u32.max_value()
+
+// Every step-th of the highest few thousand numbers, after one of the lowest.
+fn highest_numbers(step: Int) -> List<u32> {
+  [u32(step)] + List.filled_by(3000 / step, i => most_ads - 1 - u32(i * step)).reversed()
+}
+
+fn stored(numbers: [u32]) -> List<u8> {
+  var storage = List.filled(SparseList.size_for(u32(numbers.size), most_ads) + padding, u8(0))
+  SparseList.write(edit storage, numbers, most_ads)
+  storage
+}
+
+fn list_in(storage: [u8], numbers: [u32]) -> SparseList {
+  from storage
+
+  SparseList(storage, u32(numbers.size), most_ads, proof_only(numbers))
+}
+
+fn bitmap_of(numbers: [u32], size: u32) -> List<u8> {
+  var storage = List.filled(DenseList.size_for(size) + padding, u8(0))
+  DenseList.write(edit storage, numbers)
+  storage
+}
+
+// The numbers that a scan of the last 3,000 ads finds, counted back from the last.
+fn found_at_the_end(take lead: SparseList?, take chosen: List<Column>, check: Check) -> List<Int> {
+  filter = Filter {
+    lead,
+    columns: chosen,
+    checks: [check],
+    density: 1.0,
+    ad_count: proof_only(most_ads),
+  }
+
+  spans = [
+    Span { start: most_ads - 1001, end: most_ads },
+    Span { start: most_ads - 3000, end: most_ads - 1001 },
+  ]
+  var scanner = Scanner()
+  tasks = spans.map(span => Task { span, can_split: false })
+  expect scanner.scan(filter, tasks, Limits { crowd: 0, total: 3000 }, no_ads).done == 2
+  scanner.numbers.map(number => Int(most_ads) - 1 - number).sorted()
+}
+
+fn steps_back(is_wanted: fn(Int) -> Bool) -> List<Int> {
+  List.filled_by(3000, i => i).filter(i => is_wanted(i))
+}
+
+// A whole index of that size needs over 100 GB, but its lists don't.
+test "a scan reaches the last of 2^32 - 1 ads, with each kind of lead, column and check" {
+  set_time_limit(120s)
+  (twos, threes, fives) = (highest_numbers(2), highest_numbers(3), highest_numbers(5))
+  (two_bytes, three_bytes, five_bits) = (stored(twos), stored(threes), bitmap_of(fives, most_ads))
+  lead = list_in(two_bytes, twos)
+  has_three = Check { list: :sparse(list_in(three_bytes, threes)), is_required: true }
+  lacks_five = Check { list: :dense(DenseList(five_bits)), is_required: false }
+  expect found_at_the_end(lead, [], has_three) == steps_back(i => i % 6 == 0)
+  expect found_at_the_end(lead, [], lacks_five) == steps_back(i => i % 2 == 0 and i % 5 != 0)
+  expect found_at_the_end(none, [Column(five_bits, true)], has_three)
+    == steps_back(i => i % 15 == 0)
+
+  last_entries = bitmap_of([lead.count - 4, lead.count - 2, lead.count - 1], lead.count)
+  expect found_at_the_end(lead, [Column(last_entries, true)], has_three) == [0, 6]
 }

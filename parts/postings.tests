@@ -60,3 +60,24 @@ test "a group of very rare words is cut short, so that a posting can name each" 
   ranking = Ranking(List.filled(max_words_per_group + 1, u32(1)), 1 << 20)
   expect ranking.group_bounds == [0, max_words_per_group, max_words_per_group + 1]
 }
+
+// A word that's only in the first and the last of 2^32 - 1 ads.
+fn postings_at_the_limit() -> Postings {
+  empty: List<Shard> = [Shard { bounds: [0, 0], postings: [] }]
+  var chunks = List.filled(1 << 18, empty)
+  for (chunk, ad) in [(0, 0), (chunks.size - 1, ads_per_chunk - 2)] {
+    chunks[chunk] = [Shard { bounds: [0, 1], postings: [Posting { ad: u16(ad), word: 0 }] }]
+  }
+
+  Postings {
+    chunks,
+    contents: proof_only(Contents { ads: [], words: [] }),
+    group_bounds: proof_only([]),
+  }
+}
+
+test "the last chunk's entries get the highest numbers" {
+  unsigned = Signed { first_group: 0, end_group: 0, chunks: [] }
+  sorted = postings_at_the_limit().lists_of(Ranking([2], 1), 0, unsigned)
+  expect sorted.numbers_of(0) == [0, u32.max_value() - 1]
+}

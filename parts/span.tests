@@ -1,5 +1,6 @@
 test "the partition point is found wherever it is" {
-  span = Span { start: 3, end: u32(each(3..12)) }
+  start = each(3, u32.max_value() - 8)
+  span = Span { start, end: start + u32(each(0..9)) }
   for point in span.start..=span.end {
     expect span.partition_point(number => number < point) == point
   }
