@@ -39,7 +39,6 @@ pub fn every_page(index: Index, query: Query, limit: PageSize) -> List<Hit> {
 
     page = index.search(query, limit, after: cursor)
     shown.extend(page.hits)
-    prove are_in_order(shown) and every hit in shown { is_match(hit, index.ads(), query) }
     cursor = page.next else return shown
   }
 }

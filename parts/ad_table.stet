@@ -86,11 +86,7 @@ fn Extent.widened(self, ads: [Ad], start: Size, end: Size) -> Extent {
   claim every i in start..end { result.has(ads[i]) }
 
   var all = self
-  for at in start..end {
-    invariant every i in start..at { all.has(ads[i]) }
-
-    all = all.union(Extent.of(ads[at]))
-  }
+  for at in start..end { all = all.union(Extent.of(ads[at])) }
 
   all
 }

@@ -15,14 +15,6 @@ pub proof fn zeros_have_no_bits(bytes: [u8], start: Int) {
 
   claim are_zero_from(bytes, start)
     == every at in 8 * start..8 * bytes.size { not bit_at(bytes, at) }
-
-  prove every byte: u8 {
-    (byte == 0) == every k in 0..8 { not has_bit(byte, k) }
-  } by bits
-
-  prove every at in 0..bytes.size {
-    every k in 0..8 { bit_at(bytes, 8 * at + k) == has_bit(bytes[at], k) }
-  }
 }
 
 pub proof fn bits_of_part(bytes: [u8], start: Int, end: Int) {
@@ -39,9 +31,6 @@ pub proof fn bits_of_load64(bytes: [u8], start: Int) {
   spec word = bytes.load_le64(start)
   claim every k in 0..64 { has_bit(word, k) == bit_at(bytes, 8 * start + k) }
   claim every at in 8 * start..8 * start + 64 { bit_at(bytes, at) == has_bit(word, at - 8 * start) }
-
-  loaded_word_has_bytes(bytes, start)
-  prove every k in 0..64 { has_bit(word, k) == has_bit(byte_of(word, k / 8), k % 8) } by bits
 }
 
 pub proof fn bits_of_load32(bytes: [u8], start: Int) {
@@ -50,9 +39,6 @@ pub proof fn bits_of_load32(bytes: [u8], start: Int) {
   spec word = bytes.load_le32(start)
   claim every k in 0..32 { has_bit(word, k) == bit_at(bytes, 8 * start + k) }
   claim every at in 8 * start..8 * start + 32 { bit_at(bytes, at) == has_bit(word, at - 8 * start) }
-
-  prove every k in 0..4 { byte_of(word, k) == bytes[start + k] } by { cases k }
-  prove every k in 0..32 { has_bit(word, k) == has_bit(byte_of(word, k / 8), k % 8) } by bits
 }
 
 pub proof fn lowest_bit(mask: u32) {

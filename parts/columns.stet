@@ -56,25 +56,18 @@ pub inline fn pick(columns: [Column], entries: Span, most: Size, edit picked: Li
   claim result <= entries.end and picked == old picked + picks(columns, entries.start, result)
 
   var at = Int(entries.start) / 8 * 8, allowed = u64.max_value() <<% (entries.start % 8)
-  prove every k in 0..64 { has_bit(allowed, k) == (k >= entries.start % 8) } by bits
   while at < entries.end and picked.size <= most {
     invariant at % 8 == 0
       and entries.start < at + 8
       and every k in 0..64 { has_bit(allowed, k) == (at + k >= entries.start) }
-    invariant picked == old picked + picks(columns, entries.start, min(at, entries.end))
 
     left = entries.end - at
-    proof bits_of_all_ones()
     if left >= row_size and allowed == u64.max_value() {
-      prove has_bit(allowed, 0)
       pick_row(columns, at, left > rows_ahead * row_size, edit picked)
       proof picks_join(columns, entries.start, at, at + row_size)
       at += row_size
     } else {
       inside = u64.max_value() >> max(64 - left, 0)
-      prove every k in 0..64 {
-        has_bit(allowed & inside, k) == (has_bit(allowed, k) and k < left)
-      } by bits
 
       allowed &= inside
       for i, column in columns {
@@ -103,10 +96,7 @@ inline fn pick_row(columns: [Column], first: Size, has_more: Bool, edit picked: 
   claim picked == old picked + picks(columns, first, first + row_size)
 
   var row = [u64.max_value(); 8]
-  proof bits_of_all_ones()
   for i, column in columns {
-    invariant every k in 0..8 { is_lane(row[k], columns[..i], first + 64 * k) }
-
     if has_more { column.bits.prefetch(first / 8 + rows_ahead * row_bytes) }
     bits = column.bits[first / 8..][..row_bytes]
     for k in 0..8 {
@@ -120,11 +110,9 @@ inline fn pick_row(columns: [Column], first: Size, has_more: Bool, edit picked: 
   }
 
   var lanes: u64 = 0
-  proof zero_has_no_bits()
   for k in 0..8 {
     invariant every j in 0..64 { has_bit(lanes, j) == (j < k and row[j] != 0) }
 
-    proof set_bit_if(lanes, k, row[k] != 0)
     lanes |= if row[k] != 0 { u64(1) << k } else { 0 }
   }
 
@@ -162,6 +150,5 @@ inline fn push_bits(first: Size, bits: u64, edit picked: List<u32>) {
     spec done = bit + 1
   }
 
-  proof zero_has_no_bits()
   proof clear_bits_add_nothing(first, bits, done, 64)
 }

@@ -35,11 +35,7 @@ pub fn curve_order(ads: [Ad], run_size: Int = 1 << 17) -> List<u32> {
   if ads.is_empty() { return [] }
   coding = Coding(ads)
   edges = List.filled_by(ads.size.ceil_div(run_size) + 1, run => min(run * run_size, ads.size))
-  prove every j in 0..edges.size {
-    every i in 0..j { 0 <= edges[i] <= edges[j] <= ads.size }
-  }
 
-  prove edges[0] == 0 and edges[edges.size - 1] == ads.size
   keys = sorted_runs(ads, edges, coding)
   runs = List.filled_by(edges.size - 1, i => keys[edges[i]..edges[i + 1]])
   prove every i in 0..runs.size + 1 { runs[..i].sum(run => run.size) == edges[i] }
@@ -62,7 +58,6 @@ fn sorted_runs(ads: [Ad], edges: [Int], coding: Coding) -> List<u64> {
 
   var keys = List.filled(ads.size, u64(0))
   parallel.parts(edit keys, edges, (i, edit run) => {
-    invariant keys.size == ads.size
     invariant every k in 0..min(i, edges.size - 1) {
       coding.is_run(keys[edges[k]..edges[k + 1]], ads, edges[k])
     }
@@ -89,7 +84,6 @@ fn sort_run(edit run: [u64], ads: [Ad], first: Size, coding: Coding) {
   spec unsorted = run
   sort_u64s(edit run)
   proof permutation_distinct(run, unsorted, key => coding.position(key))
-  proof permutation_has_same_items(run, unsorted)
   proof starts_rise(coding, run)
 }
 
@@ -102,7 +96,6 @@ fn merged(runs: [[u64]], ads: [Ad], coding: Coding) -> List<u32> {
 
   limits = limits_of(runs, coding)
   cuts = limits.map(limit => cuts_at(runs, limit, coding))
-  prove every part, limit in limits { coding.are_cuts(cuts[part], runs, limit) }
   bounds = cuts.map(cut => cut.sum())
   proof cuts_at_ends(coding, runs, cuts[0], cuts[runs.size])
   prove bounds[0] == 0 and bounds[runs.size] == ads.size
@@ -189,7 +182,6 @@ fn number_share(
   sort_u64s(edit share)
   proof permutation_distinct(share, old share, key => coding.position(key))
   proof permutation_has_same_items(share, old share)
-  proof starts_rise(coding, share)
   for i, key in share {
     invariant every k in 0..i { positions[k] == coding.position(share[k]) }
 
@@ -269,7 +261,6 @@ fn break_ties(edit positions: [u32], keys: [u64], coding: Coding, ads: [Ad]) {
       tied[k - start - 1 + first] == k and coding.start(keys[k]) == coding.start(keys[k - 1])
     }
 
-    prove every k in start..at + 1 { coding.start(keys[k]) == coding.start(keys[start]) }
     spec before = positions
     sort_by_place(edit positions[tied[first] - 1..at + 1], ads)
     proof tie_keeps_keys(coding, before, positions, keys, ads, start, at + 1)
@@ -293,16 +284,8 @@ fn tied_with_previous(keys: [u64], coding: Coding) -> List<u32> {
 
   var tied = List<u32>()
   for i in 1..keys.size {
-    invariant every j in 0..tied.size {
-      every k in 0..j { tied[k] < tied[j] }
-    }
-
     invariant every at in tied {
       1 <= at < min(i, keys.size) and coding.start(keys[at]) == coding.start(keys[at - 1])
-    }
-
-    invariant every at in 1..min(i, keys.size) {
-      coding.start(keys[at]) != coding.start(keys[at - 1]) or tied.any(tie => tie == at)
     }
 
     if coding.start(keys[i]) == coding.start(keys[i - 1]) { tied.push(u32(i)) }

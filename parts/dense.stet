@@ -20,14 +20,7 @@ pub fn DenseList.write(edit storage: [u8], numbers: [u32]) {
 
   claim is_bitmap(storage, numbers, 8 * storage.size)
 
-  proof zeros_have_no_bits(storage, 0)
-  for i, number in numbers {
-    invariant every at in 0..8 * storage.size {
-      bit_at(storage, at) == any k in 0..i { numbers[k] == at }
-    }
-
-    set_bit(edit storage, number)
-  }
+  for number in numbers { set_bit(edit storage, number) }
 }
 
 inline fn set_bit(edit bytes: [u8], at: u32) {
@@ -36,7 +29,6 @@ inline fn set_bit(edit bytes: [u8], at: u32) {
   }
 
   bytes[at / 8] |= u8(1) << (at % 8)
-  proof set_bit_if((old bytes)[at / 8], at % 8, true)
 }
 
 // Reads, in place, the list that was written at the start of storage.

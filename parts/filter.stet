@@ -146,12 +146,8 @@ inline fn rarest_first(lists: WordLists, texts: [Str]) -> List<Word>? {
   }
 
   spec given = words
-  prove every number, ad in lists.ads {
-    has_all(lists.contents, number, given) == ad.matches(texts, [])
-  }
 
   words.sort_with((a, b) => a.rank > b.rank)
-  proof permutation_has_same_items(words, given)
   proof repeats_are_dropped(words)
   words.dedup_by(word => word.rank)
   prove every word in given {
@@ -184,12 +180,6 @@ inline fn Filter.add(
 
   if signed is some(lead) and is_exact(word.rank) and word.rank < lead.rank {
     column = Column(lists.column(lead, word.rank), is_required)
-    proof picks_one_more(@columns, column)
-    prove every entry, number in lists.contents.numbers(lead.rank) {
-      bit_at(column.bits, entry) == lists.contents.has(number, word.rank)
-    } by {
-      prove sets_bit(word.rank, word.rank)
-    }
 
     @columns.push(column)
     return
@@ -197,7 +187,6 @@ inline fn Filter.add(
 
   list = lists.list_of(word)
   if @lead is none and list is :dense(dense) {
-    proof picks_one_more(@columns, Column(dense.bitmap, is_required))
     @columns.push(Column(dense.bitmap, is_required))
   } else {
     @checks.push(Check { list, is_required })
@@ -227,11 +216,6 @@ inline fn Filter.add_shared_columns(
   if others.is_empty() or is_exact(others[0].rank) { return }
   var used: u64 = 0
   for which in 0..bits_per_word {
-    invariant @is_led_by(lead, lists)
-    invariant every number in 0..lists.ads.size {
-      @accepts(u32(number)) == (old self).accepts(u32(number))
-    }
-
     for word in others {
       invariant @is_led_by(lead, lists)
       invariant every number in 0..lists.ads.size {
@@ -243,7 +227,6 @@ inline fn Filter.add_shared_columns(
       if (used >> bit) & 1 == 0 {
         column = Column(lists.column(lead, bit), true)
         proof picks_one_more(@columns, column)
-        prove sets_bit(word.rank, bit)
         prove every entry, number in lists.contents.numbers(lead.rank) {
           if @accepts(number) { bit_at(column.bits, entry) }
         }
@@ -346,7 +329,6 @@ pub simd fn Scanner.scan(
     proof entries_are_numbers(filter, @numbers, @pieces, tasks, progress.done)
   }
 
-  prove filter.are_candidates(@numbers, tasks, progress.done)
   @sift(filter.checks, ads, proof_only(filter.ad_count))
   progress
 }
@@ -357,10 +339,7 @@ inline fn Scanner.locate(edit self, filter: Filter, tasks: [Task]) {
   claim filter.are_located(@pieces, tasks)
 
   @pieces.clear()
-  for i, task in tasks {
-    invariant @pieces.size == i
-      and every k in 0..i { filter.is_around(@pieces[k].entries, tasks[k].span) }
-
+  for task in tasks {
     var entries = task.span
     if filter.lead is some(lead) {
       entries = lead.entries_around(task.span)
@@ -385,7 +364,6 @@ inline fn Scanner.pick(edit self, filter: Filter, tasks: [Task], limits: Limits)
 
   @numbers.clear()
   for i, task in tasks {
-    invariant filter.are_located(@pieces, tasks)
     invariant filter.are_picked(@numbers, @pieces, tasks, i)
       and @numbers.size == start_of(@pieces, i)
 
@@ -399,24 +377,17 @@ inline fn Scanner.pick(edit self, filter: Filter, tasks: [Task], limits: Limits)
       return Progress { done: i, candidate_count: start, crowding: none }
     }
 
-    spec before = self
     most = if task.can_split { start + limits.crowd } else { start + entries.size() }
     if filter.pick(entries, most, edit @numbers) is some(share) {
       if not filter.lacks_a_word(task.span) {
         crowding = share * F32(entries.size()) / F32(task.span.size())
         return Progress { done: i, candidate_count: start, crowding }
       }
-
-      prove filter.are_entries(@numbers[start..], task.span)
     } else {
       proof picks_are_entries(filter, @numbers[start..], entries, task.span)
     }
 
     @pieces[i].end = @numbers.size
-    prove every k in 0..i {
-      @numbers[start_of(@pieces, k)..@pieces[k].end]
-        == before.numbers[start_of(before.pieces, k)..before.pieces[k].end]
-    }
 
     if not filter.columns.is_empty() and filter.lead is some(lead) {
       for entry in @numbers[start..] { lead.prefetch_entry(entry) }
@@ -443,12 +414,7 @@ inline fn Filter.pick(self, entries: Span, most: Size, edit picked: List<u32>) -
 
   if start + entries.size() > most { return 1.0 }
   picked.grow_by(entries.size(), 0)
-  for k, edit entry in picked[start..] {
-    invariant picked[..start] == old picked
-      and every j in 0..k { picked[start + j] == entries.start + j }
-
-    entry = entries.start + u32(k)
-  }
+  for k, edit entry in picked[start..] { entry = entries.start + u32(k) }
 
   proof all_are_picked(@columns, entries.start, entries.end)
   none
@@ -474,13 +440,11 @@ inline fn Scanner.decode(edit self, lead: SparseList, filter: Filter, tasks: [Ta
 
     end = @pieces[i].end
     spec (found, entries) = (@numbers[..kept], @numbers[start..end])
-    prove entries == (old @numbers)[start..end] and filter.are_entries(entries, task.span)
     lead.decode(task.span, edit @numbers[start..end])
     spec decoded = @numbers[start..end]
     proof decoded_are_numbers(filter, lead, entries, decoded, task.span)
     kept = if is_exact { end } else { keep_inside(edit @numbers, start, end, kept, task.span) }
     prove @numbers[..kept] == found + inside(decoded, task.span)
-    proof one_more_span(filter, found, inside(decoded, task.span), tasks, i)
     start = end
   }
 
@@ -503,8 +467,6 @@ inline fn keep_inside(
 
   var kept = first
   for at in start..end {
-    invariant kept <= at
-      and numbers[..kept] == (old numbers)[..first] + inside((old numbers)[start..at], span)
     invariant every later in at..numbers.size { numbers[later] == (old numbers)[later] }
 
     number = numbers[at]
@@ -531,17 +493,6 @@ inline fn Scanner.sift(edit self, checks: [Check], ads: AdTable, ad_count: Proof
 
   var fetched = 0
   for i, check in checks {
-    invariant @numbers.all_distinct(number => number)
-      and every number in @numbers { number < ad_count }
-    invariant every number: u32 {
-      @numbers.has(number) == ((old @numbers).has(number) and passes(checks[..i], number))
-    }
-
-    prove every number: u32 {
-      passes(checks[..i + 1], number)
-        == (passes(checks[..i], number) and check.list.has(number) == check.is_required)
-    }
-
     if i == fetched {
       fetched = if @numbers.size <= few_candidates { checks.size } else { i + 1 }
       for next in checks[i..fetched] {

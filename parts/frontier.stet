@@ -306,7 +306,6 @@ fn Frontier.loses_tie(self, branch: Branch, lane: Lane, distance: Int) -> Bool {
   (bounds, span) = (branch.bounds(lane), branch.span(lane))
   if bounds.low != bounds.high { return false }
   proof ranks_are_bounded(@tree, branch, lane, @origin)
-  prove bounds.farthest(@origin) == distance
   (distance == @after.squared_distance and @tree.ads.id(span.end - 1) <= @after.id)
     or (distance == @before.squared_distance and @tree.ads.id(span.start) >= @before.id)
 }
@@ -342,7 +341,6 @@ pub proof fn ranks_are_bounded(tree: SquareTree, branch: Branch, lane: Lane, ori
 
   spec (start, end, bounds) = (branch.starts[lane], branch.starts[lane + 1], branch.bounds(lane))
   if bounds.low == bounds.high {
-    prove every number in start..end { tree.ads.all[number].at == bounds.low }
     prove every j in start..end {
       every i in start..j { tree.ads.all[i].id <= tree.ads.all[j].id }
     }

@@ -34,9 +34,7 @@ pub inline fn Key.of_short(word: Str) -> Key {
 
   // The middle's first byte is one of the word's first four, so the size can take its place.
   middle = eight.load_le64(min(3, eight.size - 8))
-  key = Key { low: ends | (three * u64(Int(size < 4))), high: (middle & ~0xff) | u64(size) }
-  prove key.spells(word) by { cases size }
-  key
+  Key { low: ends | (three * u64(Int(size < 4))), high: (middle & ~0xff) | u64(size) }
 }
 
 // Gives each word a key. One that's empty or too long to pack gets a serial number instead.
@@ -53,8 +51,6 @@ pub fn Spellings.new() -> Spellings { Spellings { others: Map() } }
 // Two different words never share a key.
 pub proof fn keys_differ(spellings: Spellings, a: Str, b: Str) {
   claim if spellings.get(a) is some(key) { key.high != 0 and (spellings.get(b) != key or a == b) }
-
-  if is_short(a) and is_short(b) { spelling_is_unique(Key.of_short(a), a, b) }
 }
 
 // Fills keys with those of the words. The rare ones get a loop of their own, to keep the first
@@ -83,8 +79,6 @@ pub inline fn Spellings.add(edit self, words: [Str], edit keys: [Key]) {
     invariant every k in 0..words.size {
       if k < i or is_short(words[k]) { @get(words[k]) == keys[k] and keys[k].high != 0 }
     }
-
-    invariant @keeps_keys_of(old self)
 
     if is_short(word) { continue }
     keys[i] =
@@ -184,10 +178,7 @@ pub fn KeyTable.add(edit self, key: Key, value: V) {
   claim identical(@entries, (old @entries).with_entry(key, value))
 
   home = @home(key)
-  for done, edit slot in @slots[home..home + max_probes] {
-    invariant identical(self, old self)
-      and every at in home..home + done { @slots[at].key.high != 0 }
-
+  for edit slot in @slots[home..home + max_probes] {
     if slot.key.high == 0 {
       slot = Slot { key, value }
       @entries = proof_only(@entries.with_entry(key, value))
@@ -217,7 +208,6 @@ pub fn KeyTable.of(
 
   var filled = KeyTable(home_count, blank)
   for i, key in keys {
-    invariant every k in 0..i { identical(filled.entries.get(keys[k]), some(value_at(k))) }
     invariant every known, _ in filled.entries {
       any k in 0..i { keys[k] == known }
     }

@@ -84,16 +84,6 @@ pub fn WordLists.new(
     Word { rank: u32(rank), count: ranking.counts[rank], place: places[rank] }
   })
 
-  prove every rank, word in ranking.words {
-    by_key.entries.get(keys[word]) is some(found) and found.rank == rank
-  }
-
-  prove every key, word in by_key.entries {
-    word.rank < ranking.words.size
-      and keys[ranking.words[word.rank]] == key
-      and word.is_stored_in(tiers, contents)
-  }
-
   prove every text: Text { is_entry_for(text, spellings, by_key, ads, contents) } by {
     finds_its_ads(text, given, added, positions, ranking, by_key)
   }
@@ -121,16 +111,10 @@ fn stored_tiers(
   claim are_stored(result.0, result.1, ranking.counts, postings.contents)
 
   (first_signed, end_signed) = signed_groups(ranking, ad_count)
-  spec contents = postings.contents
   var tiers = List<List<u8>>(), places = List<Int>(), so_far = List.filled(ad_count, u64(0))
-  proof zero_has_no_bits()
   for tier in 0..ranking.tier_count() {
-    invariant postings.contents == contents and postings.group_bounds == ranking.group_bounds
-    invariant postings.freed_count == tier and tiers.size == tier
     invariant places.size
       == ranking.group_bounds[min(tier * groups_per_tier, ranking.group_count())]
-    invariant if tier * groups_per_tier < end_signed { postings.has_signed_before(so_far, tier) }
-    invariant are_stored(tiers, places, ranking.counts, contents)
 
     signed = postings.sign(ranking, tier, first_signed, end_signed, edit so_far)
     if ranking.groups_of(tier).1 >= end_signed { so_far = [] }
@@ -258,13 +242,6 @@ fn write_group(
     }
 
     (numbers, signatures) = (lists.numbers_of(word), lists.signatures_of(word))
-    proof numbers_are_listed(contents, first + word)
-    prove numbers == contents.numbers(first + word) and numbers.size == count
-    prove if has_columns(count, ad_count) { needs_signatures(ranking, group, ad_count) } by {
-      prove ranking.counts[first + word] == count
-    }
-
-    spec before = storage
     write(
       edit storage[at..],
       numbers,
@@ -273,20 +250,6 @@ fn write_group(
       proof_only(contents),
       proof_only(first + word),
     )
-    prove storage[at..][..size_of(count, ad_count)] == storage[at..at + size_of(count, ad_count)]
-    prove every k in 0..word {
-      is_stored(storage, size_before(counts, k, ad_count), contents, first + k, counts[k])
-    } by {
-      stays_stored(
-        before,
-        size_before(counts, k, ad_count),
-        storage,
-        size_before(counts, k, ad_count),
-        contents,
-        first + k,
-        counts[k],
-      )
-    }
 
     at += size_for(count, ad_count)
   }
@@ -347,7 +310,6 @@ fn write(
     and is_list(storage[..size], contents, rank)
     and are_zero_from(storage, size)
 
-  proof numbers_are_listed(contents, rank)
   if is_dense(u32(numbers.size), ad_count) {
     DenseList.write(edit storage[..DenseList.size_for(ad_count)], numbers)
   } else {
@@ -355,8 +317,6 @@ fn write(
     if list_at > 0 { write_columns(edit storage, signatures) }
     spec with_columns = storage
     SparseList.write(edit storage[list_at..], numbers, ad_count)
-    prove storage[..size][..list_at] == with_columns[..list_at]
-    prove storage[..size][list_at..] == storage[list_at..][..size - list_at]
     proof if list_at > 0 {
       columns_are_written(with_columns, signatures, contents, rank)
     }
@@ -370,8 +330,6 @@ pub fn WordLists.get(self, text: Str) -> Word? {
     none => every ad in @ads { not ad.words.has(text) }
   }
 
-  proof keys_differ(@spellings, text, text)
-  prove is_entry_for(text, @spellings, @words, @ads, @contents)
   @words.get(try @spellings.get(text))
 }
 
@@ -397,11 +355,9 @@ pub fn WordLists.list_of(self, word: Word) -> AdList {
   spec size = size_of(word.count, @ad_count)
   prove size <= storage.size and is_list(storage[..size], @contents, word.rank)
   if is_dense(word.count, @ad_count) {
-    proof bits_of_part(storage, 0, size)
     :dense(DenseList(storage))
   } else {
     list_at = columns_size(word.count)
-    prove storage[..size][list_at..] == storage[list_at..][..size - list_at]
     :sparse(
       SparseList(
         storage[list_at..],
@@ -436,9 +392,6 @@ pub fn WordLists.column(self, word: Word, bit: Bit) -> [u8] {
   claim is_column(result, 0, bit, @contents, word.rank)
 
   storage = @storage(word)
-  spec size = size_of(word.count, @ad_count)
-  prove size <= storage.size and is_list(storage[..size], @contents, word.rank)
-  prove storage[..size][..columns_size(word.count)] == storage[..columns_size(word.count)]
   proof column_reads_back(storage, bit, @contents, word.rank)
   storage[bit * column_size(word.count)..]
 }

@@ -59,7 +59,6 @@ pub fn Ranking.new(uses: [u32], group_size: Size) -> Ranking {
 
   var group_bounds: List<Size> = [0], entry_count = 0
   for rank, count in counts {
-    invariant group_bounds.first() == 0 and is_rising(group_bounds)
     invariant group_bounds.last() is some(last) and (last == rank or last < rank < counts.size)
 
     entry_count += count
@@ -139,12 +138,8 @@ fn Ranking.places(self) -> List<Place> {
 
   var places = List.filled(@words.size, Place { group: 0, word: 0 })
   for group in 0..@group_count() {
-    invariant places.size == @words.size
-    invariant every rank in 0..@group_bounds[group] { @rank_at(places[@words[rank]]) == rank }
-
     first = @group_bounds[group]
     for i, word in @words[first..@group_bounds[group + 1]] {
-      invariant places.size == @words.size
       invariant every rank in 0..first + i { @rank_at(places[@words[rank]]) == rank }
 
       places[word] = Place { group: u16(group), word: u16(i) }
@@ -174,8 +169,6 @@ fn shards_of(
     places[used[i]]
   })
 
-  prove every i, word in used { word < places.size and found[i] == places[word] }
-  prove words.at(positions) == contents.ads[chunk * ads_per_chunk..][..positions.size]
   all = sorted_by_group(found, ads, ranking.group_count())
   prove every group in 0..ranking.group_count() {
     tile_at(contents, ranking.group_bounds, chunk, group).has_run(all.entries(group))
@@ -200,7 +193,6 @@ inline fn sorted_by_group(found: [Place], ads: [u16], group_count: Size) -> Shar
 
   var starts = List.filled(group_count + 1, Size(0))
   for i, place in found {
-    invariant starts.size == group_count + 1 and starts[0] == 0
     invariant every group in 0..group_count {
       starts[group + 1] == picked(found, ads, group, i).size
     }
@@ -210,9 +202,6 @@ inline fn sorted_by_group(found: [Place], ads: [u16], group_count: Size) -> Shar
 
   spec sizes = starts
   for group in 1..starts.size {
-    invariant starts.size == sizes.size
-      and starts[0] == 0
-      and every k in group..starts.size { starts[k] == sizes[k] }
     invariant every k in 0..group - 1 { starts[k + 1] == starts[k] + sizes[k + 1] }
 
     starts[group] += starts[group - 1]
@@ -225,7 +214,6 @@ inline fn sorted_by_group(found: [Place], ads: [u16], group_count: Size) -> Shar
   var postings = List.filled(starts[group_count], Posting { ad: 0, word: 0 })
   var next = copy starts[..group_count]
   for i, place in found {
-    invariant next.size == group_count and postings.size == starts[group_count]
     invariant every group in 0..group_count {
       next[group] == starts[group] + picked(found, ads, group, i).size
         and lies_at(postings, starts[group], picked(found, ads, group, i))
@@ -290,10 +278,8 @@ pub fn Postings.sign(
   if end_group == first { return Signed { first_group, end_group, chunks: [] } }
 
   masks = List.filled_by(end_group - first, i => ranking.masks_of(first + i))
-  prove are_masks(masks, @group_bounds, first)
   bounds = List.filled_by(@chunks.size + 1, chunk => min(chunk * ads_per_chunk, so_far.size))
   chunks = parallel.map_parts(edit so_far, bounds, (chunk, edit ads) => {
-    invariant so_far.size == @contents.ads.size
     invariant every number, signature in so_far {
       @contents.is_signature(
         signature,
@@ -351,11 +337,9 @@ fn Postings.sign_chunk(
 
     spec tile = tile_at(@contents, @group_bounds, chunk, first + i)
     (start, run) = (shard.bounds[i], shard.run(i))
-    prove run == shard.entries(i) and tile.has_run(run)
     if i < unwanted_count {
       add_run(run, group_masks, edit ads, proof_only(tile))
     } else {
-      spec before = found
       sign_run(
         run,
         group_masks,
@@ -363,9 +347,6 @@ fn Postings.sign_chunk(
         edit found[start - skipped..][..run.size],
         proof_only(tile),
       )
-      prove every k in unwanted_count..i { shard.bounds[k] + shard.entries(k).size <= start }
-      prove every at in 0..start - skipped { found[at] == before[at] }
-      prove tile.signs(run, found, start - skipped)
     }
   }
 
@@ -378,14 +359,10 @@ inline fn add_run(run: [Posting], masks: [u64], edit ads: [u64], tile: ProofOnly
   claim are_signed(tile.contents, ads, tile.base, tile.end_rank)
 
   for i, posting in run {
-    invariant tile.has_added(run, i, ads)
-
     spec before = ads
     ads[posting.ad] |= masks[posting.word]
     proof one_more_word(tile, run, i, masks, before, ads)
   }
-
-  proof all_words_added(tile, run, ads)
 }
 
 fn sign_run(
@@ -401,26 +378,12 @@ fn sign_run(
   claim are_signed(tile.contents, ads, tile.base, tile.end_rank) and tile.signs(run, found, 0)
 
   for i, posting in run {
-    invariant tile.has_added(run, i, ads)
     invariant every k in 0..i { tile.has_words_before(run, k, run[k].ad, found[k]) }
 
     spec before = ads
     found[i] = ads[posting.ad]
     ads[posting.ad] |= masks[posting.word]
     proof one_more_word(tile, run, i, masks, before, ads)
-  }
-
-  proof all_words_added(tile, run, ads)
-  prove every k in 0..run.size {
-    if k == run.size - 1 or run[k].ad != run[k + 1].ad { tile.signs_entry(run[k], found[k]) }
-  } by {
-    last_entry_is_signed(tile, run, k, found[k])
-  }
-
-  prove every posting in run {
-    posting.ad >= ads.size or tile.signs_entry(posting, ads[posting.ad])
-  } by {
-    unfold tile.has_run(run)
   }
 
   // An ad's words in one group aren't in order of rank, so each also gets those that follow it.
@@ -482,9 +445,6 @@ pub fn Postings.lists_of(self, ranking: Ranking, group: Size, signed: Signed) ->
   var next = copy starts[..counts.size], numbers = List.filled(total, u32(0))
   var signatures = List.filled(if is_signed { total } else { 0 }, u64(0))
   for chunk, run in runs {
-    invariant next.size == counts.size
-      and numbers.size == total
-      and (not is_signed or signatures.size == total)
     invariant are_placed(tile_at(@contents, @group_bounds, chunk, group), [], starts, next, numbers)
     invariant if is_checked {
       are_placed_signed(@contents, first, starts, next, numbers, signatures)
@@ -496,36 +456,15 @@ pub fn Postings.lists_of(self, ranking: Ranking, group: Size, signed: Signed) ->
     prove tile.has_run(run.postings)
       and (not is_checked or tile.signs(run.postings, run.signatures, 0))
     for i, posting in run.postings {
-      invariant next.size == counts.size
-        and numbers.size == total
-        and (not is_signed or signatures.size == total)
       invariant are_placed(tile, run.postings[..i], starts, next, numbers)
       invariant if is_checked {
         are_placed_signed(@contents, first, starts, next, numbers, signatures)
       }
 
-      spec (next_before, numbers_before, signatures_before) = (next, numbers, signatures)
       place = next[posting.word]
       next[posting.word] = place + 1
       numbers[place] = base + posting.ad
       if is_signed { signatures[place] = run.signatures[i] }
-      proof one_more_placed(
-        tile,
-        run.postings[..i],
-        posting,
-        starts,
-        next_before,
-        next,
-        numbers_before,
-        numbers,
-      )
-      prove run.postings[..i + 1] == run.postings[..i] + [posting]
-      proof if is_checked {
-        one_more_signed(
-          tile, posting, starts, next_before, next, numbers_before, numbers, signatures_before,
-          signatures,
-        )
-      }
     }
 
     proof chunk_is_placed(tile, run.postings, starts, next, numbers)
@@ -533,7 +472,6 @@ pub fn Postings.lists_of(self, ranking: Ranking, group: Size, signed: Signed) ->
 
   // Counting the words' uses isn't proved. With a wrong count, a list would run into the next.
   if next != starts[1..] { panic("a word's count is wrong") }
-  prove every word in 0..counts.size { next[word] == starts[word + 1] }
   prove every word in 0..counts.size {
     @contents.list_below(first + word, @chunks.size * ads_per_chunk) == @contents.list(first + word)
   } by {
@@ -548,12 +486,7 @@ fn starts_of(counts: [u32]) -> List<Size> {
   claim every word, count in counts { result[word + 1] == result[word] + count }
 
   var starts: List<Size> = [0]
-  for word, count in counts {
-    invariant starts.size == word + 1 and never_fall(starts)
-    invariant every k in 0..word { starts[k + 1] == starts[k] + counts[k] }
-
-    starts.push(starts[word] + count)
-  }
+  for word, count in counts { starts.push(starts[word] + count) }
 
   starts
 }
@@ -570,7 +503,6 @@ inline fn Postings.run_of(self, chunk: Size, group: Size, signed: Signed, is_sig
 
   (shard, at) = (@chunks[chunk][group / groups_per_tier], group % groups_per_tier)
   postings = shard.run(at)
-  prove postings == shard.entries(at)
   if not is_signed { return Run { postings, signatures: [] } }
   skipped = shard.bounds[signed.first_group % groups_per_tier]
   Run { postings, signatures: signed.chunks[chunk][shard.bounds[at] - skipped..][..postings.size] }

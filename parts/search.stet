@@ -54,8 +54,6 @@ pub simd fn nearest(
   while not round.tasks.is_empty() {
     invariant identical(frontier.tree, tree)
       and (frontier.origin, frontier.after, frontier.before) == (origin, after, best.last)
-    invariant identical(best.ads, tree.ads)
-      and (best.origin, best.after, best.count) == (origin, after, count)
     invariant round.is_taken_from(frontier)
       and (round.squares.size == 1 or round.can_be_put_back(frontier))
     invariant every number: u32 {
@@ -67,18 +65,8 @@ pub simd fn nearest(
 
     progress = scanner.scan(filter, round.tasks, pace.limits(frontier.opened_count()), tree.ads)
     expected = round.squares[..progress.done].sum(square => pace.expected_in(square))
-    spec earlier = frontier
     round.give_back(edit frontier, progress, pace)
     pace.learn(expected, progress.candidate_count, scanner.numbers.size)
-    prove every number: u32 {
-      is_in_one_place(number, frontier, [], best.offered + scanner.numbers, filter)
-    } by {
-      prove is_in_one_place(number, earlier, round.tasks, best.offered, filter)
-      prove is_in_tasks(round.tasks, progress.done, number)
-        or is_in_rest(round.tasks, progress.done, number)
-        or not is_in_tasks(round.tasks, round.tasks.size, number)
-    }
-
     best.offer(scanner.numbers)
     frontier.narrow(best.last)
     prove every number: u32 { is_in_one_place(number, frontier, [], best.offered, filter) }
@@ -155,12 +143,6 @@ inline fn Round.give_back(self, edit frontier: Frontier, progress: Progress, pac
       }
     }
 
-    prove every number: u32 {
-      if @tasks[at].span.has(number) {
-        not is_in_tasks(@tasks, at, number) and is_in_tasks(@tasks, @tasks.size, number)
-      }
-    }
-
     frontier.put_back(@squares[at])
   }
 }
@@ -179,8 +161,10 @@ simd fn Round.choose(edit self, edit frontier: Frontier, pace: Pace, filter: Fil
     invariant frontier.follows(old frontier)
       and @is_taken_from(frontier)
       and @can_be_put_back(frontier)
-    invariant every number: u32 { @shares_out(number, frontier, old frontier) }
     invariant @tasks.size > 0 or needed > 0.0
+
+    // No wanted ad is lost on its way from the frontier to the round.
+    invariant every number: u32 { @shares_out(number, frontier, old frontier) }
 
     square = frontier.next() else return
     expected = pace.expected_in(square)

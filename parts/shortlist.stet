@@ -126,10 +126,7 @@ inline fn measure(
   var kept = start
   matches.grow_by(numbers.size, Match { squared_distance: 0, number: 0 })
   edit room = matches[..]
-  for i, number in numbers {
-    invariant start <= kept <= start + i and every k in 0..start { room[k] == (old matches)[k] }
-    invariant are_measured(room, start, kept, numbers[..i], ads.all, origin, after, farthest)
-
+  for number in numbers {
     squared_distance = origin.squared_distance(ads.at(number))
     if squared_distance == after.squared_distance and ads.id(number) <= after.id { continue }
     room[kept] = Match { squared_distance, number }
@@ -186,14 +183,7 @@ inline fn likely_best(matches: [Match], count: Size) -> List<Int> {
 
   // Plain numbers sort many times faster. A key is the top of a distance, and then a position.
   var all_distances: u64 = 0
-  for i, found in matches {
-    invariant all_distances < 1 << 63 and every k in 0..i {
-      u64(matches[k].squared_distance) & all_distances == u64(matches[k].squared_distance)
-    }
-
-    proof bits_are_gathered(all_distances, u64(found.squared_distance))
-    all_distances |= u64(found.squared_distance)
-  }
+  for found in matches { all_distances |= u64(found.squared_distance) }
 
   position_bits = matches.size.bit_width()
   dropped_bits = max(all_distances.bit_width() + position_bits - 63, 0)
@@ -252,8 +242,6 @@ inline fn is_rising(matches: [Match], ads: AdTable) -> Bool {
   claim if result { are_in_order(matches, ads.all) }
 
   for i in 1..matches.size {
-    invariant are_in_order(matches[..min(i, matches.size)], ads.all)
-
     if is_before(matches[i], matches[i - 1], ads) { return false }
   }
 

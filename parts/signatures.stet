@@ -54,21 +54,10 @@ pub spec fn is_mask_of(mask: u64, rank: Int) -> Bool {
 pub fn mask_of(rank: u32) -> u64 {
   claim is_mask_of(result, rank)
 
-  proof zero_has_no_bits()
-  if is_exact(rank) {
-    proof set_bit_if(0, rank, true)
-    return u64(1) << rank
-  }
+  if is_exact(rank) { return u64(1) << rank }
 
   var mask: u64 = 0
-  for which in 0..bits_per_word {
-    invariant every bit in 0..column_count {
-      has_bit(mask, bit) == any done in 0..which { bit == shared_bit(rank, done) }
-    }
-
-    proof set_bit_if(mask, shared_bit(rank, which), true)
-    mask |= u64(1) << shared_bit(rank, which)
-  }
+  for which in 0..bits_per_word { mask |= u64(1) << shared_bit(rank, which) }
 
   mask
 }
@@ -85,10 +74,6 @@ pub proof fn adding_a_word(signature: u64, mask: u64, rank: Int) {
   claim every bit in 0..exact_count {
     has_bit(signature | mask, bit) == (has_bit(signature, bit) or bit == rank)
   }
-
-  prove every bit in 0..64 {
-    has_bit(signature | mask, bit) == (has_bit(signature, bit) or has_bit(mask, bit))
-  } by bits
 }
 
 // How many bytes each column of a list takes.
@@ -111,33 +96,18 @@ pub simd fn write_columns(edit storage: [u8], signatures: [u64]) {
   }
 
   size = column_size(u32(signatures.size))
-  proof zeros_have_no_bits(storage, 0)
-  prove every at: Int { not bit_at(storage, at) }
   for block_at in 0..signatures.size.ceil_div(64) {
-    invariant are_written(storage, signatures, size, 64 * block_at, 0)
-
     first = 64 * block_at
     var block = [u64(0); 64]
     some_more = signatures[first..].first_items(64)
     block[..some_more.size].copy_from(some_more)
-    prove every k in 0..64 { block[k] == (signatures.get(first + k) else 0) }
     for byte in 0..column_count / 8 {
-      invariant are_written(storage, signatures, size, first, 8 * byte)
-
       var plane = [u8(0); 64]
-      for k in 0..64 {
-        invariant every j in 0..k { plane[j] == u8.wrap(block[j] >> (8 * byte)) }
-
-        plane[k] = u8.wrap(block[k] >> (8 * byte))
-      }
+      for k in 0..64 { plane[k] = u8.wrap(block[k] >> (8 * byte)) }
 
       for bit in 0..8 {
-        invariant are_written(storage, signatures, size, first, 8 * byte + bit)
-
         set = masks.bitmask_x64(k => plane[k] & (u8(1) << bit) != 0)
-        prove every k in 0..64 { has_bit(set, k) == has_bit(block[k], 8 * byte + bit) } by {
-          bit_of_plane(block[k], byte, bit)
-        }
+        prove every k in 0..64 { has_bit(set, k) == has_bit(block[k], 8 * byte + bit) }
 
         spec before = storage
         add_bits(edit storage, (8 * byte + bit) * size + 8 * block_at, set)
@@ -145,8 +115,6 @@ pub simd fn write_columns(edit storage: [u8], signatures: [u64]) {
       }
     }
   }
-
-  proof zeros_have_no_bits(storage, column_count * size)
 }
 
 inline fn add_bits(edit bytes: [u8], start: Size, set: u64) {
@@ -157,9 +125,5 @@ inline fn add_bits(edit bytes: [u8], start: Size, set: u64) {
   word = bytes.load_le64(start)
   bytes.store_le64(start, word | set)
   proof bits_of_load64(old bytes, start)
-  proof bits_of_load64(bytes, start)
   prove bytes.load_le64(start) == word | set
-  prove every k in 0..64 {
-    has_bit(word | set, k) == (has_bit(word, k) or has_bit(set, k))
-  } by bits
 }

@@ -120,13 +120,7 @@ pub simd fn SparseList.write(edit storage: [u8], numbers: [u32], ad_count: u32) 
   }
 
   write_heads(edit storage[layout.heads_at..layout.tails_at], numbers, layout)
-  spec before = storage
   write_tails(edit storage[layout.tails_at..], numbers, layout)
-  prove storage[..layout.tails_at] == before[..layout.tails_at]
-  prove storage[layout.tails_at..layout.size]
-    == storage[layout.tails_at..][..layout.size - layout.tails_at]
-  prove layout.holds(storage, numbers, ad_count)
-  proof holds_in_front(layout, storage, numbers, ad_count)
 }
 
 // Notes where each stretch with entries ends, and then carries that over the empty ones.
@@ -148,7 +142,6 @@ fn write_directory(edit directory: [u8], numbers: [u32], width: Width) {
       and are_noted(directory, stretch, numbers, numbers.size, width)
     invariant every done in 0..stretch { splits(numbers, count_at(directory, done), done, width) }
 
-    proof carries_over(numbers, total, count_at(directory, stretch), stretch, width)
     total = max(total, directory.load_le32(4 * stretch))
     put_count(edit directory, stretch, total)
   }
@@ -169,11 +162,7 @@ inline fn write_heads(edit heads: [u8], numbers: [u32], layout: Layout) {
 
   claim layout.are_heads(heads, numbers)
 
-  for entry, number in numbers {
-    invariant every done in 0..entry { heads.load_le16(2 * done) == layout.head_of(numbers[done]) }
-
-    heads.store_le16(2 * entry, layout.head_of(number))
-  }
+  for entry, number in numbers { heads.store_le16(2 * entry, layout.head_of(number)) }
 }
 
 inline fn write_tails(edit tails: [u8], numbers: [u32], layout: Layout) {
@@ -189,22 +178,17 @@ inline fn write_tails(edit tails: [u8], numbers: [u32], layout: Layout) {
   proof zeros_have_no_bits(tails, 0)
   for entry, number in numbers {
     invariant 8 * at + pending_bits == entry * layout.tail_width <= 8 * tails.size
-    invariant is_pending(tails, at, pending, pending_bits)
-      and are_tails(tails, numbers[..entry], layout.tail_width)
 
     spec (before, earlier) = (tails, pending)
     pending |= layout.tail_of(number) << pending_bits
     tails.store_le32(at, pending)
-    prove tails.load_le32(at) == pending
     proof one_more_tail(before, tails, at, earlier, pending_bits, number, layout.tail_width)
-    proof tails_grow(before, tails, numbers[..entry + 1], layout.tail_width)
     pending_bits += layout.tail_width
     at += pending_bits / 8
     pending >>= pending_bits / 8 * 8
     pending_bits %= 8
   }
 
-  proof zeros_have_no_bits(tails, size)
   proof tails_in_front(tails, numbers, layout.tail_width, size)
 }
 
@@ -220,7 +204,6 @@ pub inline fn SparseList.new(
     and is_sparse_list(storage[..SparseList.size_for(count, ad_count)], numbers, ad_count)
 
   layout = Layout(count, ad_count)
-  proof holds_in_front(layout, storage, numbers, ad_count)
   SparseList { count, layout, bytes: storage, numbers, ad_count: proof_only(ad_count) }
 }
 
@@ -230,7 +213,6 @@ inline fn SparseList.bucket(self, number: u32) -> Span {
 
   at = Int(number) >> @layout.bucket_width
   both = @bytes.load_le64(4 * at)
-  prove u32.wrap(both) == @bytes.load_le32(4 * at) and both >> 32 == @bytes.load_le32(4 * at + 4)
   proof if number <= @ad_count { buckets_split(self, number) }
   Span { start: u32.wrap(both), end: u32(both >> 32) }
 }
@@ -293,7 +275,6 @@ inline fn SparseList.window(self, stretch: Span) -> [u8] {
     }
   }
 
-  proof heads_read_back(self, stretch.start, stretch.start + window_size)
   @bytes[@head_at(stretch.start)..@head_at(stretch.start) + 2 * window_size]
 }
 
@@ -313,12 +294,7 @@ inline fn SparseList.find(self, number: u32) -> u32 {
 
   proof lowest_bit(reached)
   var entry = stretch.start + u32(reached.trailing_zeros())
-  proof if number <= @ad_count {
-    low_bits_order(self, stretch, number)
-    prove every k in stretch.start..entry {
-      not has_bit(reached, k - stretch.start) and @layout.head_of(@numbers[k]) < head
-    }
-  }
+  proof if number <= @ad_count { low_bits_order(self, stretch, number) }
 
   while @head(entry) == head and entry < stretch.end and @tail(entry) < @layout.tail_of(number) {
     invariant if number <= @ad_count {
@@ -344,11 +320,7 @@ pub inline fn SparseList.has(self, number: u32) -> Bool {
   (window, head) = (@window(stretch), @layout.head_of(number))
   same_head = masks.bitmask_x32(k => window.load_le16(2 * k) == head)
   var alike = same_head & ((u32(1) << stretch.size()) - 1)
-  prove every k in 0..32 {
-    has_bit(alike, k) == (has_bit(same_head, k) and k < stretch.size())
-  } by bits
 
-  proof lowest_bit(alike)
   proof if number <= @ad_count {
     low_bits_order(self, stretch, number)
     prove @are_alike(alike, stretch, number)
@@ -358,11 +330,7 @@ pub inline fn SparseList.has(self, number: u32) -> Bool {
   while alike != 0 {
     invariant if number <= @ad_count { @are_alike(alike, stretch, number) }
 
-    proof lowest_bit(alike)
     if @tail(stretch.start + u32(alike.trailing_zeros())) == @layout.tail_of(number) { return true }
-    prove every k in 0..32 {
-      has_bit(alike & (alike -% 1), k) == (has_bit(alike, k) and k != alike.trailing_zeros())
-    } by bits
 
     alike &= alike - 1
   }
@@ -388,7 +356,6 @@ pub inline fn SparseList.entries_in(self, span: Span) -> Span {
       and every entry in result.start..result.end { span.has(@numbers[entry]) }
   }
 
-  proof stretches_order(@numbers, span.start, @layout.page_width())
   Span { start: @find(span.start), end: @find(span.end) }
 }
 
@@ -418,13 +385,7 @@ pub inline fn SparseList.decode(self, span: Span, edit entries: [u32]) {
   spec width = @layout.page_width()
   var page = Int(span.start) >> list.layout.page_width()
   var page_end = list.bytes.load_le32(list.layout.pages_at + 4 * page + 4)
-  proof stretch_rises(span.start, @ad_count, width)
-  proof pages_split(self, page)
   for i, edit entry in entries {
-    invariant every k in 0..entries.size {
-      entries[k] == if k < i { @numbers[(old entries)[k]] } else { (old entries)[k] }
-    }
-
     invariant 0 <= page and splits(@numbers, page_end, page + 1, width)
     invariant every k in i..entries.size { page <= stretch_of(@numbers[(old entries)[k]], width) }
 
@@ -436,12 +397,9 @@ pub inline fn SparseList.decode(self, span: Span, edit entries: [u32]) {
 
       page += 1
       page_end = list.bytes.load_le32(list.layout.pages_at + 4 * page + 4)
-      proof pages_split(self, page)
     }
 
-    prove page == stretch_of(wanted, width)
     proof parts_join(@layout, wanted, page)
-    proof stretches_rise(@numbers, width)
     number = (u32(page) << head_width) | u32(list.head(entry))
     tail_width = list.layout.tail_width
     entry = if tail_width == 0 { number } else { (number <<% tail_width) | list.tail(entry) }

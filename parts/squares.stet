@@ -90,15 +90,7 @@ fn Branch.whole_bounds(self) -> Bounds {
   }
 
   var bounds = @bounds(0)
-  for lane in 1..@part_count {
-    invariant every done in 0..fan_out {
-      every point: Point {
-        if done < lane and @bounds(done).has(point) { bounds.has(point) }
-      }
-    }
-
-    bounds = bounds.union(@bounds(lane))
-  }
+  for lane in 1..@part_count { bounds = bounds.union(@bounds(lane)) }
 
   bounds
 }
@@ -191,9 +183,6 @@ fn Branch.list_divided(self, edit spans: List<Span>) {
     invariant spans.size == old spans.size + divided_before(@divided, lane)
       and spans[..old spans.size] == old spans
     invariant @has_divided(spans[old spans.size..], lane)
-    invariant every span in spans[old spans.size..] {
-      any k in 0..fan_out { span.end == @starts[k + 1] }
-    }
 
     if @below(lane) is not none { spans.push(@span(lane)) }
   }
@@ -211,7 +200,6 @@ fn measure_divided(edit branches: [Branch], ads: ProofOnly<List<Ad>>) {
 
   for at in reverse 0..branches.size {
     invariant every k, branch in branches { branch.has_parts_of((old branches)[k]) }
-    invariant every k in 0..at { branches[k] == (old branches)[k] }
     invariant every k in at..branches.size {
       every lane in 0..fan_out { branches[k].covers(lane, ads) }
     }
@@ -239,8 +227,6 @@ fn divide(ads: AdTable, span: Span, leaf_size: LeafSize) -> Branch {
   var branch = Branch { starts: [span.end; fan_out + 1], part_count: 1 }
   branch.starts[0] = span.start
   while branch.part_count < fan_out {
-    invariant branch.divides(span.start, span.end) and branch.divided == 0
-
     var largest: Lane = 0
     for lane in 1..fan_out {
       if branch.span(lane).size() > branch.span(largest).size() { largest = lane }
@@ -275,11 +261,7 @@ fn bounds_of(ads: AdTable, span: Span) -> Bounds {
   claim are_inside(ads.all, span.start, span.end, result)
 
   var bounds = Bounds.of(ads.at(span.start))
-  for number in span.start + 1..span.end {
-    invariant are_inside(ads.all, span.start, min(number, span.end), bounds)
-
-    bounds = bounds.union(Bounds.of(ads.at(u32(number))))
-  }
+  for number in span.start + 1..span.end { bounds = bounds.union(Bounds.of(ads.at(u32(number)))) }
 
   bounds
 }

@@ -119,7 +119,6 @@ pub fn WordLog.add(edit self, words: [Str]) {
   @ads = proof_only(@ads + [Wording { words }])
   @keyed = proof_only(@keyed + [keys])
   is_full = draft.ends.size == ads_per_batch
-  prove are_keyed(@ads, @keyed, @spellings)
   prove are_drafted(@drafts[..@filling + 1], @keyed, @settled.all.size)
   if not is_full { return }
   @filling += 1
@@ -161,33 +160,19 @@ fn settle(
   claim every draft in drafts { draft.ends.size == 0 }
 
   drafts.parallel_each((i, edit draft) => {
-    invariant every k, other in drafts { other.has_ads_of((old drafts)[k]) }
     invariant every k in 0..i { drafts[k].is_looked_up(vocabulary.keys, 0) }
 
     draft.look_up(vocabulary)
   })
 
-  for i, edit draft in drafts {
-    invariant (old vocabulary.keys).is_prefix_of(vocabulary.keys)
-    invariant every k, other in drafts { other.has_ads_of((old drafts)[k]) }
-    invariant every k in 0..i { drafts[k].is_numbered(vocabulary.keys) }
-    invariant every k in i..drafts.size { drafts[k].is_looked_up(vocabulary.keys, 0) }
+  for edit draft in drafts { draft.add_unknown(edit vocabulary) }
 
-    draft.add_unknown(edit vocabulary)
-  }
-
-  prove are_drafted(drafts, keyed, settled.all.size)
   number_size = max(u32(vocabulary.keys.size).bit_width().ceil_div(8), 1)
-  prove vocabulary.keys.size <= 1 << (8 * number_size) by { cases number_size }
   spec first = settled.all.size
   spec added = range_list(0, keyed.size - first).map(ad => numbers_in(drafts, ad))
   proof drafts_are_numbered(drafts, keyed, first, vocabulary.keys, added)
   settled.add(drafts, number_size, proof_only(added))
-  for i, edit draft in drafts {
-    invariant every k in 0..i { drafts[k].ends.size == 0 }
-
-    draft.ends.clear()
-  }
+  for edit draft in drafts { draft.ends.clear() }
 }
 
 // Numbers the words that weren't known when the draft was looked up.
@@ -199,7 +184,6 @@ inline fn Draft.add_unknown(edit self, edit vocabulary: Vocabulary) {
 
   for i, at in @unknown {
     invariant @is_looked_up(vocabulary.keys, i)
-    invariant (old vocabulary.keys).is_prefix_of(vocabulary.keys)
 
     if @unknown.get(i + 8) is some(later) { vocabulary.numbers.prefetch_run(@keys[later]) }
     @numbers[at] = vocabulary.add(@keys[at])
@@ -348,8 +332,6 @@ fn pack_all(
   }
 
   parallel.map_parts(edit slab, bounds, (i, edit part) => {
-    invariant every at in 0..min(bounds[0], slab.size) { slab[at] == (old slab)[at] }
-
     drafts[i].pack(number_size, edit part)
   })
 }
@@ -377,25 +359,16 @@ simd fn Draft.pack(self, number_size: NumberSize, edit bytes: [u8]) -> List<u32>
   starts.push(0)
   for ad, end in @ends {
     invariant start == @start_of(ad) and starts.size == ad + 1 and starts[ad] == count
-    invariant every k in 0..ad + 1 { starts[k] <= count }
     invariant every k in 0..ad {
       spell_once(bytes, number_size, starts[k], starts[k + 1], @numbers_of(k))
     }
 
-    spec before = bytes
     count = if end - start <= window_size {
       pack_few(@numbers[start..][..window_size], end - start, number_size, count, edit bytes)
     } else {
       pack_many(@numbers[start..end], number_size, count, edit bytes)
     }
 
-    prove every k in 0..ad {
-      spell_once(bytes, number_size, starts[k], starts[k + 1], @numbers_of(k))
-    } by {
-      spelling_is_kept(before, bytes, number_size, starts[k], starts[k + 1], @numbers_of(k))
-    }
-
-    prove spell_once(bytes, number_size, starts[ad], count, @numbers_of(ad))
     starts.push(u32(count))
     start = end
   }
@@ -423,13 +396,8 @@ inline fn pack_few(
     invariant spell_once(bytes, size, first, count, window[..i])
       and start_alike(bytes, old bytes, size, first)
 
-    spec before = bytes
     put_number(edit bytes, size, count, number)
     alike = masks.bitmask_x32(k => window[k] == number)
-    proof lowest_bit(alike)
-    prove (alike.trailing_zeros() == i) == not window[..i].has(number)
-    proof one_more_number(before, bytes, size, first, count, window[..i], number)
-    prove window[..i + 1] == window[..i] + [number]
     count += Int(alike.trailing_zeros() == i)
   }
 
@@ -450,13 +418,9 @@ fn pack_many(numbers: [u32], size: NumberSize, first: Size, edit bytes: [u8]) ->
   }
 
   for i, number in sorted {
-    invariant spell_once(bytes, size, first, count, sorted[..i])
-      and start_alike(bytes, old bytes, size, first)
-
     spec before = bytes
     put_number(edit bytes, size, count, number)
     proof one_more_number(before, bytes, size, first, count, sorted[..i], number)
-    prove sorted[..i + 1] == sorted[..i] + [number]
     count += Int(i == 0 or sorted[i - 1] != number)
   }
 
@@ -469,7 +433,6 @@ inline fn put_number(edit bytes: [u8], size: NumberSize, at: Size, number: u32) 
   claim if number < 1 << (8 * size) { number_at(bytes, size, at) == number }
 
   bytes.store_le32(at * size, number)
-  proof { cases size }
 }
 
 fn Vocabulary.add(edit self, key: Key) -> u32 {
@@ -542,7 +505,6 @@ simd fn AdWords.count_batch(self, at: Size, edit uses: [u32]) {
 inline fn Batch.number(self, bytes: [u8], at: Size) -> u32 {
   claim @offset <= bytes.size and result == number_at(bytes[@offset..], @number_size, at)
 
-  proof { cases @number_size }
   bytes.load_le32(@offset + at * @number_size) & (u32.max_value() >> (32 - 8 * @number_size))
 }
 
@@ -582,7 +544,6 @@ pub simd fn AdWords.gather(self, positions: [u32]) -> (List<u32>, List<u16>) {
   })
 
   spec wanted = @at(positions)
-  prove every i, piece in pieces { piece.0.spells(@slabs, piece.1, wanted[i]) }
   total = pieces.sum(((_, count)) => Int(count))
   var words = List.filled(total, u32(0)), ads = List.filled(total, u16(0)), done = 0
   for i, (piece, count) in pieces {
@@ -590,7 +551,6 @@ pub simd fn AdWords.gather(self, positions: [u32]) -> (List<u32>, List<u16>) {
       and 0 <= done <= total
       and words.size == total
       and ads.size == total
-    invariant are_gathered(words[..done], ads[..done], wanted[..i])
 
     if pieces.get(i + 32) is some((later, later_count)) {
       @slabs[later.slab].prefetch(later.offset)
@@ -601,12 +561,6 @@ pub simd fn AdWords.gather(self, positions: [u32]) -> (List<u32>, List<u16>) {
     spec (first, words_before, ads_before) = (done, words[..done], ads[..done])
     for at in 0..count {
       invariant done == first + at <= total and words.size == total and ads.size == total
-      invariant words[..first] == words_before and ads[..first] == ads_before
-      invariant every k in first..done {
-        ads[k] == i
-          and words[k]
-            == number_at(part_of(bytes, piece.offset, bytes.size), piece.number_size, k - first)
-      }
 
       words[done] = piece.number(bytes, at)
       ads[done] = u16(i)
@@ -633,9 +587,6 @@ inline fn AdWords.piece_at(self, position: u32) -> (Batch, u32) {
   (batch, at) = (@batches[position / ads_per_batch], start_at(position))
   proof if position < @all.size {
     spec b = position / ads_per_batch
-    prove batch_starts_of(@starts, b)[position % ads_per_batch] == @starts[at]
-    prove batch_starts_of(@starts, b)[position % ads_per_batch + 1] == @starts[at + 1]
-    prove batch_ads_of(@all, b)[position % ads_per_batch] == @all[position]
     spelling_moves(
       @slabs[batch.slab],
       batch.offset,

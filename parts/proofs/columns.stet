@@ -12,10 +12,6 @@ spec fn is_lane(bits: u64, columns: [Column], first: Int) -> Bool {
   every k in 0..64 { has_bit(bits, k) == is_picked(columns, first + k) }
 }
 
-proof fn bits_of_all_ones() {
-  claim every k in 0..64 { has_bit(u64.max_value(), k) } by bits
-}
-
 proof fn one_more_column(columns: [Column], i: Int, first: Int, bits: u64, word: u64) {
   require 0 <= i < columns.size, first % 8 == 0, 0 <= first / 8 <= columns[i].bits.size - 8
   require word == columns[i].bits.load_le64(first / 8)
@@ -32,15 +28,6 @@ proof fn one_more_column(columns: [Column], i: Int, first: Int, bits: u64, word:
   }
 
   bits_of_load64(columns[i].bits, first / 8)
-  bits_of_flipped(bits, word, flip)
-}
-
-proof fn bits_of_flipped(bits: u64, word: u64, flip: u64) {
-  claim if flip == 0 or flip == u64.max_value() {
-    every k in 0..64 {
-      has_bit(bits & (word ^ flip), k) == (has_bit(bits, k) and has_bit(word, k) == (flip == 0))
-    }
-  } by bits
 }
 
 proof fn picks_join(columns: [Column], start: Int, middle: Int, end: Int) {
@@ -83,7 +70,6 @@ proof fn empty_lanes_add_nothing(columns: [Column], first: Int, row: [u64], star
 
   claim picks(columns, first, first + 64 * end) == picks(columns, first, first + 64 * start)
 
-  zero_has_no_bits()
   if start < end {
     empty_lanes_add_nothing(columns, first, row, start, end - 1)
     bits_are_picks(columns, first, first + 64 * end, first + 64 * (end - 1), 0, 64)

@@ -76,29 +76,12 @@ proof fn starts_rise(coding: Coding, keys: [u64]) {
   require every i in 1..keys.size { keys[i - 1] <= keys[i] }
 
   claim coding.has_rising_starts(keys)
-
-  prove every j in 0..keys.size {
-    every i in 0..j { keys[i] <= keys[j] }
-  }
-
-  prove every a: u64 {
-    every b: u64 {
-      if a <= b { coding.start(a) <= coding.start(b) }
-    }
-  } by bits
 }
 
 proof fn cuts_at_ends(coding: Coding, runs: [[u64]], first: [Int], last: [Int]) {
   require coding.are_cuts(first, runs, 0), coding.are_cuts(last, runs, u64.max_value())
 
   claim first.sum() == 0 and last.sum() == runs.sum(run => run.size)
-
-  prove every run in runs {
-    run.size == 0 or coding.start(run[0]) >= 0 and coding.start(run[run.size - 1]) < u64.max_value()
-  }
-
-  prove every i, run in runs { first[i] == 0 and last[i] == run.size }
-  prove last == runs.map(run => run.size)
 }
 
 proof fn tie_keeps_keys(
@@ -118,10 +101,4 @@ proof fn tie_keeps_keys(
   require is_permutation(after[start..end], before[start..end])
 
   claim coding.goes_with(after, keys, ads)
-
-  permutation_has_same_items(after[start..end], before[start..end])
-  permutation_distinct(after[start..end], before[start..end], position => position)
-  prove every k in start..end {
-    any j in start..end { after[k] == before[j] }
-  }
 }

@@ -139,17 +139,9 @@ proof fn decoded_are_numbers(
   claim if filter.columns.size == 0 { inside(decoded, span) == decoded }
 
   prove decoded.all_distinct(number => number)
-  prove every number in decoded { filter.is_candidate(number) }
   prove every number: u32 {
     if span.has(number) and filter.accepts(number) { decoded.has(number) }
   }
-}
-
-proof fn one_more_span(filter: Filter, found: [u32], more: [u32], tasks: [Task], i: Int) {
-  require 0 <= i < tasks.size, are_apart(tasks, filter.ad_count)
-  require filter.are_candidates(found, tasks, i), filter.are_candidates_in(more, tasks[i].span)
-
-  claim filter.are_candidates(found + more, tasks, i + 1)
 }
 
 // With no lead, an entry is its ad's number.
@@ -168,9 +160,6 @@ proof fn entries_are_numbers(
   claim end <= entries.size and filter.are_candidates(entries[..end], tasks, count)
 
   if count > 0 {
-    spec start = start_of(pieces, count - 1)
     entries_are_numbers(filter, entries, pieces, tasks, count - 1)
-    one_more_span(filter, entries[..start], entries[start..end], tasks, count - 1)
-    prove entries[..end] == entries[..start] + entries[start..end]
   }
 }

@@ -55,7 +55,6 @@ proof fn wanted_part_is_kept(frontier: Frontier, row: Row, number: u32) {
 
   claim any lane in 0..fan_out { row.holds(lane, frontier.tree.branches, number) }
 
-  is_in_a_part(branch, number)
   prove every lane in 0..fan_out {
     if lane < branch.part_count and is_in_part(branch, lane, number) {
       row.holds(lane, frontier.tree.branches, number)
@@ -77,7 +76,6 @@ proof fn one_more_row(frontier: Frontier, row: Row) {
   claim every number: u32 {
     is_in_one_at_most(frontier.rows + [row], frontier.tree.branches, number)
   } by {
-    prove is_in_one_at_most(frontier.rows, frontier.tree.branches, number)
     unfold frontier.holds(number)
   }
 }
@@ -100,6 +98,7 @@ proof fn held_ads_are_no_nearer(frontier: Frontier, least: Int, number: u32) {
       }
     }
   } by {
+    // A part's distance is that of its best rank.
     ranks_are_bounded(frontier.tree, frontier.tree.branches[row.branch], lane, frontier.origin)
   }
 }

@@ -18,10 +18,6 @@ spec fn Key.letter(self, at: Int, size: Int) -> u8 {
   byte_of(@high, min(at - min(3, size - 8), 7))
 }
 
-proof fn spelling_is_unique(key: Key, a: [u8], b: [u8]) {
-  claim if key.spells(a) and key.spells(b) { a == b }
-}
-
 spec fn are_taken<V: Plain>(slots: [Slot<V>], start: Int, end: Int) -> Bool {
   every at in start..end { 0 <= at < slots.size and slots[at].key.high != 0 }
 }

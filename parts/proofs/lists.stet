@@ -168,28 +168,7 @@ proof fn finds_its_ads(
     }
   } else {
     prove every word in 0..keys.size { logged.spellings.get(text) != keys[word] }
-    prove every ad in added { not ad.words.has(text) }
   }
-}
-
-proof fn stays_stored(
-  before: [u8],
-  from: Int,
-  after: [u8],
-  to: Int,
-  contents: Contents,
-  rank: Int,
-  count: u32,
-) {
-  require contents.ads.size <= u32.max_value(), is_stored(before, from, contents, rank, count)
-
-  spec size = size_of(count, u32(contents.ads.size))
-
-  require 0 <= to, to + size <= after.size, every i in 0..size { after[to + i] == before[from + i] }
-
-  claim is_stored(after, to, contents, rank, count)
-
-  prove after[to..to + size] == before[from..from + size]
 }
 
 proof fn tier_is_stored(
@@ -221,25 +200,6 @@ proof fn tier_is_stored(
     is_stored(storage, places[rank] - (tier << offset_bits), contents, rank, ranking.counts[rank])
   }
 
-  prove every k in 0..bounds.size - 1 {
-    every rank in ranking.group_bounds[first + k]..ranking.group_bounds[first + k + 1] {
-      is_stored(storage, places[rank] - (tier << offset_bits), contents, rank, ranking.counts[rank])
-    }
-  } by {
-    spec word = rank - ranking.group_bounds[first + k]
-    spec at = size_before(group_counts(ranking, first + k), word, u32(contents.ads.size))
-    prove group_counts(ranking, first + k)[word] == ranking.counts[rank]
-    stays_stored(
-      storage[bounds[k]..bounds[k + 1]],
-      at,
-      storage,
-      bounds[k] + at,
-      contents,
-      rank,
-      ranking.counts[rank],
-    )
-  }
-
   prove every k in 0..bounds.size {
     every rank in ranking.group_bounds[first]..ranking.group_bounds[first + k] {
       is_stored(storage, places[rank] - (tier << offset_bits), contents, rank, ranking.counts[rank])
@@ -262,18 +222,6 @@ proof fn columns_are_written(storage: [u8], signatures: [u64], contents: Content
   }
 
   claim are_columns(storage[..column_count * size], contents, rank)
-
-  bits_of_part(storage, 0, column_count * size)
-  prove every bit in 0..column_count {
-    0 <= bit * size and bit * size + size <= column_count * size
-  }
-
-  prove every bit in 0..column_count {
-    every entry, signature in signatures {
-      bit_at(storage[..column_count * size], bit_in_column(size, bit, 0) + entry)
-        == has_bit(signature, bit)
-    }
-  }
 }
 
 proof fn column_reads_back(storage: [u8], bit: Bit, contents: Contents, rank: Int) {
@@ -284,13 +232,4 @@ proof fn column_reads_back(storage: [u8], bit: Bit, contents: Contents, rank: In
     are_columns(storage[..column_count * size], contents, rank)
 
   claim is_column(storage[bit * size..], 0, bit, contents, rank)
-
-  prove 0 <= bit * size and bit * size + size <= column_count * size
-  bits_of_part(storage, 0, column_count * size)
-  bits_of_part(storage, bit * size, storage.size)
-  prove is_column(storage[..column_count * size], 8 * (bit * size), bit, contents, rank)
-  prove every entry in 0..count {
-    bit_at(storage[bit * size..], entry)
-      == bit_at(storage[..column_count * size], 8 * (bit * size) + entry)
-  }
 }

@@ -141,9 +141,7 @@ proof fn picks_the_run(
     .has_run(picked(found, ads, group, found.size))
 
   prove every word in 0..places.size { ranking.words.get(ranking.rank_at(places[word])) == word }
-  prove every i, word in used { ranking.words.get(ranking.rank_at(found[i])) == word }
   picked_are_found(found, ads, group, found.size)
-  prove every i in 0..used.size { contents.has(base + ads[i], ranking.rank_at(found[i])) }
   prove every number in base..base + ads_per_chunk {
     every rank in ranking.group_bounds[group]..ranking.group_bounds[group + 1] {
       if contents.has(number, rank) {
@@ -152,8 +150,6 @@ proof fn picks_the_run(
         }
       }
     }
-  } by {
-    prove wanted[number - base].has(ranking.words[rank])
   }
 }
 
@@ -256,25 +252,7 @@ proof fn one_more_word(
 
   claim tile.has_added(run, i + 1, after)
 
-  prove tile.contents.has(tile.base + run[i].ad, tile.first_rank + run[i].word)
-
   adding_a_word(before[run[i].ad], masks[run[i].word], tile.first_rank + run[i].word)
-}
-
-proof fn all_words_added(tile: Tile, run: [Posting], ads: [u64]) {
-  require tile.has_run(run), ads.size <= ads_per_chunk, tile.has_added(run, run.size, ads)
-
-  claim are_signed(tile.contents, ads, tile.base, tile.end_rank)
-}
-
-proof fn last_entry_is_signed(tile: Tile, run: [Posting], k: Int, signature: u64) {
-  require tile.has_run(run), 0 <= k < run.size, k == run.size - 1 or run[k].ad != run[k + 1].ad
-  require tile.has_words_before(run, k, run[k].ad, signature)
-
-  claim tile.signs_entry(run[k], signature)
-
-  prove is_by_ad(run)
-  prove every j in k + 1..run.size { run[j].ad != run[k].ad }
 }
 
 // Sorting by word
@@ -328,68 +306,6 @@ spec fn are_placed_signed(
   }
 }
 
-proof fn one_more_placed(
-  tile: Tile,
-  done: [Posting],
-  posting: Posting,
-  starts: [Int],
-  next: [Int],
-  new_next: [Int],
-  numbers: [Int],
-  new_numbers: [Int],
-) {
-  require never_fall(starts),
-    are_placed(tile, done, starts, next, numbers),
-    posting.word < next.size,
-    0 <= next[posting.word] < numbers.size
-  require new_next == next.with_item_at(posting.word, next[posting.word] + 1)
-  require new_numbers == numbers.with_item_at(next[posting.word], tile.base + posting.ad)
-
-  claim are_placed(tile, done + [posting], starts, new_next, new_numbers)
-
-  prove every word in 0..next.size {
-    tile.list_so_far(done + [posting], word)
-      == tile.list_so_far(done, word)
-        + if word == posting.word { [tile.base + posting.ad] } else { [] }
-  }
-
-  prove if have_room(starts, new_next) { have_room(starts, next) }
-}
-
-proof fn one_more_signed(
-  tile: Tile,
-  posting: Posting,
-  starts: [Int],
-  next: [Int],
-  new_next: [Int],
-  numbers: [Int],
-  new_numbers: [Int],
-  signatures: [u64],
-  new_signatures: [u64],
-) {
-  require never_fall(starts),
-    starts.size == next.size + 1,
-    posting.word < next.size,
-    0 <= starts[posting.word] <= next[posting.word] < numbers.size == signatures.size
-  require are_placed_signed(tile.contents, tile.first_rank, starts, next, numbers, signatures)
-  require new_next == next.with_item_at(posting.word, next[posting.word] + 1)
-  require new_numbers == numbers.with_item_at(next[posting.word], tile.base + posting.ad)
-  require new_signatures.size == signatures.size,
-    every at, signature in new_signatures {
-      if at == next[posting.word] {
-        tile.signs_entry(posting, signature)
-      } else {
-        signature == signatures[at]
-      }
-    }
-
-  claim are_placed_signed(
-    tile.contents, tile.first_rank, starts, new_next, new_numbers, new_signatures,
-  )
-
-  prove if have_room(starts, new_next) { have_room(starts, next) }
-}
-
 proof fn list_follows_run(tile: Tile, done: [Posting], word: Int) {
   require is_by_ad(done)
 
@@ -418,9 +334,7 @@ proof fn run_extends_list(tile: Tile, run: [Posting], word: Int) {
     number < tile.base + ads_per_chunk and tile.contents.has(number, tile.first_rank + word)
   }
 
-  prove every number in tile.list_so_far(run, word) { whole.has(number) }
   prove every number in whole { tile.list_so_far(run, word).has(number) }
-  same_members_sorted(tile.list_so_far(run, word), whole, (a, b) => a < b)
 }
 
 proof fn chunk_is_placed(tile: Tile, run: [Posting], starts: [Int], next: [Int], numbers: [Int]) {

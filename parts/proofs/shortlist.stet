@@ -63,7 +63,6 @@ proof fn last_never_rises(earlier: [Match], best: [Match], ads: [Ad]) {
   claim not earlier[last].rank(ads).is_before(best[last].rank(ads))
 
   if earlier[last].rank(ads).is_before(best[last].rank(ads)) {
-    prove every found in earlier { best[..last].has(found) }
     pigeonhole(earlier, found => found, best[..last])
   }
 }
@@ -76,24 +75,12 @@ spec fn is_key(key: Int, bits: Shift, top: Int, position: Int) -> Bool {
   key >= 0 and key >> bits == top and position_in(key, bits) == position
 }
 
-proof fn bits_are_gathered(all: u64, more: u64) {
-  claim more & (all | more) == more
-    and (all >= 1 << 63 or more >= 1 << 63 or all | more < 1 << 63) by bits
-  claim every part: u64 {
-    if part & all == part { part & (all | more) == part }
-  } by bits
-}
-
 proof fn top_fits(distance: Distance, all: u64, dropped: Shift, bits: Shift) {
   require u64(distance) & all == u64(distance), dropped >= all.bit_width() + bits - 63
 
   claim (distance >> dropped) >> (63 - bits) == 0
 
   prove u64(distance) <= all by bits
-  prove all.bit_width() == 64 or all >> all.bit_width() == 0 by bits
-  prove if u64(distance) & all == u64(distance) and dropped >= all.bit_width() + bits - 63 {
-    (distance >> dropped) >> (63 - bits) == 0
-  } by bits
 }
 
 proof fn key_reads_back(top: Distance, position: Size, bits: Shift) {
@@ -132,19 +119,7 @@ proof fn keys_are_sorted(
     every i in 0..j { sorted[i] >> bits <= sorted[j] >> bits }
   }
 
-  permutation_distinct(sorted, unsorted, key => position_in(key, bits))
-  permutation_has_same_items(sorted, unsorted)
-  prove every at in 0..matches.size {
-    any key in sorted { key == unsorted[at] }
-  }
-
   prove every j in 0..sorted.size {
     every i in 0..j { sorted[i] <= sorted[j] }
-  }
-
-  prove every j in 0..sorted.size {
-    every i in 0..j { sorted[i] >> bits <= sorted[j] >> bits }
-  } by {
-    shift_keeps_order(sorted[i], sorted[j], bits)
   }
 }

@@ -14,13 +14,6 @@ spec fn are_written(storage: [u8], signatures: [u64], size: Int, first: Int, don
     }
 }
 
-proof fn bit_of_plane(signature: u64, byte: Int, bit: Int) {
-  require 0 <= byte < 8, 0 <= bit < 8
-
-  claim (u8.wrap(signature >> (8 * byte)) & (u8(1) <<% bit) != 0)
-    == has_bit(signature, 8 * byte + bit) by bits
-}
-
 proof fn one_more_column(
   before: [u8],
   after: [u8],
@@ -43,10 +36,4 @@ proof fn one_more_column(
   require size < 1 << 32, after.size < 1 << 56
 
   claim are_written(after, signatures, size, first, done + 1)
-
-  zero_has_no_bits()
-  prove every bit in 0..column_count + 1 {
-    (bit >= done or bit * size + size <= done * size)
-      and (bit <= done or done * size + size <= bit * size)
-  }
 }

@@ -20,18 +20,6 @@ spec fn Layout.holds(self, bytes: [u8], numbers: [u32], ad_count: u32) -> Bool {
     and are_tails(bytes[@tails_at..@size], numbers, @tail_width)
 }
 
-proof fn holds_in_front(layout: Layout, bytes: [u8], numbers: [u32], ad_count: u32) {
-  require layout.is_for(numbers.size, ad_count), layout.size <= bytes.size
-
-  spec front = bytes[..layout.size]
-  claim layout.holds(front, numbers, ad_count) == layout.holds(bytes, numbers, ad_count)
-
-  prove front[..layout.pages_at] == bytes[..layout.pages_at]
-  prove front[layout.pages_at..layout.heads_at] == bytes[layout.pages_at..layout.heads_at]
-  prove front[layout.heads_at..layout.tails_at] == bytes[layout.heads_at..layout.tails_at]
-  prove front[layout.tails_at..layout.size] == bytes[layout.tails_at..layout.size]
-}
-
 // Directories
 
 spec fn stretch_of(number: u32, width: Width) -> Int {
@@ -76,8 +64,6 @@ spec fn are_noted(directory: [u8], first: Int, numbers: [u32], count: Int, width
 
 proof fn stretch_rises(a: u32, b: u32, width: Width) {
   claim if a <= b { stretch_of(a, width) <= stretch_of(b, width) }
-
-  prove if a <= b { Int(a) >> width <= Int(b) >> width } by bits
 }
 
 proof fn stretches_rise(numbers: [u32], width: Width) {
@@ -87,18 +73,7 @@ proof fn stretches_rise(numbers: [u32], width: Width) {
     every i in 0..j {
       stretch_of(numbers[i], width) <= stretch_of(numbers[j], width)
     }
-  } by {
-    stretch_rises(numbers[i], numbers[j], width)
   }
-}
-
-proof fn carries_over(numbers: [u32], total: Int, noted: Int, stretch: Int, width: Width) {
-  require are_numbers(numbers, 1 << 32), splits(numbers, total, stretch - 1, width)
-  require is_noted(numbers, numbers.size, noted, stretch, width)
-
-  claim splits(numbers, max(total, noted), stretch, width)
-
-  stretches_rise(numbers, width)
 }
 
 // Heads and tails
@@ -154,30 +129,6 @@ proof fn one_more_tail(
   claim is_pending(after, at + full, word >> (8 * full), (count + width) % 8)
 
   bits_of_load32(after, at)
-  prove every k in 0..32 {
-    has_bit(word, k) == (has_bit(pending, k) or k < count + width and has_bit(number, k - count))
-  } by bits
-
-  prove every k in 0..32 {
-    has_bit(word >> (8 * full), k) == (k + 8 * full < 32 and has_bit(word, k + 8 * full))
-  } by bits
-
-  prove every bit in 0..8 * after.size {
-    8 * at <= bit < 8 * at + 32 or bit_at(after, bit) == bit_at(before, bit)
-  }
-}
-
-proof fn tails_grow(before: [u8], after: [u8], numbers: [u32], width: TailWidth) {
-  spec last = numbers.size - 1
-
-  require last >= 0,
-    are_tails(before, numbers[..last], width),
-    is_tail(after, last * width, numbers[last], width)
-  require every bit in 0..last * width { bit_at(after, bit) == bit_at(before, bit) }
-
-  claim are_tails(after, numbers, width)
-
-  prove every entry in 0..last { 0 <= entry * width and entry * width + width <= last * width }
 }
 
 proof fn tails_in_front(tails: [u8], numbers: [u32], width: TailWidth, size: Int) {
@@ -186,11 +137,6 @@ proof fn tails_in_front(tails: [u8], numbers: [u32], width: TailWidth, size: Int
     numbers.size * width <= 8 * size
 
   claim are_tails(tails[..size], numbers, width)
-
-  bits_of_part(tails, 0, size)
-  prove every entry in 0..numbers.size {
-    0 <= entry * width and entry * width + width <= numbers.size * width
-  }
 }
 
 // Reading
@@ -238,30 +184,7 @@ proof fn stretches_order(numbers: [u32], number: u32, width: Width) {
   claim every listed in numbers {
     (listed < number or stretch_of(listed, width) >= stretch_of(number, width))
       and (listed > number or stretch_of(listed, width) <= stretch_of(number, width))
-  } by {
-    stretch_rises(listed, number, width)
-    stretch_rises(number, listed, width)
   }
-}
-
-proof fn directory_splits(
-  bytes: [u8],
-  start: Int,
-  numbers: [u32],
-  width: Width,
-  ad_count: u32,
-  stretch: Int,
-) {
-  spec end = start + directory_size(width, ad_count)
-
-  require 0 <= start, end <= bytes.size, is_directory(bytes[start..end], numbers, width)
-  require 0 <= stretch <= stretch_of(ad_count, width) + 1
-
-  claim start + 4 * stretch + 4 <= bytes.size
-    and splits(numbers, bytes.load_le32(start + 4 * stretch), stretch, width)
-
-  prove stretch < bytes[start..end].size / 4
-  prove count_at(bytes[start..end], stretch) == bytes.load_le32(start + 4 * stretch)
 }
 
 proof fn buckets_split(list: SparseList, number: u32) {
@@ -274,20 +197,6 @@ proof fn buckets_split(list: SparseList, number: u32) {
   claim splits(list.numbers, list.bytes.load_le32(4 * at + 4), at + 1, width)
 
   stretch_rises(number, list.ad_count, width)
-  directory_splits(list.bytes, 0, list.numbers, width, list.ad_count, at)
-  directory_splits(list.bytes, 0, list.numbers, width, list.ad_count, at + 1)
-}
-
-proof fn pages_split(list: SparseList, page: Int) {
-  spec width = list.layout.page_width()
-  spec at = list.layout.pages_at + 4 * page + 4
-
-  require 0 <= page <= stretch_of(list.ad_count, width)
-
-  claim at + 4 <= list.bytes.size
-    and splits(list.numbers, list.bytes.load_le32(at), page + 1, width)
-
-  directory_splits(list.bytes, list.layout.pages_at, list.numbers, width, list.ad_count, page + 1)
 }
 
 proof fn heads_read_back(list: SparseList, start: Int, end: Int) {
@@ -295,9 +204,6 @@ proof fn heads_read_back(list: SparseList, start: Int, end: Int) {
 
   claim every entry in start..min(end, list.count) {
     list.bytes.load_le16(list.layout.heads_at + 2 * entry)
-      == list.layout.head_of(list.numbers[entry])
-  } by {
-    prove list.bytes[list.layout.heads_at..list.layout.tails_at].load_le16(2 * entry)
       == list.layout.head_of(list.numbers[entry])
   }
 }
@@ -312,20 +218,10 @@ proof fn tail_reads_back(list: SparseList, entry: u32) {
   spec word = list.bytes.load_le32(at)
   claim layout.tail_of(word >> (bit % 8)) == layout.tail_of(list.numbers[entry])
 
-  prove 0 <= bit and bit + layout.tail_width <= list.count * layout.tail_width
   bits_of_part(list.bytes, layout.tails_at, layout.size)
   bits_of_load32(list.bytes, at)
-  prove is_tail(
-    list.bytes[layout.tails_at..layout.size],
-    bit,
-    list.numbers[entry],
-    layout.tail_width,
-  )
   prove every k in 0..layout.tail_width {
     has_bit(word, bit % 8 + k) == has_bit(list.numbers[entry], k)
-  } by {
-    prove bit_at(list.bytes[layout.tails_at..layout.size], bit + k)
-      == bit_at(list.bytes, 8 * at + bit % 8 + k)
   }
 
   same_tail(layout, word, bit % 8, list.numbers[entry])
@@ -344,10 +240,6 @@ proof fn buckets_nest(a: u32, b: u32, narrow: Width, wide: Width) {
   claim if narrow <= wide and stretch_of(a, narrow) <= stretch_of(b, narrow) {
     stretch_of(a, wide) <= stretch_of(b, wide)
   }
-
-  prove if narrow <= wide and Int(a) >> narrow <= Int(b) >> narrow {
-    Int(a) >> wide <= Int(b) >> wide
-  } by bits
 }
 
 // Within a bucket, numbers are in the order of their heads and then their tails.
@@ -361,9 +253,7 @@ proof fn low_bits_decide(layout: Layout, a: u32, b: u32) {
   claim (a < b) == (layout.low_of(low_a.0, low_a.1) < layout.low_of(low_b.0, low_b.1))
 
   buckets_nest(a, b, layout.bucket_width, layout.page_width())
-  buckets_nest(b, a, layout.bucket_width, layout.page_width())
   prove Int(a) >> layout.page_width() == Int(b) >> layout.page_width()
-  cases layout.tail_width
 }
 
 proof fn low_bits_order(list: SparseList, stretch: Span, number: u32) {
@@ -389,8 +279,6 @@ proof fn stretches_are_around(list: SparseList, first: Span, last: Span, span: S
   claim every entry in min(first.start, last.start)..last.end {
     list.is_from_page_of(list.numbers[entry], span.start)
   } by {
-    stretch_rises(span.start, span.end, list.layout.bucket_width)
-    stretch_rises(span.start, list.numbers[entry], list.layout.bucket_width)
     buckets_nest(span.start, list.numbers[entry], list.layout.bucket_width, width)
   }
 }
@@ -401,7 +289,4 @@ proof fn parts_join(layout: Layout, number: u32, page: Int) {
   spec high = (u32(page) <<% head_width) | u32(layout.head_of(number))
   claim (high <<% layout.tail_width) | layout.tail_of(number) == number
   claim layout.tail_width > 0 or high == number
-
-  prove page == Int(number) >> layout.page_width()
-  cases layout.tail_width
 }

@@ -83,12 +83,6 @@ pub proof fn is_in_a_part(branch: Branch, number: Int) {
   claim any lane in 0..fan_out {
     lane < branch.part_count and branch.starts[lane] <= number < branch.starts[lane + 1]
   }
-
-  prove every end in 0..fan_out + 1 {
-    if number < branch.starts[end] {
-      any lane in 0..end { branch.starts[lane] <= number < branch.starts[lane + 1] }
-    }
-  }
 }
 
 proof fn parts_cover_whole(branch: Branch, ads: [Ad], bounds: Bounds) {
@@ -101,10 +95,4 @@ proof fn parts_cover_whole(branch: Branch, ads: [Ad], bounds: Bounds) {
   }
 
   claim are_inside(ads, branch.starts[0], branch.starts[fan_out], bounds)
-
-  prove every number in branch.starts[0]..branch.starts[fan_out] {
-    number < ads.size and bounds.has(ads[number].at)
-  } by {
-    is_in_a_part(branch, number)
-  }
 }

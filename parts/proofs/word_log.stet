@@ -108,18 +108,6 @@ proof fn drafts_are_numbered(
 
   claim every ad, numbers in added { stand_for(numbers, keyed[first + ad], known) }
   claim every at, draft in drafts { draft.all_numbers() == batch_ads_of(added, at) }
-
-  prove every draft in drafts {
-    every ad in 0..draft.ends.size { stand_for(draft.numbers_of(ad), draft.keys_of(ad), known) }
-  }
-
-  prove every ad in 0..added.size {
-    keyed[first + ad] == drafts[ad / ads_per_batch].keys_of(ad % ads_per_batch)
-  }
-
-  prove every at, draft in drafts {
-    every ad in 0..draft.ends.size { added[at * ads_per_batch + ad] == draft.numbers_of(ad) }
-  }
 }
 
 // Packed numbers
@@ -191,19 +179,6 @@ spec fn Batch.spells(self, slabs: [List<u8>], count: Int, numbers: [u32]) -> Boo
 
 spec fn AdWords.is_at_round_end(self) -> Bool { @all.size == @batches.size * ads_per_batch }
 
-proof fn spelling_is_kept(
-  before: [u8],
-  after: [u8],
-  size: NumberSize,
-  start: Int,
-  end: Int,
-  numbers: [u32],
-) {
-  require spell_once(before, size, start, end, numbers), start_alike(after, before, size, end)
-
-  claim spell_once(after, size, start, end, numbers)
-}
-
 proof fn one_more_number(
   before: [u8],
   after: [u8],
@@ -217,8 +192,6 @@ proof fn one_more_number(
   require number_at(after, size, end) == number
 
   claim spell_once(after, size, start, end + Int(not numbers.has(number)), numbers + [number])
-
-  spelling_is_kept(before, after, size, start, end, numbers)
 }
 
 // An ad's numbers can be counted from its own first one, and read without the batch's end.
@@ -236,17 +209,6 @@ proof fn spelling_moves(
 
   spec moved = part_of(slab, offset + start * size, slab.size)
   claim spell_once(moved, size, 0, end - start, numbers)
-
-  prove every at in start..end { number_at(slab[offset..limit], size, at) >= 0 }
-  prove every at in start..end {
-    number_at(slab[offset..limit], size, at) == number_at(moved, size, at - start)
-  } by {
-    cases size
-  }
-
-  prove every at in 0..end - start {
-    number_at(moved, size, at) == number_at(slab[offset..limit], size, at + start)
-  }
 }
 
 proof fn one_more_ad(
@@ -265,8 +227,4 @@ proof fn one_more_ad(
   }
 
   claim are_gathered(words, owners, ads)
-
-  prove every at in 0..words.size - first {
-    number_at(bytes, size, at) == words[first + at] and owners[first + at] == ads.size - 1
-  }
 }
