@@ -14,6 +14,8 @@ SPEC.md is a short brief. These are the choices made where it's silent.
 3. No matching ad that I haven't been shown yet is closer than one that I have, by exact squared distance.
 4. Turning the page never shows me an ad again.
 5. If I keep turning pages, I see every matching ad.
+6. Every ad that I'm shown is one that was added, with the id and the point that it was given.
+7. I'm offered another page just when there are more matches, and only after a full one.
 
 ## Other rules
 - A cursor only works at the point where its search began, so someone who is walking has to keep the first page's point.

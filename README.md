@@ -71,14 +71,37 @@ bench/main.stet times single kinds of search, on ten million ads of ten words ea
 At worst, a page reads every candidate. That happens if the ads form a ring around the searcher, and takes 7 ms for 1.5 million of them. Signatures fill up if ads have hundreds of words, and then they take room and save little.
 
 ## What's proved
-- A page is in order of distance and then id, and has at most `limit` hits. Each hit has the exact squared distance to its point.
+These hold for any ads, words and queries, from `add` through `build` to `search`. The claims are in nearads.stet and proved.stet.
+- An index has just the ads that were added, with their ids, points and words.
+- Each hit is one of those ads. It has all the requested words and none of the excluded ones, and comes with that ad's id, its point and the exact squared distance.
+- No match is missed. Each is before the cursor that a page was given, on that page, or past the cursor that it returns. So no match that's still to come is closer than one that's been shown.
+- A page is in order of distance and then id, has no ad twice, and has at most `limit` hits. It has a cursor just when more matches remain, and then it's full.
+- Turning the pages of one index to the end shows every match once, nearest first.
 - Paging never goes back. A page's hits are all past the cursor that it was given, none is past the cursor that it returns, and that cursor is no earlier than the last. So the same id at the same point can't be on two pages, even across a rebuild.
-- Z-order gives every square a consecutive range. The nearest and farthest distances that are worked out for a square's bounds hold for every point inside them.
-- `add` and `search` fail only as the table says, and a refused ad changes nothing. No text makes `Cursor.parse` panic.
+- A cursor survives being written as text, and no text makes `Cursor.parse` panic.
+- `add` and `search` fail only as the table says, and a refused ad changes nothing.
+
+They rest on claims about each part, so a change that breaks one is reported there. The longer lemmas are in parts/proofs/.
+
+| In parts/ | What's proved |
+|-|-|
+| keys, word_log | Two different words never share a key, and each ad's words are read back, once each. |
+| curve, ad_table | Each ad gets one number, the ads of one cell are in order of id, and a packed id and point read back. |
+| postings, lists, sparse, dense | A word's list has just the ads with that word, and reads back what was written. |
+| signatures, lists | A signature never rules out an ad that has a commoner word, and such a word's exact bit says just which of the list's ads have it. |
+| filter, columns | A scan finds each match in the spans that it finishes once, and nothing else. |
+| grid, squares | Z-order gives every square a consecutive range. A square's parts share out its ads, and its bounds cover them. |
+| frontier | No ad in a square ranks before its best rank or after its worst, by distance and then id, and only squares with nothing to add are skipped. |
+| shortlist | The best matches are kept. |
+
+**Where the proofs stop.** They're about calls that return. Apart from `Cursor.parse`, they don't say that a call never panics or that it ends, and they say nothing of time or memory.
+
+## What's checked at run time
+- Counting how many ads have each word isn't proved. Every build checks those counts against the lists, and panics if one is wrong.
+- Indexes and sums that aren't proved safe are checked as they're used.
 
 ## What's only tested
-- That every hit has all the requested words and none of the excluded ones.
-- That no closer match is missed, that paging reaches every match, and that no ad is on one page twice.
-- That the lists read back what was stored, that a signature never rules out an ad that has the word, that the ads are numbered in Z-order and keep their ids and points, that each square's bounds cover its ads, that only squares with nothing to add are skipped, and that a cursor survives being written as text.
-
-The search is compared with a plain scan, page by page, on generated ads and queries, on two million ads in test/large.stet, and on the benchmark's kind of load in test/country.stet. Indexes and sums that aren't proved safe are checked at run time.
+- That `add`, `build` and `search` finish without a panic. The search is compared with a plain scan, page by page, on generated ads and queries, on two million ads in test/large.stet, and on the benchmark's kind of load in test/country.stet.
+- The same at large sizes. test/many_words.stet has more than 2^24 different words. Lists, scans and the sort by word are tested at the limit of 2^32 - 1 ads, but a whole index of that size would need some 140 GB to build, and has never been run. The largest is 300 million ads, in slow/many_ads.stet, which has to be run by hand.
+- That different cells are numbered in Z-order, and that squares are skipped when they can be. No answer depends on either, and test/large.stet times the skipping.
+- The size of an index. test/size.stet limits the lists for the benchmark's ten million ads, and nearads.tests limits all the memory of three smaller indexes. The peak during a build is only measured by hand.
