@@ -1,6 +1,6 @@
 // Compares an index of millions of ads with a plain scan of them all. The argument is the number of
 // ads, of a million or more, or else two million.
-import nearads { Cursor, Index, Query }
+import nearads { Cursor, Index, Point, Query }
 import random
 import ../bench/market { Market, Search, ad_count_argument }
 
@@ -41,16 +41,36 @@ fn check_skipping(market: Market, index: Index, query: Query) {
   allowed = (Clock.monotonic() - plain_start) / 200
   halfway = index.search(query, match_count.ceil_div(2)).next
   for cursor in [none, halfway] {
-    // Of many tries, one is bound to run undisturbed.
-    var quickest = 1h
-    for _ in 0..100 {
-      start = Clock.monotonic()
-      if index.search(query, 20, after: cursor).hits.is_empty() { panic("a page is empty") }
-      quickest = min(quickest, Clock.monotonic() - start)
-    }
-
+    if index.search(query, 20, after: cursor).hits.is_empty() { panic("a page is empty") }
+    quickest = time_of_page(index, query, cursor)
     if quickest > allowed {
       panic("a page took {quickest}, which is more than {allowed}")
+    }
+  }
+}
+
+// Of many tries, one is bound to run undisturbed.
+fn time_of_page(index: Index, query: Query, cursor: Cursor? = none) -> Duration {
+  var quickest = 1h
+  for _ in 0..100 {
+    start = Clock.monotonic()
+    _ = index.search(query, 20, after: cursor)
+    quickest = min(quickest, Clock.monotonic() - start)
+  }
+
+  quickest
+}
+
+// One excluded word rules out every candidate, so the others needn't be looked up, wherever it is
+// in the query.
+fn check_exclusions(index: Index, near: Point) {
+  different = List.filled_by(500, i => "word{1000 + i}")
+  for others in [different.map(word => word[..]), List.filled(500, "word1000"[..])] {
+    query = Query { near, words: ["word30"] }
+    as_first = time_of_page(index, Query { ..query, without: query.words + others })
+    as_last = time_of_page(index, Query { ..query, without: others + query.words })
+    if as_last > as_first * 10 {
+      panic("a page took {as_last}, but {as_first} with its excluded words in another order")
     }
   }
 }
@@ -60,6 +80,7 @@ fn main() {
   index = market.index()
   var rng = random.new(3)
   check_skipping(market, index, Search.no_words.query(market.searcher(edit rng)))
+  check_exclusions(index, market.ads[0].at)
   for search in Search.all {
     for _ in 0..3 {
       query = search.query(market.searcher(edit rng))
