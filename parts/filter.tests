@@ -77,6 +77,40 @@ test "every pair of words, required and excluded" {
   }
 }
 
+fn Check.size(self) -> Size {
+  match @list {
+    :dense(list) => numbers_where(number => list.has(u32(number))).size
+    :sparse(list) => list.count
+  }
+}
+
+// The sizes of the lists that a candidate is looked up in, in the order that they're asked.
+fn Filter.check_sizes(self, is_required: Bool) -> List<Size> {
+  @checks.filter(check => check.is_required == is_required).map(check => check.size())
+}
+
+// What decides how long a search takes.
+fn Filter.plan(self) -> (Size?, Size, List<Size>, List<Size>, F32) {
+  lead_size: Size? = @lead?.count
+  (lead_size, @columns.size, @check_sizes(true), @check_sizes(false), @density)
+}
+
+test "order and repeats cost nothing, and the word that rules out the most ads is asked first" (
+  words: List<Term>,
+  without: List<Term>,
+) {
+  lists = sample_lists()
+  known = words.filter(word => word != :unknown)
+  filter = filter_of(lists, known, without) else panic("the words are known")
+  tidy = filter_of(
+    lists,
+    Term.all.filter(word => known.has(word)),
+    Term.all.filter(word => without.has(word)),
+  )
+  expect tidy?.plan() == filter.plan()
+  expect filter.check_sizes(true).is_sorted() and filter.check_sizes(false).reversed().is_sorted()
+}
+
 fn scan_of(words: [Term], ends: [u32], limits: Limits) -> (Progress, List<u32>) {
   lists = sample_lists()
   filter = filter_of(lists, words, []) else panic("the words are known")
