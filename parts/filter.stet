@@ -60,7 +60,7 @@ pub fn Filter.new(lists: WordLists, words: [Str], without: [Str]) -> Filter? {
 
   for word in words { lists.prefetch(word) }
   for word in without { lists.prefetch(word) }
-  required = try rarest_first(lists, words)
+  required = try required_words(lists, words)
 
   // The rarest word leads, and the likeliest to rule a candidate out is asked first.
   var filter = Filter {
@@ -102,18 +102,20 @@ pub fn Filter.new(lists: WordLists, words: [Str], without: [Str]) -> Filter? {
   }
 
   if signed is some(lead) { filter.add_shared_columns(lists, lead, required[1..]) }
-  for i, text in without {
+  excluded = excluded_words(lists, without)
+  for i, word in excluded {
     invariant filter.is_led_by(signed, lists)
     invariant every number, ad in lists.ads {
-      filter.accepts(u32(number)) == ad.matches(words, without[..i])
+      filter.accepts(u32(number))
+        == (ad.matches(words, []) and has_none(lists.contents, number, excluded[..i]))
     }
 
-    prove every ad in lists.ads {
-      ad.matches(words, without[..i + 1])
-        == (ad.matches(words, without[..i]) and not ad.words.has(text))
+    prove every number in 0..lists.ads.size {
+      has_none(lists.contents, number, excluded[..i + 1])
+        == (has_none(lists.contents, number, excluded[..i])
+          and not lists.contents.has(number, word.rank))
     }
 
-    word = lists.get(text) else continue
     filter.density *= 1.0 - lists.share_of(word)
     filter.add(lists, signed, word, is_required: false)
   }
@@ -121,8 +123,8 @@ pub fn Filter.new(lists: WordLists, words: [Str], without: [Str]) -> Filter? {
   filter
 }
 
-// Looks some words up, and drops their repeats. Returns none if one is in no ad.
-inline fn rarest_first(lists: WordLists, texts: [Str]) -> List<Word>? {
+// Looks required words up, and returns them rarest first. Returns none if one is in no ad.
+inline fn required_words(lists: WordLists, texts: [Str]) -> List<Word>? {
   claim match result {
     some(words) => {
       (every j, word in words {
@@ -145,19 +147,53 @@ inline fn rarest_first(lists: WordLists, texts: [Str]) -> List<Word>? {
     words.push(try lists.get(text))
   }
 
-  spec given = words
+  rarest_first(words)
+}
 
-  words.sort_with((a, b) => a.rank > b.rank)
-  proof repeats_are_dropped(words)
-  words.dedup_by(word => word.rank)
-  prove every word in given {
-    any kept in words { kept.rank == word.rank }
+// Looks excluded words up, and returns those that are in some ad, commonest first.
+inline fn excluded_words(lists: WordLists, texts: [Str]) -> List<Word> {
+  claim every word in result { lists.has(word) }
+  claim every number, ad in lists.ads {
+    has_none(lists.contents, number, result) == ad.matches([], texts)
   }
 
-  prove every kept in words {
+  var words = List<Word>()
+  for i, text in texts {
+    invariant every word in words { lists.has(word) }
+    invariant every number, ad in lists.ads {
+      has_none(lists.contents, number, words) == ad.matches([], texts[..i])
+    }
+
+    prove every ad in lists.ads {
+      ad.matches([], texts[..i + 1]) == (ad.matches([], texts[..i]) and not ad.words.has(text))
+    }
+
+    if lists.get(text) is some(word) { words.push(word) }
+  }
+
+  var excluded = rarest_first(words)
+  excluded.reverse()
+  excluded
+}
+
+// Sorts words and drops their repeats, so that how a query is written doesn't change its cost.
+inline fn rarest_first(take given: List<Word>) -> List<Word> {
+  claim every j, word in result {
+    every i in 0..j { result[i].rank > word.rank }
+  }
+
+  claim every word in given {
+    any kept in result { kept.rank == word.rank }
+  }
+
+  claim every kept in result {
     any word in given { kept == word }
   }
 
+  var words = given
+  words.sort_with((a, b) => a.rank > b.rank)
+  proof repeats_are_dropped(words)
+  words.dedup_by(word => word.rank)
   words
 }
 

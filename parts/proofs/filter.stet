@@ -6,6 +6,10 @@ spec fn has_all(contents: Contents, number: Int, words: [Word]) -> Bool {
   every word in words { contents.has(number, word.rank) }
 }
 
+spec fn has_none(contents: Contents, number: Int, words: [Word]) -> Bool {
+  every word in words { not contents.has(number, word.rank) }
+}
+
 spec fn Filter.is_led_by(self, signed: Word?, lists: WordLists) -> Bool {
   @ad_count == lists.ads.size
     and if signed is some(word) {
