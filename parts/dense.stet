@@ -20,6 +20,15 @@ pub fn DenseList.write(edit storage: [u8], numbers: [u32]) {
 
   claim is_bitmap(storage, numbers, 8 * storage.size)
 
+  DenseList.add(edit storage, numbers)
+}
+
+// Adds numbers to those that storage already has.
+pub inline fn DenseList.add(edit storage: [u8], numbers: [u32]) {
+  claim every at in 0..8 * storage.size {
+    bit_at(storage, at) == (bit_at(old storage, at) or numbers.any(listed => listed == at))
+  }
+
   for number in numbers { set_bit(edit storage, number) }
 }
 

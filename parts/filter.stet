@@ -6,9 +6,10 @@
 part proofs/filter
 
 import ./ad_table { AdTable }
-import ./bits { bit_at }
+import ./bits { bit_at, zeros_have_no_bits }
 import ./columns { Column, is_picked, picks }
 import ./contents { Contents }
+import ./dense { DenseList }
 import ./lists { AdList, Word, WordLists, is_rank_of }
 import ./signatures { bits_per_word, is_exact, sets_bit, shared_bit }
 import ./span { Span }
@@ -24,7 +25,7 @@ pub type Filter {
   columns: List<Column>,
   checks: List<Check>,
   pub readonly density: F32,
-  pub readonly ad_count: ProofOnly<Size>,
+  pub readonly ad_count: u32,
 }
   claim if @lead is some(lead) { lead.ad_count == @ad_count }
   claim every check in @checks { check.list.is_of(@ad_count) }
@@ -68,7 +69,7 @@ pub fn Filter.new(lists: WordLists, words: [Str], without: [Str]) -> Filter? {
     columns: [],
     checks: [],
     density: 1.0,
-    ad_count: proof_only(lists.ads.size),
+    ad_count: lists.ad_count,
   }
 
   var signed: Word? = none
@@ -365,7 +366,7 @@ pub simd fn Scanner.scan(
     proof entries_are_numbers(filter, @numbers, @pieces, tasks, progress.done)
   }
 
-  @sift(filter.checks, ads, proof_only(filter.ad_count))
+  @sift(filter.checks, ads, filter.ad_count)
   progress
 }
 
@@ -517,7 +518,7 @@ inline fn keep_inside(
 const few_candidates = 8
 
 // Keeps the numbers that are in each required word's list, and in no excluded one's.
-inline fn Scanner.sift(edit self, checks: [Check], ads: AdTable, ad_count: ProofOnly<Size>) {
+inline fn Scanner.sift(edit self, checks: [Check], ads: AdTable, ad_count: u32) {
   proved require (every check in checks { check.list.is_of(ad_count) })
     and every number in @numbers { number < ad_count }
   proved require @numbers.all_distinct(number => number)
@@ -527,8 +528,16 @@ inline fn Scanner.sift(edit self, checks: [Check], ads: AdTable, ad_count: Proof
     @numbers.has(number) == ((old @numbers).has(number) and passes(checks, number))
   }
 
-  var fetched = 0
+  // Lookups usually rule the candidates out soon. If they don't, a query with thousands of excluded
+  // words would make thousands for each, so they stop once a merge would have been quicker.
+  var fetched = 0, lookups_left = merge_cost(checks, ad_count)
   for i, check in checks {
+    if lookups_left < 0 and check.mergeable() is not none {
+      apply_merged(checks[i..], edit @numbers, ad_count)
+      break
+    }
+
+    lookups_left -= @numbers.size
     if i == fetched {
       fetched = if @numbers.size <= few_candidates { checks.size } else { i + 1 }
       for next in checks[i..fetched] {
@@ -549,10 +558,54 @@ inline fn Scanner.sift(edit self, checks: [Check], ads: AdTable, ad_count: Proof
       }
     }
 
-    check.apply(edit @numbers, ad_count)
+    check.apply(edit @numbers, proof_only(ad_count))
   }
 
   for number in @numbers { ads.prefetch(number) }
+}
+
+// The list of an excluded word, unless it's a bitmap already.
+inline fn Check.mergeable(self) -> SparseList? {
+  from self
+
+  if not @is_required and @list is :sparse(list) { list } else { none }
+}
+
+// About how many lookups take as long as a merge, which clears a bitmap and reads every entry.
+inline fn merge_cost(checks: [Check], ad_count: u32) -> Int {
+  Int(ad_count) / 64 + checks.sum(check => Int(check.mergeable()?.count else 0))
+}
+
+// Applies some checks, with those that can be merged as one bitmap.
+fn apply_merged(checks: [Check], edit numbers: List<u32>, ad_count: u32) {
+  proved require (every check in checks { check.list.is_of(ad_count) })
+    and every number in numbers { number < ad_count }
+  proved require numbers.all_distinct(number => number)
+
+  claim numbers.all_distinct(number => number)
+  claim every number: u32 {
+    numbers.has(number) == ((old numbers).has(number) and passes(checks, number))
+  }
+
+  var excluded = List.filled(DenseList.size_for(ad_count), u8(0))
+  proof zeros_have_no_bits(excluded, 0)
+  for i, check in checks {
+    invariant excluded.size == DenseList.size_for(ad_count)
+    invariant numbers.all_distinct(number => number)
+      and every number in numbers { number < ad_count }
+    invariant every number: u32 {
+      (numbers.has(number) and not bit_at(excluded, number))
+        == ((old numbers).has(number) and passes(checks[..i], number))
+    }
+
+    match check.mergeable() {
+      some(list) => DenseList.add(edit excluded, list.decoded())
+      none => check.apply(edit numbers, proof_only(ad_count))
+    }
+  }
+
+  merged = DenseList(excluded)
+  keep(edit numbers, number => not merged.has(number))
 }
 
 inline fn Check.apply(self, edit numbers: List<u32>, ad_count: ProofOnly<Size>) {

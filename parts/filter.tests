@@ -77,6 +77,15 @@ test "every pair of words, required and excluded" {
   }
 }
 
+test "merged checks keep the same ads as separate ones" (words: List<Term>, without: List<Term>) {
+  lists = sample_lists()
+  filter = filter_of(lists, words.first_items(2), without) else return
+  var merged = numbers_where(_ => true), separate = numbers_where(_ => true)
+  apply_merged(filter.checks, edit merged, ad_count)
+  for check in filter.checks { check.apply(edit separate, proof_only(ad_count)) }
+  expect merged == separate
+}
+
 fn Check.size(self) -> Size {
   match @list {
     :dense(list) => numbers_where(number => list.has(u32(number))).size
@@ -167,13 +176,7 @@ fn bitmap_of(numbers: [u32], size: u32) -> List<u8> {
 
 // The numbers that a scan of the last 3,000 ads finds, counted back from the last.
 fn found_at_the_end(take lead: SparseList?, take chosen: List<Column>, check: Check) -> List<Int> {
-  filter = Filter {
-    lead,
-    columns: chosen,
-    checks: [check],
-    density: 1.0,
-    ad_count: proof_only(most_ads),
-  }
+  filter = Filter { lead, columns: chosen, checks: [check], density: 1.0, ad_count: most_ads }
 
   spans = [
     Span { start: most_ads - 1001, end: most_ads },

@@ -40,7 +40,7 @@ const offset_bits = 49
 
 // Each tier is allocated as the build reaches it, when the ones before have freed some memory.
 pub type WordLists {
-  ad_count: u32,
+  pub readonly ad_count: u32,
   spellings: Spellings,
   words: KeyTable<Word>,
   tiers: List<List<u8>>,

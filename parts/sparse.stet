@@ -406,6 +406,15 @@ pub inline fn SparseList.decode(self, span: Span, edit entries: [u32]) {
   }
 }
 
+// Decodes the whole list.
+pub fn SparseList.decoded(self) -> List<u32> {
+  claim result == @numbers
+
+  var entries = List.filled_by(@count, entry => u32(entry))
+  @decode(Span { start: 0, end: 0 }, edit entries)
+  entries
+}
+
 // These start the reads of the functions above.
 
 pub inline fn SparseList.prefetch_bucket(self, number: u32) {

@@ -11,6 +11,7 @@ fn stored(numbers: [u32], ad_count: u32) -> List<u8> {
 fn expect_reads_back(numbers: [u32], ad_count: u32, span: Span) {
   storage = stored(numbers, ad_count)
   list = SparseList(storage, u32(numbers.size), ad_count, proof_only(numbers))
+  expect list.decoded() == numbers
   expected = numbers.filter(number => span.start <= number < span.end)
   if span.size() >= 1 {
     entries = list.entries_around(span)
