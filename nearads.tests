@@ -1,3 +1,4 @@
+import parallel
 import random
 import sim
 import ./model { PlainAd, plain_search }
@@ -207,6 +208,14 @@ test "a town agrees with the plain version" (seed: u32) {
   for _ in 0..10 {
     expect_agrees(index, ads, town_query(edit rng), 1 + rng.below(30))
   }
+}
+
+test "searches that run at once get the same pages as they do alone" {
+  var rng = random.new(1)
+  index = index_of(town(edit rng, 800), 8)
+  queries = List.filled_by(200, _ => town_query(edit rng))
+  expect parallel.map(queries, query => index.search(query, 20).hits)
+    == queries.map(query => index.search(query, 20).hits)
 }
 
 // A city has enough ads for lists with signatures, and more words than have exact bits. Some words

@@ -1,0 +1,127 @@
+// Compares indexes of odd shapes and sizes with a plain scan. The proofs only cover calls that
+// return, so this is mainly a search for a panic or a hang. The argument is the number of indexes.
+import math { tau }
+import nearads { Builder, Cursor, Hit, Index, Point, Query }
+import random
+
+const edge = 0x7fff_ffff
+const middle = 1 << 30
+
+// These are the sizes of a leaf, a batch, a chunk, a round of batches and a sorted run.
+const boundaries = [64, 1 << 10, 1 << 14, 1 << 15, 1 << 17]
+
+type Shape = square | one_cell | ring | diagonal | corners | powers_of_two | with_outlier
+type Wording = zipf | even | together | local
+
+// An ad's words are positions in a vocabulary.
+data PlainAd { id: Int, at: Point, words: List<Int> }
+
+fn whole(number: F64) -> Int { number.to_int() else panic("the numbers are finite") }
+
+// A number below end, which is as likely to have one count of digits as another.
+fn skewed(edit rng: random.Rng, end: Int) -> Int {
+  min(whole(F64(end + 1).pow(rng.float())), end) - 1
+}
+
+fn point_in(edit rng: random.Rng, shape: Shape, side: Int) -> Point {
+  (across, up, angle) = (rng.below(side), rng.below(side), tau * rng.float())
+  (x, y) = match shape {
+    :one_cell => (middle, middle)
+    :ring => (middle + whole(F64(side) * angle.cos()), middle + whole(F64(side) * angle.sin()))
+    :diagonal => (middle + across, middle - across)
+    :corners => (across % 2 * edge, up % 2 * edge)
+    :powers_of_two => (1 << (across % 31), 1 << (up % 31))
+    :with_outlier if rng.chance(0.001) => (0, edge)
+    :square | :with_outlier => (middle + across, middle + up)
+  }
+
+  Point { x: i32(x), y: i32(y) }
+}
+
+fn drawn_ads(edit rng: random.Rng, word_count: Size) -> List<PlainAd> {
+  near_boundary = boundaries[rng.below(boundaries.size)] + rng.between(-1, 1)
+  count = if rng.chance(0.2) { near_boundary } else { skewed(edit rng, 50_000) }
+  (shape, wording) =
+    (Shape.all[rng.below(Shape.all.size)], Wording.all[rng.below(Wording.all.size)])
+  (side, most_words) =
+    (1 + skewed(edit rng, middle - 1), skewed(edit rng, 4 + 400_000 / (count + 1)))
+
+  // An odd step gives different ids, even when they wrap around.
+  id_step = [1, -1, 0x1e37_79b9_7f4a_7c15][rng.below(3)]
+  List.filled_by(count, i => {
+    (at, topic) = (point_in(edit rng, shape, side), skewed(edit rng, word_count))
+    words = List.filled_by(rng.below(most_words + 2), k => match wording {
+      :zipf => skewed(edit rng, word_count)
+      :even => rng.below(word_count)
+      :together => (topic + k) % word_count
+      :local => (Int(at.x) * 8 / side + skewed(edit rng, 30)) % word_count
+    })
+
+    PlainAd { id: i *% id_step, at, words }
+  })
+}
+
+fn plain_search(ads: [PlainAd], near: Point, words: [Int], without: [Int]) -> List<Hit> {
+  excluded = Set.of(without)
+  ads
+    .filter(ad => words.all(word => ad.words.has(word)))
+    .filter(ad => not ad.words.any(word => excluded.has(word)))
+    .map(ad => {
+      (across, up) = (Int(ad.at.x) - near.x, Int(ad.at.y) - near.y)
+      Hit { id: ad.id, at: ad.at, squared_distance: across * across + up * up }
+    })
+    .sorted_by(hit => (hit.squared_distance, hit.id))
+}
+
+// Whether a few pages of drawn sizes, and then one with all the rest, are the expected hits.
+fn pages_agree(edit rng: random.Rng, index: Index, query: Query, expected: [Hit]) -> Bool {
+  var shown = List<Hit>(), cursor: Cursor? = none
+  for turn in 0..6 {
+    limit = if turn == 5 { Int.max_value() } else { 1 + skewed(edit rng, expected.size + 1) }
+    page = index.search(query, limit, after: cursor)
+    shown.extend(page.hits)
+    cursor = page.next else return shown == expected
+  }
+
+  false
+}
+
+fn check(seed: Int) {
+  var rng = random.new(seed), builder = Builder()
+
+  // The first word is empty, and some of the others are too long to pack in a key.
+  vocabulary = List.filled_by(1 + skewed(edit rng, 100_000), i => "é{i}".repeat(i % 5 + min(i, 1)))
+  ads = drawn_ads(edit rng, vocabulary.size)
+  for ad in ads {
+    builder.add(ad.id, ad.at, ad.words.map(word => vocabulary[word][..]))
+  }
+
+  index = builder.build()
+  for _ in 0..6 {
+    near = point_in(edit rng, [Shape.one_cell, :corners, :square][rng.below(3)], middle)
+    own = rng.choice(ads)?.words else []
+    words = rng.sample(own, min(skewed(edit rng, 6), own.size))
+    without =
+      List.filled_by(skewed(edit rng, [2, 1000][rng.below(2)]), _ => rng.below(vocabulary.size))
+    query = Query {
+      near,
+      words: words.map(word => vocabulary[word][..]),
+      without: without.map(word => vocabulary[word][..]),
+    }
+
+    if not pages_agree(edit rng, index, query, plain_search(ads, near, words, without)) {
+      Log.line("the seed is {seed}")
+      panic("a search differs from the plain scan")
+    }
+  }
+}
+
+fn main() {
+  count = match Env.args() {
+    [] => 500
+    [given] if given.to_int() is some(n) => n
+    else => panic("the only argument is the number of indexes")
+  }
+
+  for seed in 0..count { check(seed) }
+}
