@@ -6,7 +6,7 @@
 part proofs/filter
 
 import ./ad_table { AdTable }
-import ./bits { bit_at, zeros_have_no_bits }
+import ./bits { bit_at }
 import ./columns { Column, is_picked, picks }
 import ./contents { Contents }
 import ./dense { DenseList }
@@ -105,7 +105,6 @@ pub fn Filter.new(lists: WordLists, words: [Str], without: [Str]) -> Filter? {
   if signed is some(lead) { filter.add_shared_columns(lists, lead, required[1..]) }
   excluded = excluded_words(lists, without)
   for i, word in excluded {
-    invariant filter.is_led_by(signed, lists)
     invariant every number, ad in lists.ads {
       filter.accepts(u32(number))
         == (ad.matches(words, []) and has_none(lists.contents, number, excluded[..i]))
@@ -163,10 +162,6 @@ inline fn excluded_words(lists: WordLists, texts: [Str]) -> List<Word> {
     invariant every word in words { lists.has(word) }
     invariant every number, ad in lists.ads {
       has_none(lists.contents, number, words) == ad.matches([], texts[..i])
-    }
-
-    prove every ad in lists.ads {
-      ad.matches([], texts[..i + 1]) == (ad.matches([], texts[..i]) and not ad.words.has(text))
     }
 
     if lists.get(text) is some(word) { words.push(word) }
@@ -588,9 +583,7 @@ fn apply_merged(checks: [Check], edit numbers: List<u32>, ad_count: u32) {
   }
 
   var excluded = List.filled(DenseList.size_for(ad_count), u8(0))
-  proof zeros_have_no_bits(excluded, 0)
   for i, check in checks {
-    invariant excluded.size == DenseList.size_for(ad_count)
     invariant numbers.all_distinct(number => number)
       and every number in numbers { number < ad_count }
     invariant every number: u32 {
