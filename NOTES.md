@@ -2,6 +2,9 @@
 
 ## Open questions
 SPEC.md is a short brief. These are the choices made where it's silent.
+- **Must paging never repeat an ad, even across a rebuild?** It can today, if the ad has moved from before the cursor to past it, and one that moves the other way is missed. The alternative is to refuse a cursor from another index, which would end everyone's paging at each rebuild.
+- **May a cursor show where the searcher is?** Its text has their exact point, so a shared link gives that away. A hash of the point would only hide it from a casual reader, so a caller who cares has to encrypt the text or round the point.
+- **How compressed must the lists be?** With their signatures they take about 8 bytes an entry, which is twice a plain list of 32-bit numbers. Without them they'd take under a third of that, and searches would be three or four times as slow.
 - **How large is the grid?** It's flat, with 2^31 cells a side, which is the most for which a squared distance fits in an Int. The caller turns latitude and longitude into cells. The edges don't wrap around.
 - **Which of two equally near ads comes first?** The one with the lower id.
 - **When are two words the same?** When their bytes are. Splitting text, and folding case and accents, are left to the caller.
@@ -20,4 +23,4 @@ SPEC.md is a short brief. These are the choices made where it's silent.
 ## Other rules
 - A cursor only works at the point where its search began, so someone who is walking has to keep the first page's point.
 - A cursor doesn't record its query's words. With other words, it returns their matches from the same distance on.
-- In a rebuilt index, a new ad that's nearer than the cursor isn't shown, and an ad that has moved farther away may be shown again.
+- In a rebuilt index, a new ad that's nearer than the cursor isn't shown.

@@ -35,7 +35,7 @@ That prints `ad 2, 25` and `ad 1, 800000`. demo/main.stet is a longer program, w
 
 - **Points** are cells of a flat grid, with coordinates from 0 to 2^31 - 1. You choose the projection and the size of a cell. `Coordinate.of(n)` checks a number from outside.
 - **Words** are compared byte for byte, so fold case and accents the same way in ads and queries.
-- **Cursors** hold a distance and an id, so they still work after the index is rebuilt.
+- **Cursors** hold a distance and an id, so they still work after the index is rebuilt. But an ad that has moved past the cursor is then shown again, or missed.
 - **Cores.** `add` and `build` use every idle core. A search uses only its caller's, and any number can run at once.
 
 ## How it works
@@ -44,6 +44,8 @@ Ads are numbered in Z-order, so each square of the map has a consecutive range o
 A search opens squares from nearest to farthest, and takes as many at a time as are likely to fill the page. It skips those that earlier pages have used up, and splits those where its words' frequencies suggest many matches. In the rest, it scans the entries of its rarest word. It drops a square where a required word has no entries without reading any of its ads, and splits one that turns out to be crowded.
 
 A list of 64 entries or more also has a 64-bit signature of each ad's commoner words, stored as 64 columns of bits. A search reads the few columns for its other words, which rule out most entries, and only looks the rest up in those words' lists. Signatures are 70% of the lists' size, and make searching three or four times as fast.
+
+The order of a query's words makes no difference, and nor do repeats. Excluded words are looked up commonest first. Once that has taken as long as reading their whole lists would, the rest are merged into one bitmap.
 
 ## Speed
 bench/load.stet adds ten million ads of 5 to 20 words each, and runs a million searches, which come to 1.3 million pages of 20. On four cores of an AMD EPYC:
@@ -54,7 +56,7 @@ bench/load.stet adds ten million ads of 5 to 20 words each, and runs a million s
 | Building the index | 0.85 s, or 2.6 s on one core |
 | Searching, on one core | 3.9 s, or 3 µs a page |
 
-The lists take 975 MB, and the whole index about 1.1 GB. The benchmark peaks at 1.3 GB.
+The lists take 975 MB, and the whole index about 1.1 GB. The benchmark peaks at 1.3 GB. A builder holds 24 bytes for each word of its latest 32,768 ads, repeats included, so very long ads need much more room to add than to keep.
 
 bench/main.stet times single kinds of search, on ten million ads of ten words each. These are the median times for a page of 20:
 
@@ -68,7 +70,7 @@ bench/main.stet times single kinds of search, on ten million ads of ten words ea
 | Two words that are each in half the ads, but never together | 62 µs |
 | Five words that are each in about 3% of ads, with one match in all | 4 µs |
 
-At worst, a page reads every candidate. That happens if the ads form a ring around the searcher, and takes 7 ms for 1.5 million of them. Signatures fill up if ads have hundreds of words, and then they take room and save little.
+At worst, a page reads every candidate. That happens if the excluded words rule nearly all of them out, or if the ads form a ring around the searcher, which takes 7 ms for 1.5 million of them. Excluding all the 5,000 sellers of ten million ads takes 1.4 s, so limit the size of a query from a stranger. Signatures fill up if ads have hundreds of words, and then they take room and save little.
 
 ## What's proved
 These hold for any ads, words and queries, from `add` through `build` to `search`. The claims are in nearads.stet and proved.stet.
@@ -101,7 +103,8 @@ They rest on claims about each part, so a change that breaks one is reported the
 - Indexes and sums that aren't proved safe are checked as they're used.
 
 ## What's only tested
-- That `add`, `build` and `search` finish without a panic. The search is compared with a plain scan, page by page, on generated ads and queries, on two million ads in test/large.stet, and on the benchmark's kind of load in test/country.stet.
+- That `add`, `build` and `search` finish without a panic. The search is compared with a plain scan, page by page, on generated ads and queries, on two million ads in test/large.stet, on odd shapes and sizes in test/shapes.stet, and on the benchmark's kind of load in test/country.stet.
 - The same at large sizes. test/many_words.stet has more than 2^24 different words. Lists, scans and the sort by word are tested at the limit of 2^32 - 1 ads, but a whole index of that size would need some 140 GB to build, and has never been run. The largest is 300 million ads, in slow/many_ads.stet, which has to be run by hand.
 - That different cells are numbered in Z-order, and that squares are skipped when they can be. No answer depends on either, and test/large.stet times the skipping.
+- That a long list of excluded words doesn't stall a search, which test/large.stet and test/long_queries.stet time.
 - The size of an index. test/size.stet limits the lists for the benchmark's ten million ads, and nearads.tests limits all the memory of three smaller indexes. The peak during a build is only measured by hand.

@@ -1,4 +1,4 @@
-// Times the load in TICKET.md. The arguments are the numbers of ads and of searches, or else ten
+// Times a whole country's load. The arguments are the numbers of ads and of searches, or else ten
 // million and a million. Making up the ads and the searches isn't timed.
 import nearads { Builder, Cursor, Index, Query }
 import parallel
