@@ -1,4 +1,4 @@
-// Makes up the country that TICKET.md describes. Each ad follows from its id alone, so the ads
+// Makes up a country, with its ads and searches. Each ad follows from its id alone, so the ads
 // needn't be kept, and a benchmark's memory is nearly all the package's.
 import nearads { Point }
 import random
