@@ -106,5 +106,5 @@ They rest on claims about each part, so a change that breaks one is reported the
 - That `add`, `build` and `search` finish without a panic. The search is compared with a plain scan, page by page, on generated ads and queries, on two million ads in test/large.stet, on odd shapes and sizes in test/shapes.stet, and on the benchmark's kind of load in test/country.stet.
 - The same at large sizes. test/many_words.stet has more than 2^24 different words. Lists, scans and the sort by word are tested at the limit of 2^32 - 1 ads, but a whole index of that size would need some 140 GB to build, and has never been run. The largest is 300 million ads, in slow/many_ads.stet, which has to be run by hand.
 - That different cells are numbered in Z-order, and that squares are skipped when they can be. No answer depends on either, and test/large.stet times the skipping.
-- That a long list of excluded words doesn't stall a search, which test/large.stet and test/long_queries.stet time.
+- That a long list of excluded words doesn't stall a search, which test/large.stet and test/long_queries.sh time.
 - The size of an index. test/size.stet limits the lists for the benchmark's ten million ads, and nearads.tests limits all the memory of three smaller indexes. The peak during a build is only measured by hand.
