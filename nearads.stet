@@ -3,17 +3,12 @@
 
 pub module
 
-import ./parts/ad_log { Ad, AdLog, have_different_ids }
-import ./parts/ad_table { AdTable }
-import ./parts/curve { curve_order, is_numbering }
-import ./parts/filter { Filter }
+import ./parts/catalog { Catalog, Request }
 import ./parts/grid
-import ./parts/lists { WordLists }
 import ./parts/rank { Rank, before_all }
-import ./parts/search
+import ./parts/segment { Intake, Segment }
 import ./parts/shortlist
-import ./parts/squares { LeafSize, SquareTree, has_cells_by_id }
-import ./parts/word_log { WordLog, Wording }
+import ./parts/squares { LeafSize }
 
 // A column or a row of the grid, from 0 to 2^31 - 1.
 pub type Coordinate = grid.Coordinate
@@ -27,14 +22,15 @@ pub type Hit = shortlist.Hit
 // An ad as it was given to `add`. Only claims use this.
 pub data Listing { id: Int, at: Point, words: List<Text> }
 
-spec fn listings(ads: [Ad], wordings: [Wording]) -> List<Listing> {
-  claim result.size == min(ads.size, wordings.size)
-  claim every i, ad in result {
-    ad == Listing { id: ads[i].id, at: ads[i].at, words: wordings[i].words }
+spec fn listings(ads: Catalog) -> List<Listing> {
+  claim result.size == ads.size() and result.all_distinct(ad => ad.id)
+  claim every ad in result {
+    ads.get(ad.id) is some(entry) and entry.at == ad.at and entry.words == ad.words
   }
 
-  range_list(0, min(ads.size, wordings.size))
-    .map(i => Listing { id: ads[i].id, at: ads[i].at, words: wordings[i].words })
+  claim every id, entry in ads { result.has(Listing { id, at: entry.at, words: entry.words }) }
+
+  ads.entry_list().map(ad => Listing { id: ad.key, at: ad.value.at, words: ad.value.words })
 }
 
 // Ads are numbered in 32 bits.
@@ -52,16 +48,15 @@ AddError is Shown {
 }
 
 // Collects ads, in any order.
-pub type Builder { log: AdLog, words: WordLog }
-  claim @words.ads.size == @log.ads.size
+pub type Builder { intake: Intake }
 
 // The ads so far, in the order that they were added.
-pub spec fn Builder.ads(self) -> List<Listing> { listings(@log.ads, @words.ads) }
+pub spec fn Builder.ads(self) -> List<Listing> { listings(@intake.ads) }
 
 pub fn Builder.new() -> Builder {
   claim result.ads() == []
 
-  Builder { log: AdLog(), words: WordLog() }
+  Builder { intake: Intake() }
 }
 
 // Adds an ad. Words are compared byte for byte, and repeating one makes no difference.
@@ -70,10 +65,9 @@ pub fn Builder.add(edit self, id: Int, at: Point, words: [Str]) fails AddError {
   claim if fails { identical(self, old self) }
   claim if succeeds { @ads() == old @ads() + [Listing { id, at, words }] }
 
-  if @log.has(id) { fail :duplicate_id(id) }
-  if @log.ads.size >= max_ads { fail :full }
-  @log.add(Ad { id, at })
-  @words.add(words)
+  if @intake.has(id) { fail :duplicate_id(id) }
+  if @intake.size() >= max_ads { fail :full }
+  @intake.add(id, at, words)
 }
 
 // The builder's memory is freed as the index grows. A caller that goes on using the builder gives
@@ -94,42 +88,20 @@ pub spec fn are_the_same(ads: [Listing], others: [Listing]) -> Bool {
 fn Builder.build_with(take self, leaf_size: LeafSize) -> Index {
   claim are_the_same(result.ads(), @ads())
 
-  spec (given, wordings) = (@ads(), @words.ads)
-  Builder { log, words } = take self
-  (ads, order) = numbered(log)
-  spec positions = order
-  index = Index {
-    tree: SquareTree(ads, leaf_size),
-    lists: WordLists(words.finish(), order, proof_only(wordings)),
-  }
-
-  prove every number, position in positions { index.ads()[number] == given[position] }
-  proof pigeonhole_in_range(positions, position => position, 0, given.size)
-  index
-}
-
-// Returns the ads by number, and the position at which each was added.
-fn numbered(take log: AdLog) -> (AdTable, List<u32>) {
-  claim is_numbering(result.1, log.ads.size)
-    and result.0.all == result.1.map(position => log.ads[position])
-  claim have_different_ids(result.0.all) and has_cells_by_id(result.0.all)
-
-  order = curve_order(log.ads)
-  (AdTable(log.ads, order), order)
+  Index { segment: Segment(take @intake, leaf_size) }
 }
 
 // A fixed set of ads, ready to search.
-pub type Index { tree: SquareTree, lists: WordLists }
-  claim @lists.ads.size == @tree.ads.size
+pub type Index { segment: Segment }
 
 pub spec fn Index.ads(self) -> List<Listing> {
   claim result.all_distinct(ad => ad.id)
 
-  listings(@tree.ads.all, @lists.ads)
+  listings(@segment.ads)
 }
 
 // The size of the compressed lists, without the words themselves.
-pub fn Index.list_bytes(self) -> Size { @lists.byte_count() }
+pub fn Index.list_bytes(self) -> Size { @segment.list_bytes() }
 
 // An ad matches if it has all of words and none of without. Either may be empty.
 pub data Query { near: Point, words: List<Str> = [], without: List<Str> = [] }
@@ -238,16 +210,15 @@ pub fn Index.search(self, query: Query, limit: PageSize, after: Cursor? = none) 
   }
 
   if after is some(cursor) and cursor.near != query.near { fail CursorFromElsewhere {} }
-  prove every number, ad in @ads() {
-    query.matches(ad) == @lists.ads[number].matches(query.words, query.without)
-      and query.hit_for(ad) == shortlist.hit_of(@tree.ads.all[number], query.near)
-  }
+  var hits = @segment.nearest(Request {
+    near: query.near,
+    words: query.words,
+    without: query.without,
+    after: after?.last else before_all,
+    // One hit more than the page holds shows whether there's another page.
+    count: min(limit, max_ads) + 1,
+  })
 
-  filter = Filter(@lists, query.words, query.without) else return Page { hits: [], next: none }
-
-  // One hit more than the page holds shows whether there's another page.
-  count = min(limit, max_ads) + 1
-  var hits = search.nearest(@tree, filter, query.near, after?.last else before_all, count)
   prove every hit in hits {
     any ad in @ads() { query.matches(ad) and hit == query.hit_for(ad) }
   }
