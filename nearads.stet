@@ -91,7 +91,7 @@ fn Builder.build_with(take self, leaf_size: LeafSize) -> Index {
   Index { segment: Segment(take @intake, leaf_size) }
 }
 
-// A fixed set of ads, ready to search.
+// Ads that are ready to search. They can be changed one at a time.
 pub type Index { segment: Segment }
 
 pub spec fn Index.ads(self) -> List<Listing> {
@@ -102,6 +102,21 @@ pub spec fn Index.ads(self) -> List<Listing> {
 
 // The size of the compressed lists, without the words themselves.
 pub fn Index.list_bytes(self) -> Size { @segment.list_bytes() }
+
+pub data UnknownId { id: Int }
+
+UnknownId is Shown {
+  fn text(self) -> Text { "there's no ad with the id {@id}" }
+}
+
+// Removes an ad, and frees its id.
+pub fn Index.remove(edit self, id: Int) fails UnknownId {
+  claim fails == not (old @ads()).any(ad => ad.id == id)
+  claim if fails { @ads() == old @ads() }
+  claim every ad: Listing { @ads().has(ad) == ((old @ads()).has(ad) and ad.id != id) }
+
+  if not @segment.remove(id) { fail UnknownId { id } }
+}
 
 // An ad matches if it has all of words and none of without. Either may be empty.
 pub data Query { near: Point, words: List<Str> = [], without: List<Str> = [] }

@@ -210,6 +210,21 @@ test "a town agrees with the plain version" (seed: u32) {
   }
 }
 
+test "a town agrees with the plain version as its ads are removed" (seed: u32) {
+  var rng = random.new(seed)
+  var ads = town(edit rng, 200 + rng.below(600))
+  var index = index_of(ads, [2, 8, 64][rng.below(3)])
+  while not ads.is_empty() {
+    for _ in 0..rng.between(1, ads.size) {
+      id = ads.swap_remove(rng.below(ads.size)).id
+      index.remove(id)
+      expect index.remove(id) fails UnknownId { id }
+    }
+
+    expect_agrees(index, ads, town_query(edit rng), 1 + rng.below(30))
+  }
+}
+
 test "searches that run at once get the same pages as they do alone" {
   var rng = random.new(1)
   index = index_of(town(edit rng, 800), 8)

@@ -217,7 +217,18 @@ inline fn Filter.add(
     return
   }
 
-  list = lists.list_of(word)
+  @add_list(lists.list_of(word), is_required)
+}
+
+// Narrows the filter to the ads that are in a list, or to those that aren't.
+pub inline fn Filter.add_list(edit self, take list: AdList, is_required: Bool) {
+  proved require list.is_of(@ad_count)
+
+  claim @ad_count == old @ad_count and identical(@lead, old @lead)
+  claim every number in 0..@ad_count {
+    @accepts(number) == ((old self).accepts(number) and list.has(number) == is_required)
+  }
+
   if @lead is none and list is :dense(dense) {
     @columns.push(Column(dense.bitmap, is_required))
   } else {

@@ -1,14 +1,18 @@
 // Some ads that were numbered and listed together.
 
+import parallel
 import ./ad_log { Ad, AdLog, have_different_ids }
 import ./ad_table { AdTable }
+import ./bits { bit_at }
 import ./catalog { Catalog, Entry, Request, have_same_words }
 import ./curve { curve_order, is_numbering }
+import ./dense { DenseList }
 import ./filter { Filter }
 import ./grid { Point }
 import ./lists { WordLists }
 import ./search
 import ./shortlist { Hit }
+import ./sparse { padding }
 import ./squares { LeafSize, SquareTree, has_cells_by_id }
 import ./word_log { WordLog, Wording }
 
@@ -55,12 +59,38 @@ pub fn Intake.add(edit self, id: Int, at: Point, words: [Str]) {
   @ads = proof_only(@ads.with_entry(id, Entry { at, words }))
 }
 
-pub type Segment { tree: SquareTree, lists: WordLists, pub readonly ads: ProofOnly<Catalog> }
+// A removed ad keeps its number and its entries, and has its bit set in removed. That and by_id are
+// empty until they're needed, so an index that's never changed doesn't pay for them.
+pub type Segment {
+  tree: SquareTree,
+  lists: WordLists,
+  by_id: List<u32> = [],
+  removed: List<u8> = [],
+  pub readonly ads: ProofOnly<Catalog>,
+}
   claim @lists.ads.size == @tree.ads.size
-  claim every number, ad in @tree.ads.all { is_listed(ad, @lists.ads[number], @ads) }
+  claim @by_id.size == 0 or are_by_id(@by_id, @tree.ads.all)
+  claim every number, ad in @tree.ads.all {
+    if bit_at(@removed, number) {
+      not @ads.has(ad.id)
+    } else {
+      is_listed(ad, @lists.ads[number], @ads)
+    }
+  }
   claim every id, _ in @ads {
     any ad in @tree.ads.all { ad.id == id }
   }
+
+// Whether some numbers are those of all the ads, in order of id.
+spec fn are_by_id(numbers: [u32], ads: [Ad]) -> Bool {
+  (every number in numbers { number < ads.size })
+    and (every number in 0..ads.size {
+      any listed in numbers { listed == number }
+    })
+    and every j in 0..numbers.size {
+      every i in 0..j { ads[numbers[i]].id <= ads[numbers[j]].id }
+    }
+}
 
 // The intake's memory is freed as the segment grows.
 pub fn Segment.new(take intake: Intake, leaf_size: LeafSize) -> Segment {
@@ -92,6 +122,47 @@ pub fn Segment.list_bytes(self) -> Size { @lists.byte_count() }
 pub fn Segment.nearest(self, request: Request) -> List<Hit> {
   claim request.is_answered_by(result, @ads)
 
-  filter = Filter(@lists, request.words, request.without) else return []
+  var filter = Filter(@lists, request.words, request.without) else return []
+  if not @removed.is_empty() {
+    filter.add_list(:dense(DenseList(@removed)), is_required: false)
+  }
+
   search.nearest(@tree, filter, request.near, request.after, request.count)
+}
+
+// Returns the number of the ad with an id, unless it isn't here or has been removed.
+fn Segment.number_of(edit self, id: Int) -> u32? {
+  claim identical(self, Segment { ..old self, by_id: @by_id })
+  claim (result is not none) == @ads.has(id)
+  claim if result is some(number) { number < @tree.ads.size and @tree.ads.all[number].id == id }
+
+  if @by_id.is_empty() { @by_id = numbers_by_id(@tree.ads) }
+  number = try @by_id.get(@by_id.partition_point(other => @tree.ads.id(other) < id))
+  if @tree.ads.id(number) == id and not @is_removed(number) { number } else { none }
+}
+
+fn numbers_by_id(ads: AdTable) -> List<u32> {
+  claim are_by_id(result, ads.all)
+
+  var numbers = List.filled_by(ads.size, number => u32(number))
+  parallel.sort_by_int(edit numbers, number => ads.id(number))
+  numbers
+}
+
+fn Segment.is_removed(self, number: u32) -> Bool {
+  claim result == bit_at(@removed, number)
+
+  not @removed.is_empty() and DenseList(@removed).has(number)
+}
+
+// Returns whether the ad was here.
+pub fn Segment.remove(edit self, id: Int) -> Bool {
+  claim result == (old @ads).has(id)
+  claim identical(@ads, if result { (old @ads).without(id) } else { old @ads })
+
+  number = @number_of(id) else return false
+  @removed.grow_to(DenseList.size_for(@tree.ads.size) + padding, 0)
+  DenseList.add(edit @removed, [number])
+  @ads = proof_only(@ads.without(id))
+  true
 }
