@@ -1,14 +1,15 @@
 // A search index for classified ads, which returns the nearest ads that have some words and lack
-// others. Add the ads to a Builder, build an Index from it, and search that.
+// others. Add the ads to a Builder, build an Index from it, and then search and change that.
 
 pub module
 
-import ./parts/catalog { Catalog, Request }
+import ./parts/catalog { Catalog, Request, Time }
 import ./parts/grid
 import ./parts/rank { Rank, before_all }
-import ./parts/segment { Intake, Segment }
+import ./parts/segment { Intake }
 import ./parts/shortlist
 import ./parts/squares { LeafSize }
+import ./parts/store { Store }
 
 // A column or a row of the grid, from 0 to 2^31 - 1.
 pub type Coordinate = grid.Coordinate
@@ -19,18 +20,21 @@ pub type Point = grid.Point
 // An ad that a search found. Its fields are id, at and squared_distance.
 pub type Hit = shortlist.Hit
 
-// An ad as it was given to `add`. Only claims use this.
+// An ad as it was last given. Only claims use this.
 pub data Listing { id: Int, at: Point, words: List<Text> }
 
 spec fn listings(ads: Catalog) -> List<Listing> {
   claim result.size == ads.size() and result.all_distinct(ad => ad.id)
   claim every ad in result {
-    ads.get(ad.id) is some(entry) and entry.at == ad.at and entry.words == ad.words
+    ads.get(ad.id) is some(entry) and entry.placement.at == ad.at and entry.words == ad.words
   }
 
-  claim every id, entry in ads { result.has(Listing { id, at: entry.at, words: entry.words }) }
+  claim every id, entry in ads {
+    result.has(Listing { id, at: entry.placement.at, words: entry.words })
+  }
 
-  ads.entry_list().map(ad => Listing { id: ad.key, at: ad.value.at, words: ad.value.words })
+  ads.entry_list()
+    .map(ad => Listing { id: ad.key, at: ad.value.placement.at, words: ad.value.words })
 }
 
 // Ads are numbered in 32 bits.
@@ -88,20 +92,42 @@ pub spec fn are_the_same(ads: [Listing], others: [Listing]) -> Bool {
 fn Builder.build_with(take self, leaf_size: LeafSize) -> Index {
   claim are_the_same(result.ads(), @ads())
 
-  Index { segment: Segment(take @intake, leaf_size) }
+  Index { store: Store(take @intake, leaf_size) }
 }
 
 // Ads that are ready to search. They can be changed one at a time.
-pub type Index { segment: Segment }
+pub type Index { store: Store }
 
 pub spec fn Index.ads(self) -> List<Listing> {
   claim result.all_distinct(ad => ad.id)
 
-  listings(@segment.ads)
+  listings(@store.ads)
 }
 
+// How many posts and moves there have been.
+pub spec fn Index.now(self) -> Int { @store.now }
+
+// What that count became when an ad was last posted or moved. It's 0 for an ad that's been in place
+// since the build.
+pub spec fn Index.placed(self, id: Int) -> Int { @store.ads.get(id)?.placement.time else 0 }
+
 // The size of the compressed lists, without the words themselves.
-pub fn Index.list_bytes(self) -> Size { @segment.list_bytes() }
+pub fn Index.list_bytes(self) -> Size { @store.list_bytes() }
+
+// Adds an ad, which only searches that begin from now on will show.
+pub fn Index.post(edit self, id: Int, at: Point, words: [Str]) fails AddError {
+  claim fails == ((old @ads()).any(ad => ad.id == id) or old @ads().size >= max_ads)
+  claim if fails { @is_unchanged_from(old self) }
+  claim if succeeds {
+    @ads().has(Listing { id, at, words }) and @placed(id) > old @now()
+  }
+
+  claim @has_others_of(old self, id)
+
+  if @store.has(id) { fail :duplicate_id(id) }
+  if @store.size >= max_ads { fail :full }
+  @store.post(id, at, words)
+}
 
 pub data UnknownId { id: Int }
 
@@ -112,10 +138,24 @@ UnknownId is Shown {
 // Removes an ad, and frees its id.
 pub fn Index.remove(edit self, id: Int) fails UnknownId {
   claim fails == not (old @ads()).any(ad => ad.id == id)
-  claim if fails { @ads() == old @ads() }
-  claim every ad: Listing { @ads().has(ad) == ((old @ads()).has(ad) and ad.id != id) }
+  claim if fails { @is_unchanged_from(old self) }
+  claim not @ads().any(ad => ad.id == id) and @has_others_of(old self, id)
 
-  if not @segment.remove(id) { fail UnknownId { id } }
+  if not @store.remove(id) { fail UnknownId { id } }
+}
+
+// Whether every search gets the same answer from both. Only their lookup tables can differ.
+pub spec fn Index.is_unchanged_from(self, earlier: Index) -> Bool {
+  @ads() == earlier.ads()
+    and @now() == earlier.now()
+    and every id: Int { @placed(id) == earlier.placed(id) }
+}
+
+// Whether time hasn't gone back, and all the ads but one are as they were.
+pub spec fn Index.has_others_of(self, earlier: Index, id: Int) -> Bool {
+  @now() >= earlier.now()
+    and (every ad: Listing { ad.id == id or @ads().has(ad) == earlier.ads().has(ad) })
+    and every other: Int { other == id or @placed(other) == earlier.placed(other) }
 }
 
 // An ad matches if it has all of words and none of without. Either may be empty.
@@ -136,9 +176,9 @@ pub type PageSize = Int where it >= 1
 // next is none exactly when there are no more matches.
 pub data Page { hits: List<Hit>, next: Cursor? }
 
-// Where a page ended. It holds a distance and an id, and no ad number, so it stays good when the
-// index is rebuilt.
-pub type Cursor { near: Point, last: Rank }
+// Where a page ended, and when its search began. It holds a distance and an id, and no ad number,
+// so it stays good when the index is rebuilt.
+pub type Cursor { near: Point, last: Rank, began: Time = 0 }
   claim @last.squared_distance >= 0
 
 Cursor is Equal
@@ -151,20 +191,47 @@ pub spec fn Cursor.has_passed(self, hit: Hit) -> Bool {
 }
 
 // The text is safe in a URL. It isn't secret or signed: it shows the point, and a forged cursor
-// only starts the same search at another distance.
+// only starts the same search at another distance or time. A time of 0 is left out, as it was
+// before ads could change.
 Cursor is Shown {
-  fn text(self) -> Text { "{@near.x}_{@near.y}_{@last.squared_distance}_{@last.id}" }
+  fn text(self) -> Text {
+    if @began == 0 {
+      return "{@near.x}_{@near.y}_{@last.squared_distance}_{@last.id}"
+    }
+
+    "{@near.x}_{@near.y}_{@last.squared_distance}_{@last.id}_{@began}"
+  }
 }
 
 // Reads a cursor's text, or returns none if it isn't one.
 pub fn Cursor.parse(text: Str) -> Cursor? {
   claim never panics
 
-  [x, y, distance, id] = text.split('_').list() else return none
+  match text.split('_').list() {
+    [x, y, distance, id] => Cursor.of_parts(x, y, distance, id, 0)
+    [x, y, distance, id, began] =>
+      Cursor.of_parts(x, y, distance, id, try Time.of(try began.to_int()))
+    else => none
+  }
+}
+
+fn Cursor.of_parts(x: Str, y: Str, distance: Str, id: Str, began: Time) -> Cursor? {
   near = Point { x: try Coordinate.of(try x.to_int()), y: try Coordinate.of(try y.to_int()) }
   last = Rank { squared_distance: try distance.to_int(), id: try id.to_int() }
   if last.squared_distance < 0 { return none }
-  Cursor { near, last }
+  Cursor { near, last, began }
+}
+
+// When a page's search began. A time that's still to come is another index's. Keeping it would let
+// this one's next moves show an ad twice, so that search counts as older than any change here.
+pub spec fn Index.start_of(self, after: Cursor?) -> Int {
+  cursor = after else return @now()
+  if cursor.began <= @now() { cursor.began } else { 0 }
+}
+
+// Whether an ad matches, and has been neither posted nor moved since a page's search began.
+pub spec fn Index.offers(self, ad: Listing, query: Query, after: Cursor?) -> Bool {
+  query.matches(ad) and @placed(ad.id) <= @start_of(after)
 }
 
 // Distances from another point would put the ads in another order, and so repeat or skip some.
@@ -175,7 +242,8 @@ CursorFromElsewhere is Shown {
 }
 
 // Returns the nearest matching ads, nearest first. Equally near ones are in order of id. For the
-// next page, pass the same query again, with this page's cursor.
+// next page, pass the same query again, with this page's cursor. Later pages leave out the ads that
+// have been posted or moved since the first.
 pub fn Index.search(self, query: Query, limit: PageSize, after: Cursor? = none) -> Page
     fails CursorFromElsewhere {
   claim fails == (after is some(cursor) and cursor.near != query.near)
@@ -183,11 +251,11 @@ pub fn Index.search(self, query: Query, limit: PageSize, after: Cursor? = none) 
     result.hits.size <= limit and shortlist.is_in_order(result.hits)
   }
 
-  // Each hit is an ad that was added and that matches, with its id, its point and its exact
+  // Each hit is an ad that's there now and that matches, with its id, its point and its exact
   // distance.
   claim if succeeds {
     every hit in result.hits {
-      any ad in @ads() { query.matches(ad) and hit == query.hit_for(ad) }
+      any ad in @ads() { @offers(ad, query, after) and hit == query.hit_for(ad) }
     }
   }
 
@@ -195,7 +263,7 @@ pub fn Index.search(self, query: Query, limit: PageSize, after: Cursor? = none) 
   claim if succeeds {
     every ad in @ads() {
       hit = query.hit_for(ad)
-      if query.matches(ad) {
+      if @offers(ad, query, after) {
         after is some(cursor) and cursor.has_passed(hit)
           or result.hits.has(hit)
           or result.next is some(next) and not next.has_passed(hit)
@@ -205,8 +273,9 @@ pub fn Index.search(self, query: Query, limit: PageSize, after: Cursor? = none) 
 
   // A page only has a cursor if it's full, and another match is still to come.
   claim if succeeds and result.next is some(next) {
-    result.hits.size == limit
-      and any ad in @ads() { query.matches(ad) and not next.has_passed(query.hit_for(ad)) }
+    result.hits.size == limit and any ad in @ads() {
+      @offers(ad, query, after) and not next.has_passed(query.hit_for(ad))
+    }
   }
 
   // The page lies between the two cursors, so no later page can go back to it.
@@ -224,25 +293,31 @@ pub fn Index.search(self, query: Query, limit: PageSize, after: Cursor? = none) 
     }
   }
 
+  // The next page belongs to the same search.
+  claim if succeeds and result.next is some(next) { next.began == @start_of(after) }
+
   if after is some(cursor) and cursor.near != query.near { fail CursorFromElsewhere {} }
-  var hits = @segment.nearest(Request {
+  var began = after?.began else @store.now
+  if began > @store.now { began = 0 }
+  var hits = @store.nearest(Request {
     near: query.near,
     words: query.words,
     without: query.without,
+    began,
     after: after?.last else before_all,
     // One hit more than the page holds shows whether there's another page.
     count: min(limit, max_ads) + 1,
   })
 
   prove every hit in hits {
-    any ad in @ads() { query.matches(ad) and hit == query.hit_for(ad) }
+    any ad in @ads() { @offers(ad, query, after) and hit == query.hit_for(ad) }
   }
 
   proof pigeonhole(hits, hit => hit, @ads().map(ad => query.hit_for(ad)))
   if hits.size <= limit { return Page { hits, next: none } }
   spec beyond = hits[limit]
-  prove any ad in @ads() { query.matches(ad) and beyond == query.hit_for(ad) }
+  prove any ad in @ads() { @offers(ad, query, after) and beyond == query.hit_for(ad) }
   hits.truncate(limit)
   last = Rank { squared_distance: hits[limit - 1].squared_distance, id: hits[limit - 1].id }
-  Page { hits, next: Cursor { near: query.near, last } }
+  Page { hits, next: Cursor { near: query.near, last, began } }
 }

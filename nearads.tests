@@ -90,16 +90,17 @@ test "a cursor is refused once the searcher has moved" {
   expect bicycles().search(moved, 1, after: cursor) fails CursorFromElsewhere {}
 }
 
-test "a cursor survives being written as text" (near: Point, at: Point, id: Int) {
-  cursor = Cursor { near, last: Rank { squared_distance: near.squared_distance(at), id } }
+test "a cursor survives being written as text" (near: Point, at: Point, id: Int, began: Time) {
+  cursor = Cursor { near, last: Rank { squared_distance: near.squared_distance(at), id }, began }
   expect Cursor.parse(cursor.text()) == cursor
   expect cursor.text().percent_encode() == cursor.text()
 }
 
 test "text that isn't a cursor is refused" {
   expect Cursor.parse("1_2_25_-7") is not none
-  malformed = each("", "1_2_25", "1_2_25_7_", "1_2_x_7", "1_2_25_9223372036854775808")
-  out_of_range = each("-1_2_25_7", "1_2147483648_25_7", "1_2_-1_7")
+  malformed =
+    each("", "1_2_25", "1_2_25_7_", "1_2_x_7", "1_2_25_7_1_1", "1_2_25_9223372036854775808")
+  out_of_range = each("-1_2_25_7", "1_2147483648_25_7", "1_2_-1_7", "1_2_25_7_-1")
   expect Cursor.parse(malformed) is none and Cursor.parse(out_of_range) is none
 }
 

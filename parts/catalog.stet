@@ -1,11 +1,17 @@
 // What an index stands for, and what a search asks of it.
 
 import ./grid { Point }
-import ./rank { Rank }
+import ./rank { Rank, after_all }
 import ./shortlist { Hit, is_accounted_for, is_in_order }
 
-// An ad as it was given, without its id.
-pub data Entry { at: Point, words: List<Text> }
+// An index's time is how many posts and moves it has had. So it's 0 when the index is built.
+pub type Time = Int where it >= 0
+
+// Where an ad is, and when it was posted or moved there.
+pub data Placement { at: Point, time: Time }
+
+// An ad as it was last given, without its id.
+pub data Entry { placement: Placement, words: List<Text> }
 
 // Ads by id. Only claims use this.
 pub type Catalog = SpecMap<Int, Entry>
@@ -14,17 +20,34 @@ pub spec fn have_same_words(words: [Text], others: [Text]) -> Bool {
   every word: Text { words.has(word) == others.has(word) }
 }
 
-// Asks for the first count matches that rank after `after`.
-pub data Request { near: Point, words: [Str], without: [Str], after: Rank, count: Size }
-  where count >= 1
+// Asks for the first count matches that rank after `after`, and have been in place since a search
+// began. Those that don't rank before `before` aren't needed.
+pub data Request {
+  near: Point,
+  words: [Str],
+  without: [Str],
+  began: Time,
+  after: Rank,
+  before: Rank = after_all,
+  count: Size,
+} where count >= 1
+
+// The same request, for the ads that could displace one of the hits so far.
+pub fn Request.to_improve(self, hits: [Hit]) -> Request {
+  from self
+
+  if hits.size < @count { self } else { Request { ..self, before: hits[@count - 1].rank() } }
+}
 
 pub spec fn Request.hit_for(self, id: Int, entry: Entry) -> Hit {
-  Hit { id, at: entry.at, squared_distance: @near.squared_distance(entry.at) }
+  at = entry.placement.at
+  Hit { id, at, squared_distance: @near.squared_distance(at) }
 }
 
 pub spec fn Request.wants(self, id: Int, entry: Entry) -> Bool {
   (every word in @words { entry.words.has(word) })
     and (every word in @without { not entry.words.has(word) })
+    and entry.placement.time <= @began
     and @after.is_before(@hit_for(id, entry).rank())
 }
 
@@ -36,6 +59,7 @@ pub spec fn Request.is_answered_by(self, hits: [Hit], ads: Catalog) -> Bool {
       ads.get(hit.id) is some(entry) and @wants(hit.id, entry) and hit == @hit_for(hit.id, entry)
     })
     and every id, entry in ads {
-      if @wants(id, entry) { is_accounted_for(@hit_for(id, entry), hits, @count) }
+      hit = @hit_for(id, entry)
+      if @wants(id, entry) and hit.rank().is_before(@before) { is_accounted_for(hit, hits, @count) }
     }
 }

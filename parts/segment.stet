@@ -4,7 +4,7 @@ import parallel
 import ./ad_log { Ad, AdLog, have_different_ids }
 import ./ad_table { AdTable }
 import ./bits { bit_at }
-import ./catalog { Catalog, Entry, Request, have_same_words }
+import ./catalog { Catalog, Entry, Placement, Request, have_same_words }
 import ./curve { curve_order, is_numbering }
 import ./dense { DenseList }
 import ./filter { Filter }
@@ -19,7 +19,7 @@ import ./word_log { WordLog, Wording }
 // Whether a catalog has an ad, with some words in any order.
 spec fn is_listed(ad: Ad, wording: Wording, ads: Catalog) -> Bool {
   ads.get(ad.id) is some(entry)
-    and entry.at == ad.at
+    and entry.placement == Placement { at: ad.at, time: 0 }
     and have_same_words(entry.words, wording.words)
 }
 
@@ -52,11 +52,14 @@ pub fn Intake.has(self, id: Int) -> Bool {
 pub fn Intake.add(edit self, id: Int, at: Point, words: [Str]) {
   proved require not @ads.has(id)
 
-  claim identical(@ads, (old @ads).with_entry(id, Entry { at, words }))
+  claim identical(@ads, (old @ads).with_entry(id, Entry {
+    placement: Placement { at, time: 0 },
+    words,
+  }))
 
   @log.add(Ad { id, at })
   @words.add(words)
-  @ads = proof_only(@ads.with_entry(id, Entry { at, words }))
+  @ads = proof_only(@ads.with_entry(id, Entry { placement: Placement { at, time: 0 }, words }))
 }
 
 // A removed ad keeps its number and its entries, and has its bit set in removed. That and by_id are
@@ -155,14 +158,20 @@ fn Segment.is_removed(self, number: u32) -> Bool {
   not @removed.is_empty() and DenseList(@removed).has(number)
 }
 
-// Returns whether the ad was here.
-pub fn Segment.remove(edit self, id: Int) -> Bool {
-  claim result == (old @ads).has(id)
-  claim identical(@ads, if result { (old @ads).without(id) } else { old @ads })
+pub fn Segment.has(edit self, id: Int) -> Bool {
+  claim result == @ads.has(id) and identical(@ads, old @ads)
 
-  number = @number_of(id) else return false
+  @number_of(id) is not none
+}
+
+// Returns where the ad was, or none if it wasn't here.
+pub fn Segment.remove(edit self, id: Int) -> Placement? {
+  claim result == (old @ads).get(id)?.placement
+  claim identical(@ads, if result is none { old @ads } else { (old @ads).without(id) })
+
+  number = try @number_of(id)
   @removed.grow_to(DenseList.size_for(@tree.ads.size) + padding, 0)
   DenseList.add(edit @removed, [number])
   @ads = proof_only(@ads.without(id))
-  true
+  Placement { at: @tree.ads.at(number), time: 0 }
 }

@@ -1,0 +1,119 @@
+// All of an index's ads. Each is in one of the segments, or among the recent ones.
+
+import ./catalog { Catalog, Entry, Placement, Request, Time }
+import ./grid { Point }
+import ./recent { Recent }
+import ./segment { Intake, Segment }
+import ./shortlist { Hit, is_accounted_for, is_in_order }
+import ./squares { LeafSize }
+
+pub type Store {
+  segments: List<Segment>,
+  recent: Recent,
+  pub readonly size: Size,
+  pub readonly now: Time = 0,
+  pub readonly ads: ProofOnly<Catalog>,
+}
+
+pub fn Store.new(take intake: Intake, leaf_size: LeafSize) -> Store {
+  claim identical(result.ads, intake.ads) and result.now == 0
+
+  (size, ads) = (intake.size(), intake.ads)
+  Store { segments: [Segment(intake, leaf_size)], recent: Recent(), size, ads }
+}
+
+pub fn Store.list_bytes(self) -> Size { @segments.sum(segment => segment.list_bytes()) }
+
+// This only edits a segment to sort its ids, the first time that it's asked.
+pub fn Store.has(edit self, id: Int) -> Bool {
+  claim result == @ads.has(id)
+  claim identical(@ads, old @ads) and @now == old @now
+
+  if @recent.has(id) { return true }
+  for edit segment in @segments {
+    if segment.has(id) { return true }
+  }
+
+  false
+}
+
+pub fn Store.post(edit self, id: Int, at: Point, words: [Str]) {
+  proved require not @ads.has(id)
+
+  claim @now == old @now + 1
+  claim identical(@ads, (old @ads).with_entry(id, Entry {
+    placement: Placement { at, time: @now },
+    words,
+  }))
+
+  @now += 1
+  @put_in(id, Placement { at, time: @now }, words)
+}
+
+// Returns whether the ad was here.
+pub fn Store.remove(edit self, id: Int) -> Bool {
+  claim result == (old @ads).has(id) and @now == old @now
+  claim identical(@ads, if result { (old @ads).without(id) } else { old @ads })
+
+  @take_out(id) is not none
+}
+
+fn Store.put_in(edit self, id: Int, placement: Placement, words: [Str]) {
+  proved require not @ads.has(id) and placement.time <= @now
+
+  claim identical(@ads, (old @ads).with_entry(id, Entry { placement, words })) and @now == old @now
+
+  @recent.add(id, placement, words)
+  @size += 1
+  @ads = proof_only(@ads.with_entry(id, Entry { placement, words }))
+}
+
+// Returns where the ad was, or none if it wasn't here.
+fn Store.take_out(edit self, id: Int) -> Placement? {
+  claim result == (old @ads).get(id)?.placement and @now == old @now
+  claim identical(@ads, if result is none { old @ads } else { (old @ads).without(id) })
+
+  placement = try (@recent.remove(id) else remove_from(edit @segments, id))
+  @size -= 1
+  @ads = proof_only(@ads.without(id))
+  placement
+}
+
+fn remove_from(edit segments: [Segment], id: Int) -> Placement? {
+  for edit segment in segments {
+    if segment.remove(id) is some(placement) { return placement }
+  }
+
+  none
+}
+
+pub fn Store.nearest(self, request: Request) -> List<Hit> {
+  claim request.is_answered_by(result, @ads)
+
+  var hits = List<Hit>()
+  for segment in @segments {
+    hits = first_of_both(hits, segment.nearest(request.to_improve(hits)), request.count)
+  }
+
+  first_of_both(hits, @recent.nearest(request.to_improve(hits)), request.count)
+}
+
+// Merges two lists of hits, and keeps the first count.
+fn first_of_both(take hits: List<Hit>, take others: List<Hit>, count: Size) -> List<Hit> {
+  if others.is_empty() { return hits }
+  if hits.is_empty() { return others }
+  var merged = List<Hit>(), i: Size = 0, k: Size = 0
+  size = min(count, hits.size + others.size)
+  merged.reserve_exact(size)
+  while i + k < size {
+    if k == others.size or i < hits.size and hits[i].rank().is_before(others[k].rank()) {
+      merged.push(hits[i])
+      i += 1
+    } else {
+      merged.push(others[k])
+      k += 1
+    }
+  }
+
+  merged
+}
