@@ -1,5 +1,6 @@
 // Posts, edits and removes ads, as a user of the package would.
-import ./nearads { Builder, Cursor, Index, Point, Query, UnknownId }
+import ./model { PlainAd, PlainIndex }
+import ./nearads { Builder, Cursor, Index, PageSize, Point, Query, UnknownId }
 
 fn point(x: Int, y: Int) -> Point { Point { x: i32(x), y: i32(y) } }
 
@@ -45,6 +46,7 @@ test "the next search sees a post and a removal" {
 test "a refusal says why and changes nothing, and a removed id is free" {
   var index = five_bikes()
   expect index.post(20, point(0, 0), ["bike"]) fails :duplicate_id(20)
+  expect index.edit(99, point(0, 0), ["bike"]) fails UnknownId { id: 99 }
   expect index.remove(99) fails UnknownId { id: 99 }
   expect pages(index) == [[10, 20], [30, 40], [50]] and first_link(index) == "0_0_4_20"
   index.remove(10)
@@ -81,4 +83,139 @@ test "an ad that's posted after the first page waits for a new search" {
   index.post(20, point(8, 0), ["bike"])
   expect rest(index, link) == [[30, 40], [50, 60]]
   expect pages(index) == [[10, 30], [40, 50], [60, 20]]
+}
+
+test "an edit replaces all of an ad's words" {
+  var index = five_bikes()
+  index.edit(40, point(4, 0), ["bike"])
+  index.edit(20, point(2, 0), ["bike", "broken"])
+  index.edit(30, point(3, 0), ["sofa"])
+  expect pages(index, Query { ..asking("bike"), without: ["broken"] }) == [[10, 40], [50]]
+}
+
+test "ads that move after the first page wait for a new search" {
+  var index = five_bikes()
+  link = first_link(index)
+  index.edit(10, point(6, 0), ["bike"])
+  index.edit(50, point(0, 1), ["bike"])
+  index.post(60, point(7, 0), ["bike"])
+  expect rest(index, link) == [[30, 40]]
+  expect pages(index) == [[50, 20], [30, 40], [10, 60]]
+}
+
+test "coming back hides an ad, and new words don't" {
+  var index = five_bikes()
+  link = first_link(index)
+  index.remove(20)
+  index.post(20, point(8, 0), ["bike"])
+  index.edit(30, point(3, 0), ["bike", "cheap"])
+  index.edit(40, point(9, 0), ["bike"])
+  index.edit(40, point(4, 0), ["bike"])
+  expect rest(index, link) == [[30, 50]]
+  expect pages(index) == [[10, 30], [40, 50], [20]]
+}
+
+test "a link from before ads could change began before any change" {
+  var index = five_bikes()
+  index.edit(10, point(6, 0), ["bike"])
+  index.post(60, point(7, 0), ["bike"])
+  expect rest(index, "0_0_4_20") == [[30, 40], [50]]
+}
+
+test "a cursor from a busier index skips no built ad, and repeats none that moves later" {
+  var other = five_bikes(), index = five_bikes()
+  for id in 100..109 { other.post(id, point(9, 9), ["sofa"]) }
+  index.edit(50, point(5, 0), ["bike", "cheap"])
+  expect rest(index, first_link(other)) == [[30, 40], [50]]
+  link = (try index.search(asking("bike"), 2, after: Cursor.parse(first_link(other))).next).text()
+  index.edit(30, point(6, 0), ["bike"])
+  expect rest(index, link) == [[50]]
+}
+
+// With few ids, cells and words, drawn steps often meet the same ad, tie and match.
+type Few = Int where 0 <= it < 4
+type Id = Int where 0 <= it < 12
+type Word = red | blue | used
+
+data Drawn { id: Id, x: Few, y: Few, words: List<Word> }
+
+type Step = post(Drawn) | change(Drawn) | reword(Drawn) | remove(Id) | turn_page(Few)
+
+fn Drawn.plain(self) -> PlainAd {
+  PlainAd { id: @id, x: @x, y: @y, words: @words.map(word => word.name) }
+}
+
+fn query_of(searcher: Few) -> Query {
+  words: List<Str> = if searcher % 2 == 1 { ["red"] } else { [] }
+  without: List<Str> = if searcher >= 2 { ["used"] } else { [] }
+  Query { near: point(searcher, 1), words, without }
+}
+
+// An index and the plain version, which four searchers page through.
+type Pair { index: Index, plain: PlainIndex, links: List<Text?> = [none, none, none, none] }
+
+fn Pair.new(ads: [PlainAd]) -> Pair {
+  var builder = Builder(), plain = PlainIndex {}
+  for ad in ads {
+    if plain.post(ad) { builder.add(ad.id, point(ad.x, ad.y), ad.words) }
+  }
+
+  Pair { index: builder.build(), plain }
+}
+
+fn is_accepted<E>(change: fn() fails E) -> Bool {
+  change() catch _ { return false }
+  true
+}
+
+fn Pair.post(edit self, ad: PlainAd) {
+  from ad
+
+  expect is_accepted(() => @index.post(ad.id, point(ad.x, ad.y), ad.words)) == @plain.post(ad)
+}
+
+fn Pair.change(edit self, ad: PlainAd) {
+  from ad
+
+  expect is_accepted(() => @index.edit(ad.id, point(ad.x, ad.y), ad.words)) == @plain.change(ad)
+}
+
+fn Pair.reword(edit self, ad: PlainAd) {
+  from ad
+
+  if @plain.ads.get(ad.id) is some(was) { @change(PlainAd { ..ad, x: was.x, y: was.y }) }
+}
+
+fn Pair.remove(edit self, id: Int) {
+  expect is_accepted(() => @index.remove(id)) == @plain.remove(id)
+}
+
+// After a last page, the searcher starts again.
+fn Pair.turn_page(edit self, searcher: Few, limit: PageSize) {
+  query = query_of(searcher)
+  cursor = Cursor.parse(@links[searcher] else "")
+  page = @index.search(query, limit, after: cursor)
+  expect (page.hits.map(hit => (hit.squared_distance, hit.id)), page.next is not none)
+    == @plain.turn_page(searcher, query.near.x, query.near.y, query.words, query.without, limit)
+  @links[searcher] = page.next.map(next => next.text())
+}
+
+test "pages agree with the plain version, whatever comes between them" (
+  built: List<Drawn>,
+  steps: List<Step>,
+) {
+  var pair = Pair(built.map(ad => ad.plain()))
+  for step in steps {
+    match step {
+      :post(ad) => pair.post(ad.plain())
+      :change(ad) => pair.change(ad.plain())
+      :reword(ad) => pair.reword(ad.plain())
+      :remove(id) => pair.remove(id)
+      :turn_page(searcher) => pair.turn_page(searcher, 1 + searcher % 2)
+    }
+  }
+
+  for searcher in 0..4 {
+    for _ in 0..13 { pair.turn_page(searcher, 2) }
+  }
 }

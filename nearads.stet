@@ -135,6 +135,23 @@ UnknownId is Shown {
   fn text(self) -> Text { "there's no ad with the id {@id}" }
 }
 
+// Replaces an ad's point and all its words. If the point differs, the ad has moved, and only
+// searches that begin from now on will show it.
+pub fn Index.edit(edit self, id: Int, at: Point, words: [Str]) fails UnknownId {
+  claim fails == not (old @ads()).any(ad => ad.id == id)
+  claim if fails { @is_unchanged_from(old self) }
+  claim if succeeds { @ads().has(Listing { id, at, words }) }
+  claim every ad in old @ads() {
+    if ad.id == id {
+      if ad.at == at { @placed(id) == (old self).placed(id) } else { @placed(id) > old @now() }
+    }
+  }
+
+  claim @has_others_of(old self, id)
+
+  if not @store.replace(id, at, words) { fail UnknownId { id } }
+}
+
 // Removes an ad, and frees its id.
 pub fn Index.remove(edit self, id: Int) fails UnknownId {
   claim fails == not (old @ads()).any(ad => ad.id == id)

@@ -50,6 +50,24 @@ pub fn Store.post(edit self, id: Int, at: Point, words: [Str]) {
   @put_in(id, Placement { at, time: @now }, words)
 }
 
+// Replaces an ad's point and words. Returns whether it was here.
+pub fn Store.replace(edit self, id: Int, at: Point, words: [Str]) -> Bool {
+  spec was = (old @ads).get(id)?.placement
+  claim result == (was is not none)
+  claim @now == old @now + Int(was is some(placement) and placement.at != at)
+  claim match was {
+    none => identical(@ads, old @ads)
+    some(earlier) => {
+      placement = if earlier.at == at { earlier } else { Placement { at, time: @now } }
+      identical(@ads, (old @ads).without(id).with_entry(id, Entry { placement, words }))
+    }
+  }
+
+  placement = @take_out(id) else return false
+  if placement.at == at { @put_in(id, placement, words) } else { @post(id, at, words) }
+  true
+}
+
 // Returns whether the ad was here.
 pub fn Store.remove(edit self, id: Int) -> Bool {
   claim result == (old @ads).has(id) and @now == old @now
