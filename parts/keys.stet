@@ -37,6 +37,27 @@ pub inline fn Key.of_short(word: Str) -> Key {
   Key { low: ends | (three * u64(Int(size < 4))), high: (middle & ~0xff) | u64(size) }
 }
 
+// Undoes of_short.
+fn Key.short_word(self) -> Text {
+  claim every word: Text {
+    if is_short(word) and Key.of_short(word) == self { result == word }
+  }
+
+  size = Int(u8.wrap(@high))
+  var bytes = [u8(0); 16]
+  if size >= 8 { bytes.store_le64(min(3, size - 8), @high) }
+  if size >= 4 {
+    bytes.store_le32(0, u32.wrap(@low))
+    bytes.store_le32(size - 4, u32(@low >> 32))
+  } else {
+    bytes[0] = u8.wrap(@low)
+    bytes[size / 2] = u8.wrap(@low >> 8)
+    bytes[size - 1] = u8.wrap(@low >> 16)
+  }
+
+  bytes[..size].utf8() else panic("a key is made from text")
+}
+
 // Gives each word a key. One that's empty or too long to pack gets a serial number instead.
 pub type Spellings { others: Map<Text, Key> }
   claim every _, key in @others {
@@ -93,6 +114,20 @@ pub spec fn Spellings.keeps_keys_of(self, earlier: Spellings) -> Bool {
 // Returns none only for a word that was never added.
 pub inline fn Spellings.get(self, word: Str) -> Key? {
   if is_short(word) { Key.of_short(word) } else { @others.get(word) }
+}
+
+// Returns at least the words that have one of some keys.
+pub fn Spellings.words_for(self, keys: [Key]) -> List<Text> {
+  claim every word: Text {
+    if @get(word) is some(key) and keys.has(key) { result.has(word) }
+  }
+
+  var words = @others.keys()
+  for key in keys {
+    if u8.wrap(key.high) <= longest_short_word { words.push(key.short_word()) }
+  }
+
+  words
 }
 
 // A key is in one of this many slots from its home, or else in crowded. Anyone can write an ad, so
@@ -169,6 +204,17 @@ pub inline fn KeyTable.get(self, key: Key) -> V? {
   }
 
   @crowded.get(key)
+}
+
+pub fn KeyTable.keys(self) -> List<Key> {
+  claim every key, _ in @entries { result.has(key) }
+
+  var keys = @crowded.keys()
+  for slot in @slots {
+    if slot.key.high != 0 { keys.push(slot.key) }
+  }
+
+  keys
 }
 
 // Adds a key that isn't in the table yet. Earlier keys get the better slots.

@@ -21,6 +21,7 @@ test "a word's key changes with each of its bytes, and with its size" {
   expect Set.of(keys).size == words.size
   expect keys.all(key => key.high & 0xff != 0)
   for i, word in words.keys() { expect spellings.get(word) == keys[i] }
+  expect spellings.words_for(keys).sorted() == words.keys().sorted()
   expect spellings.get("a long word that was never added") is none
 }
 
@@ -28,6 +29,7 @@ test "only equal words have equal keys" (a: Text, b: Text) {
   var spellings = Spellings()
   first = spellings.add_one(a)
   expect (first == spellings.add_one(b)) == (a == b)
+  expect spellings.words_for([first]).has(a)
 }
 
 // With one home, every key collides, and most don't fit in the slots.
@@ -37,4 +39,6 @@ test "a table finds its keys and no others, however many share a home" {
   for i, key in keys {
     expect numbers.get(key) == if i < 100 { i } else { none }
   }
+
+  expect Set.of(numbers.keys()) == Set.of(keys[..100])
 }

@@ -333,6 +333,15 @@ pub fn WordLists.get(self, text: Str) -> Word? {
   @words.get(try @spellings.get(text))
 }
 
+// Returns every word that some ad has.
+pub fn WordLists.vocabulary(self) -> List<Text> {
+  claim every ad in @ads {
+    every word in ad.words { result.has(word) }
+  }
+
+  @spellings.words_for(@words.keys())
+}
+
 // Whether a word is one that get returns.
 pub spec fn WordLists.has(self, word: Word) -> Bool { word.is_stored_in(@tiers, @contents) }
 
