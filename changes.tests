@@ -1,6 +1,8 @@
 // Posts, edits and removes ads, as a user of the package would.
+import random
 import ./model { PlainAd, PlainIndex }
 import ./nearads { Builder, Cursor, Index, PageSize, Point, Query, UnknownId }
+import ./parts/store { Tuning }
 
 fn point(x: Int, y: Int) -> Point { Point { x: i32(x), y: i32(y) } }
 
@@ -122,6 +124,18 @@ test "a link from before ads could change began before any change" {
   expect rest(index, "0_0_4_20") == [[30, 40], [50]]
 }
 
+test "a cursor outlasts a flood of posts and removals" {
+  set_time_limit(120s)
+  var index = five_bikes()
+  index.post(60, point(6, 0), ["bike"])
+  link = first_link(index)
+  index.edit(20, point(7, 0), ["bike"])
+  for id in 1000..=100_999 { index.post(id, point(0, 0), ["sofa"]) }
+  expect rest(index, link) == [[30, 40], [50, 60]]
+  for id in 1000..=100_999 { index.remove(id) }
+  expect rest(index, link) == [[30, 40], [50, 60]] and pages(index, asking("sofa")) == [[]]
+}
+
 test "a cursor from a busier index skips no built ad, and repeats none that moves later" {
   var other = five_bikes(), index = five_bikes()
   for id in 100..109 { other.post(id, point(9, 9), ["sofa"]) }
@@ -154,13 +168,13 @@ fn query_of(searcher: Few) -> Query {
 // An index and the plain version, which four searchers page through.
 type Pair { index: Index, plain: PlainIndex, links: List<Text?> = [none, none, none, none] }
 
-fn Pair.new(ads: [PlainAd]) -> Pair {
+fn Pair.new(ads: [PlainAd], tuning: Tuning) -> Pair {
   var builder = Builder(), plain = PlainIndex {}
   for ad in ads {
     if plain.post(ad) { builder.add(ad.id, point(ad.x, ad.y), ad.words) }
   }
 
-  Pair { index: builder.build(), plain }
+  Pair { index: builder.build_with(tuning), plain }
 }
 
 fn is_accepted<E>(change: fn() fails E) -> Bool {
@@ -204,7 +218,8 @@ test "pages agree with the plain version, whatever comes between them" (
   built: List<Drawn>,
   steps: List<Step>,
 ) {
-  var pair = Pair(built.map(ad => ad.plain()))
+  tuning = each(Tuning {}, Tuning { leaf_size: 1, recent_limit: 2, ratio: 2 })
+  var pair = Pair(built.map(ad => ad.plain()), tuning)
   for step in steps {
     match step {
       :post(ad) => pair.post(ad.plain())
@@ -217,5 +232,33 @@ test "pages agree with the plain version, whatever comes between them" (
 
   for searcher in 0..4 {
     for _ in 0..13 { pair.turn_page(searcher, 2) }
+  }
+}
+
+// Red is in few enough ads to have a sparse list. A fifth of the ads share a cell.
+fn town_ad(edit rng: random.Rng, id_count: Size) -> PlainAd {
+  (x, y) = if rng.chance(0.2) { (3, 3) } else { (rng.below(50), rng.below(50)) }
+  var words = List<Str>()
+  for (word, chance) in [("red", 0.05), ("used", 0.4), ("a word too long to pack", 0.1)] {
+    if rng.chance(chance) { words.push(word) }
+  }
+
+  PlainAd { id: rng.below(id_count) - 99, x, y, words }
+}
+
+test "a busy town agrees with the plain version as it grows and shrinks" {
+  set_time_limit(120s)
+  var rng = random.new(each(0..6))
+  id_count = 300 + rng.below(2500)
+  tuning = Tuning { leaf_size: 8, recent_limit: 1 + rng.below(30), ratio: 2 + rng.below(3) }
+  var pair = Pair(List.filled_by(rng.below(id_count), _ => town_ad(edit rng, id_count)), tuning)
+  for posting in [0.9, 0.5, 0.02, 0.9] {
+    for _ in 0..id_count {
+      ad = town_ad(edit rng, id_count)
+      if rng.chance(posting) { pair.post(ad) } else { pair.remove(ad.id) }
+      if rng.chance(0.2) { pair.change(town_ad(edit rng, id_count)) }
+      if rng.chance(0.2) { pair.reword(town_ad(edit rng, id_count)) }
+      if rng.chance(0.1) { pair.turn_page(Few(rng.below(4)), 1 + rng.below(30)) }
+    }
   }
 }

@@ -3,13 +3,12 @@
 
 pub module
 
-import ./parts/catalog { Catalog, Request, Time }
+import ./parts/catalog { Catalog, Placement, Request, Time }
 import ./parts/grid
 import ./parts/rank { Rank, before_all }
 import ./parts/segment { Intake }
 import ./parts/shortlist
-import ./parts/squares { LeafSize }
-import ./parts/store { Store }
+import ./parts/store { Store, Tuning }
 
 // A column or a row of the grid, from 0 to 2^31 - 1.
 pub type Coordinate = grid.Coordinate
@@ -71,7 +70,7 @@ pub fn Builder.add(edit self, id: Int, at: Point, words: [Str]) fails AddError {
 
   if @intake.has(id) { fail :duplicate_id(id) }
   if @intake.size() >= max_ads { fail :full }
-  @intake.add(id, at, words)
+  @intake.add(id, Placement { at, time: 0 }, words, proof_only(words))
 }
 
 // The builder's memory is freed as the index grows. A caller that goes on using the builder gives
@@ -79,7 +78,7 @@ pub fn Builder.add(edit self, id: Int, at: Point, words: [Str]) fails AddError {
 pub fn Builder.build(take self) -> Index {
   claim are_the_same(result.ads(), @ads())
 
-  @build_with(leaf_size: 64)
+  @build_with(Tuning {})
 }
 
 pub spec fn are_the_same(ads: [Listing], others: [Listing]) -> Bool {
@@ -88,11 +87,10 @@ pub spec fn are_the_same(ads: [Listing], others: [Listing]) -> Bool {
     and every ad in others { ads.has(ad) }
 }
 
-// Tests pass a small leaf size, so that a few ads make a deep tree.
-fn Builder.build_with(take self, leaf_size: LeafSize) -> Index {
+internal fn Builder.build_with(take self, tuning: Tuning) -> Index {
   claim are_the_same(result.ads(), @ads())
 
-  Index { store: Store(take @intake, leaf_size) }
+  Index { store: Store(take @intake, tuning) }
 }
 
 // Ads that are ready to search. They can be changed one at a time.

@@ -2,6 +2,7 @@ import parallel
 import random
 import sim
 import ./model { PlainAd, plain_search }
+import ./parts/squares { LeafSize }
 
 const edge = 0x7fff_ffff
 
@@ -10,7 +11,7 @@ fn point(x: Int, y: Int) -> Point { Point { x: i32(x), y: i32(y) } }
 fn index_of(ads: [PlainAd], leaf_size: LeafSize) -> Index {
   var builder = Builder()
   for ad in ads { builder.add(ad.id, point(ad.x, ad.y), ad.words) }
-  builder.build_with(leaf_size)
+  builder.build_with(Tuning { leaf_size })
 }
 
 fn bicycles() -> Index {

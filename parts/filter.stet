@@ -7,6 +7,7 @@ part proofs/filter
 
 import ./ad_table { AdTable }
 import ./bits { bit_at }
+import ./catalog { Time }
 import ./columns { Column, is_picked, picks }
 import ./contents { Contents }
 import ./dense { DenseList }
@@ -19,11 +20,14 @@ import ./sparse { SparseList }
 data Check { list: AdList, is_required: Bool }
 
 // The candidates are the entries of lead that the columns pick. With no lead, every ad is an entry.
-// density is the share of all ads that would match if the words were unrelated.
+// density is the share of all ads that would match if the words were unrelated. Unless times is
+// empty, it has the time at which each ad was placed, and those after began are left out.
 pub type Filter {
   lead: SparseList?,
   columns: List<Column>,
   checks: List<Check>,
+  times: [Time] = [],
+  began: Time = 0,
   pub readonly density: F32,
   pub readonly ad_count: u32,
 }
@@ -33,7 +37,7 @@ pub type Filter {
 // Whether a scan finds the ad with some number.
 pub spec fn Filter.accepts(self, number: u32) -> Bool {
   opaque
-  @is_candidate(number) and passes(@checks, number)
+  @is_candidate(number) and passes(@checks, number) and (@times.get(number) else 0) <= @began
 }
 
 spec fn Filter.is_candidate(self, number: u32) -> Bool {
@@ -236,6 +240,20 @@ pub inline fn Filter.add_list(edit self, take list: AdList, is_required: Bool) {
   }
 }
 
+// Narrows the filter to the ads that were in place when a search began.
+pub inline fn Filter.add_times(edit self, take times: [Time], began: Time) {
+  proved require @has_no_times() and times.size == @ad_count
+
+  claim @ad_count == old @ad_count
+  claim every number in 0..@ad_count {
+    @accepts(number) == ((old self).accepts(number) and times[number] <= began)
+  }
+
+  (@times, @began) = (times, began)
+}
+
+pub spec fn Filter.has_no_times(self) -> Bool { @times.size == 0 }
+
 // Past this many columns, another costs more to read than the candidates that it rules out.
 const max_columns = 8
 
@@ -373,6 +391,10 @@ pub simd fn Scanner.scan(
   }
 
   @sift(filter.checks, ads, filter.ad_count)
+  if not filter.times.is_empty() {
+    keep(edit @numbers, number => filter.times[number] <= filter.began)
+  }
+
   progress
 }
 

@@ -3,6 +3,7 @@
 import xxh
 import ./catalog { Catalog, Entry, Placement, Request }
 import ./grid { Point }
+import ./segment { Intake }
 import ./shortlist { Hit }
 
 // Each word sets a few bits of an ad's mask, which rules most ads out before their words are read.
@@ -27,6 +28,8 @@ pub fn Recent.new() -> Recent {
   Recent { by_id: Map(), ads: proof_only(SpecMap<Int, Entry>()) }
 }
 
+pub fn Recent.size(self) -> Size { @by_id.size }
+
 pub fn Recent.has(self, id: Int) -> Bool {
   claim result == @ads.has(id)
 
@@ -50,6 +53,15 @@ pub fn Recent.remove(edit self, id: Int) -> Placement? {
   ad = try @by_id.swap_remove(id)
   @ads = proof_only(@ads.without(id))
   ad.placement
+}
+
+pub fn Recent.pour_into(take self, edit intake: Intake) {
+  var words = List<Str>()
+  for id, ad in @by_id {
+    words.clear()
+    for word in ad.words { words.push(word) }
+    intake.add(id, ad.placement, words, proof_only(@ads.get(id)?.words else []))
+  }
 }
 
 pub fn Recent.nearest(self, request: Request) -> List<Hit> {

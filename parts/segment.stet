@@ -4,29 +4,42 @@ import parallel
 import ./ad_log { Ad, AdLog, have_different_ids }
 import ./ad_table { AdTable }
 import ./bits { bit_at }
-import ./catalog { Catalog, Entry, Placement, Request, have_same_words }
+import ./catalog { Catalog, Entry, Placement, Request, Time, have_same_words }
 import ./curve { curve_order, is_numbering }
 import ./dense { DenseList }
 import ./filter { Filter }
 import ./grid { Point }
 import ./lists { WordLists }
+import ./reader { WordReader }
 import ./search
 import ./shortlist { Hit }
+import ./span { Span }
 import ./sparse { padding }
 import ./squares { LeafSize, SquareTree, has_cells_by_id }
 import ./word_log { WordLog, Wording }
 
 // Whether a catalog has an ad, with some words in any order.
-spec fn is_listed(ad: Ad, wording: Wording, ads: Catalog) -> Bool {
+spec fn is_listed(ad: Ad, time: Time, wording: Wording, ads: Catalog) -> Bool {
   ads.get(ad.id) is some(entry)
-    and entry.placement == Placement { at: ad.at, time: 0 }
+    and entry.placement == Placement { at: ad.at, time }
     and have_same_words(entry.words, wording.words)
 }
 
+// A list of times leaves out any zeros at its end, so the ads of a Builder take no room in one.
+fn time_at(times: [Time], at: Int) -> Time { times.get(at) else 0 }
+
 // The ads for a segment, as they're collected.
-pub type Intake { log: AdLog, words: WordLog, pub readonly ads: ProofOnly<Catalog> }
+pub type Intake {
+  log: AdLog,
+  words: WordLog,
+  times: List<Time> = [],
+  pub readonly ads: ProofOnly<Catalog>,
+}
+  claim @times.size <= @log.ads.size
   claim @words.ads.size == @log.ads.size and @ads.size() == @log.ads.size
-  claim every position, ad in @log.ads { is_listed(ad, @words.ads[position], @ads) }
+  claim every position, ad in @log.ads {
+    is_listed(ad, time_at(@times, position), @words.ads[position], @ads)
+  }
   claim every id, _ in @ads {
     any ad in @log.ads { ad.id == id }
   }
@@ -49,17 +62,26 @@ pub fn Intake.has(self, id: Int) -> Bool {
   @log.has(id)
 }
 
-pub fn Intake.add(edit self, id: Int, at: Point, words: [Str]) {
-  proved require not @ads.has(id)
+// given has the same words as the ad's owner wrote them, with their order and repeats.
+pub fn Intake.add(
+  edit self,
+  id: Int,
+  placement: Placement,
+  words: [Str],
+  given: ProofOnly<List<Text>>,
+) {
+  proved require not @ads.has(id) and have_same_words(given, Wording { words }.words)
 
-  claim identical(@ads, (old @ads).with_entry(id, Entry {
-    placement: Placement { at, time: 0 },
-    words,
-  }))
+  claim identical(@ads, (old @ads).with_entry(id, Entry { placement, words: given }))
 
-  @log.add(Ad { id, at })
+  if placement.time > 0 {
+    @times.grow_to(@log.ads.size, 0)
+    @times.push(placement.time)
+  }
+
+  @log.add(Ad { id, at: placement.at })
   @words.add(words)
-  @ads = proof_only(@ads.with_entry(id, Entry { placement: Placement { at, time: 0 }, words }))
+  @ads = proof_only(@ads.with_entry(id, Entry { placement, words: given }))
 }
 
 // A removed ad keeps its number and its entries, and has its bit set in removed. That and by_id are
@@ -67,17 +89,22 @@ pub fn Intake.add(edit self, id: Int, at: Point, words: [Str]) {
 pub type Segment {
   tree: SquareTree,
   lists: WordLists,
+  times: List<Time>,
+  latest: Time,
+  removed_count: Size = 0,
   by_id: List<u32> = [],
   removed: List<u8> = [],
   pub readonly ads: ProofOnly<Catalog>,
 }
   claim @lists.ads.size == @tree.ads.size
+  claim (@times.size == 0 or @times.size == @tree.ads.size)
+    and every time in @times { time <= @latest }
   claim @by_id.size == 0 or are_by_id(@by_id, @tree.ads.all)
   claim every number, ad in @tree.ads.all {
     if bit_at(@removed, number) {
       not @ads.has(ad.id)
     } else {
-      is_listed(ad, @lists.ads[number], @ads)
+      is_listed(ad, time_at(@times, number), @lists.ads[number], @ads)
     }
   }
   claim every id, _ in @ads {
@@ -100,10 +127,12 @@ pub fn Segment.new(take intake: Intake, leaf_size: LeafSize) -> Segment {
   claim identical(result.ads, intake.ads)
 
   spec (given, wordings) = (intake.log.ads, intake.words.ads)
-  Intake { log, words, ads } = take intake
+  Intake { log, words, times, ads } = take intake
   (by_number, order) = numbered(log)
   proof pigeonhole_in_range(order, position => position, 0, given.size)
   Segment {
+    times: if times.is_empty() { [] } else { order.map(position => time_at(times, position)) },
+    latest: times.max() else 0,
     tree: SquareTree(by_number, leaf_size),
     lists: WordLists(words.finish(), order, proof_only(wordings)),
     ads,
@@ -130,6 +159,7 @@ pub fn Segment.nearest(self, request: Request) -> List<Hit> {
     filter.add_list(:dense(DenseList(@removed)), is_required: false)
   }
 
+  if request.began < @latest { filter.add_times(@times, request.began) }
   search.nearest(@tree, filter, request.near, request.after, request.count)
 }
 
@@ -172,6 +202,46 @@ pub fn Segment.remove(edit self, id: Int) -> Placement? {
   number = try @number_of(id)
   @removed.grow_to(DenseList.size_for(@tree.ads.size) + padding, 0)
   DenseList.add(edit @removed, [number])
+  @removed_count += 1
   @ads = proof_only(@ads.without(id))
-  Placement { at: @tree.ads.at(number), time: 0 }
+  @placement(number)
+}
+
+fn Segment.placement(self, number: u32) -> Placement {
+  Placement { at: @tree.ads.at(number), time: time_at(@times, number) }
+}
+
+// How many ads are left.
+pub fn Segment.size(self) -> Size { @tree.ads.size - @removed_count }
+
+// Whether so many ads have been removed that the rest are worth building again.
+pub fn Segment.is_worn(self) -> Bool { 4 * @removed_count > @tree.ads.size }
+
+const spans_per_round = 4
+
+// Adds the ads that are left to an intake.
+pub fn Segment.pour_into(take self, edit intake: Intake) {
+  vocabulary = @lists.vocabulary()
+  reader = WordReader(@lists, vocabulary)
+  span_count = spans_per_round * (Int(@tree.ads.size) / (vocabulary.size + 1)).clamp(1, 8)
+  spans = List.filled_by(span_count, i => {
+    Span {
+      start: u32(@tree.ads.size * i / span_count),
+      end: u32(@tree.ads.size * (i + 1) / span_count),
+    }
+  })
+
+  var words = List<Str>()
+  for round in spans.chunks(spans_per_round) {
+    for k, ads in parallel.map(round, span => reader.read(span)) {
+      for i, positions in ads {
+        number = round[k].start + u32(i)
+        if @is_removed(number) { continue }
+        words.clear()
+        for position in positions { words.push(vocabulary[position]) }
+        id = @tree.ads.id(number)
+        intake.add(id, @placement(number), words, proof_only(@ads.get(id)?.words else []))
+      }
+    }
+  }
 }

@@ -1,4 +1,8 @@
 // All of an index's ads. Each is in one of the segments, or among the recent ones.
+//
+// A segment can only lose ads. New and edited ones wait among the recent ones until there are
+// enough to build another. Each segment is many times as large as the next, so a search has few to
+// ask, and an ad is only built into a few before it reaches the first.
 
 import ./catalog { Catalog, Entry, Placement, Request, Time }
 import ./grid { Point }
@@ -7,7 +11,18 @@ import ./segment { Intake, Segment }
 import ./shortlist { Hit, is_accounted_for, is_in_order }
 import ./squares { LeafSize }
 
+// These only decide how long things take. Tests pass small ones, so that a few ads make deep trees
+// and several segments.
+pub data Tuning {
+  leaf_size: LeafSize = 64,
+  // There are fewer recent ads than this.
+  recent_limit: Size = 256,
+  // A new segment takes in the one before it, unless that's this many times as large.
+  ratio: Size = 16,
+}
+
 pub type Store {
+  tuning: Tuning,
   segments: List<Segment>,
   recent: Recent,
   pub readonly size: Size,
@@ -15,11 +30,11 @@ pub type Store {
   pub readonly ads: ProofOnly<Catalog>,
 }
 
-pub fn Store.new(take intake: Intake, leaf_size: LeafSize) -> Store {
+pub fn Store.new(take intake: Intake, tuning: Tuning) -> Store {
   claim identical(result.ads, intake.ads) and result.now == 0
 
   (size, ads) = (intake.size(), intake.ads)
-  Store { segments: [Segment(intake, leaf_size)], recent: Recent(), size, ads }
+  Store { tuning, segments: [Segment(intake, tuning.leaf_size)], recent: Recent(), size, ads }
 }
 
 pub fn Store.list_bytes(self) -> Size { @segments.sum(segment => segment.list_bytes()) }
@@ -73,7 +88,9 @@ pub fn Store.remove(edit self, id: Int) -> Bool {
   claim result == (old @ads).has(id) and @now == old @now
   claim identical(@ads, if result { (old @ads).without(id) } else { old @ads })
 
-  @take_out(id) is not none
+  if @take_out(id) is none { return false }
+  @keep_up()
+  true
 }
 
 fn Store.put_in(edit self, id: Int, placement: Placement, words: [Str]) {
@@ -84,6 +101,7 @@ fn Store.put_in(edit self, id: Int, placement: Placement, words: [Str]) {
   @recent.add(id, placement, words)
   @size += 1
   @ads = proof_only(@ads.with_entry(id, Entry { placement, words }))
+  @keep_up()
 }
 
 // Returns where the ad was, or none if it wasn't here.
@@ -103,6 +121,31 @@ fn remove_from(edit segments: [Segment], id: Int) -> Placement? {
   }
 
   none
+}
+
+// Builds a segment from the recent ads and the last few segments, if that's due.
+fn Store.keep_up(edit self) {
+  claim identical(@ads, old @ads) and @now == old @now
+
+  kept = @kept_count() else return
+  var intake = Intake()
+  replace(edit @recent, Recent()).pour_into(edit intake)
+  while @segments.size > kept { @segments.remove(@segments.size - 1).pour_into(edit intake) }
+  if intake.size() > 0 { @segments.push(Segment(intake, @tuning.leaf_size)) }
+}
+
+// How many of the segments can stay as they are, or none if nothing needs building.
+fn Store.kept_count(self) -> Size? {
+  worn = @segments.find_where(segment => segment.is_worn())
+  if worn is none and @recent.size() < @tuning.recent_limit { return none }
+  var kept = worn else @segments.size
+  var size = @recent.size() + @segments[kept..].sum(segment => segment.size())
+  while kept > 0 and @segments[kept - 1].size() < @tuning.ratio * size {
+    kept -= 1
+    size += @segments[kept].size()
+  }
+
+  kept
 }
 
 pub fn Store.nearest(self, request: Request) -> List<Hit> {
