@@ -23,6 +23,8 @@ pub simd fn WordReader.read(self, span: Span) -> List<List<u32>> {
   var ads = List.filled(span.size(), List<u32>()), numbers = List<u32>()
   for edit words in ads { words.reserve(16) }
   for word, list in @lists {
+    if @lists.get(word + 16) is some(:sparse(later)) { later.prefetch_buckets(span) }
+    if @lists.get(word + 8) is some(:sparse(next)) { next.prefetch_window(span.start) }
     numbers_in(list, span, edit numbers)
     for number in numbers { ads[number - span.start].push(u32(word)) }
   }

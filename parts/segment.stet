@@ -177,9 +177,9 @@ fn Segment.number_of(edit self, id: Int) -> u32? {
 fn numbers_by_id(ads: AdTable) -> List<u32> {
   claim are_by_id(result, ads.all)
 
-  var numbers = List.filled_by(ads.size, number => u32(number))
-  parallel.sort_by_int(edit numbers, number => ads.id(number))
-  numbers
+  var pairs = List.filled_by(ads.size, number => (ads.id(u32(number)), u32(number)))
+  pairs.sort_by_int(pair => pair.0)
+  pairs.map(pair => pair.1)
 }
 
 fn Segment.is_removed(self, number: u32) -> Bool {

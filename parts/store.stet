@@ -18,7 +18,7 @@ pub data Tuning {
   // There are fewer recent ads than this.
   recent_limit: Size = 256,
   // A new segment takes in the one before it, unless that's this many times as large.
-  ratio: Size = 16,
+  ratio: Size = 8,
 }
 
 pub type Store {
