@@ -298,3 +298,64 @@ test "a whole index takes no more room than it did" {
   expect index.list_bytes() <= list_limit
   expect index.list_bytes() < bytes_in(index) <= whole_limit
 }
+
+// No other ad has these words, and some are too long to pack in a key.
+fn own_words(serial: Int, count: Size) -> List<Text> {
+  List.filled_by(count, i => if i % 2 == 0 {
+    "{serial}.{i}"
+  } else {
+    "{serial}.{i} in a longer word"
+  })
+}
+
+fn Index.post_own(edit self, id: Int, word_count: Size) {
+  words = own_words(id, word_count)
+  @post(id, point(id % 100, id % 101), words.map(word => word[..]))
+}
+
+fn index_of_own(count: Size, word_count: fn(Int) -> Size) -> Index {
+  var builder = Builder()
+  for id in 0..count {
+    words = own_words(id, word_count(id))
+    builder.add(id, point(id % 100, id % 101), words.map(word => word[..]))
+  }
+
+  builder.build()
+}
+
+test "removed ads and their words don't pile up" {
+  set_time_limit(120s)
+  var index = index_of_own(3000, _ => 4)
+  fresh = bytes_in(index)
+  for id in 3000..60_000 {
+    index.post_own(id, 4)
+    index.remove(id - 3000)
+    if id % 500 == 0 { expect bytes_in(index) < fresh * 3 / 2 }
+  }
+
+  for id in 57_000..60_000 {
+    index.remove(id)
+    if id % 100 == 0 {
+      expect bytes_in(index) < fresh * (60_000 - id) / 3000 * 3 / 2
+    }
+  }
+
+  expect bytes_in(index) < 100
+}
+
+test "old wordings don't pile up" {
+  set_time_limit(120s)
+  var index = index_of_own(3000, _ => 4)
+  (fresh, edited_count) = (bytes_in(index), each(1, 300, 3000))
+  for serial in 3000..20_000 {
+    words = own_words(serial, 4)
+    index.edit(serial % edited_count, point(1, 1), words.map(word => word[..]))
+    if serial % 500 == 0 { expect bytes_in(index) < fresh * 3 / 2 }
+  }
+}
+
+test "a few long ads don't keep their room once they're gone" {
+  var index = index_of_own(3020, id => if id < 3000 { 2 } else { 5000 })
+  for id in 3000..3020 { index.remove(id) }
+  expect bytes_in(index) < 2 * bytes_in(index_of_own(3000, _ => 2))
+}

@@ -16,6 +16,7 @@ import ./shortlist { Hit }
 import ./span { Span }
 import ./sparse { padding }
 import ./squares { LeafSize, SquareTree, has_cells_by_id }
+import ./weights { Weights }
 import ./word_log { WordLog, Wording }
 
 // Whether a catalog has an ad, with some words in any order.
@@ -33,6 +34,7 @@ pub type Intake {
   log: AdLog,
   words: WordLog,
   times: List<Time> = [],
+  pub readonly weights: Weights = Weights(),
   pub readonly ads: ProofOnly<Catalog>,
 }
   claim @times.size <= @log.ads.size
@@ -81,6 +83,7 @@ pub fn Intake.add(
 
   @log.add(Ad { id, at: placement.at })
   @words.add(words)
+  @weights.add(id, words)
   @ads = proof_only(@ads.with_entry(id, Entry { placement, words: given }))
 }
 
@@ -91,7 +94,7 @@ pub type Segment {
   lists: WordLists,
   times: List<Time>,
   latest: Time,
-  removed_count: Size = 0,
+  pub readonly weights: Weights,
   by_id: List<u32> = [],
   removed: List<u8> = [],
   pub readonly ads: ProofOnly<Catalog>,
@@ -127,7 +130,7 @@ pub fn Segment.new(take intake: Intake, leaf_size: LeafSize) -> Segment {
   claim identical(result.ads, intake.ads)
 
   spec (given, wordings) = (intake.log.ads, intake.words.ads)
-  Intake { log, words, times, ads } = take intake
+  Intake { log, words, times, weights, ads } = take intake
   (by_number, order) = numbered(log)
   proof pigeonhole_in_range(order, position => position, 0, given.size)
   Segment {
@@ -135,6 +138,7 @@ pub fn Segment.new(take intake: Intake, leaf_size: LeafSize) -> Segment {
     latest: times.max() else 0,
     tree: SquareTree(by_number, leaf_size),
     lists: WordLists(words.finish(), order, proof_only(wordings)),
+    weights,
     ads,
   }
 }
@@ -202,7 +206,7 @@ pub fn Segment.remove(edit self, id: Int) -> Placement? {
   number = try @number_of(id)
   @removed.grow_to(DenseList.size_for(@tree.ads.size) + padding, 0)
   DenseList.add(edit @removed, [number])
-  @removed_count += 1
+  @weights.remove(id)
   @ads = proof_only(@ads.without(id))
   @placement(number)
 }
@@ -210,12 +214,6 @@ pub fn Segment.remove(edit self, id: Int) -> Placement? {
 fn Segment.placement(self, number: u32) -> Placement {
   Placement { at: @tree.ads.at(number), time: time_at(@times, number) }
 }
-
-// How many ads are left.
-pub fn Segment.size(self) -> Size { @tree.ads.size - @removed_count }
-
-// Whether so many ads have been removed that the rest are worth building again.
-pub fn Segment.is_worn(self) -> Bool { 4 * @removed_count > @tree.ads.size }
 
 const spans_per_round = 4
 

@@ -127,25 +127,20 @@ fn remove_from(edit segments: [Segment], id: Int) -> Placement? {
 fn Store.keep_up(edit self) {
   claim identical(@ads, old @ads) and @now == old @now
 
-  kept = @kept_count() else return
+  worn = @segments.find_where(segment => segment.weights.is_worn())
+  if worn is none and @recent.size() < @tuning.recent_limit { return }
+  most_kept = worn else @segments.size
   var intake = Intake()
   replace(edit @recent, Recent()).pour_into(edit intake)
-  while @segments.size > kept { @segments.remove(@segments.size - 1).pour_into(edit intake) }
-  if intake.size() > 0 { @segments.push(Segment(intake, @tuning.leaf_size)) }
-}
+  for at in reverse 0..@segments.size {
+    if at < most_kept and @segments[at].weights.left() >= @tuning.ratio * intake.weights.left() {
+      break
+    }
 
-// How many of the segments can stay as they are, or none if nothing needs building.
-fn Store.kept_count(self) -> Size? {
-  worn = @segments.find_where(segment => segment.is_worn())
-  if worn is none and @recent.size() < @tuning.recent_limit { return none }
-  var kept = worn else @segments.size
-  var size = @recent.size() + @segments[kept..].sum(segment => segment.size())
-  while kept > 0 and @segments[kept - 1].size() < @tuning.ratio * size {
-    kept -= 1
-    size += @segments[kept].size()
+    @segments.remove(at).pour_into(edit intake)
   }
 
-  kept
+  if intake.size() > 0 { @segments.push(Segment(intake, @tuning.leaf_size)) }
 }
 
 pub fn Store.nearest(self, request: Request) -> List<Hit> {
