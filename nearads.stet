@@ -3,7 +3,7 @@
 
 pub module
 
-import ./parts/catalog { Catalog, Placement, Request, Time }
+import ./parts/catalog { Catalog, Entry, Placement, Request, Time }
 import ./parts/grid
 import ./parts/rank { Rank, before_all }
 import ./parts/segment { Intake }
@@ -32,6 +32,11 @@ spec fn listings(ads: Catalog) -> List<Listing> {
     result.has(Listing { id, at: entry.placement.at, words: entry.words })
   }
 
+  claim every ad: Listing {
+    result.has(ad)
+      == (ads.get(ad.id) is some(entry) and entry.placement.at == ad.at and entry.words == ad.words)
+  }
+
   ads.entry_list()
     .map(ad => Listing { id: ad.key, at: ad.value.placement.at, words: ad.value.words })
 }
@@ -52,6 +57,8 @@ AddError is Shown {
 
 // Collects ads, in any order.
 pub type Builder { intake: Intake }
+  claim every _, entry in @intake.ads { entry.placement.time == 0 }
+  claim @intake.ads.size() <= max_ads
 
 // The ads so far, in the order that they were added.
 pub spec fn Builder.ads(self) -> List<Listing> { listings(@intake.ads) }
@@ -70,13 +77,14 @@ pub fn Builder.add(edit self, id: Int, at: Point, words: [Str]) fails AddError {
 
   if @intake.has(id) { fail :duplicate_id(id) }
   if @intake.size() >= max_ads { fail :full }
-  @intake.add(id, Placement { at, time: 0 }, words, proof_only(words))
+  placement = Placement { at, time: 0 }
+  @intake.add(id, placement, words, proof_only(Entry { placement, words }))
 }
 
 // The builder's memory is freed as the index grows. A caller that goes on using the builder gives
 // this a copy of it.
 pub fn Builder.build(take self) -> Index {
-  claim are_the_same(result.ads(), @ads())
+  claim are_the_same(result.ads(), @ads()) and result.now() == 0
 
   @build_with(Tuning {})
 }
@@ -88,13 +96,14 @@ pub spec fn are_the_same(ads: [Listing], others: [Listing]) -> Bool {
 }
 
 internal fn Builder.build_with(take self, tuning: Tuning) -> Index {
-  claim are_the_same(result.ads(), @ads())
+  claim are_the_same(result.ads(), @ads()) and result.now() == 0
 
   Index { store: Store(take @intake, tuning) }
 }
 
 // Ads that are ready to search. They can be changed one at a time.
 pub type Index { store: Store }
+  claim @store.size <= max_ads
 
 pub spec fn Index.ads(self) -> List<Listing> {
   claim result.all_distinct(ad => ad.id)
@@ -107,7 +116,11 @@ pub spec fn Index.now(self) -> Int { @store.now }
 
 // What that count became when an ad was last posted or moved. It's 0 for an ad that's been in place
 // since the build.
-pub spec fn Index.placed(self, id: Int) -> Int { @store.ads.get(id)?.placement.time else 0 }
+pub spec fn Index.placed(self, id: Int) -> Int {
+  claim 0 <= result <= @now()
+
+  @store.ads.get(id)?.placement.time else 0
+}
 
 // The size of the compressed lists, without the words themselves.
 pub fn Index.list_bytes(self) -> Size { @store.list_bytes() }
@@ -148,6 +161,9 @@ pub fn Index.edit(edit self, id: Int, at: Point, words: [Str]) fails UnknownId {
   claim @has_others_of(old self, id)
 
   if not @store.replace(id, at, words) { fail UnknownId { id } }
+  prove every other: Int {
+    other == id or @store.ads.get(other) == (old @store.ads).get(other)
+  }
 }
 
 // Removes an ad, and frees its id.
@@ -199,6 +215,9 @@ pub type Cursor { near: Point, last: Rank, began: Time = 0 }
 Cursor is Equal
 
 pub spec fn Cursor.is_for(self, query: Query) -> Bool { @near == query.near }
+
+// The index's time at the search's first page.
+pub spec fn Cursor.start(self) -> Int { @began }
 
 // Whether a hit belongs on the cursor's page or an earlier one.
 pub spec fn Cursor.has_passed(self, hit: Hit) -> Bool {
@@ -309,7 +328,7 @@ pub fn Index.search(self, query: Query, limit: PageSize, after: Cursor? = none) 
   }
 
   // The next page belongs to the same search.
-  claim if succeeds and result.next is some(next) { next.began == @start_of(after) }
+  claim if succeeds and result.next is some(next) { next.start() == @start_of(after) }
 
   if after is some(cursor) and cursor.near != query.near { fail CursorFromElsewhere {} }
   var began = after?.began else @store.now
@@ -326,6 +345,13 @@ pub fn Index.search(self, query: Query, limit: PageSize, after: Cursor? = none) 
 
   prove every hit in hits {
     any ad in @ads() { @offers(ad, query, after) and hit == query.hit_for(ad) }
+  }
+
+  prove every ad in @ads() {
+    hit = query.hit_for(ad)
+    if @offers(ad, query, after) and not (after is some(cursor) and cursor.has_passed(hit)) {
+      shortlist.is_accounted_for(hit, hits, min(limit, max_ads) + 1)
+    }
   }
 
   proof pigeonhole(hits, hit => hit, @ads().map(ad => query.hit_for(ad)))

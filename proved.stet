@@ -28,6 +28,7 @@ pub fn every_page(index: Index, query: Query, limit: PageSize) -> List<Hit> {
       none => shown.size == 0
       some(last) => {
         last.is_for(query)
+          and last.start() == index.now()
           and (every hit in shown { last.has_passed(hit) })
           and every ad in index.ads() {
             if query.matches(ad) and last.has_passed(query.hit_for(ad)) {

@@ -16,8 +16,23 @@ pub data Entry { placement: Placement, words: List<Text> }
 // Ads by id. Only claims use this.
 pub type Catalog = SpecMap<Int, Entry>
 
+pub spec fn entry_in(ads: Catalog, id: Int) -> Entry {
+  ads.get(id) else Entry { placement: Placement { at: Point { x: 0, y: 0 }, time: 0 }, words: [] }
+}
+
 pub spec fn have_same_words(words: [Text], others: [Text]) -> Bool {
   every word: Text { words.has(word) == others.has(word) }
+}
+
+pub spec fn are_apart(ads: Catalog, others: Catalog) -> Bool {
+  every id, _ in ads { not others.has(id) }
+}
+
+// Whether a catalog has just the ads of two others.
+pub spec fn is_union(all: Catalog, ads: Catalog, others: Catalog) -> Bool {
+  every id: Int {
+    all.get(id) == if others.has(id) { others.get(id) } else { ads.get(id) }
+  }
 }
 
 // Asks for the first count matches that rank after `after`, and have been in place since a search
@@ -51,15 +66,21 @@ pub spec fn Request.wants(self, id: Int, entry: Entry) -> Bool {
     and @after.is_before(@hit_for(id, entry).rank())
 }
 
+pub spec fn Request.needs(self, id: Int, entry: Entry) -> Bool {
+  @wants(id, entry) and @hit_for(id, entry).rank().is_before(@before)
+}
+
+// Whether a hit shows one of some ads, which a request wants.
+pub spec fn Request.is_right(self, hit: Hit, ads: Catalog) -> Bool {
+  ads.get(hit.id) is some(entry) and @wants(hit.id, entry) and hit == @hit_for(hit.id, entry)
+}
+
 // Whether some hits are the first that a request wants of some ads.
 pub spec fn Request.is_answered_by(self, hits: [Hit], ads: Catalog) -> Bool {
   hits.size <= @count
     and is_in_order(hits)
-    and (every hit in hits {
-      ads.get(hit.id) is some(entry) and @wants(hit.id, entry) and hit == @hit_for(hit.id, entry)
-    })
+    and (every hit in hits { @is_right(hit, ads) })
     and every id, entry in ads {
-      hit = @hit_for(id, entry)
-      if @wants(id, entry) and hit.rank().is_before(@before) { is_accounted_for(hit, hits, @count) }
+      if @needs(id, entry) { is_accounted_for(@hit_for(id, entry), hits, @count) }
     }
 }

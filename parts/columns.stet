@@ -54,6 +54,7 @@ pub inline fn prefetch(columns: [Column], entries: Span) {
 // and returns the entry that it reached.
 pub inline fn pick(columns: [Column], entries: Span, most: Size, edit picked: List<u32>) -> Size {
   claim result <= entries.end and picked == old picked + picks(columns, entries.start, result)
+  claim result == entries.end or picked.size > most
 
   var at = Int(entries.start) / 8 * 8, allowed = u64.max_value() <<% (entries.start % 8)
   while at < entries.end and picked.size <= most {

@@ -33,6 +33,7 @@ pub type Filter {
 }
   claim if @lead is some(lead) { lead.ad_count == @ad_count }
   claim every check in @checks { check.list.is_of(@ad_count) }
+  claim @times.size == 0 or @times.size == @ad_count
 
 // Whether a scan finds the ad with some number.
 pub spec fn Filter.accepts(self, number: u32) -> Bool {
@@ -55,9 +56,11 @@ pub fn Filter.new(lists: WordLists, words: [Str], without: [Str]) -> Filter? {
 
   claim match result {
     some(filter) => {
-      filter.ad_count == lists.ads.size and every number, ad in lists.ads {
-        filter.accepts(u32(number)) == ad.matches(words, without)
-      }
+      filter.ad_count == lists.ads.size
+        and filter.has_no_times()
+        and every number, ad in lists.ads {
+          filter.accepts(u32(number)) == ad.matches(words, without)
+        }
     }
 
     none => every ad in lists.ads { not ad.matches(words, without) }
@@ -228,7 +231,7 @@ inline fn Filter.add(
 pub inline fn Filter.add_list(edit self, take list: AdList, is_required: Bool) {
   proved require list.is_of(@ad_count)
 
-  claim @ad_count == old @ad_count and identical(@lead, old @lead)
+  claim @ad_count == old @ad_count and identical(@lead, old @lead) and @times == old @times
   claim every number in 0..@ad_count {
     @accepts(number) == ((old self).accepts(number) and list.has(number) == is_required)
   }
@@ -391,9 +394,7 @@ pub simd fn Scanner.scan(
   }
 
   @sift(filter.checks, ads, filter.ad_count)
-  if not filter.times.is_empty() {
-    keep(edit @numbers, number => filter.times[number] <= filter.began)
-  }
+  if not filter.times.is_empty() { keep_in_place(edit @numbers, filter.times, filter.began) }
 
   progress
 }
@@ -647,6 +648,19 @@ inline fn Check.apply(self, edit numbers: List<u32>, ad_count: ProofOnly<Size>) 
       keep(edit numbers, number => list.has(number) == is_required)
     }
   }
+}
+
+// Keeps the numbers of the ads that were in place when a search began.
+fn keep_in_place(edit numbers: List<u32>, times: [Time], began: Time) {
+  proved require numbers.all_distinct(number => number)
+    and every number in numbers { number < times.size }
+
+  claim numbers.all_distinct(number => number)
+  claim every number: u32 {
+    numbers.has(number) == ((old numbers).has(number) and (times.get(number) else 0) <= began)
+  }
+
+  keep(edit numbers, number => times[number] <= began)
 }
 
 // This is `retain` without a branch, which the processor would often guess wrong.

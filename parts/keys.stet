@@ -44,18 +44,23 @@ fn Key.short_word(self) -> Text {
   }
 
   size = Int(u8.wrap(@high))
-  var bytes = [u8(0); 16]
-  if size >= 8 { bytes.store_le64(min(3, size - 8), @high) }
-  if size >= 4 {
-    bytes.store_le32(0, u32.wrap(@low))
-    bytes.store_le32(size - 4, u32(@low >> 32))
-  } else {
-    bytes[0] = u8.wrap(@low)
-    bytes[size / 2] = u8.wrap(@low >> 8)
-    bytes[size - 1] = u8.wrap(@low >> 16)
+  bytes = List.filled_by(size, at => @byte_at(at, size))
+  prove every word: Text {
+    if is_short(word) and Key.of_short(word) == self { word.bytes == bytes }
   }
 
-  bytes[..size].utf8() else panic("a key is made from text")
+  bytes.utf8() else panic("a key is made from text")
+}
+
+inline fn Key.byte_at(self, at: Size, size: Size) -> u8 {
+  require at < size <= longest_short_word
+
+  claim result == @letter(at, size)
+
+  if size < 4 and at == size - 1 { return u8.wrap(@low >> 16) }
+  if at < 4 { return u8.wrap(@low >> (8 * at)) }
+  if at >= size - 4 { return u8.wrap(@low >> (8 * (at + 8 - size))) }
+  u8.wrap(@high >> (8 * (at - min(3, size - 8))))
 }
 
 // Gives each word a key. One that's empty or too long to pack gets a serial number instead.
@@ -210,7 +215,10 @@ pub fn KeyTable.keys(self) -> List<Key> {
   claim every key, _ in @entries { result.has(key) }
 
   var keys = @crowded.keys()
-  for slot in @slots {
+  for done, slot in @slots {
+    invariant every key, _ in @crowded { keys.has(key) }
+    invariant every at in 0..done { @slots[at].key.high == 0 or keys.has(@slots[at].key) }
+
     if slot.key.high != 0 { keys.push(slot.key) }
   }
 

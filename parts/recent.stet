@@ -1,13 +1,21 @@
 // The few ads that have been posted or edited, and aren't in a segment. A search looks at each.
 
 import xxh
-import ./catalog { Catalog, Entry, Placement, Request }
+import ./catalog { Catalog, Entry, Placement, Request, are_apart, entry_in, is_union }
 import ./grid { Point }
 import ./segment { Intake }
-import ./shortlist { Hit }
+import ./shortlist { Hit, is_accounted_for, is_in_order }
 
 // Each word sets a few bits of an ad's mask, which rules most ads out before their words are read.
 type RecentAd { placement: Placement, mask: u64, words: Set<Text> }
+
+spec fn RecentAd.stands_for(self, entry: Entry) -> Bool {
+  @placement == entry.placement
+    and (every word: Text { @words.has(word) == entry.words.has(word) })
+    and every word in entry.words { covers(@mask, mask_of(word)) }
+}
+
+spec fn covers(mask: u64, bits: u64) -> Bool { mask & bits == bits }
 
 fn mask_of(word: Str) -> u64 {
   hash = xxh.xxh64(word)
@@ -15,12 +23,19 @@ fn mask_of(word: Str) -> u64 {
 }
 
 fn mask_of_all(words: [Str]) -> u64 {
+  claim every word in words { covers(result, mask_of(word)) }
+  claim every other: u64 {
+    if every word in words { covers(other, mask_of(word)) } { covers(other, result) }
+  }
+
   var mask: u64 = 0
   for word in words { mask |= mask_of(word) }
   mask
 }
 
 pub type Recent { by_id: Map<Int, RecentAd>, pub readonly ads: ProofOnly<Catalog> }
+  claim every id: Int { @by_id.has(id) == @ads.has(id) }
+  claim every id, ad in @by_id { @ads.get(id) is some(entry) and ad.stands_for(entry) }
 
 pub fn Recent.new() -> Recent {
   claim result.ads.size() == 0
@@ -39,9 +54,12 @@ pub fn Recent.has(self, id: Int) -> Bool {
 pub fn Recent.add(edit self, id: Int, placement: Placement, words: [Str]) {
   claim identical(@ads, (old @ads).with_entry(id, Entry { placement, words }))
 
-  var ad = RecentAd { placement, mask: mask_of_all(words), words: Set() }
-  for word in words { ad.words.add(word) }
-  @by_id.put(id, ad)
+  @by_id.put(id, RecentAd {
+    placement,
+    mask: mask_of_all(words),
+    words: Set.of(words.map(word => copy word)),
+  })
+
   @ads = proof_only(@ads.with_entry(id, Entry { placement, words }))
 }
 
@@ -56,11 +74,22 @@ pub fn Recent.remove(edit self, id: Int) -> Placement? {
 }
 
 pub fn Recent.pour_into(take self, edit intake: Intake) {
-  var words = List<Str>()
+  proved require are_apart(@ads, intake.ads)
+
+  claim is_union(intake.ads, old intake.ads, @ads)
+
   for id, ad in @by_id {
-    words.clear()
-    for word in ad.words { words.push(word) }
-    intake.add(id, ad.placement, words, proof_only(@ads.get(id)?.words else []))
+    invariant every other: Int {
+      intake.ads.get(other)
+        == if @ads.has(other) and not _rest.has(other) {
+          @ads.get(other)
+        } else {
+          (old intake.ads).get(other)
+        }
+    }
+
+    words = ad.words.keys()
+    intake.add(id, ad.placement, words.map(word => word[..]), proof_only(entry_in(@ads, id)))
   }
 }
 
@@ -68,21 +97,64 @@ pub fn Recent.nearest(self, request: Request) -> List<Hit> {
   claim request.is_answered_by(result, @ads)
 
   if @by_id.is_empty() { return [] }
-  wanted = mask_of_all(request.words)
+  mask = mask_of_all(request.words)
   var hits = List<Hit>()
   for id, ad in @by_id {
-    if ad.mask & wanted != wanted or ad.placement.time > request.began { continue }
-    at = ad.placement.at
-    hit = Hit { id, at, squared_distance: request.near.squared_distance(at) }
-    if request.after.is_before(hit.rank())
-        and hit.rank().is_before(request.before)
-        and request.words.all(word => ad.words.has(word))
-        and not request.without.any(word => ad.words.has(word)) {
-      hits.push(hit)
+    invariant hits.all_distinct(hit => hit.id)
+    invariant every hit in hits { not _rest.has(hit.id) and request.is_right(hit, @ads) }
+    invariant every other, entry in @ads {
+      if request.needs(other, entry) and not _rest.has(other) {
+        hits.has(request.hit_for(other, entry))
+      }
     }
+
+    if ad.hit_for(request, id, mask, proof_only(entry_in(@ads, id))) is some(hit) { hits.push(hit) }
   }
 
+  first_few(hits, request.count)
+}
+
+// Returns none unless a request needs the ad. mask is that of the request's words.
+inline fn RecentAd.hit_for(
+  self,
+  request: Request,
+  id: Int,
+  mask: u64,
+  entry: ProofOnly<Entry>,
+) -> Hit? {
+  proved require @stands_for(entry)
+  proved require if every word in request.words { covers(@mask, mask_of(word)) } {
+    covers(@mask, mask)
+  }
+
+  claim result == if request.needs(id, entry) { request.hit_for(id, entry) } else { none }
+
+  if @mask & mask != mask or @placement.time > request.began { return none }
+  hit = Hit {
+    id,
+    at: @placement.at,
+    squared_distance: request.near.squared_distance(@placement.at),
+  }
+
+  is_needed = hit.rank().is_before(request.before)
+    and request.after.is_before(hit.rank())
+    and request.words.all(word => @words.has(word))
+    and not request.without.any(word => @words.has(word))
+  if is_needed { hit } else { none }
+}
+
+fn first_few(take found: List<Hit>, count: Size) -> List<Hit> {
+  proved require found.all_distinct(hit => hit.id)
+
+  claim result.size <= count and is_in_order(result) and every hit in result { found.has(hit) }
+  claim every hit in found { is_accounted_for(hit, result, count) }
+
+  spec unsorted = found
+  var hits = found
   hits.sort_with((a, b) => a.rank().is_before(b.rank()))
-  hits.truncate(request.count)
+  proof permutation_has_same_items(hits, unsorted)
+  proof permutation_distinct(hits, unsorted, hit => hit.id)
+  prove is_in_order(hits)
+  hits.truncate(count)
   hits
 }

@@ -4,13 +4,15 @@ import parallel
 import ./ad_log { Ad, AdLog, have_different_ids }
 import ./ad_table { AdTable }
 import ./bits { bit_at }
-import ./catalog { Catalog, Entry, Placement, Request, Time, have_same_words }
+import ./catalog {
+  Catalog, Entry, Placement, Request, Time, are_apart, entry_in, have_same_words, is_union,
+}
 import ./curve { curve_order, is_numbering }
 import ./dense { DenseList }
 import ./filter { Filter }
 import ./grid { Point }
 import ./lists { WordLists }
-import ./reader { WordReader }
+import ./reader { WordReader, are_words_of }
 import ./search
 import ./shortlist { Hit }
 import ./span { Span }
@@ -64,17 +66,12 @@ pub fn Intake.has(self, id: Int) -> Bool {
   @log.has(id)
 }
 
-// given has the same words as the ad's owner wrote them, with their order and repeats.
-pub fn Intake.add(
-  edit self,
-  id: Int,
-  placement: Placement,
-  words: [Str],
-  given: ProofOnly<List<Text>>,
-) {
-  proved require not @ads.has(id) and have_same_words(given, Wording { words }.words)
+// entry has the same words as they were given, in their order and with any repeats.
+pub fn Intake.add(edit self, id: Int, placement: Placement, words: [Str], entry: ProofOnly<Entry>) {
+  proved require not @ads.has(id) and entry.placement == placement
+  proved require every word: Text { entry.words.has(word) == words.has(word) }
 
-  claim identical(@ads, (old @ads).with_entry(id, Entry { placement, words: given }))
+  claim identical(@ads, (old @ads).with_entry(id, entry))
 
   if placement.time > 0 {
     @times.grow_to(@log.ads.size, 0)
@@ -84,7 +81,7 @@ pub fn Intake.add(
   @log.add(Ad { id, at: placement.at })
   @words.add(words)
   @weights.add(id, words)
-  @ads = proof_only(@ads.with_entry(id, Entry { placement, words: given }))
+  @ads = proof_only(@ads.with_entry(id, entry))
 }
 
 // A removed ad keeps its number and its entries, and has its bit set in removed. That and by_id are
@@ -102,6 +99,7 @@ pub type Segment {
   claim @lists.ads.size == @tree.ads.size
   claim (@times.size == 0 or @times.size == @tree.ads.size)
     and every time in @times { time <= @latest }
+  claim @times.size > 0 or @latest == 0
   claim @by_id.size == 0 or are_by_id(@by_id, @tree.ads.all)
   claim every number, ad in @tree.ads.all {
     if bit_at(@removed, number) {
@@ -121,7 +119,7 @@ spec fn are_by_id(numbers: [u32], ads: [Ad]) -> Bool {
       any listed in numbers { listed == number }
     })
     and every j in 0..numbers.size {
-      every i in 0..j { ads[numbers[i]].id <= ads[numbers[j]].id }
+      every i in 0..j { ads[numbers[i]].id < ads[numbers[j]].id }
     }
 }
 
@@ -174,11 +172,15 @@ fn Segment.number_of(edit self, id: Int) -> u32? {
   claim if result is some(number) { number < @tree.ads.size and @tree.ads.all[number].id == id }
 
   if @by_id.is_empty() { @by_id = numbers_by_id(@tree.ads) }
-  number = try @by_id.get(@by_id.partition_point(other => @tree.ads.id(other) < id))
+  place = @by_id.size.partition_point(i => @tree.ads.id(@by_id[i]) < id)
+  prove every i, other in @by_id { @tree.ads.all[other].id != id or i == place }
+  number = try @by_id.get(place)
   if @tree.ads.id(number) == id and not @is_removed(number) { number } else { none }
 }
 
 fn numbers_by_id(ads: AdTable) -> List<u32> {
+  proved require have_different_ids(ads.all)
+
   claim are_by_id(result, ads.all)
 
   var pairs = List.filled_by(ads.size, number => (ads.id(u32(number)), u32(number)))
@@ -216,30 +218,80 @@ fn Segment.placement(self, number: u32) -> Placement {
 }
 
 const spans_per_round = 4
+const max_rounds = 8
 
 // Adds the ads that are left to an intake.
 pub fn Segment.pour_into(take self, edit intake: Intake) {
+  proved require are_apart(@ads, intake.ads)
+
+  claim is_union(intake.ads, old intake.ads, @ads)
+
   vocabulary = @lists.vocabulary()
   reader = WordReader(@lists, vocabulary)
-  span_count = spans_per_round * (Int(@tree.ads.size) / (vocabulary.size + 1)).clamp(1, 8)
-  spans = List.filled_by(span_count, i => {
-    Span {
-      start: u32(@tree.ads.size * i / span_count),
-      end: u32(@tree.ads.size * (i + 1) / span_count),
+
+  // Each span costs a look at every word's list, and each round's words are all in memory at once.
+  round_count = (Int(@tree.ads.size) / (vocabulary.size + 1)).clamp(1, max_rounds)
+  span_size = Int(@tree.ads.size).ceil_div(round_count * spans_per_round)
+  var done: u32 = 0
+  while done < @tree.ads.size {
+    invariant done <= @tree.ads.size and @is_poured(done, intake.ads, old intake.ads)
+
+    cuts = List.filled_by(spans_per_round + 1, i => u32(min(done + i * span_size, @tree.ads.size)))
+    spans = parallel.filled_by(spans_per_round, i => reader.read(Span {
+      start: cuts[i],
+      end: cuts[i + 1],
+    }))
+
+    for i, ads in spans {
+      invariant @is_poured(cuts[i], intake.ads, old intake.ads)
+
+      @pour_span(cuts[i], ads, vocabulary, edit intake, proof_only(old intake.ads))
     }
-  })
+
+    done = cuts[spans_per_round]
+  }
+}
+
+// ads has the words of the ads from some number on, as positions in the vocabulary.
+fn Segment.pour_span(
+  self,
+  first: u32,
+  ads: [List<u32>],
+  vocabulary: [Text],
+  edit intake: Intake,
+  earlier: ProofOnly<Catalog>,
+) {
+  proved require are_apart(@ads, earlier) and @is_poured(first, intake.ads, earlier)
+  proved require first + ads.size <= @tree.ads.size
+    and every i, positions in ads { are_words_of(@lists.ads[first + i], positions, vocabulary) }
+
+  claim @is_poured(first + ads.size, intake.ads, earlier)
 
   var words = List<Str>()
-  for round in spans.chunks(spans_per_round) {
-    for k, ads in parallel.map(round, span => reader.read(span)) {
-      for i, positions in ads {
-        number = round[k].start + u32(i)
-        if @is_removed(number) { continue }
-        words.clear()
-        for position in positions { words.push(vocabulary[position]) }
-        id = @tree.ads.id(number)
-        intake.add(id, @placement(number), words, proof_only(@ads.get(id)?.words else []))
+  for i, positions in ads {
+    invariant @is_poured(first + i, intake.ads, earlier)
+
+    number = first + u32(i)
+    if @is_removed(number) { continue }
+    words.clear()
+    for k, position in positions {
+      invariant words.size == k and every j in 0..k { words[j] == vocabulary[positions[j]] }
+
+      words.push(vocabulary[position])
+    }
+
+    prove every word: Text { @lists.ads[number].words.has(word) == words.has(word) }
+    id = @tree.ads.id(number)
+    intake.add(id, @placement(number), words, proof_only(entry_in(@ads, id)))
+  }
+}
+
+// Whether a catalog has what it had earlier, and the ads that are left below some number.
+spec fn Segment.is_poured(self, end: Int, poured: Catalog, earlier: Catalog) -> Bool {
+  (every id: Int { @ads.has(id) or poured.get(id) == earlier.get(id) })
+    and every number, ad in @tree.ads.all {
+      if @ads.has(ad.id) {
+        poured.get(ad.id) == if number < end { @ads.get(ad.id) } else { none }
       }
     }
-  }
 }

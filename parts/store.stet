@@ -4,7 +4,9 @@
 // enough to build another. Each segment is many times as large as the next, so a search has few to
 // ask, and an ad is only built into a few before it reaches the first.
 
-import ./catalog { Catalog, Entry, Placement, Request, Time }
+part proofs/store
+
+import ./catalog { Catalog, Entry, Placement, Request, Time, are_apart }
 import ./grid { Point }
 import ./recent { Recent }
 import ./segment { Intake, Segment }
@@ -29,8 +31,12 @@ pub type Store {
   pub readonly now: Time = 0,
   pub readonly ads: ProofOnly<Catalog>,
 }
+  claim @size == @ads.size() and share_out(@segments, @recent.ads, @ads)
+  claim every _, entry in @ads { entry.placement.time <= @now }
 
 pub fn Store.new(take intake: Intake, tuning: Tuning) -> Store {
+  proved require every _, entry in intake.ads { entry.placement.time == 0 }
+
   claim identical(result.ads, intake.ads) and result.now == 0
 
   (size, ads) = (intake.size(), intake.ads)
@@ -45,7 +51,10 @@ pub fn Store.has(edit self, id: Int) -> Bool {
   claim identical(@ads, old @ads) and @now == old @now
 
   if @recent.has(id) { return true }
-  for edit segment in @segments {
+  for i, edit segment in @segments {
+    invariant every k, other in @segments { identical(other.ads, (old @segments)[k].ads) }
+    invariant every k in 0..i { not @segments[k].ads.has(id) }
+
     if segment.has(id) { return true }
   }
 
@@ -116,7 +125,20 @@ fn Store.take_out(edit self, id: Int) -> Placement? {
 }
 
 fn remove_from(edit segments: [Segment], id: Int) -> Placement? {
-  for edit segment in segments {
+  proved require every j, segment in segments {
+    every i in 0..j { are_apart(segments[i].ads, segment.ads) }
+  }
+
+  claim every k, segment in segments { is_without(segment.ads, (old segments)[k].ads, id) }
+  claim (result is not none) == any segment in old segments { segment.ads.has(id) }
+  claim every segment in old segments {
+    if segment.ads.get(id) is some(entry) { result == entry.placement }
+  }
+
+  for i, edit segment in segments {
+    invariant every k, other in segments { identical(other.ads, (old segments)[k].ads) }
+    invariant every k in 0..i { not segments[k].ads.has(id) }
+
     if segment.remove(id) is some(placement) { return placement }
   }
 
@@ -133,6 +155,8 @@ fn Store.keep_up(edit self) {
   var intake = Intake()
   replace(edit @recent, Recent()).pour_into(edit intake)
   for at in reverse 0..@segments.size {
+    invariant @segments.size == at and share_out(@segments, intake.ads, @ads)
+
     if at < most_kept and @segments[at].weights.left() >= @tuning.ratio * intake.weights.left() {
       break
     }
@@ -147,21 +171,58 @@ pub fn Store.nearest(self, request: Request) -> List<Hit> {
   claim request.is_answered_by(result, @ads)
 
   var hits = List<Hit>()
-  for segment in @segments {
-    hits = first_of_both(hits, segment.nearest(request.to_improve(hits)), request.count)
+  spec var asked = SpecMap<Int, Entry>()
+  for i, segment in @segments {
+    invariant request.is_answered_by(hits, asked)
+      and share_out(@segments[..i], SpecMap<Int, Entry>(), asked)
+
+    more = segment.nearest(request.to_improve(hits))
+    hits = joined(request, hits, more, proof_only(asked), segment.ads)
+    spec asked = asked.union(segment.ads)
   }
 
-  first_of_both(hits, @recent.nearest(request.to_improve(hits)), request.count)
+  more = @recent.nearest(request.to_improve(hits))
+  joined(request, hits, more, proof_only(asked), @recent.ads)
+}
+
+// Merges the answers for two sets of ads.
+fn joined(
+  request: Request,
+  take hits: List<Hit>,
+  take others: List<Hit>,
+  ads: ProofOnly<Catalog>,
+  other_ads: ProofOnly<Catalog>,
+) -> List<Hit> {
+  proved require are_apart(ads, other_ads) and request.is_answered_by(hits, ads)
+  proved require request.to_improve(hits).is_answered_by(others, other_ads)
+
+  claim request.is_answered_by(result, ads.union(other_ads))
+
+  spec (first, second) = (hits, others)
+  merged = first_of_both(hits, others, request.count)
+  proof answers_join(request, first, second, merged, ads, other_ads)
+  merged
 }
 
 // Merges two lists of hits, and keeps the first count.
 fn first_of_both(take hits: List<Hit>, take others: List<Hit>, count: Size) -> List<Hit> {
+  proved require is_in_order(hits) and is_in_order(others) and max(hits.size, others.size) <= count
+  proved require every hit in hits {
+    every other in others { hit.id != other.id }
+  }
+
+  claim is_merge(result, hits, others, count)
+
   if others.is_empty() { return hits }
   if hits.is_empty() { return others }
   var merged = List<Hit>(), i: Size = 0, k: Size = 0
   size = min(count, hits.size + others.size)
   merged.reserve_exact(size)
   while i + k < size {
+    invariant i <= hits.size and k <= others.size and merged.size == i + k <= size
+    invariant is_in_order(merged) and every hit in merged { hits.has(hit) or others.has(hit) }
+    invariant is_merged_up_to(merged, hits, i) and is_merged_up_to(merged, others, k)
+
     if k == others.size or i < hits.size and hits[i].rank().is_before(others[k].rank()) {
       merged.push(hits[i])
       i += 1

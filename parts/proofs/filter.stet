@@ -12,6 +12,7 @@ spec fn has_none(contents: Contents, number: Int, words: [Word]) -> Bool {
 
 spec fn Filter.is_led_by(self, signed: Word?, lists: WordLists) -> Bool {
   @ad_count == lists.ads.size
+    and @has_no_times()
     and if signed is some(word) {
       lists.has(word) and @lead is some(lead) and lead.numbers == lists.contents.numbers(word.rank)
     }
