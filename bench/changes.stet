@@ -1,50 +1,13 @@
 // Times changes to a whole country's index, and searches between them. The arguments are the
 // numbers of ads and of changes, or else ten million and a million. Making up the ads isn't timed.
-import nearads { Builder, Cursor, Index, Query }
+import nearads { Cursor, Index, Query }
 import parallel
-import random
-import ./country { Country, Listing }
+import ./country { Country }
+import ./trade { change_at, count_arguments, index_of }
 
 const page_size = 20
-const batch_size = 20_000
 const stage_count = 100
 const visits_per_stage = 20_000
-
-type Change = post(Listing) | change(Listing) | remove(Int)
-
-// A quarter each are posts, removals of the oldest ad, moves and new words.
-fn change_at(country: Country, step: Int) -> Change {
-  var rng = random.stream(4, step)
-  oldest = step / 4
-  id = oldest + 1 + rng.below(country.ad_count)
-  other = country.listing(-1 - step)
-  match step % 4 {
-    0 => :post(country.listing(country.ad_count + oldest))
-    1 => :remove(oldest)
-    2 => :change(Listing { ..other, id })
-    else => :change(Listing { ..country.listing(id), words: other.words })
-  }
-}
-
-fn apply(change: Change, edit index: Index) {
-  match change {
-    :post(ad) => index.post(ad.id, ad.at, ad.words.words().list())
-    :change(ad) => index.edit(ad.id, ad.at, ad.words.words().list())
-    :remove(id) => index.remove(id)
-  }
-}
-
-fn index_of(country: Country) -> Index {
-  var builder = Builder()
-  for first in 0..country.ad_count by batch_size {
-    count = min(batch_size, country.ad_count - first)
-    for ad in parallel.filled_by(count, i => country.listing(first + i)) {
-      builder.add(ad.id, ad.at, ad.words.words().list())
-    }
-  }
-
-  builder.build()
-}
 
 // In microseconds. Each stage has other visits, so that none finds its lists in the cache.
 fn time_per_page(index: Index, country: Country, stage: Int) -> F64 {
@@ -66,13 +29,7 @@ fn time_per_page(index: Index, country: Country, stage: Int) -> F64 {
 }
 
 fn main() {
-  (ad_count, change_count) = match Env.args() {
-    [] => (10_000_000, 1_000_000)
-    [ads, changes]
-      if ads.to_int() is some(a) and a >= 1 and changes.to_int() is some(c) and c >= 1 => (a, c)
-    else => panic("the arguments are the numbers of ads and of changes")
-  }
-
+  (ad_count, change_count) = count_arguments(10_000_000, 1_000_000)
   country = Country(ad_count)
   var index = index_of(country)
   fresh = List.filled_by(5, i => time_per_page(index, country, stage_count + i)).sorted()[2]
@@ -81,7 +38,7 @@ fn main() {
     (first, end) = (change_count * stage / stage_count, change_count * (stage + 1) / stage_count)
     for change in parallel.filled_by(end - first, i => change_at(country, first + i)) {
       start = Clock.monotonic()
-      apply(change, edit index)
+      change.apply(edit index)
       changes.push(Clock.monotonic() - start)
     }
 

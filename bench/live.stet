@@ -1,0 +1,67 @@
+// Times how long changes hold up the searches on two other cores, first with one index under a lock
+// and then with a spare. The arguments are the numbers of ads and of changes, or else ten million
+// and two million, which is enough to have every ad built again.
+import cores
+import nearads { Index, Query }
+import ../demo/live { Ads, Board, change_both }
+import ./country { Country }
+import ./trade { Change, change_at, count_arguments, index_of }
+
+locked port Market = Hours { is_open, close }
+
+type Hours { is_closed: Bool = false }
+
+fn Hours.is_open(self) -> Bool { not @is_closed }
+
+fn Hours.close(edit self) { @is_closed = true }
+
+fn apply_under_lock(change: Change) {
+  match change {
+    :post(ad) => Ads.post(ad.id, ad.at, ad.words.words().list())
+    :change(ad) => Ads.change(ad.id, ad.at, ad.words.words().list())
+    :remove(id) => Ads.remove(id)
+  }
+}
+
+fn trade(country: Country, change_count: Size, has_spare: Bool) {
+  var spare: Index? = if has_spare { index_of(country) } else { none }
+  start = Clock.monotonic()
+  for step in 0..change_count {
+    change = change_at(country, step)
+    if edit spare is some(index) {
+      change_both(edit index, either => change.apply(edit either))
+    } else {
+      apply_under_lock(change)
+    }
+  }
+
+  Console.print("  a change takes {(Clock.monotonic() - start) / change_count}")
+  Market.close()
+}
+
+fn search(country: Country) {
+  var longest = 0s, count = 0
+  while Market.is_open() {
+    visit = country.visit(count)
+    query = Query { near: visit.near, words: visit.words.words().list() }
+    start = Clock.monotonic()
+    _ = Ads.search(query, 20, none)
+    longest = max(longest, Clock.monotonic() - start)
+    count += 1
+  }
+
+  Console.print("  the longest of {count} searches takes {longest}")
+}
+
+fn main() {
+  (ad_count, change_count) = count_arguments(10_000_000, 2_000_000)
+  country = Country(ad_count)
+  for has_spare in [false, true] {
+    Console.print(if has_spare { "with a spare:" } else { "under a lock:" })
+    with Ads = Board { index: index_of(country) }, Market = Hours {} {
+      cores.each(3, core => {
+        if core == 0 { trade(country, change_count, has_spare) } else { search(country) }
+      })
+    }
+  }
+}

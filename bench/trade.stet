@@ -1,0 +1,53 @@
+// Makes up the changes to a country's ads.
+import nearads { Builder, Index }
+import parallel
+import random
+import ./country { Country, Listing }
+
+const batch_size = 20_000
+
+pub type Change = post(Listing) | change(Listing) | remove(Int)
+
+// A quarter each are posts, removals of the oldest ad, moves and new words.
+pub fn change_at(country: Country, step: Int) -> Change {
+  var rng = random.stream(4, step)
+  oldest = step / 4
+  id = oldest + 1 + rng.below(country.ad_count)
+  other = country.listing(-1 - step)
+  match step % 4 {
+    0 => :post(country.listing(country.ad_count + oldest))
+    1 => :remove(oldest)
+    2 => :change(Listing { ..other, id })
+    else => :change(Listing { ..country.listing(id), words: other.words })
+  }
+}
+
+pub fn Change.apply(self, edit index: Index) {
+  match self {
+    :post(ad) => index.post(ad.id, ad.at, ad.words.words().list())
+    :change(ad) => index.edit(ad.id, ad.at, ad.words.words().list())
+    :remove(id) => index.remove(id)
+  }
+}
+
+pub fn index_of(country: Country) -> Index {
+  var builder = Builder()
+  for first in 0..country.ad_count by batch_size {
+    count = min(batch_size, country.ad_count - first)
+    for ad in parallel.filled_by(count, i => country.listing(first + i)) {
+      builder.add(ad.id, ad.at, ad.words.words().list())
+    }
+  }
+
+  builder.build()
+}
+
+// The program's numbers of ads and of changes, if it was given them.
+pub fn count_arguments(ad_count: Size, change_count: Size) -> (Size, Size) {
+  match Env.args() {
+    [] => (ad_count, change_count)
+    [ads, changes]
+      if ads.to_int() is some(a) and a >= 1 and changes.to_int() is some(c) and c >= 1 => (a, c)
+    else => panic("the arguments are the numbers of ads and of changes")
+  }
+}

@@ -1,0 +1,65 @@
+// Sells a bicycle and moves another while other cores search.
+import cores
+import nearads {
+  AddError, Builder, Cursor, CursorFromElsewhere, Index, Page, PageSize, Point, Query, UnknownId,
+}
+
+// Searches run side by side. A change has the index to itself, so no search sees half of one.
+pub locked port Ads = Board { search, post, change, remove, swap }
+
+pub data Board { index: Index }
+
+pub fn Board.search(self, query: Query, limit: PageSize, after: Cursor?) -> Page
+    fails CursorFromElsewhere {
+  @index.search(query, limit, after)
+}
+
+pub fn Board.post(edit self, id: Int, at: Point, words: [Str]) fails AddError {
+  @index.post(id, at, words)
+}
+
+pub fn Board.change(edit self, id: Int, at: Point, words: [Str]) fails UnknownId {
+  @index.edit(id, at, words)
+}
+
+pub fn Board.remove(edit self, id: Int) fails UnknownId { @index.remove(id) }
+
+pub fn Board.swap(edit self, take other: Index) -> Index { replace(edit @index, other) }
+
+// Makes a change without holding searches up, for twice the memory and work. The spare starts as a
+// copy of the board's index, and every change has to go through here, from one task.
+pub fn change_both<E>(edit spare: Index, change: fn(edit Index) fails E) fails E {
+  change(edit spare)
+  spare = Ads.swap(spare)
+  change(edit spare)
+}
+
+fn bicycles() -> Index {
+  var builder = Builder()
+  for x in 1..=5 { builder.add(10 * x, Point { x: i32(x), y: 0 }, ["bicycle"]) }
+  builder.build()
+}
+
+fn trade() {
+  Ads.remove(20)
+  Ads.change(10, Point { x: 6, y: 0 }, ["bicycle", "cheap"])
+  Ads.post(60, Point { x: 7, y: 0 }, ["bicycle"])
+}
+
+// Returns the ids on all the pages of one search.
+fn browse() -> List<Int> {
+  query = Query { near: Point { x: 0, y: 0 }, words: ["bicycle"] }
+  var ids = List<Int>(), cursor: Cursor? = none
+  loop {
+    page = Ads.search(query, 2, cursor)
+    for hit in page.hits { ids.push(hit.id) }
+    cursor = page.next else return ids
+  }
+}
+
+fn main() {
+  with Ads = Board { index: bicycles() } {
+    cores.each(3, core => if core == 0 { trade() } else { Console.print("saw {browse()}") })
+    Console.print("now {browse()}")
+  }
+}
