@@ -359,3 +359,19 @@ test "a few long ads don't keep their room once they're gone" {
   for id in 3000..3020 { index.remove(id) }
   expect bytes_in(index) < 2 * bytes_in(index_of_own(3000, _ => 2))
 }
+
+// Memory that's allocated stands in for time, since it's the same on every machine. At ten million
+// ads, the 0.1 ms that a change may take is as long as building 500.
+test "upkeep costs each change no more than building a few dozen ads" {
+  set_time_limit(120s)
+  var index = Builder().build()
+  building = sim.bytes_allocated(() => { index = index_of_own(20_000, _ => 4) })
+  changing = sim.bytes_allocated(() => {
+    for id in 0..20_000 {
+      index.post_own(20_000 + id, 4)
+      index.remove(id)
+    }
+  })
+
+  expect changing < 30 * building
+}
