@@ -216,7 +216,6 @@ pub fn KeyTable.keys(self) -> List<Key> {
 
   var keys = @crowded.keys()
   for done, slot in @slots {
-    invariant every key, _ in @crowded { keys.has(key) }
     invariant every at in 0..done { @slots[at].key.high == 0 or keys.has(@slots[at].key) }
 
     if slot.key.high != 0 { keys.push(slot.key) }

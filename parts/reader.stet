@@ -68,14 +68,12 @@ pub simd fn WordReader.read(self, span: Span) -> List<List<u32>> {
   var ads = List.filled(span.size(), List<u32>()), numbers = List<u32>()
   for edit words in ads { words.reserve(16) }
   for word, list in @lists {
-    invariant ads.size == span.size()
     invariant every i, words in ads { @are_read(words, span.start + i, word) }
 
     if @lists.get(word + 16) is some(:sparse(later)) { later.prefetch_buckets(span) }
     if @lists.get(word + 8) is some(:sparse(next)) { next.prefetch_window(span.start) }
     numbers_in(list, span, edit numbers, proof_only(@source.ad_count))
     for done, number in numbers {
-      invariant ads.size == span.size()
       invariant every i, words in ads {
         @are_read(words, span.start + i, word)
           and every k in 0..done { numbers[k] != span.start + i or words.has(u32(word)) }

@@ -100,7 +100,6 @@ pub fn Recent.nearest(self, request: Request) -> List<Hit> {
   mask = mask_of_all(request.words)
   var hits = List<Hit>()
   for id, ad in @by_id {
-    invariant hits.all_distinct(hit => hit.id)
     invariant every hit in hits { not _rest.has(hit.id) and request.is_right(hit, @ads) }
     invariant every other, entry in @ads {
       if request.needs(other, entry) and not _rest.has(other) {
@@ -149,12 +148,8 @@ fn first_few(take found: List<Hit>, count: Size) -> List<Hit> {
   claim result.size <= count and is_in_order(result) and every hit in result { found.has(hit) }
   claim every hit in found { is_accounted_for(hit, result, count) }
 
-  spec unsorted = found
   var hits = found
   hits.sort_with((a, b) => a.rank().is_before(b.rank()))
-  proof permutation_has_same_items(hits, unsorted)
-  proof permutation_distinct(hits, unsorted, hit => hit.id)
-  prove is_in_order(hits)
   hits.truncate(count)
   hits
 }

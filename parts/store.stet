@@ -52,7 +52,6 @@ pub fn Store.has(edit self, id: Int) -> Bool {
 
   if @recent.has(id) { return true }
   for i, edit segment in @segments {
-    invariant every k, other in @segments { identical(other.ads, (old @segments)[k].ads) }
     invariant every k in 0..i { not @segments[k].ads.has(id) }
 
     if segment.has(id) { return true }
@@ -220,7 +219,6 @@ fn first_of_both(take hits: List<Hit>, take others: List<Hit>, count: Size) -> L
   merged.reserve_exact(size)
   while i + k < size {
     invariant i <= hits.size and k <= others.size and merged.size == i + k <= size
-    invariant is_in_order(merged) and every hit in merged { hits.has(hit) or others.has(hit) }
     invariant is_merged_up_to(merged, hits, i) and is_merged_up_to(merged, others, k)
 
     if k == others.size or i < hits.size and hits[i].rank().is_before(others[k].rank()) {
