@@ -1,5 +1,6 @@
-// Compares indexes of odd shapes and sizes with a plain scan. The proofs only cover calls that
-// return, so this is mainly a search for a panic or a hang. The argument is the number of indexes.
+// Compares indexes of odd shapes and sizes with a plain scan, some of them after changes too. The
+// proofs only cover calls that return, so this is mainly a search for a panic or a hang. The
+// argument is the number of indexes.
 import math { tau }
 import nearads { Builder, Cursor, Hit, Index, Point, Query }
 import random
@@ -96,7 +97,28 @@ fn check(seed: Int) {
     builder.add(ad.id, ad.at, ad.words.map(word => vocabulary[word][..]))
   }
 
-  index = builder.build()
+  var index = builder.build()
+  compare(edit rng, index, ads, vocabulary, seed)
+  if seed % 3 != 0 { return }
+
+  // This changes enough ads to have them all read back from the lists and built again.
+  var left = List<PlainAd>()
+  for ad in ads {
+    if rng.chance(0.3) {
+      index.remove(ad.id)
+    } else if rng.chance(0.1) {
+      edited = PlainAd { ..ads[rng.below(ads.size)], id: ad.id }
+      index.edit(ad.id, edited.at, edited.words.map(word => vocabulary[word][..]))
+      left.push(edited)
+    } else {
+      left.push(ad)
+    }
+  }
+
+  compare(edit rng, index, left, vocabulary, seed)
+}
+
+fn compare(edit rng: random.Rng, index: Index, ads: [PlainAd], vocabulary: [Text], seed: Int) {
   for _ in 0..6 {
     near = point_in(edit rng, [Shape.one_cell, :corners, :square][rng.below(3)], middle)
     own = rng.choice(ads)?.words else []
