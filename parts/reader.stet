@@ -1,5 +1,7 @@
 // Reads each ad's words back from the words' lists, so that an index needn't keep them twice.
 
+part proofs/reader
+
 import ./columns { Column }
 import ./lists { AdList, WordLists }
 import ./span { Span }
@@ -16,31 +18,6 @@ pub type WordReader {
   claim every ad in @source.ads {
     every word in ad.words { @words.has(word) }
   }
-
-spec fn is_list_of(list: AdList, word: Str, ads: [Wording]) -> Bool {
-  list.is_of(ads.size) and every number, ad in ads { list.has(u32(number)) == ad.words.has(word) }
-}
-
-// Whether some positions in a vocabulary are those of just an ad's words.
-pub spec fn are_words_of(ad: Wording, positions: [u32], vocabulary: [Text]) -> Bool {
-  (every position in positions {
-    position < vocabulary.size and ad.words.has(vocabulary[position])
-  })
-    and every word in ad.words {
-      any position in positions { vocabulary.get(position) == word }
-    }
-}
-
-// Whether some positions are all of an ad's words, and include each of those before some end.
-spec fn WordReader.are_read(self, positions: [u32], number: Int, end: Int) -> Bool {
-  ad = @source.ads.get(number) else return false
-  (every position in positions { position < @words.size and ad.words.has(@words[position]) })
-    and every word in 0..min(end, @words.size) {
-      if ad.words.has(@words[word]) {
-        any position in positions { position == word }
-      }
-    }
-}
 
 pub fn WordReader.new(source: WordLists, vocabulary: [Text]) -> WordReader {
   from source, vocabulary

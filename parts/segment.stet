@@ -1,5 +1,7 @@
 // Some ads that were numbered and listed together.
 
+part proofs/segment
+
 import parallel
 import ./ad_log { Ad, AdLog, have_different_ids }
 import ./ad_table { AdTable }
@@ -20,13 +22,6 @@ import ./sparse { padding }
 import ./squares { LeafSize, SquareTree, has_cells_by_id }
 import ./weights { Weights }
 import ./word_log { WordLog, Wording }
-
-// Whether a catalog has an ad, with some words in any order.
-spec fn is_listed(ad: Ad, time: Time, wording: Wording, ads: Catalog) -> Bool {
-  ads.get(ad.id) is some(entry)
-    and entry.placement == Placement { at: ad.at, time }
-    and have_same_words(entry.words, wording.words)
-}
 
 // A list of times leaves out any zeros at its end, so the ads of a Builder take no room in one.
 fn time_at(times: [Time], at: Int) -> Time { times.get(at) else 0 }
@@ -85,7 +80,8 @@ pub fn Intake.add(edit self, id: Int, placement: Placement, words: [Str], entry:
 }
 
 // A removed ad keeps its number and its entries, and has its bit set in removed. That and by_id are
-// empty until they're needed, so an index that's never changed doesn't pay for them.
+// empty until they're needed, so an index that's never changed doesn't pay for them. times has when
+// each ad was placed, unless they're all 0, and none is after latest.
 pub type Segment {
   tree: SquareTree,
   lists: WordLists,
@@ -111,17 +107,6 @@ pub type Segment {
   claim every id, _ in @ads {
     any ad in @tree.ads.all { ad.id == id }
   }
-
-// Whether some numbers are those of all the ads, in order of id.
-spec fn are_by_id(numbers: [u32], ads: [Ad]) -> Bool {
-  (every number in numbers { number < ads.size })
-    and (every number in 0..ads.size {
-      any listed in numbers { listed == number }
-    })
-    and every j in 0..numbers.size {
-      every i in 0..j { ads[numbers[i]].id < ads[numbers[j]].id }
-    }
-}
 
 // The intake's memory is freed as the segment grows.
 pub fn Segment.new(take intake: Intake, leaf_size: LeafSize) -> Segment {
@@ -284,14 +269,4 @@ fn Segment.pour_span(
     id = @tree.ads.id(number)
     intake.add(id, @placement(number), words, proof_only(entry_in(@ads, id)))
   }
-}
-
-// Whether a catalog has what it had earlier, and the ads that are left below some number.
-spec fn Segment.is_poured(self, end: Int, poured: Catalog, earlier: Catalog) -> Bool {
-  (every id: Int { @ads.has(id) or poured.get(id) == earlier.get(id) })
-    and every number, ad in @tree.ads.all {
-      if @ads.has(ad.id) {
-        poured.get(ad.id) == if number < end { @ads.get(ad.id) } else { none }
-      }
-    }
 }
