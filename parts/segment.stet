@@ -61,8 +61,15 @@ pub fn Intake.has(self, id: Int) -> Bool {
   @log.has(id)
 }
 
-// entry has the same words as they were given, in their order and with any repeats.
-pub fn Intake.add(edit self, id: Int, placement: Placement, words: [Str], entry: ProofOnly<Entry>) {
+// entry has the same words as they were given, in their order and with any repeats. Unless this is
+// inline, a Builder adds ads a tenth slower.
+pub inline fn Intake.add(
+  edit self,
+  id: Int,
+  placement: Placement,
+  words: [Str],
+  entry: ProofOnly<Entry>,
+) {
   proved require not @ads.has(id) and entry.placement == placement
   proved require every word: Text { entry.words.has(word) == words.has(word) }
 
