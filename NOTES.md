@@ -1,7 +1,7 @@
 # Notes
 
 ## Open questions
-- **Which of an index's later ads does a cursor from a separate build show?** The ticket only promises the ads that the index was built with. A cursor counts the posts and moves before its search began, and doesn't name its index. If this index has had fewer, the search goes on as one that began before any change. Otherwise it also shows the ads from that many of this index's first posts and moves.
+- **Which of an index's later ads does a cursor from a separate build show?** The ticket only promises the ads that the index was built with. A cursor counts the posts and moves before its search began, and doesn't name its index. If this index has had fewer, the search goes on as one that began before any change. Otherwise it also shows the ads from that many of this index's first posts and moves, so an ad that one of those moved can be shown again.
 
 ## Rules that must always hold
 1. Every ad that I'm shown has all the words that I asked for.
