@@ -1,12 +1,12 @@
 # Notes
 
 ## Open questions
-- **Which of an index's later ads does a cursor from a separate build show?** The ticket only promises the ads that the index was built with. A cursor counts the posts and moves before its search began, and doesn't name its index. If this index has had fewer, the search goes on as one that began before any change. Otherwise it also shows the ads from that many of this index's first posts and moves, so an ad that one of those moved can be shown again.
+None.
 
 ## Rules that must always hold
 1. Every ad that I'm shown has all the words that I asked for.
 2. No ad that I'm shown has a word that I excluded.
-3. No matching ad that I haven't been shown yet is closer than one that I have, by exact squared distance, unless it changed after my search began.
+3. No matching ad that I haven't been shown yet is closer than one that I have, by exact squared distance from my point or the nearer of my two, unless it changed after my search began.
 4. Whatever changes come between my pages of one index, I never see an id twice.
 5. If I keep turning pages, I see every ad that matched and stayed in place throughout.
 6. Every ad that I'm shown is in the index now, with the id and the point that it was last given.
@@ -14,9 +14,12 @@
 8. After any changes, a new search shows the same ads, in the same order and pages, as a fresh build of the present ads would.
 9. A refused change changes nothing, and no search sees half of one.
 10. However long changes go on, memory stays in proportion to the ads that are there now.
+11. If I give two points, every ad that I'm shown comes with its exact squared distance from the nearer one.
+12. If I give one point, I get the answers and the links that I did before there could be two, and my old links still work.
 
 ## Other rules
-- A cursor only works at the point where its search began, so someone who is walking has to keep the first page's point.
+- A cursor only works with the points that its search began with, in the same order, so someone who is walking has to keep the first page's points.
+- The same point given twice finds what it does alone, but counts as two points for a cursor.
 - A cursor doesn't record its query's words. With other words, it returns their matches from the same distance on.
 - In a rebuilt index, a new ad that's nearer than the cursor isn't shown.
 - A later page leaves out the ads that were posted or moved since its search began, even one that has moved back, or been removed and posted again.
