@@ -5,6 +5,7 @@ pub module
 
 import ./parts/catalog { Catalog, Entry, Placement, Request, Time }
 import ./parts/grid
+import ./parts/origin { Origin }
 import ./parts/rank { Rank, before_all }
 import ./parts/segment { Intake }
 import ./parts/shortlist
@@ -334,7 +335,7 @@ pub fn Index.search(self, query: Query, limit: PageSize, after: Cursor? = none) 
   var began = after?.began else @store.now
   if began > @store.now { began = 0 }
   var hits = @store.nearest(Request {
-    near: query.near,
+    origin: Origin { near: query.near },
     words: query.words,
     without: query.without,
     began,

@@ -1,6 +1,7 @@
 // What an index stands for, and what a search asks of it.
 
 import ./grid { Point }
+import ./origin { Origin }
 import ./rank { Rank, after_all }
 import ./shortlist { Hit, is_accounted_for, is_in_order }
 
@@ -38,7 +39,7 @@ pub spec fn is_union(all: Catalog, ads: Catalog, others: Catalog) -> Bool {
 // Asks for the first count matches that rank after `after`, and have been in place since a search
 // began. Those that don't rank before `before` aren't needed.
 pub data Request {
-  near: Point,
+  origin: Origin,
   words: [Str],
   without: [Str],
   began: Time,
@@ -56,7 +57,7 @@ pub fn Request.to_improve(self, hits: [Hit]) -> Request {
 
 pub spec fn Request.hit_for(self, id: Int, entry: Entry) -> Hit {
   at = entry.placement.at
-  Hit { id, at, squared_distance: @near.squared_distance(at) }
+  Hit { id, at, squared_distance: @origin.squared_distance(at) }
 }
 
 pub spec fn Request.wants(self, id: Int, entry: Entry) -> Bool {

@@ -2,7 +2,7 @@
 
 part proofs/frontier
 
-import ./grid { Point }
+import ./origin { Origin }
 import ./rank { Rank, after_all, rank_at }
 import ./span { Span }
 import ./squares { Branch, Lane, SquareTree, fan_out, is_in_a_part }
@@ -28,7 +28,7 @@ pub data Square {
 // each row's least distance.
 pub type Frontier {
   pub readonly tree: read SquareTree,
-  pub readonly origin: Point,
+  pub readonly origin: Origin,
   pub readonly after: Rank,
   pub readonly before: Rank = after_all,
   rows: List<Row> = [],
@@ -64,7 +64,7 @@ pub spec fn Frontier.follows(self, earlier: Frontier) -> Bool {
     }
 }
 
-pub fn Frontier.new(tree: SquareTree, origin: Point, after: Rank) -> Frontier {
+pub fn Frontier.new(tree: SquareTree, origin: Origin, after: Rank) -> Frontier {
   claim every number: u32 { not result.holds(number) }
 
   Frontier { tree, origin, after }
@@ -118,8 +118,8 @@ pub inline fn Frontier.open(edit self, branch_at: u32, density: F32) {
     }
 
     bounds = branch.bounds(lane)
-    is_wanted = (lane < branch.part_count) & (bounds.farthest(@origin) >= @after.squared_distance)
-    distances[lane] = if is_wanted { bounds.nearest(@origin) } else { gone }
+    is_wanted = (lane < branch.part_count) & (@origin.farthest(bounds) >= @after.squared_distance)
+    distances[lane] = if is_wanted { @origin.nearest(bounds) } else { gone }
   }
 
   if @rows.is_empty() {
@@ -229,7 +229,7 @@ pub spec fn Frontier.can_put_back(self, square: Square) -> Bool {
   branch = @tree.branches.get(row.branch) else return false
   (square.span.start, square.span.end)
       == (branch.starts[square.lane], branch.starts[square.lane + 1])
-    and square.squared_distance == branch.bounds(square.lane).nearest(@origin)
+    and square.squared_distance == @origin.nearest(branch.bounds(square.lane))
 }
 
 // Undoes the call of next that returned a square.
@@ -257,7 +257,7 @@ inline fn Frontier.set_distance(edit self, row: Size, lane: Lane, distance: Int)
   proved require if distance == gone {
     @rows[row].distances[lane] != gone
   } else {
-    distance == branch.bounds(lane).nearest(@origin)
+    distance == @origin.nearest(branch.bounds(lane))
       and every number: u32 { not (is_in_part(branch, lane, number) and @holds(number)) }
   }
 
@@ -297,7 +297,7 @@ inline fn Frontier.set_distance(edit self, row: Size, lane: Lane, distance: Int)
 // the first and the last settle that.
 fn Frontier.loses_tie(self, branch: Branch, lane: Lane, distance: Int) -> Bool {
   proved require branch.covers(lane, @tree.ads.all)
-    and distance == branch.bounds(lane).nearest(@origin)
+    and distance == @origin.nearest(branch.bounds(lane))
 
   claim if result {
     every number: u32 { not (is_in_part(branch, lane, number) and @wants(number)) }
@@ -312,13 +312,13 @@ fn Frontier.loses_tie(self, branch: Branch, lane: Lane, distance: Int) -> Bool {
 
 // A part's ads rank from its nearest point to its farthest. If it's one cell, they also rank from
 // its first ad's id to its last one's.
-pub spec fn best_rank(tree: SquareTree, branch: Branch, lane: Lane, origin: Point) -> Rank {
+pub spec fn best_rank(tree: SquareTree, branch: Branch, lane: Lane, origin: Origin) -> Rank {
   bounds = branch.bounds(lane)
   first = if bounds.low == bounds.high { tree.ads.all.get(branch.starts[lane]) } else { none }
-  Rank { squared_distance: bounds.nearest(origin), id: first?.id else Int.min_value() }
+  Rank { squared_distance: origin.nearest(bounds), id: first?.id else Int.min_value() }
 }
 
-pub spec fn worst_rank(tree: SquareTree, branch: Branch, lane: Lane, origin: Point) -> Rank {
+pub spec fn worst_rank(tree: SquareTree, branch: Branch, lane: Lane, origin: Origin) -> Rank {
   bounds = branch.bounds(lane)
   last = if bounds.low == bounds.high {
     tree.ads.all.get(branch.starts[lane + 1] - 1)
@@ -326,11 +326,11 @@ pub spec fn worst_rank(tree: SquareTree, branch: Branch, lane: Lane, origin: Poi
     none
   }
 
-  Rank { squared_distance: bounds.farthest(origin), id: last?.id else Int.max_value() }
+  Rank { squared_distance: origin.farthest(bounds), id: last?.id else Int.max_value() }
 }
 
 // No ad in a square ranks before its best rank, or after its worst. This is why one can be skipped.
-pub proof fn ranks_are_bounded(tree: SquareTree, branch: Branch, lane: Lane, origin: Point) {
+pub proof fn ranks_are_bounded(tree: SquareTree, branch: Branch, lane: Lane, origin: Origin) {
   require branch.covers(lane, tree.ads.all)
 
   claim every number in branch.starts[lane]..branch.starts[lane + 1] {

@@ -1,7 +1,7 @@
 // The order in which a search returns ads.
 
 import ./ad_log { Ad }
-import ./grid { Point }
+import ./origin { Origin }
 
 pub data Rank { squared_distance: Int, id: Int }
 
@@ -24,7 +24,7 @@ pub fn Rank.is_before(self, other: Rank) -> Bool {
 }
 
 // The rank of the ad with some number.
-pub spec fn rank_at(ads: [Ad], origin: Point, number: Int) -> Rank {
+pub spec fn rank_at(ads: [Ad], origin: Origin, number: Int) -> Rank {
   ad = ads.get(number) else return after_all
   Rank { squared_distance: origin.squared_distance(ad.at), id: ad.id }
 }

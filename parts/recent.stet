@@ -132,7 +132,7 @@ inline fn RecentAd.hit_for(
   hit = Hit {
     id,
     at: @placement.at,
-    squared_distance: request.near.squared_distance(@placement.at),
+    squared_distance: request.origin.squared_distance(@placement.at),
   }
 
   is_needed = hit.rank().is_before(request.before)

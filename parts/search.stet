@@ -7,7 +7,7 @@ part proofs/search
 
 import ./filter { Filter, Progress, Scanner, Task, are_apart, is_in_tasks }
 import ./frontier { Frontier, Square }
-import ./grid { Point }
+import ./origin { Origin }
 import ./pace { Pace }
 import ./rank { Rank }
 import ./shortlist { Hit, Shortlist, hit_of, is_accounted_for, is_in_order }
@@ -18,7 +18,7 @@ import ./squares { SquareTree }
 pub simd fn nearest(
   tree: SquareTree,
   filter: Filter,
-  origin: Point,
+  origin: Origin,
   after: Rank,
   count: Size,
 ) -> List<Hit> {

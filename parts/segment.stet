@@ -154,7 +154,7 @@ pub fn Segment.nearest(self, request: Request) -> List<Hit> {
   }
 
   if request.began < @latest { filter.add_times(@times, request.began) }
-  search.nearest(@tree, filter, request.near, request.after, request.count)
+  search.nearest(@tree, filter, request.origin, request.after, request.count)
 }
 
 // Returns the number of the ad with an id, unless it isn't here or has been removed.

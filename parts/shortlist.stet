@@ -6,6 +6,7 @@ import sorted/numbers { sort_ints }
 import ./ad_log { Ad, have_different_ids }
 import ./ad_table { AdTable }
 import ./grid { Point }
+import ./origin { Origin }
 import ./rank { Rank, after_all, rank_at }
 
 // An ad that a search found.
@@ -13,7 +14,7 @@ pub data Hit { id: Int, at: Point, squared_distance: Int }
 
 internal fn Hit.rank(self) -> Rank { Rank { squared_distance: @squared_distance, id: @id } }
 
-pub spec fn hit_of(ad: Ad, origin: Point) -> Hit {
+pub spec fn hit_of(ad: Ad, origin: Origin) -> Hit {
   Hit { id: ad.id, at: ad.at, squared_distance: origin.squared_distance(ad.at) }
 }
 
@@ -40,7 +41,7 @@ type Distance = Int where it >= 0
 // Keeps the first count matches that rank after `after`. No match that ranks after last is needed.
 pub type Shortlist {
   pub readonly ads: read AdTable,
-  pub readonly origin: Point,
+  pub readonly origin: Origin,
   pub readonly after: Rank,
   pub readonly count: Size,
   pub readonly last: Rank = after_all,
@@ -67,7 +68,7 @@ pub type Shortlist {
       or any found in @matches { found.number == number }
   }
 
-pub fn Shortlist.new(ads: AdTable, origin: Point, after: Rank, count: Size) -> Shortlist {
+pub fn Shortlist.new(ads: AdTable, origin: Origin, after: Rank, count: Size) -> Shortlist {
   require count >= 1
   proved require have_different_ids(ads.all)
 
@@ -102,7 +103,7 @@ pub inline fn Shortlist.offer(edit self, numbers: [u32]) {
 inline fn measure(
   numbers: [u32],
   ads: AdTable,
-  origin: Point,
+  origin: Origin,
   after: Rank,
   farthest: Int,
   edit matches: List<Match>,

@@ -9,7 +9,9 @@ test "the best hits are those that a plain sort puts first" (
   drawn: List<(u8, i8)>,
   picks: (u8, u8),
 ) {
-  origin = each(Point { x: 0, y: 0 }, Point { x: edge, y: edge })
+  near = each(Point { x: 0, y: 0 }, Point { x: edge, y: edge })
+  or_near: Point? = each(none, Point { x: 3, y: 2 })
+  origin = Origin { near, or_near }
   ads = List.filled_by(drawn.size, i => {
     (cell, id) = drawn[i]
     Ad { id: Int(id) * drawn.size + i, at: Point { x: cell % 4, y: cell / 4 % 4 } }

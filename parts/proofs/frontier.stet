@@ -12,9 +12,9 @@ spec fn Row.holds(self, lane: Lane, branches: [Branch], number: u32) -> Bool {
     and is_in_part(branch, lane, number)
 }
 
-spec fn Row.is_measured(self, tree: SquareTree, origin: Point) -> Bool {
+spec fn Row.is_measured(self, tree: SquareTree, origin: Origin) -> Bool {
   tree.branches.get(@branch) is some(branch) and every lane, distance in @distances {
-    distance == gone or distance == branch.bounds(lane).nearest(origin)
+    distance == gone or distance == origin.nearest(branch.bounds(lane))
   }
 }
 
@@ -33,10 +33,10 @@ spec fn is_in_one_at_most(rows: [Row], branches: [Branch], number: u32) -> Bool 
 }
 
 // A part's distance when its branch is opened.
-spec fn first_distance(branch: Branch, lane: Lane, origin: Point, after: Rank) -> Int {
+spec fn first_distance(branch: Branch, lane: Lane, origin: Origin, after: Rank) -> Int {
   bounds = branch.bounds(lane)
-  if lane < branch.part_count and bounds.farthest(origin) >= after.squared_distance {
-    bounds.nearest(origin)
+  if lane < branch.part_count and origin.farthest(bounds) >= after.squared_distance {
+    origin.nearest(bounds)
   } else {
     gone
   }

@@ -6,7 +6,7 @@ spec fn Match.rank(self, ads: [Ad]) -> Rank {
   Rank { squared_distance: @squared_distance, id: ads.get(@number)?.id else 0 }
 }
 
-spec fn Match.is_right(self, ads: [Ad], origin: Point, after: Rank) -> Bool {
+spec fn Match.is_right(self, ads: [Ad], origin: Origin, after: Rank) -> Bool {
   @number < ads.size and @rank(ads) == rank_at(ads, origin, @number) and after.is_before(@rank(ads))
 }
 
@@ -29,7 +29,7 @@ spec fn are_measured(
   end: Int,
   numbers: [u32],
   ads: [Ad],
-  origin: Point,
+  origin: Origin,
   after: Rank,
   farthest: Int,
 ) -> Bool {
