@@ -190,8 +190,14 @@ pub spec fn Index.has_others_of(self, earlier: Index, id: Int) -> Bool {
     and every other: Int { other == id or @placed(other) == earlier.placed(other) }
 }
 
-// An ad matches if it has all of words and none of without. Either may be empty.
-pub data Query { near: Point, words: List<Str> = [], without: List<Str> = [] }
+// An ad matches if it has all of words and none of without. Either may be empty. Its distance is
+// from near, or from or_near if that's given and is nearer.
+pub data Query {
+  near: Point,
+  or_near: Point? = none,
+  words: List<Str> = [],
+  without: List<Str> = [],
+}
 
 pub spec fn Query.matches(self, ad: Listing) -> Bool {
   (every word in @words { ad.words.has(word) })
@@ -200,7 +206,8 @@ pub spec fn Query.matches(self, ad: Listing) -> Bool {
 
 // What a search shows of an ad.
 pub spec fn Query.hit_for(self, ad: Listing) -> Hit {
-  Hit { id: ad.id, at: ad.at, squared_distance: @near.squared_distance(ad.at) }
+  (first, second) = (@near.squared_distance(ad.at), (@or_near else @near).squared_distance(ad.at))
+  Hit { id: ad.id, at: ad.at, squared_distance: min(first, second) }
 }
 
 pub type PageSize = Int where it >= 1
@@ -210,12 +217,15 @@ pub data Page { hits: List<Hit>, next: Cursor? }
 
 // Where a page ended, and when its search began. It holds a distance and an id, and no ad number,
 // so it stays good when the index is rebuilt.
-pub type Cursor { near: Point, last: Rank, began: Time = 0 }
+pub type Cursor { near: Point, or_near: Point? = none, last: Rank, began: Time = 0 }
   claim @last.squared_distance >= 0
 
 Cursor is Equal
 
-pub spec fn Cursor.is_for(self, query: Query) -> Bool { @near == query.near }
+// Whether a query has the cursor's points, in the same order.
+pub spec fn Cursor.is_for(self, query: Query) -> Bool {
+  @near == query.near and @or_near == query.or_near
+}
 
 // The index's time at the search's first page.
 pub spec fn Cursor.start(self) -> Int { @began }
@@ -225,11 +235,15 @@ pub spec fn Cursor.has_passed(self, hit: Hit) -> Bool {
   (hit.squared_distance, hit.id) <= (@last.squared_distance, @last.id)
 }
 
-// The text is safe in a URL. It isn't secret or signed: it shows the point, and a forged cursor
-// only starts the same search at another distance or time. A time of 0 is left out, as it was
-// before ads could change.
+// The text is safe in a URL. It isn't secret or signed: it shows the points, and a forged cursor
+// only starts the same search at another distance or time. With one point, a time of 0 is left out,
+// as it was before ads could change.
 Cursor is Shown {
   fn text(self) -> Text {
+    if @or_near is some(other) {
+      return "{@near.x}_{@near.y}_{@last.squared_distance}_{@last.id}_{@began}_{other.x}_{other.y}"
+    }
+
     if @began == 0 {
       return "{@near.x}_{@near.y}_{@last.squared_distance}_{@last.id}"
     }
@@ -246,15 +260,23 @@ pub fn Cursor.parse(text: Str) -> Cursor? {
     [x, y, distance, id] => Cursor.of_parts(x, y, distance, id, 0)
     [x, y, distance, id, began] =>
       Cursor.of_parts(x, y, distance, id, try Time.of(try began.to_int()))
+    [x, y, distance, id, began, other_x, other_y] => {
+      cursor = try Cursor.of_parts(x, y, distance, id, try Time.of(try began.to_int()))
+      Cursor { ..cursor, or_near: try parse_point(other_x, other_y) }
+    }
     else => none
   }
 }
 
 fn Cursor.of_parts(x: Str, y: Str, distance: Str, id: Str, began: Time) -> Cursor? {
-  near = Point { x: try Coordinate.of(try x.to_int()), y: try Coordinate.of(try y.to_int()) }
+  near = try parse_point(x, y)
   last = Rank { squared_distance: try distance.to_int(), id: try id.to_int() }
   if last.squared_distance < 0 { return none }
   Cursor { near, last, began }
+}
+
+fn parse_point(x: Str, y: Str) -> Point? {
+  Point { x: try Coordinate.of(try x.to_int()), y: try Coordinate.of(try y.to_int()) }
 }
 
 // When a page's search began. A time that's still to come is another index's. Keeping it would let
@@ -281,7 +303,7 @@ CursorFromElsewhere is Shown {
 // have been posted or moved since the first.
 pub fn Index.search(self, query: Query, limit: PageSize, after: Cursor? = none) -> Page
     fails CursorFromElsewhere {
-  claim fails == (after is some(cursor) and cursor.near != query.near)
+  claim fails == (after is some(cursor) and not cursor.is_for(query))
   claim if succeeds {
     result.hits.size <= limit and shortlist.is_in_order(result.hits)
   }
@@ -319,7 +341,7 @@ pub fn Index.search(self, query: Query, limit: PageSize, after: Cursor? = none) 
   }
 
   claim if succeeds and result.next is some(next) {
-    next.near == query.near and every hit in result.hits { next.has_passed(hit) }
+    next.is_for(query) and every hit in result.hits { next.has_passed(hit) }
   }
 
   claim if succeeds and after is some(cursor) and result.next is some(next) {
@@ -331,11 +353,14 @@ pub fn Index.search(self, query: Query, limit: PageSize, after: Cursor? = none) 
   // The next page belongs to the same search.
   claim if succeeds and result.next is some(next) { next.start() == @start_of(after) }
 
-  if after is some(cursor) and cursor.near != query.near { fail CursorFromElsewhere {} }
+  if after is some(cursor) and (cursor.near, cursor.or_near) != (query.near, query.or_near) {
+    fail CursorFromElsewhere {}
+  }
+
   var began = after?.began else @store.now
   if began > @store.now { began = 0 }
   var hits = @store.nearest(Request {
-    origin: Origin { near: query.near },
+    origin: Origin { near: query.near, or_near: query.or_near },
     words: query.words,
     without: query.without,
     began,
@@ -361,5 +386,5 @@ pub fn Index.search(self, query: Query, limit: PageSize, after: Cursor? = none) 
   prove any ad in @ads() { @offers(ad, query, after) and beyond == query.hit_for(ad) }
   hits.truncate(limit)
   last = Rank { squared_distance: hits[limit - 1].squared_distance, id: hits[limit - 1].id }
-  Page { hits, next: Cursor { near: query.near, last, began } }
+  Page { hits, next: Cursor { near: query.near, or_near: query.or_near, last, began } }
 }

@@ -91,8 +91,15 @@ test "a cursor is refused once the searcher has moved" {
   expect bicycles().search(moved, 1, after: cursor) fails CursorFromElsewhere {}
 }
 
-test "a cursor survives being written as text" (near: Point, at: Point, id: Int, began: Time) {
-  cursor = Cursor { near, last: Rank { squared_distance: near.squared_distance(at), id }, began }
+test "a cursor survives being written as text" (
+  near: Point,
+  or_near: Point?,
+  at: Point,
+  id: Int,
+  began: Time,
+) {
+  last = Rank { squared_distance: near.squared_distance(at), id }
+  cursor = Cursor { near, or_near, last, began }
   expect Cursor.parse(cursor.text()) == cursor
   expect cursor.text().percent_encode() == cursor.text()
 }
@@ -103,6 +110,18 @@ test "text that isn't a cursor is refused" {
     each("", "1_2_25", "1_2_25_7_", "1_2_x_7", "1_2_25_7_1_1", "1_2_25_9223372036854775808")
   out_of_range = each("-1_2_25_7", "1_2147483648_25_7", "1_2_-1_7", "1_2_25_7_-1")
   expect Cursor.parse(malformed) is none and Cursor.parse(out_of_range) is none
+}
+
+test "a second point in a link has to be whole, and on the grid" {
+  expect Cursor.parse("1_2_25_7_0_3_4")?.or_near == point(3, 4)
+  expect Cursor.parse("1_2_25_7_0_" + each("3", "3_", "x_4", "3_4_5", "-3_4", "3_2147483648"))
+    is none
+}
+
+test "links from one point read and write as they did before there could be two" {
+  (link, began) = each(("1_2_25_-7", 0), ("1_2_25_-7_9", 9))
+  cursor = Cursor { near: point(1, 2), last: Rank { squared_distance: 25, id: -7 }, began }
+  expect Cursor.parse(link) == cursor and cursor.text() == link
 }
 
 test "paging carries on in a rebuilt index" {
