@@ -153,20 +153,28 @@ type Word = red | blue | used
 
 data Drawn { id: Id, x: Few, y: Few, words: List<Word> }
 
-type Step = post(Drawn) | change(Drawn) | reword(Drawn) | remove(Id) | turn_page(Few)
+type Step = post(Drawn) | change(Drawn) | reword(Drawn) | remove(Id) | turn_page(Searcher)
 
 fn Drawn.plain(self) -> PlainAd {
   PlainAd { id: @id, x: @x, y: @y, words: @words.map(word => word.name) }
 }
 
-fn query_of(searcher: Few) -> Query {
+// The last four searchers give a second point.
+type Searcher = Int where 0 <= it < 8
+
+fn query_of(searcher: Searcher) -> Query {
   words: List<Str> = if searcher % 2 == 1 { ["red"] } else { [] }
-  without: List<Str> = if searcher >= 2 { ["used"] } else { [] }
-  Query { near: point(searcher, 1), words, without }
+  without: List<Str> = if searcher % 4 >= 2 { ["used"] } else { [] }
+  or_near: Point? = if searcher >= 4 { point([3, 2, 0, 40][searcher - 4], 3) } else { none }
+  Query { near: point(searcher % 4, 1), or_near, words, without }
 }
 
-// An index and the plain version, which four searchers page through.
-type Pair { index: Index, plain: PlainIndex, links: List<Text?> = [none, none, none, none] }
+fn points_of(query: Query) -> List<(Int, Int)> {
+  [query.near, query.or_near else query.near].map(at => (Int(at.x), Int(at.y)))
+}
+
+// An index and the plain version, which eight searchers page through.
+type Pair { index: Index, plain: PlainIndex, links: List<Text?> = List.filled(8, none) }
 
 fn Pair.new(ads: [PlainAd], tuning: Tuning) -> Pair {
   var builder = Builder(), plain = PlainIndex {}
@@ -205,12 +213,12 @@ fn Pair.remove(edit self, id: Int) {
 }
 
 // After a last page, the searcher starts again.
-fn Pair.turn_page(edit self, searcher: Few, limit: PageSize) {
+fn Pair.turn_page(edit self, searcher: Searcher, limit: PageSize) {
   query = query_of(searcher)
   cursor = Cursor.parse(@links[searcher] else "")
   page = @index.search(query, limit, after: cursor)
   expect (page.hits.map(hit => (hit.squared_distance, hit.id)), page.next is not none)
-    == @plain.turn_page(searcher, query.near.x, query.near.y, query.words, query.without, limit)
+    == @plain.turn_page(searcher, points_of(query), query.words, query.without, limit)
   @links[searcher] = page.next.map(next => next.text())
 }
 
@@ -230,7 +238,7 @@ test "pages agree with the plain version, whatever comes between them" (
     }
   }
 
-  for searcher in 0..4 {
+  for searcher in 0..8 {
     for _ in 0..13 { pair.turn_page(searcher, 2) }
   }
 }
@@ -258,7 +266,7 @@ test "a busy town agrees with the plain version as it grows and shrinks" {
       if rng.chance(posting) { pair.post(ad) } else { pair.remove(ad.id) }
       if rng.chance(0.2) { pair.change(town_ad(edit rng, id_count)) }
       if rng.chance(0.2) { pair.reword(town_ad(edit rng, id_count)) }
-      if rng.chance(0.1) { pair.turn_page(Few(rng.below(4)), 1 + rng.below(30)) }
+      if rng.chance(0.2) { pair.turn_page(Searcher(rng.below(8)), 1 + rng.below(30)) }
     }
   }
 }

@@ -1,20 +1,24 @@
-// A plain version of the search, written from SPEC.md and the ticket on changes. It looks at every
-// ad, and calls nothing of the package's.
+// A plain version of the search, written from SPEC.md and the tickets. It looks at every ad, and
+// calls nothing of the package's.
 
 pub data PlainAd { id: Int, x: Int, y: Int, words: List<Str> }
+
+// The squared distance from the nearest of a search's one or two points.
+fn PlainAd.distance(self, points: [(Int, Int)]) -> Int {
+  points.map(((x, y)) => (@x - x).pow(2) + (@y - y).pow(2)).min() else panic("there's no point")
+}
 
 // Returns the squared distance and id of every matching ad, in order.
 pub fn plain_search(
   ads: [PlainAd],
-  x: Int,
-  y: Int,
+  points: [(Int, Int)],
   words: [Str],
   without: [Str],
 ) -> List<(Int, Int)> {
   ads
     .filter(ad => words.all(word => ad.words.has(word)))
     .filter(ad => not without.any(word => ad.words.has(word)))
-    .map(ad => ((ad.x - x).pow(2) + (ad.y - y).pow(2), ad.id))
+    .map(ad => (ad.distance(points), ad.id))
     .sorted()
 }
 
@@ -44,14 +48,13 @@ pub fn PlainIndex.remove(edit self, id: Int) -> Bool { @ads.swap_remove(id) is n
 pub fn PlainIndex.turn_page(
   edit self,
   searcher: Int,
-  x: Int,
-  y: Int,
+  points: [(Int, Int)],
   words: [Str],
   without: [Str],
   limit: Int,
 ) -> (List<(Int, Int)>, Bool) {
   search = @searches.swap_remove(searcher) else PlainSearch { last: (-1, 0), waiting: Set() }
-  left = plain_search(@ads.values(), x, y, words, without)
+  left = plain_search(@ads.values(), points, words, without)
     .filter(found => found > search.last and not search.waiting.has(found.1))
   if left.size > limit {
     @searches[searcher] = PlainSearch { ..search, last: left[limit - 1] }

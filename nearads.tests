@@ -149,9 +149,13 @@ test "ads in one cell are paged through by id, from the lowest there is to the h
   )
 }
 
+fn points_of(query: Query) -> List<(Int, Int)> {
+  [query.near, query.or_near else query.near].map(at => (Int(at.x), Int(at.y)))
+}
+
 // Turns the pages to the end, and expects each to be the next part of the plain version's answer.
 fn expect_agrees(index: Index, ads: [PlainAd], query: Query, limit: PageSize) {
-  expected = plain_search(ads, query.near.x, query.near.y, query.words, query.without)
+  expected = plain_search(ads, points_of(query), query.words, query.without)
   var shown = 0, cursor: Cursor? = none
   loop {
     page = index.search(query, limit, after: cursor)
@@ -168,7 +172,7 @@ type Word = red | blue | used
 type Cell = Int where 0 <= it < 8
 
 data SmallAd { id: Int, x: Cell, y: Cell, words: List<Word> }
-data SmallQuery { x: Cell, y: Cell, words: List<Word>, without: Word? }
+data SmallQuery { x: Cell, y: Cell, second: (Cell, Cell), words: List<Word>, without: Word? }
 
 fn names(words: [Word]) -> List<Str> { words.map(word => word.name) }
 
@@ -182,6 +186,7 @@ test "a small world agrees with the plain version" (drawn: List<SmallAd>, asked:
 
   query = Query {
     near: point(asked.x * scale, asked.y * scale),
+    or_near: each(none, point(asked.second.0 * scale, asked.second.1 * scale)),
     words: names(asked.words.first_items(2)),
     without: if asked.without is some(word) { [word.name] } else { [] },
   }
@@ -222,12 +227,35 @@ fn town_query(edit rng: random.Rng) -> Query {
   query
 }
 
+// A second point is often close enough for the two to reach the same squares, or tie for an ad.
+fn with_second_point(edit rng: random.Rng, query: Query) -> Query {
+  from query
+
+  (x, y, reach) = (Int(query.near.x), Int(query.near.y), [2, 50, 1000, edge][rng.below(4)])
+  or_near = point(
+    rng.between(max(x - reach, 0), min(x + reach, edge)),
+    rng.between(max(y - reach, 0), min(y + reach, edge)),
+  )
+
+  Query { ..query, or_near }
+}
+
 test "a town agrees with the plain version" (seed: u32) {
   var rng = random.new(seed)
   ads = town(edit rng, 200 + rng.below(600))
   index = index_of(ads, [2, 8, 64][rng.below(3)])
   for _ in 0..10 {
     expect_agrees(index, ads, town_query(edit rng), 1 + rng.below(30))
+  }
+}
+
+test "a town agrees with the plain version from two points" (seed: u32) {
+  var rng = random.new(seed)
+  ads = town(edit rng, 200 + rng.below(600))
+  index = index_of(ads, [2, 8, 64][rng.below(3)])
+  for _ in 0..10 {
+    query = town_query(edit rng)
+    expect_agrees(index, ads, with_second_point(edit rng, query), 1 + rng.below(30))
   }
 }
 
@@ -286,6 +314,7 @@ test "a city agrees with the plain version" {
     }
 
     expect_agrees(index, ads, query, 1 + rng.below(100))
+    expect_agrees(index, ads, with_second_point(edit rng, query), 1 + rng.below(100))
   }
 }
 
