@@ -11,12 +11,18 @@ fn plain_search(market: Market, query: Query) -> List<(Int, Int)> {
   var found = List<(Int, Int)>()
   for ad in market.ads {
     if required.all(word => ad.words.has(word)) and not excluded.any(word => ad.words.has(word)) {
-      (across, up) = (Int(ad.at.x) - query.near.x, Int(ad.at.y) - query.near.y)
-      found.push((across * across + up * up, ad.id))
+      var distance = plain_distance(ad.at, query.near)
+      if query.or_near is some(other) { distance = min(distance, plain_distance(ad.at, other)) }
+      found.push((distance, ad.id))
     }
   }
 
   found.sorted()
+}
+
+fn plain_distance(at: Point, near: Point) -> Int {
+  (across, up) = (Int(at.x) - near.x, Int(at.y) - near.y)
+  across * across + up * up
 }
 
 fn position_of(market: Market, word: Str) -> u32 {
@@ -87,6 +93,15 @@ fn main() {
       if all_pages(index, query) != plain_search(market, query) {
         panic("{search.name} near {query.near} differs from the plain scan")
       }
+    }
+  }
+
+  for search in Search.all {
+    (home, work) = (market.searcher(edit rng), market.searcher(edit rng))
+    query = Query { ..search.query(home), or_near: work }
+    if search == :no_words { check_skipping(market, index, query) }
+    if all_pages(index, query) != plain_search(market, query) {
+      panic("{search.name} near {home} and {work} differs from the plain scan")
     }
   }
 }

@@ -62,14 +62,19 @@ fn drawn_ads(edit rng: random.Rng, word_count: Size) -> List<PlainAd> {
   })
 }
 
-fn plain_search(ads: [PlainAd], near: Point, words: [Int], without: [Int]) -> List<Hit> {
+fn plain_distance(at: Point, near: Point) -> Int {
+  (across, up) = (Int(at.x) - near.x, Int(at.y) - near.y)
+  across * across + up * up
+}
+
+fn plain_search(ads: [PlainAd], points: [Point], words: [Int], without: [Int]) -> List<Hit> {
   excluded = Set.of(without)
   ads
     .filter(ad => words.all(word => ad.words.has(word)))
     .filter(ad => not ad.words.any(word => excluded.has(word)))
     .map(ad => {
-      (across, up) = (Int(ad.at.x) - near.x, Int(ad.at.y) - near.y)
-      Hit { id: ad.id, at: ad.at, squared_distance: across * across + up * up }
+      least = points.map(near => plain_distance(ad.at, near)).min() else panic("there's no point")
+      Hit { id: ad.id, at: ad.at, squared_distance: least }
     })
     .sorted_by(hit => (hit.squared_distance, hit.id))
 }
@@ -118,20 +123,32 @@ fn check(seed: Int) {
   compare(edit rng, index, left, vocabulary, seed)
 }
 
+fn searcher(edit rng: random.Rng) -> Point {
+  point_in(edit rng, [Shape.one_cell, :corners, :square][rng.below(3)], middle)
+}
+
 fn compare(edit rng: random.Rng, index: Index, ads: [PlainAd], vocabulary: [Text], seed: Int) {
-  for _ in 0..6 {
-    near = point_in(edit rng, [Shape.one_cell, :corners, :square][rng.below(3)], middle)
+  for turn in 0..10 {
+    // The last few searches have a second point, which is often at an ad.
+    var points: List<Point> = [searcher(edit rng)]
+    if turn >= 6 {
+      points.push(
+        if turn % 2 == 0 and rng.choice(ads) is some(ad) { ad.at } else { searcher(edit rng) }
+      )
+    }
+
     own = rng.choice(ads)?.words else []
     words = rng.sample(own, min(skewed(edit rng, 6), own.size))
     without =
       List.filled_by(skewed(edit rng, [2, 1000][rng.below(2)]), _ => rng.below(vocabulary.size))
     query = Query {
-      near,
+      near: points[0],
+      or_near: points.get(1),
       words: words.map(word => vocabulary[word][..]),
       without: without.map(word => vocabulary[word][..]),
     }
 
-    if not pages_agree(edit rng, index, query, plain_search(ads, near, words, without)) {
+    if not pages_agree(edit rng, index, query, plain_search(ads, points, words, without)) {
       Log.line("the seed is {seed}")
       panic("a search differs from the plain scan")
     }
