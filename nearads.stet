@@ -210,6 +210,18 @@ pub spec fn Query.hit_for(self, ad: Listing) -> Hit {
   Hit { id: ad.id, at: ad.at, squared_distance: min(first, second) }
 }
 
+// This does its own arithmetic, so that it shares no slip with the code.
+pub spec fn Query.is_from_nearer_point(self, hit: Hit) -> Bool {
+  first = exact_distance(@near, hit.at)
+  other = @or_near else return hit.squared_distance == first
+  second = exact_distance(other, hit.at)
+  hit.squared_distance == if first <= second { first } else { second }
+}
+
+spec fn exact_distance(a: Point, b: Point) -> Int {
+  (a.x - b.x) * (a.x - b.x) + (a.y - b.y) * (a.y - b.y)
+}
+
 pub type PageSize = Int where it >= 1
 
 // next is none exactly when there are no more matches.
@@ -314,6 +326,11 @@ pub fn Index.search(self, query: Query, limit: PageSize, after: Cursor? = none) 
     every hit in result.hits {
       any ad in @ads() { @offers(ad, query, after) and hit == query.hit_for(ad) }
     }
+  }
+
+  // That distance is from one of the query's points, and neither is nearer.
+  claim if succeeds {
+    every hit in result.hits { query.is_from_nearer_point(hit) }
   }
 
   // No match is missed: each is on an earlier page, on this one, or past this page's cursor.

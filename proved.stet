@@ -76,6 +76,40 @@ pub fn show_the_same(index: Index, fresh: Index, query: Query, limit: PageSize) 
   shown == expected
 }
 
+// A second point hides no ad that the first finds alone, and puts none farther away.
+pub fn with_and_without(
+  second: Point,
+  index: Index,
+  query: Query,
+  limit: PageSize,
+) -> (List<Hit>, List<Hit>) {
+  claim succeeds and every alone in result.1 {
+    any hit in result.0 {
+      hit.id == alone.id and hit.squared_distance <= alone.squared_distance
+    }
+  }
+
+  (
+    every_page(index, Query { ..query, or_near: second }, limit),
+    every_page(index, Query { ..query, or_near: none }, limit),
+  )
+}
+
+// Which point is given first makes no difference to the hits.
+pub fn either_order_agrees(second: Point, index: Index, query: Query, limit: PageSize) -> Bool {
+  claim succeeds and result
+
+  shown = every_page(index, Query { ..query, or_near: second }, limit)
+  swapped = every_page(index, Query { ..query, near: second, or_near: query.near }, limit)
+  prove (every hit in shown { swapped.has(hit) }) and every hit in swapped { shown.has(hit) }
+  proof same_members_sorted(
+    shown,
+    swapped,
+    (a, b) => (a.squared_distance, a.id) < (b.squared_distance, b.id),
+  )
+  shown == swapped
+}
+
 pub data Given { id: Int, at: Point, words: List<Str> }
 pub type Change = post(Given) | change(Given) | remove(Int)
 
