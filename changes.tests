@@ -146,6 +146,16 @@ test "a cursor from a busier index skips no built ad, and repeats none that move
   expect rest(index, link) == [[50]]
 }
 
+test "a cursor from a separate build can show ads that were posted or moved here, even again" {
+  var other = five_bikes(), index = five_bikes()
+  for id in 100..102 { other.post(id, point(9, 9), ["sofa"]) }
+  index.edit(10, point(6, 0), ["bike"])
+  index.post(60, point(7, 0), ["bike"])
+  index.post(70, point(8, 0), ["bike"])
+  expect pages(other)[0] == [10, 20]
+  expect rest(index, first_link(other)) == [[30, 40], [50, 10], [60]]
+}
+
 // With few ids, cells and words, drawn steps often meet the same ad, tie and match.
 type Few = Int where 0 <= it < 4
 type Id = Int where 0 <= it < 12
