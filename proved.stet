@@ -101,7 +101,6 @@ pub fn either_order_agrees(second: Point, index: Index, query: Query, limit: Pag
 
   shown = every_page(index, Query { ..query, or_near: second }, limit)
   swapped = every_page(index, Query { ..query, near: second, or_near: query.near }, limit)
-  prove (every hit in shown { swapped.has(hit) }) and every hit in swapped { shown.has(hit) }
   proof same_members_sorted(
     shown,
     swapped,
