@@ -1,5 +1,5 @@
 # nearads
-A search index for classified ads, which returns the nearest ads that have some words and lack others, a page at a time. Ads can be posted, edited and removed between searches.
+A search index for classified ads, which returns the nearest ads that have some words and lack others, a page at a time. It searches from one point or from two at once. Ads can be posted, edited and removed between searches.
 
 Add it to a Stet program with `stet add PATH/TO/THIS/FOLDER local/nearads`, and then:
 
@@ -29,17 +29,38 @@ That prints `ad 2, 25` and `ad 1, 800000`. demo/main.stet is a longer program, w
 |-|-|
 | `builder.add(id, at, words)` | Adds an ad under any Int of yours. It fails if that id is taken, or the builder already has 2^32 - 1 ads. |
 | `builder.build()` | Returns an Index. It frees the builder as it goes, unless you use the builder afterward, in which case it works on a copy. |
-| `index.search(query, limit, after)` | Returns a Page. Its `hits` are nearest first, and equally near ones are in order of id. Its `next` is none if there are no more. It fails if the cursor is from a search near another point. |
+| `index.search(query, limit, after)` | Returns a Page. Its `hits` are nearest first, and equally near ones are in order of id. Its `next` is none if there are no more. It fails unless the query has the cursor's points, in the same order. |
 | `index.post(id, at, words)` | Adds an ad. It fails if that id is in use, or the index already has 2^32 - 1 ads. |
 | `index.edit(id, at, words)` | Replaces an ad's point and all its words. It fails if there's no such ad. |
 | `index.remove(id)` | Removes an ad, and frees its id. It fails if there's no such ad. |
-| `cursor.text()`, `Cursor.parse(text)` | Write a cursor for a URL, and read it back. The text includes the searcher's point. |
+| `cursor.text()`, `Cursor.parse(text)` | Write a cursor for a URL, and read it back. The text includes the searcher's points. |
 | `index.list_bytes()` | Returns the size of the compressed lists and their signatures. |
 
 - **Points** are cells of a flat grid, with coordinates from 0 to 2^31 - 1. You choose the projection and the size of a cell. `Coordinate.of(n)` checks a number from outside.
 - **Words** are compared byte for byte, so fold case and accents the same way in ads and queries.
 - **Cursors** hold a distance, an id and when their search began. They never expire, and the index keeps nothing for them. They also work in a separately built index, but an ad that's at different points in the two builds may then be shown again, or missed. Such a cursor may also show ads that this index has posted or moved since its build, even if that repeats a moved one. To avoid both, keep to one index, and move ads with `edit`.
 - **Cores.** `add`, `build` and upkeep use every idle core. A search uses only its caller's, and any number can run at once.
+
+## Searching from two points
+Give a query a second point as `or_near`, anywhere on the grid. An ad's distance is then its squared distance from the nearer of the two, and hits are in order of that and then of id:
+
+```stet
+import local/nearads { Builder, Point, Query }
+
+fn main() {
+  var builder = Builder()
+  builder.add(1, Point { x: 1, y: 0 }, ["bicycle"])
+  builder.add(2, Point { x: 3, y: 0 }, ["bicycle"])
+  builder.add(3, Point { x: 1000, y: 2 }, ["bicycle"])
+
+  (home, work) = (Point { x: 0, y: 0 }, Point { x: 1000, y: 0 })
+  query = Query { near: home, or_near: work, words: ["bicycle"] }
+  for hit in builder.build().search(query, limit: 20).hits {
+    Console.print("ad {hit.id}, {hit.squared_distance}")
+  }
+}
+```
+That prints `ad 1, 1`, `ad 3, 4` and `ad 2, 9`. Words, pages and changes work as they do from one point. A cursor is refused if a point has been added, dropped or changed, or the two have been swapped, so begin a new search then.
 
 ## Changing ads
 The next search sees each change, and a refused one changes nothing. A search that has already begun leaves out the ads that have been posted or moved since its first page, so it never shows an id twice. An edit only moves an ad if the point differs, and later pages go by its new words. A page that was offered can be empty, if its ads have gone since.
@@ -83,7 +104,7 @@ If that's too long, keep a spare copy of the index, as `change_both` does in dem
 ## How it works
 Ads are numbered in Z-order, so each square of the map has a consecutive range of numbers. Each word's numbers are a rising list that stores only their low bits, or a bitmap if at least one ad in 16 has the word.
 
-A search opens squares from nearest to farthest, and takes as many at a time as are likely to fill the page. It skips those that earlier pages have used up, and splits those where its words' frequencies suggest many matches. In the rest, it scans the entries of its rarest word. It drops a square where a required word has no entries without reading any of its ads, and splits one that turns out to be crowded.
+A search opens squares from nearest to farthest, and takes as many at a time as are likely to fill the page. It skips those that earlier pages have used up, and splits those where its words' frequencies suggest many matches. In the rest, it scans the entries of its rarest word. It drops a square where a required word has no entries without reading any of its ads, and splits one that turns out to be crowded. From two points it's still one search, which measures each square and ad from the nearer one.
 
 A list of 64 entries or more also has a 64-bit signature of each ad's commoner words, stored as 64 columns of bits. A search reads the few columns for its other words, which rule out most entries, and only looks the rest up in those words' lists. Signatures are 70% of the lists' size, and make searching three or four times as fast.
 
@@ -117,6 +138,15 @@ bench/changes.stet then makes a million changes, a quarter each of posts, remova
 
 The peak is during a full merge, and includes memory that's been freed. The runtime reuses that, and gives it back once the program has had a few quiet seconds.
 
+bench/two_points.stet times bench/load.stet's kind of searches on its ten million ads, with and without a second point. These are average times on an Intel Xeon, which is slower than the EPYC:
+
+| Second point | A page of 20 | Against one point |
+|-|-:|-:|
+| None | 4.4 µs | |
+| Within 10 km to each side | 4.6 µs | 1.05 times |
+| Another searcher's home, usually in another town | 5.0 µs | 1.13 times |
+| Anywhere on the grid | 4.5 µs | 1.02 times |
+
 bench/main.stet times single kinds of search, on ten million ads of ten words each. These are the median times for a page of 20:
 
 | Search | Time |
@@ -132,13 +162,14 @@ bench/main.stet times single kinds of search, on ten million ads of ten words ea
 At worst, a page reads every candidate. That happens if the excluded words rule nearly all of them out, or if the ads form a ring around the searcher, which takes 7 ms for 1.5 million of them. Excluding all the 5,000 sellers of ten million ads takes 1.4 s, so limit the size of a query from a stranger. A later page also reads the matches that it leaves out for being too new. Signatures fill up if ads have hundreds of words, and then they take room and save little.
 
 ## What's proved
-These hold for any ads, words and queries, from `add` through `build` and any changes to `search`. The claims are in nearads.stet and proved.stet.
+These hold for any ads, words and queries, with one point or two, from `add` through `build` and any changes to `search`. The claims are in nearads.stet and proved.stet.
 - A new index has just the ads that were added, with their ids, points and words. A post, an edit or a removal changes just its own ad, whatever upkeep it does.
-- Each hit is one of the ads that are there now. It has all the requested words and none of the excluded ones, and comes with that ad's id, its point and the exact squared distance.
+- Each hit is one of the ads that are there now. It has all the requested words and none of the excluded ones, and comes with that ad's id, its point and the exact squared distance. With two points, that's the distance from the nearer one.
 - A match is an ad that has the right words now, and has been neither posted nor moved since the search began. Only matches are shown. An ad that's been in place since the build counts for every cursor, even another index's.
 - No match is missed. Each is before the cursor that a page was given, on that page, or past the cursor that it returns. So no match that's still to come is closer than one that's been shown.
 - A page is in order of distance and then id, has no ad twice, and has at most `limit` hits. It has a cursor just when more matches remain, and then it's full.
 - Turning the pages of one index to the end shows every match once, nearest first. Two indexes with the same ads show the same hits in the same order, so a changed one agrees with a fresh build.
+- A second point hides no ad that the first finds alone, and puts none farther away. Swapping the two gives the same hits in the same order.
 - Whatever changes come between the pages of a search in one index, no id is shown twice, and every ad that matched and stayed in place throughout is shown.
 - Paging never goes back. A page's hits are all past the cursor that it was given, none is past the cursor that it returns, and that cursor is no earlier than the last. So the same id at the same point can't be on two pages, even across a rebuild.
 - A cursor survives being written as text, and no text makes `Cursor.parse` panic.
@@ -154,7 +185,7 @@ They rest on claims about each part, so a change that breaks one is reported the
 | signatures, lists | A signature never rules out an ad that has a commoner word, and such a word's exact bit says just which of the list's ads have it. |
 | filter, columns | A scan finds each match in the spans that it finishes once, and nothing else. |
 | grid, squares | Z-order gives every square a consecutive range. A square's parts share out its ads, and its bounds cover them. |
-| frontier | No ad in a square ranks before its best rank or after its worst, by distance and then id, and only squares with nothing to add are skipped. |
+| origin, frontier | No ad in a square ranks before its best rank or after its worst, by distance and then id, and only squares with nothing to add are skipped. |
 | shortlist | The best matches are kept. |
 | keys, reader | Each ad's words are read back from the lists. |
 | segment, recent, store | Each ad is in one place, a merge keeps its point, words and count, and the places' answers add up to the whole index's. |
@@ -168,9 +199,10 @@ They rest on claims about each part, so a change that breaks one is reported the
 ## What's only tested
 - That `add`, `build`, changes and `search` finish without a panic. The search is compared with a plain scan, page by page, on generated ads and queries, on two million ads in test/large.stet, on odd shapes and sizes in test/shapes.stet, and on the benchmark's kind of load in test/country.stet.
 - The same with changes. changes.tests compares drawn changes and pages with a plain version, and test/changes.stet compares a much changed index with a fresh build.
-- That links from before ads could change still work, which reason a refusal gives, and that searches on other cores see whole changes.
+- That links from one point keep their text, that old ones still work, that a link is safe in a URL, which reason a refusal gives, and that searches on other cores see whole changes.
 - The same at large sizes. test/many_words.stet has more than 2^24 different words. Lists, scans and the sort by word are tested at the limit of 2^32 - 1 ads, but a whole index of that size would need some 140 GB to build, and has never been run. The largest is 300 million ads, in slow/many_ads.stet, which has to be run by hand.
 - That different cells are numbered in Z-order, and that squares are skipped when they can be. No answer depends on either, and test/large.stet times the skipping.
+- That searches from two points average at most five times as long as from one, which test/two_points.sh times on ten million ads.
 - That a long list of excluded words doesn't stall a search, which test/large.stet and test/long_queries.sh time.
 - What changes cost. test/changes.stet limits a changed index's search time and lists. nearads.tests limits the work of upkeep, and the memory that's left after removals and edits. The time of a change is only measured by hand.
 - The size of an index. test/size.stet limits the lists for the benchmark's ten million ads, and nearads.tests limits all the memory of three smaller indexes. The peak during a build or a merge is only measured by hand.
