@@ -165,17 +165,19 @@ At worst, a page reads every candidate. That happens if the excluded words rule 
 These hold for any ads, words and queries, with one point or two, from `add` through `build` and any changes to `search`. The claims are in nearads.stet and proved.stet.
 - A new index has just the ads that were added, with their ids, points and words. A post, an edit or a removal changes just its own ad, whatever upkeep it does.
 - Each hit is one of the ads that are there now. It has all the requested words and none of the excluded ones, and comes with that ad's id, its point and the exact squared distance. With two points, that's the distance from the nearer one.
-- A match is an ad that has the right words now, and has been neither posted nor moved since the search began. Only matches are shown. An ad that's been in place since the build counts for every cursor, even another index's.
-- No match is missed. Each is before the cursor that a page was given, on that page, or past the cursor that it returns. So no match that's still to come is closer than one that's been shown.
+- Only matches are shown. A match is an ad that has the right words now, and has been neither posted nor moved since the search's first page.
+- A page has the nearest matches past its cursor, and skips none. So no match that's still to come is closer than one that's been shown.
 - A page is in order of distance and then id, has no ad twice, and has at most `limit` hits. It has a cursor just when more matches remain, and then it's full.
-- Turning the pages of one index to the end shows every match once, nearest first. Two indexes with the same ads show the same hits in the same order, so a changed one agrees with a fresh build.
-- A second point hides no ad that the first finds alone, and puts none farther away. Swapping the two gives the same hits in the same order.
-- Whatever changes come between the pages of a search in one index, no id is shown twice, and every ad that matched and stayed in place throughout is shown.
-- Paging never goes back. A page's hits are all past the cursor that it was given, none is past the cursor that it returns, and that cursor is no earlier than the last. So the same id at the same point can't be on two pages, even across a rebuild.
+- If nothing changes meanwhile, turning the pages to the end shows every match once, nearest first. Two indexes with the same ads show the same hits in the same order, so a changed one agrees with a fresh build.
+- Over all the pages, a second point hides no ad that the first finds alone, and puts none farther away. Swapping the two gives the same hits in the same order.
+- Whatever changes come between the pages, no id is shown twice. By the last page, every ad that matched and stayed in place throughout has been shown.
+- Paging never goes back, so the same id at the same point can't be on two pages of a search, even across a rebuild.
 - A cursor survives being written as text, and no text makes `Cursor.parse` panic.
-- `add`, `post`, `edit`, `remove` and `search` fail just when the table says, and a refusal changes no ad and no answer.
+- `add`, `post`, `edit`, `remove` and `search` fail just when the table of calls above says, and a refusal changes no ad and no answer.
 
-They rest on claims about each part, so a change that breaks one is reported there. The longer lemmas are in parts/proofs/.
+**The rules about later pages are for one query in one index.** With a cursor from a separate build, the ads that this index was built with, and hasn't moved, still count as usual. One that it has posted or moved since may be shown or left out, even if the other index had it at the same point before the search began.
+
+The rules rest on claims about each part, so a change that breaks one is reported there. The longer lemmas are in parts/proofs/.
 
 | In parts/ | What's proved |
 |-|-|
