@@ -29,3 +29,16 @@ test "searches on other cores see whole changes, and no ad twice"
 
   expect browse() == [30, 40, 50, 10, 60]
 }
+
+test "a refused call changes nothing, then or later" with Ads = Board { index: bicycles() } {
+  var spare = bicycles()
+  expect change_both(edit spare, index => {
+    index.remove(10)
+    index.remove(99)
+  }) fails UnknownId { id: 99 }
+  expect browse() == [10, 20, 30, 40, 50]
+  for (sold, left) in [(50, "[10, 20, 30, 40]"), (40, "[10, 20, 30]"), (30, "[10, 20]")] {
+    change_both(edit spare, index => index.remove(sold))
+    expect "{browse()}" == left
+  }
+}
