@@ -29,6 +29,9 @@ pub fn Board.swap(edit self, take other: Index) -> Index { replace(edit @index, 
 // Makes a change without holding searches up, for twice the memory and work. The spare starts as a
 // copy of the board's index, and every change has to go through here, from one task.
 pub fn change_both<E>(edit spare: Index, change: fn(edit Index) fails E) fails E {
+  // A refusal leaves both copies as they were.
+  claim if fails { spare.is_unchanged_from(old spare) and Ads.swap never called }
+
   change(edit spare)
   spare = Ads.swap(spare)
   change(edit spare)
