@@ -3,8 +3,8 @@
 // and two million, which is enough to have every ad built again.
 import cores
 import nearads { Index, Query }
-import ../demo/live { Ads, Board, change_both }
-import ./country { Country }
+import ../demo/live { Ad, Ads, Board, change_both }
+import ./country { Country, Listing }
 import ./trade { Change, change_at, count_arguments, index_of }
 
 locked port Market = Hours { is_open, close }
@@ -23,13 +23,25 @@ fn apply_under_lock(change: Change) {
   }
 }
 
+fn ad_of(listing: Listing) -> Ad {
+  Ad { id: listing.id, at: listing.at, words: listing.words.words().map(word => copy word) }
+}
+
+fn for_spare(change: Change) -> live.Change {
+  match change {
+    :post(ad) => :post(ad_of(ad))
+    :change(ad) => :replace(ad_of(ad))
+    :remove(id) => :remove(id)
+  }
+}
+
 fn trade(country: Country, change_count: Size, has_spare: Bool) {
   var spare: Index? = if has_spare { index_of(country) } else { none }
   start = Clock.monotonic()
   for step in 0..change_count {
     change = change_at(country, step)
     if edit spare is some(index) {
-      change_both(edit index, either => change.apply(edit either))
+      change_both(edit index, for_spare(change))
     } else {
       apply_under_lock(change)
     }

@@ -26,15 +26,33 @@ pub fn Board.remove(edit self, id: Int) fails UnknownId { @index.remove(id) }
 
 pub fn Board.swap(edit self, take other: Index) -> Index { replace(edit @index, other) }
 
+pub data Ad { id: Int, at: Point, words: List<Text> }
+pub type Change = post(Ad) | replace(Ad) | remove(Int)
+pub type Refusal = unknown_id | taken_id | full
+
+fn Change.apply(self, edit index: Index) fails Refusal {
+  claim if fails { index.is_unchanged_from(old index) }
+
+  match self {
+    :post(ad) => index.post(ad.id, ad.at, ad.words.map(word => word[..])) catch e {
+      fail if e is :full { Refusal.full } else { Refusal.taken_id }
+    }
+    :replace(ad) => index.edit(ad.id, ad.at, ad.words.map(word => word[..])) catch _ {
+      fail Refusal.unknown_id
+    }
+    :remove(id) => index.remove(id) catch _ { fail Refusal.unknown_id }
+  }
+}
+
 // Makes a change without holding searches up, for twice the memory and work. The spare starts as a
 // copy of the board's index, and every change has to go through here, from one task.
-pub fn change_both<E>(edit spare: Index, change: fn(edit Index) fails E) fails E {
+pub fn change_both(edit spare: Index, change: Change) fails Refusal {
   // A refusal leaves both copies as they were.
   claim if fails { spare.is_unchanged_from(old spare) and Ads.swap never called }
 
-  change(edit spare)
+  change.apply(edit spare)
   spare = Ads.swap(spare)
-  change(edit spare)
+  change.apply(edit spare) catch _ { panic("the two copies had the same ads") }
 }
 
 fn bicycles() -> Index {

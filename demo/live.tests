@@ -1,9 +1,14 @@
 fn trade_in_both() {
   var spare = bicycles()
-  change_both(edit spare, index => index.remove(20))
-  expect change_both(edit spare, index => index.remove(20)) fails UnknownId { id: 20 }
-  change_both(edit spare, index => index.edit(10, Point { x: 6, y: 0 }, ["bicycle", "cheap"]))
-  change_both(edit spare, index => index.post(60, Point { x: 7, y: 0 }, ["bicycle"]))
+  change_both(edit spare, :remove(20))
+  expect change_both(edit spare, :remove(20)) fails :unknown_id
+  change_both(edit spare, :replace(Ad {
+    id: 10,
+    at: Point { x: 6, y: 0 },
+    words: ["bicycle", "cheap"],
+  }))
+
+  change_both(edit spare, :post(Ad { id: 60, at: Point { x: 7, y: 0 }, words: ["bicycle"] }))
 }
 
 // These are all that a search can show. Ad 10 is in each, since its move is never half made.
@@ -32,13 +37,10 @@ test "searches on other cores see whole changes, and no ad twice"
 
 test "a refused call changes nothing, then or later" with Ads = Board { index: bicycles() } {
   var spare = bicycles()
-  expect change_both(edit spare, index => {
-    index.remove(10)
-    index.remove(99)
-  }) fails UnknownId { id: 99 }
+  expect change_both(edit spare, :remove(99)) fails :unknown_id
   expect browse() == [10, 20, 30, 40, 50]
   for (sold, left) in [(50, "[10, 20, 30, 40]"), (40, "[10, 20, 30]"), (30, "[10, 20]")] {
-    change_both(edit spare, index => index.remove(sold))
+    change_both(edit spare, :remove(sold))
     expect "{browse()}" == left
   }
 }
