@@ -1,0 +1,123 @@
+// These run the server on a simulated network, and call it as a site would.
+import server/scenarios { anonymous }
+
+with scenarios
+
+fn bike(id: Int, x: Int) -> Ad { Ad { id, x: i32(x), y: 0, words: ["bike"] } }
+
+// Returns the change's number, without waiting for it to be made.
+fn give(change: Change) -> Int {
+  reply = match change {
+    :post(ad) => anonymous().post("/ads", json.encode(ad))
+    :replace(ad) => anonymous().put("/ads", json.encode(ad))
+    :remove(id) => anonymous().delete("/ads/{id}")
+  }
+
+  expect reply.status() == 202
+  reply.int_at("number")
+}
+
+const made = `{"state":"made"}`
+const unknown_id = `{"state":"refused","why":"unknown_id"}`
+const taken_id = `{"state":"refused","why":"taken_id"}`
+
+fn outcome_of(number: Int) -> Text { anonymous().get("/changes/{number}").body }
+
+fn make(change: Change) { expect outcome_of(give(change)) == made }
+
+fn page(limit: Int, after: Str = "") -> Found {
+  json.decode<Found>(anonymous().get("/ads?x=0&y=0&word=bike&limit={limit}&after={after}").body)
+}
+
+// The ids on all the pages of one search.
+fn browse() -> List<Int> {
+  var found = page(2), ids = found.ids
+  while found.next is some(link) {
+    found = page(2, link)
+    ids.extend(found.ids)
+  }
+
+  ids
+}
+
+test "a refused change alters no answer, then or later" {
+  scenarios.run(main, () => {
+    expect outcome_of(give(:remove(99))) == unknown_id
+    expect browse() == [10, 20, 30, 40, 50]
+    make(:remove(50))
+    expect browse() == [10, 20, 30, 40]
+    make(:remove(40))
+    expect browse() == [10, 20, 30]
+    make(:remove(30))
+    expect browse() == [10, 20]
+  })
+}
+
+test "changes take effect in the order accepted, and each has its own outcome" {
+  scenarios.run(main, () => {
+    changes: List<Change> = [:remove(20), :remove(20), :post(bike(10, 9)), :post(bike(20, 6))]
+    numbers = changes.map(change => give(change))
+    expect numbers.map(number => outcome_of(number)) == [made, unknown_id, taken_id, made]
+    expect browse() == [10, 30, 40, 50, 20]
+  })
+}
+
+test "a link works in either copy" {
+  scenarios.run(main, () => {
+    first = page(2)
+    expect first.ids == [10, 20]
+    for change in [Change.replace(bike(10, 6)), :post(bike(60, 7)), :remove(30)] { make(change) }
+    expect page(2, first.next else "") == Found { ids: [40, 50], next: none }
+    expect page(5).ids == [20, 40, 50, 10, 60]
+  })
+}
+
+// These are all that a search can show. Ad 10 is in each, since its move is never half made.
+const possible: List<List<Int>> = [
+  [10, 20, 30, 40, 50],
+  [10, 30, 40, 50],
+  [30, 40, 50, 10],
+  [30, 40, 50, 10, 60],
+]
+
+fn trade() {
+  make(:remove(20))
+  expect outcome_of(give(:remove(20))) == unknown_id
+  make(:replace(Ad { ..bike(10, 6), words: ["bike", "cheap"] }))
+  make(:post(bike(60, 7)))
+}
+
+test "searches see whole changes, and no ad twice" {
+  scenarios.run(main, () => {
+    simulate(only: [], () => tasks.each_index(3, client => {
+      if client > 0 { expect possible.has(browse()) } else { trade() }
+    }))
+
+    expect browse() == [30, 40, 50, 10, 60]
+  })
+}
+
+test "a bad request is refused, and isn't taken for a change" {
+  scenarios.run(main, () => {
+    for query in ["x=-1&y=0", "x=0&y=0&limit=0", "x=0&y=0&after=x", "x=1&y=0&after=0_0_4_20"] {
+      expect anonymous().get("/ads?{query}").status() == 400
+    }
+
+    expect anonymous().post("/ads", `{"id":1,"x":-1,"y":0,"words":[]}`).status() == 400
+    for number in [-1, 0, Int.min_value(), Int.max_value()] {
+      expect anonymous().get("/changes/{number}").status() == 404
+    }
+  })
+}
+
+test "a full line accepts no change, and only the oldest outcomes are forgotten" {
+  var changes = Changes { max_waiting: 2, max_outcomes: 2 }
+  expect [7, 8, 9].map(id => changes.accept(:remove(id))?.number) == [0, 1, none]
+  expect changes.next() == :remove(7)
+  expect changes.accept(:remove(9))?.number == 2
+  changes.settle(Outcome { state: :made })
+  changes.settle(Outcome { state: :refused, why: :unknown_id })
+  expect [0, 1, 2, 3].map(n => changes.outcome(n)?.state) == [:made, :refused, :waiting, none]
+  changes.settle(Outcome { state: :made })
+  expect [0, 1, 2, 3].map(n => changes.outcome(n)?.state) == [none, :refused, :made, none]
+}
