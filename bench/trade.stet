@@ -31,10 +31,14 @@ pub fn Change.apply(self, edit index: Index) {
 }
 
 pub fn index_of(country: Country) -> Index {
+  index_from(country.ad_count, id => country.listing(id))
+}
+
+// The ads' ids start at 0.
+pub fn index_from(ad_count: Size, listing: pure fn(Int) -> Listing) -> Index {
   var builder = Builder()
-  for first in 0..country.ad_count by batch_size {
-    count = min(batch_size, country.ad_count - first)
-    for ad in parallel.filled_by(count, i => country.listing(first + i)) {
+  for first in 0..ad_count by batch_size {
+    for ad in parallel.filled_by(min(batch_size, ad_count - first), i => listing(first + i)) {
       builder.add(ad.id, ad.at, ad.words.words().list())
     }
   }

@@ -58,9 +58,9 @@ locked port Desk = Changes { accept, next, settle, outcome }
 const has_work = tasks.Notify.new()
 const was_settled = tasks.Notify.new()
 
-type State = waiting | made | refused
-data Outcome is Json { state: State, why: Refusal? = none }
-data Receipt is Json { number: Int }
+pub type State = waiting | made | refused
+pub data Outcome is Json { state: State, why: Refusal? = none }
+pub data Receipt is Json { number: Int }
 
 // The two limits keep memory from growing for as long as changes come.
 type Changes {
@@ -131,7 +131,7 @@ data Search is http.Query {
   after: Text? = none,
 }
 
-data Found is Json { ids: List<Int>, next: Text? }
+pub data Found is Json { ids: List<Int>, next: Text? }
 
 fn search(_: Anyone, asked: Search) -> Found {
   near = Point { x: asked.x, y: asked.y }
