@@ -8,18 +8,23 @@ import settings
 import tasks
 import tls
 import web
-import ../demo/server { Found, Outcome, Receipt }
+import ../demo/server { Ad, Found, Outcome, Receipt }
 import ./country { Country, Listing }
-import ./trade { index_from }
+import ./trade { Change, change_at, index_from }
 import ./wordy { wordy_listing }
 
 // This many connections are likely to reach each of the server's cores.
 const visitor_count = 16
+
+// That's more than the server runs ordinary requests at once.
+const crowd_size = 800
+
 const usage = "the arguments are serve or call, a case, and then those of bench/site.sh"
 
 // With long_ads, the first of two sales brings on a full merge. With slow_sales, the third of four
-// does. With quick_sales, none of a thousand does.
-type Case = long_ads | slow_sales | quick_sales
+// does. With quick_sales, none of a thousand does. With rush, changes of every kind come as fast as
+// they're accepted, until they've brought on merges of every size.
+type Case = long_ads | slow_sales | quick_sales | rush
 
 data Trial { case: Case, country: Country, longest_search: Duration, mean_sale: Duration }
 
@@ -35,7 +40,7 @@ fn Trial.index(self) -> Index {
   removed_count = match @case {
     :long_ads => @quarter()
     :slow_sales => @quarter() - 2
-    :quick_sales => 0
+    :quick_sales | :rush => 0
   }
 
   for id in 1..=removed_count { index.remove(id) }
@@ -62,8 +67,18 @@ fn Site.shows(self, id: Int, word_count: Size = 3) -> Bool {
   @api.get_json<Found>(path).ids.has(id)
 }
 
-fn Site.begin_sale(self, id: Int) -> Receipt {
-  @api.request("/ads/{id}", web.Request { method: "DELETE" }).parse_json<Receipt>()
+fn Site.give(self, change: Change) -> Receipt {
+  match change {
+    :post(ad) => @send("POST", ad)
+    :change(ad) => @send("PUT", ad)
+    :remove(id) => @api.request("/ads/{id}", web.Request { method: "DELETE" }).parse_json<Receipt>()
+  }
+}
+
+fn Site.send(self, method: Str, ad: Listing) -> Receipt {
+  words = ad.words.words().map(word => copy word)
+  body = json.encode(Ad { id: ad.id, x: ad.at.x, y: ad.at.y, words })
+  @api.request("/ads", web.Request { method, body: :json(body) }).parse_json<Receipt>()
 }
 
 fn Site.wait_until_made(self, receipt: Receipt) {
@@ -82,7 +97,7 @@ fn Site.wait_until_made(self, receipt: Receipt) {
 fn Site.sell(self, id: Int) -> Duration {
   if not @shows(id) { fail error.other("ad {id} isn't shown before its sale") }
   start = Clock.monotonic()
-  @wait_until_made(@begin_sale(id))
+  @wait_until_made(@give(:remove(id)))
   time = Clock.monotonic() - start
   Sold.add(id)
   if @shows(id) { fail error.other("ad {id} is shown after its sale") }
@@ -105,6 +120,21 @@ fn Site.sell_quickly(self) {
   if total / 999 >= @trial.mean_sale { fail error.other("that isn't under {@trial.mean_sale}") }
 }
 
+// A crowd waits for each round's last outcome, which mustn't keep the visitors out.
+fn Site.rush(self) {
+  round_size = @trial.country.ad_count / 20
+  for first in 0..4 * round_size by round_size {
+    receipts = List.filled_by(round_size, i => @give(change_at(@trial.country, first + i)))
+    start = Clock.monotonic()
+    tasks.each_index(crowd_size, _ => @wait_until_made(receipts[round_size - 1]))
+    Console.print("  the last of {round_size} changes waits for {Clock.monotonic() - start}")
+    for i, receipt in receipts {
+      @wait_until_made(receipt)
+      if change_at(@trial.country, first + i) is :remove(id) { Sold.add(id) }
+    }
+  }
+}
+
 fn Site.trade(self) {
   quarter = @trial.quarter()
   match @trial.case {
@@ -115,6 +145,7 @@ fn Site.trade(self) {
     }
 
     :quick_sales => @sell_quickly()
+    :rush => @rush()
   }
 
   // The visitors go on looking for the sold ads.

@@ -10,18 +10,18 @@ import server/http { Accepted, Anyone }
 import server/verbs { Verbs }
 
 // This is the copy that's searched. It's never changed in place, so its lock is only held briefly.
-pub locked port Ads = Board { search, swap }
+locked port Ads = Board { search, swap }
 
-pub data Board { index: Index }
+type Board { index: Index }
 
-pub fn Board.search(self, query: Query, limit: PageSize, after: Cursor?) -> Page? {
+fn Board.search(self, query: Query, limit: PageSize, after: Cursor?) -> Page? {
   @index.search(query, limit, after) catch _ { none }
 }
 
-pub fn Board.swap(edit self, take other: Index) -> Index { replace(edit @index, other) }
+fn Board.swap(edit self, take other: Index) -> Index { replace(edit @index, other) }
 
 pub data Ad is Json { id: Int, x: Coordinate, y: Coordinate, words: List<Text> }
-pub type Change = post(Ad) | replace(Ad) | remove(Int)
+type Change = post(Ad) | replace(Ad) | remove(Int)
 pub type Refusal = unknown_id | taken_id | full
 
 fn Ad.at(self) -> Point { Point { x: @x, y: @y } }
@@ -43,7 +43,7 @@ fn Change.apply(self, edit index: Index) fails Refusal {
 }
 
 // The spare starts as a copy of the board's index, and every change has to go through here.
-pub fn change_both(edit spare: Index, change: Change) fails Refusal {
+fn change_both(edit spare: Index, change: Change) fails Refusal {
   // A refusal leaves both copies as they were.
   claim if fails { spare.is_unchanged_from(old spare) and Ads.swap never called }
 
@@ -153,15 +153,22 @@ fn add_routes(edit router: http.Router<()>) {
   })
 }
 
-pub fn serve(take index: Index) {
+fn answer_requests(index: Index) {
+  // The server would stop a merge for its CPU time, and would copy an index to swap it. That goes
+  // for its background tasks as well as its requests.
+  claim Index.post never called and Index.edit never called and Index.remove never called
+  claim Ads.swap never called
+
   port = settings.port("PORT") else 8080
+  http.serve("127.0.0.1", port, http.Config {}, auth.no_sign_in, http.coded_errors, router => {
+    add_routes(edit router)
+    router.background(() => make_changes(index))
+  })
+}
+
+pub fn serve(take index: Index) {
   with Ads = Board { index }, Desk = Changes {} {
-    cores.each(cores.count(), _ => {
-      http.serve("127.0.0.1", port, http.Config {}, auth.no_sign_in, http.coded_errors, router => {
-        add_routes(edit router)
-        router.background(() => make_changes(index))
-      })
-    })
+    cores.each(cores.count(), _ => answer_requests(index))
   }
 }
 
