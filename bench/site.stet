@@ -10,7 +10,7 @@ import tls
 import web
 import ../demo/server { Ad, Found, Outcome, Receipt }
 import ./country { Country, Listing }
-import ./trade { Change, change_at, index_from }
+import ./trade { Change, index_from }
 import ./wordy { wordy_listing }
 
 // This many connections are likely to reach each of the server's cores.
@@ -120,18 +120,29 @@ fn Site.sell_quickly(self) {
   if total / 999 >= @trial.mean_sale { fail error.other("that isn't under {@trial.mean_sale}") }
 }
 
+// Each step has an ad of its own, so they can come in any order.
+fn Trial.change_at(self, step: Int) -> Change {
+  other = @listing(@country.ad_count + step)
+  match step % 4 {
+    0 => :post(other)
+    1 => :remove(step)
+    2 => :change(Listing { ..other, id: step })
+    else => :change(Listing { ..@listing(step), words: other.words })
+  }
+}
+
 // A crowd waits for each round's last outcome, which mustn't keep the visitors out.
 fn Site.rush(self) {
-  round_size = @trial.country.ad_count / 20
-  for first in 0..4 * round_size by round_size {
-    receipts = List.filled_by(round_size, i => @give(change_at(@trial.country, first + i)))
+  size = @trial.country.ad_count / 20
+  for first in 0..4 * size by size {
+    receipts = tasks.map_index(size, max_tasks: 64, i => @give(@trial.change_at(first + i)))
     start = Clock.monotonic()
-    tasks.each_index(crowd_size, _ => @wait_until_made(receipts[round_size - 1]))
-    Console.print("  the last of {round_size} changes waits for {Clock.monotonic() - start}")
-    for i, receipt in receipts {
-      @wait_until_made(receipt)
-      if change_at(@trial.country, first + i) is :remove(id) { Sold.add(id) }
-    }
+    tasks.each_index(crowd_size, _ => @wait_until_made(Receipt { number: first + size - 1 }))
+    Console.print("  the last of {size} changes waits for {Clock.monotonic() - start}")
+    tasks.each_index(size, max_tasks: 64, i => {
+      @wait_until_made(receipts[i])
+      if @trial.change_at(first + i) is :remove(id) { Sold.add(id) }
+    })
   }
 }
 
