@@ -10,13 +10,15 @@ import server/http { Accepted, Anyone }
 import server/verbs { Verbs }
 
 // This is the copy that's searched. It's never changed in place, so its lock is only held briefly.
-locked port Ads = Board { search, swap }
+locked port Ads = Board { search, snapshot, swap }
 
 type Board { index: Index }
 
 fn Board.search(self, query: Query, limit: PageSize, after: Cursor?) -> Page? {
   @index.search(query, limit, after) catch _ { none }
 }
+
+fn Board.snapshot(self) -> Index { @index }
 
 fn Board.swap(edit self, take other: Index) -> Index { replace(edit @index, other) }
 
@@ -53,7 +55,7 @@ fn change_both(edit spare: Index, change: Change) fails Refusal {
 }
 
 // Changes are numbered from 0 as they're accepted, and wait here for their turn.
-locked port Desk = Changes { accept, next, settle, outcome }
+locked port Desk = Changes { accept, is_idle, next, settle, outcome, close }
 
 const has_work = tasks.Notify.new()
 const was_settled = tasks.Notify.new()
@@ -70,15 +72,18 @@ type Changes {
   outcomes: Deque<Outcome> = Deque(),
   accepted: Int = 0,
   settled: Int = 0,
+  is_closed: Bool = false,
 }
 
 fn Changes.accept(edit self, take change: Change) -> Receipt? {
-  if @waiting.size >= @max_waiting { return none }
+  if @is_closed or @waiting.size >= @max_waiting { return none }
   @waiting.push_back(change)
   @accepted += 1
   has_work.wake_all()
   Receipt { number: @accepted - 1 }
 }
+
+fn Changes.is_idle(self) -> Bool { @waiting.size == 0 and not @is_closed }
 
 fn Changes.next(edit self) -> Change? { @waiting.pop_front() }
 
@@ -95,9 +100,15 @@ fn Changes.outcome(self, number: Int) -> Outcome? {
   if number < @settled { @outcomes[number - oldest] } else { Outcome { state: :waiting } }
 }
 
+fn Changes.close(edit self) {
+  @is_closed = true
+  has_work.wake_all()
+}
+
+// Returns once the desk is closed, and every change that it accepted has been made or refused.
 fn make_changes(take index: Index) {
   var spare = index
-  while has_work.wait_for_item(() => Desk.next()) is :ok(change) {
+  while has_work.wait_until(() => not Desk.is_idle()) and Desk.next() is some(change) {
     var outcome = Outcome { state: :made }
     change_both(edit spare, change) catch why { outcome = Outcome { state: :refused, why } }
     Desk.settle(outcome)
@@ -153,22 +164,25 @@ fn add_routes(edit router: http.Router<()>) {
   })
 }
 
-fn answer_requests(index: Index) {
+fn answer_requests() {
   // The server would stop a merge for its CPU time, and would copy an index to swap it. That goes
   // for its background tasks as well as its requests.
   claim Index.post never called and Index.edit never called and Index.remove never called
   claim Ads.swap never called
 
   port = settings.port("PORT") else 8080
-  http.serve("127.0.0.1", port, http.Config {}, auth.no_sign_in, http.coded_errors, router => {
-    add_routes(edit router)
-    router.background(() => make_changes(index))
-  })
+  http.serve("127.0.0.1", port, http.Config {}, auth.no_sign_in, http.coded_errors, add_routes)
 }
 
 pub fn serve(take index: Index) {
+  // The last core makes the changes, and doesn't serve, so a merge holds up no request.
+  serving_count = max(cores.count() - 1, 1)
   with Ads = Board { index }, Desk = Changes {} {
-    cores.each(cores.count(), _ => answer_requests(index))
+    cores.each(serving_count + 1, core => {
+      if core == serving_count { return make_changes(Ads.snapshot()) }
+      answer_requests()
+      Desk.close()
+    })
   }
 }
 

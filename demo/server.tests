@@ -121,3 +121,12 @@ test "a full line accepts no change, and only the oldest outcomes are forgotten"
   changes.settle(Outcome { state: :made })
   expect [0, 1, 2, 3].map(n => changes.outcome(n)?.state) == [none, :refused, :made, none]
 }
+
+test "a closed desk accepts no change, and those in line are still made"
+    with Ads = Board { index: five_bikes() }, Desk = Changes {} {
+  for id in [10, 99] { expect Desk.accept(:remove(id)) is not none }
+  Desk.close()
+  expect Desk.accept(:remove(20)) is none
+  make_changes(five_bikes())
+  expect [0, 1, 2].map(number => Desk.outcome(number)?.state) == [:made, :refused, none]
+}
