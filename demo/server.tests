@@ -97,6 +97,50 @@ test "searches see whole changes, and no ad twice" {
   })
 }
 
+// With few ids, drawn changes often meet the same ad. Ad 60 isn't there at first.
+type Few = Int where 4 <= it <= 6
+type Drawn = post(Few, Few) | replace(Few, Few) | remove(Few)
+type Turns = List<Drawn> where it.size <= 5
+
+fn Drawn.change(self) -> Change {
+  match self {
+    :post(id, x) => :post(bike(10 * id, x))
+    :replace(id, x) => :replace(bike(10 * id, x))
+    :remove(id) => :remove(10 * id)
+  }
+}
+
+// Makes a change to a plain map from ids to distances, and returns its outcome.
+fn plain_outcome(edit ads: Map<Int, Int>, change: Change) -> Str {
+  match change {
+    :post(ad) => if ads.has(ad.id) { return taken_id } else { ads[ad.id] = ad.x }
+    :replace(ad) => if ads.has(ad.id) { ads[ad.id] = ad.x } else { return unknown_id }
+    :remove(id) => if ads.swap_remove(id) is none { return unknown_id }
+  }
+
+  made
+}
+
+test "changes from several callers at once are each made once or refused, in order of number" (
+  callers: [Turns; 3],
+) {
+  set_time_limit(120s)
+  scenarios.run(main, () => {
+    given = tasks.map(callers, turns => turns.map(turn => (give(turn.change()), turn.change())))
+    var ads = Map.of([1, 2, 3, 4, 5], x => (10 * x, x))
+    for turn, (number, change) in given.flatten().sorted_by(pair => pair.0) {
+      expect number == turn and outcome_of(number) == plain_outcome(edit ads, change)
+    }
+
+    // A sale swaps the copies, so this searches both.
+    for sold in [10, 20] {
+      expect browse() == ads.map((id, x) => (x, id)).sorted().map(pair => pair.1)
+      make(:remove(sold))
+      _ = ads.swap_remove(sold)
+    }
+  })
+}
+
 test "a bad request is refused, and isn't taken for a change" {
   scenarios.run(main, () => {
     for query in ["x=-1&y=0", "x=0&y=0&limit=0", "x=0&y=0&after=x", "x=1&y=0&after=0_0_4_20"] {
