@@ -6,9 +6,9 @@ None.
 ## Rules that must always hold
 1. Every ad that I'm shown has all the words that I asked for.
 2. No ad that I'm shown has a word that I excluded.
-3. No matching ad that I haven't been shown yet is closer than one that I have, by exact squared distance from my point or the nearer of my two, unless it changed after my search began.
+3. No matching ad that I haven't been shown yet is closer than one that I have, by exact squared distance from my point or the nearer of my two, unless it changed after my search began, or rule 5 lets it be left out.
 4. Whatever changes come between my pages of one index, I never see an id twice.
-5. If I keep turning pages, I see every ad that matched and stayed in place throughout.
+5. If I keep turning pages, I see every ad that matched and stayed in place throughout. But with a link from another build, any ad that this index has posted or moved since its build may be shown or left out.
 6. Every ad that I'm shown is in the index now, with the id and the point that it was last given.
 7. I'm offered another page just when there are more matches for my search, and only after a full one.
 8. After any changes, a new search shows the same ads, in the same order and pages, as a fresh build of the present ads would.

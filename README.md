@@ -38,7 +38,8 @@ That prints `ad 2, 25` and `ad 1, 800000`. demo/main.stet is a longer program, w
 
 - **Points** are cells of a flat grid, with coordinates from 0 to 2^31 - 1. You choose the projection and the size of a cell. `Coordinate.of(n)` checks a number from outside.
 - **Words** are compared byte for byte, so fold case and accents the same way in ads and queries.
-- **Cursors** hold a distance, an id and when their search began. They never expire, and the index keeps nothing for them. They also work in a separately built index, but an ad that's at different points in the two builds may then be shown again, or missed. Such a cursor may also show ads that this index has posted or moved since its build, even if that repeats a moved one. To avoid both, keep to one index, and move ads with `edit`.
+- **Cursors** hold a distance, an id and when their search began. They never expire, and the index keeps nothing for them. A cursor doesn't record its query's words, so begin a new search when they change.
+- **A cursor from another build** works too, as after a restart or on a replica, but it doesn't say which index made it. So **any ad that this index has posted or moved since its build may be shown or left out,** even if both indexes have it at the same point, and even if that repeats it. An ad that's at different points in the two builds may also be shown again, or missed. To avoid both, keep to one index, and move ads with `edit`.
 - **Cores.** `add`, `build` and upkeep use every idle core. A search uses only its caller's, and any number can run at once.
 
 ## Searching from two points

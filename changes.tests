@@ -156,6 +156,20 @@ test "a cursor from a separate build can show ads that were posted or moved here
   expect rest(index, first_link(other)) == [[30, 40], [50, 10], [60]]
 }
 
+fn bikes_at(xs: [Int]) -> Index {
+  var builder = Builder()
+  for x in xs { builder.add(10 * x, point(x, 0), ["bike"]) }
+  builder.build()
+}
+
+test "a cursor from a separate build can leave out an ad that both have" {
+  var index = bikes_at([1, 2, 4])
+  index.post(30, point(3, 0), ["bike"])
+  other = bikes_at([1, 2, 3, 4])
+  expect pages(other)[0] == [10, 20] and first_link(other) == "0_0_4_20"
+  expect rest(other, "0_0_4_20") == [[30, 40]] and rest(index, "0_0_4_20") == [[40]]
+}
+
 // With few ids, cells and words, drawn steps often meet the same ad, tie and match.
 type Few = Int where 0 <= it < 4
 type Id = Int where 0 <= it < 12
