@@ -1,0 +1,34 @@
+// Times a full merge of one kind of ads. The arguments are the number of ads, and either "country"
+// for the other benchmarks' ads, "numbered" for those with a reference number each, or how many
+// words each ad has.
+import ./country { Country, Listing }
+import ./trade { index_from }
+import ./wordy { wordy_listing }
+
+const usage = "the arguments are the number of ads, and country, numbered or a number of words"
+
+fn numbered(ad: Listing) -> Listing { Listing { ..ad, words: "{ad.words}ref{ad.id.zero_pad(17)}" } }
+
+fn main() {
+  [ads, kind] = Env.args() else panic(usage)
+  ad_count = ads.to_int() else panic(usage)
+  country = Country(ad_count)
+  var index = if kind == "country" {
+    index_from(ad_count, id => country.listing(id))
+  } else if kind == "numbered" {
+    index_from(ad_count, id => numbered(country.listing(id)))
+  } else {
+    word_count = kind.to_int() else panic(usage)
+    index_from(ad_count, id => wordy_listing(id, word_count))
+  }
+
+  // The longest of these removals is the one that merges.
+  var longest = 0s
+  for id in 0..ad_count / 3 {
+    start = Clock.monotonic()
+    index.remove(id)
+    longest = max(longest, Clock.monotonic() - start)
+  }
+
+  Console.print("a full merge takes {longest}")
+}
