@@ -130,6 +130,7 @@ proof fn finds_its_ads(
 ) {
   spec keys = logged.keys
 
+  require text.size <= Size.max_items()
   require logged.lists(added),
     every position in order { position < added.size },
     ranking.words.size == keys.size
