@@ -22,14 +22,14 @@ const crowd_size = 800
 const usage = "the arguments are serve or call, a case, and then those of bench/site.sh"
 
 // With long_ads, the first of two sales brings on a full merge. With slow_sales, the third of four
-// does. With quick_sales, none of a thousand does. With rush, changes of every kind come as fast as
-// they're accepted, until they've brought on merges of every size.
-type Case = long_ads | slow_sales | quick_sales | rush
+// does. With quick_sales and quick_long_ads, none of a thousand does. With rush, changes of every
+// kind come as fast as they're accepted, until they've brought on merges of every size.
+type Case = long_ads | slow_sales | quick_sales | quick_long_ads | rush
 
 data Trial { case: Case, country: Country, longest_search: Duration, mean_sale: Duration }
 
 fn Trial.listing(self, id: Int) -> Listing {
-  if @case is :long_ads { wordy_listing(id, 30) } else { @country.listing(id) }
+  if @case is :long_ads | :quick_long_ads { wordy_listing(id, 30) } else { @country.listing(id) }
 }
 
 // A full merge is due once more ads than this have gone.
@@ -40,7 +40,7 @@ fn Trial.index(self) -> Index {
   removed_count = match @case {
     :long_ads => @quarter()
     :slow_sales => @quarter() - 2
-    :quick_sales | :rush => 0
+    :quick_sales | :quick_long_ads | :rush => 0
   }
 
   for id in 1..=removed_count { index.remove(id) }
@@ -155,7 +155,7 @@ fn Site.trade(self) {
       @sell_spaced([quarter - 1, quarter, quarter + 1, quarter + 2], gap)
     }
 
-    :quick_sales => @sell_quickly()
+    :quick_sales | :quick_long_ads => @sell_quickly()
     :rush => @rush()
   }
 
