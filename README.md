@@ -66,9 +66,257 @@ That prints `ad 1, 1`, `ad 3, 4` and `ad 2, 9`. Words, pages and changes work as
 ## Changing ads
 The next search sees each change, and a refused one changes nothing. A search that has already begun leaves out the ads that have been posted or moved since its first page, so it never shows an id twice. An edit only moves an ad if the point differs, and later pages go by its new words. A page that was offered can be empty, if its ads have gone since.
 
-You never have to ask for upkeep. A change does whatever is due before it returns, and that alters no answer.
+You never have to ask for upkeep. A change does whatever is due before it returns, and that alters no answer. So a change usually takes 2 µs, but **now and then it takes many seconds.** These times are for the benchmark's ten million ads, of 5 to 20 words each:
 
-To take changes while other tasks or cores search, put the index behind a locked port. Searches then run side by side, and a change has the index to itself:
+| Change | How often | Takes |
+|-|-|-:|
+| The first, which sorts the ids | Once, and once more after each full merge | 0.3 s |
+| One that does a small merge | One in 300 | 0.1 to 100 ms |
+| One that does a large merge | One in 60,000 | 0.1 to 1 s |
+| One that does a full merge | When new and edited ads come to an eighth of the rest, or a quarter are gone | 7 to 13 s |
+
+A merge reads its ads' words back and lists them again. So **its time grows with the number of words in those ads, and with how many different words there are,** and has no upper limit. bench/merges.stet removes a quarter of ten million ads, and times the full merge of the rest. On an AMD EPYC:
+
+| Each ad's words | On four idle cores | On one core | Peak memory |
+|-|-:|-:|-:|
+| The benchmark's | 7 s | 11 s | 2.2 GB |
+| Those, and one of 20 bytes that no other ad has | 18 s | 23 s | 7.3 GB |
+| 12, drawn from a million | 7 s | 10 s | 2.1 GB |
+| 30 | 14 s | 22 s | 3.9 GB |
+| 50 | 20 s | 37 s | 6.6 GB |
+| 100 | 35 s | 63 s | 11.5 GB |
+
+A tenth as many ads of 30 words take 1.5 s. A full merge that posts bring on has up to 1.5 times as many ads as these, so allow that much longer. Other cores only help while they're idle.
+
+### In a web server
+Keep two copies of the index, and change them on a core that doesn't serve. That core changes the spare, swaps it for the one that's searched, and then changes the other. This program, which is also demo/server.stet, does that with the server's default settings. Run `stet new site server empty`, add the package there, save this as src/main.stet, and `stet build` it. For your own ads, pass their index to `serve`.
+
+```stet
+// A web server that takes changes to its ads while it's searched.
+import cores
+import error
+import json { Json }
+import local/nearads { Builder, Coordinate, Cursor, Index, Page, PageSize, Point, Query }
+import settings
+import tasks
+import server/auth
+import server/http { Accepted, Anyone }
+import server/verbs { Verbs }
+
+// This is the copy that's searched. It's only ever swapped, so no search waits for a merge.
+locked port Ads = Board { search, snapshot, swap }
+
+type Board { index: Index }
+
+fn Board.search(self, query: Query, limit: PageSize, after: Cursor?) -> Page? {
+  @index.search(query, limit, after) catch _ { none }
+}
+
+fn Board.snapshot(self) -> Index { @index }
+
+fn Board.swap(edit self, take other: Index) -> Index { replace(edit @index, other) }
+
+pub data Ad is Json { id: Int, x: Coordinate, y: Coordinate, words: List<Text> }
+type Change = post(Ad) | replace(Ad) | remove(Int)
+pub type Refusal = unknown_id | taken_id | full
+
+fn Ad.at(self) -> Point { Point { x: @x, y: @y } }
+
+fn borrowed(words: [Text]) -> List<Str> { words.map(word => word[..]) }
+
+fn Change.apply(self, edit index: Index) fails Refusal {
+  claim if fails { index.is_unchanged_from(old index) }
+
+  match self {
+    :post(ad) => index.post(ad.id, ad.at(), borrowed(ad.words)) catch e {
+      fail if e is :full { Refusal.full } else { Refusal.taken_id }
+    }
+    :replace(ad) => index.edit(ad.id, ad.at(), borrowed(ad.words)) catch _ {
+      fail Refusal.unknown_id
+    }
+    :remove(id) => index.remove(id) catch _ { fail Refusal.unknown_id }
+  }
+}
+
+// The spare starts as a copy of the board's index, and every change has to go through here.
+fn change_both(edit spare: Index, change: Change) fails Refusal {
+  // A refusal leaves both copies as they were.
+  claim if fails { spare.is_unchanged_from(old spare) and Ads.swap never called }
+
+  change.apply(edit spare)
+  spare = Ads.swap(spare)
+  change.apply(edit spare) catch _ { panic("the two copies had the same ads") }
+}
+
+// Changes are numbered from 0 as they're accepted, and wait here for their turn.
+locked port Desk = Changes { accept, is_idle, next, settle, outcome, close }
+
+const has_work = tasks.Notify.new()
+const was_settled = tasks.Notify.new()
+
+pub type State = waiting | made | refused
+pub data Outcome is Json { state: State, why: Refusal? = none }
+pub data Receipt is Json { number: Int }
+
+// The two limits keep memory from growing for as long as changes come.
+type Changes {
+  max_waiting: Size = 1_000_000,
+  max_outcomes: Size = 10_000_000,
+  waiting: Deque<Change> = Deque(),
+  outcomes: Deque<Outcome> = Deque(),
+  accepted: Int = 0,
+  settled: Int = 0,
+  is_closed: Bool = false,
+}
+
+fn Changes.accept(edit self, take change: Change) -> Receipt? {
+  if @is_closed or @waiting.size >= @max_waiting { return none }
+  @waiting.push_back(change)
+  @accepted += 1
+  has_work.wake_all()
+  Receipt { number: @accepted - 1 }
+}
+
+fn Changes.is_idle(self) -> Bool { @waiting.size == 0 and not @is_closed }
+
+fn Changes.next(edit self) -> Change? { @waiting.pop_front() }
+
+fn Changes.settle(edit self, outcome: Outcome) {
+  @outcomes.push_back(outcome)
+  if @outcomes.size > @max_outcomes { _ = @outcomes.pop_front() }
+  was_settled.derive(@settled).wake_all()
+  @settled += 1
+}
+
+fn Changes.outcome(self, number: Int) -> Outcome? {
+  oldest = @settled - @outcomes.size
+  if not (oldest <= number < @accepted) { return none }
+  if number < @settled { @outcomes[number - oldest] } else { Outcome { state: :waiting } }
+}
+
+fn Changes.close(edit self) {
+  @is_closed = true
+  has_work.wake_all()
+}
+
+// Returns once the desk is closed, and every change that it accepted has been made or refused.
+fn make_changes(take index: Index) {
+  var spare = index
+  while has_work.wait_until(() => not Desk.is_idle()) and Desk.next() is some(change) {
+    var outcome = Outcome { state: :made }
+    change_both(edit spare, change) catch why { outcome = Outcome { state: :refused, why } }
+    Desk.settle(outcome)
+  }
+}
+
+fn accept(take change: Change) -> Accepted<Receipt> {
+  Accepted(Desk.accept(change) else fail error.unavailable(code: "not_accepted"))
+}
+
+fn post_ad(_: Anyone<http.NoLimit>, ad: Ad) -> Accepted<Receipt> { accept(:post(ad)) }
+
+fn replace_ad(_: Anyone<http.NoLimit>, ad: Ad) -> Accepted<Receipt> { accept(:replace(ad)) }
+
+fn remove_ad(_: Anyone<http.NoLimit>, id: Int) -> Accepted<Receipt> { accept(:remove(id)) }
+
+// If the change hasn't been made or refused yet, this waits a while for that.
+fn show_outcome(_: Anyone, number: Int) -> Outcome {
+  _ = was_settled.derive(number).wait_until(5s, () => Desk.outcome(number)?.state != :waiting)
+  error.found(Desk.outcome(number))
+}
+
+// A page of any size could pass a request's limit on CPU time.
+type Limit = Int where 1 <= it <= 1000
+
+data Search is http.Query {
+  x: Coordinate,
+  y: Coordinate,
+  word: List<Text> = [],
+  without: List<Text> = [],
+  limit: Limit = 20,
+  after: Text? = none,
+}
+
+pub data Found is Json { ids: List<Int>, next: Text? }
+
+fn search(_: Anyone, asked: Search) -> Found {
+  near = Point { x: asked.x, y: asked.y }
+  query = Query { near, words: borrowed(asked.word), without: borrowed(asked.without) }
+  after = asked.after.map(text => Cursor.parse(text) else fail error.bad_request("not a link"))
+  page = Ads.search(query, asked.limit, after) else fail error.bad_request("a link from elsewhere")
+  Found { ids: page.hits.map(hit => hit.id), next: page.next.map(next => next.text()) }
+}
+
+fn add_routes(edit router: http.Router<()>) {
+  router.read("GET /ads", search)
+  router.write("POST /ads", post_ad)
+  router.write("PUT /ads", replace_ad)
+  router.write("DELETE /ads/:id", remove_ad)
+
+  // With a time limit of their own, requests that wait don't take the slots that searches need.
+  router.with(http.Options { time_limit: 30s }, group => {
+    group.read("GET /changes/:number", show_outcome)
+  })
+}
+
+fn answer_requests() {
+  // The server would stop a merge for its CPU time, and would copy an index to swap it. That goes
+  // for its background tasks as well as its requests.
+  claim Index.post never called and Index.edit never called and Index.remove never called
+  claim Ads.swap never called
+
+  port = settings.port("PORT") else 8080
+  http.serve("127.0.0.1", port, http.Config {}, auth.no_sign_in, http.coded_errors, add_routes)
+}
+
+pub fn serve(take index: Index) {
+  // The last core makes the changes, and doesn't serve, so a merge holds up no request.
+  serving_count = max(cores.count() - 1, 1)
+  with Ads = Board { index }, Desk = Changes {} {
+    cores.each(serving_count + 1, core => {
+      if core == serving_count { return make_changes(Ads.snapshot()) }
+      answer_requests()
+      Desk.close()
+    })
+  }
+}
+
+fn five_bikes() -> Index {
+  var builder = Builder()
+  for x in 1..=5 { builder.add(10 * x, Point { x: i32(x), y: 0 }, ["bike"]) }
+  builder.build()
+}
+
+fn main() { serve(five_bikes()) }
+```
+
+| Request | Reply |
+|-|-|
+| `GET /ads?x=0&y=0&word=bike&limit=2` | `{"ids":[10,20],"next":"0_0_4_20"}`. Add `&after=0_0_4_20` for the next page. |
+| `DELETE /ads/20` | 202 and `{"number":0}`, at once. The change has been accepted, and will be made or refused after those with lower numbers. |
+| `POST /ads` or `PUT /ads`, with `{"id":60,"x":7,"y":0,"words":["bike"]}` | The same, for a post or an edit. |
+| `GET /changes/0` | `{"state":"made"}`, and then every new search sees it. Or `{"state":"refused","why":"unknown_id"}`, or `taken_id` or `full`. After 5 s with neither, it's `{"state":"waiting"}`, so ask again. |
+
+slow/site.sh measures it over HTTP, with ten million ads, and with 16 clients searching nonstop on the same four cores:
+
+| | The benchmark's ads | Ads of 30 words |
+|-|-:|-:|
+| The longest search, even during a full merge | 0.1 s | 0.06 s |
+| From a sale to its outcome, on average, with no merge | 0.4 ms | 0.2 ms |
+| The same for a sale that brings on a full merge | 20 s | 42 s |
+
+What to allow for:
+- **Memory and work are doubled.** Ten million ads of 30 words peak at 6.2 GB. Each merge is done twice, and the changes behind it wait for both. The first change also waits for the spare to be copied and for the ids to be sorted.
+- **Changes go one at a time,** at about 20,000 a second, so there's no batch to be half refused. If a million are waiting, or the server is shutting down, another gets 503 and isn't accepted.
+- **Only the last ten million outcomes are kept,** and an older number gets 404. Nothing survives a restart, which numbers changes from 0 again. A shutdown first finishes those that were accepted.
+- **A swap waits for the searches that are running,** and new ones can wait behind it. So keep searches small, as `Limit` and the server's limit on a URL's length do here.
+- **Anyone who can reach it can change ads,** so it only listens on 127.0.0.1. Add sign-in before you open it up.
+- **The log says that a task has held a core** while the spare is copied or merged. That's the core that doesn't serve, so no request was waiting for it.
+
+**Don't move the changes into a request or a `router.background` task.** The server stops a request after 250 ms of a merge, and such a task after 5 s, which loses the change and the spare. Either one also copies the whole index at each swap, which holds searches up for a second or more with ten million ads.
+
+### Under a lock, outside a server
+If searches can wait for a merge, one index behind a locked port will do. Searches then run side by side, and a change has the index to itself:
 
 ```stet
 import cores
@@ -91,16 +339,10 @@ fn main() {
   }
 }
 ```
-Searches wait for a change and its upkeep. With ten million ads, that's usually 2 µs, but **now and then it's up to 10 s**:
 
-| Change | How often | Holds searches up for |
-|-|-|-:|
-| The first, which sorts the ids | Once, and once more after each full merge | 0.3 s |
-| One that does a small merge | One in 300 | 0.1 to 100 ms |
-| One that does a large merge | One in 60,000 | 0.1 to 1 s |
-| One that merges all the ads | When new and edited ads come to an eighth of the rest, or a quarter are gone | 7 to 10 s |
+Every search waits for the whole of a change, so for the times in the tables above. bench/live.stet measures that.
 
-If that's too long, keep a spare copy of the index, as `change_both` does in demo/live.stet. It changes the spare, swaps the two and changes the other, for twice the memory and work. In bench/live.stet, the longest search then takes 40 ms. Call it from one task that isn't a server's request, since a request would copy the index to swap it.
+**This fails in a web server, once a merge is long.** A request that changes the index gets status 500 if that takes over 250 ms, although the change was made. If it takes 30 s more, the whole process ends with code 101, and the index is lost. With ten million ads, a full merge does the first for the benchmark's ads, and can do the second for ads of 30 words.
 
 ## How it works
 Ads are numbered in Z-order, so each square of the map has a consecutive range of numbers. Each word's numbers are a rising list that stores only their low bits, or a bitmap if at least one ad in 16 has the word.
@@ -176,6 +418,10 @@ These hold for any ads, words and queries, with one point or two, from `add` thr
 - A cursor survives being written as text, and no text makes `Cursor.parse` panic.
 - `add`, `post`, `edit`, `remove` and `search` fail just when the table of calls above says, and a refusal changes no ad and no answer.
 
+Two more are proved of the server in demo/server.stet:
+- A refused change leaves the spare's ads as they were, and doesn't swap it in.
+- No request or background task posts, edits or removes an ad in an index, or swaps one. So none does a merge.
+
 **The rules about later pages are for one query in one index.** With a cursor from a separate build, the ads that this index was built with, and hasn't moved, still count as usual. One that it has posted or moved since may be shown or left out, even if the other index had it at the same point before the search began.
 
 The rules rest on claims about each part, so a change that breaks one is reported there. The longer lemmas are in parts/proofs/.
@@ -207,5 +453,7 @@ The rules rest on claims about each part, so a change that breaks one is reporte
 - That different cells are numbered in Z-order, and that squares are skipped when they can be. No answer depends on either, and test/large.stet times the skipping.
 - That searches from two points average at most five times as long as from one, which test/two_points.sh times on ten million ads.
 - That a long list of excluded words doesn't stall a search, which test/large.stet and test/long_queries.sh time.
-- What changes cost. test/changes.stet limits a changed index's search time and lists. nearads.tests limits the work of upkeep, and the memory that's left after removals and edits. The time of a change is only measured by hand.
+- The rest of what the server promises: that each accepted change is made once or refused, in order, that its outcome is right, and that the two copies agree. demo/server.tests compares several callers' drawn changes with a plain version. test/site.sh runs the built server through merges on two million ads, with loose limits on time. slow/site.sh, which has to be run by hand, holds it to 0.25 s a search and 1 ms a sale on ten million.
+- That the server above is demo/server.stet, in test/readme.sh, and that it can be released and run as shown, in slow/readme.sh.
+- What changes cost. test/changes.stet limits a changed index's search time and lists. nearads.tests limits the work of upkeep, and the memory that's left after removals and edits. The time of a merge is only measured by hand.
 - The size of an index. test/size.stet limits the lists for the benchmark's ten million ads, and nearads.tests limits all the memory of three smaller indexes. The peak during a build or a merge is only measured by hand.

@@ -9,7 +9,7 @@ import server/auth
 import server/http { Accepted, Anyone }
 import server/verbs { Verbs }
 
-// This is the copy that's searched. It's never changed in place, so its lock is only held briefly.
+// This is the copy that's searched. It's only ever swapped, so no search waits for a merge.
 locked port Ads = Board { search, snapshot, swap }
 
 type Board { index: Index }
@@ -131,6 +131,7 @@ fn show_outcome(_: Anyone, number: Int) -> Outcome {
   error.found(Desk.outcome(number))
 }
 
+// A page of any size could pass a request's limit on CPU time.
 type Limit = Int where 1 <= it <= 1000
 
 data Search is http.Query {
