@@ -340,7 +340,7 @@ fn main() {
 }
 ```
 
-Every search waits for the whole of a change, so for the times in the tables above. bench/live.stet measures that.
+demo/live.stet is a longer one. A search waits for the whole of a change, which can be as long as the tables above say, and bench/live.stet measures that.
 
 **This fails in a web server, once a merge is long.** A request that changes the index gets status 500 if that takes over 250 ms, although the change was made. If it takes 30 s more, the whole process ends with code 101, and the index is lost. With ten million ads, a full merge does the first for the benchmark's ads, and can do the second for ads of 30 words.
 
