@@ -453,7 +453,7 @@ The rules rest on claims about each part, so a change that breaks one is reporte
 - That different cells are numbered in Z-order, and that squares are skipped when they can be. No answer depends on either, and test/large.stet times the skipping.
 - That searches from two points average at most five times as long as from one, which test/two_points.sh times on ten million ads.
 - That a long list of excluded words doesn't stall a search, which test/large.stet and test/long_queries.sh time.
-- The rest of what the server promises: that each accepted change is made once or refused, in order, that its outcome is right, and that the two copies agree. demo/server.tests compares several callers' drawn changes with a plain version. test/site.sh runs the built server through merges on two million ads, with loose limits on time. slow/site.sh, which has to be run by hand, holds it to 0.25 s a search and 1 ms a sale on ten million.
+- The rest of what the server promises: that each accepted change is made once or refused, in order, that its outcome is right, and that the two copies agree. demo/server.tests compares several callers' drawn changes with a plain version. test/site.sh runs the built server through merges on up to two million ads, with loose limits on time. slow/site.sh, which has to be run by hand, holds it to 0.25 s a search and 1 ms a sale on ten million.
 - That the server above is demo/server.stet, in test/readme.sh, and that it can be released and run as shown, in slow/readme.sh.
 - What changes cost. test/changes.stet limits a changed index's search time and lists. nearads.tests limits the work of upkeep, and the memory that's left after removals and edits. The time of a merge is only measured by hand.
 - The size of an index. test/size.stet limits the lists for the benchmark's ten million ads, and nearads.tests limits all the memory of three smaller indexes. The peak during a build or a merge is only measured by hand.
