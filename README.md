@@ -38,7 +38,10 @@ That prints `ad 2, 25` and `ad 1, 800000`. demo/main.stet is a longer program, w
 
 - **Points** are cells of a flat grid, with coordinates from 0 to 2^31 - 1. You choose the projection and the size of a cell. `Coordinate.of(n)` checks a number from outside.
 - **Words** are compared byte for byte, so fold case and accents the same way in ads and queries.
-- **Cursors** hold a distance, an id and when their search began. They never expire, and the index keeps nothing for them. A cursor doesn't record its query's words, so begin a new search when they change.
+- **Cursors** hold a distance, an id and when their search began. They never expire, and the index keeps nothing for them. A cursor only works with the points that its search began with, so someone who is walking has to keep the first page's point.
+- **A cursor doesn't record its query's words.** One that's kept with other words goes on from the same distance, and so hides their nearer matches. Begin a new search when the words change.
+- **A page size is at least 1,** and a smaller one panics. `PageSize.of(n)` checks a number from outside, and returns none if it's too small.
+- **An index can't be saved,** so build it again from your own records when the program starts.
 - **A cursor from another build** works too, as after a restart or on a replica, but it doesn't say which index made it. So **any ad that this index has posted or moved since its build may be shown or left out,** even if both indexes have it at the same point, and even if that repeats it. An ad that's at different points in the two builds may also be shown again, or missed. To avoid both, keep to one index, and move ads with `edit`.
 - **Cores.** `add`, `build` and upkeep use every idle core. A search uses only its caller's, and any number can run at once.
 
@@ -64,7 +67,7 @@ fn main() {
 That prints `ad 1, 1`, `ad 3, 4` and `ad 2, 9`. Words, pages and changes work as they do from one point. A cursor is refused if a point has been added, dropped or changed, or the two have been swapped, so begin a new search then.
 
 ## Changing ads
-The next search sees each change, and a refused one changes nothing. A search that has already begun leaves out the ads that have been posted or moved since its first page, so it never shows an id twice. An edit only moves an ad if the point differs, and later pages go by its new words. A page that was offered can be empty, if its ads have gone since.
+The next search sees each change, and a refused one changes nothing. A search that has already begun leaves out the ads that have been posted or moved since its first page, so it never shows an id twice. An edit only moves an ad if the point differs, and later pages go by its new words. So if those make it match, a search that has begun shows it, unless its cursor is already past it. A page that was offered can be empty, if its ads have gone since.
 
 You never have to ask for upkeep. A change does whatever is due before it returns, and that alters no answer. So a change usually takes 2 µs, but **now and then it takes many seconds.** These times are for the benchmark's ten million ads, of 5 to 20 words each:
 
@@ -292,7 +295,7 @@ fn main() { serve(five_bikes()) }
 
 | Request | Reply |
 |-|-|
-| `GET /ads?x=0&y=0&word=bike&limit=2` | `{"ids":[10,20],"next":"0_0_4_20"}`. Add `&after=0_0_4_20` for the next page. |
+| `GET /ads?x=0&y=0&word=bike&limit=2` | `{"ids":[10,20],"next":"0_0_4_20"}`. Add `&after=0_0_4_20` for the next page. The limit is 20 unless it's given, and one that isn't from 1 to 1,000 gets status 400. |
 | `DELETE /ads/20` | 202 and `{"number":0}`, at once. The change has been accepted, and will be made or refused after those with lower numbers. |
 | `POST /ads` or `PUT /ads`, with `{"id":60,"x":7,"y":0,"words":["bike"]}` | The same, for a post or an edit. |
 | `GET /changes/0` | `{"state":"made"}`, and then every new search sees it. Or `{"state":"refused","why":"unknown_id"}`, or `taken_id` or `full`. After 5 s with neither, it's `{"state":"waiting"}`, so ask again. |
