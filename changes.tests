@@ -1,73 +1,44 @@
 // Posts, edits and removes ads, as a user of the package would.
 import random
+import ./helpers {
+  asking, bikes, bikes_at, builder_of, five_bikes, home, page, pages, point, points_of,
+}
 import ./model { PlainAd, PlainIndex }
-import ./nearads { Builder, Cursor, Index, PageSize, Point, Query, UnknownId }
+import ./nearads { Builder, Index, PageSize, Point, Query, UnknownId }
 import ./parts/store { Tuning }
-
-fn point(x: Int, y: Int) -> Point { Point { x: i32(x), y: i32(y) } }
-
-// Ads 10 to 50 are in a row, and 40 is broken.
-fn five_bikes() -> Index {
-  var builder = Builder()
-  for x in 1..=5 {
-    builder.add(10 * x, point(x, 0), if x == 4 { ["bike", "broken"] } else { ["bike"] })
-  }
-
-  builder.build()
-}
-
-fn asking(word: Str) -> Query { Query { near: point(0, 0), words: [word] } }
-
-// The ids on each page of two, to the end. Cursors travel as text.
-fn pages(index: Index, query: Query = asking("bike"), link: Str? = none) -> List<List<Int>> {
-  page = index.search(query, 2, after: link.map(text => Cursor.parse(text) else panic("no cursor")))
-  ids = page.hits.map(hit => hit.id)
-  next = page.next else return [ids]
-  [ids] + pages(index, query, next.text())
-}
-
-fn rest(index: Index, link: Str) -> List<List<Int>> { pages(index, link: link) }
-
-fn first_link(index: Index) -> Text {
-  (index.search(asking("bike"), 2).next else panic("there's only one page")).text()
-}
-
-fn distances(index: Index, word: Str) -> List<Int> {
-  index.search(asking(word), 2).hits.map(hit => hit.squared_distance)
-}
 
 test "the next search sees a post and a removal" {
   var index = five_bikes()
   expect pages(index) == [[10, 20], [30, 40], [50]]
   index.post(15, point(0, 2), ["bike", "tandem"])
   index.remove(10)
-  expect pages(index) == [[15, 20], [30, 40], [50]] and distances(index, "bike") == [4, 4]
+  expect pages(index) == [[15, 20], [30, 40], [50]] and page(index).distances == [4, 4]
   expect pages(index, asking("tandem")) == [[15]]
 }
 
 test "a refusal says why and changes nothing, and a removed id is free" {
   var index = five_bikes()
-  expect index.post(20, point(0, 0), ["bike"]) fails :duplicate_id(20)
-  expect index.edit(99, point(0, 0), ["bike"]) fails UnknownId { id: 99 }
+  expect index.post(20, home, ["bike"]) fails :duplicate_id(20)
+  expect index.edit(99, home, ["bike"]) fails UnknownId { id: 99 }
   expect index.remove(99) fails UnknownId { id: 99 }
-  expect pages(index) == [[10, 20], [30, 40], [50]] and first_link(index) == "0_0_4_20"
+  expect pages(index) == [[10, 20], [30, 40], [50]] and page(index).link == "0_0_4_20"
   index.remove(10)
   expect index.remove(10) fails UnknownId { id: 10 }
   index.post(10, point(9, 0), ["sofa"])
   expect index.post(10, point(9, 0), ["sofa"]) fails :duplicate_id(10)
   expect pages(index) == [[20, 30], [40, 50]]
-  expect pages(index, asking("sofa")) == [[10]] and distances(index, "sofa") == [81]
+  expect pages(index, asking("sofa")) == [[10]] and page(index, asking("sofa")).distances == [81]
   expect "{UnknownId { id: 99 }}" == "there's no ad with the id 99"
 }
 
 test "removals can leave a page empty, and then the whole index" {
   var index = five_bikes()
-  link = first_link(index)
+  link = page(index).link
   for id in [30, 40, 50] { index.remove(id) }
-  expect rest(index, link) == [[]]
+  expect pages(index, link: link) == [[]]
   for id in [10, 20] { index.remove(id) }
-  index.post(1, point(0, 0), ["bike"])
-  expect pages(index) == [[1]] and distances(index, "bike") == [0]
+  index.post(1, home, ["bike"])
+  expect pages(index) == [[1]] and page(index).distances == [0]
 }
 
 test "an index that was built empty takes ads" {
@@ -80,40 +51,41 @@ test "an index that was built empty takes ads" {
 test "an ad that's posted after the first page waits for a new search" {
   var index = five_bikes()
   index.post(60, point(6, 0), ["bike"])
-  link = first_link(index)
+  link = page(index).link
   index.remove(20)
   index.post(20, point(8, 0), ["bike"])
-  expect rest(index, link) == [[30, 40], [50, 60]]
+  expect pages(index, link: link) == [[30, 40], [50, 60]]
   expect pages(index) == [[10, 30], [40, 50], [60, 20]]
 }
 
 test "an edit replaces all of an ad's words" {
-  var index = five_bikes()
+  broken = PlainAd { id: 40, x: 4, y: 0, words: ["bike", "broken"] }
+  var index = builder_of(bikes_at([1, 2, 3, 5]) + [broken]).build()
   index.edit(40, point(4, 0), ["bike"])
   index.edit(20, point(2, 0), ["bike", "broken"])
   index.edit(30, point(3, 0), ["sofa"])
-  expect pages(index, Query { ..asking("bike"), without: ["broken"] }) == [[10, 40], [50]]
+  expect pages(index, Query { ..bikes(), without: ["broken"] }) == [[10, 40], [50]]
 }
 
 test "ads that move after the first page wait for a new search" {
   var index = five_bikes()
-  link = first_link(index)
+  link = page(index).link
   index.edit(10, point(6, 0), ["bike"])
   index.edit(50, point(0, 1), ["bike"])
   index.post(60, point(7, 0), ["bike"])
-  expect rest(index, link) == [[30, 40]]
+  expect pages(index, link: link) == [[30, 40]]
   expect pages(index) == [[50, 20], [30, 40], [10, 60]]
 }
 
 test "coming back hides an ad, and new words don't" {
   var index = five_bikes()
-  link = first_link(index)
+  link = page(index).link
   index.remove(20)
   index.post(20, point(8, 0), ["bike"])
   index.edit(30, point(3, 0), ["bike", "cheap"])
   index.edit(40, point(9, 0), ["bike"])
   index.edit(40, point(4, 0), ["bike"])
-  expect rest(index, link) == [[30, 50]]
+  expect pages(index, link: link) == [[30, 50]]
   expect pages(index) == [[10, 30], [40, 50], [20]]
 }
 
@@ -121,29 +93,29 @@ test "a link from before ads could change began before any change" {
   var index = five_bikes()
   index.edit(10, point(6, 0), ["bike"])
   index.post(60, point(7, 0), ["bike"])
-  expect rest(index, "0_0_4_20") == [[30, 40], [50]]
+  expect pages(index, link: "0_0_4_20") == [[30, 40], [50]]
 }
 
 test "a cursor outlasts a flood of posts and removals" {
   set_time_limit(120s)
   var index = five_bikes()
   index.post(60, point(6, 0), ["bike"])
-  link = first_link(index)
+  link = page(index).link
   index.edit(20, point(7, 0), ["bike"])
-  for id in 1000..=100_999 { index.post(id, point(0, 0), ["sofa"]) }
-  expect rest(index, link) == [[30, 40], [50, 60]]
+  for id in 1000..=100_999 { index.post(id, home, ["sofa"]) }
+  expect pages(index, link: link) == [[30, 40], [50, 60]]
   for id in 1000..=100_999 { index.remove(id) }
-  expect rest(index, link) == [[30, 40], [50, 60]] and pages(index, asking("sofa")) == [[]]
+  expect pages(index, link: link) == [[30, 40], [50, 60]] and pages(index, asking("sofa")) == [[]]
 }
 
 test "a cursor from a busier index skips no built ad, and repeats none that moves later" {
   var other = five_bikes(), index = five_bikes()
   for id in 100..109 { other.post(id, point(9, 9), ["sofa"]) }
   index.edit(50, point(5, 0), ["bike", "cheap"])
-  expect rest(index, first_link(other)) == [[30, 40], [50]]
-  link = (try index.search(asking("bike"), 2, after: Cursor.parse(first_link(other))).next).text()
+  expect pages(index, link: page(other).link) == [[30, 40], [50]]
+  link = page(index, link: page(other).link).link
   index.edit(30, point(6, 0), ["bike"])
-  expect rest(index, link) == [[50]]
+  expect pages(index, link: link) == [[50]]
 }
 
 test "a cursor from a separate build can show ads that were posted or moved here, even again" {
@@ -153,21 +125,15 @@ test "a cursor from a separate build can show ads that were posted or moved here
   index.post(60, point(7, 0), ["bike"])
   index.post(70, point(8, 0), ["bike"])
   expect pages(other)[0] == [10, 20]
-  expect rest(index, first_link(other)) == [[30, 40], [50, 10], [60]]
-}
-
-fn bikes_at(xs: [Int]) -> Index {
-  var builder = Builder()
-  for x in xs { builder.add(10 * x, point(x, 0), ["bike"]) }
-  builder.build()
+  expect pages(index, link: page(other).link) == [[30, 40], [50, 10], [60]]
 }
 
 test "a cursor from a separate build can leave out an ad that both have" {
-  var index = bikes_at([1, 2, 4])
+  var index = builder_of(bikes_at([1, 2, 4])).build()
   index.post(30, point(3, 0), ["bike"])
-  other = bikes_at([1, 2, 3, 4])
-  expect pages(other)[0] == [10, 20] and first_link(other) == "0_0_4_20"
-  expect rest(other, "0_0_4_20") == [[30, 40]] and rest(index, "0_0_4_20") == [[40]]
+  other = builder_of(bikes_at([1, 2, 3, 4])).build()
+  expect pages(other)[0] == [10, 20] and page(other).link == "0_0_4_20"
+  expect pages(other, link: "0_0_4_20") == [[30, 40]] and pages(index, link: "0_0_4_20") == [[40]]
 }
 
 // With few ids, cells and words, drawn steps often meet the same ad, tie and match.
@@ -191,10 +157,6 @@ fn query_of(searcher: Searcher) -> Query {
   without: List<Str> = if searcher % 4 >= 2 { ["used"] } else { [] }
   or_near: Point? = if searcher >= 4 { point([3, 2, 0, 40][searcher - 4], 3) } else { none }
   Query { near: point(searcher % 4, 1), or_near, words, without }
-}
-
-fn points_of(query: Query) -> List<(Int, Int)> {
-  [query.near, query.or_near else query.near].map(at => (Int(at.x), Int(at.y)))
 }
 
 // An index and the plain version, which eight searchers page through.
@@ -239,11 +201,12 @@ fn Pair.remove(edit self, id: Int) {
 // After a last page, the searcher starts again.
 fn Pair.turn_page(edit self, searcher: Searcher, limit: PageSize) {
   query = query_of(searcher)
-  cursor = Cursor.parse(@links[searcher] else "")
-  page = @index.search(query, limit, after: cursor)
-  expect (page.hits.map(hit => (hit.squared_distance, hit.id)), page.next is not none)
-    == @plain.turn_page(searcher, points_of(query), query.words, query.without, limit)
-  @links[searcher] = page.next.map(next => next.text())
+  seen = page(@index, query, limit, @links[searcher])
+  expect (
+    List.filled_by(seen.ids.size, i => (seen.distances[i], seen.ids[i])),
+    seen.link is not none,
+  ) == @plain.turn_page(searcher, points_of(query), query.words, query.without, limit)
+  @links[searcher] = seen.link
 }
 
 test "pages agree with the plain version, whatever comes between them" (

@@ -1,72 +1,53 @@
 import parallel
 import random
 import sim
+import ./helpers { builder_of, edge, home, page, pages, point, points_of, varied_bikes }
 import ./model { PlainAd, plain_search }
 import ./parts/squares { LeafSize }
 
-const edge = 0x7fff_ffff
-
-fn point(x: Int, y: Int) -> Point { Point { x: i32(x), y: i32(y) } }
-
 fn index_of(ads: [PlainAd], leaf_size: LeafSize) -> Index {
-  var builder = Builder()
-  for ad in ads { builder.add(ad.id, point(ad.x, ad.y), ad.words) }
-  builder.build_with(Tuning { leaf_size })
-}
-
-fn bicycles() -> Index {
-  var builder = Builder()
-  builder.add(1, point(10, 10), ["used", "blue", "bicycle"])
-  builder.add(2, point(3, 4), ["used", "blue", "bicycle", "broken"])
-  builder.add(3, point(1, 1), ["used", "red", "bicycle"])
-  builder.add(4, point(0, 6), ["bicycle", "blue", "used", "blue"])
-  builder.add(5, point(0, 0), [])
-  builder.build()
-}
-
-fn ids_found(index: Index, query: Query) -> List<Int> {
-  index.search(query, 99).hits.map(hit => hit.id)
+  builder_of(ads).build_with(Tuning { leaf_size })
 }
 
 test "the nearest ads with all the words come first" {
-  query = Query { near: point(0, 0), words: ["used", "blue", "bicycle"] }
-  expect bicycles().search(query, 2).hits == [
+  query = Query { near: home, words: ["used", "blue", "bike"] }
+  expect varied_bikes().search(query, 2).hits == [
     Hit { id: 2, at: point(3, 4), squared_distance: 25 },
     Hit { id: 4, at: point(0, 6), squared_distance: 36 },
   ]
 
-  expect ids_found(bicycles(), Query { ..query, without: ["broken"] }) == [4, 1]
+  expect page(varied_bikes(), Query { ..query, without: ["broken"] }, 99).ids == [4, 1]
 }
 
 test "odd queries" {
-  (index, near) = (bicycles(), point(0, 0))
-  expect ids_found(index, Query { near }) == [5, 3, 2, 4, 1]
-  expect ids_found(index, Query { near, without: ["blue", "unheard"] }) == [5, 3]
-  expect ids_found(index, Query { near, words: ["red", "red"] }) == [3]
-  expect ids_found(index, Query { near, words: ["red"], without: ["red"] }) == []
-  expect ids_found(index, Query { near, words: ["red", "unheard"] }) == []
-  expect ids_found(index, Query { near, words: ["Red"] }) == []
-  expect ids_found(Builder().build(), Query { near }) == []
+  (index, near) = (varied_bikes(), home)
+  expect page(index, Query { near }, 99).ids == [5, 3, 2, 4, 1]
+  expect page(index, Query { near, without: ["blue", "unheard"] }, 99).ids == [5, 3]
+  expect page(index, Query { near, words: ["red", "red"] }, 99).ids == [3]
+  expect page(index, Query { near, words: ["red"], without: ["red"] }, 99).ids == []
+  expect page(index, Query { near, words: ["red", "unheard"] }, 99).ids == []
+  expect page(index, Query { near, words: ["Red"] }, 99).ids == []
+  expect page(Builder().build(), Query { near }, 99).ids == []
 }
 
 test "an id can't be used twice" {
   var builder = Builder()
-  builder.add(7, point(0, 0), ["sofa"])
+  builder.add(7, home, ["sofa"])
   expect builder.add(7, point(1, 1), ["lamp"]) fails :duplicate_id(7)
-  expect ids_found(builder.build(), Query { near: point(0, 0), words: ["lamp"] }) == []
+  expect page(builder.build(), Query { near: home, words: ["lamp"] }, 99).ids == []
 }
 
 fn size_of_index(builder: Builder) -> Size {
-  ids_found(builder.build(), Query { near: point(0, 0), words: ["sofa"] }).size
+  page(builder.build(), Query { near: home, words: ["sofa"] }, 99).ids.size
 }
 
 test "a builder can be built, added to and built again" {
   var builder = Builder()
-  builder.add(1, point(0, 0), ["sofa"])
+  builder.add(1, home, ["sofa"])
   first = builder.build()
-  builder.add(2, point(0, 0), ["sofa"])
+  builder.add(2, home, ["sofa"])
   expect size_of_index(builder) == 2 and size_of_index(builder) == 2
-  expect ids_found(first, Query { near: point(0, 0), words: ["sofa"] }) == [1]
+  expect page(first, Query { near: home, words: ["sofa"] }, 99).ids == [1]
 }
 
 test "distances that a float couldn't tell apart are in order" {
@@ -74,21 +55,17 @@ test "distances that a float couldn't tell apart are in order" {
   builder.add(1, point(edge, 1), [])
   builder.add(2, point(edge, 0), [])
   builder.add(3, point(edge, edge), [])
-  expect ids_found(builder.build(), Query { near: point(0, 0) }) == [2, 1, 3]
+  expect page(builder.build(), Query { near: home }, 99).ids == [2, 1, 3]
 }
 
 test "a cursor leads to the next page, and the last page has none" {
-  (index, query) = (bicycles(), Query { near: point(0, 0), words: ["bicycle"] })
-  first = index.search(query, 2)
-  second = index.search(query, 2, after: first.next)
-  expect first.hits.map(hit => hit.id) == [3, 2]
-  expect second.hits.map(hit => hit.id) == [4, 1] and second.next is none
+  expect pages(varied_bikes()) == [[3, 2], [4, 1]]
 }
 
 test "a cursor is refused once the searcher has moved" {
-  cursor = bicycles().search(Query { near: point(0, 0) }, 1).next
+  link = page(varied_bikes(), Query { near: home }, 1).link
   moved = Query { near: each(point(1, 0), point(0, 1)) }
-  expect bicycles().search(moved, 1, after: cursor) fails CursorFromElsewhere {}
+  expect page(varied_bikes(), moved, 1, link) fails CursorFromElsewhere {}
 }
 
 test "a cursor survives being written as text" (
@@ -125,9 +102,9 @@ test "links from one point read and write as they did before there could be two"
 }
 
 test "paging carries on in a rebuilt index" {
-  query = Query { near: point(0, 0) }
-  first = bicycles().search(query, 3)
-  expect first.hits.map(hit => hit.id) == [5, 3, 2]
+  query = Query { near: home }
+  first = page(varied_bikes(), query, 3)
+  expect first.ids == [5, 3, 2]
 
   // Ad 2, on which the page ended, has been sold. Ad 6 is new and belongs on the page that's past.
   var builder = Builder()
@@ -135,7 +112,7 @@ test "paging carries on in a rebuilt index" {
     builder.add(id, point(x, y), [])
   }
 
-  expect builder.build().search(query, 3, after: first.next).hits.map(hit => hit.id) == [7, 4]
+  expect page(builder.build(), query, 3, first.link).ids == [7, 4]
 }
 
 test "ads in one cell are paged through by id, from the lowest there is to the highest" {
@@ -149,21 +126,17 @@ test "ads in one cell are paged through by id, from the lowest there is to the h
   )
 }
 
-fn points_of(query: Query) -> List<(Int, Int)> {
-  [query.near, query.or_near else query.near].map(at => (Int(at.x), Int(at.y)))
-}
-
 // Turns the pages to the end, and expects each to be the next part of the plain version's answer.
 fn expect_agrees(index: Index, ads: [PlainAd], query: Query, limit: PageSize) {
   expected = plain_search(ads, points_of(query), query.words, query.without)
   var shown = 0, cursor: Cursor? = none
   loop {
-    page = index.search(query, limit, after: cursor)
-    ranks = page.hits.map(hit => (hit.squared_distance, hit.id))
+    found = index.search(query, limit, after: cursor)
+    ranks = found.hits.map(hit => (hit.squared_distance, hit.id))
     expect ranks == expected[shown..].first_items(limit)
     shown += ranks.size
-    expect (page.next is none) == (shown == expected.size)
-    cursor = page.next else break
+    expect (found.next is none) == (shown == expected.size)
+    cursor = found.next else break
   }
 }
 
