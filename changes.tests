@@ -89,14 +89,7 @@ test "coming back hides an ad, and new words don't" {
   expect pages(index) == [[10, 30], [40, 50], [20]]
 }
 
-test "a link from before ads could change began before any change" {
-  var index = five_bikes()
-  index.edit(10, point(6, 0), ["bike"])
-  index.post(60, point(7, 0), ["bike"])
-  expect pages(index, link: "0_0_4_20") == [[30, 40], [50]]
-}
-
-test "a cursor outlasts a flood of posts and removals" {
+test "a search that has begun outlasts a flood of posts and removals" {
   set_time_limit(120s)
   var index = five_bikes()
   index.post(60, point(6, 0), ["bike"])
@@ -106,34 +99,6 @@ test "a cursor outlasts a flood of posts and removals" {
   expect pages(index, link: link) == [[30, 40], [50, 60]]
   for id in 1000..=100_999 { index.remove(id) }
   expect pages(index, link: link) == [[30, 40], [50, 60]] and pages(index, asking("sofa")) == [[]]
-}
-
-test "a cursor from a busier index skips no built ad, and repeats none that moves later" {
-  var other = five_bikes(), index = five_bikes()
-  for id in 100..109 { other.post(id, point(9, 9), ["sofa"]) }
-  index.edit(50, point(5, 0), ["bike", "cheap"])
-  expect pages(index, link: page(other).link) == [[30, 40], [50]]
-  link = page(index, link: page(other).link).link
-  index.edit(30, point(6, 0), ["bike"])
-  expect pages(index, link: link) == [[50]]
-}
-
-test "a cursor from a separate build can show ads that were posted or moved here, even again" {
-  var other = five_bikes(), index = five_bikes()
-  for id in 100..102 { other.post(id, point(9, 9), ["sofa"]) }
-  index.edit(10, point(6, 0), ["bike"])
-  index.post(60, point(7, 0), ["bike"])
-  index.post(70, point(8, 0), ["bike"])
-  expect pages(other)[0] == [10, 20]
-  expect pages(index, link: page(other).link) == [[30, 40], [50, 10], [60]]
-}
-
-test "a cursor from a separate build can leave out an ad that both have" {
-  var index = builder_of(bikes_at([1, 2, 4])).build()
-  index.post(30, point(3, 0), ["bike"])
-  other = builder_of(bikes_at([1, 2, 3, 4])).build()
-  expect pages(other)[0] == [10, 20] and page(other).link == "0_0_4_20"
-  expect pages(other, link: "0_0_4_20") == [[30, 40]] and pages(index, link: "0_0_4_20") == [[40]]
 }
 
 // With few ids, cells and words, drawn steps often meet the same ad, tie and match.

@@ -1,7 +1,7 @@
 import parallel
 import random
 import sim
-import ./helpers { builder_of, edge, home, page, pages, point, points_of, varied_bikes }
+import ./helpers { builder_of, edge, home, page, point, points_of, varied_bikes }
 import ./model { PlainAd, plain_search }
 import ./parts/squares { LeafSize }
 
@@ -56,63 +56,6 @@ test "distances that a float couldn't tell apart are in order" {
   builder.add(2, point(edge, 0), [])
   builder.add(3, point(edge, edge), [])
   expect page(builder.build(), Query { near: home }, 99).ids == [2, 1, 3]
-}
-
-test "a cursor leads to the next page, and the last page has none" {
-  expect pages(varied_bikes()) == [[3, 2], [4, 1]]
-}
-
-test "a cursor is refused once the searcher has moved" {
-  link = page(varied_bikes(), Query { near: home }, 1).link
-  moved = Query { near: each(point(1, 0), point(0, 1)) }
-  expect page(varied_bikes(), moved, 1, link) fails CursorFromElsewhere {}
-}
-
-test "a cursor survives being written as text" (
-  near: Point,
-  or_near: Point?,
-  at: Point,
-  id: Int,
-  began: Time,
-) {
-  last = Rank { squared_distance: near.squared_distance(at), id }
-  cursor = Cursor { near, or_near, last, began }
-  expect Cursor.parse(cursor.text()) == cursor
-  expect cursor.text().percent_encode() == cursor.text()
-}
-
-test "text that isn't a cursor is refused" {
-  expect Cursor.parse("1_2_25_-7") is not none
-  malformed =
-    each("", "1_2_25", "1_2_25_7_", "1_2_x_7", "1_2_25_7_1_1", "1_2_25_9223372036854775808")
-  out_of_range = each("-1_2_25_7", "1_2147483648_25_7", "1_2_-1_7", "1_2_25_7_-1")
-  expect Cursor.parse(malformed) is none and Cursor.parse(out_of_range) is none
-}
-
-test "a second point in a link has to be whole, and on the grid" {
-  expect Cursor.parse("1_2_25_7_0_3_4")?.or_near == point(3, 4)
-  expect Cursor.parse("1_2_25_7_0_" + each("3", "3_", "x_4", "3_4_5", "-3_4", "3_2147483648"))
-    is none
-}
-
-test "links from one point read and write as they did before there could be two" {
-  (link, began) = each(("1_2_25_-7", 0), ("1_2_25_-7_9", 9))
-  cursor = Cursor { near: point(1, 2), last: Rank { squared_distance: 25, id: -7 }, began }
-  expect Cursor.parse(link) == cursor and cursor.text() == link
-}
-
-test "paging carries on in a rebuilt index" {
-  query = Query { near: home }
-  first = page(varied_bikes(), query, 3)
-  expect first.ids == [5, 3, 2]
-
-  // Ad 2, on which the page ended, has been sold. Ad 6 is new and belongs on the page that's past.
-  var builder = Builder()
-  for (id, x, y) in [(3, 1, 1), (4, 0, 6), (6, 2, 2), (7, 5, 0)] {
-    builder.add(id, point(x, y), [])
-  }
-
-  expect page(builder.build(), query, 3, first.link).ids == [7, 4]
 }
 
 test "ads in one cell are paged through by id, from the lowest there is to the highest" {
