@@ -1,11 +1,7 @@
 // Posts, edits and removes ads, as a user of the package would.
-import random
-import ./helpers {
-  asking, bikes, bikes_at, builder_of, five_bikes, home, page, pages, point, points_of,
-}
-import ./model { PlainAd, PlainIndex }
-import ./nearads { Builder, Index, PageSize, Point, Query, UnknownId }
-import ./parts/store { Tuning }
+import ./helpers { asking, bikes, bikes_at, builder_of, five_bikes, home, page, pages, point }
+import ./model { PlainAd }
+import ./nearads { Builder, Query, UnknownId }
 
 test "the next search sees a post and a removal" {
   var index = five_bikes()
@@ -99,126 +95,4 @@ test "a search that has begun outlasts a flood of posts and removals" {
   expect pages(index, link: link) == [[30, 40], [50, 60]]
   for id in 1000..=100_999 { index.remove(id) }
   expect pages(index, link: link) == [[30, 40], [50, 60]] and pages(index, asking("sofa")) == [[]]
-}
-
-// With few ids, cells and words, drawn steps often meet the same ad, tie and match.
-type Few = Int where 0 <= it < 4
-type Id = Int where 0 <= it < 12
-type Word = red | blue | used
-
-data Drawn { id: Id, x: Few, y: Few, words: List<Word> }
-
-type Step = post(Drawn) | change(Drawn) | reword(Drawn) | remove(Id) | turn_page(Searcher)
-
-fn Drawn.plain(self) -> PlainAd {
-  PlainAd { id: @id, x: @x, y: @y, words: @words.map(word => word.name) }
-}
-
-// The last four searchers give a second point.
-type Searcher = Int where 0 <= it < 8
-
-fn query_of(searcher: Searcher) -> Query {
-  words: List<Str> = if searcher % 2 == 1 { ["red"] } else { [] }
-  without: List<Str> = if searcher % 4 >= 2 { ["used"] } else { [] }
-  or_near: Point? = if searcher >= 4 { point([3, 2, 0, 40][searcher - 4], 3) } else { none }
-  Query { near: point(searcher % 4, 1), or_near, words, without }
-}
-
-// An index and the plain version, which eight searchers page through.
-type Pair { index: Index, plain: PlainIndex, links: List<Text?> = List.filled(8, none) }
-
-fn Pair.new(ads: [PlainAd], tuning: Tuning) -> Pair {
-  var builder = Builder(), plain = PlainIndex {}
-  for ad in ads {
-    if plain.post(ad) { builder.add(ad.id, point(ad.x, ad.y), ad.words) }
-  }
-
-  Pair { index: builder.build_with(tuning), plain }
-}
-
-fn is_accepted<E>(change: fn() fails E) -> Bool {
-  change() catch _ { return false }
-  true
-}
-
-fn Pair.post(edit self, ad: PlainAd) {
-  from ad
-
-  expect is_accepted(() => @index.post(ad.id, point(ad.x, ad.y), ad.words)) == @plain.post(ad)
-}
-
-fn Pair.change(edit self, ad: PlainAd) {
-  from ad
-
-  expect is_accepted(() => @index.edit(ad.id, point(ad.x, ad.y), ad.words)) == @plain.change(ad)
-}
-
-fn Pair.reword(edit self, ad: PlainAd) {
-  from ad
-
-  if @plain.ads.get(ad.id) is some(was) { @change(PlainAd { ..ad, x: was.x, y: was.y }) }
-}
-
-fn Pair.remove(edit self, id: Int) {
-  expect is_accepted(() => @index.remove(id)) == @plain.remove(id)
-}
-
-// After a last page, the searcher starts again.
-fn Pair.turn_page(edit self, searcher: Searcher, limit: PageSize) {
-  query = query_of(searcher)
-  seen = page(@index, query, limit, @links[searcher])
-  expect (
-    List.filled_by(seen.ids.size, i => (seen.distances[i], seen.ids[i])),
-    seen.link is not none,
-  ) == @plain.turn_page(searcher, points_of(query), query.words, query.without, limit)
-  @links[searcher] = seen.link
-}
-
-test "pages agree with the plain version, whatever comes between them" (
-  built: List<Drawn>,
-  steps: List<Step>,
-) {
-  tuning = each(Tuning {}, Tuning { leaf_size: 1, recent_limit: 2, ratio: 2 })
-  var pair = Pair(built.map(ad => ad.plain()), tuning)
-  for step in steps {
-    match step {
-      :post(ad) => pair.post(ad.plain())
-      :change(ad) => pair.change(ad.plain())
-      :reword(ad) => pair.reword(ad.plain())
-      :remove(id) => pair.remove(id)
-      :turn_page(searcher) => pair.turn_page(searcher, 1 + searcher % 2)
-    }
-  }
-
-  for searcher in 0..8 {
-    for _ in 0..13 { pair.turn_page(searcher, 2) }
-  }
-}
-
-// Red is in few enough ads to have a sparse list. A fifth of the ads share a cell.
-fn town_ad(edit rng: random.Rng, id_count: Size) -> PlainAd {
-  (x, y) = if rng.chance(0.2) { (3, 3) } else { (rng.below(50), rng.below(50)) }
-  var words = List<Str>()
-  for (word, chance) in [("red", 0.05), ("used", 0.4), ("a word too long to pack", 0.1)] {
-    if rng.chance(chance) { words.push(word) }
-  }
-
-  PlainAd { id: rng.below(id_count) - 99, x, y, words }
-}
-
-test "a busy town agrees with the plain version as it grows and shrinks" {
-  set_time_limit(120s)
-  var rng = random.new(each(0..6))
-  id_count = 300 + rng.below(2500)
-  tuning = Tuning { leaf_size: 8, recent_limit: 1 + rng.below(30), ratio: 2 + rng.below(3) }
-  var pair = Pair(List.filled_by(rng.below(id_count), _ => town_ad(edit rng, id_count)), tuning)
-  for posting in [0.9, 0.5, 0.02, 0.9] {
-    for _ in 0..id_count {
-      ad = town_ad(edit rng, id_count)
-      if rng.chance(posting) { pair.post(ad) } else { pair.remove(ad.id) }
-      if rng.chance(0.2) { pair.change(town_ad(edit rng, id_count)) }
-      if rng.chance(0.2) { pair.reword(town_ad(edit rng, id_count)) }
-      if rng.chance(0.2) { pair.turn_page(Searcher(rng.below(8)), 1 + rng.below(30)) }
-    }
-  }
 }

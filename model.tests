@@ -1,5 +1,5 @@
-// A plain version of the search, written from SPEC.md and the tickets. It looks at every ad, and
-// calls nothing of the package's.
+// A plain version of the search, written from the rules in SPEC.md and NOTES.md. It looks at every
+// ad, and calls nothing of the package's.
 
 pub data PlainAd { id: Int, x: Int, y: Int, words: List<Str> }
 
