@@ -1,7 +1,7 @@
 // Posts, edits and removes ads, as a user of the package would.
 import ./helpers { asking, bikes, bikes_at, builder_of, five_bikes, home, page, pages, point }
 import ./model { PlainAd }
-import ./nearads { Builder, Query, UnknownId }
+import ./nearads { AddError, Builder, Query, UnknownId }
 
 test "the next search sees a post and a removal" {
   var index = five_bikes()
@@ -25,6 +25,12 @@ test "a refusal says why and changes nothing, and a removed id is free" {
   expect pages(index) == [[20, 30], [40, 50]]
   expect pages(index, asking("sofa")) == [[10]] and page(index, asking("sofa")).distances == [81]
   expect "{UnknownId { id: 99 }}" == "there's no ad with the id 99"
+}
+
+test "a refused post's failure names the id" {
+  var index = five_bikes()
+  expect index.post(30, home, ["bike"]) fails :duplicate_id(30)
+  expect "{AddError.duplicate_id(30)}" == "there's already an ad with the id 30"
 }
 
 test "removals can leave a page empty, and then the whole index" {

@@ -1,8 +1,9 @@
 // What a cursor leads to, when it's refused, and how it's written as a link.
 import ./helpers {
-  bikes, bikes_at, builder_of, eight_bikes, five_bikes, home, page, pages, point, varied_bikes,
-  work,
+  asking, bikes, bikes_at, builder_of, eight_bikes, five_bikes, home, page, pages, point,
+  varied_bikes, work,
 }
+import ./model { PlainAd }
 
 test "a cursor leads to the next page, and the last page has none" {
   expect pages(varied_bikes()) == [[3, 2], [4, 1]]
@@ -14,6 +15,11 @@ test "a cursor is refused once the searcher has moved" {
   link = page(varied_bikes(), Query { near: home }, 1).link
   moved = Query { near: each(point(1, 0), point(0, 1)) }
   expect page(varied_bikes(), moved, 1, link) fails CursorFromElsewhere {}
+}
+
+test "a refused cursor's failure says that the point differs" {
+  expect page(five_bikes(), bikes(point(1, 0)), link: "0_0_4_20") fails CursorFromElsewhere {}
+  expect "{CursorFromElsewhere {}}" == "the cursor comes from a search near a different point"
 }
 
 test "a cursor is refused unless the query has its points, in their order" {
@@ -34,6 +40,28 @@ test "the same point twice finds what it does alone, but has its own cursors" {
   expect page(index, bikes(home, home), 3, twice.link).ids == [40, 15, 25]
   expect page(index, bikes(home), 3, twice.link) fails CursorFromElsewhere {}
   expect page(index, bikes(home, home), 3, once.link) fails CursorFromElsewhere {}
+}
+
+// Sofas 15 and 25 are as far from home as bike 20, on which the first page of bikes ends.
+fn bikes_and_sofas() -> Index {
+  sofas =
+    [(5, 1), (15, 2), (25, 2), (45, 4)].map(((id, y)) => PlainAd { id, x: 0, y, words: ["sofa"] })
+  builder_of(bikes_at([1, 2, 3, 4, 5]) + sofas).build()
+}
+
+test "a cursor that's kept with other words hides their nearer matches" {
+  index = bikes_and_sofas()
+  expect page(index).ids == [10, 20] and page(index).link == "0_0_4_20"
+  expect pages(index, asking("sofa"), link: "0_0_4_20") == [[25, 45]]
+  expect pages(index, asking("sofa"), 5) == [[5, 15, 25, 45]]
+}
+
+test "new words bring an ad into a search that has begun, unless its cursor is past the ad" {
+  var index = bikes_and_sofas()
+  link = page(index).link
+  for id in [15, 25] { index.edit(id, point(0, 2), ["bike"]) }
+  expect pages(index, link: link) == [[25, 30], [40, 50]]
+  expect page(index, limit: 5).ids == [10, 15, 20, 25, 30]
 }
 
 // A link's text
@@ -57,6 +85,18 @@ test "in an unchanged index, a link has just the point, and the last distance an
   second = page(eight_bikes(), bikes(home), 3, "0_0_25_30")
   expect second.ids == [40, 15, 25] and second.distances == [49, 1_000_004, 1_000_009]
   expect second.link == "0_0_1000009_25"
+}
+
+test "a link from two points keeps its search's time, and ends with the second point" {
+  var index = five_bikes()
+  index.post(60, point(9, 0), ["bike"])
+  query = bikes(home, point(10, 0))
+  first = page(index, query)
+  expect first.ids == [10, 60] and first.link == "0_0_1_60_1_10_0"
+  index.edit(20, point(8, 0), ["bike"])
+  second = page(index, query, link: first.link)
+  expect second.ids == [30, 40] and second.link == "0_0_16_40_1_10_0"
+  expect pages(index, query, link: second.link) == [[50]]
 }
 
 test "a link from one point has a fifth number only if its time isn't 0" {

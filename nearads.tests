@@ -1,5 +1,5 @@
 // Small examples of building an index and searching it.
-import ./helpers { edge, home, page, point, varied_bikes }
+import ./helpers { edge, five_bikes, home, page, point, varied_bikes }
 
 test "the nearest ads with all the words come first" {
   query = Query { near: home, words: ["used", "blue", "bike"] }
@@ -20,6 +20,12 @@ test "a query may have no words, or repeated, clashing or unknown ones" {
   expect page(index, Query { near, words: ["red", "unheard"] }, 99).ids == []
   expect page(index, Query { near, words: ["Red"] }, 99).ids == []
   expect page(Builder().build(), Query { near }, 99).ids == []
+}
+
+test "a page size is at least 1" {
+  expect PageSize.of(0) is none and PageSize.of(-1) is none
+  first = page(five_bikes(), limit: try PageSize.of(1))
+  expect first.ids == [10] and first.link == "0_0_1_10"
 }
 
 test "an id can't be used twice" {

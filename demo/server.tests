@@ -25,9 +25,11 @@ fn outcome_of(number: Int) -> Text { anonymous().get("/changes/{number}").body }
 
 fn make(change: Change) { expect outcome_of(give(change)) == made }
 
-fn page(limit: Int, after: Str = "") -> Found {
-  json.decode<Found>(anonymous().get("/ads?x=0&y=0&word=bike&limit={limit}&after={after}").body)
+fn found_by(asked: Str) -> Found {
+  json.decode<Found>(anonymous().get("/ads?x=0&y=0&{asked}").body)
 }
+
+fn page(limit: Int, after: Str = "") -> Found { found_by("word=bike&limit={limit}&after={after}") }
 
 // The ids on all the pages of one search.
 fn browse() -> List<Int> {
@@ -69,6 +71,26 @@ test "a link works in either copy" {
     for change in [Change.replace(bike(10, 6)), :post(bike(60, 7)), :remove(30)] { make(change) }
     expect page(2, first.next else "") == Found { ids: [40, 50], next: none }
     expect page(5).ids == [20, 40, 50, 10, 60]
+  })
+}
+
+test "an id can be negative, and a word can have a space and an accent" {
+  scenarios.run(main, () => {
+    make(:post(Ad { id: -7, x: 0, y: 2, words: ["bike", "são paulo"] }))
+    expect found_by("word=bike&limit=2") == Found { ids: [10, -7], next: "0_0_4_-7_1" }
+    expect found_by("word=s%C3%A3o%20paulo").ids == [-7] and found_by("word=s%C3%A3o").ids == []
+    expect found_by("word=bike&without=s%C3%A3o%20paulo").ids == [10, 20, 30, 40, 50]
+  })
+}
+
+test "a page has 20 ads unless a search asks for up to 1,000" {
+  scenarios.run(main, () => {
+    for id in 101..=116 { make(:post(Ad { id, x: 6, y: 0, words: [] })) }
+    all = [10, 20, 30, 40, 50] + List.filled_by(16, i => 101 + i)
+    expect found_by("") == Found { ids: all[..20], next: "0_0_36_115_16" }
+    expect found_by("after=0_0_36_115_16") == Found { ids: [116], next: none }
+    expect found_by("limit=1000") == Found { ids: all, next: none }
+    expect anonymous().get("/ads?x=0&y=0&limit=1001").status() == 400
   })
 }
 
