@@ -1,17 +1,26 @@
-// Cursors, and the links that they travel as.
+// Cursors, and the links that they travel as. A link is numbers with _ between them, in one of
+// three forms:
+//
+//   x_y_distance_id             One point, in a search that began at time 0
+//   x_y_distance_id_began       One point, in a search that began later
+//   x_y_distance_id_began_x_y   Two points, the second of which comes last
+//
+// The squared distance and the id are those of the page's last hit. began is how many posts and
+// moves the index had had at the search's first page. People keep links, so every form has to stay
+// readable.
 
 part of nearads
 
 // Where a page ended, and when its search began. It holds a distance and an id, and no ad number,
 // so it stays good when the index is rebuilt.
-pub type Cursor { near: Point, or_near: Point? = none, last: Rank, began: Time = 0 }
+pub type Cursor { origin: Origin, last: Rank, began: Time = 0 }
   claim @last.squared_distance >= 0
 
 Cursor is Equal
 
 // Whether a query has the cursor's points, in the same order.
 pub spec fn Cursor.is_for(self, query: Query) -> Bool {
-  @near == query.near and @or_near == query.or_near
+  @origin.near == query.near and @origin.or_near == query.or_near
 }
 
 // The index's time at the search's first page.
@@ -23,19 +32,15 @@ pub spec fn Cursor.has_passed(self, hit: Hit) -> Bool {
 }
 
 // The text is safe in a URL. It isn't secret or signed: it shows the points, and a forged cursor
-// only starts the same search at another distance or time. With one point, a time of 0 is left out,
-// as it was before ads could change.
+// only starts the same search at another distance or time.
 Cursor is Shown {
   fn text(self) -> Text {
-    if @or_near is some(other) {
-      return "{@near.x}_{@near.y}_{@last.squared_distance}_{@last.id}_{@began}_{other.x}_{other.y}"
+    (near, distance, id) = (@origin.near, @last.squared_distance, @last.id)
+    match @origin.or_near {
+      none if @began == 0 => "{near.x}_{near.y}_{distance}_{id}"
+      none => "{near.x}_{near.y}_{distance}_{id}_{@began}"
+      some(other) => "{near.x}_{near.y}_{distance}_{id}_{@began}_{other.x}_{other.y}"
     }
-
-    if @began == 0 {
-      return "{@near.x}_{@near.y}_{@last.squared_distance}_{@last.id}"
-    }
-
-    "{@near.x}_{@near.y}_{@last.squared_distance}_{@last.id}_{@began}"
   }
 }
 
@@ -43,23 +48,23 @@ Cursor is Shown {
 pub fn Cursor.parse(text: Str) -> Cursor? {
   claim never panics
 
-  match text.split('_').list() {
-    [x, y, distance, id] => Cursor.of_parts(x, y, distance, id, 0)
-    [x, y, distance, id, began] =>
-      Cursor.of_parts(x, y, distance, id, try Time.of(try began.to_int()))
-    [x, y, distance, id, began, other_x, other_y] => {
-      cursor = try Cursor.of_parts(x, y, distance, id, try Time.of(try began.to_int()))
-      Cursor { ..cursor, or_near: try parse_point(other_x, other_y) }
-    }
-    else => none
+  fields = text.split('_').list()
+  or_near: Point? = match fields.size {
+    4 | 5 => none
+    7 => try parse_point(fields[5], fields[6])
+    else => return none
+  }
+
+  Cursor {
+    origin: Origin { near: try parse_point(fields[0], fields[1]), or_near },
+    last: try parse_rank(fields[2], fields[3]),
+    began: if fields.get(4) is some(time) { try Time.of(try time.to_int()) } else { 0 },
   }
 }
 
-fn Cursor.of_parts(x: Str, y: Str, distance: Str, id: Str, began: Time) -> Cursor? {
-  near = try parse_point(x, y)
-  last = Rank { squared_distance: try distance.to_int(), id: try id.to_int() }
-  if last.squared_distance < 0 { return none }
-  Cursor { near, last, began }
+fn parse_rank(distance: Str, id: Str) -> Rank? {
+  rank = Rank { squared_distance: try distance.to_int(), id: try id.to_int() }
+  if rank.squared_distance < 0 { none } else { rank }
 }
 
 fn parse_point(x: Str, y: Str) -> Point? {

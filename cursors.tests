@@ -74,7 +74,7 @@ test "a cursor survives being written as text" (
   began: Time,
 ) {
   last = Rank { squared_distance: near.squared_distance(at), id }
-  cursor = Cursor { near, or_near, last, began }
+  cursor = Cursor { origin: Origin { near, or_near }, last, began }
   expect Cursor.parse(cursor.text()) == cursor
   expect cursor.text().percent_encode() == cursor.text()
 }
@@ -101,7 +101,8 @@ test "a link from two points keeps its search's time, and ends with the second p
 
 test "a link from one point has a fifth number only if its time isn't 0" {
   (link, began) = each(("1_2_25_-7", 0), ("1_2_25_-7_9", 9))
-  cursor = Cursor { near: point(1, 2), last: Rank { squared_distance: 25, id: -7 }, began }
+  last = Rank { squared_distance: 25, id: -7 }
+  cursor = Cursor { origin: Origin { near: point(1, 2) }, last, began }
   expect Cursor.parse(link) == cursor and cursor.text() == link
 }
 
@@ -121,7 +122,7 @@ test "text that isn't a cursor is refused" {
 }
 
 test "a second point in a link has to be whole, and on the grid" {
-  expect Cursor.parse("1_2_25_7_0_3_4")?.or_near == point(3, 4)
+  expect Cursor.parse("1_2_25_7_0_3_4")?.origin.or_near == point(3, 4)
   expect Cursor.parse("1_2_25_7_0_" + each("3", "3_", "x_4", "3_4_5", "-3_4", "3_2147483648"))
     is none
 }

@@ -308,14 +308,14 @@ pub fn Index.search(self, query: Query, limit: PageSize, after: Cursor? = none) 
   // The next page belongs to the same search.
   claim if succeeds and result.next is some(next) { next.start() == @start_of(after) }
 
-  if after is some(cursor) and (cursor.near, cursor.or_near) != (query.near, query.or_near) {
-    fail CursorFromElsewhere {}
-  }
+  origin = Origin { near: query.near, or_near: query.or_near }
+  if after is some(cursor) and cursor.origin != origin { fail CursorFromElsewhere {} }
 
-  var began = after?.began else @store.now
-  if began > @store.now { began = 0 }
+  // A time that's still to come is another index's. Index.start_of says why that counts as 0.
+  given = after?.began else @store.now
+  began = if given <= @store.now { given } else { 0 }
   var hits = @store.nearest(Request {
-    origin: Origin { near: query.near, or_near: query.or_near },
+    origin,
     words: query.words,
     without: query.without,
     began,
@@ -341,5 +341,5 @@ pub fn Index.search(self, query: Query, limit: PageSize, after: Cursor? = none) 
   prove any ad in @ads() { @offers(ad, query, after) and beyond == query.hit_for(ad) }
   hits.truncate(limit)
   last = Rank { squared_distance: hits[limit - 1].squared_distance, id: hits[limit - 1].id }
-  Page { hits, next: Cursor { near: query.near, or_near: query.or_near, last, began } }
+  Page { hits, next: Cursor { origin, last, began } }
 }
