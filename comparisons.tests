@@ -189,7 +189,7 @@ type Id = Int where 0 <= it < 12
 
 data Drawn { id: Id, x: Few, y: Few, words: List<Word> }
 
-type Step = post(Drawn) | change(Drawn) | reword(Drawn) | remove(Id) | turn_page(Searcher)
+type Step = post(Drawn) | edit(Drawn) | reword(Drawn) | remove(Id) | turn_page(Searcher)
 
 fn Drawn.plain(self) -> PlainAd {
   PlainAd { id: @id, x: @x, y: @y, words: @words.map(word => word.name) }
@@ -228,16 +228,16 @@ fn Pair.post(edit self, ad: PlainAd) {
   expect is_accepted(() => @index.post(ad.id, point(ad.x, ad.y), ad.words)) == @plain.post(ad)
 }
 
-fn Pair.change(edit self, ad: PlainAd) {
+fn Pair.edit(edit self, ad: PlainAd) {
   from ad
 
-  expect is_accepted(() => @index.edit(ad.id, point(ad.x, ad.y), ad.words)) == @plain.change(ad)
+  expect is_accepted(() => @index.edit(ad.id, point(ad.x, ad.y), ad.words)) == @plain.edit(ad)
 }
 
 fn Pair.reword(edit self, ad: PlainAd) {
   from ad
 
-  if @plain.ads.get(ad.id) is some(was) { @change(PlainAd { ..ad, x: was.x, y: was.y }) }
+  if @plain.ads.get(ad.id) is some(was) { @edit(PlainAd { ..ad, x: was.x, y: was.y }) }
 }
 
 fn Pair.remove(edit self, id: Int) {
@@ -264,7 +264,7 @@ test "pages agree with the plain version, whatever comes between them" (
   for step in steps {
     match step {
       :post(ad) => pair.post(ad.plain())
-      :change(ad) => pair.change(ad.plain())
+      :edit(ad) => pair.edit(ad.plain())
       :reword(ad) => pair.reword(ad.plain())
       :remove(id) => pair.remove(id)
       :turn_page(searcher) => pair.turn_page(searcher, 1 + searcher % 2)
@@ -297,7 +297,7 @@ test "a busy town agrees with the plain version as it grows and shrinks" {
     for _ in 0..id_count {
       ad = town_ad(edit rng, id_count)
       if rng.chance(posting) { pair.post(ad) } else { pair.remove(ad.id) }
-      if rng.chance(0.2) { pair.change(town_ad(edit rng, id_count)) }
+      if rng.chance(0.2) { pair.edit(town_ad(edit rng, id_count)) }
       if rng.chance(0.2) { pair.reword(town_ad(edit rng, id_count)) }
       if rng.chance(0.2) { pair.turn_page(Searcher(rng.below(8)), 1 + rng.below(30)) }
     }

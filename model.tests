@@ -35,7 +35,7 @@ pub fn PlainIndex.post(edit self, take ad: PlainAd) -> Bool {
   true
 }
 
-pub fn PlainIndex.change(edit self, take ad: PlainAd) -> Bool {
+pub fn PlainIndex.edit(edit self, take ad: PlainAd) -> Bool {
   was = @ads.swap_remove(ad.id) else return false
   if (was.x, was.y) != (ad.x, ad.y) { return @post(ad) }
   @ads.put(ad.id, ad)

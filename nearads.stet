@@ -163,7 +163,7 @@ pub fn Index.edit(edit self, id: Int, at: Point, words: [Str]) fails UnknownId {
 
   claim @has_others_of(old self, id)
 
-  if not @store.replace(id, at, words) { fail UnknownId { id } }
+  if not @store.edit(id, at, words) { fail UnknownId { id } }
   prove every other: Int {
     other == id or @store.ads.get(other) == (old @store.ads).get(other)
   }

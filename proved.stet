@@ -110,13 +110,13 @@ pub fn either_order_agrees(second: Point, index: Index, query: Query, limit: Pag
 }
 
 pub data Given { id: Int, at: Point, words: List<Str> }
-pub type Change = post(Given) | change(Given) | remove(Int)
+pub type Change = post(Given) | edit(Given) | remove(Int)
 
 // Whether a change leaves an ad where it is, and matching.
 spec fn Change.spares(self, ad: Listing, query: Query) -> Bool {
   match self {
     :post(_) => true
-    :change(given) =>
+    :edit(given) =>
       given.id != ad.id or given.at == ad.at and query.matches(Listing { ..ad, words: given.words })
     :remove(id) => id != ad.id
   }
@@ -211,7 +211,7 @@ fn try_one(change: Change, edit index: Index, query: ProofOnly<Query>, began: Pr
 
   match change {
     :post(ad) => index.post(ad.id, ad.at, ad.words) catch _ {}
-    :change(ad) => index.edit(ad.id, ad.at, ad.words) catch _ {}
+    :edit(ad) => index.edit(ad.id, ad.at, ad.words) catch _ {}
     :remove(id) => index.remove(id) catch _ {}
   }
 }

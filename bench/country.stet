@@ -18,7 +18,7 @@ data Town { center: Point, spread: F64, postcodes: List<Point> }
 pub type Country { pub readonly ad_count: Size, vocabulary: List<Text>, towns: List<Town> }
 
 // The words have spaces between them.
-pub data Listing { id: Int, at: Point, words: Text }
+pub data TextAd { id: Int, at: Point, words: Text }
 
 pub data Visit { near: Point, words: Text, without: Text, page_count: Size }
 
@@ -44,7 +44,7 @@ pub fn Country.new(ad_count: Size) -> Country {
   Country { ad_count, vocabulary: words.keys(), towns }
 }
 
-pub fn Country.listing(self, id: Int) -> Listing {
+pub fn Country.ad(self, id: Int) -> TextAd {
   var rng = random.stream(2, id), words = Text(), word = 0
   town = zipf(edit rng, town_count)
   at = @home(edit rng, town)
@@ -62,7 +62,7 @@ pub fn Country.listing(self, id: Int) -> Listing {
     words.add("{@vocabulary[word]} ")
   }
 
-  Listing { id, at, words }
+  TextAd { id, at, words }
 }
 
 pub fn Country.visit(self, number: Int) -> Visit {
@@ -81,8 +81,8 @@ pub fn Country.visit(self, number: Int) -> Visit {
 }
 
 fn Country.words_of_an_ad(self, edit rng: random.Rng, count: Size) -> Text {
-  listing = @listing(rng.below(@ad_count))
-  rng.sample(listing.words.words().list(), count).join(" ")
+  ad = @ad(rng.below(@ad_count))
+  rng.sample(ad.words.words().list(), count).join(" ")
 }
 
 fn Country.home(self, edit rng: random.Rng, rank: Size) -> Point {

@@ -18,7 +18,7 @@ fn Hours.close(edit self) { @is_closed = true }
 fn apply_under_lock(change: Change) {
   match change {
     :post(ad) => Ads.post(ad.id, ad.at, ad.words.words().list())
-    :change(ad) => Ads.edit(ad.id, ad.at, ad.words.words().list())
+    :edit(ad) => Ads.edit(ad.id, ad.at, ad.words.words().list())
     :remove(id) => Ads.remove(id)
   }
 }

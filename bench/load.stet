@@ -11,13 +11,13 @@ fn timed_index(country: Country) -> Index {
   var builder = Builder(), adding = 0s
   for first in 0..country.ad_count by batch_size {
     count = min(batch_size, country.ad_count - first)
-    listings = parallel.filled_by(count, i => country.listing(first + i))
+    ads = parallel.filled_by(count, i => country.ad(first + i))
 
     // A caller splits an ad's text just before adding it, so the words are in its core's cache.
-    for few in listings.chunks(250) {
-      words = few.map(listing => listing.words.words().list())
+    for few in ads.chunks(250) {
+      words = few.map(ad => ad.words.words().list())
       start = Clock.monotonic()
-      for i, listing in few { builder.add(listing.id, listing.at, words[i]) }
+      for i, ad in few { builder.add(ad.id, ad.at, words[i]) }
       adding += Clock.monotonic() - start
     }
   }

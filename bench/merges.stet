@@ -1,25 +1,25 @@
 // Times a full merge of one kind of ads. The arguments are the number of ads, and either "country"
 // for the other benchmarks' ads, "numbered" for those with a reference number each, or how many
 // words each ad has.
-import ./country { Country, Listing }
+import ./country { Country, TextAd }
 import ./trade { index_from }
-import ./wordy { wordy_listing }
+import ./wordy { wordy_ad }
 
 const usage = "the arguments are the number of ads, and country, numbered or a number of words"
 
-fn numbered(ad: Listing) -> Listing { Listing { ..ad, words: "{ad.words}ref{ad.id.zero_pad(17)}" } }
+fn numbered(ad: TextAd) -> TextAd { TextAd { ..ad, words: "{ad.words}ref{ad.id.zero_pad(17)}" } }
 
 fn main() {
   [ads, kind] = Env.args() else panic(usage)
   ad_count = ads.to_int() else panic(usage)
   country = Country(ad_count)
   var index = if kind == "country" {
-    index_from(ad_count, id => country.listing(id))
+    index_from(ad_count, id => country.ad(id))
   } else if kind == "numbered" {
-    index_from(ad_count, id => numbered(country.listing(id)))
+    index_from(ad_count, id => numbered(country.ad(id)))
   } else {
     word_count = kind.to_int() else panic(usage)
-    index_from(ad_count, id => wordy_listing(id, word_count))
+    index_from(ad_count, id => wordy_ad(id, word_count))
   }
 
   // The longest of these removals is the one that merges.

@@ -9,9 +9,9 @@ import tasks
 import tls
 import web
 import ../demo/server { Ad, Found, Outcome, Receipt }
-import ./country { Country, Listing }
+import ./country { Country, TextAd }
 import ./trade { Change, index_from }
-import ./wordy { wordy_listing }
+import ./wordy { wordy_ad }
 
 // This many connections are likely to reach each of the server's cores.
 const visitor_count = 16
@@ -28,15 +28,15 @@ type Case = long_ads | slow_sales | quick_sales | quick_long_ads | rush
 
 data Trial { case: Case, country: Country, longest_search: Duration, mean_sale: Duration }
 
-fn Trial.listing(self, id: Int) -> Listing {
-  if @case is :long_ads | :quick_long_ads { wordy_listing(id, 30) } else { @country.listing(id) }
+fn Trial.ad(self, id: Int) -> TextAd {
+  if @case is :long_ads | :quick_long_ads { wordy_ad(id, 30) } else { @country.ad(id) }
 }
 
 // A full merge is due once more ads than this have gone.
 fn Trial.quarter(self) -> Int { @country.ad_count / 4 }
 
 fn Trial.index(self) -> Index {
-  var index = index_from(@country.ad_count, id => @listing(id))
+  var index = index_from(@country.ad_count, id => @ad(id))
   removed_count = match @case {
     :long_ads => @quarter()
     :slow_sales => @quarter() - 2
@@ -60,7 +60,7 @@ data Site { api: web.Client, trial: read Trial }
 
 // Searches from an ad's own point, for its first words.
 fn Site.shows(self, id: Int, word_count: Size = 3) -> Bool {
-  ad = @trial.listing(id)
+  ad = @trial.ad(id)
   words = ad.words.words().list()
   (first, last) = (words[0], words[word_count - 1])
   path: Url = "/ads?x={ad.at.x}&y={ad.at.y}&word={first}&word={last}&limit=100"
@@ -70,12 +70,12 @@ fn Site.shows(self, id: Int, word_count: Size = 3) -> Bool {
 fn Site.give(self, change: Change) -> Receipt {
   match change {
     :post(ad) => @send("POST", ad)
-    :change(ad) => @send("PUT", ad)
+    :edit(ad) => @send("PUT", ad)
     :remove(id) => @api.request("/ads/{id}", web.Request { method: "DELETE" }).parse_json<Receipt>()
   }
 }
 
-fn Site.send(self, method: Str, ad: Listing) -> Receipt {
+fn Site.send(self, method: Str, ad: TextAd) -> Receipt {
   words = ad.words.words().map(word => copy word)
   body = json.encode(Ad { id: ad.id, x: ad.at.x, y: ad.at.y, words })
   @api.request("/ads", web.Request { method, body: :json(body) }).parse_json<Receipt>()
@@ -122,12 +122,12 @@ fn Site.sell_quickly(self) {
 
 // Each step has an ad of its own, so they can come in any order.
 fn Trial.change_at(self, step: Int) -> Change {
-  other = @listing(@country.ad_count + step)
+  other = @ad(@country.ad_count + step)
   match step % 4 {
     0 => :post(other)
     1 => :remove(step)
-    2 => :change(Listing { ..other, id: step })
-    else => :change(Listing { ..@listing(step), words: other.words })
+    2 => :edit(TextAd { ..other, id: step })
+    else => :edit(TextAd { ..@ad(step), words: other.words })
   }
 }
 

@@ -2,43 +2,41 @@
 import nearads { Builder, Index }
 import parallel
 import random
-import ./country { Country, Listing }
+import ./country { Country, TextAd }
 
 const batch_size = 20_000
 
-pub type Change = post(Listing) | change(Listing) | remove(Int)
+pub type Change = post(TextAd) | edit(TextAd) | remove(Int)
 
 // A quarter each are posts, removals of the oldest ad, moves and new words.
 pub fn change_at(country: Country, step: Int) -> Change {
   var rng = random.stream(4, step)
   oldest = step / 4
   id = oldest + 1 + rng.below(country.ad_count)
-  other = country.listing(-1 - step)
+  other = country.ad(-1 - step)
   match step % 4 {
-    0 => :post(country.listing(country.ad_count + oldest))
+    0 => :post(country.ad(country.ad_count + oldest))
     1 => :remove(oldest)
-    2 => :change(Listing { ..other, id })
-    else => :change(Listing { ..country.listing(id), words: other.words })
+    2 => :edit(TextAd { ..other, id })
+    else => :edit(TextAd { ..country.ad(id), words: other.words })
   }
 }
 
 pub fn Change.apply(self, edit index: Index) {
   match self {
     :post(ad) => index.post(ad.id, ad.at, ad.words.words().list())
-    :change(ad) => index.edit(ad.id, ad.at, ad.words.words().list())
+    :edit(ad) => index.edit(ad.id, ad.at, ad.words.words().list())
     :remove(id) => index.remove(id)
   }
 }
 
-pub fn index_of(country: Country) -> Index {
-  index_from(country.ad_count, id => country.listing(id))
-}
+pub fn index_of(country: Country) -> Index { index_from(country.ad_count, id => country.ad(id)) }
 
 // The ads' ids start at 0.
-pub fn index_from(ad_count: Size, listing: pure fn(Int) -> Listing) -> Index {
+pub fn index_from(ad_count: Size, ad_at: pure fn(Int) -> TextAd) -> Index {
   var builder = Builder()
   for first in 0..ad_count by batch_size {
-    for ad in parallel.filled_by(min(batch_size, ad_count - first), i => listing(first + i)) {
+    for ad in parallel.filled_by(min(batch_size, ad_count - first), i => ad_at(first + i)) {
       builder.add(ad.id, ad.at, ad.words.words().list())
     }
   }

@@ -2,21 +2,21 @@
 // look for, with a - before any to exclude. With none, it looks for a used blue bicycle.
 import nearads { Builder, Coordinate, Cursor, Point, Query }
 
-data Listing { district: Text, latitude: F64, longitude: F64, title: Text }
+data RecifeAd { district: Text, latitude: F64, longitude: F64, title: Text }
 
-const listings: List<Listing> = [
-  listing("Boa Viagem", -8.1196, -34.8986, "Used blue bicycle with a basket"),
-  listing("Boa Vista", -8.0593, -34.8886, "Blue bicycle used twice"),
-  listing("Casa Forte", -8.0350, -34.9190, "Used blue racing bicycle"),
-  listing("Derby", -8.0567, -34.8994, "Used red bicycle"),
-  listing("Graças", -8.0453, -34.9011, "Used blue sofa"),
-  listing("Olinda", -8.0089, -34.8553, "Used blue cargo bicycle"),
-  listing("Pina", -8.0931, -34.8836, "New blue bicycle"),
-  listing("Santo Amaro", -8.0480, -34.8810, "Used blue bicycle with a broken chain"),
+const ads: List<RecifeAd> = [
+  ad_in("Boa Viagem", -8.1196, -34.8986, "Used blue bicycle with a basket"),
+  ad_in("Boa Vista", -8.0593, -34.8886, "Blue bicycle used twice"),
+  ad_in("Casa Forte", -8.0350, -34.9190, "Used blue racing bicycle"),
+  ad_in("Derby", -8.0567, -34.8994, "Used red bicycle"),
+  ad_in("Graças", -8.0453, -34.9011, "Used blue sofa"),
+  ad_in("Olinda", -8.0089, -34.8553, "Used blue cargo bicycle"),
+  ad_in("Pina", -8.0931, -34.8836, "New blue bicycle"),
+  ad_in("Santo Amaro", -8.0480, -34.8810, "Used blue bicycle with a broken chain"),
 ]
 
-fn listing(district: Str, latitude: F64, longitude: F64, title: Str) -> Listing {
-  Listing { district, latitude, longitude, title }
+fn ad_in(district: Str, latitude: F64, longitude: F64, title: Str) -> RecifeAd {
+  RecifeAd { district, latitude, longitude, title }
 }
 
 // Lays a grid of one-meter cells over the world, which is true to scale at Recife's latitude.
@@ -35,7 +35,7 @@ fn coordinate(meters: F64) -> Coordinate {
 
 fn main() {
   var builder = Builder()
-  for id, ad in listings {
+  for id, ad in ads {
     title = ad.title.lower_ascii()
     builder.add(id, cell_at(ad.latitude, ad.longitude), title.words().list())
   }
@@ -58,7 +58,7 @@ fn main() {
     page = index.search(query, 2, after: cursor)
     if page.hits.is_empty() { Console.print("No ads match.") }
     for hit in page.hits {
-      ad = listings[hit.id]
+      ad = ads[hit.id]
       kilometers = F64(hit.squared_distance).sqrt() / 1000.0
       Console.print("{kilometers.to_fixed(1)} km  {ad.title} ({ad.district})")
     }

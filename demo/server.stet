@@ -23,7 +23,7 @@ fn Board.snapshot(self) -> Index { @index }
 fn Board.swap(edit self, take other: Index) -> Index { replace(edit @index, other) }
 
 pub data Ad is Json { id: Int, x: Coordinate, y: Coordinate, words: List<Text> }
-type Change = post(Ad) | replace(Ad) | remove(Int)
+type Change = post(Ad) | edit(Ad) | remove(Int)
 pub type Refusal = unknown_id | taken_id | full
 
 fn Ad.at(self) -> Point { Point { x: @x, y: @y } }
@@ -37,9 +37,7 @@ fn Change.apply(self, edit index: Index) fails Refusal {
     :post(ad) => index.post(ad.id, ad.at(), borrowed(ad.words)) catch e {
       fail if e is :full { Refusal.full } else { Refusal.taken_id }
     }
-    :replace(ad) => index.edit(ad.id, ad.at(), borrowed(ad.words)) catch _ {
-      fail Refusal.unknown_id
-    }
+    :edit(ad) => index.edit(ad.id, ad.at(), borrowed(ad.words)) catch _ { fail Refusal.unknown_id }
     :remove(id) => index.remove(id) catch _ { fail Refusal.unknown_id }
   }
 }
@@ -55,7 +53,7 @@ fn change_both(edit spare: Index, change: Change) fails Refusal {
 }
 
 // Changes are numbered from 0 as they're accepted, and wait here for their turn.
-locked port Desk = Changes { accept, is_idle, next, settle, outcome, close }
+locked port Desk = DeskState { accept, is_idle, next, settle, outcome, close }
 
 const has_work = tasks.Notify.new()
 const was_settled = tasks.Notify.new()
@@ -65,7 +63,7 @@ pub data Outcome is Json { state: State, why: Refusal? = none }
 pub data Receipt is Json { number: Int }
 
 // The two limits keep memory from growing for as long as changes come.
-type Changes {
+type DeskState {
   max_waiting: Size = 1_000_000,
   max_outcomes: Size = 10_000_000,
   waiting: Deque<Change> = Deque(),
@@ -75,7 +73,7 @@ type Changes {
   is_closed: Bool = false,
 }
 
-fn Changes.accept(edit self, take change: Change) -> Receipt? {
+fn DeskState.accept(edit self, take change: Change) -> Receipt? {
   if @is_closed or @waiting.size >= @max_waiting { return none }
   @waiting.push_back(change)
   @accepted += 1
@@ -83,24 +81,24 @@ fn Changes.accept(edit self, take change: Change) -> Receipt? {
   Receipt { number: @accepted - 1 }
 }
 
-fn Changes.is_idle(self) -> Bool { @waiting.size == 0 and not @is_closed }
+fn DeskState.is_idle(self) -> Bool { @waiting.size == 0 and not @is_closed }
 
-fn Changes.next(edit self) -> Change? { @waiting.pop_front() }
+fn DeskState.next(edit self) -> Change? { @waiting.pop_front() }
 
-fn Changes.settle(edit self, outcome: Outcome) {
+fn DeskState.settle(edit self, outcome: Outcome) {
   @outcomes.push_back(outcome)
   if @outcomes.size > @max_outcomes { _ = @outcomes.pop_front() }
   was_settled.derive(@settled).wake_all()
   @settled += 1
 }
 
-fn Changes.outcome(self, number: Int) -> Outcome? {
+fn DeskState.outcome(self, number: Int) -> Outcome? {
   oldest = @settled - @outcomes.size
   if not (oldest <= number < @accepted) { return none }
   if number < @settled { @outcomes[number - oldest] } else { Outcome { state: :waiting } }
 }
 
-fn Changes.close(edit self) {
+fn DeskState.close(edit self) {
   @is_closed = true
   has_work.wake_all()
 }
@@ -121,7 +119,7 @@ fn accept(take change: Change) -> Accepted<Receipt> {
 
 fn post_ad(_: Anyone<http.NoLimit>, ad: Ad) -> Accepted<Receipt> { accept(:post(ad)) }
 
-fn replace_ad(_: Anyone<http.NoLimit>, ad: Ad) -> Accepted<Receipt> { accept(:replace(ad)) }
+fn edit_ad(_: Anyone<http.NoLimit>, ad: Ad) -> Accepted<Receipt> { accept(:edit(ad)) }
 
 fn remove_ad(_: Anyone<http.NoLimit>, id: Int) -> Accepted<Receipt> { accept(:remove(id)) }
 
@@ -156,7 +154,7 @@ fn search(_: Anyone, asked: Search) -> Found {
 fn add_routes(edit router: http.Router<()>) {
   router.read("GET /ads", search)
   router.write("POST /ads", post_ad)
-  router.write("PUT /ads", replace_ad)
+  router.write("PUT /ads", edit_ad)
   router.write("DELETE /ads/:id", remove_ad)
 
   // With a time limit of their own, requests that wait don't take the slots that searches need.
@@ -178,7 +176,7 @@ fn answer_requests() {
 pub fn serve(take index: Index) {
   // The last core makes the changes, and doesn't serve, so a merge holds up no request.
   serving_count = max(cores.count() - 1, 1)
-  with Ads = Board { index }, Desk = Changes {} {
+  with Ads = Board { index }, Desk = DeskState {} {
     cores.each(serving_count + 1, core => {
       if core == serving_count { return make_changes(Ads.snapshot()) }
       answer_requests()

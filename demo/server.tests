@@ -9,7 +9,7 @@ fn bike(id: Int, x: Int) -> Ad { Ad { id, x: i32(x), y: 0, words: ["bike"] } }
 fn give(change: Change) -> Int {
   reply = match change {
     :post(ad) => anonymous().post("/ads", json.encode(ad))
-    :replace(ad) => anonymous().put("/ads", json.encode(ad))
+    :edit(ad) => anonymous().put("/ads", json.encode(ad))
     :remove(id) => anonymous().delete("/ads/{id}")
   }
 
@@ -68,7 +68,7 @@ test "a link works in either copy" {
   scenarios.run(main, () => {
     first = page(2)
     expect first.ids == [10, 20]
-    for change in [Change.replace(bike(10, 6)), :post(bike(60, 7)), :remove(30)] { make(change) }
+    for change in [Change.edit(bike(10, 6)), :post(bike(60, 7)), :remove(30)] { make(change) }
     expect page(2, first.next else "") == Found { ids: [40, 50], next: none }
     expect page(5).ids == [20, 40, 50, 10, 60]
   })
@@ -105,7 +105,7 @@ const possible: List<List<Int>> = [
 fn trade() {
   make(:remove(20))
   expect outcome_of(give(:remove(20))) == unknown_id
-  make(:replace(Ad { ..bike(10, 6), words: ["bike", "cheap"] }))
+  make(:edit(Ad { ..bike(10, 6), words: ["bike", "cheap"] }))
   make(:post(bike(60, 7)))
 }
 
@@ -121,13 +121,13 @@ test "searches see whole changes, and no ad twice" {
 
 // With few ids, drawn changes often meet the same ad. Ad 60 isn't there at first.
 type Few = Int where 4 <= it <= 6
-type Drawn = post(Few, Few) | replace(Few, Few) | remove(Few)
+type Drawn = post(Few, Few) | edit(Few, Few) | remove(Few)
 type Turns = List<Drawn> where it.size <= 5
 
 fn Drawn.change(self) -> Change {
   match self {
     :post(id, x) => :post(bike(10 * id, x))
-    :replace(id, x) => :replace(bike(10 * id, x))
+    :edit(id, x) => :edit(bike(10 * id, x))
     :remove(id) => :remove(10 * id)
   }
 }
@@ -136,7 +136,7 @@ fn Drawn.change(self) -> Change {
 fn plain_outcome(edit ads: Map<Int, Int>, change: Change) -> Str {
   match change {
     :post(ad) => if ads.has(ad.id) { return taken_id } else { ads[ad.id] = ad.x }
-    :replace(ad) => if ads.has(ad.id) { ads[ad.id] = ad.x } else { return unknown_id }
+    :edit(ad) => if ads.has(ad.id) { ads[ad.id] = ad.x } else { return unknown_id }
     :remove(id) => if ads.swap_remove(id) is none { return unknown_id }
   }
 
@@ -177,19 +177,19 @@ test "a bad request is refused, and isn't taken for a change" {
 }
 
 test "a full line accepts no change, and only the oldest outcomes are forgotten" {
-  var changes = Changes { max_waiting: 2, max_outcomes: 2 }
-  expect [7, 8, 9].map(id => changes.accept(:remove(id))?.number) == [0, 1, none]
-  expect changes.next() == :remove(7)
-  expect changes.accept(:remove(9))?.number == 2
-  changes.settle(Outcome { state: :made })
-  changes.settle(Outcome { state: :refused, why: :unknown_id })
-  expect [0, 1, 2, 3].map(n => changes.outcome(n)?.state) == [:made, :refused, :waiting, none]
-  changes.settle(Outcome { state: :made })
-  expect [0, 1, 2, 3].map(n => changes.outcome(n)?.state) == [none, :refused, :made, none]
+  var desk = DeskState { max_waiting: 2, max_outcomes: 2 }
+  expect [7, 8, 9].map(id => desk.accept(:remove(id))?.number) == [0, 1, none]
+  expect desk.next() == :remove(7)
+  expect desk.accept(:remove(9))?.number == 2
+  desk.settle(Outcome { state: :made })
+  desk.settle(Outcome { state: :refused, why: :unknown_id })
+  expect [0, 1, 2, 3].map(n => desk.outcome(n)?.state) == [:made, :refused, :waiting, none]
+  desk.settle(Outcome { state: :made })
+  expect [0, 1, 2, 3].map(n => desk.outcome(n)?.state) == [none, :refused, :made, none]
 }
 
 test "a closed desk accepts no change, and those in line are still made"
-    with Ads = Board { index: five_bikes() }, Desk = Changes {} {
+    with Ads = Board { index: five_bikes() }, Desk = DeskState {} {
   for id in [10, 99] { expect Desk.accept(:remove(id)) is not none }
   Desk.close()
   expect Desk.accept(:remove(20)) is none

@@ -74,7 +74,7 @@ pub fn Store.post(edit self, id: Int, at: Point, words: [Str]) {
 }
 
 // Replaces an ad's point and words. Returns whether it was here.
-pub fn Store.replace(edit self, id: Int, at: Point, words: [Str]) -> Bool {
+pub fn Store.edit(edit self, id: Int, at: Point, words: [Str]) -> Bool {
   spec was = (old @ads).get(id)?.placement
   claim result == (was is not none)
   claim @now == old @now + Int(was is some(placement) and placement.at != at)

@@ -2,18 +2,18 @@
 // speed. The arguments are the numbers of ads and of changes, or else 400,000 and 300,000.
 import nearads { Builder, Cursor, Hit, Index, Query }
 import parallel
-import ../bench/country { Country, Listing, Visit }
+import ../bench/country { Country, TextAd, Visit }
 import ../bench/trade { change_at, count_arguments, index_of }
 
 const stage_count = 3
 const visit_count = 3000
 
 // edits has the ads that have been edited, and the ids of those that are left start at oldest.
-fn fresh_index(country: Country, oldest: Int, end: Int, edits: Map<Int, Listing>) -> Index {
+fn fresh_index(country: Country, oldest: Int, end: Int, edits: Map<Int, TextAd>) -> Index {
   var builder = Builder()
   for ad in parallel.filled_by(
     end - oldest,
-    i => edits.get(oldest + i) else country.listing(oldest + i),
+    i => edits.get(oldest + i) else country.ad(oldest + i),
   ) {
     builder.add(ad.id, ad.at, ad.words.words().list())
   }
@@ -69,14 +69,14 @@ fn main() {
   (ad_count, change_count) = count_arguments(400_000, 300_000)
   country = Country(ad_count)
   visits = parallel.filled_by(visit_count, number => country.visit(number))
-  var index = index_of(country), edits = Map<Int, Listing>(), oldest = 0, end = Int(ad_count)
+  var index = index_of(country), edits = Map<Int, TextAd>(), oldest = 0, end = Int(ad_count)
   for stage in 0..stage_count {
     for step in change_count * stage / stage_count..change_count * (stage + 1) / stage_count {
       change = change_at(country, step)
       change.apply(edit index)
       match change {
         :post(_) => end += 1
-        :change(ad) => edits[ad.id] = ad
+        :edit(ad) => edits[ad.id] = ad
         :remove(_) => oldest += 1
       }
     }

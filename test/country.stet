@@ -1,16 +1,16 @@
 // Compares the ticket's kind of searches with a plain scan, several at a time on the one index.
 import nearads { Builder, Cursor, Index, Query }
 import parallel
-import ../bench/country { Country, Listing, Visit }
+import ../bench/country { Country, TextAd, Visit }
 
 const ad_count = 300_000
 const visit_count = 1500
 const page_size = 20
 
 // The squared distance and id of every matching ad, in order.
-fn plain_search(listings: [Listing], words: [List<Str>], query: Query) -> List<(Int, Int)> {
+fn plain_search(ads: [TextAd], words: [List<Str>], query: Query) -> List<(Int, Int)> {
   var found = List<(Int, Int)>()
-  for i, ad in listings {
+  for i, ad in ads {
     if query.words.all(word => words[i].has(word))
         and not query.without.any(word => words[i].has(word)) {
       (across, up) = (Int(ad.at.x) - query.near.x, Int(ad.at.y) - query.near.y)
@@ -48,16 +48,16 @@ fn query_of(visit: Visit) -> Query {
 
 fn main() {
   country = Country(ad_count)
-  listings = parallel.filled_by(ad_count, id => country.listing(id))
-  words = listings.map(listing => listing.words.words().list())
+  ads = parallel.filled_by(ad_count, id => country.ad(id))
+  words = ads.map(ad => ad.words.words().list())
   var builder = Builder()
-  for i, listing in listings { builder.add(listing.id, listing.at, words[i]) }
+  for i, ad in ads { builder.add(ad.id, ad.at, words[i]) }
   index = builder.build()
 
   verdicts = parallel.filled_by(visit_count, number => {
     visit = country.visit(number)
     query = query_of(visit)
-    agrees(index, query, plain_search(listings, words, query))
+    agrees(index, query, plain_search(ads, words, query))
   })
 
   if verdicts.find(false) is some(number) { panic("search {number} differs from the plain scan") }

@@ -11,8 +11,8 @@ fn main() {
   country = Country(ad_count)
   var builder = Builder()
   for first in 0..ad_count by batch_size {
-    for listing in parallel.filled_by(batch_size, i => country.listing(first + i)) {
-      builder.add(listing.id, listing.at, listing.words.words().list())
+    for ad in parallel.filled_by(batch_size, i => country.ad(first + i)) {
+      builder.add(ad.id, ad.at, ad.words.words().list())
     }
   }
 
