@@ -189,8 +189,6 @@ pub inline fn AdTable.id(self, number: u32) -> Int {
   @layout.lowest_id +% Int.wrap(@records.load_le64(end - 8) >> @layout.id_shift)
 }
 
-pub inline fn AdTable.get(self, number: u32) -> Ad { Ad { id: @id(number), at: @at(number) } }
-
 pub inline fn AdTable.prefetch(self, number: u32) {
   @records.prefetch(number * @layout.record_size)
   @records.prefetch((Int(number) + 1) * @layout.record_size - 1)

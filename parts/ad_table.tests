@@ -1,6 +1,8 @@
+import ./samples { ads_in }
+
 fn expect_reads_back(ads: [Ad]) {
   packed = AdTable(ads, List.filled_by(ads.size, i => u32(i)).reversed())
-  expect List.filled_by(packed.size, number => packed.get(u32(number))) == ads.reversed()
+  expect ads_in(packed) == ads.reversed()
 }
 
 test "ads are read back by their numbers" (ads: List<Ad>) { expect_reads_back(ads) }

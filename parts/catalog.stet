@@ -25,7 +25,7 @@ pub spec fn have_same_words(words: [Text], others: [Text]) -> Bool {
   every word: Text { words.has(word) == others.has(word) }
 }
 
-pub spec fn are_apart(ads: Catalog, others: Catalog) -> Bool {
+pub spec fn share_no_id(ads: Catalog, others: Catalog) -> Bool {
   every id, _ in ads { not others.has(id) }
 }
 

@@ -362,7 +362,7 @@ pub spec fn is_in_tasks(tasks: [Task], count: Int, number: Int) -> Bool {
 }
 
 // Whether tasks have spans of an index's ads, and no ad is in two of them.
-pub spec fn are_apart(tasks: [Task], ad_count: Int) -> Bool {
+pub spec fn have_own_spans(tasks: [Task], ad_count: Int) -> Bool {
   every j, task in tasks {
     task.span.end <= ad_count
       and every number in task.span.start..task.span.end { not is_in_tasks(tasks, j, number) }
@@ -377,7 +377,7 @@ pub simd fn Scanner.scan(
   limits: Limits,
   ads: AdTable,
 ) -> Progress {
-  proved require are_apart(tasks, filter.ad_count)
+  proved require have_own_spans(tasks, filter.ad_count)
 
   claim result.done <= tasks.size and @numbers.all_distinct(number => number)
   claim tasks.size == 0 or result.done > 0 or result.crowding is not none
@@ -400,7 +400,7 @@ pub simd fn Scanner.scan(
 }
 
 inline fn Scanner.locate(edit self, filter: Filter, tasks: [Task]) {
-  proved require are_apart(tasks, filter.ad_count)
+  proved require have_own_spans(tasks, filter.ad_count)
 
   claim filter.are_located(@pieces, tasks)
 
@@ -422,7 +422,7 @@ inline fn Scanner.locate(edit self, filter: Filter, tasks: [Task]) {
 
 // Fills numbers with the entries that are candidates.
 inline fn Scanner.pick(edit self, filter: Filter, tasks: [Task], limits: Limits) -> Progress {
-  proved require are_apart(tasks, filter.ad_count) and filter.are_located(@pieces, tasks)
+  proved require have_own_spans(tasks, filter.ad_count) and filter.are_located(@pieces, tasks)
 
   claim tasks.size == 0 or result.done > 0 or result.crowding is not none
   claim filter.are_picked(@numbers, @pieces, tasks, result.done)
@@ -486,20 +486,20 @@ inline fn Filter.pick(self, entries: Span, most: Size, edit picked: List<u32>) -
   none
 }
 
-// Turns the first few tasks' entries into ads' numbers. Unless they were exact, it drops those that
-// were only near their span.
+// Turns the first few tasks' entries into ads' numbers. Columns pick from the entries around a
+// span, so with those it drops the numbers that are outside.
 inline fn Scanner.decode(edit self, lead: SparseList, filter: Filter, tasks: [Task], done: Size) {
-  proved require identical(filter.lead, some(lead)) and are_apart(tasks, filter.ad_count)
+  proved require identical(filter.lead, some(lead)) and have_own_spans(tasks, filter.ad_count)
   proved require filter.are_picked(@numbers, @pieces, tasks, done)
 
   claim filter.are_candidates(@numbers, tasks, done)
 
-  is_exact = filter.columns.is_empty()
+  are_all_inside = filter.columns.is_empty()
   var start: Size = 0, kept: Size = 0
   for i, task in tasks[..done] {
     invariant start == start_of(@pieces, i)
       and kept <= start <= @numbers.size
-      and (kept == start or not is_exact)
+      and (kept == start or not are_all_inside)
     invariant @numbers.size == old @numbers.size
       and every at in start..@numbers.size { @numbers[at] == (old @numbers)[at] }
     invariant filter.are_candidates(@numbers[..kept], tasks, i)
@@ -509,7 +509,12 @@ inline fn Scanner.decode(edit self, lead: SparseList, filter: Filter, tasks: [Ta
     lead.decode(task.span, edit @numbers[start..end])
     spec decoded = @numbers[start..end]
     proof decoded_are_numbers(filter, lead, entries, decoded, task.span)
-    kept = if is_exact { end } else { keep_inside(edit @numbers, start, end, kept, task.span) }
+    kept = if are_all_inside {
+      end
+    } else {
+      keep_inside(edit @numbers, start, end, kept, task.span)
+    }
+
     prove @numbers[..kept] == found + inside(decoded, task.span)
     start = end
   }

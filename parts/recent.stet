@@ -1,7 +1,7 @@
 // The few ads that have been posted or edited, and aren't in a segment. A search looks at each.
 
 import xxh
-import ./catalog { Catalog, Entry, Placement, Request, are_apart, entry_in, is_union }
+import ./catalog { Catalog, Entry, Placement, Request, share_no_id, entry_in, is_union }
 import ./grid { Point }
 import ./segment { Intake }
 import ./shortlist { Hit, is_accounted_for, is_in_order }
@@ -12,24 +12,24 @@ type RecentAd { placement: Placement, mask: u64, words: Set<Text> }
 spec fn RecentAd.stands_for(self, entry: Entry) -> Bool {
   @placement == entry.placement
     and (every word: Text { @words.has(word) == entry.words.has(word) })
-    and every word in entry.words { covers(@mask, mask_of(word)) }
+    and every word in entry.words { covers(@mask, hash_bits_of(word)) }
 }
 
 spec fn covers(mask: u64, bits: u64) -> Bool { mask & bits == bits }
 
-fn mask_of(word: Str) -> u64 {
+fn hash_bits_of(word: Str) -> u64 {
   hash = xxh.xxh64(word)
   (u64(1) << (hash & 63)) | (u64(1) << ((hash >> 6) & 63)) | (u64(1) << ((hash >> 12) & 63))
 }
 
-fn mask_of_all(words: [Str]) -> u64 {
-  claim every word in words { covers(result, mask_of(word)) }
+fn hash_bits_of_all(words: [Str]) -> u64 {
+  claim every word in words { covers(result, hash_bits_of(word)) }
   claim every other: u64 {
-    if every word in words { covers(other, mask_of(word)) } { covers(other, result) }
+    if every word in words { covers(other, hash_bits_of(word)) } { covers(other, result) }
   }
 
   var mask: u64 = 0
-  for word in words { mask |= mask_of(word) }
+  for word in words { mask |= hash_bits_of(word) }
   mask
 }
 
@@ -56,7 +56,7 @@ pub fn Recent.add(edit self, id: Int, placement: Placement, words: [Str]) {
 
   @by_id.put(id, RecentAd {
     placement,
-    mask: mask_of_all(words),
+    mask: hash_bits_of_all(words),
     words: Set.of(words.map(word => copy word)),
   })
 
@@ -74,7 +74,7 @@ pub fn Recent.remove(edit self, id: Int) -> Placement? {
 }
 
 pub fn Recent.pour_into(take self, edit intake: Intake) {
-  proved require are_apart(@ads, intake.ads)
+  proved require share_no_id(@ads, intake.ads)
 
   claim is_union(intake.ads, old intake.ads, @ads)
 
@@ -97,7 +97,7 @@ pub fn Recent.nearest(self, request: Request) -> List<Hit> {
   claim request.is_answered_by(result, @ads)
 
   if @by_id.is_empty() { return [] }
-  mask = mask_of_all(request.words)
+  mask = hash_bits_of_all(request.words)
   var hits = List<Hit>()
   for id, ad in @by_id {
     invariant every hit in hits { not _rest.has(hit.id) and request.is_right(hit, @ads) }
@@ -122,7 +122,7 @@ inline fn RecentAd.hit_for(
   entry: ProofOnly<Entry>,
 ) -> Hit? {
   proved require @stands_for(entry)
-  proved require if every word in request.words { covers(@mask, mask_of(word)) } {
+  proved require if every word in request.words { covers(@mask, hash_bits_of(word)) } {
     covers(@mask, mask)
   }
 

@@ -1,4 +1,6 @@
-// Makes word lists for the tests of other modules.
+// What the tests of several modules share.
+import ./ad_log { Ad }
+import ./ad_table { AdTable }
 import ./lists { WordLists }
 import ./word_log { WordLog }
 
@@ -12,4 +14,9 @@ pub fn lists_of(ad_count: Size, words_of: fn(Int) -> List<Text>) -> WordLists {
 
   spec added = log.ads
   WordLists(log.finish(), List.filled_by(ad_count, i => u32(i)), proof_only(added))
+}
+
+// Reads a table's ads back, in order of number.
+pub fn ads_in(ads: AdTable) -> List<Ad> {
+  List.filled_by(ads.size, number => Ad { id: ads.id(u32(number)), at: ads.at(u32(number)) })
 }

@@ -5,7 +5,7 @@
 
 part proofs/search
 
-import ./filter { Filter, Progress, Scanner, Task, are_apart, is_in_tasks }
+import ./filter { Filter, Progress, Scanner, Task, have_own_spans, is_in_tasks }
 import ./frontier { Frontier, Square }
 import ./origin { Origin }
 import ./pace { Pace }

@@ -7,7 +7,7 @@ import ./ad_log { Ad, AdLog, have_different_ids }
 import ./ad_table { AdTable }
 import ./bits { bit_at }
 import ./catalog {
-  Catalog, Entry, Placement, Request, Time, are_apart, entry_in, have_same_words, is_union,
+  Catalog, Entry, Placement, Request, Time, share_no_id, entry_in, have_same_words, is_union,
 }
 import ./curve { curve_order, is_numbering }
 import ./dense { DenseList }
@@ -214,7 +214,7 @@ const max_rounds = 8
 
 // Adds the ads that are left to an intake.
 pub fn Segment.pour_into(take self, edit intake: Intake) {
-  proved require are_apart(@ads, intake.ads)
+  proved require share_no_id(@ads, intake.ads)
 
   claim is_union(intake.ads, old intake.ads, @ads)
 
@@ -253,7 +253,7 @@ fn Segment.pour_span(
   edit intake: Intake,
   earlier: ProofOnly<Catalog>,
 ) {
-  proved require are_apart(@ads, earlier) and @is_poured(first, intake.ads, earlier)
+  proved require share_no_id(@ads, earlier) and @is_poured(first, intake.ads, earlier)
   proved require first + ads.size <= @tree.ads.size
     and every i, positions in ads { are_words_of(@lists.ads[first + i], positions, vocabulary) }
 

@@ -160,7 +160,7 @@ simd fn best_of(matches: [Match], count: Size, ads: AdTable) -> List<Match> {
         and every near in likely { near.squared_distance < found.squared_distance }
   }
 
-  if not is_rising(best, ads) {
+  if not is_best_first(best, ads) {
     best.sort_with((a, b) => is_before(a, b, ads))
     proof permutation_has_same_items(best, likely)
     proof permutation_distinct(best, likely, found => found.number)
@@ -237,7 +237,7 @@ inline fn likely_best(matches: [Match], count: Size) -> List<Int> {
   keys
 }
 
-inline fn is_rising(matches: [Match], ads: AdTable) -> Bool {
+inline fn is_best_first(matches: [Match], ads: AdTable) -> Bool {
   proved require have_different_ids(ads.all) and are_different(matches, ads.all)
 
   claim if result { are_in_order(matches, ads.all) }

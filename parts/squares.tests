@@ -1,5 +1,6 @@
 import ./ad_log { Ad }
 import ./curve { curve_order }
+import ./samples { ads_in }
 
 fn tree_of(points: [Point], leaf_size: LeafSize) -> SquareTree {
   ads = List.filled_by(points.size, i => Ad { id: -i, at: points[i] })
@@ -11,7 +12,7 @@ fn whole_span(branch: Branch) -> Span {
 }
 
 fn expect_sound(tree: SquareTree, leaf_size: LeafSize) {
-  all = List.filled_by(tree.ads.size, number => tree.ads.get(u32(number)))
+  all = ads_in(tree.ads)
   expect all.map(ad => (ad.at.z_order(), ad.id)).is_sorted()
   expect (tree.branches.first().map(root => whole_span(root).size()) else 0) == all.size
   for branch in tree.branches {

@@ -6,7 +6,7 @@
 
 part proofs/store
 
-import ./catalog { Catalog, Entry, Placement, Request, Time, are_apart }
+import ./catalog { Catalog, Entry, Placement, Request, Time, share_no_id }
 import ./grid { Point }
 import ./recent { Recent }
 import ./segment { Intake, Segment }
@@ -125,7 +125,7 @@ fn Store.take_out(edit self, id: Int) -> Placement? {
 
 fn remove_from(edit segments: [Segment], id: Int) -> Placement? {
   proved require every j, segment in segments {
-    every i in 0..j { are_apart(segments[i].ads, segment.ads) }
+    every i in 0..j { share_no_id(segments[i].ads, segment.ads) }
   }
 
   claim every k, segment in segments { is_without(segment.ads, (old segments)[k].ads, id) }
@@ -192,7 +192,7 @@ fn joined(
   ads: ProofOnly<Catalog>,
   other_ads: ProofOnly<Catalog>,
 ) -> List<Hit> {
-  proved require are_apart(ads, other_ads) and request.is_answered_by(hits, ads)
+  proved require share_no_id(ads, other_ads) and request.is_answered_by(hits, ads)
   proved require request.to_improve(hits).is_answered_by(others, other_ads)
 
   claim request.is_answered_by(result, ads.union(other_ads))

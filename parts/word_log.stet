@@ -191,7 +191,7 @@ inline fn Draft.add_unknown(edit self, edit vocabulary: Vocabulary) {
 }
 
 // How many words ahead a slot is fetched.
-const lead = 128
+const fetch_ahead = 128
 
 simd fn Draft.look_up(edit self, vocabulary: Vocabulary) {
   claim @has_ads_of(old self) and @is_looked_up(vocabulary.keys, 0)
@@ -205,21 +205,21 @@ simd fn Draft.look_up(edit self, vocabulary: Vocabulary) {
   edit missed = @unknown[..]
 
   // Most words are in their home slots. The rest are put off, so that this loop needs no branch.
-  var homes = [Size(0); lead], missed_count = 0
-  for i, key in keys.first_items(lead) { homes[i] = known.home(key) }
+  var homes = [Size(0); fetch_ahead], missed_count = 0
+  for i, key in keys.first_items(fetch_ahead) { homes[i] = known.home(key) }
   for i, key in keys {
     invariant 0 <= missed_count <= i and every j in 0..missed_count { missed[j] < count }
     invariant every k in 0..i {
       vocabulary.keys.get(numbers[k]) == keys[k] or any j in 0..missed_count { missed[j] == k }
     }
 
-    (number, is_home) = known.peek(homes[i % lead], key)
+    (number, is_home) = known.peek(homes[i % fetch_ahead], key)
     numbers[i] = number
     missed[missed_count] = u32(i)
     missed_count += Int(not is_home)
-    if keys.get(i + lead) is some(later) {
-      homes[i % lead] = known.home(later)
-      known.prefetch(homes[i % lead])
+    if keys.get(i + fetch_ahead) is some(later) {
+      homes[i % fetch_ahead] = known.home(later)
+      known.prefetch(homes[i % fetch_ahead])
     }
   }
 
@@ -497,7 +497,7 @@ simd fn AdWords.count_batch(self, at: Size, edit uses: [u32]) {
   bytes = @slabs[batch.slab][..]
   count = Int(@starts[min((at + 1) * starts_per_batch, @starts.size) - 1])
   for i in 0..count {
-    if i + lead < count { uses.prefetch(batch.number(bytes, i + lead)) }
+    if i + fetch_ahead < count { uses.prefetch(batch.number(bytes, i + fetch_ahead)) }
     uses[batch.number(bytes, i)] += 1
   }
 }
@@ -539,7 +539,7 @@ pub simd fn AdWords.gather(self, positions: [u32]) -> (List<u32>, List<u16>) {
 
   // The ads are scattered through memory, so each of the two reads is started well ahead.
   pieces = List.filled_by(positions.size, i => {
-    if positions.get(i + lead) is some(later) { @starts.prefetch(start_at(later)) }
+    if positions.get(i + fetch_ahead) is some(later) { @starts.prefetch(start_at(later)) }
     @piece_at(positions[i])
   })
 

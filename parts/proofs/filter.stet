@@ -158,7 +158,7 @@ proof fn entries_are_numbers(
   count: Int,
 ) {
   require filter.lead is none,
-    are_apart(tasks, filter.ad_count),
+    have_own_spans(tasks, filter.ad_count),
     filter.are_picked(entries, pieces, tasks, count)
 
   spec end = start_of(pieces, count)

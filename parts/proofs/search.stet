@@ -25,7 +25,7 @@ spec fn is_in_rest(tasks: [Task], first: Size, number: u32) -> Bool {
 }
 
 spec fn Round.is_taken_from(self, frontier: Frontier) -> Bool {
-  are_apart(@tasks, frontier.tree.ads.size)
+  have_own_spans(@tasks, frontier.tree.ads.size)
     and (every square in @squares { square.is_in(frontier.tree) })
     and every number: u32 {
       not (is_in_tasks(@tasks, @tasks.size, number) and frontier.holds(number))

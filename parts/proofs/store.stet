@@ -11,8 +11,8 @@ spec fn share_out(segments: [Segment], rest: Catalog, all: Catalog) -> Bool {
   is_part_of(rest, all)
     and (every j, segment in segments {
       is_part_of(segment.ads, all)
-        and are_apart(segment.ads, rest)
-        and every i in 0..j { are_apart(segments[i].ads, segment.ads) }
+        and share_no_id(segment.ads, rest)
+        and every i in 0..j { share_no_id(segments[i].ads, segment.ads) }
     })
     and every id, _ in all {
       rest.has(id) or any segment in segments { segment.ads.has(id) }
@@ -65,7 +65,7 @@ proof fn answers_join(
   ads: Catalog,
   other_ads: Catalog,
 ) {
-  require are_apart(ads, other_ads), request.is_answered_by(hits, ads)
+  require share_no_id(ads, other_ads), request.is_answered_by(hits, ads)
   require request.to_improve(hits).is_answered_by(others, other_ads)
   require is_merge(merged, hits, others, request.count)
 
