@@ -8,16 +8,13 @@ part proofs/filter
 import ./ad_table { AdTable }
 import ./bits { bit_at }
 import ./catalog { Time }
+import ./checks { Check, keep, lacks_a_word, passes, sift }
 import ./columns { Column, is_picked, picks }
 import ./contents { Contents }
-import ./dense { DenseList }
 import ./lists { AdList, Word, WordLists, is_rank_of }
 import ./signatures { bits_per_word, is_exact, sets_bit, shared_bit }
 import ./span { Span }
 import ./sparse { SparseList }
-
-// A list that each candidate is looked up in.
-data Check { list: AdList, is_required: Bool }
 
 // The candidates are the entries of lead that the columns pick. With no lead, every ad is an entry.
 // density is the share of all ads that would match if the words were unrelated. Unless times is
@@ -25,7 +22,7 @@ data Check { list: AdList, is_required: Bool }
 pub type Filter {
   lead: SparseList?,
   columns: List<Column>,
-  checks: List<Check>,
+  pub readonly checks: List<Check>,
   times: [Time] = [],
   began: Time = 0,
   pub readonly density: F32,
@@ -44,10 +41,6 @@ pub spec fn Filter.accepts(self, number: u32) -> Bool {
 spec fn Filter.is_candidate(self, number: u32) -> Bool {
   lead = @lead else return is_picked(@columns, number)
   any entry, listed in lead.numbers { listed == number and is_picked(@columns, entry) }
-}
-
-spec fn passes(checks: [Check], number: u32) -> Bool {
-  every check in checks { check.list.has(number) == check.is_required }
 }
 
 // Returns none if a required word is in no ad at all.
@@ -321,17 +314,6 @@ pub fn Filter.prefetch_all(self) {
   }
 }
 
-// Whether a required word that isn't a column has no entries in a span.
-fn Filter.lacks_a_word(self, span: Span) -> Bool {
-  claim if result and span.end <= @ad_count {
-    every number in span.start..span.end { not passes(@checks, u32(number)) }
-  }
-
-  @checks.any(check => {
-    check.is_required and check.list is :sparse(list) and list.entries_in(span).size() == 0
-  })
-}
-
 // A span to scan. One that can be split is given up if it's crowded.
 pub data Task { span: Span, can_split: Bool }
 
@@ -393,7 +375,8 @@ pub simd fn Scanner.scan(
     proof entries_are_numbers(filter, @numbers, @pieces, tasks, progress.done)
   }
 
-  @sift(filter.checks, ads, filter.ad_count)
+  sift(filter.checks, edit @numbers, ads, filter.ad_count)
+  for number in @numbers { ads.prefetch(number) }
   if not filter.times.is_empty() { keep_in_place(edit @numbers, filter.times, filter.began) }
 
   progress
@@ -445,7 +428,7 @@ inline fn Scanner.pick(edit self, filter: Filter, tasks: [Task], limits: Limits)
 
     most = if task.can_split { start + limits.crowd } else { start + entries.size() }
     if filter.pick(entries, most, edit @numbers) is some(share) {
-      if not filter.lacks_a_word(task.span) {
+      if not lacks_a_word(filter.checks, task.span, proof_only(filter.ad_count)) {
         crowding = share * F32(entries.size()) / F32(task.span.size())
         return Progress { done: i, candidate_count: start, crowding }
       }
@@ -548,113 +531,6 @@ inline fn keep_inside(
   kept
 }
 
-// With this few candidates, waiting for memory takes longer than reading more than is needed.
-const few_candidates = 8
-
-// Keeps the numbers that are in each required word's list, and in no excluded one's.
-inline fn Scanner.sift(edit self, checks: [Check], ads: AdTable, ad_count: u32) {
-  proved require (every check in checks { check.list.is_of(ad_count) })
-    and every number in @numbers { number < ad_count }
-  proved require @numbers.all_distinct(number => number)
-
-  claim @numbers.all_distinct(number => number)
-  claim every number: u32 {
-    @numbers.has(number) == ((old @numbers).has(number) and passes(checks, number))
-  }
-
-  // Lookups usually rule the candidates out soon. If they don't, a query with thousands of excluded
-  // words would make thousands for each, so they stop once a merge would have been quicker.
-  var fetched = 0, lookups_left = merge_cost(checks, ad_count)
-  for i, check in checks {
-    if lookups_left < 0 and check.mergeable() is not none {
-      apply_merged(checks[i..], edit @numbers, ad_count)
-      break
-    }
-
-    lookups_left -= @numbers.size
-    if i == fetched {
-      fetched = if @numbers.size <= few_candidates { checks.size } else { i + 1 }
-      for next in checks[i..fetched] {
-        match next.list {
-          :dense(list) => for number in @numbers { list.prefetch(number) }
-          :sparse(list) => for number in @numbers { list.prefetch_bucket(number) }
-        }
-      }
-
-      if @numbers.size <= few_candidates {
-        for number in @numbers { ads.prefetch(number) }
-      }
-
-      for next in checks[i..fetched] {
-        if next.list is :sparse(list) {
-          for number in @numbers { list.prefetch_window(number) }
-        }
-      }
-    }
-
-    check.apply(edit @numbers, proof_only(ad_count))
-  }
-
-  for number in @numbers { ads.prefetch(number) }
-}
-
-// The list of an excluded word, unless it's a bitmap already.
-inline fn Check.mergeable(self) -> SparseList? {
-  from self
-
-  if not @is_required and @list is :sparse(list) { list } else { none }
-}
-
-// About how many lookups take as long as a merge, which clears a bitmap and reads every entry.
-inline fn merge_cost(checks: [Check], ad_count: u32) -> Int {
-  Int(ad_count) / 64 + checks.sum(check => Int(check.mergeable()?.count else 0))
-}
-
-// Applies some checks, with those that can be merged as one bitmap.
-fn apply_merged(checks: [Check], edit numbers: List<u32>, ad_count: u32) {
-  proved require (every check in checks { check.list.is_of(ad_count) })
-    and every number in numbers { number < ad_count }
-  proved require numbers.all_distinct(number => number)
-
-  claim numbers.all_distinct(number => number)
-  claim every number: u32 {
-    numbers.has(number) == ((old numbers).has(number) and passes(checks, number))
-  }
-
-  var excluded = List.filled(DenseList.size_for(ad_count), u8(0))
-  for i, check in checks {
-    invariant numbers.all_distinct(number => number)
-      and every number in numbers { number < ad_count }
-    invariant every number: u32 {
-      (numbers.has(number) and not bit_at(excluded, number))
-        == ((old numbers).has(number) and passes(checks[..i], number))
-    }
-
-    match check.mergeable() {
-      some(list) => DenseList.add(edit excluded, list.decoded())
-      none => check.apply(edit numbers, proof_only(ad_count))
-    }
-  }
-
-  merged = DenseList(excluded)
-  keep(edit numbers, number => not merged.has(number))
-}
-
-inline fn Check.apply(self, edit numbers: List<u32>, ad_count: ProofOnly<Size>) {
-  proved require @list.is_of(ad_count) and every number in numbers { number < ad_count }
-
-  claim numbers == (old numbers).filter(number => @list.has(number) == @is_required)
-
-  is_required = @is_required
-  match @list {
-    :dense(list) => keep(edit numbers, number => list.has(number) == is_required)
-    :sparse(stored) => {
-      list = copy stored
-      keep(edit numbers, number => list.has(number) == is_required)
-    }
-  }
-}
-
 // Keeps the numbers of the ads that were in place when a search began.
 fn keep_in_place(edit numbers: List<u32>, times: [Time], began: Time) {
   proved require numbers.all_distinct(number => number)
@@ -666,22 +542,4 @@ fn keep_in_place(edit numbers: List<u32>, times: [Time], began: Time) {
   }
 
   keep(edit numbers, number => times[number] <= began)
-}
-
-// This is `retain` without a branch, which the processor would often guess wrong.
-inline fn keep(edit numbers: List<u32>, is_wanted: fn(u32) -> Bool) {
-  claim numbers == (old numbers).filter(is_wanted)
-
-  var kept = 0
-  edit all = numbers[..]
-  for i in 0..all.size {
-    invariant 0 <= kept <= i and all[..kept] == (old numbers)[..i].filter(is_wanted)
-    invariant every later in i..all.size { all[later] == (old numbers)[later] }
-
-    number = all[i]
-    all[kept] = number
-    kept += Int(is_wanted(number))
-  }
-
-  numbers.truncate(kept)
 }

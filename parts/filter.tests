@@ -1,39 +1,6 @@
 import ./dense { DenseList }
-import ./samples { lists_of }
 import ./sparse { padding }
-
-const ad_count = 400
-
-// The first three are dense, and the rest are sparse. local is only in one part of the map.
-type Term = even | third | upper | seventeenth | nineteenth | local | unknown
-
-fn has_word(number: Int, word: Term) -> Bool {
-  match word {
-    :even => number % 2 == 0
-    :third => number % 3 == 0
-    :upper => number >= 200
-    :seventeenth => number % 17 == 0
-    :nineteenth => number % 19 == 0
-    :local => 310 <= number < 330
-    :unknown => false
-  }
-}
-
-fn filter_of(lists: WordLists, words: [Term], without: [Term]) -> Filter? {
-  from lists
-
-  Filter(lists, words.map(word => word.name), without.map(word => word.name))
-}
-
-fn numbers_where(is_wanted: fn(Int) -> Bool) -> List<u32> {
-  List.filled_by(ad_count, i => u32(i)).filter(number => is_wanted(number))
-}
-
-fn sample_lists() -> WordLists {
-  lists_of(ad_count, number => {
-    Term.all.filter(word => has_word(number, word)).map(word => "{word.name}")
-  })
-}
+import ./terms { Term, ad_count, filter_of, has_word, numbers_where, sample_lists }
 
 const no_ads = AdTable([], [])
 
@@ -77,17 +44,8 @@ test "every pair of words, required and excluded" {
   }
 }
 
-test "merged checks keep the same ads as separate ones" (words: List<Term>, without: List<Term>) {
-  lists = sample_lists()
-  filter = filter_of(lists, words.first_items(2), without) else return
-  var merged = numbers_where(_ => true), separate = numbers_where(_ => true)
-  apply_merged(filter.checks, edit merged, ad_count)
-  for check in filter.checks { check.apply(edit separate, proof_only(ad_count)) }
-  expect merged == separate
-}
-
-fn Check.size(self) -> Size {
-  match @list {
+fn size_of(check: Check) -> Size {
+  match check.list {
     :dense(list) => numbers_where(number => list.has(u32(number))).size
     :sparse(list) => list.count
   }
@@ -95,7 +53,7 @@ fn Check.size(self) -> Size {
 
 // The sizes of the lists that a candidate is looked up in, in the order that they're asked.
 fn Filter.check_sizes(self, is_required: Bool) -> List<Size> {
-  @checks.filter(check => check.is_required == is_required).map(check => check.size())
+  @checks.filter(check => check.is_required == is_required).map(check => size_of(check))
 }
 
 // What decides how long a search takes.
