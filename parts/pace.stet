@@ -1,8 +1,8 @@
 // Guesses how much of the map a search should take at a time. These guesses only decide how long it
 // takes, and never what it finds. The numbers were timed, and none of them is delicate.
 
-import ./filter { Limits }
 import ./frontier { Square }
+import ./scanner { Limits }
 
 // count is how many hits are wanted. trust scales every square's density, and falls when a round
 // finds less than was expected. matched and wasted count the candidates so far that did and didn't

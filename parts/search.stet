@@ -5,11 +5,14 @@
 
 part proofs/search
 
-import ./filter { Filter, Progress, Scanner, Task, have_own_spans, is_in_tasks }
+import ./filter { Filter }
 import ./frontier { Frontier, Square }
 import ./origin { Origin }
 import ./pace { Pace }
 import ./rank { Rank }
+import ./scanner {
+  Progress, Scanner, Task, have_own_spans, is_in_tasks, prefetch_all, prefetch_span,
+}
 import ./shortlist { Hit, Shortlist, hit_of, is_accounted_for, is_in_order }
 import ./squares { SquareTree }
 
@@ -44,7 +47,7 @@ pub simd fn nearest(
   var pace = Pace(count), round = Round(), scanner = Scanner()
   map = frontier.whole_map(filter.density)
   if pace.expected_in(map) <= pace.per_map() {
-    filter.prefetch_all()
+    prefetch_all(filter)
     round.add(map, filter)
   } else {
     frontier.open(0, filter.density)
@@ -104,7 +107,7 @@ inline fn Round.add(edit self, square: Square, filter: Filter) {
       == (is_in_tasks(old @tasks, old @tasks.size, number) or square.span.has(number))
   }
 
-  filter.prefetch(square.span)
+  prefetch_span(filter, square.span)
   @squares.push(square)
   @tasks.push(Task { span: square.span, can_split: square.below is not none })
 }
