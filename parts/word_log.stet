@@ -9,30 +9,10 @@ import masks
 import parallel
 import sorted/numbers { sort_u32s }
 import ./bits { lowest_bit }
-import ./keys { Key, KeyTable, Spellings, are_keys, no_key }
+import ./drafts { Draft, Vocabulary, ads_per_batch, are_filled, are_keys_of, part_of, window_size }
+import ./keys { Key, Spellings, are_keys }
 
-const ads_per_batch = 1024
-const drafts_per_round = 32
-
-// A batch of ads as they were added. ends says where each ad's keys end, and any past the last
-// are left from an earlier round. Once they've been looked up, numbers has their words' numbers,
-// apart from those at the positions in unknown.
-type Draft {
-  ends: List<u32> = [],
-  keys: List<Key> = [],
-  numbers: List<u32> = [],
-  unknown: List<u32> = [],
-}
-  claim every j, end in @ends {
-    end <= @keys.size and every i in 0..j { @ends[i] <= end }
-  }
-  claim every end in @ends {
-    every at in 0..end { @keys.get(at) is some(key) and key.high != 0 }
-  }
-
-fn Draft.key_count(self) -> Size { @ends.last() else 0 }
-
-type NumberSize = Int where 1 <= it <= 4
+pub type NumberSize = Int where 1 <= it <= 4
 
 // A settled batch's words are numbers of number_size bytes, which begin at offset in a slab.
 data Batch { slab: u32, offset: Size, number_size: NumberSize }
@@ -57,18 +37,19 @@ pub type AdWords {
       and batch.holds(@slabs[batch.slab], @batch_ends[at], at, @starts, @all)
   }
 
+pub fn AdWords.new() -> AdWords {
+  claim result.all.size == 0 and result.is_at_round_end()
+
+  AdWords {}
+}
+
 const starts_per_batch = ads_per_batch + 1
 
 // Slabs double until they're about this large. They then get huge pages, and go back to the system
 // as soon as they're freed.
 const usual_slab_size = 64 << 20
 
-// Words are numbered in the order that they were first used.
-type Vocabulary { keys: List<Key>, numbers: KeyTable<u32> }
-  claim every number, key in @keys {
-    @numbers.entries.get(key) is some(found) and found == number and key.high != 0
-  }
-  claim every key, number in @numbers.entries { @keys.get(number) == key }
+const drafts_per_round = 32
 
 // One ad's words, as they were given.
 pub data Wording { words: List<Text> }
@@ -99,12 +80,11 @@ pub type WordLog {
 pub fn WordLog.new() -> WordLog {
   claim result.ads.size == 0
 
-  vocabulary = Vocabulary { keys: [], numbers: KeyTable(0, 0) }
   WordLog {
     spellings: Spellings(),
-    vocabulary,
-    settled: AdWords {},
-    drafts: [Draft {}],
+    vocabulary: Vocabulary(),
+    settled: AdWords(),
+    drafts: [Draft()],
     filling: 0,
   }
 }
@@ -126,23 +106,8 @@ pub fn WordLog.add(edit self, words: [Str]) {
     settle(edit @drafts, edit @vocabulary, edit @settled, @keyed)
     @filling = 0
   } else if @filling == @drafts.size {
-    @drafts.push(Draft {})
+    @drafts.push(Draft())
   }
-}
-
-inline fn Draft.add(edit self, words: [Str], edit spellings: Spellings) {
-  claim @ends.size == old @ends.size + 1 and spellings.keeps_keys_of(old spellings)
-  claim every ad in 0..old @ends.size { @keys_of(ad) == (old self).keys_of(ad) }
-  claim are_keys_of(Wording { words }, @keys_of(old @ends.size), spellings)
-
-  (start, end) = (@key_count(), @key_count() + words.size)
-  @keys.grow_to(end, no_key)
-  edit keys = @keys[start..end]
-
-  // Other cores read this memory last, so it takes a while to get it back.
-  for at in 256..272 by 4 { keys.prefetch(at) }
-  spellings.add(words, edit keys)
-  @ends.push(u32(end))
 }
 
 // Turns the drafts into batches, and empties them.
@@ -172,80 +137,10 @@ fn settle(
   spec added = range_list(0, keyed.size - first).map(ad => numbers_in(drafts, ad))
   proof drafts_are_numbered(drafts, keyed, first, vocabulary.keys, added)
   settled.add(drafts, number_size, proof_only(added))
-  for edit draft in drafts { draft.ends.clear() }
+  for edit draft in drafts { draft.clear() }
 }
 
-// Numbers the words that weren't known when the draft was looked up.
-inline fn Draft.add_unknown(edit self, edit vocabulary: Vocabulary) {
-  proved require @is_looked_up(vocabulary.keys, 0)
-
-  claim @has_ads_of(old self) and @is_numbered(vocabulary.keys)
-  claim (old vocabulary.keys).is_prefix_of(vocabulary.keys)
-
-  for i, at in @unknown {
-    invariant @is_looked_up(vocabulary.keys, i)
-
-    if @unknown.get(i + 8) is some(later) { vocabulary.numbers.prefetch_run(@keys[later]) }
-    @numbers[at] = vocabulary.add(@keys[at])
-  }
-}
-
-// How many words ahead a slot is fetched.
-const fetch_ahead = 128
-
-simd fn Draft.look_up(edit self, vocabulary: Vocabulary) {
-  claim @has_ads_of(old self) and @is_looked_up(vocabulary.keys, 0)
-
-  known = vocabulary.numbers
-  count = @key_count()
-  @numbers.grow_to(count + window_size, 0)
-  @unknown.grow_to(count, 0)
-  keys = @keys[..count]
-  edit numbers = @numbers[..keys.size]
-  edit missed = @unknown[..]
-
-  // Most words are in their home slots. The rest are put off, so that this loop needs no branch.
-  var homes = [Size(0); fetch_ahead], missed_count = 0
-  for i, key in keys.first_items(fetch_ahead) { homes[i] = known.home(key) }
-  for i, key in keys {
-    invariant 0 <= missed_count <= i and every j in 0..missed_count { missed[j] < count }
-    invariant every k in 0..i {
-      vocabulary.keys.get(numbers[k]) == keys[k] or any j in 0..missed_count { missed[j] == k }
-    }
-
-    (number, is_home) = known.peek(homes[i % fetch_ahead], key)
-    numbers[i] = number
-    missed[missed_count] = u32(i)
-    missed_count += Int(not is_home)
-    if keys.get(i + fetch_ahead) is some(later) {
-      homes[i % fetch_ahead] = known.home(later)
-      known.prefetch(homes[i % fetch_ahead])
-    }
-  }
-
-  var unknown_count = 0
-  for i in 0..missed_count {
-    invariant 0 <= unknown_count <= i and every j in 0..missed_count { missed[j] < count }
-    invariant every k in 0..count {
-      vocabulary.keys.get(numbers[k]) == keys[k]
-        or (any j in 0..unknown_count { missed[j] == k })
-        or any j in i..missed_count { missed[j] == k }
-    }
-
-    if i + 24 < missed_count { known.prefetch_run(keys[missed[i + 24]]) }
-    at = missed[i]
-    if known.get(keys[at]) is some(number) {
-      numbers[at] = number
-    } else {
-      missed[unknown_count] = at
-      unknown_count += 1
-    }
-  }
-
-  @unknown.truncate(unknown_count)
-}
-
-fn AdWords.add(
+pub fn AdWords.add(
   edit self,
   drafts: [Draft],
   number_size: NumberSize,
@@ -322,7 +217,7 @@ fn pack_all(
     every j in 0..k { bounds[j] <= bounds[k] }
   }
 
-  proved require every draft in drafts { draft.fits(number_size) }
+  proved require every draft in drafts { fits(draft, number_size) }
 
   claim result.size == drafts.size
   claim every at in 0..min(bounds[0], slab.size) { slab[at] == (old slab)[at] }
@@ -332,7 +227,7 @@ fn pack_all(
   }
 
   parallel.map_parts(edit slab, bounds, (i, edit part) => {
-    drafts[i].pack(number_size, edit part)
+    pack(drafts[i], number_size, edit part)
   })
 }
 
@@ -344,29 +239,26 @@ fn new_slab(size: Size) -> List<u8> {
   slab
 }
 
-// An ad with up to this many words is checked for repeats by comparing each with all of them.
-const window_size = 32
-
 // Writes the ads' numbers without their repeats, and returns the starts.
-simd fn Draft.pack(self, number_size: NumberSize, edit bytes: [u8]) -> List<u32> {
-  proved require @fits(number_size)
+simd fn pack(draft: Draft, number_size: NumberSize, edit bytes: [u8]) -> List<u32> {
+  proved require fits(draft, number_size)
 
-  claim is_packed(bytes, number_size, result, @all_numbers())
+  claim is_packed(bytes, number_size, result, draft.all_numbers())
 
   var starts = List<u32>()
   var start: u32 = 0, count: Size = 0
-  starts.reserve_exact(@ends.size + 1)
+  starts.reserve_exact(draft.ends.size + 1)
   starts.push(0)
-  for ad, end in @ends {
-    invariant start == @start_of(ad) and starts.size == ad + 1 and starts[ad] == count
+  for ad, end in draft.ends {
+    invariant start == draft.start_of(ad) and starts.size == ad + 1 and starts[ad] == count
     invariant every k in 0..ad {
-      spell_once(bytes, number_size, starts[k], starts[k + 1], @numbers_of(k))
+      spell_once(bytes, number_size, starts[k], starts[k + 1], draft.numbers_of(k))
     }
 
     count = if end - start <= window_size {
-      pack_few(@numbers[start..][..window_size], end - start, number_size, count, edit bytes)
+      pack_few(draft.numbers[start..][..window_size], end - start, number_size, count, edit bytes)
     } else {
-      pack_many(@numbers[start..end], number_size, count, edit bytes)
+      pack_many(draft.numbers[start..end], number_size, count, edit bytes)
     }
 
     starts.push(u32(count))
@@ -435,23 +327,6 @@ inline fn put_number(edit bytes: [u8], size: NumberSize, at: Size, number: u32) 
   bytes.store_le32(at * size, number)
 }
 
-fn Vocabulary.add(edit self, key: Key) -> u32 {
-  proved require key.high != 0
-
-  claim @keys.get(result) == key and (old @keys).is_prefix_of(@keys)
-
-  if @numbers.get(key) is some(number) { return number }
-  if 3 * @keys.size >= 2 * @numbers.home_count {
-    // Common words tend to come first, so in this order they stay in their home slots.
-    @numbers = KeyTable.of(@keys, max(2 * @numbers.home_count, 64), 0, number => u32(number))
-  }
-
-  number = u32(@keys.size)
-  @keys.push(key)
-  @numbers.add(key, number)
-  number
-}
-
 // keys has the key for each word's number.
 pub data Logged { words: AdWords, keys: List<Key>, spellings: Spellings }
 
@@ -474,8 +349,11 @@ pub fn WordLog.finish(take self) -> Logged {
   WordLog { spellings, vocabulary, settled, drafts, filling, keyed, .. } = take self
   var last = drafts, words = settled, known = vocabulary
   settle(edit last[..filling + 1], edit known, edit words, keyed)
-  Logged { words, keys: take known.keys, spellings }
+  Logged { words, keys: known.into_keys(), spellings }
 }
+
+// How many words or ads ahead a count or a start is fetched.
+const fetch_ahead = 128
 
 // Returns how many ads use each word.
 pub fn AdWords.count_uses(self, word_count: Size) -> List<u32> {

@@ -2,13 +2,9 @@
 
 part of word_log
 
-spec fn are_keys_of(ad: Wording, keys: [Key], spellings: Spellings) -> Bool {
-  keys.size == ad.words.size and every i, word in ad.words { spellings.get(word) == keys[i] }
-}
-
 spec fn are_keyed(ads: [Wording], keyed: [List<Key>], spellings: Spellings) -> Bool {
   keyed.size == ads.size
-    and every position, ad in ads { are_keys_of(ad, keyed[position], spellings) }
+    and every position, ad in ads { are_keys_of(ad.words, keyed[position], spellings) }
 }
 
 spec fn stand_for(numbers: [u32], keys: [Key], known: [Key]) -> Bool {
@@ -22,56 +18,12 @@ spec fn are_numbered(numbered: [List<u32>], keyed: [List<Key>], known: [Key]) ->
     and every position, numbers in numbered { stand_for(numbers, keyed[position], known) }
 }
 
-// Drafts
-
-spec fn Draft.start_of(self, ad: Int) -> Int { @ends.get(ad - 1) else 0 }
-
-spec fn Draft.used_count(self) -> Int { @start_of(@ends.size) }
-
-spec fn part_of<T: Exact>(items: [T], start: Int, end: Int) -> [T] {
-  if 0 <= start <= end <= items.size { items[start..end] } else { [] }
-}
-
-spec fn Draft.keys_of(self, ad: Int) -> [Key] { part_of(@keys, @start_of(ad), @start_of(ad + 1)) }
-
-spec fn Draft.numbers_of(self, ad: Int) -> [u32] {
-  part_of(@numbers, @start_of(ad), @start_of(ad + 1))
-}
-
-spec fn Draft.all_numbers(self) -> List<List<u32>> {
-  range_list(0, @ends.size).map(ad => @numbers_of(ad))
-}
-
-spec fn Draft.has_ads_of(self, other: Draft) -> Bool { @ends == other.ends and @keys == other.keys }
-
-// Whether each word has its number, or else is among the unknown ones from some index on.
-spec fn Draft.is_looked_up(self, known: [Key], first: Int) -> Bool {
-  @used_count() <= min(@numbers.size, @keys.size)
-    and (every at in @unknown { at < @used_count() })
-    and every at in 0..@used_count() {
-      known.get(@numbers[at]) == @keys[at]
-        or any j in max(first, 0)..@unknown.size { @unknown[j] == at }
-    }
-}
-
-spec fn Draft.is_numbered(self, known: [Key]) -> Bool {
-  @used_count() <= min(@numbers.size, @keys.size)
-    and every at in 0..@used_count() { known.get(@numbers[at]) == @keys[at] }
-}
-
 spec fn all_fit(numbers: [u32], size: NumberSize) -> Bool {
   every number in numbers { number < 1 << (8 * size) }
 }
 
-spec fn Draft.fits(self, size: NumberSize) -> Bool {
-  @used_count() <= @numbers.size and all_fit(@numbers[..@used_count()], size)
-}
-
-// Whether drafts have count ads in all, and only the last may have room for more.
-spec fn are_filled(drafts: [Draft], count: Int) -> Bool {
-  drafts.size >= 1 and count <= drafts.size * ads_per_batch and every at, draft in drafts {
-    draft.ends.size == min(count - at * ads_per_batch, ads_per_batch)
-  }
+spec fn fits(draft: Draft, size: NumberSize) -> Bool {
+  draft.used_count() <= draft.numbers.size and all_fit(draft.numbers[..draft.used_count()], size)
 }
 
 // Whether drafts have the keys of the ads from some position on.
@@ -90,7 +42,7 @@ spec fn numbers_in(drafts: [Draft], ad: Int) -> [u32] {
 
 spec fn are_ready(drafts: [Draft], added: [List<u32>], size: NumberSize) -> Bool {
   are_filled(drafts, added.size) and every at, draft in drafts {
-    draft.fits(size) and draft.all_numbers() == batch_ads_of(added, at)
+    fits(draft, size) and draft.all_numbers() == batch_ads_of(added, at)
   }
 }
 
