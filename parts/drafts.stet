@@ -44,8 +44,8 @@ pub inline fn Draft.clear(edit self) {
 // A cache line has room for this many keys.
 const keys_per_line = 4
 
-// Adding an ad fetches the room for the keys of one that's about twenty ads later. Four lines are
-// enough for most ads, so no line is left out.
+// Adding an ad fetches room for later keys. It looks about twenty usual ads ahead, so that the room
+// arrives in time, and takes four lines, which is about as much as one such ad fills.
 const room_ahead = 256
 const room_size = 4 * keys_per_line
 

@@ -1,4 +1,5 @@
-import ./word_log { AdWords, NumberSize }
+import ./ad_words { AdWords }
+import ./packing { NumberSize }
 
 // This makes its draft by hand. test/many_words.stet has a vocabulary that needs the fourth
 // byte.

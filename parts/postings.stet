@@ -9,9 +9,9 @@ part proofs/postings
 
 import parallel
 import sorted/numbers { sort_u64s }
+import ./ad_words { AdWords, are_gathered }
 import ./contents { Contents, is_rising }
 import ./signatures { adding_a_word, has_bits_of, is_mask_of, mask_of }
-import ./word_log { AdWords, are_gathered }
 
 const ads_per_chunk = 1 << 14
 pub const groups_per_tier = 32

@@ -1,3 +1,5 @@
+import ./drafts { window_size }
+
 fn expect_reads_back(ads: [List<Text>]) {
   var log = WordLog()
   for words in ads { log.add(words.map(word => word[..])) }
