@@ -20,7 +20,7 @@ In a server that's set up as README.md shows:
 11. A change that's accepted is made once or refused, in the order accepted, and I can learn which, and why.
 12. Once a change is reported made, every new search sees it, and a sold ad never comes back unless it's posted again.
 13. No change, however much upkeep it brings on, ends or stalls the server, or has a request stopped by its limits.
-14. On four cores, with ten million ads of 30 words or of bench/country.stet's, no search waits more than 0.25 s, and changes that bring on no merge average under 1 ms.
+14. On four cores, with ten million ads of 30 words or of bench/common/country.stet's, no search waits more than 0.25 s, and changes that bring on no merge average under 1 ms.
 
 ## Other rules
 - The same point given twice finds what it does alone, but counts as two points for a cursor.

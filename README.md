@@ -391,7 +391,7 @@ bench/two_points.stet times bench/load.stet's kind of searches on its ten millio
 | Another searcher's home, usually in another town | 5.0 µs | 1.13 times |
 | Anywhere on the grid | 4.5 µs | 1.02 times |
 
-bench/main.stet times single kinds of search, on ten million ads of ten words each. These are the median times for a page of 20:
+bench/search_kinds.stet times single kinds of search, on ten million ads of ten words each. These are the median times for a page of 20:
 
 | Search | Time |
 |-|-:|

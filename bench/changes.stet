@@ -2,8 +2,8 @@
 // numbers of ads and of changes, or else ten million and a million. Making up the ads isn't timed.
 import nearads { Cursor, Index, Query }
 import parallel
-import ./country { Country }
-import ./trade { change_at, count_arguments, index_of }
+import ./common/country { Country }
+import ./common/trade { change_at, count_arguments, index_of }
 
 const page_size = 20
 const stage_count = 100

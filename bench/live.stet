@@ -3,8 +3,8 @@
 // enough to have every ad built again.
 import cores
 import nearads { Index, Query }
-import ./country { Country }
-import ./trade { Change, change_at, count_arguments, index_of }
+import ./common/country { Country }
+import ./common/trade { Change, change_at, count_arguments, index_of }
 
 locked port Ads = Index { search, post, edit, remove }
 locked port Market = Hours { is_open, close }

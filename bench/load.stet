@@ -1,8 +1,8 @@
-// Times a whole country's load. The arguments are the numbers of ads and of searches, or else ten
-// million and a million. Making up the ads and the searches isn't timed.
+// The main benchmark, which times a whole country's load. The arguments are the numbers of ads and
+// of searches, or else ten million and a million. Making up the ads and the searches isn't timed.
 import nearads { Builder, Cursor, Index, Query }
 import parallel
-import ./country { Country, Visit }
+import ./common/country { Country, Visit }
 
 const page_size = 20
 const batch_size = 20_000

@@ -1,9 +1,9 @@
 // Times a full merge of one kind of ads. The arguments are the number of ads, and either "country"
-// for the other benchmarks' ads, "numbered" for those with a reference number each, or how many
-// words each ad has.
-import ./country { Country, TextAd }
-import ./trade { index_from }
-import ./wordy { wordy_ad }
+// for the country's ads, "numbered" for those with a reference number each, or how many words each
+// ad has.
+import ./common/country { Country, TextAd }
+import ./common/trade { index_from }
+import ./common/wordy { wordy_ad }
 
 const usage = "the arguments are the number of ads, and country, numbered or a number of words"
 

@@ -9,9 +9,9 @@ import tasks
 import tls
 import web
 import ../demo/server { Ad, Found, Outcome, Receipt }
-import ./country { Country, TextAd }
-import ./trade { Change, index_from }
-import ./wordy { wordy_ad }
+import ./common/country { Country, TextAd }
+import ./common/trade { Change, index_from }
+import ./common/wordy { wordy_ad }
 
 // This many connections are likely to reach each of the server's cores.
 const visitor_count = 16

@@ -3,9 +3,9 @@
 import nearads { Cursor, Index, Point, Query }
 import parallel
 import random
-import ./country { Country }
-import ./market { ad_count_argument }
-import ./trade { index_of }
+import ./common/country { Country }
+import ./common/market { ad_count_argument }
+import ./common/trade { index_of }
 
 const page_size = 20
 const round_count = 10

@@ -1,7 +1,7 @@
 // Searches 300 million ads, which takes about 10 GB. The argument is another number of ads. The
 // gate doesn't run this, so build and run it after a change to how ads are numbered or stored.
 import nearads { Builder, Cursor, Index, Point, Query }
-import ../bench/market { ad_count_argument }
+import ../bench/common/market { ad_count_argument }
 
 // The ads fill the grid's rows in order of id, and each has the words whose steps divide its id.
 const row_size = 20_000

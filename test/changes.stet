@@ -2,8 +2,8 @@
 // speed. The arguments are the numbers of ads and of changes, or else 400,000 and 300,000.
 import nearads { Builder, Cursor, Hit, Index, Query }
 import parallel
-import ../bench/country { Country, TextAd, Visit }
-import ../bench/trade { change_at, count_arguments, index_of }
+import ../bench/common/country { Country, TextAd, Visit }
+import ../bench/common/trade { change_at, count_arguments, index_of }
 
 const stage_count = 3
 const visit_count = 3000

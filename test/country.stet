@@ -1,7 +1,7 @@
-// Compares the ticket's kind of searches with a plain scan, several at a time on the one index.
+// Compares the country's searches with a plain scan, several at a time on the one index.
 import nearads { Builder, Cursor, Index, Query }
 import parallel
-import ../bench/country { Country, TextAd, Visit }
+import ../bench/common/country { Country, TextAd, Visit }
 
 const ad_count = 300_000
 const visit_count = 1500

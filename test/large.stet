@@ -2,7 +2,7 @@
 // ads, of a million or more, or else two million.
 import nearads { Cursor, Index, Point, Query }
 import random
-import ../bench/market { Market, Search, ad_count_argument }
+import ../bench/common/market { Market, Search, ad_count_argument }
 
 // The squared distance and id of every matching ad, in order.
 fn plain_search(market: Market, query: Query) -> List<(Int, Int)> {

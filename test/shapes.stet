@@ -4,6 +4,7 @@
 import math { tau }
 import nearads { Builder, Cursor, Hit, Index, Point, Query }
 import random
+import ../bench/common/draws { whole }
 
 const edge = 0x7fff_ffff
 const middle = 1 << 30
@@ -16,8 +17,6 @@ type Wording = zipf | even | together | local
 
 // An ad's words are positions in a vocabulary.
 data PlainAd { id: Int, at: Point, words: List<Int> }
-
-fn whole(number: F64) -> Int { number.to_int() else panic("the numbers are finite") }
 
 // A number below end, which is as likely to have one count of digits as another.
 fn skewed(edit rng: random.Rng, end: Int) -> Int {

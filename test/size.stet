@@ -1,7 +1,7 @@
-// Fails if the lists for the benchmark's ten million ads grow past what README.md says they take.
+// Fails if the lists for the country's ten million ads grow past what README.md says they take.
 import nearads { Builder }
 import parallel
-import ../bench/country { Country }
+import ../bench/common/country { Country }
 
 const ad_count = 10_000_000
 const batch_size = 20_000

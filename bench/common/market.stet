@@ -1,6 +1,9 @@
-// Makes up a country's ads, for the benchmark and the test at full size.
+// Makes up ads whose words are named for how common they are, and ten kinds of search that ask for
+// them. Unlike country.stet, this lets a program time one kind of search by itself, and it keeps
+// every ad in a small record, so that a plain scan can go through millions.
 import nearads { Builder, Index, Point, Query }
 import random
+import ./draws { whole, zipf }
 
 const city_count = 500
 const common_word_count = 1_000_000
@@ -37,12 +40,8 @@ pub fn Market.new(ad_count: Size) -> Market {
   Market { vocabulary, ads }
 }
 
-fn zipf(edit rng: random.Rng, count: Size) -> Size {
-  (F64(count + 1).pow(rng.float()).to_int() else panic("a power of a count is finite")) - 1
-}
-
 fn scatter(edit rng: random.Rng, center: Int, spread: F64) -> i32 {
-  i32(center + ((spread * rng.normal()).to_int() else panic("a normal sample is finite")))
+  i32(center + whole(spread * rng.normal()))
 }
 
 pub fn Market.index(self) -> Index {

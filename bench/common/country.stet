@@ -1,7 +1,10 @@
-// Makes up a country, with its ads and searches. Each ad follows from its id alone, so the ads
-// needn't be kept, and a benchmark's memory is nearly all the package's.
+// Makes up a country with lifelike ads and searches, for the benchmarks that time a whole load.
+// Each ad follows from its id alone, so the ads needn't be kept, and a program's memory is nearly
+// all the package's. Its words are random letters, so to search for a word by name, use
+// market.stet.
 import nearads { Point }
 import random
+import ./draws { whole, zipf }
 
 const town_count = 500
 const general_word_count = 900_000
@@ -103,10 +106,4 @@ fn around(edit rng: random.Rng, center: Point, spread: F64) -> Point {
     x: i32(center.x + whole(spread * rng.normal())),
     y: i32(center.y + whole(spread * rng.normal())),
   }
-}
-
-fn zipf(edit rng: random.Rng, count: Size) -> Size { whole(F64(count + 1).pow(rng.float())) - 1 }
-
-fn whole(number: F64) -> Int {
-  number.to_int() else panic("the country's numbers are finite")
 }

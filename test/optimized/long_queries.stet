@@ -1,4 +1,5 @@
-// Times searches that exclude thousands of different words, against a plain scan of every ad.
+// Fails if a search that excludes thousands of different words differs from a plain scan of every
+// ad, or takes far longer. test/long_queries.sh builds and runs this.
 import nearads { Builder, Index, Point, Query }
 import random
 

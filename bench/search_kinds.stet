@@ -1,7 +1,8 @@
-// Times building and searching an index. The argument is the number of ads, or else ten million.
+// Times each of the market's kinds of search by itself. The argument is the number of ads, or else
+// ten million.
 import nearads { Cursor, Index, Point }
 import random
-import ./market { Market, Search, ad_count_argument }
+import ./common/market { Market, Search, ad_count_argument }
 
 const page_size = 20
 
