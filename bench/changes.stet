@@ -2,8 +2,9 @@
 // numbers of ads and of changes, or else ten million and a million. Making up the ads isn't timed.
 import nearads { Cursor, Index, Query }
 import parallel
+import ./common/arguments { Arguments }
 import ./common/country { Country }
-import ./common/trade { change_at, count_arguments, index_of }
+import ./common/trade { change_at, index_of }
 
 const page_size = 20
 const stage_count = 100
@@ -29,7 +30,9 @@ fn time_per_page(index: Index, country: Country, stage: Int) -> F64 {
 }
 
 fn main() {
-  (ad_count, change_count) = count_arguments(10_000_000, 1_000_000)
+  arguments = Arguments(["ads", "changes"])
+  ad_count = arguments.count("ads", default: 10_000_000)
+  change_count = arguments.count("changes", default: 1_000_000)
   country = Country(ad_count)
   var index = index_of(country)
   fresh = List.filled_by(5, i => time_per_page(index, country, stage_count + i)).sorted()[2]

@@ -3,8 +3,9 @@
 // enough to have every ad built again.
 import cores
 import nearads { Index, Query }
+import ./common/arguments { Arguments }
 import ./common/country { Country }
-import ./common/trade { Change, change_at, count_arguments, index_of }
+import ./common/trade { Change, change_at, index_of }
 
 locked port Ads = Index { search, post, edit, remove }
 locked port Market = Hours { is_open, close }
@@ -45,7 +46,9 @@ fn search(country: Country) {
 }
 
 fn main() {
-  (ad_count, change_count) = count_arguments(10_000_000, 2_000_000)
+  arguments = Arguments(["ads", "changes"])
+  ad_count = arguments.count("ads", default: 10_000_000)
+  change_count = arguments.count("changes", default: 2_000_000)
   country = Country(ad_count)
   with Ads = index_of(country), Market = Hours {} {
     cores.each(3, core => if core == 0 { trade(country, change_count) } else { search(country) })

@@ -2,6 +2,7 @@
 // of searches, or else ten million and a million. Making up the ads and the searches isn't timed.
 import nearads { Builder, Cursor, Index, Query }
 import parallel
+import ./common/arguments { Arguments }
 import ./common/country { Country, Visit }
 
 const page_size = 20
@@ -55,12 +56,9 @@ fn Tally.browse(edit self, index: Index, visit: Visit) {
 }
 
 fn main() {
-  (ad_count, search_count) = match Env.args() {
-    [] => (10_000_000, 1_000_000)
-    [ads, searches] if ads.to_int() is some(a) and a >= 1 and searches.to_int() is some(s) => (a, s)
-    else => panic("the arguments are the numbers of ads and of searches")
-  }
-
+  arguments = Arguments(["ads", "searches"])
+  ad_count = arguments.count("ads", default: 10_000_000)
+  search_count = arguments.count("searches", default: 1_000_000, least: 0)
   country = Country(ad_count)
   index = timed_index(country)
   var tally = Tally {}, searching = 0s

@@ -1,24 +1,23 @@
 // Times a full merge of one kind of ads. The arguments are the number of ads, and either "country"
 // for the country's ads, "numbered" for those with a reference number each, or how many words each
 // ad has.
+import ./common/arguments { Arguments }
 import ./common/country { Country, TextAd }
 import ./common/trade { index_from }
 import ./common/wordy { wordy_ad }
 
-const usage = "the arguments are the number of ads, and country, numbered or a number of words"
-
 fn numbered(ad: TextAd) -> TextAd { TextAd { ..ad, words: "{ad.words}ref{ad.id.zero_pad(17)}" } }
 
 fn main() {
-  [ads, kind] = Env.args() else panic(usage)
-  ad_count = ads.to_int() else panic(usage)
+  arguments = Arguments(["ads", "words"])
+  (ad_count, kind) = (arguments.count("ads"), arguments.text("words"))
   country = Country(ad_count)
   var index = if kind == "country" {
     index_from(ad_count, id => country.ad(id))
   } else if kind == "numbered" {
     index_from(ad_count, id => numbered(country.ad(id)))
   } else {
-    word_count = kind.to_int() else panic(usage)
+    word_count = arguments.count("words", least: 0)
     index_from(ad_count, id => wordy_ad(id, word_count))
   }
 

@@ -2,7 +2,8 @@
 // ten million.
 import nearads { Cursor, Index, Point }
 import random
-import ./common/market { Market, Search, ad_count_argument }
+import ./common/arguments { Arguments }
+import ./common/market { Market, Search }
 
 const page_size = 20
 
@@ -27,7 +28,7 @@ fn time_search(index: Index, search: Search, searchers: [Point], page_count: Siz
 }
 
 fn main() {
-  ad_count = ad_count_argument(10_000_000)
+  ad_count = Arguments(["ads"]).count("ads", default: 10_000_000)
   market = Market(ad_count)
   start = Clock.monotonic()
   index = market.index()

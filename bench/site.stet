@@ -1,5 +1,6 @@
 // Runs demo/server.stet on a large index, or calls it as a site and its visitors would, and fails
-// if it breaks one of README.md's promises. bench/site.sh runs both halves.
+// if it breaks one of README.md's promises. bench/site.sh runs both halves, which are serve and
+// call.
 import client
 import error
 import json
@@ -9,6 +10,7 @@ import tasks
 import tls
 import web
 import ../demo/server { Ad, Found, Outcome, Receipt }
+import ./common/arguments { Arguments }
 import ./common/country { Country, TextAd }
 import ./common/trade { Change, index_from }
 import ./common/wordy { wordy_ad }
@@ -18,8 +20,6 @@ const visitor_count = 16
 
 // That's more than the server runs ordinary requests at once.
 const crowd_size = 800
-
-const usage = "the arguments are serve or call, a case, and then those of bench/site.sh"
 
 // With long_ads, the first of two sales brings on a full merge. With slow_sales, the third of four
 // does. With quick_sales and quick_long_ads, none of a thousand does. With rush, changes of every
@@ -193,13 +193,13 @@ fn call(trial: Trial) {
 }
 
 fn main() {
-  [half, name, ads, search_ms, sale_ms] = Env.args() else panic(usage)
+  arguments = Arguments(["half", "case", "ads", "search_ms", "sale_ms"])
   trial = Trial {
-    case: Case.from_name("{name}") else panic(usage),
-    country: Country(ads.to_int() else panic(usage)),
-    longest_search: Duration.from_ms(search_ms.to_int() else panic(usage)),
-    mean_sale: Duration.from_ms(sale_ms.to_int() else panic(usage)),
+    case: Case.from_name(arguments.text("case")) else arguments.refuse(),
+    country: Country(arguments.count("ads")),
+    longest_search: Duration.from_ms(arguments.count("search_ms", least: 0)),
+    mean_sale: Duration.from_ms(arguments.count("sale_ms", least: 0)),
   }
 
-  if half == "serve" { server.serve(trial.index()) } else { call(trial) }
+  if arguments.text("half") == "serve" { server.serve(trial.index()) } else { call(trial) }
 }

@@ -3,8 +3,8 @@
 import nearads { Cursor, Index, Point, Query }
 import parallel
 import random
+import ./common/arguments { Arguments }
 import ./common/country { Country }
-import ./common/market { ad_count_argument }
 import ./common/trade { index_of }
 
 const page_size = 20
@@ -52,7 +52,7 @@ fn Tally.browse(edit self, index: Index, country: Country, second: SecondPoint, 
 fn Tally.micros_per_page(self) -> F64 { F64(@time.micros()) / F64(@pages) }
 
 fn main() {
-  country = Country(ad_count_argument(10_000_000))
+  country = Country(Arguments(["ads"]).count("ads", default: 10_000_000))
   index = index_of(country)
 
   // The kinds take turns, so a busy machine slows them alike. Each has other visits, so that none

@@ -1,7 +1,7 @@
 // Searches 300 million ads, which takes about 10 GB. The argument is another number of ads. The
 // gate doesn't run this, so build and run it after a change to how ads are numbered or stored.
 import nearads { Builder, Cursor, Index, Point, Query }
-import ../bench/common/market { ad_count_argument }
+import ../bench/common/arguments { Arguments }
 
 // The ads fill the grid's rows in order of id, and each has the words whose steps divide its id.
 const row_size = 20_000
@@ -41,7 +41,7 @@ fn first_pages(index: Index, query: Query, page_count: Size, limit: Size) -> Lis
 }
 
 fn main() {
-  ad_count = ad_count_argument(300_000_000)
+  ad_count = Arguments(["ads"]).count("ads", default: 300_000_000)
   var builder = Builder(), words = List<Str>()
   for id in 0..ad_count {
     words.clear()

@@ -2,8 +2,9 @@
 // speed. The arguments are the numbers of ads and of changes, or else 400,000 and 300,000.
 import nearads { Builder, Cursor, Hit, Index, Query }
 import parallel
+import ../bench/common/arguments { Arguments }
 import ../bench/common/country { Country, TextAd, Visit }
-import ../bench/common/trade { change_at, count_arguments, index_of }
+import ../bench/common/trade { change_at, index_of }
 
 const stage_count = 3
 const visit_count = 3000
@@ -66,7 +67,9 @@ fn compare(index: Index, fresh: Index, visits: [Visit]) {
 }
 
 fn main() {
-  (ad_count, change_count) = count_arguments(400_000, 300_000)
+  arguments = Arguments(["ads", "changes"])
+  ad_count = arguments.count("ads", default: 400_000)
+  change_count = arguments.count("changes", default: 300_000)
   country = Country(ad_count)
   visits = parallel.filled_by(visit_count, number => country.visit(number))
   var index = index_of(country), edits = Map<Int, TextAd>(), oldest = 0, end = Int(ad_count)

@@ -2,7 +2,8 @@
 // ads, of a million or more, or else two million.
 import nearads { Cursor, Index, Point, Query }
 import random
-import ../bench/common/market { Market, Search, ad_count_argument }
+import ../bench/common/arguments { Arguments }
+import ../bench/common/market { Market, Search }
 
 // The squared distance and id of every matching ad, in order.
 fn plain_search(market: Market, query: Query) -> List<(Int, Int)> {
@@ -82,7 +83,7 @@ fn check_exclusions(index: Index, near: Point) {
 }
 
 fn main() {
-  market = Market(ad_count_argument(2_000_000))
+  market = Market(Arguments(["ads"]).count("ads", default: 2_000_000))
   index = market.index()
   var rng = random.new(3)
   check_skipping(market, index, Search.no_words.query(market.searcher(edit rng)))

@@ -4,6 +4,7 @@
 import math { tau }
 import nearads { Builder, Cursor, Hit, Index, Point, Query }
 import random
+import ../bench/common/arguments { Arguments }
 import ../bench/common/draws { whole }
 
 const edge = 0x7fff_ffff
@@ -155,11 +156,6 @@ fn compare(edit rng: random.Rng, index: Index, ads: [PlainAd], vocabulary: [Text
 }
 
 fn main() {
-  count = match Env.args() {
-    [] => 500
-    [given] if given.to_int() is some(n) => n
-    else => panic("the only argument is the number of indexes")
-  }
-
+  count = Arguments(["indexes"]).count("indexes", default: 500, least: 0)
   for seed in 0..count { check(seed) }
 }

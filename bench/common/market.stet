@@ -72,12 +72,3 @@ pub table Search     | words: Str                           | without: Str {
 pub fn Search.query(self, near: Point) -> Query {
   Query { near, words: @words.words().list(), without: @without.words().list() }
 }
-
-// The program's one argument, if it was given one.
-pub fn ad_count_argument(default: Size) -> Size {
-  match Env.args() {
-    [] => default
-    [count] if count.to_int() is some(n) and n >= 1 => n
-    else => panic("the only argument is the number of ads")
-  }
-}

@@ -43,13 +43,3 @@ pub fn index_from(ad_count: Size, ad_at: pure fn(Int) -> TextAd) -> Index {
 
   builder.build()
 }
-
-// The program's numbers of ads and of changes, if it was given them.
-pub fn count_arguments(ad_count: Size, change_count: Size) -> (Size, Size) {
-  match Env.args() {
-    [] => (ad_count, change_count)
-    [ads, changes]
-      if ads.to_int() is some(a) and a >= 1 and changes.to_int() is some(c) and c >= 1 => (a, c)
-    else => panic("the arguments are the numbers of ads and of changes")
-  }
-}
