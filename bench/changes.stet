@@ -1,12 +1,12 @@
 // Times changes to a whole country's index, and searches between them. The arguments are the
 // numbers of ads and of changes, or else ten million and a million. Making up the ads isn't timed.
-import nearads { Cursor, Index, Query }
+import nearads { Index }
 import parallel
 import ./common/arguments { Arguments }
 import ./common/country { Country }
-import ./common/trade { change_at, index_of }
+import ./common/trade { change_at }
+import ./common/visits { turn_pages }
 
-const page_size = 20
 const stage_count = 100
 const visits_per_stage = 20_000
 
@@ -16,14 +16,7 @@ fn time_per_page(index: Index, country: Country, stage: Int) -> F64 {
   var page_count = 0
   start = Clock.monotonic()
   for visit in visits {
-    (words, without) = (visit.words.words().list(), visit.without.words().list())
-    query = Query { near: visit.near, words, without }
-    var cursor: Cursor? = none
-    for _ in 0..visit.page_count {
-      page_count += 1
-      next = index.search(query, page_size, after: cursor).next else break
-      cursor = Cursor.parse(next.text())
-    }
+    turn_pages(index, visit.query(), visit.page_count, (_, _) => { page_count += 1 })
   }
 
   F64((Clock.monotonic() - start).micros()) / F64(page_count)
@@ -34,7 +27,7 @@ fn main() {
   ad_count = arguments.count("ads", default: 10_000_000)
   change_count = arguments.count("changes", default: 1_000_000)
   country = Country(ad_count)
-  var index = index_of(country)
+  var index = country.index()
   fresh = List.filled_by(5, i => time_per_page(index, country, stage_count + i)).sorted()[2]
   var changes = List<Duration>(), pages = List<F64>(), most_bytes = 0
   for stage in 0..stage_count {

@@ -5,7 +5,8 @@ import cores
 import nearads { Index, Query }
 import ./common/arguments { Arguments }
 import ./common/country { Country }
-import ./common/trade { Change, change_at, index_of }
+import ./common/trade { Change, change_at }
+import ./common/visits { page_size }
 
 locked port Ads = Index { search, post, edit, remove }
 locked port Market = Hours { is_open, close }
@@ -37,7 +38,7 @@ fn search(country: Country) {
     visit = country.visit(count)
     query = Query { near: visit.near, words: visit.words.words().list() }
     start = Clock.monotonic()
-    _ = Ads.search(query, 20, none)
+    _ = Ads.search(query, page_size, none)
     longest = max(longest, Clock.monotonic() - start)
     count += 1
   }
@@ -50,7 +51,7 @@ fn main() {
   ad_count = arguments.count("ads", default: 10_000_000)
   change_count = arguments.count("changes", default: 2_000_000)
   country = Country(ad_count)
-  with Ads = index_of(country), Market = Hours {} {
+  with Ads = country.index(), Market = Hours {} {
     cores.each(3, core => if core == 0 { trade(country, change_count) } else { search(country) })
   }
 }

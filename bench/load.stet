@@ -1,13 +1,13 @@
 // The main benchmark, which times a whole country's load. The arguments are the numbers of ads and
 // of searches, or else ten million and a million. Making up the ads and the searches isn't timed.
-import nearads { Builder, Cursor, Index, Query }
+import nearads { Builder, Index }
 import parallel
 import ./common/arguments { Arguments }
-import ./common/country { Country, Visit }
+import ./common/country { Country }
+import ./common/text_ads { batch_size }
+import ./common/visits { Visit, turn_pages }
 
-const page_size = 20
-const batch_size = 20_000
-
+// This is Country.index, with a clock around just the package's calls.
 fn timed_index(country: Country) -> Index {
   var builder = Builder(), adding = 0s
   for first in 0..country.ad_count by batch_size {
@@ -37,22 +37,12 @@ fn Tally.note(edit self, number: Int) {
 }
 
 fn Tally.browse(edit self, index: Index, visit: Visit) {
-  query = Query {
-    near: visit.near,
-    words: visit.words.words().list(),
-    without: visit.without.words().list(),
-  }
-
-  var cursor: Cursor? = none
-  for _ in 0..visit.page_count {
-    page = index.search(query, page_size, after: cursor)
+  turn_pages(index, visit.query(), visit.page_count, (hits, link) => {
     @pages += 1
-    @hits += page.hits.size
-    for hit in page.hits { @note(hit.id ^ hit.squared_distance ^ hit.at.x) }
-    link = (page.next else break).text()
-    @note(link.size)
-    cursor = Cursor.parse(link) else panic("{link} isn't a cursor")
-  }
+    @hits += hits.size
+    for hit in hits { @note(hit.id ^ hit.squared_distance ^ hit.at.x) }
+    if link is some(text) { @note(text.size) }
+  })
 }
 
 fn main() {

@@ -2,8 +2,8 @@
 // for the country's ads, "numbered" for those with a reference number each, or how many words each
 // ad has.
 import ./common/arguments { Arguments }
-import ./common/country { Country, TextAd }
-import ./common/trade { index_from }
+import ./common/country { Country }
+import ./common/text_ads { TextAd, index_from }
 import ./common/wordy { wordy_ad }
 
 fn numbered(ad: TextAd) -> TextAd { TextAd { ..ad, words: "{ad.words}ref{ad.id.zero_pad(17)}" } }
@@ -13,7 +13,7 @@ fn main() {
   (ad_count, kind) = (arguments.count("ads"), arguments.text("words"))
   country = Country(ad_count)
   var index = if kind == "country" {
-    index_from(ad_count, id => country.ad(id))
+    country.index()
   } else if kind == "numbered" {
     index_from(ad_count, id => numbered(country.ad(id)))
   } else {

@@ -4,8 +4,7 @@ import nearads { Cursor, Index, Point }
 import random
 import ./common/arguments { Arguments }
 import ./common/market { Market, Search }
-
-const page_size = 20
+import ./common/visits { page_size }
 
 fn time_search(index: Index, search: Search, searchers: [Point], page_count: Size) {
   var times = List<Duration>(), hit_count = 0

@@ -11,8 +11,9 @@ import tls
 import web
 import ../demo/server { Ad, Found, Outcome, Receipt }
 import ./common/arguments { Arguments }
-import ./common/country { Country, TextAd }
-import ./common/trade { Change, index_from }
+import ./common/country { Country }
+import ./common/text_ads { TextAd, index_from }
+import ./common/trade { Change }
 import ./common/wordy { wordy_ad }
 
 // This many connections are likely to reach each of the server's cores.

@@ -1,13 +1,12 @@
 // Times a whole country's searches from two points against the same kind from one, and fails if
 // they take over five times as long. The argument is the number of ads, or else ten million.
-import nearads { Cursor, Index, Point, Query }
+import nearads { Index, Point, Query }
 import parallel
 import random
 import ./common/arguments { Arguments }
 import ./common/country { Country }
-import ./common/trade { index_of }
+import ./common/visits { turn_pages }
 
-const page_size = 20
 const round_count = 10
 const visits_per_round = 20_000
 
@@ -36,14 +35,8 @@ fn Tally.browse(edit self, index: Index, country: Country, second: SecondPoint, 
   others = parallel.filled_by(visits.size, i => second.drawn(country, first + i, visits[i].near))
   start = Clock.monotonic()
   for i, visit in visits {
-    (words, without) = (visit.words.words().list(), visit.without.words().list())
-    query = Query { near: visit.near, or_near: others[i], words, without }
-    var cursor: Cursor? = none
-    for _ in 0..visit.page_count {
-      @pages += 1
-      link = (index.search(query, page_size, after: cursor).next else break).text()
-      cursor = Cursor.parse(link) else panic("{link} isn't a cursor")
-    }
+    query = Query { ..visit.query(), or_near: others[i] }
+    turn_pages(index, query, visit.page_count, (_, _) => { @pages += 1 })
   }
 
   @time += Clock.monotonic() - start
@@ -53,7 +46,7 @@ fn Tally.micros_per_page(self) -> F64 { F64(@time.micros()) / F64(@pages) }
 
 fn main() {
   country = Country(Arguments(["ads"]).count("ads", default: 10_000_000))
-  index = index_of(country)
+  index = country.index()
 
   // The kinds take turns, so a busy machine slows them alike. Each has other visits, so that none
   // finds its lists in the cache.

@@ -1,37 +1,24 @@
 // Compares a much changed index with a fresh build of the same ads, for its pages, its size and its
 // speed. The arguments are the numbers of ads and of changes, or else 400,000 and 300,000.
-import nearads { Builder, Cursor, Hit, Index, Query }
+import nearads { Hit, Index }
 import parallel
 import ../bench/common/arguments { Arguments }
-import ../bench/common/country { Country, TextAd, Visit }
-import ../bench/common/trade { change_at, index_of }
+import ../bench/common/country { Country }
+import ../bench/common/text_ads { TextAd, index_from }
+import ../bench/common/trade { change_at }
+import ../bench/common/visits { Visit, turn_pages }
 
 const stage_count = 3
 const visit_count = 3000
 
 // edits has the ads that have been edited, and the ids of those that are left start at oldest.
 fn fresh_index(country: Country, oldest: Int, end: Int, edits: Map<Int, TextAd>) -> Index {
-  var builder = Builder()
-  for ad in parallel.filled_by(
-    end - oldest,
-    i => edits.get(oldest + i) else country.ad(oldest + i),
-  ) {
-    builder.add(ad.id, ad.at, ad.words.words().list())
-  }
-
-  builder.build()
+  index_from(end - oldest, i => edits.get(oldest + i) else country.ad(oldest + i))
 }
 
 fn pages(index: Index, visit: Visit) -> List<List<Hit>> {
-  (words, without) = (visit.words.words().list(), visit.without.words().list())
-  query = Query { near: visit.near, words, without }
-  var found = List<List<Hit>>(), cursor: Cursor? = none
-  for _ in 0..visit.page_count {
-    page = index.search(query, 20, after: cursor)
-    found.push(page.hits)
-    cursor = page.next else break
-  }
-
+  var found = List<List<Hit>>()
+  turn_pages(index, visit.query(), visit.page_count, (hits, _) => found.push(copy hits))
   found
 }
 
@@ -72,7 +59,7 @@ fn main() {
   change_count = arguments.count("changes", default: 300_000)
   country = Country(ad_count)
   visits = parallel.filled_by(visit_count, number => country.visit(number))
-  var index = index_of(country), edits = Map<Int, TextAd>(), oldest = 0, end = Int(ad_count)
+  var index = country.index(), edits = Map<Int, TextAd>(), oldest = 0, end = Int(ad_count)
   for stage in 0..stage_count {
     for step in change_count * stage / stage_count..change_count * (stage + 1) / stage_count {
       change = change_at(country, step)

@@ -1,11 +1,13 @@
 // Compares the country's searches with a plain scan, several at a time on the one index.
-import nearads { Builder, Cursor, Index, Query }
+import nearads { Index, Query }
 import parallel
-import ../bench/common/country { Country, TextAd, Visit }
+import ../bench/common/country { Country }
+import ../bench/common/text_ads { TextAd }
+import ../bench/common/visits { page_size, turn_pages }
 
 const ad_count = 300_000
 const visit_count = 1500
-const page_size = 20
+const page_count = 10
 
 // The squared distance and id of every matching ad, in order.
 fn plain_search(ads: [TextAd], words: [List<Str>], query: Query) -> List<(Int, Int)> {
@@ -21,42 +23,30 @@ fn plain_search(ads: [TextAd], words: [List<Str>], query: Query) -> List<(Int, I
   found.sorted()
 }
 
-// Turns up to ten pages, and passes each cursor as text.
+// Whether the first pages are the expected ones, and each has a link just if there are more.
 fn agrees(index: Index, query: Query, expected: [(Int, Int)]) -> Bool {
-  var left = expected, cursor: Cursor? = none
-  for _ in 0..10 {
-    page = index.search(query, page_size, after: cursor)
-    if page.hits.map(hit => (hit.squared_distance, hit.id)) != left.first_items(page_size) {
-      return false
+  var shown = List<(Int, Int)>(), is_right = true
+  turn_pages(index, query, page_count, (hits, link) => {
+    left = expected.size - shown.size
+    if hits.size != min(left, page_size) or (link is none) != (left <= page_size) {
+      is_right = false
     }
 
-    left = left[page.hits.size..]
-    if (page.next is none) != left.is_empty() { return false }
-    cursor = Cursor.parse((page.next else break).text())
-  }
+    for hit in hits { shown.push((hit.squared_distance, hit.id)) }
+  })
 
-  true
-}
-
-fn query_of(visit: Visit) -> Query {
-  Query {
-    near: visit.near,
-    words: visit.words.words().list(),
-    without: visit.without.words().list(),
-  }
+  is_right and shown == expected.first_items(page_count * page_size)
 }
 
 fn main() {
   country = Country(ad_count)
   ads = parallel.filled_by(ad_count, id => country.ad(id))
   words = ads.map(ad => ad.words.words().list())
-  var builder = Builder()
-  for i, ad in ads { builder.add(ad.id, ad.at, words[i]) }
-  index = builder.build()
+  index = country.index()
 
   verdicts = parallel.filled_by(visit_count, number => {
     visit = country.visit(number)
-    query = query_of(visit)
+    query = visit.query()
     agrees(index, query, plain_search(ads, words, query))
   })
 

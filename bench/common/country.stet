@@ -2,9 +2,11 @@
 // Each ad follows from its id alone, so the ads needn't be kept, and a program's memory is nearly
 // all the package's. Its words are random letters, so to search for a word by name, use
 // market.stet.
-import nearads { Point }
+import nearads { Index, Point }
 import random
 import ./draws { whole, zipf }
+import ./text_ads { TextAd, index_from }
+import ./visits { Visit }
 
 const town_count = 500
 const general_word_count = 900_000
@@ -19,11 +21,6 @@ data Town { center: Point, spread: F64, postcodes: List<Point> }
 
 // The vocabulary has the general words, commonest first, and then each town's own.
 pub type Country { pub readonly ad_count: Size, vocabulary: List<Text>, towns: List<Town> }
-
-// The words have spaces between them.
-pub data TextAd { id: Int, at: Point, words: Text }
-
-pub data Visit { near: Point, words: Text, without: Text, page_count: Size }
 
 pub fn Country.new(ad_count: Size) -> Country {
   var rng = random.new(1), words = Set<Text>()
@@ -67,6 +64,8 @@ pub fn Country.ad(self, id: Int) -> TextAd {
 
   TextAd { id, at, words }
 }
+
+pub fn Country.index(self) -> Index { index_from(@ad_count, id => @ad(id)) }
 
 pub fn Country.visit(self, number: Int) -> Visit {
   var rng = random.stream(3, number)

@@ -1,10 +1,8 @@
 // Makes up the changes to a country's ads.
-import nearads { Builder, Index }
-import parallel
+import nearads { Index }
 import random
-import ./country { Country, TextAd }
-
-const batch_size = 20_000
+import ./country { Country }
+import ./text_ads { TextAd }
 
 pub type Change = post(TextAd) | edit(TextAd) | remove(Int)
 
@@ -28,18 +26,4 @@ pub fn Change.apply(self, edit index: Index) {
     :edit(ad) => index.edit(ad.id, ad.at, ad.words.words().list())
     :remove(id) => index.remove(id)
   }
-}
-
-pub fn index_of(country: Country) -> Index { index_from(country.ad_count, id => country.ad(id)) }
-
-// The ads' ids start at 0.
-pub fn index_from(ad_count: Size, ad_at: pure fn(Int) -> TextAd) -> Index {
-  var builder = Builder()
-  for first in 0..ad_count by batch_size {
-    for ad in parallel.filled_by(min(batch_size, ad_count - first), i => ad_at(first + i)) {
-      builder.add(ad.id, ad.at, ad.words.words().list())
-    }
-  }
-
-  builder.build()
 }

@@ -2,7 +2,7 @@
 // first few are far the commonest.
 import nearads { Point }
 import random
-import ./country { TextAd }
+import ./text_ads { TextAd }
 
 const side = 4_000_000
 
