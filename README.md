@@ -1,7 +1,20 @@
 # nearads
-A search index for classified ads, which returns the nearest ads that have some words and lack others, a page at a time. It searches from one point or from two at once. Ads can be posted, edited and removed between searches.
+nearads is a Stet package for searching classified ads by their words and their place. Someone who wants a used blue bicycle gets the nearest ones first, a page at a time. A search can also exclude words, or start from two points at once, and ads can be posted, edited and removed between searches. The index is kept in memory, and a page from ten million ads usually takes a few microseconds.
 
-Add it to a Stet program with `stet add PATH/TO/THIS/FOLDER local/nearads`, and then:
+It's proved that a search shows just the matching ads, nearest first, and that its pages in one index repeat no ad, and skip none that has matched and stayed in place throughout. Speed, memory and the absence of panics are only tested. [What's proved](#whats-proved) has the exact rules and their limits.
+
+To serve an index that changes, start from [the web server](#in-a-web-server) below, because a change can now and then take many seconds.
+
+## A first search
+Create a program, and add the package to it:
+
+```sh
+stet new bikes tool empty
+cd bikes
+stet add PATH/TO/THIS/FOLDER local/nearads
+```
+
+Save this as src/main.stet, and run it with `stet run src/main.stet`:
 
 ```stet
 import local/nearads { Builder, Cursor, Point, Query }
@@ -23,13 +36,16 @@ fn main() {
   }
 }
 ```
-That prints `ad 2, 25` and `ad 1, 800000`. demo/main.stet is a longer program, which starts from latitudes, longitudes and titles. Build it with `stet build demo/main.stet -o tmp/demo`, and try `tmp/demo blue bicycle -broken`.
+That prints `ad 2, 25` and `ad 1, 800000`, which are each ad's id and its squared distance. Ad 3 is broken and ad 4 is red, so neither matches.
 
+demo/main.stet is a longer program, which starts from latitudes, longitudes and titles. In this folder, build it with `stet build demo/main.stet -o tmp/demo`, and try `tmp/demo blue bicycle -broken`.
+
+## The calls
 | Call | What it does |
 |-|-|
 | `builder.add(id, at, words)` | Adds an ad under any Int of yours. It fails if that id is taken, or the builder already has 2^32 - 1 ads. |
 | `builder.build()` | Returns an Index. It frees the builder as it goes, unless you use the builder afterward, in which case it works on a copy. |
-| `index.search(query, limit, after)` | Returns a Page. Its `hits` are nearest first, and equally near ones are in order of id. Its `next` is none if there are no more. It fails unless the query has the cursor's points, in the same order. |
+| `index.search(query, limit, after)` | Returns a Page of up to `limit` ads. Its `hits` are nearest first, and equally near ones are in order of id. Its `next` is none if there are no more. It fails unless the query has the cursor's points, in the same order. |
 | `index.post(id, at, words)` | Adds an ad. It fails if that id is in use, or the index already has 2^32 - 1 ads. |
 | `index.edit(id, at, words)` | Replaces an ad's point and all its words. It fails if there's no such ad. |
 | `index.remove(id)` | Removes an ad, and frees its id. It fails if there's no such ad. |
@@ -38,12 +54,30 @@ That prints `ad 2, 25` and `ad 1, 800000`. demo/main.stet is a longer program, w
 
 - **Points** are cells of a flat grid, with coordinates from 0 to 2^31 - 1. You choose the projection and the size of a cell. `Coordinate.of(n)` checks a number from outside.
 - **Words** are compared byte for byte, so fold case and accents the same way in ads and queries.
-- **Cursors** hold a distance, an id and when their search began. They never expire, and the index keeps nothing for them. A cursor only works with the points that its search began with, so someone who is walking has to keep the first page's point.
-- **A cursor doesn't record its query's words.** One that's kept with other words goes on from the same distance, and so hides their nearer matches. Begin a new search when the words change.
-- **A page size is at least 1,** and a smaller one panics. `PageSize.of(n)` checks a number from outside, and returns none if it's too small.
-- **An index can't be saved,** so build it again from your own records when the program starts.
+- **A page size is at least 1,** and a smaller one panics. Check one that comes from outside, as shown below.
+- **Cursors** say where a page ended. They hold a distance, an id and when their search began. They never expire, and the index keeps nothing for them. A cursor only works with the points that its search began with, so someone who is walking has to keep the first page's point.
+- **A cursor doesn't record its query's words.** One that's kept with other words goes on from the same distance, and so hides their nearer matches. For example, a cursor that has passed the bikes within two miles also passes the sofas within two miles. Begin a new search when the words change.
 - **A cursor from another build** works too, as after a restart or on a replica, but it doesn't say which index made it. So **any ad that this index has posted or moved since its build may be shown or left out,** even if both indexes have it at the same point, and even if that repeats it. An ad that's at different points in the two builds may also be shown again, or missed. To avoid both, keep to one index, and move ads with `edit`.
-- **Cores.** `add`, `build` and upkeep use every idle core. A search uses only its caller's, and any number can run at once.
+- **An index can't be saved,** so build it again from your own records when the program starts.
+- **Adding, building and changing use every idle core.** A search uses only its caller's, and any number can run at once.
+
+`PageSize.of(n)` returns none for a number below 1, so this checks a page size from a URL or a form:
+
+```stet
+import local/nearads { PageSize }
+
+fn page_size_from(text: Str) -> PageSize? { PageSize.of(try text.to_int()) }
+
+fn main() {
+  for text in ["20", "0", "-1", "lots"] {
+    match page_size_from(text) {
+      some(limit) => Console.print("{limit} to a page")
+      none => Console.print("{text} is refused")
+    }
+  }
+}
+```
+That prints `20 to a page`, and then says that each of the other three is refused.
 
 ## Searching from two points
 Give a query a second point as `or_near`, anywhere on the grid. An ad's distance is then its squared distance from the nearer of the two, and hits are in order of that and then of id:
@@ -67,9 +101,51 @@ fn main() {
 That prints `ad 1, 1`, `ad 3, 4` and `ad 2, 9`. Words, pages and changes work as they do from one point. A cursor is refused if a point has been added, dropped or changed, or the two have been swapped, so begin a new search then.
 
 ## Changing ads
-The next search sees each change, and a refused one changes nothing. A search that has already begun leaves out the ads that have been posted or moved since its first page, so it never shows an id twice. An edit only moves an ad if the point differs, and later pages go by its new words. So if those make it match, a search that has begun shows it, unless its cursor is already past it. A page that was offered can be empty, if its ads have gone since.
+A change is a post, an edit or a removal. The next search sees each change, and a refused one changes nothing. A search that has already begun leaves out the ads that have been posted or moved since its first page, so it never shows an id twice. An edit only moves an ad if the point differs, and later pages go by its new words. So if those make it match, a search that has begun shows it, unless its cursor is already past it. A page that was offered can be empty, if its ads have gone since.
 
-You never have to ask for upkeep. A change does whatever is due before it returns, and that alters no answer. So a change usually takes 2 µs, but **now and then it takes many seconds.** These times are for the benchmark's ten million ads, of 5 to 20 words each:
+You never have to ask for upkeep, which merges the changes into the index's lists. A change does whatever is due before it returns, and that alters no answer. So a change usually takes 2 µs, but **now and then it takes many seconds.** [What a change costs](#what-a-change-costs) has the times.
+
+## What's proved
+These hold for any ads, words and queries, with one point or two, from `add` through `build` and any changes to `search`. The claims are in nearads.stet, cursors.stet and proved.stet, and they rest on [claims about each part](#the-code).
+- A new index has just the ads that were added, with their ids, points and words. A post, an edit or a removal changes just its own ad, whatever upkeep it does.
+- Each hit is one of the ads that are there now. It has all the requested words and none of the excluded ones, and comes with that ad's id, its point and the exact squared distance. With two points, that's the distance from the nearer one.
+- Only matches are shown. A match is an ad that has the right words now, and has been neither posted nor moved since the search's first page.
+- A page has the nearest matches past its cursor, and skips none. So no match that's still to come is closer than one that's been shown.
+- A page is in order of distance and then id, has no ad twice, and has at most `limit` hits. It has a cursor just when more matches remain, and then it's full.
+- If nothing changes meanwhile, turning the pages to the end shows every match once, nearest first. Two indexes with the same ads show the same hits in the same order, so a changed one agrees with a fresh build.
+- Over all the pages, a second point hides no ad that the first finds alone, and puts none farther away. Swapping the two gives the same hits in the same order.
+- Whatever changes come between the pages, no id is shown twice. By the last page, every ad that matched and stayed in place throughout has been shown.
+- Paging never goes back, so the same id at the same point can't be on two pages of a search, even across a rebuild.
+- A cursor survives being written as text, and no text makes `Cursor.parse` panic.
+- `add`, `post`, `edit`, `remove` and `search` fail just when the table of calls above says, and a refusal changes no ad and no answer.
+
+Two more are proved of the web server below, which searches one copy of the index while it changes a spare:
+- A refused change leaves the spare's ads as they were, and doesn't swap it in.
+- No request or background task posts, edits or removes an ad in an index, or swaps one. So none does a merge.
+
+**The rules about later pages are for one query in one index.** With a cursor from a separate build, the ads that this index was built with, and hasn't moved, still count as usual. One that it has posted or moved since may be shown or left out, even if the other index had it at the same point before the search began.
+
+**Where the proofs stop.** They're about calls that return. Apart from `Cursor.parse`, they don't say that a call never panics or that it ends, and they say nothing of time or memory.
+
+## What's checked at run time
+- Counting how many ads have each word isn't proved. Every build checks those counts against the lists, and panics if one is wrong.
+- Indexes and sums that aren't proved safe are checked as they're used.
+
+## What's only tested
+- That `add`, `build`, changes and `search` finish without a panic. The search is compared with a plain scan, page by page, on generated ads and queries, on two million ads in test/large.stet, on odd shapes and sizes in test/shapes.stet, and on a made-up country's ads and searches in test/country.stet.
+- The same with changes. comparisons.tests compares drawn changes and pages with a plain version, and test/changes.stet compares a much changed index with a fresh build.
+- That links have the three forms that cursors.stet sets out, that old ones still work, that a link is safe in a URL, which reason a refusal gives, and that searches on other cores see whole changes.
+- The same at large sizes. test/many_words.stet has more than 2^24 different words. Lists, scans and the sort by word are tested at the limit of 2^32 - 1 ads, but a whole index of that size would need some 140 GB to build, and has never been run. The largest is 300 million ads, in slow/many_ads.stet, which has to be run by hand.
+- That different cells are numbered in Z-order, and that squares are skipped when they can be. No answer depends on either, and test/large.stet times the skipping.
+- That searches from two points average at most five times as long as from one, which test/two_points.sh times on ten million ads.
+- That a long list of excluded words doesn't stall a search, which test/large.stet and test/long_queries.sh time.
+- The rest of what the server promises: that each accepted change is made once or refused, in order, that its outcome is right, and that the two copies agree. demo/server.tests compares several callers' drawn changes with a plain version. test/site.sh runs the built server through merges on up to two million ads, with loose limits on time. slow/site.sh, which has to be run by hand, holds it to 0.25 s a search and 1 ms a sale on ten million.
+- That the server below is demo/server.stet, in test/readme.sh, and that it can be released and run as shown, in slow/readme.sh.
+- What changes cost. test/changes.stet limits a changed index's search time and lists. costs.tests limits the work of upkeep, and the memory that's left after removals and edits. The time of a merge is only measured by hand.
+- The size of an index. test/size.stet limits the lists for ten million ads, and costs.tests limits all the memory of three smaller indexes. The peak during a build or a merge is only measured by hand.
+
+## What a change costs
+Most of the times on this page are for *the benchmark's ads*. Those are ten million made-up ads of 5 to 20 words each, in a country of 500 towns, which bench/common/country.stet draws. With them, these changes take longer than the usual 2 µs:
 
 | Change | How often | Takes |
 |-|-|-:|
@@ -91,7 +167,7 @@ A merge reads its ads' words back and lists them again. So **its time grows with
 
 A tenth as many ads of 30 words take 1.5 s. A full merge that posts bring on has up to 1.5 times as many ads as these, so allow that much longer. Other cores only help while they're idle.
 
-### In a web server
+## In a web server
 Keep two copies of the index, and change them on a core that doesn't serve. That core changes the spare, swaps it for the one that's searched, and then changes the other. This program, which is also demo/server.stet, does that with the server's default settings. Run `stet new site server empty`, add the package there, save this as src/main.stet, and `stet build` it. For your own ads, pass their index to `serve`.
 
 ```stet
@@ -316,7 +392,7 @@ What to allow for:
 
 **Don't move the changes into a request or a `router.background` task.** The server stops a request after 250 ms of a merge, and such a task after 5 s, which loses the change and the spare. Either one also copies the whole index at each swap, which holds searches up for a second or more with ten million ads.
 
-### Under a lock, outside a server
+## Under a lock, outside a server
 If searches can wait for a merge, one index behind a locked port will do. Searches then run side by side, and a change has the index to itself:
 
 ```stet
@@ -359,7 +435,7 @@ An index is a few such segments, and up to 255 recent ads that a search looks at
 An index counts its posts and moves. Each ad has the count at which it took its place, and each cursor has the count at its first page.
 
 ## Speed
-bench/load.stet adds ten million ads of 5 to 20 words each, and runs a million searches, which come to 1.3 million pages of 20. On four cores of an AMD EPYC:
+bench/load.stet is the main benchmark. It adds the benchmark's ten million ads, and runs a million searches, which come to 1.3 million pages of 20. On four cores of an AMD EPYC:
 
 | Part | Time |
 |-|-:|
@@ -367,7 +443,7 @@ bench/load.stet adds ten million ads of 5 to 20 words each, and runs a million s
 | Building the index | 0.85 s, or 2.6 s on one core |
 | Searching, on one core | 3.9 s, or 3 µs a page |
 
-The lists take 975 MB, and the whole index about 1.1 GB. The benchmark peaks at 1.3 GB. A builder holds 24 bytes for each word of its latest 32,768 ads, repeats included, so very long ads need much more room to add than to keep.
+The lists take 975 MB, and the whole index about 1.1 GB. The program peaks at 1.3 GB. A builder holds 24 bytes for each word of its latest 32,768 ads, repeats included, so very long ads need much more room to add than to keep.
 
 bench/changes.stet then makes a million changes, a quarter each of posts, removals, moves and new words, and times searches at 100 stages:
 
@@ -378,7 +454,7 @@ bench/changes.stet then makes a million changes, a quarter each of posts, remova
 | A page in the fresh index | 2.8 µs | 2.8 µs |
 | A page at the median stage, and at the slowest | 5.6 and 7.0 µs | 5.7 and 7.4 µs |
 | The lists, at most | 1,036 MB | 1,080 MB |
-| The benchmark's peak memory | 1.7 GB | 3.0 GB |
+| The program's peak memory | 1.7 GB | 3.0 GB |
 
 The peak is during a full merge, and includes memory that's been freed. The runtime reuses that, and gives it back once the program has had a few quiet seconds.
 
@@ -391,7 +467,7 @@ bench/two_points.stet times bench/load.stet's kind of searches on its ten millio
 | Another searcher's home, usually in another town | 5.0 µs | 1.13 times |
 | Anywhere on the grid | 4.5 µs | 1.02 times |
 
-bench/search_kinds.stet times single kinds of search, on ten million ads of ten words each. These are the median times for a page of 20:
+bench/search_kinds.stet times single kinds of search, on ten million ads of ten words each, from bench/common/market.stet. These are the median times for a page of 20:
 
 | Search | Time |
 |-|-:|
@@ -405,56 +481,31 @@ bench/search_kinds.stet times single kinds of search, on ten million ads of ten 
 
 At worst, a page reads every candidate. That happens if the excluded words rule nearly all of them out, or if the ads form a ring around the searcher, which takes 7 ms for 1.5 million of them. Excluding all the 5,000 sellers of ten million ads takes 1.4 s, so limit the size of a query from a stranger. A later page also reads the matches that it leaves out for being too new. Signatures fill up if ads have hundreds of words, and then they take room and save little.
 
-## What's proved
-These hold for any ads, words and queries, with one point or two, from `add` through `build` and any changes to `search`. The claims are in nearads.stet and proved.stet.
-- A new index has just the ads that were added, with their ids, points and words. A post, an edit or a removal changes just its own ad, whatever upkeep it does.
-- Each hit is one of the ads that are there now. It has all the requested words and none of the excluded ones, and comes with that ad's id, its point and the exact squared distance. With two points, that's the distance from the nearer one.
-- Only matches are shown. A match is an ad that has the right words now, and has been neither posted nor moved since the search's first page.
-- A page has the nearest matches past its cursor, and skips none. So no match that's still to come is closer than one that's been shown.
-- A page is in order of distance and then id, has no ad twice, and has at most `limit` hits. It has a cursor just when more matches remain, and then it's full.
-- If nothing changes meanwhile, turning the pages to the end shows every match once, nearest first. Two indexes with the same ads show the same hits in the same order, so a changed one agrees with a fresh build.
-- Over all the pages, a second point hides no ad that the first finds alone, and puts none farther away. Swapping the two gives the same hits in the same order.
-- Whatever changes come between the pages, no id is shown twice. By the last page, every ad that matched and stayed in place throughout has been shown.
-- Paging never goes back, so the same id at the same point can't be on two pages of a search, even across a rebuild.
-- A cursor survives being written as text, and no text makes `Cursor.parse` panic.
-- `add`, `post`, `edit`, `remove` and `search` fail just when the table of calls above says, and a refusal changes no ad and no answer.
+## The code
+| Where | What's there |
+|-|-|
+| nearads.stet, cursors.stet | These have all that a user imports, with its claims. |
+| proved.stet | This proves the rules about several calls, such as turning every page. |
+| parts/ | These modules make up the index, each with its tests beside it. |
+| The .tests files | nearads, two_points, changes and cursors have small examples. comparisons checks drawn cases against model, the plain version, and costs limits memory and upkeep. helpers has what they share. |
+| test/ | These scripts check large indexes and the built server. |
+| slow/ | These take minutes, so they have to be run by hand. |
+| bench/ | These are the benchmarks. bench/common/ has the ads, searches and arguments that they share with the scripts. |
+| demo/ | These are the example programs. |
 
-Two more are proved of the server in demo/server.stet:
-- A refused change leaves the spare's ads as they were, and doesn't swap it in.
-- No request or background task posts, edits or removes an ad in an index, or swaps one. So none does a merge.
+To check a change, run `stet prove --thorough`, and then `stet test --thorough --scripts`. To run a benchmark, build it first, as in `stet build bench/load.stet -o tmp/load`. That one ends with a digest of its answers, which is f23fe63e377bbaf7 unless they have changed.
 
-**The rules about later pages are for one query in one index.** With a cursor from a separate build, the ads that this index was built with, and hasn't moved, still count as usual. One that it has posted or moved since may be shown or left out, even if the other index had it at the same point before the search began.
-
-The rules rest on claims about each part, so a change that breaks one is reported there. The longer lemmas are in parts/proofs/.
+The proved rules rest on claims about each part, so a change that breaks one is reported there. The longer lemmas are in parts/proofs/.
 
 | In parts/ | What's proved |
 |-|-|
-| keys, word_log | Two different words never share a key, and each ad's words are read back, once each. |
+| keys, word_log, drafts, packing, ad_words | Two different words never share a key, and each ad's words are read back, once each. |
 | curve, ad_table | Each ad gets one number, the ads of one cell are in order of id, and a packed id and point read back. |
 | postings, lists, sparse, dense | A word's list has just the ads with that word, and reads back what was written. |
 | signatures, lists | A signature never rules out an ad that has a commoner word, and such a word's exact bit says just which of the list's ads have it. |
-| filter, columns | A scan finds each match in the spans that it finishes once, and nothing else. |
+| filter, scanner, checks, columns | A scan finds each match in the spans that it finishes once, and nothing else. |
 | grid, squares | Z-order gives every square a consecutive range. A square's parts share out its ads, and its bounds cover them. |
 | origin, frontier | No ad in a square ranks before its best rank or after its worst, by distance and then id, and only squares with nothing to add are skipped. |
 | shortlist | The best matches are kept. |
 | keys, reader | Each ad's words are read back from the lists. |
 | segment, recent, store | Each ad is in one place, a merge keeps its point, words and count, and the places' answers add up to the whole index's. |
-
-**Where the proofs stop.** They're about calls that return. Apart from `Cursor.parse`, they don't say that a call never panics or that it ends, and they say nothing of time or memory.
-
-## What's checked at run time
-- Counting how many ads have each word isn't proved. Every build checks those counts against the lists, and panics if one is wrong.
-- Indexes and sums that aren't proved safe are checked as they're used.
-
-## What's only tested
-- That `add`, `build`, changes and `search` finish without a panic. The search is compared with a plain scan, page by page, on generated ads and queries, on two million ads in test/large.stet, on odd shapes and sizes in test/shapes.stet, and on the benchmark's kind of load in test/country.stet.
-- The same with changes. changes.tests compares drawn changes and pages with a plain version, and test/changes.stet compares a much changed index with a fresh build.
-- That links from one point keep their text, that old ones still work, that a link is safe in a URL, which reason a refusal gives, and that searches on other cores see whole changes.
-- The same at large sizes. test/many_words.stet has more than 2^24 different words. Lists, scans and the sort by word are tested at the limit of 2^32 - 1 ads, but a whole index of that size would need some 140 GB to build, and has never been run. The largest is 300 million ads, in slow/many_ads.stet, which has to be run by hand.
-- That different cells are numbered in Z-order, and that squares are skipped when they can be. No answer depends on either, and test/large.stet times the skipping.
-- That searches from two points average at most five times as long as from one, which test/two_points.sh times on ten million ads.
-- That a long list of excluded words doesn't stall a search, which test/large.stet and test/long_queries.sh time.
-- The rest of what the server promises: that each accepted change is made once or refused, in order, that its outcome is right, and that the two copies agree. demo/server.tests compares several callers' drawn changes with a plain version. test/site.sh runs the built server through merges on up to two million ads, with loose limits on time. slow/site.sh, which has to be run by hand, holds it to 0.25 s a search and 1 ms a sale on ten million.
-- That the server above is demo/server.stet, in test/readme.sh, and that it can be released and run as shown, in slow/readme.sh.
-- What changes cost. test/changes.stet limits a changed index's search time and lists. nearads.tests limits the work of upkeep, and the memory that's left after removals and edits. The time of a merge is only measured by hand.
-- The size of an index. test/size.stet limits the lists for the benchmark's ten million ads, and nearads.tests limits all the memory of three smaller indexes. The peak during a build or a merge is only measured by hand.
