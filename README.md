@@ -489,6 +489,7 @@ At worst, a page reads every candidate. That happens if the excluded words rule 
 | parts/ | These modules make up the index, each with its tests beside it. |
 | The .tests files | nearads, two_points, changes and cursors have small examples. comparisons checks drawn cases against model, the plain version, and costs limits memory and upkeep. helpers has what they share. |
 | test/ | These scripts check large indexes and the built server. |
+| timed/ | This test has to be optimized, so a script in test/ builds and runs it. |
 | slow/ | These take minutes, so they have to be run by hand. |
 | bench/ | These are the benchmarks. bench/common/ has the ads, searches and arguments that they share with the scripts. |
 | demo/ | These are the example programs. |

@@ -1,5 +1,5 @@
 #!/bin/sh
 # `stet test` wouldn't optimize this program, and its limits are on time, so it's built here.
 set -e
-stet build test/optimized/long_queries.stet -o tmp/long_queries
+stet build timed/long_queries.stet -o tmp/long_queries
 tmp/long_queries
