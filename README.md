@@ -59,7 +59,7 @@ demo/main.stet is a longer program, which starts from latitudes, longitudes and 
 - **A cursor doesn't record its query's words.** One that's kept with other words goes on from the same distance, and so hides their nearer matches. For example, a cursor that has passed the bikes within two miles also passes the sofas within two miles. Begin a new search when the words change.
 - **A cursor from another build** works too, as after a restart or on a replica, but it doesn't say which index made it. So **any ad that this index has posted or moved since its build may be shown or left out,** even if both indexes have it at the same point, and even if that repeats it. An ad that's at different points in the two builds may also be shown again, or missed. To avoid both, keep to one index, and move ads with `edit`.
 - **An index can't be saved,** so build it again from your own records when the program starts.
-- **Adding, building and changing use every idle core.** A search uses only its caller's, and any number can run at once.
+- **Adding ads, building an index and merging its changes use every idle core.** A search uses only its caller's, and any number can run at once.
 
 `PageSize.of(n)` returns none for a number below 1, so this checks a page size from a URL or a form:
 
@@ -134,8 +134,8 @@ Two more are proved of the web server below, which searches one copy of the inde
 ## What's only tested
 - That `add`, `build`, changes and `search` finish without a panic. The search is compared with a plain scan, page by page, on generated ads and queries, on two million ads in test/large.stet, on odd shapes and sizes in test/shapes.stet, and on a made-up country's ads and searches in test/country.stet.
 - The same with changes. comparisons.tests compares drawn changes and pages with a plain version, and test/changes.stet compares a much changed index with a fresh build.
-- That links have the three forms that cursors.stet sets out, that old ones still work, that a link is safe in a URL, which reason a refusal gives, and that searches on other cores see whole changes.
 - The same at large sizes. test/many_words.stet has more than 2^24 different words. Lists, scans and the sort by word are tested at the limit of 2^32 - 1 ads, but a whole index of that size would need some 140 GB to build, and has never been run. The largest is 300 million ads, in slow/many_ads.stet, which has to be run by hand.
+- That links have the three forms that cursors.stet sets out, that old ones still work, that a link is safe in a URL, which reason a refusal gives, and that searches on other cores see whole changes.
 - That different cells are numbered in Z-order, and that squares are skipped when they can be. No answer depends on either, and test/large.stet times the skipping.
 - That searches from two points average at most five times as long as from one, which test/two_points.sh times on ten million ads.
 - That a long list of excluded words doesn't stall a search, which test/large.stet and test/long_queries.sh time.
