@@ -23,4 +23,8 @@ pub fn Arguments.count(self, name: Str, default: Size? = none, least: Size = 1) 
   if @text(name).to_int() is some(count) and count >= least { count } else { @refuse() }
 }
 
-pub fn Arguments.refuse(self) -> never { panic("the arguments are: {@names.join(", ")}") }
+// An optimized build leaves the values out of a panic's message, so the names are logged.
+pub fn Arguments.refuse(self) -> never {
+  Log.line("the arguments are {@names.join(", ")}")
+  panic("an argument is missing or wrong")
+}
